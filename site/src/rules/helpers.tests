@@ -1,3 +1,5 @@
+import ./limits { Limits, Megohms, Ohms }
+import ./reading { Insulation, Reading }
 import ./schedule { Schedule, Wire }
 import ./terminal { Terminal }
 
@@ -12,4 +14,29 @@ pub fn schedule_to(far_names: Str) -> Schedule {
   }
 
   Schedule { wires }
+}
+
+// A wire should read 10 Ω, and passes from 8.80 Ω to 11.20 Ω.
+pub const usual_limits = Limits {
+  length: 500,
+  ohms_per_km: 20,
+  tolerance: 10,
+  allowance: 0.20,
+  least_insulation: 100,
+  test_volts: 500,
+}
+
+pub fn found_at(
+  names: Str,
+  ohms: Ohms = 10,
+  to_ground: Megohms = 900,
+  to_wires: Megohms = 800,
+) -> Reading {
+  found = names.words().list().map(name => at(name))
+  Reading {
+    found,
+    resistance: if found.is_empty() { none } else { some(ohms) },
+    to_ground: Insulation { megohms: to_ground },
+    to_wires: Insulation { megohms: to_wires },
+  }
 }

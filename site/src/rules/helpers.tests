@@ -1,6 +1,7 @@
 import ./limits { Limits, Megohms, Ohms }
 import ./reading { Insulation, Reading }
 import ./schedule { Schedule, Wire }
+import ./survey { Evidence, Survey }
 import ./terminal { Terminal }
 
 pub fn at(name: Str) -> Terminal { terminal.parse(name) else panic("that's not a terminal") }
@@ -39,4 +40,13 @@ pub fn found_at(
     to_ground: Insulation { megohms: to_ground },
     to_wires: Insulation { megohms: to_wires },
   }
+}
+
+// Returns a survey in which each wire was found at these terminals. "?" leaves one untested.
+pub fn surveyed(far_names: Str, found: [Str]) -> Survey {
+  evidence: List<Evidence> = found.map(names => {
+    if names == "?" { Evidence.untested } else { Evidence.measured(found_at(names)) }
+  })
+
+  Survey { schedule: schedule_to(far_names), limits: usual_limits, evidence }
 }

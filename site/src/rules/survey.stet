@@ -1,0 +1,89 @@
+// What's known about each wire at one point in the log, and whether that's enough to accept it.
+import ./limits { Limits }
+import ./log { Entry }
+import ./reading { Fault, Reading }
+import ./schedule { Schedule }
+import ./terminal { Terminal }
+
+// A repair wipes out what was known about a wire.
+pub type Evidence = untested | reopened | measured(Reading)
+
+// A wire is on hold if its own readings pass, but another wire has been found on its terminal.
+pub table Standing | label: Str {
+  untested         | "Not tested"
+  reopened         | "Retest"
+  failed           | "Fail"
+  on_hold          | "On hold"
+  accepted         | "Pass"
+}
+
+pub data Survey { schedule: Schedule, limits: Limits, evidence: List<Evidence> }
+  where evidence.size == schedule.wires.size
+
+pub fn Survey.new(schedule: Schedule, first_limits: Limits, entries: [Entry]) -> Survey {
+  Survey {
+    schedule,
+    limits: log.limits_after(entries, first_limits),
+    evidence: List.filled_by(schedule.wires.size, wire => evidence_in(entries, wire)),
+  }
+}
+
+fn evidence_in(entries: [Entry], wire: Int) -> Evidence {
+  position = log.latest(entries, wire) else return :untested
+  if entries[position].event is :test(done) { :measured(done.reading) } else { :reopened }
+}
+
+pub fn Survey.reading(self, wire: Size) -> Reading? {
+  if @evidence[wire] is :measured(measured) { measured } else { none }
+}
+
+pub fn Survey.intended(self, wire: Size) -> Terminal { @schedule.wires[wire].far }
+
+pub fn Survey.is_found_at(self, wire: Size, far: Terminal) -> Bool {
+  @evidence[wire] is :measured(measured) and measured.found.has(far)
+}
+
+pub fn Survey.faults(self, wire: Size) -> List<Fault> {
+  measured = @reading(wire) else return []
+  measured.faults(@intended(wire), @limits)
+}
+
+// Whether `other` has been found on this wire's terminal, though it isn't scheduled there.
+pub fn Survey.intrudes(self, other: Size, wire: Size) -> Bool {
+  @is_found_at(other, @intended(wire)) and @intended(other) != @intended(wire)
+}
+
+pub fn Survey.standing(self, wire: Size) -> Standing {
+  match @evidence[wire] {
+    :untested => :untested
+    :reopened => :reopened
+    :measured(measured) if not measured.passes(@intended(wire), @limits) => :failed
+    :measured(_) if any other in 0..@evidence.size { @intrudes(other, wire) } => :on_hold
+    :measured(_) => :accepted
+  }
+}
+
+pub fn Survey.standings(self) -> List<Standing> {
+  @schedule.positions().map(wire => @standing(wire))
+}
+
+pub fn Survey.is_complete(self) -> Bool {
+  not @evidence.is_empty() and every wire in 0..@evidence.size { @standing(wire) == :accepted }
+}
+
+// Returns the wires whose tests a repair of these ones reopens. Work on a terminal disturbs every
+// wire that's scheduled on it or has been found on it.
+pub fn Survey.disturbed_by(self, worked_on: [Size]) -> List<Size> {
+  @schedule.positions().filter(wire => worked_on.any(worked => @meet(worked, wire)))
+}
+
+// Whether two wires have a terminal in common, on paper or in fact. A wire meets itself.
+pub fn Survey.meet(self, a: Size, b: Size) -> Bool {
+  if @schedule.wires[a].near == @schedule.wires[b].near { return true }
+  if @may_be_at(b, @intended(a)) { return true }
+  @evidence[a] is :measured(measured) and measured.found.any(far => @may_be_at(b, far))
+}
+
+fn Survey.may_be_at(self, wire: Size, far: Terminal) -> Bool {
+  @intended(wire) == far or @is_found_at(wire, far)
+}

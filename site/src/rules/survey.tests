@@ -1,0 +1,45 @@
+import ./helpers { at, found_at, schedule_to, surveyed, usual_limits }
+import ./log { Event, Repair, Stamp, Test }
+
+fn after(events: [Event]) -> Survey {
+  stamp = Stamp { by: "Ana", at: Clock.now() }
+  Survey(schedule_to("B1 B2"), usual_limits, events.map(event => Entry { stamp, event }))
+}
+
+fn tested(wire: Size, names: Str) -> Event { :test(Test { wire, reading: found_at(names) }) }
+
+test "only a result from after the last repair counts" {
+  repair = Event.repair(Repair { worked_on: [0], reopened: [0] })
+  expect after([]).standings() == [:untested, :untested]
+  expect after([tested(0, "B1"), tested(1, "B2"), repair]).standings() == [:reopened, :accepted]
+  expect after([repair, tested(0, "B1"), tested(1, "B2")]).is_complete()
+  expect after([tested(0, "B1"), tested(0, "")]).standings() == [:failed, :untested]
+}
+
+test "readings are judged by the latest limits" {
+  longer = Event.new_limits(Limits { ..usual_limits, length: 900 })
+  expect after([tested(0, "B1"), longer]).faults(0) == [:low_resistance]
+}
+
+test "a good wire is on hold while another is found on its terminal" {
+  expect surveyed("B1 B2 B3", ["B1", "B1", "B3"]).standings() == [:on_hold, :failed, :accepted]
+  expect surveyed("B1 B2", ["B1", "B1 B2"]).standings() == [:on_hold, :failed]
+}
+
+test "wires that are scheduled on one terminal each need their own result" {
+  expect surveyed("B1 B1", ["B1", "?"]).standings() == [:accepted, :untested]
+  expect surveyed("B1 B1", ["B1", "B1"]).is_complete()
+}
+
+test "a cable with no wires is never complete" { expect not surveyed("", []).is_complete() }
+
+test "a repair disturbs the wires on the same terminals, and no others" {
+  expect surveyed("B1 B2 B3", ["B2", "?", "B3"]).disturbed_by([0]) == [0, 1]
+  expect surveyed("B1 B2 B3", ["B1", "B2", "B1"]).disturbed_by([0]) == [0, 2]
+  expect surveyed("B1 B2 B3", ["B9", "B2", "B9"]).disturbed_by([2]) == [0, 2]
+  expect surveyed("B1 B2 B1", ["B1", "B2", "B1"]).disturbed_by([0]) == [0, 2]
+
+  var joined_near = surveyed("B1 B2 B3", ["B1", "B2", "B3"])
+  joined_near.schedule.wires[2].near = at("A2")
+  expect joined_near.disturbed_by([1]) == [1, 2]
+}

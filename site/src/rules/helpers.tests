@@ -1,4 +1,8 @@
+import time
+import ./cable { Cable, Details }
 import ./limits { Limits, Megohms, Ohms }
+import ./log { Stamp }
+import ./person { Person }
 import ./reading { Insulation, Reading }
 import ./schedule { Schedule, Wire }
 import ./survey { Evidence, Survey }
@@ -49,4 +53,14 @@ pub fn surveyed(far_names: Str, found: [Str]) -> Survey {
   })
 
   Survey { schedule: schedule_to(far_names), limits: usual_limits, evidence }
+}
+
+pub fn named(name: Str) -> Person { Person.named(name) else panic("that's not a name") }
+
+pub fn by(name: Str) -> Stamp {
+  Stamp { by: named(name), at: time.parse("2027-01-08T09:30:00Z") else panic("that's a time") }
+}
+
+pub fn cable_to(far_names: Str) -> Cable {
+  Cable(Details { name: "SC-1" }, usual_limits, plan: schedule_to(far_names))
 }

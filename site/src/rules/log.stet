@@ -2,7 +2,7 @@
 // entries, and never by their times, since a device's clock can be wrong.
 import json { Json }
 import ./limits { Limits }
-import ./person { Name }
+import ./person { Person }
 import ./reading { Reading }
 
 pub data Test { wire: Size, reading: Reading }
@@ -13,19 +13,24 @@ pub data Repair { worked_on: List<Size>, reopened: List<Size> }
 pub type Event = test(Test) | repair(Repair) | new_limits(Limits) | sign_off
 
 // Who is making an entry, and when.
-pub data Stamp { by: Name, at: Moment }
+pub data Stamp { by: Person, at: Moment }
 
 pub data Entry { stamp: Stamp, event: Event, note: Text = "" }
 pub Entry is Json
-
-pub fn Entry.reading_of(self, wire: Int) -> Reading? {
-  if @event is :test(done) and done.wire == wire { done.reading } else { none }
-}
 
 pub fn Entry.tests(self, wire: Int) -> Bool { @event is :test(done) and done.wire == wire }
 
 pub fn Entry.reopens(self, wire: Int) -> Bool {
   @event is :repair(repair) and repair.reopened.any(other => other == wire)
+}
+
+pub fn Entry.names_only_wires_below(self, count: Size) -> Bool {
+  match @event {
+    :test(done) => done.wire < count
+    :repair(repair) => repair.reopened.all(wire => wire < count)
+      and repair.worked_on.all(wire => repair.reopened.has(wire))
+    :new_limits(_) | :sign_off => true
+  }
 }
 
 // Returns the position of the last test or repair of a wire.
@@ -34,15 +39,33 @@ pub fn latest(entries: [Entry], wire: Int) -> Size? {
 }
 
 // Whether this person made any repair that touched the wire.
-pub fn has_repaired(entries: [Entry], name: Str, wire: Int) -> Bool {
-  entries.any(entry => entry.reopens(wire) and person.is_same(entry.stamp.by, name))
+pub fn has_repaired(entries: [Entry], who: Person, wire: Int) -> Bool {
+  entries.any(entry => entry.reopens(wire) and entry.stamp.by.is_same(who))
 }
 
-pub fn has_repaired_any(entries: [Entry], name: Str) -> Bool {
-  entries.any(entry => entry.event is :repair(_) and person.is_same(entry.stamp.by, name))
+pub fn has_repaired_any(entries: [Entry], who: Person) -> Bool {
+  entries.any(entry => entry.event is :repair(_) and entry.stamp.by.is_same(who))
 }
 
 pub fn limits_after(entries: [Entry], first_limits: Limits) -> Limits {
-  last_change = entries.last_where(entry => entry.event is :new_limits(_))
-  if last_change?.event is some(:new_limits(changed)) { changed } else { first_limits }
+  position =
+    entries.find_last_where(entry => entry.event is :new_limits(_)) else return first_limits
+  if entries[position].event is :new_limits(changed) { changed } else { first_limits }
+}
+
+// Whether nobody has tested a wire after repairing it.
+pub fn is_independent(entries: [Entry]) -> Bool {
+  every later in 0..entries.size {
+    every earlier in 0..later { not entries[later].verifies_own(entries[earlier]) }
+  }
+}
+
+fn Entry.verifies_own(self, earlier: Entry) -> Bool {
+  @event is :test(done) and earlier.reopens(done.wire) and earlier.stamp.by.is_same(@stamp.by)
+}
+
+// A signature only stands until something else is recorded.
+pub fn signer(entries: [Entry]) -> Stamp? {
+  last = try entries.last()
+  if last.event is :sign_off { last.stamp } else { none }
 }

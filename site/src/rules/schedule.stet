@@ -22,7 +22,11 @@ pub fn Wire.post(self, end: End) -> Post {
   Post { end, terminal: if end == :near { @near } else { @far } }
 }
 
-pub fn Schedule.positions(self) -> List<Size> { List.filled_by(@wires.size, position => position) }
+pub fn Schedule.positions(self) -> List<Size> {
+  claim result.size == @wires.size and every wire in 0..@wires.size { result[wire] == wire }
+
+  List.filled_by(@wires.size, position => position)
+}
 
 // Returns the positions of the wires that are scheduled on a terminal.
 pub fn Schedule.wires_on(self, post: Post) -> List<Size> {

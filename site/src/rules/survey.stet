@@ -74,7 +74,35 @@ pub fn Survey.is_complete(self) -> Bool {
 // Returns the wires whose tests a repair of these ones reopens. Work on a terminal disturbs every
 // wire that's scheduled on it or has been found on it.
 pub fn Survey.disturbed_by(self, worked_on: [Size]) -> List<Size> {
-  @schedule.positions().filter(wire => worked_on.any(worked => @meet(worked, wire)))
+  require worked_on.all(wire => wire < @evidence.size)
+  claim result.all(wire => wire < @evidence.size)
+  claim every wire in 0..@evidence.size { result.has(wire) == @is_disturbed(wire, worked_on) }
+  claim worked_on.all(wire => result.has(wire))
+
+  var disturbed = List<Size>()
+  for wire in 0..@evidence.size {
+    invariant disturbed.all(other => other < wire)
+    invariant every other in 0..wire { disturbed.has(other) == @is_disturbed(other, worked_on) }
+
+    if @is_disturbed(wire, worked_on) { disturbed.push(wire) }
+  }
+
+  disturbed
+}
+
+pub fn Survey.is_disturbed(self, wire: Size, worked_on: [Size]) -> Bool {
+  worked_on.has(wire) or @is_handled(wire, worked_on) or @is_freed(wire, worked_on)
+}
+
+fn Survey.is_handled(self, wire: Size, worked_on: [Size]) -> Bool {
+  worked_on.any(worked => @meet(worked, wire))
+}
+
+// A repair wipes out the reading that had a wire on hold. That wire has to be tested again too, or
+// it would be accepted on no new evidence.
+fn Survey.is_freed(self, wire: Size, worked_on: [Size]) -> Bool {
+  @standing(wire) == :on_hold
+    and any other in 0..@evidence.size { @intrudes(other, wire) and @is_handled(other, worked_on) }
 }
 
 // Whether two wires have a terminal in common, on paper or in fact. A wire meets itself.

@@ -1,8 +1,8 @@
-import ./helpers { at, found_at, schedule_to, surveyed, usual_limits }
-import ./log { Event, Repair, Stamp, Test }
+import ./helpers { at, by, found_at, schedule_to, surveyed, usual_limits }
+import ./log { Event, Repair, Test }
 
 fn after(events: [Event]) -> Survey {
-  stamp = Stamp { by: "Ana", at: Clock.now() }
+  stamp = by("Ana")
   Survey(schedule_to("B1 B2"), usual_limits, events.map(event => Entry { stamp, event }))
 }
 
@@ -42,4 +42,8 @@ test "a repair disturbs the wires on the same terminals, and no others" {
   var joined_near = surveyed("B1 B2 B3", ["B1", "B2", "B3"])
   joined_near.schedule.wires[2].near = at("A2")
   expect joined_near.disturbed_by([1]) == [1, 2]
+}
+
+test "a repair reopens a wire that it would otherwise take off hold" {
+  expect surveyed("B1 B2 B3", ["B2", "B2", "B1"]).disturbed_by([2]) == [0, 1, 2]
 }

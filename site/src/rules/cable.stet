@@ -1,0 +1,125 @@
+// One cable's schedule and log. Every change goes through the methods here, and a saved cable is
+// checked against the same claims as it's read.
+import json { Json }
+import ./limits { Limits }
+import ./log { Entry, Repair, Stamp, Test }
+import ./reading { Reading }
+import ./schedule { Label, Schedule }
+import ./survey { Survey }
+
+pub data Details {
+  name: Label,
+  project: Text = "",
+  near_end: Text = "",
+  far_end: Text = "",
+  instruments: Text = "",
+}
+
+pub type Cable {
+  pub readonly details: Details,
+  pub readonly schedule: Schedule,
+  pub readonly first_limits: Limits,
+  pub readonly entries: List<Entry>,
+  pub readonly is_practice: Bool,
+}
+  claim @entries.is_empty() or @schedule.is_ready()
+  claim every entry in @entries { entry.names_only_wires_below(@schedule.wires.size) }
+  claim log.is_independent(@entries)
+  claim if log.signer(@entries) is some(stamp) {
+    Survey(@schedule, @first_limits, @entries).is_complete()
+      and not log.has_repaired_any(@entries, stamp.by)
+  }
+  // Nothing is ever taken out of the log, and the schedule that it refers to never changes.
+  claim every method {
+    @entries.size >= old @entries.size
+      and @entries[..old @entries.size] == old @entries
+      and @is_practice == old @is_practice
+      and (old @entries.is_empty()
+        or (@schedule == old @schedule and @first_limits == old @first_limits))
+  }
+
+pub Cable is Json
+
+pub table Refusal  | message: Str {
+  schedule_unready | "The schedule has to be finished first."
+  schedule_fixed   | "The schedule can't change once testing has begun."
+  no_such_wire     | "That wire isn't in the schedule."
+  no_wires_named   | "Choose the wires that were worked on."
+  own_repair       | "Whoever made a repair can't verify it. Hand over to someone else."
+  needs_reason     | "Add a note that says why."
+  incomplete       | "Every wire has to pass before the certificate is signed."
+  signed           | "The certificate has already been signed."
+}
+
+pub fn Cable.new(
+  details: Details,
+  limits: Limits,
+  plan: Schedule = Schedule {},
+  is_practice: Bool = false,
+) -> Cable {
+  Cable { details, schedule: plan, first_limits: limits, entries: [], is_practice }
+}
+
+pub fn Cable.survey(self) -> Survey { Survey(@schedule, @first_limits, @entries) }
+
+// The survey as it was when the log had only `count` entries.
+pub fn Cable.survey_after(self, count: Size) -> Survey {
+  Survey(@schedule, @first_limits, @entries[..count])
+}
+
+pub fn Cable.limits(self) -> Limits { log.limits_after(@entries, @first_limits) }
+
+pub fn Cable.signer(self) -> Stamp? { log.signer(@entries) }
+
+pub fn Cable.set_details(edit self, details: Details) {
+  if @signer() is not none { fail Refusal.signed }
+  @details = details
+}
+
+pub fn Cable.set_schedule(edit self, plan: Schedule) {
+  if not @entries.is_empty() { fail Refusal.schedule_fixed }
+  @schedule = plan
+}
+
+pub fn Cable.set_first_limits(edit self, limits: Limits) {
+  if not @entries.is_empty() { fail Refusal.needs_reason }
+  @first_limits = limits
+}
+
+// Once testing has begun, new limits can turn a fail into a pass, so they go in the log.
+pub fn Cable.correct_limits(edit self, limits: Limits, stamp: Stamp, reason: Str) {
+  if not @schedule.is_ready() { fail Refusal.schedule_unready }
+  if reason.is_blank() { fail Refusal.needs_reason }
+  @entries.push(Entry { stamp, event: :new_limits(limits), note: reason })
+}
+
+// A wire that has failed seldom mends itself. Asking why discourages a repair that isn't recorded.
+pub fn Cable.needs_reason(self, wire: Size, measured: Reading) -> Bool {
+  now = @survey()
+  now.standing(wire) == :failed and measured.passes(now.intended(wire), now.limits)
+}
+
+pub fn Cable.record_test(edit self, wire: Size, measured: Reading, stamp: Stamp, note: Str = "") {
+  if not @schedule.is_ready() { fail Refusal.schedule_unready }
+  if wire >= @schedule.wires.size { fail Refusal.no_such_wire }
+  if log.has_repaired(@entries, stamp.by, wire) { fail Refusal.own_repair }
+  if note.is_blank() and @needs_reason(wire, measured) { fail Refusal.needs_reason }
+  @entries.push(Entry { stamp, event: :test(Test { wire, reading: measured }), note })
+}
+
+pub fn Cable.record_repair(edit self, worked_on: [Size], stamp: Stamp, work: Str) {
+  if not @schedule.is_ready() { fail Refusal.schedule_unready }
+  if worked_on.is_empty() { fail Refusal.no_wires_named }
+  if worked_on.any(wire => wire >= @schedule.wires.size) { fail Refusal.no_such_wire }
+  if work.is_blank() { fail Refusal.needs_reason }
+  repair = Repair { worked_on, reopened: @survey().disturbed_by(worked_on) }
+  @entries.push(Entry { stamp, event: :repair(repair), note: work })
+}
+
+// A signature vouches for every repair, so it can't come from anyone who made one.
+pub fn Cable.sign(edit self, stamp: Stamp) {
+  if @signer() is not none { fail Refusal.signed }
+  if not @survey().is_complete() { fail Refusal.incomplete }
+  if log.has_repaired_any(@entries, stamp.by) { fail Refusal.own_repair }
+  @entries.push(Entry { stamp, event: :sign_off })
+}

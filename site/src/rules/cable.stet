@@ -100,6 +100,13 @@ pub fn Cable.needs_reason(self, wire: Size, measured: Reading) -> Bool {
 }
 
 pub fn Cable.record_test(edit self, wire: Size, measured: Reading, stamp: Stamp, note: Str = "") {
+  spec is_allowed = old (@schedule.is_ready()
+    and wire < @schedule.wires.size
+    and not log.has_repaired(@entries, stamp.by, wire)
+    and not (note.is_blank() and @needs_reason(wire, measured)))
+  claim succeeds == is_allowed
+  claim if succeeds { @survey().reading(wire) == measured } else { identical(self, old self) }
+
   if not @schedule.is_ready() { fail Refusal.schedule_unready }
   if wire >= @schedule.wires.size { fail Refusal.no_such_wire }
   if log.has_repaired(@entries, stamp.by, wire) { fail Refusal.own_repair }
@@ -108,16 +115,45 @@ pub fn Cable.record_test(edit self, wire: Size, measured: Reading, stamp: Stamp,
 }
 
 pub fn Cable.record_repair(edit self, worked_on: [Size], stamp: Stamp, work: Str) {
+  // It reopens each wire that was worked on, and each that has a terminal in common with one.
+  claim if succeeds {
+    every wire in 0..@schedule.wires.size {
+      if worked_on.any(worked => worked == wire or (old @survey()).meet(worked, wire)) {
+        @survey().standing(wire) == :reopened
+      }
+    }
+  }
+
+  // No wire comes to be accepted because of a repair alone.
+  claim every wire in 0..@schedule.wires.size {
+    if @survey().standing(wire) == :accepted { (old @survey()).standing(wire) == :accepted }
+  }
+
   if not @schedule.is_ready() { fail Refusal.schedule_unready }
   if worked_on.is_empty() { fail Refusal.no_wires_named }
   if worked_on.any(wire => wire >= @schedule.wires.size) { fail Refusal.no_such_wire }
   if work.is_blank() { fail Refusal.needs_reason }
-  repair = Repair { worked_on, reopened: @survey().disturbed_by(worked_on) }
+  before = @survey()
+  repair = Repair { worked_on, reopened: before.disturbed_by(worked_on) }
+  spec (earlier, recorded) = (@entries, repair)
   @entries.push(Entry { stamp, event: :repair(repair), note: work })
+  proof survey.a_repair_only_reopens(@schedule, @first_limits, earlier, @entries, recorded)
+  prove survey.is_after_repair(@survey(), before, worked_on)
+  prove every wire in 0..@schedule.wires.size {
+    if @survey().standing(wire) == :accepted { before.standing(wire) == :accepted }
+  } by {
+    survey.a_repair_accepts_nothing(@survey(), before, worked_on, wire)
+  }
 }
 
 // A signature vouches for every repair, so it can't come from anyone who made one.
 pub fn Cable.sign(edit self, stamp: Stamp) {
+  claim succeeds
+    == old (@signer() is none
+      and @survey().is_complete()
+      and not log.has_repaired_any(@entries, stamp.by))
+  claim if succeeds { @signer() == stamp }
+
   if @signer() is not none { fail Refusal.signed }
   if not @survey().is_complete() { fail Refusal.incomplete }
   if log.has_repaired_any(@entries, stamp.by) { fail Refusal.own_repair }

@@ -1,0 +1,67 @@
+// What someone who relies on a certificate has to be able to count on. These claims are worded from
+// the brief, and hold for every Cable, however it was made or loaded.
+import ./cable { Cable }
+import ./log
+import ./reading
+import ./schedule { Post }
+import ./survey { Survey }
+import ./terminal { Terminal }
+
+// Entry `at` is this wire's own passing test. Every repair that touched the wire came before it,
+// and was made by someone else.
+spec fn is_verified_by(it: Cable, wire: Size, at: Size) -> Bool {
+  it.entries[at].event is :test(done)
+    and done.wire == wire
+    and reading.is_good(done.reading, it.schedule.wires[wire].far, it.limits())
+    and every other in 0..it.entries.size {
+      if it.entries[other].event is :repair(repair) and touches(repair, wire) {
+        other < at and not it.entries[other].stamp.by.is_same(it.entries[at].stamp.by)
+      }
+    }
+}
+
+spec fn touches(repair: log.Repair, wire: Size) -> Bool {
+  repair.worked_on.has(wire) or repair.reopened.has(wire)
+}
+
+pub proof fn an_accepted_wire_was_verified(it: Cable, wire: Size) {
+  require wire < it.schedule.wires.size and it.survey().standing(wire) == :accepted
+  claim log.latest(it.entries, wire) is some(at) and is_verified_by(it, wire, at)
+}
+
+// If another wire's latest result has it on an accepted wire's terminal, the schedule says so.
+pub proof fn no_terminal_is_accepted_twice(it: Cable, wire: Size, other: Size, far: Terminal) {
+  require wire < it.schedule.wires.size and other < it.schedule.wires.size and wire != other
+  require it.survey().standing(wire) == :accepted
+  require it.survey().is_found_at(wire, far) and it.survey().is_found_at(other, far)
+  claim it.schedule.wires[wire].far == far and it.schedule.wires[other].far == far
+  claim it.schedule.shared.has(Post { end: :far, terminal: far })
+}
+
+pub proof fn no_near_terminal_is_tested_twice(it: Cable, wire: Size, other: Size) {
+  require other < wire < it.schedule.wires.size and not it.entries.is_empty()
+  require it.schedule.wires[wire].near == it.schedule.wires[other].near
+  claim it.schedule.shared.has(Post { end: :near, terminal: it.schedule.wires[wire].near })
+}
+
+pub proof fn a_signature_covers_every_wire(it: Cable) {
+  require it.signer() is not none
+  claim it.schedule.wires.size > 0
+  claim every wire in 0..it.schedule.wires.size { it.survey().standing(wire) == :accepted }
+  claim every entry in it.entries {
+    if entry.event is :repair(_) and it.signer() is some(stamp) {
+      not entry.stamp.by.is_same(stamp.by)
+    }
+  }
+}
+
+// The rules don't keep their promises by refusing everything.
+pub proof fn a_sound_cable_is_complete(it: Survey) {
+  require it.evidence.size > 0
+  require every wire in 0..it.evidence.size {
+    it.evidence[wire] is :measured(measured)
+      and reading.is_good(measured, it.schedule.wires[wire].far, it.limits)
+  }
+
+  claim it.is_complete()
+}

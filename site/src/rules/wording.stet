@@ -1,0 +1,48 @@
+// Writes wires, terminals and readings as a tester would.
+import ./limits { Hundredths, Limits, Ohms }
+import ./reading { Insulation }
+import ./schedule { Schedule }
+import ./terminal { Terminal }
+
+// Gives "a", "a and b" or "a, b and c".
+pub fn listed(items: [Text]) -> Text {
+  match items {
+    [] => ""
+    [only] => only
+    else => "{items[..items.size - 1].join(", ")} and {items[items.size - 1]}"
+  }
+}
+
+pub fn labels(plan: Schedule, wires: [Size]) -> Text {
+  listed(wires.map(wire => plan.wires[wire].label))
+}
+
+// Gives "wire 3" or "wires 3 and 4".
+pub fn wires_named(plan: Schedule, wires: [Size]) -> Text {
+  "{if wires.size == 1 { "wire" } else { "wires" }} {labels(plan, wires)}"
+}
+
+pub fn capitalized(text: Str) -> Text {
+  first = text.first_bytes(1)
+  first.upper_ascii() + text[first.size..]
+}
+
+pub fn terminals(found: [Terminal]) -> Text {
+  if found.is_empty() { "nowhere" } else { listed(found.map(far => far.name())) }
+}
+
+// Leaves off the zeros after the point, as a meter does for a large reading.
+pub fn short_number(number: Hundredths) -> Text {
+  text = "{number}"
+  text.strip_suffix(".00") else text.strip_suffix("0") else text
+}
+
+pub fn insulation(measured: Insulation) -> Text {
+  "{if measured.is_off_scale { ">" } else { "" }}{short_number(measured.megohms)} MΩ"
+}
+
+pub fn resistance(ohms: Ohms?) -> Text {
+  if ohms is some(known) { "{known} Ω" } else { "open" }
+}
+
+pub fn band(limits: Limits) -> Text { "{limits.band().low} to {limits.band().high} Ω" }

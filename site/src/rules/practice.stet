@@ -1,0 +1,110 @@
+// A made-up cable with hidden faults, and a meter that reads it, for trying the page out.
+import ./cable { Cable, Details }
+import ./limits { Hundredths, Limits }
+import ./log { Stamp }
+import ./person { Person }
+import ./reading { Insulation, Reading }
+import ./schedule { Post, Schedule, Wire }
+import ./terminal { Terminal }
+
+pub const crew: List<Text> = ["Ana Ruiz", "Ben Okafor"]
+
+const connections: List<(Text, Text)> = [
+  ("Signal 4 red", "B1"),
+  ("Signal 4 yellow", "B2"),
+  ("Signal 4 green", "B3"),
+  ("Signal 4 return", "B4"),
+  ("Track 4T feed", "B5"),
+  ("Track 4T return", "B6"),
+  ("Crossing bell", "B7"),
+  ("Case heater", "B8"),
+  ("Switch 7 normal", "C1"),
+  ("Switch 7 reverse", "C2"),
+  ("Detect normal", "C3"),
+  ("Detect reverse", "C4"),
+  ("Common return", "D1"),
+  ("Common return", "D1"),
+]
+
+// Each defect lasts until a repair has reopened all of its wires.
+table Defect | wires: List<Size> {
+  swap       | [0, 2]
+  touch      | [4, 5]
+  cut        | [6]
+  bad_joint  | [7]
+  shift      | [8, 9, 10, 11]
+}
+
+// The first of these is half of the swap, so the newcomer's first test reveals it.
+const left_to_test: List<Size> = [2, 12, 13]
+
+fn at(name: Str) -> Terminal { terminal.parse(name) else panic("{name} is a terminal") }
+
+fn plan() -> Schedule {
+  wires = List.filled_by(connections.size, wire => {
+    (circuit, far) = connections[wire]
+    Wire { label: "{wire + 1}", circuit, near: at("A{wire + 1}"), far: at(far) }
+  })
+
+  Schedule { wires, shared: [Post { end: :far, terminal: at("D1") }] }
+}
+
+fn untested() -> Cable {
+  details = Details {
+    name: "Practice cable 14C",
+    project: "Millbrook Junction resignaling",
+    near_end: "Signal house",
+    far_end: "Case 4",
+    instruments: "Practice meter",
+  }
+
+  limits = Limits {
+    length: 620,
+    ohms_per_km: 12.10,
+    tolerance: 10,
+    allowance: 0.20,
+    least_insulation: 100,
+    test_volts: 500,
+  }
+
+  Cable(details, limits, plan: plan(), is_practice: true)
+}
+
+// Returns the practice cable with most of its wires tested, a minute apart, up to `now`.
+pub fn started(now: Moment) -> Cable {
+  by = Person.named(crew[0]) else panic("the crew have names")
+  var it = untested()
+  for wire in 0..connections.size {
+    if left_to_test.has(wire) { continue }
+    stamp = Stamp { by, at: now - 1m * (connections.size - wire) }
+    it.record_test(wire, meter(it, wire), stamp) catch _ { panic("a first test is allowed") }
+  }
+
+  it
+}
+
+// Returns what the meter shows for a wire, after the repairs that have been recorded so far.
+pub fn meter(it: Cable, wire: Size) -> Reading {
+  intended = it.schedule.wires[wire].far
+  off_scale = Insulation { megohms: 999, is_off_scale: true }
+  sound = Reading {
+    found: [intended],
+    resistance: Hundredths.units(741 + wire * 7 % 23),
+    to_ground: off_scale,
+    to_wires: Insulation { megohms: Hundredths.units((720 + wire * 37 % 200) * 100) },
+  }
+
+  defect = Defect.all.first_where(defect => defect.wires.has(wire) and not is_mended(it, defect))
+    else return sound
+  match defect {
+    :swap => Reading { ..sound, found: [at(if wire == 0 { "B3" } else { "B1" })] }
+    :touch => Reading { ..sound, found: [at("B5"), at("B6")], to_wires: Insulation { megohms: 0 } }
+    :cut => Reading { ..sound, found: [], resistance: none }
+    :bad_joint => Reading { ..sound, resistance: 11.84 }
+    :shift => Reading { ..sound, found: [intended.along(1) else intended] }
+  }
+}
+
+fn is_mended(it: Cable, defect: Defect) -> Bool {
+  defect.wires.all(wire => it.entries.any(entry => entry.reopens(wire)))
+}

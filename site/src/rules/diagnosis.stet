@@ -50,7 +50,7 @@ fn wires_with(now: Survey, fault: Fault) -> List<Size> {
 }
 
 // Gathers the wires that share their terminals with one that comes out at several.
-fn touching_groups(now: Survey) -> List<Finding> {
+pub fn touching_groups(now: Survey) -> List<Finding> {
   var groups = List<Finding>()
   for wire in wires_with(now, :touching) {
     var joined = now.schedule.positions().filter(other => is_joined(now, wire, other))

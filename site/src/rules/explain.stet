@@ -69,14 +69,12 @@ fn hold_detail(now: Survey, wires: [Size]) -> Text {
 }
 
 fn all_found(now: Survey, wires: [Size]) -> List<Terminal> {
-  terminal.in_order(
-    wires.filter_map(wire => now.reading(wire)).flat_map(measured => measured.found)
-  )
+  terminal.in_order(wires.flat_map(wire => now.found(wire)))
 }
 
 fn whereabouts(now: Survey, wire: Size) -> Text {
   subject = capitalized(wires_named(now.schedule, [wire]))
-  "{subject} comes out at {terminals(all_found(now, [wire]))} instead of {now.intended(wire).name()}."
+  "{subject} comes out at {terminals(now.found(wire))} instead of {now.intended(wire).name()}."
 }
 
 fn shifted_part(now: Survey, wire: Size, is_whole_row: Bool) -> Text {

@@ -39,6 +39,10 @@ pub fn Survey.reading(self, wire: Size) -> Reading? {
 
 pub fn Survey.intended(self, wire: Size) -> Terminal { @schedule.wires[wire].far }
 
+pub fn Survey.found(self, wire: Size) -> List<Terminal> {
+  if @evidence[wire] is :measured(measured) { measured.found } else { [] }
+}
+
 pub fn Survey.is_found_at(self, wire: Size, far: Terminal) -> Bool {
   @evidence[wire] is :measured(measured) and measured.found.has(far)
 }

@@ -1,0 +1,13 @@
+// A wire's standing, by its shape and its word as well as its color.
+import icons { Icon }
+import ../rules/survey { Standing }
+
+pub view StandingIcon(standing: Standing) {
+  match standing {
+    :untested => <Icon name={icons.circle_dashed}/>
+    :reopened => <Icon name={icons.rotate_ccw}/>
+    :failed => <Icon name={icons.x}/>
+    :on_hold => <Icon name={icons.pause}/>
+    :accepted => <Icon name={icons.check}/>
+  }
+}

@@ -1,0 +1,19 @@
+// The first screen, which shows what the page does.
+import ../rules/practice
+import ./diagram { Diagram }
+
+pub view Home() {
+  var sample = practice.started(Clock.now())
+
+  <title>"Signal Cable Test Certificate"</title>
+  <main class="home">
+    <section class="pitch">
+      <h1>"Prove every wire goes where the schedule says."</h1>
+      <p class="lead">
+        "Enter what the meter shows. The form works out what’s swapped, shifted, broken or touching, "
+        "reopens the tests after each repair, and keeps the whole story on the certificate."
+      </p>
+    </section>
+    <Diagram now={@sample.survey()} details={@sample.details}/>
+  </main>
+}

@@ -9,12 +9,12 @@ import ./terminal { Terminal }
 pub type Evidence = untested | reopened | measured(Reading)
 
 // A wire is on hold if its own readings pass, but another wire has been found on its terminal.
-pub table Standing | label: Str {
-  untested         | "Not tested"
-  reopened         | "Retest"
-  failed           | "Fail"
-  on_hold          | "On hold"
-  accepted         | "Pass"
+pub table Standing | label: Str   | counted_as: Str {
+  untested         | "Not tested" | "not tested"
+  reopened         | "Retest"     | "to retest"
+  failed           | "Fail"       | "failed"
+  on_hold          | "On hold"    | "on hold"
+  accepted         | "Pass"       | "passed"
 }
 
 pub data Survey { schedule: Schedule, limits: Limits, evidence: List<Evidence> }

@@ -1,5 +1,8 @@
 // The first screen, which shows what the page does.
+import icons { Icon }
+import router
 import ../rules/practice
+import ../store
 import ./diagram { Diagram }
 
 pub view Home() {
@@ -13,7 +16,18 @@ pub view Home() {
         "Enter what the meter shows. The form works out what’s swapped, shifted, broken or touching, "
         "reopens the tests after each repair, and keeps the whole story on the certificate."
       </p>
+      <div class="row">
+        <button class="primary" on.click={start_practice()}>
+          <Icon name={icons.play}/>"Try the practice cable"
+        </button>
+      </div>
     </section>
     <Diagram now={@sample.survey()} details={@sample.details}/>
   </main>
+}
+
+fn start_practice() {
+  id = store.add(practice.started(Clock.now()))
+  store.set_tester(id, practice.crew[0])
+  router.push("/?cable={id}")
 }

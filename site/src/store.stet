@@ -1,0 +1,34 @@
+// The cables that this browser has saved, and who is testing each of them.
+import page
+import storage
+import ./rules/cable { Cable, Refusal }
+import ./rules/log { Stamp }
+import ./rules/person { Person }
+
+live saved = storage.records<Cable>("cables")
+live testers = storage.slot("testers", Map<Text, Text>())
+
+pub live cables = @saved.all
+pub live is_loading = @saved.is_loading
+pub live is_unavailable = @saved.is_unavailable
+pub live unreadable_count = @saved.unreadable.size
+
+// Returns the new cable's id.
+pub fn add(take it: Cable) -> Text {
+  id = page.uuid()
+  @saved.set(id, it)
+  id
+}
+
+// Makes a change to the newest copy of a cable, and returns the reason if it's refused.
+pub fn change(id: Str, make_change: fn(edit Cable) fails Refusal) -> Text? {
+  was_found = @saved.change(id, make_change) catch refusal { return refusal.message }
+  if was_found { none } else { "This cable has been deleted." }
+}
+
+// The name is kept for each cable, so that one from practice can't end up on a real certificate.
+pub fn tester(id: Str) -> Text { @testers.value.get(id) else "" }
+
+pub fn set_tester(id: Str, name: Str) { @testers.change(it => it[id] = name) }
+
+pub fn stamp(name: Str) -> Stamp? { Stamp { by: try Person.named(name), at: Clock.now() } }

@@ -1,0 +1,19 @@
+.bench {
+  display: grid;
+  grid-template: "entry picture advice" / 21.5rem minmax(0, 1fr) 21rem;
+  align-items: start;
+  gap: 1.25rem;
+}
+.entry { grid-area: entry; position: sticky; top: 0.75rem }
+.picture { grid-area: picture }
+.advice { grid-area: advice }
+.key { margin: 0.5rem 0 0; color: var(--muted-foreground); font-size: 0.8rem; text-align: center }
+
+@media (width < 76rem) {
+  .bench { grid-template: "entry picture" auto "entry advice" 1fr / 20rem minmax(0, 1fr) }
+}
+
+@media (width < 48rem) {
+  .bench { grid-template: "entry" "picture" "advice" / minmax(0, 1fr) }
+  .entry { position: static }
+}

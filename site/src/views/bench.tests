@@ -1,0 +1,25 @@
+import test_tabs { css }
+import ./helpers { diagnoses, open_practice, tally }
+
+with test_tabs
+
+test "the practice cable opens part tested, and is still there after a reload" {
+  tab = open_practice()
+  tab.reload()
+  expect tally(tab) == "2 passed, 9 failed, 3 not tested"
+  expect diagnoses(tab) == [
+    "Row C is shifted by one terminal",
+    "Wire 1 is on the wrong terminal",
+    "Wires 5 and 6 are touching",
+    "Wire 7 is broken",
+    "Wire 8 has too much resistance",
+  ]
+}
+
+test "pointing at a finding dims the other wires" {
+  tab = open_practice()
+  tab.hover(css("h3", text: "Wires 5 and 6 are touching"))
+  expect tab.count(css(".trace.dimmed")) == 12
+  tab.hover(css("h1"))
+  expect tab.count(css(".trace.dimmed")) == 0
+}

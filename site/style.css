@@ -33,3 +33,19 @@
   text-decoration: none;
 }
 .masthead a svg { color: #ffc247 }
+
+.standing {
+  display: inline-flex;
+  align-items: center;
+  gap: 0.25rem;
+  padding: 0.1rem 0.55rem 0.1rem 0.4rem;
+  border-radius: 99px;
+  color: var(--tone);
+  background: color-mix(in srgb, var(--tone) 12%, transparent);
+  font-size: 0.78rem;
+  font-weight: 650;
+  white-space: nowrap;
+}
+.standing svg { width: 13px; height: 13px; stroke-width: 3 }
+
+.field { display: grid; grid-template-columns: minmax(0, 1fr); gap: 0.2rem }

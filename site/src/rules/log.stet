@@ -69,3 +69,13 @@ pub fn signer(entries: [Entry]) -> Stamp? {
   last = try entries.last()
   if last.event is :sign_off { last.stamp } else { none }
 }
+
+// Returns each name in the log once, after those that come `first`.
+pub fn names(entries: [Entry], first: [Text] = []) -> List<Text> {
+  var known: List<Text> = first
+  for entry in entries {
+    if not known.has(entry.stamp.by.name) { known.push(entry.stamp.by.name) }
+  }
+
+  known
+}

@@ -74,6 +74,24 @@ pub fn Survey.standings(self) -> List<Standing> {
   @schedule.positions().map(wire => @standing(wire))
 }
 
+// Returns the survey as it would be if this reading were recorded.
+pub fn Survey.supposing(self, wire: Size, measured: Reading) -> Survey {
+  var after = self
+  after.evidence[wire] = :measured(measured)
+  after
+}
+
+// Returns the wires that are waiting for a result.
+pub fn Survey.open_wires(self) -> List<Size> {
+  @schedule.positions().filter(wire => @evidence[wire] is :untested | :reopened)
+}
+
+// Returns the first wire from `start` on that's waiting for a result, going round if need be.
+pub fn Survey.next_to_test(self, start: Size) -> Size? {
+  open = @open_wires()
+  open.first_where(wire => wire >= start) else try open.first()
+}
+
 pub fn Survey.is_complete(self) -> Bool {
   not @evidence.is_empty() and every wire in 0..@evidence.size { @standing(wire) == :accepted }
 }

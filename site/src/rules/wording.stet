@@ -1,6 +1,6 @@
 // Writes wires, terminals and readings as a tester would.
 import ./limits { Hundredths, Limits, Ohms }
-import ./reading { Insulation }
+import ./reading { Fault, Insulation }
 import ./schedule { Schedule }
 import ./terminal { Terminal }
 
@@ -37,8 +37,10 @@ pub fn short_number(number: Hundredths) -> Text {
   text.strip_suffix(".00") else text.strip_suffix("0") else text
 }
 
-pub fn insulation(measured: Insulation) -> Text {
-  "{if measured.is_off_scale { ">" } else { "" }}{short_number(measured.megohms)} MΩ"
+pub fn insulation(measured: Insulation) -> Text { "{megohms(measured)} MΩ" }
+
+pub fn megohms(measured: Insulation) -> Text {
+  "{if measured.is_off_scale { ">" } else { "" }}{short_number(measured.megohms)}"
 }
 
 pub fn resistance(ohms: Ohms?) -> Text {
@@ -46,3 +48,9 @@ pub fn resistance(ohms: Ohms?) -> Text {
 }
 
 pub fn band(limits: Limits) -> Text { "{limits.band().low} to {limits.band().high} Ω" }
+
+pub fn faults(found: [Fault]) -> Text { found.map(fault => fault.label.lower_ascii()).join(", ") }
+
+pub fn insulation_limit(limits: Limits) -> Text {
+  "{short_number(limits.least_insulation)} MΩ or more at {limits.test_volts} V"
+}

@@ -11,3 +11,9 @@ pub view StandingIcon(standing: Standing) {
     :accepted => <Icon name={icons.check}/>
   }
 }
+
+pub view StandingBadge(standing: Standing) {
+  <span class="standing is-{standing.name}">
+    <StandingIcon standing={standing}/>{standing.label}
+  </span>
+}

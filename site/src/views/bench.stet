@@ -1,18 +1,60 @@
-// Where the testing is done: the diagram, and what the readings suggest.
+// Where the testing is done: the form for a wire, the diagram, and what the readings suggest.
+import widgets/toasts
+import ../drafts
 import ../rules/cable { Cable }
 import ../rules/diagnosis { Finding }
 import ../rules/survey { Survey }
+import ../rules/wording
+import ../store
+import ./badges
 import ./diagram { Diagram }
 import ./findings { Findings }
+import ./test_form { TestForm }
 
 pub view Bench(id: Text, it: Cable, now: Survey) {
+  var chosen: Size = now.next_to_test(0) else 0
   var pointed_at: Finding? = none
-  live found = diagnosis.findings(now)
+
+  // Until testing begins, another tab can shorten the schedule.
+  live wire: Size = if @chosen < now.evidence.size { @chosen } else { 0 }
+  live draft = drafts.key_for(id, it, @wire)
+  live found = diagnosis.findings(now).sorted_by(finding => finding.wires[0])
   live in_focus = @found.first_where(finding => finding == @pointed_at)?.wires else []
 
-  <div class="bench" data-cable={id}>
+  fn choose(next: Size) {
+    @chosen = next
+    Window.focus("found")
+  }
+
+  fn move_on() {
+    after = (store.cables.get(id) else return).survey()
+    name = wording.capitalized(wording.wires_named(after.schedule, [@wire]))
+    toasts.show("{name} recorded: {after.standing(@wire).counted_as}", duration: 2s)
+    choose(after.next_to_test(@wire) else @wire)
+  }
+
+  <div class="bench">
+    <section class="entry card" aria-label="Test a wire">
+      <WireHeading now={now} wire={@wire} on.choose={@chosen = value}/>
+      <TestForm
+        key={@draft}
+        id={id}
+        it={it}
+        now={now}
+        wire={@wire}
+        draft={@draft}
+        on.record={move_on()}
+      />
+    </section>
     <div class="picture">
-      <Diagram now={now} details={it.details} in_focus={@in_focus}/>
+      <Diagram
+        now={now}
+        details={it.details}
+        selected={@wire}
+        in_focus={@in_focus}
+        can_pick={true}
+        on.pick={choose(value)}
+      />
       <p class="key">
         "A solid line is what was measured. A dotted line is what the schedule intends."
       </p>
@@ -21,4 +63,23 @@ pub view Bench(id: Text, it: Cable, now: Survey) {
       <Findings now={now} found={@found} on.point={@pointed_at = value}/>
     </div>
   </div>
+}
+
+view WireHeading(now: Survey, wire: Size, on.choose: Size) {
+  <header>
+    <select aria-label="Wire" value={wire} on.change={on.choose(value)}>
+      for position, other in now.schedule.wires key position {
+        <option value={position}>
+          "Wire {other.label}" if not other.circuit.is_blank() { " · {other.circuit}" }
+        </option>
+      }
+    </select>
+    <p class="route">
+      "Feed "
+      <b>{now.schedule.wires[wire].near.name()}</b>
+      ", expect "
+      <b>{now.intended(wire).name()}</b>
+    </p>
+    <badges.StandingBadge standing={now.standing(wire)}/>
+  </header>
 }

@@ -8,11 +8,11 @@ test "the practice cable opens part tested, and is still there after a reload" {
   tab.reload()
   expect tally(tab) == "2 passed, 9 failed, 3 not tested"
   expect diagnoses(tab) == [
-    "Row C is shifted by one terminal",
     "Wire 1 is on the wrong terminal",
     "Wires 5 and 6 are touching",
     "Wire 7 is broken",
     "Wire 8 has too much resistance",
+    "Row C is shifted by one terminal",
   ]
 }
 

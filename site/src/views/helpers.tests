@@ -9,3 +9,21 @@ pub fn open_practice() -> BrowserTab {
 pub fn tally(tab: BrowserTab) -> Text { tab.texts(css(".tally li")).join(", ") }
 
 pub fn diagnoses(tab: BrowserTab) -> List<Text> { tab.texts(css(".finding h3")) }
+
+pub fn selected(tab: BrowserTab) -> Text { tab.name_of(css(".lane[aria-pressed=true]")) }
+
+pub fn pick(tab: BrowserTab, wire: Int) { tab.click(css(".lane[aria-label^='Wire {wire}:']")) }
+
+pub fn fill(tab: BrowserTab, found: Str, ohms: Str = "7.5") {
+  tab.type("Comes out at", found)
+  tab.type("Resistance", ohms)
+  tab.type("To ground", ">999")
+  tab.type("To other wires", "850")
+}
+
+pub fn record(tab: BrowserTab, found: Str, ohms: Str = "7.5") {
+  fill(tab, found, ohms: ohms)
+  tab.click("Record result")
+}
+
+pub fn alerts(tab: BrowserTab) -> List<Text> { tab.texts(css("p.alert")) }

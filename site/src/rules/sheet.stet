@@ -1,0 +1,80 @@
+// One wire's readings as they're typed, and the Reading that they make.
+import ./limits { Hundredths, Megohms, Ohms }
+import ./reading { Insulation, Reading }
+import ./terminal { Row, Terminal }
+import ./wording
+
+pub data Sheet {
+  found: Text = "",
+  resistance: Text = "",
+  to_ground: Text = "",
+  to_wires: Text = "",
+  note: Text = "",
+}
+
+pub table Field | hint: Str {
+  found         | "Give each terminal that it comes out at, as in B3 or B5, B6. If there’s none, say none."
+  resistance    | "Give the resistance in ohms, to two decimal places at most."
+  to_ground     | "Give the insulation to ground in megohms, as in 850 or >999."
+  to_wires      | "Give the insulation to the other wires in megohms, as in 850 or >999."
+}
+
+pub const no_terminal = "none"
+
+pub fn Sheet.of(measured: Reading) -> Sheet {
+  names = measured.found.map(far => far.name())
+  Sheet {
+    found: if names.is_empty() { no_terminal } else { names.join(", ") },
+    resistance: if measured.resistance is some(ohms) { "{ohms}" } else { "" },
+    to_ground: wording.megohms(measured.to_ground),
+    to_wires: wording.megohms(measured.to_wires),
+  }
+}
+
+// A blank doesn't count, so that a skipped field is never recorded as a broken wire.
+pub fn Sheet.says_broken(self) -> Bool {
+  @found.trim().lower_ascii() is "none" | "nowhere" | "open"
+}
+
+// Fails with the first field that can't be read. A bare number is a terminal on `usual_row`.
+pub fn Sheet.read(self, usual_row: Row) -> Reading {
+  var found = List<Terminal>(), resistance: Ohms? = none
+  if not @says_broken() {
+    found = read_terminals(@found, usual_row) else fail Field.found
+    resistance = some(read_ohms(@resistance) else fail Field.resistance)
+  }
+
+  to_ground = read_insulation(@to_ground) else fail Field.to_ground
+  to_wires = read_insulation(@to_wires) else fail Field.to_wires
+  Reading { found, resistance, to_ground, to_wires }
+}
+
+pub fn Sheet.reading(self, usual_row: Row) -> Reading? {
+  @read(usual_row) catch _ { return none }
+}
+
+fn read_terminals(typed: Str, usual_row: Row) -> List<Terminal>? {
+  var found = List<Terminal>()
+  for word in typed.replace(",", " ").replace("+", " ").words() {
+    found.push(try terminal.parse(word, usual_row))
+  }
+
+  if found.is_empty() { none } else { terminal.in_order(found) }
+}
+
+pub fn read_ohms(typed: Str) -> Ohms? { Ohms.of(try read_number(typed)) }
+
+fn read_insulation(typed: Str) -> Insulation? {
+  number = typed.trim().strip_prefix(">") else typed
+  megohms = try Megohms.of(try read_number(number))
+  Insulation { megohms, is_off_scale: typed.has('>') }
+}
+
+// A comma may be the decimal mark. Three places are refused, since 1,000 could be either number.
+fn read_number(typed: Str) -> Hundredths? {
+  text = typed.trim().replace(",", ".")
+  if not text.bytes.all(c => c is '0'..='9' | '.') { return none }
+  (whole, fraction) = text.cut('.')
+  if fraction is some(places) and not (1 <= places.size <= 2) { return none }
+  Hundredths.read(if whole.is_empty() and fraction is not none { "0{text}" } else { text })
+}

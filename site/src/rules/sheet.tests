@@ -1,0 +1,35 @@
+import ./helpers { found_at }
+
+const filled = Sheet { found: "B1", resistance: "10", to_ground: "900", to_wires: "800" }
+
+test "terminals can be typed in any order, with or without their row" {
+  found = each("B1, B2", "2 1", "b2+1", "1,2,1")
+  expect Sheet { ..filled, found }.read("B") == found_at("B1 B2")
+}
+
+test "a broken wire has to be said, and then has no resistance" {
+  expect Sheet { ..filled, found: " None " }.read("B") == found_at("")
+  expect Sheet { ..filled, found: each("", ",", "B", "B1 oops") }.read("B") fails Field.found
+}
+
+test "a number may have a point or a comma" {
+  expect Sheet { ..filled, resistance: each("0.5", " 0,50 ", ".5") }.read("B").resistance == 0.50
+}
+
+test "a number that's missing, negative or in doubt is refused" {
+  typed = each("", ".", "-1", "1,000", "1.000", "ten", "1e3", ">", ">>5", "99999999999999999999")
+  expect Sheet { ..filled, resistance: typed }.read("B") fails Field.resistance
+  expect Sheet { ..filled, to_ground: typed }.read("B") fails Field.to_ground
+  expect Sheet { ..filled, to_wires: typed }.read("B") fails Field.to_wires
+}
+
+test "only insulation can be off the scale" {
+  off_scale = Insulation { megohms: 999, is_off_scale: true }
+  expect Sheet { ..filled, to_wires: "> 999" }.read("B").to_wires == off_scale
+  expect Sheet { ..filled, resistance: ">10" }.read("B") fails Field.resistance
+}
+
+test "a reading that's written out reads back" (measured: Reading) {
+  expect Sheet.of(measured).read("")
+    == Reading { ..measured, found: terminal.in_order(measured.found) }
+}

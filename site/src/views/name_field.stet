@@ -1,0 +1,27 @@
+// A person's name, with suggestions from those who have already worked on the cable.
+import text_search
+import widgets/combobox
+import ../rules/cable { Cable }
+import ../rules/log
+import ../rules/practice
+
+pub view NameField(label: Str, id: HtmlName, it: Cable, name: Str, on.input: Text) {
+  live crew = log.names(it.entries, first: if it.is_practice { practice.crew } else { [] })
+  live offered =
+    @crew.filter(known => known != name and (@crew.has(name) or text_search.contains(known, name)))
+
+  <div class="field">
+    <label for={id}>{label}</label>
+    <combobox.Combobox
+      id={id}
+      text={name}
+      options={@offered}
+      no_options=""
+      placeholder="Full name"
+      on.input={on.input(value)}
+      on.pick={on.input(value)}
+    >
+      view row(known) { {known} }
+    </combobox.Combobox>
+  </div>
+}

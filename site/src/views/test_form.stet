@@ -1,0 +1,104 @@
+// The form for one wire's readings. It gives its verdict before anything is recorded.
+import icons { Icon }
+import ../drafts
+import ../rules/cable { Cable }
+import ../rules/log
+import ../rules/person { Person }
+import ../rules/practice
+import ../rules/reading { Reading }
+import ../rules/sheet { Sheet }
+import ../rules/survey { Standing, Survey }
+import ../rules/wording
+import ../store
+import ./name_field { NameField }
+import ./reading_fields { FoundField, InsulationFields, ResistanceField }
+
+pub view TestForm(id: Text, it: Cable, now: Survey, wire: Size, draft: Text, on.record) {
+  var problem: Text? = none
+  live typed = drafts.get(draft)
+  live intended = now.intended(wire)
+  live measured = @typed.reading(@intended.row)
+  live is_own_repair =
+    Person.named(store.tester(id)) is some(who) and log.has_repaired(it.entries, who, wire)
+  live needs_reason = @measured is some(ready) and it.needs_reason(wire, ready)
+
+  fn enter(edited: Sheet) {
+    @problem = none
+    drafts.set(draft, edited)
+  }
+
+  fn read_meter() {
+    enter(Sheet { ..Sheet.of(practice.meter(it, wire)), note: @typed.note })
+  }
+
+  fn refuse(message: Str, field_id: Str) {
+    @problem = message
+    Window.focus(field_id)
+  }
+
+  fn record() {
+    stamp = store.stamp(store.tester(id)) else return refuse("Say who is testing.", "tester")
+    ready = @typed.read(@intended.row) catch field { return refuse(field.hint, field.name) }
+    note = @typed.note.trim()
+    @problem = store.change(id, saved => saved.record_test(wire, ready, stamp, note: note))
+    if @problem is none { on.record() }
+  }
+
+  <form aria-label="Readings" on.submit={record()}>
+    <NameField
+      label="Tested by"
+      id="tester"
+      it={it}
+      name={store.tester(id)}
+      on.input={
+        @problem = none
+        store.set_tester(id, value)
+      }
+    />
+    if @is_own_repair {
+      <p class="alert warning">
+        "{store.tester(id).trim()} repaired this wire, so someone else has to test it."
+      </p>
+    }
+    <FoundField typed={@typed} intended={@intended} on.edit={enter(value)}/>
+    <ResistanceField typed={@typed} limits={now.limits} on.edit={enter(value)}/>
+    <InsulationFields typed={@typed} limits={now.limits} on.edit={enter(value)}/>
+    <input
+      aria-label="Note"
+      autocomplete="off"
+      placeholder={if @needs_reason { "Why does it pass, with no repair?" } else { "Note, if any" }}
+      value={@typed.note}
+      on.input={enter(Sheet { ..@typed, note: value })}
+    />
+    if @problem is some(message) {
+      <p class="alert danger" role="alert">{message}</p>
+    } else {
+      <Verdict now={now} wire={wire} measured={@measured}/>
+    }
+    if it.signer() is not none {
+      <p class="alert warning">"A new result takes the signature off the certificate."</p>
+    }
+    <div class="buttons">
+      <button class="primary">"Record result"</button>
+      if it.is_practice {
+        <button type="button" on.click={read_meter()}>
+          <Icon name={icons.gauge}/>"Read meter"
+        </button>
+      }
+    </div>
+  </form>
+}
+
+view Verdict(now: Survey, wire: Size, measured: Reading?) {
+  live after = if measured is some(ready) { now.supposing(wire, ready) } else { now }
+  live standing = if measured is none { Standing.untested } else { @after.standing(wire) }
+
+  <p class="verdict is-{@standing.name}" role="status">
+    match @standing {
+      :untested | :reopened => "Enter all four to see the verdict."
+      :failed => "These readings fail: {wording.faults(@after.faults(wire))}."
+      :on_hold => "These readings pass, but another wire is on this terminal too."
+      :accepted => "These readings pass."
+    }
+  </p>
+}

@@ -1,0 +1,89 @@
+import test_tabs { css }
+import ./helpers { alerts, diagnoses, fill, open_practice, pick, record, selected, tally }
+
+with test_tabs
+
+test "testing the other wire turns a misplaced one into a swap, and moves on to the next" {
+  tab = open_practice()
+  expect selected(tab) == "Wire 3: Not tested"
+  expect tab.texts(css(".route")) == ["Feed A3, expect B3"]
+  tab.click("Read meter")
+  expect tab.value("Comes out at") == "B1"
+  expect tab.texts(css(".verdict")) == ["These readings fail: wrong terminal."]
+
+  tab.click("Record result")
+  expect diagnoses(tab)[0] == "Wires 1 and 3 are swapped"
+  expect tab.is_visible("Wire 3 recorded: failed")
+  expect selected(tab) == "Wire 13: Not tested"
+  expect tab.is_focused("Comes out at") and tab.value("Comes out at") == ""
+}
+
+test "the verdict follows the band for the cable's length" {
+  tab = open_practice()
+  expect tab.texts(css(".gauge")) == ["6.56 to 8.45 Ω"]
+  pick(tab, 13)
+  fill(tab, "1", ohms: "8.45")
+  expect tab.texts(css(".verdict")) == ["These readings pass."]
+  tab.type("Resistance", "8.46")
+  tab.type("To ground", "99")
+  expect tab.texts(css(".verdict")) == ["These readings fail: resistance high, leaks to ground."]
+}
+
+test "a good wire is put on hold while another is on its terminal" {
+  tab = open_practice()
+  fill(tab, "B3")
+  expect tab.is_visible("These readings pass, but another wire is on this terminal too.")
+  tab.click("Record result")
+  expect tally(tab) == "2 passed, 1 on hold, 9 failed, 2 not tested"
+  expect diagnoses(tab).has("B3 has 2 wires on it")
+}
+
+test "a broken wire needs no resistance" {
+  tab = open_practice()
+  fill(tab, "3", ohms: "oops")
+  tab.click("Nowhere")
+  expect tab.is_disabled("Resistance")
+  tab.click("Record result")
+  expect diagnoses(tab).has("Wire 3 is broken")
+}
+
+test "a form that's half filled records nothing, and goes to what's missing" {
+  tab = open_practice()
+  tab.click("At B3, as scheduled")
+  tab.type("Resistance", "7.5")
+  tab.click("Record result")
+  expect alerts(tab) == [sheet.Field.to_ground.hint] and tab.is_focused("To ground")
+
+  fill(tab, "B3")
+  tab.type("Tested by", " ")
+  tab.click("Record result")
+  expect alerts(tab) == ["Say who is testing."]
+  expect tally(tab) == "2 passed, 9 failed, 3 not tested"
+}
+
+test "each wire keeps its own unrecorded readings" {
+  tab = open_practice()
+  fill(tab, "B3")
+  pick(tab, 13)
+  expect tab.value("Resistance") == ""
+  tab.type("Wire", "Wire 3 · Signal 4 green")
+  expect tab.value("Resistance") == "7.5"
+}
+
+test "a double click records one result, and not the same for the next wire" {
+  tab = open_practice()
+  pick(tab, 13)
+  fill(tab, "D1")
+  tab.double_click("Record result")
+  expect tally(tab) == "3 passed, 9 failed, 2 not tested"
+}
+
+test "a failed wire only passes without a repair if a note says why" {
+  tab = open_practice()
+  pick(tab, 8)
+  record(tab, "B8")
+  expect alerts(tab) == ["Add a note that says why."]
+  tab.type("Note", "The clip was loose")
+  tab.press("enter")
+  expect tally(tab) == "3 passed, 8 failed, 3 not tested"
+}

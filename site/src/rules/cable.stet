@@ -46,6 +46,7 @@ pub table Refusal  | message: Str {
   no_such_wire     | "That wire isn't in the schedule."
   no_wires_named   | "Choose the wires that were worked on."
   own_repair       | "Whoever made a repair can't verify it. Hand over to someone else."
+  no_account       | "Say what was done."
   needs_reason     | "Add a note that says why."
   incomplete       | "Every wire has to pass before the certificate is signed."
   signed           | "The certificate has already been signed."
@@ -132,7 +133,7 @@ pub fn Cable.record_repair(edit self, worked_on: [Size], stamp: Stamp, work: Str
   if not @schedule.is_ready() { fail Refusal.schedule_unready }
   if worked_on.is_empty() { fail Refusal.no_wires_named }
   if worked_on.any(wire => wire >= @schedule.wires.size) { fail Refusal.no_such_wire }
-  if work.is_blank() { fail Refusal.needs_reason }
+  if work.is_blank() { fail Refusal.no_account }
   before = @survey()
   repair = Repair { worked_on, reopened: before.disturbed_by(worked_on) }
   spec (earlier, recorded) = (@entries, repair)

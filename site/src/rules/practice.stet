@@ -83,6 +83,13 @@ pub fn started(now: Moment) -> Cable {
   it
 }
 
+// Tests every wire that's waiting, or none of them if the tester repaired any.
+pub fn test_open_wires(edit it: Cable, stamp: Stamp) {
+  var tested = it
+  for wire in it.survey().open_wires() { tested.record_test(wire, meter(it, wire), stamp) }
+  it = tested
+}
+
 // Returns what the meter shows for a wire, after the repairs that have been recorded so far.
 pub fn meter(it: Cable, wire: Size) -> Reading {
   intended = it.schedule.wires[wire].far

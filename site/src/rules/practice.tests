@@ -6,17 +6,11 @@ fn titles(it: Cable) -> List<Text> {
   diagnosis.findings(it.survey()).map(finding => explain.title(it.survey(), finding))
 }
 
-fn test_open_wires(edit it: Cable) {
-  for wire, standing in it.survey().standings() {
-    if standing is :untested | :reopened { it.record_test(wire, meter(it, wire), by("Ana")) }
-  }
-}
-
 test "the diagnosis names each hidden defect, and following it leads to a complete cable" {
   var it = started(Clock.now())
   expect titles(it).has("Wire 1 is on the wrong terminal")
 
-  test_open_wires(edit it)
+  test_open_wires(edit it, by("Ana"))
   expect titles(it) == [
     "Wires 1 and 3 are swapped",
     "Row C is shifted by one terminal",
@@ -29,6 +23,6 @@ test "the diagnosis names each hidden defect, and following it leads to a comple
     it.record_repair(finding.wires, by("Ben"), explain.remedy(finding.cause))
   }
 
-  test_open_wires(edit it)
+  test_open_wires(edit it, by("Ana"))
   expect it.survey().is_complete()
 }

@@ -1,7 +1,7 @@
 // Writes wires, terminals and readings as a tester would.
 import ./limits { Hundredths, Limits, Ohms }
 import ./reading { Fault, Insulation }
-import ./schedule { Schedule }
+import ./schedule { Schedule, Wire }
 import ./terminal { Terminal }
 
 // Gives "a", "a and b" or "a, b and c".
@@ -20,6 +20,10 @@ pub fn labels(plan: Schedule, wires: [Size]) -> Text {
 // Gives "wire 3" or "wires 3 and 4".
 pub fn wires_named(plan: Schedule, wires: [Size]) -> Text {
   "{if wires.size == 1 { "wire" } else { "wires" }} {labels(plan, wires)}"
+}
+
+pub fn wire_title(wire: Wire) -> Text {
+  if wire.circuit.is_blank() { "Wire {wire.label}" } else { "Wire {wire.label} · {wire.circuit}" }
 }
 
 pub fn capitalized(text: Str) -> Text {

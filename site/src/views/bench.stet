@@ -9,11 +9,15 @@ import ../store
 import ./badges
 import ./diagram { Diagram }
 import ./findings { Findings }
+import ./practice_bar { PracticeBar }
+import ./repair_dialog { Proposal, RepairDialog }
 import ./test_form { TestForm }
 
 pub view Bench(id: Text, it: Cable, now: Survey) {
   var chosen: Size = now.next_to_test(0) else 0
   var pointed_at: Finding? = none
+
+  var repairing: Proposal? = none
 
   // Until testing begins, another tab can shorten the schedule.
   live wire: Size = if @chosen < now.evidence.size { @chosen } else { 0 }
@@ -33,6 +37,13 @@ pub view Bench(id: Text, it: Cable, now: Survey) {
     choose(after.next_to_test(@wire) else @wire)
   }
 
+  fn start_retests(reopened: [Size]) {
+    (@repairing, @pointed_at) = (none, none)
+    @chosen = reopened.first() else @wire
+    toasts.show("Repair recorded", duration: 2s)
+  }
+
+  if it.is_practice { <PracticeBar id={id} now={now}/> }
   <div class="bench">
     <section class="entry card" aria-label="Test a wire">
       <WireHeading now={now} wire={@wire} on.choose={@chosen = value}/>
@@ -60,18 +71,31 @@ pub view Bench(id: Text, it: Cable, now: Survey) {
       </p>
     </div>
     <div class="advice">
-      <Findings now={now} found={@found} on.point={@pointed_at = value}/>
+      <Findings
+        now={now}
+        found={@found}
+        on.point={@pointed_at = value}
+        on.repair={@repairing = value}
+      />
     </div>
   </div>
+  if @repairing is some(proposal) {
+    <RepairDialog
+      id={id}
+      it={it}
+      now={now}
+      proposal={proposal}
+      on.record={start_retests(value)}
+      on.close={@repairing = none}
+    />
+  }
 }
 
 view WireHeading(now: Survey, wire: Size, on.choose: Size) {
   <header>
     <select aria-label="Wire" value={wire} on.change={on.choose(value)}>
       for position, other in now.schedule.wires key position {
-        <option value={position}>
-          "Wire {other.label}" if not other.circuit.is_blank() { " · {other.circuit}" }
-        </option>
+        <option value={position}>{wording.wire_title(other)}</option>
       }
     </select>
     <p class="route">

@@ -1,4 +1,4 @@
-section { display: grid; gap: 0.55rem; outline: none }
+section { display: grid; gap: 0.55rem }
 header { display: flex; align-items: center; justify-content: space-between; min-height: 2rem }
 h2 { margin: 0; font-size: 1.05rem }
 

@@ -1,26 +1,54 @@
 // The diagnosis, with a card for each thing that seems to be wrong.
+import icons { Icon }
 import ../rules/diagnosis { Finding }
 import ../rules/explain
 import ../rules/survey { Survey }
+import ../rules/wording
+import ./repair_dialog { Proposal }
 
-// `on.point` gets the finding that the pointer or the focus is on.
-pub view Findings(now: Survey, found: [Finding], on.point: Finding?) {
-  <section aria-label="Diagnosis" tabindex="-1">
-    <header><h2>"Diagnosis"</h2></header>
-    if found.is_empty() {
+// `on.point` gets the finding that the pointer is on.
+pub view Findings(now: Survey, found: [Finding], on.point: Finding?, on.repair: Proposal) {
+  live reopened = now.schedule.positions().filter(wire => now.evidence[wire] is :reopened)
+
+  <section aria-label="Diagnosis">
+    <header>
+      <h2>"Diagnosis"</h2>
+      <button class="ghost small" on.click={on.repair(Proposal {})}>
+        <Icon name={icons.plus}/>"Other repair"
+      </button>
+    </header>
+    for finding in found key explain.title(now, finding) + "{finding.wires[0]}" {
+      <FindingCard
+        now={now}
+        finding={finding}
+        on.point={on.point(value)}
+        on.repair={on.repair(value)}
+      />
+    }
+    if not @reopened.is_empty() {
+      <article class="retests is-reopened">
+        <h3>"Retest {wording.wires_named(now.schedule, @reopened)}"</h3>
+        <p>"A repair has to be verified by someone who didn’t make it."</p>
+      </article>
+    } else if found.is_empty() {
       <p class="calm">"No faults so far. When a wire fails, the likely cause appears here."</p>
     }
-    for finding in found key explain.title(now, finding) + "{finding.wires[0]}" {
-      <article
-        class="finding is-failed"
-        on.pointerenter={on.point(finding)}
-        on.pointerleave={on.point(none)}
-        on.focusin={on.point(finding)}
-        on.focusout={on.point(none)}
-      >
-        <h3>{explain.title(now, finding)}</h3>
-        <p>{explain.detail(now, finding)}</p>
-      </article>
-    }
   </section>
+}
+
+view FindingCard(now: Survey, finding: Finding, on.point: Finding?, on.repair: Proposal) {
+  live title = explain.title(now, finding)
+  live proposal = Proposal { wires: finding.wires, work: explain.remedy(finding.cause) }
+
+  <article
+    class="finding is-failed"
+    on.pointerenter={on.point(finding)}
+    on.pointerleave={on.point(none)}
+  >
+    <h3>{@title}</h3>
+    <button class="small" aria-label="Repair: {@title}" on.click={on.repair(@proposal)}>
+      <Icon name={icons.wrench}/>"Repair"
+    </button>
+    <p>{explain.detail(now, finding)}</p>
+  </article>
 }

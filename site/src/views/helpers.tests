@@ -27,3 +27,9 @@ pub fn record(tab: BrowserTab, found: Str, ohms: Str = "7.5") {
 }
 
 pub fn alerts(tab: BrowserTab) -> List<Text> { tab.texts(css("p.alert")) }
+
+pub fn repair(tab: BrowserTab, title: Str, by: Str = "Ben Okafor") {
+  tab.click("Repair: {title}")
+  tab.type("Repaired by", by)
+  tab.click("Record repair")
+}

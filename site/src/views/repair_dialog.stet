@@ -1,0 +1,86 @@
+// Records a repair, having first shown which tests it will reopen.
+import text_search
+import widgets/combobox { MultiSelect, Option }
+import widgets/dialog
+import ../rules/cable { Cable }
+import ../rules/schedule { Schedule }
+import ../rules/survey { Survey }
+import ../rules/wording
+import ../store
+import ./name_field { NameField }
+
+// What the dialog starts out with.
+pub data Proposal { wires: List<Size> = [], work: Text = "" }
+
+// `on.record` gets the wires that were reopened.
+pub view RepairDialog(
+  id: Text,
+  it: Cable,
+  now: Survey,
+  proposal: Proposal,
+  on.record: List<Size>,
+  on.close,
+) {
+  var worked_on = proposal.wires
+  var work = proposal.work
+
+  // This starts blank, since the tester is often not the one who made the repair.
+  var repairer = ""
+  var problem: Text? = none
+  live reopened = now.disturbed_by(@worked_on.filter(wire => wire < now.evidence.size))
+
+  fn record() {
+    stamp = store.stamp(@repairer) else {
+      @problem = "Say who made the repair."
+      return Window.focus("repairer")
+    }
+
+    (wires, account, affected) = (copy @worked_on, copy @work, copy @reopened)
+    @problem = store.change(id, saved => saved.record_repair(wires, stamp, account.trim()))
+    if @problem is none { on.record(affected) }
+  }
+
+  <dialog.AlertDialog aria-label="Record a repair" on.close={on.close()}>
+    <form class="stack" on.submit={record()} on.input={@problem = none}>
+      <h2>"Record a repair"</h2>
+      <NameField
+        label="Repaired by"
+        id="repairer"
+        it={it}
+        name={@repairer}
+        on.input={@repairer = value}
+      />
+      <WirePicker plan={now.schedule} wires={edit @worked_on}/>
+      <label>"What was done" <textarea value={edit @work}></textarea></label>
+      if not @reopened.is_empty() {
+        <p class="alert warning reopens">
+          "This reopens {wording.wires_named(now.schedule, @reopened)}, for someone else to test."
+          if @reopened.size > @worked_on.size { " That includes the others on the same terminals." }
+          if it.signer() is not none { " It also takes the signature off the certificate." }
+        </p>
+      }
+      if @problem is some(message) { <p class="alert danger" role="alert">{message}</p> }
+      <footer>
+        <button type="button" on.click={on.close()}>"Cancel"</button>
+        <button class="primary">"Record repair"</button>
+      </footer>
+    </form>
+  </dialog.AlertDialog>
+}
+
+view WirePicker(plan: Schedule, edit wires: List<Size>) {
+  var search = ""
+  live options = plan.positions()
+    .map(wire => Option { value: "{wire}", label: wording.wire_title(plan.wires[wire]) })
+
+  <div class="field">
+    <label for="worked-on">"Wires worked on"</label>
+    <MultiSelect
+      id="worked-on"
+      chosen={@wires.filter_map(wire => @options.get(wire))}
+      options={@options.filter(option => text_search.contains(option.label, @search))}
+      on.search={@search = value}
+      on.change={@wires = plan.positions().filter(wire => value.has(@options[wire]))}
+    />
+  </div>
+}

@@ -1,0 +1,69 @@
+import test_tabs { css, open_tab, role }
+import ./helpers { alerts, diagnoses, fill, open_practice, pick, record, repair, selected, tally }
+
+with test_tabs
+
+test "a repair reopens its wires, and only someone else can retest them" {
+  tab = open_practice()
+  repair(tab, "Wire 7 is broken", by: "ruiz, ana")
+  expect tally(tab) == "2 passed, 8 failed, 1 to retest, 3 not tested"
+  expect selected(tab) == "Wire 7: Retest" and tab.is_visible("Retest wire 7")
+  expect alerts(tab) == ["Ana Ruiz repaired this wire, so someone else has to test it."]
+
+  record(tab, "B7")
+  expect alerts(tab).has("Whoever made a repair can't verify it. Hand over to someone else.")
+  tab.click("Test the rest for me")
+  expect tally(tab) == "2 passed, 8 failed, 1 to retest, 3 not tested"
+
+  tab.type("Tested by", "Ben Okafor")
+  tab.click("Record result")
+  expect tally(tab) == "3 passed, 8 failed, 3 not tested"
+}
+
+test "the dialog says which other wires a repair disturbs" {
+  tab = open_practice()
+  tab.click("Test the rest for me")
+  tab.click("Other repair")
+  tab.type("Repaired by", "Ben Okafor")
+  tab.click("Record repair")
+  expect alerts(tab) == ["Choose the wires that were worked on."]
+
+  tab.type("Wires worked on", "13")
+  tab.click(role(:option, "Wire 13 · Common return"))
+  expect tab.has_text(css(".reopens"), "This reopens wires 13 and 14, for someone else to test.")
+  tab.press("tab")
+  tab.click("Record repair")
+  expect alerts(tab).has("Say what was done.")
+
+  tab.type("What was done", "Replaced the ferrule")
+  tab.click("Record repair")
+  expect tally(tab) == "2 passed, 10 failed, 2 to retest"
+}
+
+test "a repair needs a name, and one that's canceled changes nothing" {
+  tab = open_practice()
+  repair(tab, "Wire 7 is broken", by: "")
+  expect alerts(tab).has("Say who made the repair.")
+  tab.click("Cancel")
+  expect diagnoses(tab).has("Wire 7 is broken")
+}
+
+test "readings that were typed before a repair aren't offered after it" {
+  tab = open_practice()
+  pick(tab, 7)
+  fill(tab, "B7")
+  repair(tab, "Wire 7 is broken")
+  expect selected(tab) == "Wire 7: Retest" and tab.value("Resistance") == ""
+}
+
+test "two tabs work on the same cable, and each is bound by the other's repairs" {
+  tab = open_practice()
+  other = open_tab(tab.address())
+  pick(other, 7)
+  repair(tab, "Wire 7 is broken", by: "Ana Ruiz")
+  record(other, "B7")
+  pick(other, 13)
+  record(other, "D1")
+  expect tally(tab) == "3 passed, 8 failed, 1 to retest, 2 not tested"
+  expect tally(other) == tally(tab)
+}

@@ -16,7 +16,7 @@ pub view CableScreen(id: Text, it: Cable) {
       </hgroup>
       <Progress standings={@now.standings()}/>
     </header>
-    <Bench id={id} it={it} now={@now}/>
+    if it.schedule.is_ready() { <Bench id={id} it={it} now={@now}/> }
   </main>
 }
 

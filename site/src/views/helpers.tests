@@ -33,3 +33,17 @@ pub fn repair(tab: BrowserTab, title: Str, by: Str = "Ben Okafor") {
   tab.type("Repaired by", by)
   tab.click("Record repair")
 }
+
+// Makes a cable whose wires should read 6.05 Ω, and pass from 5.25 Ω to 6.85 Ω.
+pub fn open_new_cable() -> BrowserTab {
+  tab = open_tab("/")
+  tab.click("New cable")
+  tab.type("Cable name", "SC-204")
+  tab.type("Length", "500")
+  tab.click("Create cable")
+  tab
+}
+
+pub fn rows(tab: BrowserTab, table: Str) -> List<Text> {
+  tab.texts(css("[aria-label='{table}'] tbody tr:has(td + td)"))
+}

@@ -1,12 +1,12 @@
 // Records a repair, having first shown which tests it will reopen.
 import text_search
 import widgets/combobox { MultiSelect, Option }
-import widgets/dialog
 import ../rules/cable { Cable }
 import ../rules/schedule { Schedule }
 import ../rules/survey { Survey }
 import ../rules/wording
 import ../store
+import ./form_dialog { FormDialog }
 import ./name_field { NameField }
 
 // What the dialog starts out with.
@@ -40,32 +40,31 @@ pub view RepairDialog(
     if @problem is none { on.record(affected) }
   }
 
-  <dialog.AlertDialog aria-label="Record a repair" on.close={on.close()}>
-    <form class="stack" on.submit={record()} on.input={@problem = none}>
-      <h2>"Record a repair"</h2>
-      <NameField
-        label="Repaired by"
-        id="repairer"
-        it={it}
-        name={@repairer}
-        on.input={@repairer = value}
-      />
-      <WirePicker plan={now.schedule} wires={edit @worked_on}/>
-      <label>"What was done" <textarea value={edit @work}></textarea></label>
-      if not @reopened.is_empty() {
-        <p class="alert warning reopens">
-          "This reopens {wording.wires_named(now.schedule, @reopened)}, for someone else to test."
-          if @reopened.size > @worked_on.size { " That includes the others on the same terminals." }
-          if it.signer() is not none { " It also takes the signature off the certificate." }
-        </p>
-      }
-      if @problem is some(message) { <p class="alert danger" role="alert">{message}</p> }
-      <footer>
-        <button type="button" on.click={on.close()}>"Cancel"</button>
-        <button class="primary">"Record repair"</button>
-      </footer>
-    </form>
-  </dialog.AlertDialog>
+  <FormDialog
+    title="Record a repair"
+    accept="Record repair"
+    problem={@problem}
+    on.submit={record()}
+    on.input={@problem = none}
+    on.close={on.close()}
+  >
+    <NameField
+      label="Repaired by"
+      id="repairer"
+      it={it}
+      name={@repairer}
+      on.input={@repairer = value}
+    />
+    <WirePicker plan={now.schedule} wires={edit @worked_on}/>
+    <label>"What was done" <textarea value={edit @work}></textarea></label>
+    if not @reopened.is_empty() {
+      <p class="alert warning reopens">
+        "This reopens {wording.wires_named(now.schedule, @reopened)}, for someone else to test."
+        if @reopened.size > @worked_on.size { " That includes the others on the same terminals." }
+        if it.signer() is not none { " It also takes the signature off the certificate." }
+      </p>
+    }
+  </FormDialog>
 }
 
 view WirePicker(plan: Schedule, edit wires: List<Size>) {

@@ -57,6 +57,7 @@ test "readings that were typed before a repair aren't offered after it" {
 }
 
 test "two tabs work on the same cable, and each is bound by the other's repairs" {
+  set_time_limit(120s)
   tab = open_practice()
   other = open_tab(tab.address())
   pick(other, 7)

@@ -1,0 +1,86 @@
+// The fields that describe a cable. A form reads them as its `details` and its `limits`.
+import ../rules/cable { Details }
+import ../rules/limits { Limits }
+import ../rules/wording { short_number }
+
+pub view DetailsFields(details: Details?) {
+  <div class="fields">
+    <label>
+      "Cable name"
+      <input name="details.name" required placeholder="SC-204" value={details?.name else ""}/>
+    </label>
+    <label>"Project" <input name="details.project" value={details?.project else ""}/></label>
+    <label>
+      "Near end"
+      <input
+        name="details.near_end"
+        placeholder="Where you test from"
+        value={details?.near_end else ""}
+      />
+    </label>
+    <label>"Far end" <input name="details.far_end" value={details?.far_end else ""}/></label>
+    <label class="whole">
+      "Instruments"
+      <input
+        name="details.instruments"
+        placeholder="Models and serial numbers"
+        value={details?.instruments else ""}
+      />
+    </label>
+  </div>
+}
+
+// A new cable starts with common values, but nobody can guess its length.
+pub view LimitsFields(limits: Limits?) {
+  <div class="fields">
+    <Quantity
+      label="Length"
+      name="limits.length"
+      unit="m"
+      first={limits.map(known => "{known.length}") else ""}
+    />
+    <Quantity
+      label="Conductor"
+      name="limits.ohms_per_km"
+      unit="Ω/km"
+      first={short_number(limits?.ohms_per_km else 12.10)}
+    />
+    <small class="whole">
+      "In Ω/km, copper of 1.5 mm² is about 12.1, 2.5 mm² is 7.41, 14 AWG is 8.3 and 9 AWG is 2.6."
+    </small>
+    <Quantity
+      label="Resistance tolerance"
+      name="limits.tolerance"
+      unit="%"
+      first="{limits?.tolerance else 10}"
+    />
+    <Quantity
+      label="Allowance for leads"
+      name="limits.allowance"
+      unit="Ω"
+      first={short_number(limits?.allowance else 0.20)}
+    />
+    <Quantity
+      label="Least insulation"
+      name="limits.least_insulation"
+      unit="MΩ"
+      first={short_number(limits?.least_insulation else 100)}
+    />
+    <Quantity
+      label="Test voltage"
+      name="limits.test_volts"
+      unit="V"
+      first="{limits?.test_volts else 500}"
+    />
+  </div>
+}
+
+view Quantity(label: Str, name: HtmlName, unit: Str, first: Str) {
+  <label>
+    {label}
+    <span class="input">
+      <input aria-label={label} name={name} required inputmode="decimal" value={first}/>
+      <span>{unit}</span>
+    </span>
+  </label>
+}

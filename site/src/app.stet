@@ -3,7 +3,7 @@ import icons { Icon }
 import widgets/dialog
 import widgets/toasts
 import ./store
-import ./views/cable_screen { CableScreen }
+import ./views/cable_screen { CableScreen, Step }
 import ./views/home { Home }
 
 view Layout(children: view()) {
@@ -21,11 +21,11 @@ view Layout(children: view()) {
 }
 
 // The cable is in the query, so that a reload works on any host that serves plain files.
-view Screen(cable: Text = "") at "/" in Layout {
+view Screen(cable: Text = "", edit step: Step = :testing) at "/" in Layout {
   if cable.is_empty() {
     <Home/>
   } else if store.cables.get(cable) is some(found) {
-    <CableScreen key={cable} id={cable} it={found}/>
+    <CableScreen key={cable} id={cable} it={found} step={edit @step}/>
   } else if not store.is_loading {
     <Missing>"That cable isn’t saved in this browser."</Missing>
   }

@@ -5,28 +5,13 @@ import ../rules/wording { short_number }
 
 pub view DetailsFields(details: Details?) {
   <div class="fields">
-    <label>
-      "Cable name"
-      <input name="details.name" required placeholder="SC-204" value={details?.name else ""}/>
-    </label>
-    <label>"Project" <input name="details.project" value={details?.project else ""}/></label>
-    <label>
-      "Near end"
-      <input
-        name="details.near_end"
-        placeholder="Where you test from"
-        value={details?.near_end else ""}
-      />
-    </label>
-    <label>"Far end" <input name="details.far_end" value={details?.far_end else ""}/></label>
-    <label class="whole">
-      "Instruments"
-      <input
-        name="details.instruments"
-        placeholder="Models and serial numbers"
-        value={details?.instruments else ""}
-      />
-    </label>
+    <Words label="Cable name" name="details.name" first={details?.name} placeholder="SC-204"/>
+    <Words label="Project" name="details.project" first={details?.project}/>
+    <Words label="Near end" name="details.near_end" first={details?.near_end} placeholder="Where you test from"/>
+    <Words label="Far end" name="details.far_end" first={details?.far_end}/>
+    <div class="whole">
+      <Words label="Instruments" name="details.instruments" first={details?.instruments} placeholder="Models and serial numbers"/>
+    </div>
   </div>
 }
 
@@ -75,12 +60,19 @@ pub view LimitsFields(limits: Limits?) {
   </div>
 }
 
+// A field's error is put after its label, so each label has a box that keeps the two together.
+view Words(label: Str, name: HtmlName, first: Text?, ...input) {
+  <div><label>{label} <input name={name} value={first else ""} .../></label></div>
+}
+
 view Quantity(label: Str, name: HtmlName, unit: Str, first: Str) {
-  <label>
-    {label}
-    <span class="input">
-      <input aria-label={label} name={name} required inputmode="decimal" value={first}/>
-      <span>{unit}</span>
-    </span>
-  </label>
+  <div>
+    <label>
+      {label}
+      <span class="input">
+        <input aria-label={label} name={name} required inputmode="decimal" value={first}/>
+        <span>{unit}</span>
+      </span>
+    </label>
+  </div>
 }

@@ -4,6 +4,8 @@ header { display: flex; flex-wrap: wrap; align-items: center; gap: 0.75rem 1.5re
 hgroup { flex: 1 1 14rem; min-width: 0 }
 h1 { font-size: 1.5rem }
 
+.steps { margin-bottom: 1rem }
+
 .progress { flex: 0 1 24rem; display: grid; gap: 0.4rem }
 .tally { display: flex; flex-wrap: wrap; gap: 0.2rem 0.9rem; margin: 0; padding: 0; list-style: none }
 .tally li { display: flex; align-items: center; gap: 0.25rem; margin: 0; color: var(--tone); font-size: 0.85rem; font-weight: 600 }

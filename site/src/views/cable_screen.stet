@@ -1,10 +1,17 @@
 // One cable: its heading, its progress, and the steps of the work.
+import widgets/tabs
 import ../rules/cable { Cable }
 import ../rules/survey { Standing }
 import ./badges
 import ./bench { Bench }
+import ./setup { Setup }
 
-pub view CableScreen(id: Text, it: Cable) {
+pub table Step | label: Str {
+  setup        | "Setup"
+  testing      | "Test"
+}
+
+pub view CableScreen(id: Text, it: Cable, edit step: Step) {
   live now = it.survey()
 
   <title>"{it.details.name} · Cable test"</title>
@@ -16,8 +23,31 @@ pub view CableScreen(id: Text, it: Cable) {
       </hgroup>
       <Progress standings={@now.standings()}/>
     </header>
-    if it.schedule.is_ready() { <Bench id={id} it={it} now={@now}/> }
+    <tabs.Tabs
+      id="steps"
+      class="steps"
+      aria-label="Steps"
+      items={Step.all}
+      selected={@step}
+      on.select={@step = value}
+    >
+      view label(choice) { {choice.label} }
+    </tabs.Tabs>
+    <tabs.Panel id="steps">
+      match @step {
+        :setup => <Setup id={id} it={it}/>
+        _ if not it.schedule.is_ready() => <Unready on.set_up={@step = :setup}/>
+        :testing => <Bench id={id} it={it} now={@now}/>
+      }
+    </tabs.Panel>
   </main>
+}
+
+view Unready(on.set_up) {
+  <div class="empty">
+    <p>"Testing can begin once the wiring schedule is finished."</p>
+    <button class="primary" on.click={on.set_up()}>"Go to the schedule"</button>
+  </div>
 }
 
 view Progress(standings: [Standing]) {

@@ -1,0 +1,50 @@
+import test_tabs { css }
+import ./helpers { alerts, open_new_cable, open_practice, tally }
+
+with test_tabs
+
+test "the limits show the band that the length gives, and change freely before testing" {
+  tab = open_new_cable()
+  expect tab.texts(css(".limits dd")) == [
+    "500 m",
+    "12.1 Ω/km",
+    "6.05 Ω ± (10% + 0.20 Ω)",
+    "5.25 to 6.85 Ω",
+    "100 MΩ or more at 500 V",
+  ]
+  tab.click("Edit limits")
+  tab.type("Length", "1000")
+  tab.type("Conductor", "7.41")
+  tab.type("Resistance tolerance", "5")
+  tab.type("Allowance for leads", "0.1")
+  tab.type("Least insulation", "20")
+  tab.type("Test voltage", "250")
+  tab.click("Save")
+  expect tab.texts(css(".limits dd")) == [
+    "1,000 m",
+    "7.41 Ω/km",
+    "7.41 Ω ± (5% + 0.10 Ω)",
+    "6.94 to 7.88 Ω",
+    "20 MΩ or more at 250 V",
+  ]
+}
+
+test "once testing has begun, new limits need a reason, and the results are judged again" {
+  tab = open_practice()
+  tab.click("Setup")
+  tab.click("Edit limits")
+  tab.type("Length", "980")
+  tab.click("Save")
+  expect alerts(tab).has("Add a note that says why.")
+  tab.type("Note", "Read the drum again")
+  tab.click("Save")
+  expect tally(tab) == "1 passed, 10 failed, 3 not tested"
+}
+
+test "the details can be corrected" {
+  tab = open_new_cable()
+  tab.click("Edit details")
+  tab.type("Far end", "Case 9")
+  tab.click("Save")
+  expect tab.texts(css(".facts:not(.limits) dd")) == ["SC-204", "—", "—", "Case 9", "—"]
+}

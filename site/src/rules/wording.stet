@@ -1,7 +1,7 @@
 // Writes wires, terminals and readings as a tester would.
 import ./limits { Hundredths, Limits, Ohms }
 import ./reading { Fault, Insulation }
-import ./schedule { Schedule, Wire }
+import ./schedule { Post, Schedule, Wire }
 import ./terminal { Terminal }
 
 // Gives "a", "a and b" or "a, b and c".
@@ -30,6 +30,8 @@ pub fn capitalized(text: Str) -> Text {
   first = text.first_bytes(1)
   first.upper_ascii() + text[first.size..]
 }
+
+pub fn post_name(post: Post) -> Text { "{post.end.name} terminal {post.terminal.name()}" }
 
 pub fn terminals(found: [Terminal]) -> Text {
   if found.is_empty() { "nowhere" } else { listed(found.map(far => far.name())) }

@@ -7,10 +7,20 @@ pub view DetailsFields(details: Details?) {
   <div class="fields">
     <Words label="Cable name" name="details.name" first={details?.name} placeholder="SC-204"/>
     <Words label="Project" name="details.project" first={details?.project}/>
-    <Words label="Near end" name="details.near_end" first={details?.near_end} placeholder="Where you test from"/>
+    <Words
+      label="Near end"
+      name="details.near_end"
+      first={details?.near_end}
+      placeholder="Where you test from"
+    />
     <Words label="Far end" name="details.far_end" first={details?.far_end}/>
     <div class="whole">
-      <Words label="Instruments" name="details.instruments" first={details?.instruments} placeholder="Models and serial numbers"/>
+      <Words
+        label="Instruments"
+        name="details.instruments"
+        first={details?.instruments}
+        placeholder="Models and serial numbers"
+      />
     </div>
   </div>
 }

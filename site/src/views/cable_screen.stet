@@ -35,7 +35,7 @@ pub view CableScreen(id: Text, it: Cable, edit step: Step) {
     </tabs.Tabs>
     <tabs.Panel id="steps">
       match @step {
-        :setup => <Setup id={id} it={it}/>
+        :setup => <Setup id={id} it={it} on.done={@step = :testing}/>
         _ if not it.schedule.is_ready() => <Unready on.set_up={@step = :setup}/>
         :testing => <Bench id={id} it={it} now={@now}/>
       }

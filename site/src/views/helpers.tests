@@ -47,3 +47,10 @@ pub fn open_new_cable() -> BrowserTab {
 pub fn rows(tab: BrowserTab, table: Str) -> List<Text> {
   tab.texts(css("[aria-label='{table}'] tbody tr:has(td + td)"))
 }
+
+pub fn add_run(tab: BrowserTab, count: Int, near: Str, far: Str) {
+  tab.type("How many", "{count}")
+  tab.type("First near", near)
+  tab.type("First far", far)
+  tab.click("Add wires")
+}

@@ -2,10 +2,11 @@
 import ../rules/cable { Cable }
 import ./cable_dialogs { DetailsDialog, LimitsDialog }
 import ./facts { DetailsList, LimitsList }
+import ./schedule_editor { ScheduleEditor }
 
 type Editing = nothing | details | limits
 
-pub view Setup(id: Text, it: Cable) {
+pub view Setup(id: Text, it: Cable, on.done) {
   var editing = Editing.nothing
 
   <div class="setup">
@@ -31,6 +32,7 @@ pub view Setup(id: Text, it: Cable) {
         <LimitsList limits={it.limits()}/>
       </section>
     </div>
+    <ScheduleEditor id={id} it={it} on.done={on.done()}/>
   </div>
   match @editing {
     :details => <DetailsDialog id={id} it={it} on.close={@editing = :nothing}/>

@@ -1,0 +1,40 @@
+// Adds a run of wires to the schedule, on consecutive terminals.
+import ../rules/schedule { End, Schedule, Wire }
+import ../rules/terminal
+
+// This only catches a slip of the finger. A larger cable can have several runs.
+const longest_run = 200
+
+fn next_terminal(wires: [Wire], end: End, otherwise: Str) -> Text {
+  last = wires.last() else return otherwise
+  last.post(end).terminal.along(1)?.name() else ""
+}
+
+pub view AddRun(plan: Schedule, on.add: List<Wire>) {
+  var count = if plan.wires.is_empty() { "12" } else { "1" }
+  var near = next_terminal(plan.wires, :near, "A1")
+  var far = next_terminal(plan.wires, :far, "B1")
+  var problem: Text? = none
+
+  fn add() {
+    size = @count.trim().to_int() else 0
+    if not (1 <= size <= longest_run) {
+      @problem = "Add from 1 to {longest_run} wires at a time."
+    } else if terminal.parse(@near) is some(from)
+        and terminal.parse(@far) is some(to)
+        and plan.next_run(size, from, to) is some(run) {
+      (@count, @near, @far) = ("1", next_terminal(run, :near, ""), next_terminal(run, :far, ""))
+      on.add(run)
+    } else {
+      @problem = "Give the first terminal at each end, such as A1 or TB2-14."
+    }
+  }
+
+  <form aria-label="Add a run of wires" on.submit={add()} on.input={@problem = none}>
+    <label>"How many" <input inputmode="numeric" value={edit @count}/></label>
+    <label>"First near" <input autocapitalize="characters" value={edit @near}/></label>
+    <label>"First far" <input autocapitalize="characters" value={edit @far}/></label>
+    <button>"Add wires"</button>
+  </form>
+  if @problem is some(message) { <p class="alert danger" role="alert">{message}</p> }
+}

@@ -1,0 +1,108 @@
+// The wiring schedule, which is edited like a spreadsheet until the first result is recorded.
+import fields
+import icons { Icon }
+import extra/data_table
+import extra/data_table/grid
+import widgets/toasts
+import ../rules/cable { Cable }
+import ../rules/schedule { Label, Schedule, Wire }
+import ../rules/terminal
+import ../store
+import ./add_wires { AddRun }
+import ./schedule_checks { ScheduleChecks }
+
+type TerminalName = Text
+  where terminal.parse(it) is not none, "must be a terminal, such as B7 or TB2-14"
+
+data Row { position: Size, label: Label, circuit: Text, near: TerminalName, far: TerminalName }
+Row is fields.Fields
+
+fn row_for(plan: Schedule, position: Size) -> Row {
+  Wire { label, circuit, near, far } = plan.wires[position]
+  Row { position, label, circuit, near: near.name(), far: far.name() }
+}
+
+// A bare number stays on the row that the terminal was on.
+fn edited(wire: Wire, row: Row) -> Wire {
+  near = terminal.parse(row.near, wire.near.row) else panic("the row's type checks its terminals")
+  far = terminal.parse(row.far, wire.far.row) else panic("the row's type checks its terminals")
+  Wire { label: row.label.trim(), circuit: row.circuit.trim(), near, far }
+}
+
+pub view ScheduleEditor(id: Text, it: Cable, on.done) {
+  live plan = it.schedule
+  live is_open = it.entries.is_empty()
+  live rows = @plan.positions().map(position => row_for(@plan, position))
+  live columns = [
+    data_table.column("label", "Wire", sortable: false, width: 80),
+    data_table.column("near", "Near terminal", sortable: false, width: 130),
+    data_table.column("far", "Far terminal", sortable: false, width: 130),
+    data_table.column("circuit", "Circuit", sortable: false),
+  ]
+  live table = data_table.table(
+    @rows,
+    row => "{row.position}",
+    @columns,
+    is_paged: false,
+    selectable: @is_open,
+  )
+  live cursor = grid.cursor(@table, can_edit: (_, _) => @is_open, on.edit: apply(value))
+
+  fn save(next: Schedule) {
+    if store.change(id, saved => saved.set_schedule(next)) is some(refusal) {
+      toasts.show(refusal, kind: :error)
+    }
+  }
+
+  fn apply(edits: [grid.Edit<Row>]) {
+    var wires = @plan.wires
+    for change in edits {
+      if edit wires.get(change.after.position) is some(wire) { wire = edited(wire, change.after) }
+    }
+
+    save(@plan.with_wires(wires))
+  }
+
+  fn remove_selected() {
+    ticked = @table.selected_rows().map(row => row.position)
+    kept = @plan.positions().filter(position => not ticked.has(position))
+    @table.clear_selection()
+    save(@plan.with_wires(kept.map(position => @plan.wires[position])))
+  }
+
+  <section class="card stack">
+    <header>
+      <h2>
+        "Wiring schedule " <small class="muted">{@rows.size.with_noun("wire", "wires")}</small>
+      </h2>
+      if @is_open and not @table.selected.is_empty() {
+        <button class="danger" on.click={remove_selected()}>
+          "Remove {@table.selected.size.with_noun("wire", "wires")}"
+        </button>
+      }
+      if @is_open {
+        <button class="primary" disabled={not @plan.is_ready()} on.click={on.done()}>
+          "Start testing"<Icon name={icons.arrow_right}/>
+        </button>
+      }
+    </header>
+    if @is_open {
+      <AddRun plan={@plan} on.add={save(@plan.with_wires(@plan.wires + value))}/>
+    }
+    <ScheduleChecks plan={@plan} is_open={@is_open} on.change={save(value)}/>
+    <grid.Grid
+      table={@table}
+      cursor={@cursor}
+      label="Wiring schedule"
+      empty="No wires yet. Add a run of them above."
+      style.max-height="65vh"
+    />
+    <small class="muted">
+      if @is_open {
+        "Double-click a cell, or just type, to change it. The first result fixes the schedule."
+      } else {
+        "The schedule is fixed, since results have been recorded against it."
+      }
+    </small>
+  </section>
+}

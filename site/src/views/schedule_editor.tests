@@ -1,0 +1,59 @@
+import test_tabs { BrowserTab, css }
+import ./helpers { add_run, alerts, open_new_cable, record, tally }
+
+with test_tabs
+
+fn cells(tab: BrowserTab) -> Text {
+  tab.texts(css("tbody td")).filter(text => not text.is_empty()).join(" ")
+}
+
+fn retype(tab: BrowserTab, cell: Str, text: Str) {
+  tab.double_click(css("tbody td", text: cell))
+  tab.type(css("tbody td input:not([type=checkbox])"), text)
+  tab.press("enter")
+}
+
+test "runs of wires are added, edited and removed" {
+  set_time_limit(120s)
+  tab = open_new_cable()
+  expect tab.is_disabled("Start testing")
+  add_run(tab, 2, "a1", "tb2/7")
+  tab.click("Add wires")
+  expect cells(tab) == "1 A1 TB2-7 2 A2 TB2-8 3 A3 TB2-9"
+
+  retype(tab, "TB2-9", "12")
+  retype(tab, "A3", "nonsense")
+  tab.press("escape")
+  tab.click(css("tbody tr[aria-rowindex='3'] input[type=checkbox]"))
+  tab.click("Remove 1 wire")
+  expect cells(tab) == "1 A1 TB2-7 3 A3 TB2-12"
+}
+
+test "a run that makes no sense is refused" {
+  tab = open_new_cable()
+  add_run(tab, 0, "A1", "B1")
+  expect alerts(tab) == ["Add from 1 to 200 wires at a time."]
+  add_run(tab, 2, "A", "B1")
+  expect alerts(tab) == ["Give the first terminal at each end, such as A1 or TB2-14."]
+}
+
+test "two wires on a terminal stop the testing until the schedule says it's shared" {
+  set_time_limit(120s)
+  tab = open_new_cable()
+  add_run(tab, 2, "A1", "B1")
+  add_run(tab, 1, "A3", "B1")
+  expect tab.is_visible("Wires 1 and 3 are on far terminal B1. Is that intended?")
+  expect tab.is_disabled("Start testing")
+  tab.click("Test")
+  tab.click("Go to the schedule")
+
+  tab.click("Share far terminal B1")
+  tab.click("Start testing")
+  tab.type("Tested by", "Ana Ruiz")
+  for far in ["1", "2", "1"] { record(tab, far, ohms: "6") }
+  expect tally(tab) == "3 passed"
+
+  tab.click("Setup")
+  expect tab.is_visible("The schedule is fixed, since results have been recorded against it.")
+  expect not tab.is_visible("Add wires") and not tab.is_visible("Stop sharing far terminal B1")
+}

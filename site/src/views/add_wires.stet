@@ -1,6 +1,7 @@
-// Adds a run of wires to the schedule, on consecutive terminals.
+// Adds wires to the schedule, as a run on consecutive terminals or from a spreadsheet.
 import ../rules/schedule { End, Schedule, Wire }
 import ../rules/terminal
+import ./paste_dialog { PasteDialog }
 
 // This only catches a slip of the finger. A larger cable can have several runs.
 const longest_run = 200
@@ -10,10 +11,11 @@ fn next_terminal(wires: [Wire], end: End, otherwise: Str) -> Text {
   last.post(end).terminal.along(1)?.name() else ""
 }
 
-pub view AddRun(plan: Schedule, on.add: List<Wire>) {
+pub view AddWires(plan: Schedule, on.add: List<Wire>) {
   var count = if plan.wires.is_empty() { "12" } else { "1" }
   var near = next_terminal(plan.wires, :near, "A1")
   var far = next_terminal(plan.wires, :far, "B1")
+  var is_pasting = false
   var problem: Text? = none
 
   fn add() {
@@ -35,6 +37,18 @@ pub view AddRun(plan: Schedule, on.add: List<Wire>) {
     <label>"First near" <input autocapitalize="characters" value={edit @near}/></label>
     <label>"First far" <input autocapitalize="characters" value={edit @far}/></label>
     <button>"Add wires"</button>
+    <button type="button" class="ghost" on.click={@is_pasting = true}>
+      "Paste from a spreadsheet"
+    </button>
   </form>
+  if @is_pasting {
+    <PasteDialog
+      on.add={
+        @is_pasting = false
+        on.add(value)
+      }
+      on.close={@is_pasting = false}
+    />
+  }
   if @problem is some(message) { <p class="alert danger" role="alert">{message}</p> }
 }

@@ -8,7 +8,7 @@ import ../rules/cable { Cable }
 import ../rules/schedule { Label, Schedule, Wire }
 import ../rules/terminal
 import ../store
-import ./add_wires { AddRun }
+import ./add_wires { AddWires }
 import ./schedule_checks { ScheduleChecks }
 
 type TerminalName = Text
@@ -87,7 +87,7 @@ pub view ScheduleEditor(id: Text, it: Cable, on.done) {
       }
     </header>
     if @is_open {
-      <AddRun plan={@plan} on.add={save(@plan.with_wires(@plan.wires + value))}/>
+      <AddWires plan={@plan} on.add={save(@plan.with_wires(@plan.wires + value))}/>
     }
     <ScheduleChecks plan={@plan} is_open={@is_open} on.change={save(value)}/>
     <grid.Grid

@@ -57,3 +57,17 @@ test "two wires on a terminal stop the testing until the schedule says it's shar
   expect tab.is_visible("The schedule is fixed, since results have been recorded against it.")
   expect not tab.is_visible("Add wires") and not tab.is_visible("Stop sharing far terminal B1")
 }
+
+test "a pasted schedule is added whole, or not at all" {
+  set_time_limit(120s)
+  tab = open_new_cable()
+  tab.click("Paste from a spreadsheet")
+  tab.type("Rows", "1a,A1,B1,Red\n1a,A2,oops")
+  tab.click("Add these wires")
+  expect alerts(tab) == ["Line 2 needs a wire, a near terminal and a far terminal."]
+
+  tab.type("Rows", "1a,A1,B1,Red\n1a,A2,B2")
+  tab.click("Add these wires")
+  expect cells(tab) == "1a A1 B1 Red 1a A2 B2"
+  expect alerts(tab) == ["More than one wire is called 1a."] and tab.is_disabled("Start testing")
+}

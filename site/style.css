@@ -4,14 +4,17 @@
 
 :root {
   --font-mono: ui-monospace, "SF Mono", "Cascadia Mono", "DejaVu Sans Mono", Menlo, monospace;
+  --green: light-dark(#137545, #4fd694);
+  --red: light-dark(#c0271d, #ff7468);
+  --amber: light-dark(#8a5a00, #ffc247);
 }
 
 /* A wire's standing has the colors of a signal's aspects. */
 .is-untested { --tone: light-dark(#5d6d79, #8da0ae) }
-.is-reopened { --tone: light-dark(#8a5a00, #ffc247) }
+.is-reopened { --tone: var(--amber) }
 .is-on_hold { --tone: light-dark(#6b46c1, #c3a6ff) }
-.is-failed { --tone: light-dark(#c0271d, #ff7468) }
-.is-accepted { --tone: light-dark(#137545, #4fd694) }
+.is-failed { --tone: var(--red) }
+.is-accepted { --tone: var(--green) }
 
 .masthead {
   display: flex;

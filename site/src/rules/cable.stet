@@ -70,6 +70,10 @@ pub fn Cable.survey_after(self, count: Size) -> Survey {
 
 pub fn Cable.limits(self) -> Limits { log.limits_after(@entries, @first_limits) }
 
+pub fn Cable.limits_before(self, at: Size) -> Limits {
+  log.limits_after(@entries[..at], @first_limits)
+}
+
 pub fn Cable.signer(self) -> Stamp? { log.signer(@entries) }
 
 pub fn Cable.set_details(edit self, details: Details) {

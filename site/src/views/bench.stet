@@ -3,6 +3,8 @@ import widgets/toasts
 import ../drafts
 import ../rules/cable { Cable }
 import ../rules/diagnosis { Finding }
+import ../rules/history
+import ../rules/log
 import ../rules/survey { Survey }
 import ../rules/wording
 import ../store
@@ -46,7 +48,7 @@ pub view Bench(id: Text, it: Cable, now: Survey) {
   if it.is_practice { <PracticeBar id={id} now={now}/> }
   <div class="bench">
     <section class="entry card" aria-label="Test a wire">
-      <WireHeading now={now} wire={@wire} on.choose={@chosen = value}/>
+      <WireHeading it={it} now={now} wire={@wire} on.choose={@chosen = value}/>
       <TestForm
         key={@draft}
         id={id}
@@ -91,7 +93,7 @@ pub view Bench(id: Text, it: Cable, now: Survey) {
   }
 }
 
-view WireHeading(now: Survey, wire: Size, on.choose: Size) {
+view WireHeading(it: Cable, now: Survey, wire: Size, on.choose: Size) {
   <header>
     <select aria-label="Wire" value={wire} on.change={on.choose(value)}>
       for position, other in now.schedule.wires key position {
@@ -105,5 +107,9 @@ view WireHeading(now: Survey, wire: Size, on.choose: Size) {
       <b>{now.intended(wire).name()}</b>
     </p>
     <badges.StandingBadge standing={now.standing(wire)}/>
+    if log.latest(it.entries, wire) is some(at) {
+      last = history.line(it, at)
+      <small class="last">"Last, by {last.stamp.by.name}: {last.detail}"</small>
+    }
   </header>
 }

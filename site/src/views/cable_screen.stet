@@ -4,11 +4,13 @@ import ../rules/cable { Cable }
 import ../rules/survey { Standing }
 import ./badges
 import ./bench { Bench }
+import ./replay { Replay }
 import ./setup { Setup }
 
 pub table Step | label: Str {
   setup        | "Setup"
   testing      | "Test"
+  history      | "History"
 }
 
 pub view CableScreen(id: Text, it: Cable, edit step: Step) {
@@ -38,6 +40,7 @@ pub view CableScreen(id: Text, it: Cable, edit step: Step) {
         :setup => <Setup id={id} it={it} on.done={@step = :testing}/>
         _ if not it.schedule.is_ready() => <Unready on.set_up={@step = :setup}/>
         :testing => <Bench id={id} it={it} now={@now}/>
+        :history => <Replay it={it}/>
       }
     </tabs.Panel>
   </main>

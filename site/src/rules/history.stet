@@ -1,0 +1,70 @@
+// The log in words. Each test is told as it was judged at the time, so that changing the limits
+// later doesn't hide a fault.
+import ./cable { Cable }
+import ./diagnosis
+import ./explain
+import ./limits { Limits }
+import ./log { Repair, Stamp, Test }
+import ./reading { Reading }
+import ./wording
+
+pub type Kind = pass | fault | repair | correction | signature
+
+// `number` counts the log's entries from 1.
+pub data Line { number: Int, stamp: Stamp, kind: Kind, title: Text, detail: Text, note: Text }
+
+pub fn lines(it: Cable) -> List<Line> { List.filled_by(it.entries.size, at => line(it, at)) }
+
+pub fn line(it: Cable, at: Size) -> Line {
+  entry = it.entries[at]
+  (kind, title, detail) = match entry.event {
+    :test(done) => tell_test(it, at, done)
+    :repair(repair) => tell_repair(it, at, repair)
+    :new_limits(limits) =>
+      (:correction, "Limits corrected", "From {told(it.limits_before(at))}. To {told(limits)}.")
+    :sign_off => (
+      :signature,
+      if at + 1 < it.entries.size { "Signed, and later reopened" } else { "Signed" },
+      "",
+    )
+  }
+
+  Line { number: at + 1, stamp: entry.stamp, kind, title, detail, note: entry.note }
+}
+
+fn tell_test(it: Cable, at: Size, done: Test) -> (Kind, Text, Text) {
+  wire = it.schedule.wires[done.wire]
+  faults = done.reading.faults(wire.far, it.limits_before(at))
+  outcome = if faults.is_empty() { "passed" } else { "failed" }
+  occasion = if log.latest(it.entries[..at], done.wire) is none { "" } else { " a retest" }
+  why = if faults.is_empty() { "" } else { ": {wording.faults(faults)}" }
+  kind: Kind = if faults.is_empty() { :pass } else { :fault }
+  (kind, "Wire {wire.label} {outcome}{occasion}{why}", readings(done.reading))
+}
+
+fn readings(measured: Reading) -> Text {
+  path = if measured.resistance is some(ohms) {
+    "At {wording.terminals(measured.found)}, {ohms} Ω"
+  } else {
+    "Open circuit"
+  }
+
+  "{path}, {wording.insulation(measured.to_ground)} to ground, {wording.insulation(measured.to_wires)} to other wires."
+}
+
+fn tell_repair(it: Cable, at: Size, repair: Repair) -> (Kind, Text, Text) {
+  before = it.survey_after(at)
+  addressed = diagnosis.findings(before)
+    .filter(finding => finding.wires.any(wire => repair.worked_on.has(wire)))
+  causes = addressed.map(finding => "{explain.title(before, finding)}. ").join("")
+  (
+    :repair,
+    "Repaired {wording.wires_named(it.schedule, repair.worked_on)}",
+    "{causes}Reopened {wording.wires_named(it.schedule, repair.reopened)}.",
+  )
+}
+
+fn told(limits: Limits) -> Text {
+  conductor = "{limits.length.with_commas()} m at {wording.short_number(limits.ohms_per_km)} Ω/km"
+  "{conductor}, {wording.band(limits)}, {wording.insulation_limit(limits)}"
+}

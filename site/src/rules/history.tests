@@ -1,0 +1,33 @@
+import ./helpers { by, cable_to, found_at, usual_limits }
+
+fn told_in(it: Cable) -> List<Text> { lines(it).map(said => "{said.title} | {said.detail}") }
+
+test "a repair is told with the fault that it was for" {
+  var it = cable_to("B1 B2 B3")
+  it.record_test(0, found_at("B2"), by("Ana"))
+  it.record_test(1, found_at("B1", ohms: 12), by("Ana"))
+  it.record_test(2, found_at(""), by("Ana"))
+  it.record_repair([0], by("Ben"), "Swapped back")
+  it.record_test(0, found_at("B1"), by("Ana"))
+  insulation = "900 MΩ to ground, 800 MΩ to other wires."
+  expect told_in(it) == [
+    "Wire 1 failed: wrong terminal | At B2, 10.00 Ω, {insulation}",
+    "Wire 2 failed: wrong terminal, resistance high | At B1, 12.00 Ω, {insulation}",
+    "Wire 3 failed: no continuity | Open circuit, {insulation}",
+    "Repaired wire 1 | Wires 1 and 2 are swapped. Reopened wires 1 and 2.",
+    "Wire 1 passed a retest | At B1, 10.00 Ω, {insulation}",
+  ]
+}
+
+test "a fault is still a fault after the limits have been eased" {
+  var it = cable_to("B1")
+  it.record_test(0, found_at("B1", ohms: 12), by("Ana"))
+  it.correct_limits(Limits { ..usual_limits, length: 600 }, by("Ana"), "Remeasured")
+  it.sign(by("Ana"))
+  expect lines(it).map(said => said.kind) == [:fault, :correction, :signature]
+  expect lines(it)[1].detail
+    == "From 500 m at 20 Ω/km, 8.80 to 11.20 Ω, 100 MΩ or more at 500 V. To 600 m at 20 Ω/km, 10.60 to 13.40 Ω, 100 MΩ or more at 500 V."
+
+  it.record_repair([0], by("Ben"), "Moved the case")
+  expect lines(it)[2].title == "Signed, and later reopened"
+}

@@ -57,3 +57,7 @@
 .form-dialog form { --gap: 0.8rem }
 .form-dialog h3 { margin: 0.3rem 0 0; font-size: 1rem }
 .form-dialog h3 small { font-weight: 400 }
+
+@media print {
+  .masthead { display: none }
+}

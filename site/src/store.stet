@@ -1,12 +1,17 @@
 // The cables that this browser has saved, and who is testing each of them.
+import json { Json }
 import page
 import storage
 import ./rules/cable { Cable, Refusal }
 import ./rules/log { Stamp }
 import ./rules/person { Person }
 
+// The name in the test form, by the cable's id.
+data Testers { names: Map<Text, Text> = Map() }
+Testers is Json
+
 live saved = storage.records<Cable>("cables")
-live testers = storage.slot("testers", Map<Text, Text>())
+live testers = storage.slot("testers", Testers {})
 
 pub live cables = @saved.all
 pub live is_loading = @saved.is_loading
@@ -27,8 +32,8 @@ pub fn change(id: Str, make_change: fn(edit Cable) fails Refusal) -> Text? {
 }
 
 // The name is kept for each cable, so that one from practice can't end up on a real certificate.
-pub fn tester(id: Str) -> Text { @testers.value.get(id) else "" }
+pub fn tester(id: Str) -> Text { @testers.value.names.get(id) else "" }
 
-pub fn set_tester(id: Str, name: Str) { @testers.change(it => it[id] = name) }
+pub fn set_tester(id: Str, name: Str) { @testers.change(it => it.names[id] = name) }
 
 pub fn stamp(name: Str) -> Stamp? { Stamp { by: try Person.named(name), at: Clock.now() } }

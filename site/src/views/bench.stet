@@ -15,7 +15,7 @@ import ./practice_bar { PracticeBar }
 import ./repair_dialog { Proposal, RepairDialog }
 import ./test_form { TestForm }
 
-pub view Bench(id: Text, it: Cable, now: Survey) {
+pub view Bench(id: Text, it: Cable, now: Survey, on.done, on.check_limits) {
   var chosen: Size = now.next_to_test(0) else 0
   var pointed_at: Finding? = none
 
@@ -78,6 +78,8 @@ pub view Bench(id: Text, it: Cable, now: Survey) {
         found={@found}
         on.point={@pointed_at = value}
         on.repair={@repairing = value}
+        on.done={on.done()}
+        on.check_limits={on.check_limits()}
       />
     </div>
   </div>

@@ -1,5 +1,5 @@
 import test_tabs { css }
-import ./helpers { diagnoses, open_practice, tally }
+import ./helpers { add_run, diagnoses, open_new_cable, open_practice, record, tally }
 
 with test_tabs
 
@@ -22,4 +22,16 @@ test "pointing at a finding dims the other wires" {
   expect tab.count(css(".trace.dimmed")) == 12
   tab.hover(css("h1"))
   expect tab.count(css(".trace.dimmed")) == 0
+}
+
+test "wires that all disagree with the length lead back to the limits" {
+  set_time_limit(120s)
+  tab = open_new_cable()
+  add_run(tab, 3, "A1", "B1")
+  tab.click("Start testing")
+  tab.type("Tested by", "Ana Ruiz")
+  for far in ["1", "2", "3"] { record(tab, far, ohms: "12.1") }
+  expect diagnoses(tab) == ["The cable reads like 1,000 m"]
+  tab.click("Check")
+  expect tab.is_visible("Edit limits")
 }

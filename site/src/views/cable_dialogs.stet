@@ -18,6 +18,7 @@ pub view DetailsDialog(id: Text, it: Cable, on.close) {
     title="Cable details"
     accept="Save"
     problem={@problem}
+    // allow(unchecked-edit): A field that isn't typed in follows another tab's change.
     on.submit={save(form)}
     on.close={on.close()}
   >
@@ -49,6 +50,7 @@ pub view LimitsDialog(id: Text, it: Cable, on.close) {
     title="Length and limits"
     accept="Save"
     problem={@problem}
+    // allow(unchecked-edit): A field that isn't typed in follows another tab's change.
     on.submit={save(form)}
     on.close={on.close()}
   >

@@ -17,3 +17,8 @@ h1 { font-size: 1.5rem }
   .cable { padding-inline: 0.75rem }
   .progress { flex-grow: 1 }
 }
+
+@media print {
+  .cable { padding: 0 }
+  .certifying > header, .steps { display: none }
+}

@@ -6,18 +6,20 @@ import ./badges
 import ./bench { Bench }
 import ./replay { Replay }
 import ./setup { Setup }
+import ./sign_off { SignOff }
 
 pub table Step | label: Str {
   setup        | "Setup"
   testing      | "Test"
   history      | "History"
+  certificate  | "Certificate"
 }
 
 pub view CableScreen(id: Text, it: Cable, edit step: Step) {
   live now = it.survey()
 
   <title>"{it.details.name} · Cable test"</title>
-  <main class="cable">
+  <main class="cable" class.certifying={@step == :certificate}>
     <header>
       <hgroup>
         <h1>{it.details.name}</h1>
@@ -39,8 +41,15 @@ pub view CableScreen(id: Text, it: Cable, edit step: Step) {
       match @step {
         :setup => <Setup id={id} it={it} on.done={@step = :testing}/>
         _ if not it.schedule.is_ready() => <Unready on.set_up={@step = :setup}/>
-        :testing => <Bench id={id} it={it} now={@now}/>
+        :testing => <Bench
+          id={id}
+          it={it}
+          now={@now}
+          on.done={@step = :certificate}
+          on.check_limits={@step = :setup}
+        />
         :history => <Replay it={it}/>
+        :certificate => <SignOff id={id} it={it} now={@now}/>
       }
     </tabs.Panel>
   </main>

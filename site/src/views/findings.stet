@@ -7,7 +7,14 @@ import ../rules/wording
 import ./repair_dialog { Proposal }
 
 // `on.point` gets the finding that the pointer is on.
-pub view Findings(now: Survey, found: [Finding], on.point: Finding?, on.repair: Proposal) {
+pub view Findings(
+  now: Survey,
+  found: [Finding],
+  on.point: Finding?,
+  on.repair: Proposal,
+  on.done,
+  on.check_limits,
+) {
   live reopened = now.schedule.positions().filter(wire => now.evidence[wire] is :reopened)
 
   <section aria-label="Diagnosis">
@@ -23,6 +30,7 @@ pub view Findings(now: Survey, found: [Finding], on.point: Finding?, on.repair: 
         finding={finding}
         on.point={on.point(value)}
         on.repair={on.repair(value)}
+        on.check_limits={on.check_limits()}
       />
     }
     if not @reopened.is_empty() {
@@ -30,13 +38,24 @@ pub view Findings(now: Survey, found: [Finding], on.point: Finding?, on.repair: 
         <h3>"Retest {wording.wires_named(now.schedule, @reopened)}"</h3>
         <p>"A repair has to be verified by someone who didn’t make it."</p>
       </article>
+    } else if now.is_complete() {
+      <article class="is-accepted">
+        <h3>"Every wire has passed"</h3>
+        <p><button class="link" on.click={on.done()}>"Go to the certificate"</button></p>
+      </article>
     } else if found.is_empty() {
       <p class="calm">"No faults so far. When a wire fails, the likely cause appears here."</p>
     }
   </section>
 }
 
-view FindingCard(now: Survey, finding: Finding, on.point: Finding?, on.repair: Proposal) {
+view FindingCard(
+  now: Survey,
+  finding: Finding,
+  on.point: Finding?,
+  on.repair: Proposal,
+  on.check_limits,
+) {
   live title = explain.title(now, finding)
   live proposal = Proposal { wires: finding.wires, work: explain.remedy(finding.cause) }
 
@@ -46,9 +65,13 @@ view FindingCard(now: Survey, finding: Finding, on.point: Finding?, on.repair: P
     on.pointerleave={on.point(none)}
   >
     <h3>{@title}</h3>
-    <button class="small" aria-label="Repair: {@title}" on.click={on.repair(@proposal)}>
-      <Icon name={icons.wrench}/>"Repair"
-    </button>
+    if finding.cause is :wrong_length(_) {
+      <button class="small" on.click={on.check_limits()}><Icon name={icons.ruler}/>"Check"</button>
+    } else {
+      <button class="small" aria-label="Repair: {@title}" on.click={on.repair(@proposal)}>
+        <Icon name={icons.wrench}/>"Repair"
+      </button>
+    }
     <p>{explain.detail(now, finding)}</p>
   </article>
 }

@@ -54,3 +54,17 @@ pub fn add_run(tab: BrowserTab, count: Int, near: Str, far: Str) {
   tab.type("First far", far)
   tab.click("Add wires")
 }
+
+// Takes the practice cable through its repairs, up to where it can be signed.
+pub fn open_mended_practice() -> BrowserTab {
+  tab = open_practice()
+  tab.click("Test the rest for me")
+  for title in diagnoses(tab) { repair(tab, title) }
+  tab.click("Test the rest for me")
+  tab
+}
+
+pub fn sign(tab: BrowserTab, name: Str) {
+  tab.type("Signed by", name)
+  tab.click("Sign certificate")
+}

@@ -5,6 +5,7 @@
 b { font-weight: 600 }
 q { color: var(--foreground) }
 small { display: block; color: var(--muted-foreground); font-size: 0.8rem; font-weight: 400 }
+.by small { white-space: nowrap }
 
 .kind-pass { --tone: var(--green) }
 .kind-fault { --tone: var(--red) }

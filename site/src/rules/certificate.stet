@@ -1,0 +1,54 @@
+// Chooses what goes on the certificate: each wire's result, and the story of how it got there.
+import ./cable { Cable }
+import ./log
+import ./reading
+
+// Returns the positions of the entries that the certificate tells in full.
+pub fn story(it: Cable) -> List<Size> {
+  claim every at in 0..it.entries.size {
+    if is_fault_repair_or_retest(it, at) { result.has(at) }
+  }
+
+  // Whatever is left out is on the certificate anyway, as a wire's result or as the signature.
+  claim every at in 0..it.entries.size {
+    result.has(at) or match it.entries[at].event {
+      :test(done) => log.latest(it.entries, done.wire) == at
+      :sign_off => at == it.entries.size - 1
+      :repair(_) | :new_limits(_) => false
+    }
+  }
+
+  var told = List<Size>()
+  for at in 0..it.entries.size {
+    invariant every earlier in 0..at { is_routine(it, earlier) or told.has(earlier) }
+
+    if not is_routine(it, at) { told.push(at) }
+  }
+
+  told
+}
+
+// A routine entry is a wire's only test, which passed without remark, or the standing signature.
+fn is_routine(it: Cable, at: Size) -> Bool {
+  entry = it.entries[at]
+  match entry.event {
+    :test(done) => entry.note.is_empty()
+      and done.reading.passes(it.schedule.wires[done.wire].far, it.limits_before(at))
+      and log.latest(it.entries, done.wire) == at
+      and log.latest(it.entries[..at], done.wire) is none
+    :sign_off => at == it.entries.size - 1
+    :repair(_) | :new_limits(_) => false
+  }
+}
+
+spec fn is_fault_repair_or_retest(it: Cable, at: Size) -> Bool {
+  match it.entries[at].event {
+    :test(done) => not reading.is_good(
+      done.reading,
+      it.schedule.wires[done.wire].far,
+      it.limits_before(at),
+    ) or it.entries[..at].any(earlier => earlier.tests(done.wire) or earlier.reopens(done.wire))
+    :repair(_) => true
+    :new_limits(_) | :sign_off => false
+  }
+}

@@ -1,0 +1,14 @@
+import ./helpers { by, cable_to, found_at }
+
+test "only first-time passes and the signature are left out of the story" {
+  var it = cable_to("B1 B2 B3 B4")
+  it.record_test(0, found_at("B1"), by("Ana"))
+  it.record_test(1, found_at(""), by("Ana"))
+  it.record_test(2, found_at("B3"), by("Ana"))
+  it.record_test(3, found_at("B4"), by("Ana"), note: "The label is faded")
+  it.record_repair([1, 2], by("Ben"), "Spliced")
+  it.record_test(1, found_at("B2"), by("Ana"))
+  it.record_test(2, found_at("B3"), by("Ana"))
+  it.sign(by("Ana"))
+  expect story(it) == [1, 2, 3, 4, 5, 6]
+}

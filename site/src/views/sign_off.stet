@@ -1,0 +1,48 @@
+// The certificate, under the form that signs it.
+import icons { Icon }
+import ../rules/cable { Cable }
+import ../rules/survey { Survey }
+import ../rules/wording
+import ../store
+import ./name_field { NameField }
+import ./paper { Paper }
+
+pub view SignOff(id: Text, it: Cable, now: Survey) {
+  live outstanding = now.schedule.positions().filter(wire => now.standing(wire) != :accepted)
+
+  <div class="sign-off stack">
+    <div class="toolbar">
+      if it.signer() is not none {
+        <p>"It’s signed. Any further test, repair or correction takes the signature off."</p>
+      } else if @outstanding.is_empty() {
+        <SignForm id={id} it={it}/>
+      } else {
+        <p>
+          "It can be signed once {wording.wires_named(now.schedule, @outstanding)} {if @outstanding.size == 1 { "has" } else { "have" }} passed."
+        </p>
+      }
+      <button on.click={Window.print()}><Icon name={icons.printer}/>"Print"</button>
+    </div>
+    <Paper it={it} now={now}/>
+  </div>
+}
+
+view SignForm(id: Text, it: Cable) {
+  var name = ""
+  var problem: Text? = none
+
+  fn sign() {
+    stamp = store.stamp(@name) else {
+      @problem = "Say who is signing."
+      return
+    }
+
+    @problem = store.change(id, saved => saved.sign(stamp))
+  }
+
+  <form on.submit={sign()} on.input={@problem = none}>
+    <NameField label="Signed by" id="signer" it={it} name={@name} on.input={@name = value}/>
+    <button class="primary"><Icon name={icons.signature}/>"Sign certificate"</button>
+    if @problem is some(message) { <p class="alert danger" role="alert">{message}</p> }
+  </form>
+}

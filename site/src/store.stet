@@ -25,6 +25,13 @@ pub fn add(take it: Cable) -> Text {
   id
 }
 
+pub fn put(id: Str, take it: Cable) { @saved.set(id, it) }
+
+pub fn remove(id: Str) {
+  @saved.remove(id)
+  @testers.change(it => _ = it.names.swap_remove(id))
+}
+
 // Makes a change to the newest copy of a cable, and returns the reason if it's refused.
 pub fn change(id: Str, make_change: fn(edit Cable) fails Refusal) -> Text? {
   was_found = @saved.change(id, make_change) catch refusal { return refusal.message }

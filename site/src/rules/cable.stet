@@ -76,6 +76,15 @@ pub fn Cable.limits_before(self, at: Size) -> Limits {
 
 pub fn Cable.signer(self) -> Stamp? { log.signer(@entries) }
 
+// Whether this is the same cable as `earlier`, with all of its log and more.
+pub fn Cable.continues(self, earlier: Cable) -> Bool {
+  @details.name == earlier.details.name
+    and @schedule == earlier.schedule
+    and @first_limits == earlier.first_limits
+    and 0 < earlier.entries.size < @entries.size
+    and @entries[..earlier.entries.size] == earlier.entries
+}
+
 pub fn Cable.set_details(edit self, details: Details) {
   if @signer() is not none { fail Refusal.signed }
   @details = details

@@ -88,3 +88,11 @@ test "a saved cable reads back, unless it has been edited to break a rule" {
   )
   expect json.try_decode<Cable>(edited) is none
 }
+
+test "a cable continues only a copy whose whole log it has" {
+  var other = repaired_swap()
+  expect signed_cable().continues(other) and not other.continues(signed_cable())
+  other.record_test(2, found_at(""), by("Ana"))
+  expect not signed_cable().continues(other)
+  expect not signed_cable().continues(cable_to("B1 B2 B3"))
+}

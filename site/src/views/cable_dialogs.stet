@@ -14,11 +14,11 @@ pub view DetailsDialog(id: Text, it: Cable, on.close) {
     if @problem is none { on.close() }
   }
 
+  // allow(unchecked-edit): A field that isn't typed in follows another tab's change.
   <FormDialog
     title="Cable details"
     accept="Save"
     problem={@problem}
-    // allow(unchecked-edit): A field that isn't typed in follows another tab's change.
     on.submit={save(form)}
     on.close={on.close()}
   >
@@ -46,11 +46,11 @@ pub view LimitsDialog(id: Text, it: Cable, on.close) {
     store.change(id, saved => saved.correct_limits(limits, stamp, why.trim()))
   }
 
+  // allow(unchecked-edit): A field that isn't typed in follows another tab's change.
   <FormDialog
     title="Length and limits"
     accept="Save"
     problem={@problem}
-    // allow(unchecked-edit): A field that isn't typed in follows another tab's change.
     on.submit={save(form)}
     on.close={on.close()}
   >

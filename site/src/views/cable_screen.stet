@@ -4,6 +4,7 @@ import ../rules/cable { Cable }
 import ../rules/survey { Standing }
 import ./badges
 import ./bench { Bench }
+import ./cable_menu { CableMenu }
 import ./replay { Replay }
 import ./setup { Setup }
 import ./sign_off { SignOff }
@@ -26,6 +27,7 @@ pub view CableScreen(id: Text, it: Cable, edit step: Step) {
         <p>{it.details.project}</p>
       </hgroup>
       <Progress standings={@now.standings()}/>
+      <div class="menu"><CableMenu id={id} it={it}/></div>
     </header>
     <tabs.Tabs
       id="steps"

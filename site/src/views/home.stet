@@ -1,8 +1,10 @@
 // The first screen, which shows what the page does and lists the saved cables.
 import icons { Icon }
 import router
+import uploads
 import ../rules/practice
 import ../store
+import ../transfer
 import ./cable_list { CableList }
 import ./diagram { Diagram }
 import ./new_cable { NewCableDialog }
@@ -12,7 +14,7 @@ pub view Home() {
   var is_creating = false
 
   <title>"Signal Cable Test Certificate"</title>
-  <main class="home">
+  <main class="home" on.drop={for file in event.files { transfer.open(file) }}>
     <section class="pitch">
       <h1>"Prove every wire goes where the schedule says."</h1>
       <p class="lead">
@@ -24,6 +26,13 @@ pub view Home() {
           <Icon name={icons.play}/>"Try the practice cable"
         </button>
         <button on.click={@is_creating = true}><Icon name={icons.plus}/>"New cable"</button>
+        <uploads.FileButton
+          accept=".json"
+          multiple={false}
+          on.files={for file in value { transfer.open(file) }}
+        >
+          <Icon name={icons.folder_open}/>"Open a record"
+        </uploads.FileButton>
       </div>
       if store.unreadable_count > 0 {
         <p class="alert warning">

@@ -101,7 +101,7 @@ pub view ScheduleEditor(id: Text, it: Cable, on.done) {
       if @is_open {
         "Double-click a cell, or just type, to change it. The first result fixes the schedule."
       } else {
-        "The schedule is fixed, since results have been recorded against it."
+        "The schedule is fixed, since results have been recorded against it. To revise it, copy the setup to a new cable."
       }
     </small>
   </section>

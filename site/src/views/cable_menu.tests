@@ -1,0 +1,59 @@
+import test_tabs { BrowserTab, css, open_tab }
+import ./helpers { open_practice, repair, rows, tally }
+
+with test_tabs
+
+fn download(tab: BrowserTab) -> Text {
+  tab.click("More")
+  tab.click("Download the record")
+  (tab.downloads().last() else panic("nothing was downloaded")).text()
+}
+
+fn open_file(tab: BrowserTab, text: Str) {
+  tab.visit("/")
+  tab.add_file("record.json", "application/json", text.bytes)
+  tab.drop_files(css("h1"), ["record.json"])
+}
+
+test "a record goes to another device and back, and an older file doesn't undo it" {
+  set_time_limit(120s)
+  tab = open_practice()
+  (address, older) = (tab.address(), download(tab))
+  phone = open_tab("/", browser: "phone")
+  open_file(phone, older)
+  repair(phone, "Wire 7 is broken")
+
+  open_file(tab, download(phone))
+  expect tab.address() == address and tally(tab) == "2 passed, 8 failed, 1 to retest, 3 not tested"
+  open_file(tab, older)
+  expect tab.address() == address and tally(tab) == "2 passed, 8 failed, 1 to retest, 3 not tested"
+}
+
+test "a file that isn't a record is turned away" {
+  tab = open_tab("/")
+  open_file(tab, "Wire,From,To")
+  expect tab.is_visible("That isn’t a cable record, or it breaks the rules.")
+}
+
+test "a copy has the schedule and none of the results" {
+  set_time_limit(120s)
+  tab = open_practice()
+  tab.click("More")
+  tab.click("Copy the setup to a new cable")
+  expect tab.texts(css("h1")) == ["Copy of Practice cable 14C"] and tally(tab) == "14 not tested"
+  tab.click("Start testing")
+  expect tab.value("Tested by") == "" and not tab.is_visible("Read meter")
+}
+
+test "a cable is only deleted once that's confirmed" {
+  set_time_limit(120s)
+  tab = open_practice()
+  for answer in ["Cancel", "Delete"] {
+    tab.click("More")
+    tab.click("Delete this cable")
+    tab.click(answer)
+  }
+
+  tab.reload()
+  expect tab.address() == "/" and rows(tab, "Your cables").is_empty()
+}

@@ -22,9 +22,7 @@
   justify-content: space-between;
   gap: 1rem;
   padding: 0.7rem 1.5rem;
-  color: #9fb1be;
   background: #111a21;
-  font-size: 0.85rem;
 }
 .masthead a {
   display: inline-flex;
@@ -35,6 +33,7 @@
   font-weight: 650;
   text-decoration: none;
 }
+.masthead a.back { color: #c5d2db; font-size: 0.85rem; font-weight: 500 }
 .masthead a svg { color: #ffc247 }
 
 .standing {
@@ -57,6 +56,11 @@
 .form-dialog form { --gap: 0.8rem }
 .form-dialog h3 { margin: 0.3rem 0 0; font-size: 1rem }
 .form-dialog h3 small { font-weight: 400 }
+
+@media (width < 48rem) {
+  .masthead { padding-inline: 0.75rem }
+  .masthead a.back { display: none }
+}
 
 @media print {
   .masthead { display: none }

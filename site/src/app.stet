@@ -1,5 +1,6 @@
 import calls { CallError }
 import icons { Icon }
+import router
 import widgets/dialog
 import widgets/toasts
 import ./store
@@ -9,6 +10,7 @@ import ./views/home { Home }
 view Layout(children: view()) {
   <header class="masthead">
     <a href="/"><Icon name={icons.cable}/>"Signal Cable Test Certificate"</a>
+    if router.query("cable") is not none { <a class="back" href="/">"Your cables"</a> }
   </header>
   if store.is_unavailable {
     <p class="alert danger" role="alert">

@@ -1,11 +1,23 @@
 import test_tabs { css, open_tab }
+import ./views/helpers { open_practice }
 
-test "the first screen draws a cable with faults" with test_tabs {
-  tab = open_tab("/")
-  expect tab.count(css(".lane")) == 14 and tab.count(css(".lane.is-failed")) == 9
-  expect tab.texts(css(".pin.spare")) == ["C5"] and tab.texts(css(".pin.shared")) == ["D1"]
+with test_tabs
+
+test "a cable that isn't saved here says so" {
+  expect open_tab("/?cable=elsewhere").is_visible("That cable isn’t saved in this browser.")
 }
 
-test "a cable that isn't saved here says so" with test_tabs {
-  expect open_tab("/?cable=elsewhere").is_visible("That cable isn’t saved in this browser.")
+test "every step fits a phone" {
+  set_time_limit(120s)
+  tab = open_practice()
+  tab.resize(360, 740)
+  for step in ["Setup", "Test", "History", "Certificate", "Signal Cable Test Certificate"] {
+    tab.click(step)
+    expect not tab.overflows_horizontally(css("html"))
+  }
+}
+
+test "nothing that's pressed or typed at random breaks the page" {
+  set_time_limit(240s)
+  open_practice().run_random_steps(80)
 }

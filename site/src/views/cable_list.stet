@@ -33,7 +33,7 @@ pub view CableList() {
   <data_table.Table table={@table} label="Your cables" style.max-height="24rem">
     view cell(row, field) {
       match field {
-        "name" => <a class="row-link" href="/?cable={row.id}">{row.name}</a>
+        "name" => <a class="row-link" href="/?cable={row.id}"><b class="primary">{row.name}</b></a>
         else => "{@table.cell_text(row, field)}"
       }
     }

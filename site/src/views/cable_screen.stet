@@ -26,19 +26,19 @@ pub view CableScreen(id: Text, it: Cable, edit step: Step) {
         <h1>{it.details.name}</h1>
         <p>{it.details.project}</p>
       </hgroup>
+      <tabs.Tabs
+        id="steps"
+        class="steps"
+        aria-label="Steps"
+        items={Step.all}
+        selected={@step}
+        on.select={@step = value}
+      >
+        view label(choice) { {choice.label} }
+      </tabs.Tabs>
       <Progress standings={@now.standings()}/>
       <div class="menu"><CableMenu id={id} it={it}/></div>
     </header>
-    <tabs.Tabs
-      id="steps"
-      class="steps"
-      aria-label="Steps"
-      items={Step.all}
-      selected={@step}
-      on.select={@step = value}
-    >
-      view label(choice) { {choice.label} }
-    </tabs.Tabs>
     <tabs.Panel id="steps">
       match @step {
         :setup => <Setup id={id} it={it} on.done={@step = :testing}/>

@@ -1,5 +1,6 @@
 .diagram {
   --panel: #111a21;
+  container-type: inline-size;
   margin: 0;
   padding: 0.9rem 1rem 1.25rem;
   border-radius: 14px;
@@ -93,6 +94,7 @@ path { fill: none; stroke-linecap: round; vector-effect: non-scaling-stroke }
   font: 700 0.72rem / 20px var(--font-mono);
 }
 .tag { justify-content: space-between; min-width: 2.8rem; color: var(--panel); background: var(--tone) }
+.lane:has(.mark + .mark) .word { display: none }
 .mark { color: var(--tone); background: var(--panel); box-shadow: inset 0 0 0 1px var(--tone) }
 .tag :global(svg), .mark :global(svg) { width: 12px; height: 12px; stroke-width: 3 }
 
@@ -106,4 +108,13 @@ path { fill: none; stroke-linecap: round; vector-effect: non-scaling-stroke }
   text-align: start;
   text-overflow: ellipsis;
   white-space: nowrap;
+}
+
+/* A narrow panel has room for a circuit's name or for its faults, but not for both. */
+@container (width < 27rem) {
+  .strip { width: 2.4rem }
+  .lane { gap: 0.25rem; padding-left: 0.25rem }
+  .circuit { font-size: 0.68rem }
+  .lane:has(.mark) { justify-content: space-between }
+  .lane:has(.mark) .circuit { display: none }
 }

@@ -114,11 +114,15 @@ view Contact(ys: [Int]) {
 // A wire that's misplaced or touching shows that by its line, and needs no mark.
 view FaultMark(fault: Fault) {
   match fault {
-    :broken => <span class="mark"><Icon name={icons.unplug}/>"open"</span>
+    :broken => <span class="mark"><Icon name={icons.unplug}/><span class="word">"open"</span></span>
     :high_resistance => <span class="mark">"Ω"<Icon name={icons.arrow_up}/></span>
     :low_resistance => <span class="mark">"Ω"<Icon name={icons.arrow_down}/></span>
-    :leaks_to_ground => <span class="mark"><Icon name={icons.arrow_down_to_line}/>"leak"</span>
-    :leaks_to_wires => <span class="mark"><Icon name={icons.zap}/>"leak"</span>
+    :leaks_to_ground => <span class="mark">
+      <Icon name={icons.arrow_down_to_line}/><span class="word">"leak"</span>
+    </span>
+    :leaks_to_wires => <span class="mark">
+      <Icon name={icons.zap}/><span class="word">"leak"</span>
+    </span>
     :misplaced | :touching => {}
   }
 }

@@ -10,6 +10,7 @@
 
 .pitch { display: grid; gap: 1.4rem; grid-template-columns: minmax(0, 1fr) }
 h1 { font-size: clamp(2rem, 4vw, 3rem); line-height: 1.08; letter-spacing: -0.025em }
+.pitch > h2 { margin: 0.75rem 0 -1.1rem; font-size: 1.1rem }
 .lead { color: var(--muted-foreground); font-size: 1.12rem }
 
 .pitch > * { margin: 0 }

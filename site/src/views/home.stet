@@ -39,7 +39,11 @@ pub view Home() {
           "{store.unreadable_count.with_noun("saved cable", "saved cables")} couldn’t be read. Nothing has been erased."
         </p>
       }
-      if not store.cables.is_empty() { <CableList/> } else if not store.is_loading { <Rules/> }
+      if not store.cables.is_empty() {
+        <h2>"Your cables"</h2><CableList/>
+      } else if not store.is_loading {
+        <Rules/>
+      }
     </section>
     <Diagram now={@sample.survey()} details={@sample.details}/>
   </main>

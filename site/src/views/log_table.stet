@@ -18,7 +18,6 @@ pub view LogTable(label: Str, lines: [Line], current: Int? = none, on.pick: Int)
   var query = data_table.Query {}
   live rows = lines.map(row_for)
   live columns = [
-    data_table.column("number", "No.", sortable: false, cell_class: "wide-only", searchable: false),
     data_table.column("title", "What happened", sortable: false, cell_class: "wrap", also_shows: [
       "detail", "note",
     ]),
@@ -35,8 +34,7 @@ pub view LogTable(label: Str, lines: [Line], current: Int? = none, on.pick: Int)
     view cell(row, field) {
       match field {
         "title" => <What row={row} current={current} on.pick={on.pick(row.number)}/>
-        "by" => <div class="by">{row.by}<small>{locale.date_time(row.at)}</small></div>
-        else => "{row.number}"
+        else => <div class="by">{row.by}" "<small>{locale.date_time(row.at)}</small></div>
       }
     }
   </data_table.Table>

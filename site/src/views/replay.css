@@ -4,8 +4,8 @@
 .controls input { flex: 1 }
 .caption { margin: 0.5rem 0; overflow: hidden; font-weight: 600; text-overflow: ellipsis; white-space: nowrap }
 
-@media (width >= 56rem) {
-  .player { position: sticky; top: 0.75rem }
+@media screen and (width >= 56rem) {
+  .player { position: sticky; top: 0.75rem; max-height: calc(100dvh - 1.5rem); overflow-y: auto }
 }
 
 @media (width < 56rem) {

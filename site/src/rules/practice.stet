@@ -76,7 +76,7 @@ pub fn started(now: Moment) -> Cable {
   var it = untested()
   for wire in 0..connections.size {
     if left_to_test.has(wire) { continue }
-    stamp = Stamp { by, at: now - 1m * (connections.size - wire) }
+    stamp = Stamp { by: copy by, at: now - 1m * (connections.size - wire) }
     it.record_test(wire, meter(it, wire), stamp) catch _ { panic("a first test is allowed") }
   }
 

@@ -13,8 +13,17 @@ pub fn listed(items: [Text]) -> Text {
   }
 }
 
+// Four or more wires in a row are given as a range, such as "5 to 12".
 pub fn labels(plan: Schedule, wires: [Size]) -> Text {
-  listed(wires.map(wire => plan.wires[wire].label))
+  var parts = List<Text>(), start = 0
+  for end in 1..=wires.size {
+    if end < wires.size and wires[end] == wires[end - 1] + 1 { continue }
+    run = wires[start..end].map(wire => plan.wires[wire].label)
+    if run.size < 4 { parts += run } else { parts.push("{run[0]} to {run[run.size - 1]}") }
+    start = end
+  }
+
+  listed(parts)
 }
 
 // Gives "wire 3" or "wires 3 and 4".

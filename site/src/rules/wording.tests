@@ -1,5 +1,14 @@
+import ./helpers { schedule_to }
+
 test "insulation is written as a meter shows it" {
   expect insulation(Insulation { megohms: 1000, is_off_scale: true }) == ">1000 MΩ"
   expect insulation(Insulation { megohms: 0.50 }) == "0.5 MΩ"
   expect insulation(Insulation { megohms: 0 }) == "0 MΩ"
+}
+
+test "a long run of wires is given as a range" {
+  plan = schedule_to("B1 B2 B3 B4 B5 B6 B7 B8")
+  expect wires_named(plan, [1]) == "wire 2"
+  expect wires_named(plan, [0, 1, 2, 4, 5, 6, 7]) == "wires 1, 2, 3 and 5 to 8"
+  expect wires_named(plan, [0, 1, 2, 3, 5]) == "wires 1 to 4 and 6"
 }

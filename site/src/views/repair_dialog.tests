@@ -68,3 +68,13 @@ test "two tabs work on the same cable, and each is bound by the other's repairs"
   expect tally(tab) == "3 passed, 8 failed, 1 to retest, 2 not tested"
   expect tally(other) == tally(tab)
 }
+
+test "Enter picks the wire that's been typed, and doesn't record the repair without it" {
+  set_time_limit(120s)
+  tab = open_practice()
+  tab.click("Repair: Wire 7 is broken")
+  tab.type("Repaired by", "Ben Okafor")
+  tab.type("Wires worked on", "heater")
+  tab.press("enter")
+  expect tab.has_text(css(".reopens"), "This reopens wires 7 and 8,")
+}

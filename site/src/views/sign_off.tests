@@ -9,9 +9,7 @@ test "a draft shows each wire's latest readings, and none from before a repair" 
   repair(tab, "Wire 8 has too much resistance")
   tab.click("Certificate")
   expect tab.texts(css(".seal")) == ["Not certified"] and not tab.is_visible("Sign certificate")
-  expect tab.is_visible(
-    "It can be signed once wires 1, 3, 5, 6, 7, 8, 9, 10, 11, 12, 13 and 14 have passed."
-  )
+  expect tab.is_visible("It can be signed once wires 1, 3 and 5 to 14 have passed.")
   expect tab.is_visible("2 of 14 wires passed, with 9 failed tests and 1 repair on record.")
   expect tab.is_visible("The schedule allows wires 13 and 14 to share far terminal D1.")
   expect rows(tab, "Results")[..8] == [

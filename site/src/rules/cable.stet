@@ -4,6 +4,7 @@ import json { Json }
 import ./limits { Limits }
 import ./log { Entry, Repair, Stamp, Test }
 import ./reading { Reading }
+import ./repair_lemmas
 import ./schedule { Label, Schedule }
 import ./survey { Survey }
 
@@ -151,12 +152,12 @@ pub fn Cable.record_repair(edit self, worked_on: [Size], stamp: Stamp, work: Str
   repair = Repair { worked_on, reopened: before.disturbed_by(worked_on) }
   spec (earlier, recorded) = (@entries, repair)
   @entries.push(Entry { stamp, event: :repair(repair), note: work })
-  proof survey.a_repair_only_reopens(@schedule, @first_limits, earlier, @entries, recorded)
-  prove survey.is_after_repair(@survey(), before, worked_on)
+  proof repair_lemmas.only_reopens(@schedule, @first_limits, earlier, @entries, recorded)
+  prove repair_lemmas.is_after_repair(@survey(), before, worked_on)
   prove every wire in 0..@schedule.wires.size {
     if @survey().standing(wire) == :accepted { before.standing(wire) == :accepted }
   } by {
-    survey.a_repair_accepts_nothing(@survey(), before, worked_on, wire)
+    repair_lemmas.accepts_nothing(@survey(), before, worked_on, wire)
   }
 }
 

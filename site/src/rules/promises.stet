@@ -7,12 +7,13 @@ import ./schedule { Post }
 import ./survey { Survey }
 import ./terminal { Terminal }
 
-// Entry `at` is this wire's own passing test. Every repair that touched the wire came before it,
-// and was made by someone else.
+// Entry `at` is this wire's own passing test, and its last. Every repair that touched the wire came
+// before it, and was made by someone else.
 spec fn is_verified_by(it: Cable, wire: Size, at: Size) -> Bool {
   it.entries[at].event is :test(done)
     and done.wire == wire
     and reading.is_good(done.reading, it.schedule.wires[wire].far, it.limits())
+    and every later in at + 1..it.entries.size { not it.entries[later].tests(wire) }
     and every other in 0..it.entries.size {
       if it.entries[other].event is :repair(repair) and touches(repair, wire) {
         other < at and not it.entries[other].stamp.by.is_same(it.entries[at].stamp.by)

@@ -1,6 +1,6 @@
 // What's known about each wire at one point in the log, and whether that's enough to accept it.
 import ./limits { Limits }
-import ./log { Entry, Repair }
+import ./log { Entry }
 import ./reading { Fault, Reading }
 import ./schedule { Schedule }
 import ./terminal { Terminal }
@@ -143,48 +143,4 @@ pub fn Survey.meet(self, a: Size, b: Size) -> Bool {
 
 fn Survey.may_be_at(self, wire: Size, far: Terminal) -> Bool {
   @intended(wire) == far or @is_found_at(wire, far)
-}
-
-pub spec fn is_after_repair(after: Survey, before: Survey, worked_on: [Size]) -> Bool {
-  after.schedule == before.schedule
-    and after.limits == before.limits
-    and every wire in 0..before.evidence.size {
-      after.evidence[wire]
-        == if before.is_disturbed(wire, worked_on) { :reopened } else { before.evidence[wire] }
-    }
-}
-
-pub proof fn a_repair_only_reopens(
-  plan: Schedule,
-  limits: Limits,
-  earlier: [Entry],
-  later: [Entry],
-  repair: Repair,
-) {
-  require later.size == earlier.size + 1 and later[..earlier.size] == earlier
-  require later[earlier.size].event == :repair(repair)
-
-  spec (before, after) = (Survey(plan, limits, earlier), Survey(plan, limits, later))
-  claim after.limits == before.limits
-  claim every wire in 0..plan.wires.size {
-    after.evidence[wire]
-      == if repair.reopened.has(wire) { :reopened } else { before.evidence[wire] }
-  }
-}
-
-pub proof fn a_repair_accepts_nothing(
-  after: Survey,
-  before: Survey,
-  worked_on: [Size],
-  wire: Size,
-) {
-  require wire < before.evidence.size and worked_on.all(worked => worked < before.evidence.size)
-  require is_after_repair(after, before, worked_on)
-  claim if after.standing(wire) == :accepted { before.standing(wire) == :accepted }
-
-  if after.standing(wire) != :accepted { return }
-  prove not before.is_disturbed(wire, worked_on)
-  prove every other in 0..before.evidence.size { not before.intrudes(other, wire) } by {
-    cases before.is_disturbed(other, worked_on)
-  }
 }

@@ -1,5 +1,5 @@
 // Writes wires, terminals and readings as a tester would.
-import ./limits { Hundredths, Limits, Ohms }
+import ./limits { Hundredths, Limits }
 import ./reading { Fault, Insulation }
 import ./schedule { Post, Schedule, Wire }
 import ./terminal { Terminal }
@@ -56,10 +56,6 @@ pub fn insulation(measured: Insulation) -> Text { "{megohms(measured)} MΩ" }
 
 pub fn megohms(measured: Insulation) -> Text {
   "{if measured.is_off_scale { ">" } else { "" }}{short_number(measured.megohms)}"
-}
-
-pub fn resistance(ohms: Ohms?) -> Text {
-  if ohms is some(known) { "{known} Ω" } else { "open" }
 }
 
 pub fn band(limits: Limits) -> Text { "{limits.band().low} to {limits.band().high} Ω" }

@@ -89,6 +89,7 @@ path { fill: none; stroke-linecap: round; vector-effect: non-scaling-stroke }
   flex: none;
   align-items: center;
   gap: 0.15rem;
+  height: 20px;
   padding: 0 0.4rem;
   border-radius: 99px;
   font: 700 0.72rem / 20px var(--font-mono);

@@ -1,0 +1,46 @@
+// The lemmas behind the claims of `Cable.record_repair`.
+import ./limits { Limits }
+import ./log { Entry, Repair }
+import ./schedule { Schedule }
+import ./survey { Survey }
+
+pub spec fn is_after_repair(after: Survey, before: Survey, worked_on: [Size]) -> Bool {
+  after.schedule == before.schedule
+    and after.limits == before.limits
+    and every wire in 0..before.evidence.size {
+      after.evidence[wire]
+        == if before.is_disturbed(wire, worked_on) { :reopened } else { before.evidence[wire] }
+    }
+}
+
+// Adding a repair to the log changes the evidence for its own wires, and nothing else.
+pub proof fn only_reopens(
+  plan: Schedule,
+  limits: Limits,
+  earlier: [Entry],
+  later: [Entry],
+  repair: Repair,
+) {
+  require later.size == earlier.size + 1 and later[..earlier.size] == earlier
+  require later[earlier.size].event == :repair(repair)
+
+  spec (before, after) = (Survey(plan, limits, earlier), Survey(plan, limits, later))
+  claim after.limits == before.limits
+  claim every wire in 0..plan.wires.size {
+    after.evidence[wire]
+      == if repair.reopened.has(wire) { :reopened } else { before.evidence[wire] }
+  }
+}
+
+// If a reading that held a wire back has been wiped out, that wire was reopened along with it.
+pub proof fn accepts_nothing(after: Survey, before: Survey, worked_on: [Size], wire: Size) {
+  require wire < before.evidence.size and worked_on.all(worked => worked < before.evidence.size)
+  require is_after_repair(after, before, worked_on)
+  claim if after.standing(wire) == :accepted { before.standing(wire) == :accepted }
+
+  if after.standing(wire) != :accepted { return }
+  prove not before.is_disturbed(wire, worked_on)
+  prove every other in 0..before.evidence.size { not before.intrudes(other, wire) } by {
+    cases before.is_disturbed(other, worked_on)
+  }
+}

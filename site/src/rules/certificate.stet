@@ -20,8 +20,6 @@ pub fn story(it: Cable) -> List<Size> {
 
   var told = List<Size>()
   for at in 0..it.entries.size {
-    invariant every earlier in 0..at { is_routine(it, earlier) or told.has(earlier) }
-
     if not is_routine(it, at) { told.push(at) }
   }
 

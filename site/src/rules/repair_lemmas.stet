@@ -39,7 +39,11 @@ pub proof fn accepts_nothing(after: Survey, before: Survey, worked_on: [Size], w
   claim if after.standing(wire) == :accepted { before.standing(wire) == :accepted }
 
   if after.standing(wire) != :accepted { return }
+
+  // A wire that was disturbed would be waiting for a retest.
   prove not before.is_disturbed(wire, worked_on)
+
+  // An intruder would either still be there, or have had this wire reopened with it.
   prove every other in 0..before.evidence.size { not before.intrudes(other, wire) } by {
     cases before.is_disturbed(other, worked_on)
   }

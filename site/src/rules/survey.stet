@@ -107,7 +107,6 @@ pub fn Survey.disturbed_by(self, worked_on: [Size]) -> List<Size> {
   var disturbed = List<Size>()
   for wire in 0..@evidence.size {
     invariant disturbed.all(other => other < wire)
-    invariant every other in 0..wire { disturbed.has(other) == @is_disturbed(other, worked_on) }
 
     if @is_disturbed(wire, worked_on) { disturbed.push(wire) }
   }

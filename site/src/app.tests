@@ -1,12 +1,55 @@
 import json
 import test_tabs { css, open_tab }
 import ./rules/helpers { by, cable_to, found_at }
-import ./views/helpers as page_helpers { diagnoses, open_practice, rows }
+import ./views/helpers as page_helpers {
+  add_run, diagnoses, open_new_cable, open_practice, record, rows, sign, tally,
+}
 
 with test_tabs
 
 test "a cable that isn't saved here says so" {
   expect open_tab("/?cable=elsewhere").is_visible("That cable isn’t saved in this browser.")
+}
+
+test "a cable goes from its schedule to a certificate that has each tester, note and correction" {
+  set_time_limit(240s)
+  tab = open_new_cable()
+  add_run(tab, 2, "A1", "B1")
+  tab.click("Start testing")
+  tab.type("Tested by", "Ana Ruiz")
+  record(tab, "1", ohms: "7.2")
+  tab.type("Tested by", "Cy Tran")
+  tab.type("Note", "The label is faded")
+  record(tab, "2", ohms: "7.3")
+  expect tally(tab) == "2 failed"
+
+  tab.click("Setup")
+  for length in ["6000", "600"] {
+    tab.click("Edit limits")
+    tab.type("Length", length)
+    tab.type("Note", "The drum says {length}")
+    tab.click("Save")
+  }
+
+  tab.click("Your cables")
+  expect rows(tab, "Your cables") == ["SC-204 2 of 2 passed"]
+  tab.click("SC-204")
+  tab.click("Certificate")
+  sign(tab, "Ana Ruiz")
+  expect tab.texts(css(".limits dd"))[0] == "600 m"
+  expect rows(tab, "Results") == [
+    "1 A1 → B1 B1 7.20 >999 850 Ana Ruiz Mar 1, 2027 Pass",
+    "2 A2 → B2 B2 7.30 >999 850 Cy Tran Mar 1, 2027 Pass",
+  ]
+  expect tab.texts(css(".what q"))
+    == ["The label is faded", "The drum says 6000", "The drum says 600"]
+  expect tab.is_visible("2 of 2 wires passed, with 2 failed tests and 0 repairs on record.")
+
+  tab.click("More")
+  tab.click("Copy the setup to a new cable")
+  expect tab.texts(css(".limits dd"))[0] == "600 m"
+  tab.click("Your cables")
+  expect rows(tab, "Your cables") == ["Copy of SC-204 Not started", "SC-204 Signed"]
 }
 
 test "every step fits a phone" {

@@ -1,4 +1,5 @@
 import test_tabs { BrowserTab, css, open_tab }
+import ./helpers { add_run, open_new_cable }
 
 with test_tabs
 
@@ -25,4 +26,14 @@ test "a broken wire stops short, and touching wires are joined" {
   expect broken.ends_with("H{break_start}")
   expect tab.attribute(css(".contact:not(.dot)"), "d") == "M{contact_x} 162 V198"
   expect tab.texts(css(".mark")) == ["leak", "leak", "open", "Ω"]
+}
+
+test "a wire starts from its own near terminal, even out of order" {
+  set_time_limit(120s)
+  tab = open_new_cable()
+  add_run(tab, 1, "A2", "B1")
+  add_run(tab, 1, "A1", "B2")
+  tab.click("Start testing")
+  expect tab.texts(css(".strip:first-child .pin[style*='54px']")) == ["A2"]
+  expect (tab.attribute(css(".trace:nth-child(1) .intended"), "d") else "").starts_with("M0 54 ")
 }

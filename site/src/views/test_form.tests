@@ -24,6 +24,7 @@ test "the verdict follows the band for the cable's length" {
   pick(tab, 13)
   fill(tab, "1", ohms: "8.45")
   expect tab.texts(css(".verdict")) == ["These readings pass."]
+  expect (tab.attribute(css(".needle"), "style") else "").contains("75%")
   tab.type("Resistance", "8.46")
   tab.type("To ground", "99")
   expect tab.texts(css(".verdict")) == ["These readings fail: resistance high, leaks to ground."]
@@ -86,4 +87,13 @@ test "a failed wire only passes without a repair if a note says why" {
   tab.type("Note", "The clip was loose")
   tab.press("enter")
   expect tally(tab) == "3 passed, 8 failed, 3 not tested"
+}
+
+test "the form goes on down the cable before it returns to a wire that was skipped" {
+  tab = open_practice()
+  pick(tab, 13)
+  record(tab, "D1")
+  expect selected(tab) == "Wire 14: Not tested"
+  record(tab, "D1")
+  expect selected(tab) == "Wire 3: Not tested"
 }

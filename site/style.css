@@ -50,7 +50,8 @@
 }
 .standing svg { width: 13px; height: 13px; stroke-width: 3 }
 
-.field { display: grid; grid-template-columns: minmax(0, 1fr); gap: 0.2rem }
+.field { display: grid; grid-template-columns: minmax(0, 1fr) }
+.field > label { margin-bottom: 0.2rem }
 
 .form-dialog { width: min(34rem, 100vw - 1.5rem); max-width: none }
 .form-dialog form { --gap: 0.8rem }

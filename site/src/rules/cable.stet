@@ -43,7 +43,7 @@ pub Cable is Json
 
 pub table Refusal  | message: Str {
   schedule_unready | "The schedule has to be finished first."
-  schedule_fixed   | "The schedule can't change once testing has begun."
+  schedule_locked  | "The schedule can't change once testing has begun."
   no_such_wire     | "That wire isn't in the schedule."
   no_wires_named   | "Choose the wires that were worked on."
   own_repair       | "Whoever made a repair can't verify it. Hand over to someone else."
@@ -92,7 +92,7 @@ pub fn Cable.set_details(edit self, details: Details) {
 }
 
 pub fn Cable.set_schedule(edit self, plan: Schedule) {
-  if not @entries.is_empty() { fail Refusal.schedule_fixed }
+  if not @entries.is_empty() { fail Refusal.schedule_locked }
   @schedule = plan
 }
 

@@ -57,13 +57,13 @@ test "any later entry withdraws the signature" {
   expect it.signer() is none
 }
 
-test "testing waits for a sound schedule, and then fixes it" {
+test "testing waits for a sound schedule, and then locks it" {
   var it = cable_to("B1 B1")
   expect it.record_test(0, found_at("B1"), by("Ana")) fails Refusal.schedule_unready
   it.set_schedule(schedule_to("B1 B2"))
   expect it.record_test(2, found_at("B1"), by("Ana")) fails Refusal.no_such_wire
   it.record_test(0, found_at("B2"), by("Ana"))
-  expect it.set_schedule(schedule_to("B2 B1")) fails Refusal.schedule_fixed
+  expect it.set_schedule(schedule_to("B2 B1")) fails Refusal.schedule_locked
 }
 
 test "limits only change with a reason once testing has begun" {

@@ -99,9 +99,9 @@ pub view ScheduleEditor(id: Text, it: Cable, on.done) {
     />
     <small class="muted">
       if @is_open {
-        "Double-click a cell, or just type, to change it. The first result fixes the schedule."
+        "Double-click a cell, or just type, to change it. The first result locks the schedule."
       } else {
-        "The schedule is fixed, since results have been recorded against it. To revise it, copy the setup to a new cable."
+        "The schedule is locked, since results have been recorded against it. To revise it, copy the setup to a new cable."
       }
     </small>
   </section>

@@ -54,7 +54,7 @@ test "two wires on a terminal stop the testing until the schedule says it's shar
   expect tally(tab) == "3 passed"
 
   tab.click("Setup")
-  expect tab.has_text(css("main"), "The schedule is fixed")
+  expect tab.has_text(css("main"), "The schedule is locked")
   expect not tab.is_visible("Add wires") and not tab.is_visible("Stop sharing far terminal B1")
 }
 

@@ -1,11 +1,33 @@
 // What someone who relies on a certificate has to be able to count on. These claims are worded from
 // the brief, and hold for every Cable, however it was made or loaded.
 import ./cable { Cable }
-import ./log
-import ./reading
+import ./log { Test }
+import ./reading { Reading }
 import ./schedule { Post }
 import ./survey { Survey }
 import ./terminal { Terminal }
+import ./terms { are_in_force, is_current_test }
+
+// Verdicts, the certificate and the replay all go by the limits that were in force at the time.
+pub proof fn the_limits_in_force_are_used(it: Cable, count: Size) {
+  require count <= it.entries.size
+  claim are_in_force(it.limits(), it.first_limits, it.entries)
+  claim are_in_force(it.limits_before(count), it.first_limits, it.entries[..count])
+  claim it.survey().limits == it.limits()
+  claim it.survey_after(count).limits == it.limits_before(count)
+}
+
+// A wire's result is its current test in the log, and it has none if there's no such test.
+pub proof fn results_come_from_the_log(it: Cable, count: Size, wire: Size, measured: Reading) {
+  require count <= it.entries.size and wire < it.schedule.wires.size
+  claim (it.survey_after(count).evidence[wire] == :measured(measured)) == any at in 0..count {
+    is_current_test(it.entries[..count], at, wire)
+      and it.entries[at].event == :test(Test { wire, reading: measured })
+  }
+
+  claim it.survey_after(count).schedule == it.schedule
+  claim it.survey_after(it.entries.size) == it.survey()
+}
 
 // Entry `at` is this wire's own passing test, and its last. Every repair that touched the wire came
 // before it, and was made by someone else.
@@ -13,7 +35,7 @@ spec fn is_verified_by(it: Cable, wire: Size, at: Size) -> Bool {
   it.entries[at].event is :test(done)
     and done.wire == wire
     and reading.is_good(done.reading, it.schedule.wires[wire].far, it.limits())
-    and every later in at + 1..it.entries.size { not it.entries[later].tests(wire) }
+    and every later in at + 1..it.entries.size { not terms.is_about(it.entries[later], wire) }
     and every other in 0..it.entries.size {
       if it.entries[other].event is :repair(repair) and touches(repair, wire) {
         other < at and not it.entries[other].stamp.by.is_same(it.entries[at].stamp.by)
@@ -30,11 +52,19 @@ pub proof fn an_accepted_wire_was_verified(it: Cable, wire: Size) {
   claim log.latest(it.entries, wire) is some(at) and is_verified_by(it, wire, at)
 }
 
+spec fn was_last_found_at(it: Cable, wire: Size, far: Terminal) -> Bool {
+  any at in 0..it.entries.size {
+    is_current_test(it.entries, at, wire)
+      and it.entries[at].event is :test(done)
+      and done.reading.found.has(far)
+  }
+}
+
 // If another wire's latest result has it on an accepted wire's terminal, the schedule says so.
 pub proof fn no_terminal_is_accepted_twice(it: Cable, wire: Size, other: Size, far: Terminal) {
   require wire < it.schedule.wires.size and other < it.schedule.wires.size and wire != other
   require it.survey().standing(wire) == :accepted
-  require it.survey().is_found_at(wire, far) and it.survey().is_found_at(other, far)
+  require was_last_found_at(it, wire, far) and was_last_found_at(it, other, far)
   claim it.schedule.wires[wire].far == far and it.schedule.wires[other].far == far
   claim it.schedule.shared.has(Post { end: :far, terminal: far })
 }
@@ -53,6 +83,25 @@ pub proof fn a_signature_covers_every_wire(it: Cable) {
     if entry.event is :repair(_) and it.signer() is some(stamp) {
       not entry.stamp.by.is_same(stamp.by)
     }
+  }
+}
+
+// A wire is only failed for its own readings, and only held for another wire on its terminal.
+pub proof fn each_standing_has_its_reason(now: Survey, wire: Size) {
+  require wire < now.evidence.size
+
+  spec far = now.schedule.wires[wire].far
+  spec has_intruder = any other in 0..now.evidence.size {
+    now.evidence[other] is :measured(theirs)
+      and theirs.found.has(far)
+      and now.schedule.wires[other].far != far
+  }
+
+  claim match now.evidence[wire] {
+    :untested => now.standing(wire) == :untested
+    :reopened => now.standing(wire) == :reopened
+    :measured(own) if not reading.is_good(own, far, now.limits) => now.standing(wire) == :failed
+    :measured(_) => now.standing(wire) == if has_intruder { :on_hold } else { :accepted }
   }
 }
 

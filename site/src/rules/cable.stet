@@ -2,11 +2,12 @@
 // checked against the same claims as it's read.
 import json { Json }
 import ./limits { Limits }
-import ./log { Entry, Repair, Stamp, Test }
+import ./log { Entry, Event, Repair, Stamp, Test }
 import ./reading { Reading }
 import ./repair_lemmas
 import ./schedule { Label, Schedule }
 import ./survey { Survey }
+import ./terms
 
 pub data Details {
   name: Label,
@@ -38,8 +39,22 @@ pub type Cable {
       and (old @entries.is_empty()
         or (@schedule == old @schedule and @first_limits == old @first_limits))
   }
+  // A signature stays with the details that were signed for.
+  claim every method {
+    if log.signer(old @entries) is not none and @entries.size == old @entries.size {
+      @details == old @details
+    }
+  }
 
 pub Cable is Json
+
+// Whether the one difference between two cables is this entry, at the end of the log.
+spec fn has_logged(after: Cable, before: Cable, entry: Entry) -> Bool {
+  after.entries == before.entries + [entry]
+    and after.details == before.details
+    and after.schedule == before.schedule
+    and after.first_limits == before.first_limits
+}
 
 pub table Refusal  | message: Str {
   schedule_unready | "The schedule has to be finished first."
@@ -75,7 +90,15 @@ pub fn Cable.limits_before(self, at: Size) -> Limits {
   log.limits_after(@entries[..at], @first_limits)
 }
 
-pub fn Cable.signer(self) -> Stamp? { log.signer(@entries) }
+pub fn Cable.signer(self) -> Stamp? {
+  claim if result is some(stamp) {
+    @entries.last() is some(last) and last.event == :sign_off and last.stamp == stamp
+  } else {
+    @entries.last()?.event != Event.sign_off
+  }
+
+  log.signer(@entries)
+}
 
 // Whether this is the same cable as `earlier`, with all of its log and more.
 pub fn Cable.continues(self, earlier: Cable) -> Bool {
@@ -87,22 +110,43 @@ pub fn Cable.continues(self, earlier: Cable) -> Bool {
 }
 
 pub fn Cable.set_details(edit self, details: Details) {
+  claim succeeds == (old @signer() is none)
+  claim @details == if succeeds { details } else { old @details }
+  claim @entries == old @entries
+    and @schedule == old @schedule
+    and @first_limits == old @first_limits
+
   if @signer() is not none { fail Refusal.signed }
   @details = details
 }
 
 pub fn Cable.set_schedule(edit self, plan: Schedule) {
+  claim succeeds == old @entries.is_empty()
+  claim if succeeds { @schedule == plan } else { identical(self, old self) }
+
   if not @entries.is_empty() { fail Refusal.schedule_locked }
   @schedule = plan
 }
 
 pub fn Cable.set_first_limits(edit self, limits: Limits) {
+  claim succeeds == old @entries.is_empty()
+  claim if succeeds { @limits() == limits } else { identical(self, old self) }
+
   if not @entries.is_empty() { fail Refusal.needs_reason }
   @first_limits = limits
 }
 
 // Once testing has begun, new limits can turn a fail into a pass, so they go in the log.
 pub fn Cable.correct_limits(edit self, limits: Limits, stamp: Stamp, reason: Str) {
+  spec entry = Entry { stamp, event: :new_limits(limits), note: reason }
+  claim succeeds == (old @schedule.is_ready() and not reason.is_blank())
+  claim if succeeds { has_logged(self, old self, entry) } else { identical(self, old self) }
+
+  // Every reading is kept, to be judged by the new limits.
+  claim if succeeds {
+    @limits() == limits and @survey().evidence == (old @survey()).evidence
+  }
+
   if not @schedule.is_ready() { fail Refusal.schedule_unready }
   if reason.is_blank() { fail Refusal.needs_reason }
   @entries.push(Entry { stamp, event: :new_limits(limits), note: reason })
@@ -110,6 +154,14 @@ pub fn Cable.correct_limits(edit self, limits: Limits, stamp: Stamp, reason: Str
 
 // A wire that has failed seldom mends itself. Asking why discourages a repair that isn't recorded.
 pub fn Cable.needs_reason(self, wire: Size, measured: Reading) -> Bool {
+  require wire < @schedule.wires.size
+
+  spec far = @schedule.wires[wire].far
+  claim result
+    == (@survey().evidence[wire] is :measured(last)
+      and not reading.is_good(last, far, @limits())
+      and reading.is_good(measured, far, @limits()))
+
   now = @survey()
   now.standing(wire) == :failed and measured.passes(now.intended(wire), now.limits)
 }
@@ -120,7 +172,14 @@ pub fn Cable.record_test(edit self, wire: Size, measured: Reading, stamp: Stamp,
     and not log.has_repaired(@entries, stamp.by, wire)
     and not (note.is_blank() and @needs_reason(wire, measured)))
   claim succeeds == is_allowed
-  claim if succeeds { @survey().reading(wire) == measured } else { identical(self, old self) }
+  spec entry = Entry { stamp, event: :test(Test { wire, reading: measured }), note }
+  claim if succeeds { has_logged(self, old self, entry) } else { identical(self, old self) }
+
+  // It's now that wire's result, and no other wire's.
+  claim if succeeds { @survey().reading(wire) == measured }
+  claim every other in 0..@schedule.wires.size {
+    other == wire or @survey().evidence[other] == (old @survey()).evidence[other]
+  }
 
   if not @schedule.is_ready() { fail Refusal.schedule_unready }
   if wire >= @schedule.wires.size { fail Refusal.no_such_wire }
@@ -130,6 +189,19 @@ pub fn Cable.record_test(edit self, wire: Size, measured: Reading, stamp: Stamp,
 }
 
 pub fn Cable.record_repair(edit self, worked_on: [Size], stamp: Stamp, work: Str) {
+  spec is_allowed = old @schedule.is_ready()
+    and worked_on.size > 0
+    and worked_on.all(wire => wire < old @schedule.wires.size)
+    and not work.is_blank()
+  claim succeeds == is_allowed
+  claim if fails { identical(self, old self) }
+  claim if succeeds {
+    @entries.last() is some(last)
+      and last.event is :repair(done)
+      and done.worked_on == worked_on
+      and has_logged(self, old self, Entry { stamp, event: :repair(done), note: work })
+  }
+
   // It reopens each wire that was worked on, and each that has a terminal in common with one.
   claim if succeeds {
     every wire in 0..@schedule.wires.size {
@@ -168,6 +240,8 @@ pub fn Cable.sign(edit self, stamp: Stamp) {
       and @survey().is_complete()
       and not log.has_repaired_any(@entries, stamp.by))
   claim if succeeds { @signer() == stamp }
+  spec entry = Entry { stamp, event: :sign_off }
+  claim if succeeds { has_logged(self, old self, entry) } else { identical(self, old self) }
 
   if @signer() is not none { fail Refusal.signed }
   if not @survey().is_complete() { fail Refusal.incomplete }

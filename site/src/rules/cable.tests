@@ -96,3 +96,14 @@ test "a cable continues only a copy whose whole log it has" {
   expect not signed_cable().continues(other)
   expect not signed_cable().continues(cable_to("B1 B2 B3"))
 }
+
+test "each entry is logged with the name and the note that were given" {
+  var it = cable_to("B1")
+  it.record_test(0, found_at(""), by("Ana"), note: "No tone")
+  it.record_repair([0], by("Ben"), "Spliced")
+  it.correct_limits(Limits { ..usual_limits, length: 510 }, by("Di"), "The splice added some")
+  it.record_test(0, found_at("B1"), by("Ed"))
+  it.sign(by("Cy"))
+  expect it.entries.map(entry => "{entry.stamp.by.name}: {entry.note}")
+    == ["Ana: No tone", "Ben: Spliced", "Di: The splice added some", "Ed: ", "Cy: "]
+}

@@ -202,11 +202,14 @@ pub fn Cable.record_repair(edit self, worked_on: [Size], stamp: Stamp, work: Str
       and has_logged(self, old self, Entry { stamp, event: :repair(done), note: work })
   }
 
-  // It reopens each wire that was worked on, and each that has a terminal in common with one.
+  // It reopens the wires that it touches, and the rest keep their readings and their verdicts.
   claim if succeeds {
     every wire in 0..@schedule.wires.size {
-      if worked_on.any(worked => worked == wire or (old @survey()).meet(worked, wire)) {
+      if worked_on.has(wire) or terms.is_touched(old @survey(), worked_on, wire) {
         @survey().standing(wire) == :reopened
+      } else {
+        @survey().evidence[wire] == (old @survey()).evidence[wire]
+          and @survey().standing(wire) == (old @survey()).standing(wire)
       }
     }
   }

@@ -91,11 +91,7 @@ pub proof fn each_standing_has_its_reason(now: Survey, wire: Size) {
   require wire < now.evidence.size
 
   spec far = now.schedule.wires[wire].far
-  spec has_intruder = any other in 0..now.evidence.size {
-    now.evidence[other] is :measured(theirs)
-      and theirs.found.has(far)
-      and now.schedule.wires[other].far != far
-  }
+  spec has_intruder = any other in 0..now.evidence.size { terms.is_intruder(now, other, wire) }
 
   claim match now.evidence[wire] {
     :untested => now.standing(wire) == :untested

@@ -4,6 +4,7 @@ import ./log { Entry }
 import ./reading { Fault, Reading }
 import ./schedule { Schedule }
 import ./terminal { Terminal }
+import ./terms
 
 // A repair wipes out what was known about a wire.
 pub type Evidence = untested | reopened | measured(Reading)
@@ -102,6 +103,10 @@ pub fn Survey.disturbed_by(self, worked_on: [Size]) -> List<Size> {
   require worked_on.all(wire => wire < @evidence.size)
   claim result.all(wire => wire < @evidence.size)
   claim every wire in 0..@evidence.size { result.has(wire) == @is_disturbed(wire, worked_on) }
+  claim every wire in 0..@evidence.size {
+    result.has(wire) == terms.is_touched(self, worked_on, wire)
+  }
+
   claim worked_on.all(wire => result.has(wire))
 
   var disturbed = List<Size>()
@@ -118,6 +123,7 @@ pub fn Survey.is_disturbed(self, wire: Size, worked_on: [Size]) -> Bool {
   require wire < @evidence.size and worked_on.all(worked => worked < @evidence.size)
   claim never panics
   claim if worked_on.any(worked => worked == wire or @meet(worked, wire)) { result }
+  claim result == terms.is_touched(self, worked_on, wire)
 
   worked_on.has(wire) or @is_handled(wire, worked_on) or @is_freed(wire, worked_on)
 }
@@ -135,6 +141,10 @@ fn Survey.is_freed(self, wire: Size, worked_on: [Size]) -> Bool {
 
 // Whether two wires have a terminal in common, on paper or in fact. A wire meets itself.
 pub fn Survey.meet(self, a: Size, b: Size) -> Bool {
+  require a < @evidence.size and b < @evidence.size
+  claim never panics
+  claim result == terms.share_a_terminal(self, a, b)
+
   if @schedule.wires[a].near == @schedule.wires[b].near { return true }
   if @may_be_at(b, @intended(a)) { return true }
   @evidence[a] is :measured(measured) and measured.found.any(far => @may_be_at(b, far))

@@ -2,6 +2,9 @@
 // the code's helpers, so that a slip in a helper can't change a rule along with it.
 import ./limits { Limits }
 import ./log { Entry }
+import ./reading
+import ./survey { Survey }
+import ./terminal { Terminal }
 
 // The limits in force are those of the last correction, or the first ones if there's been none.
 pub spec fn are_in_force(limits: Limits, first_limits: Limits, entries: [Entry]) -> Bool {
@@ -28,4 +31,42 @@ pub spec fn is_about(entry: Entry, wire: Size) -> Bool {
     :repair(repair) => repair.reopened.has(wire)
     :new_limits(_) | :sign_off => false
   }
+}
+
+// Work on some wires touches each wire that has a terminal in common with one of them. It also
+// touches a good wire that one of those was keeping on hold.
+pub spec fn is_touched(now: Survey, worked_on: [Size], wire: Size) -> Bool {
+  is_handled(now, worked_on, wire)
+    or (has_good_reading(now, wire) and any other in 0..now.evidence.size {
+      is_intruder(now, other, wire) and is_handled(now, worked_on, other)
+    })
+}
+
+pub spec fn is_handled(now: Survey, worked_on: [Size], wire: Size) -> Bool {
+  any worked in worked_on { share_a_terminal(now, worked, wire) }
+}
+
+pub spec fn share_a_terminal(now: Survey, a: Size, b: Size) -> Bool {
+  now.schedule.wires[a].near == now.schedule.wires[b].near
+    or any far: Terminal { is_on(now, a, far) and is_on(now, b, far) }
+}
+
+// The wire is on this terminal, on paper or in fact.
+pub spec fn is_on(now: Survey, wire: Size, far: Terminal) -> Bool {
+  now.schedule.wires[wire].far == far or was_found_at(now, wire, far)
+}
+
+pub spec fn was_found_at(now: Survey, wire: Size, far: Terminal) -> Bool {
+  now.evidence[wire] is :measured(measured) and measured.found.has(far)
+}
+
+// `other` was found on this wire's terminal, where the schedule doesn't put it.
+pub spec fn is_intruder(now: Survey, other: Size, wire: Size) -> Bool {
+  far = now.schedule.wires[wire].far
+  was_found_at(now, other, far) and now.schedule.wires[other].far != far
+}
+
+pub spec fn has_good_reading(now: Survey, wire: Size) -> Bool {
+  now.evidence[wire] is :measured(measured)
+    and reading.is_good(measured, now.schedule.wires[wire].far, now.limits)
 }

@@ -1,6 +1,7 @@
 // One cable's schedule and log. Every change goes through the methods here, and a saved cable is
 // checked against the same claims as it's read.
 import json { Json }
+import ./audit
 import ./limits { Limits }
 import ./log { Entry, Event, Repair, Stamp, Test }
 import ./reading { Reading }
@@ -27,6 +28,7 @@ pub type Cable {
   claim @entries.is_empty() or @schedule.is_ready()
   claim every entry in @entries { entry.names_only_wires_below(@schedule.wires.size) }
   claim log.is_independent(@entries)
+  claim audit.is_sound(@schedule, @first_limits, @entries)
   claim if log.signer(@entries) is some(stamp) {
     Survey(@schedule, @first_limits, @entries).is_complete()
       and not log.has_repaired_any(@entries, stamp.by)

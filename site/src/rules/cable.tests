@@ -89,6 +89,50 @@ test "a saved cable reads back, unless it has been edited to break a rule" {
   expect json.try_decode<Cable>(edited) is none
 }
 
+// Wire 2 passes at B2, and wire 1 is then found there too, repaired and tested again.
+fn repaired_beside_a_pass() -> Cable {
+  var it = cable_to("B1 B2 B3")
+  for wire in [1, 0] { it.record_test(wire, found_at("B2"), by("Ana")) }
+  it.record_repair([0], by("Ben"), "Moved it")
+  it.record_test(0, found_at("B1"), by("Ana"))
+  it
+}
+
+test "a saved repair can't misstate what it reopened, or leave out what was done" {
+  expect repaired_beside_a_pass().survey().standings() == [:accepted, :reopened, :untested]
+  saved = json.encode(repaired_beside_a_pass())
+  expect json.try_decode<Cable>(saved) == repaired_beside_a_pass()
+  edited = each(
+    saved.replace(`"reopened":[0,1]`, `"reopened":[0]`),
+    saved.replace(`"reopened":[0,1]`, `"reopened":[0,1,2]`),
+    saved.replace(`"worked_on":[0],"reopened":[0,1]`, `"worked_on":[],"reopened":[]`),
+    saved.replace(`"worked_on":[0]`, `"worked_on":[3]`),
+    saved.replace("Moved it", " "),
+  )
+  expect json.try_decode<Cable>(edited) is none
+}
+
+test "a saved signature has to have been earned, even if it has since been taken off" {
+  var it = signed_cable()
+  it.correct_limits(usual_limits, by("Ana"), "Checked the drum")
+  saved = json.encode(it)
+  expect json.try_decode<Cable>(saved) == it
+  edited = each(
+    saved.replace(`"Cy"`, `"Ben"`),
+    saved.replace(`"first_limits":{"length":500`, `"first_limits":{"length":900`),
+    saved.replace("Checked the drum", ""),
+  )
+  expect json.try_decode<Cable>(edited) is none
+}
+
+// The first release wrote this. Its repair reopens one wire that it met and one that it freed.
+const first_release: [u8] = embed "golden/first_release.cable.json"
+
+test "a certificate that the first release saved still loads" {
+  it = json.decode<Cable>(first_release)
+  expect it.entries.size == 10 and it.signer() == by("Josefa Ruiz")
+}
+
 test "a cable continues only a copy whose whole log it has" {
   var other = repaired_swap()
   expect signed_cable().continues(other) and not other.continues(signed_cable())

@@ -38,6 +38,36 @@ pub fn latest(entries: [Entry], wire: Int) -> Size? {
   entries.find_last_where(entry => entry.tests(wire) or entry.reopens(wire))
 }
 
+// Returns `latest` for each of the first `count` wires, in one pass.
+pub fn latest_of_each(entries: [Entry], count: Size) -> List<Size?> {
+  claim result.size == count and every wire in 0..count { result[wire] == latest(entries, wire) }
+
+  var found = List<Size?>.filled(count, none)
+  for at, entry in entries {
+    invariant found.size == count
+    invariant every wire in 0..count { found[wire] == latest(entries[..at], wire) }
+
+    match entry.event {
+      :test(done) => if done.wire < count { found[done.wire] = at }
+      :repair(repair) => for done, wire in repair.reopened {
+        invariant found.size == count and every other in 0..count {
+          found[other]
+            == if repair.reopened[..done].has(other) {
+              some(at)
+            } else {
+              latest(entries[..at], other)
+            }
+        }
+
+        if wire < count { found[wire] = at }
+      }
+      :new_limits(_) | :sign_off => {}
+    }
+  }
+
+  found
+}
+
 // Whether this person made any repair that touched the wire.
 pub fn has_repaired(entries: [Entry], who: Person, wire: Int) -> Bool {
   entries.any(entry => entry.reopens(wire) and entry.stamp.by.is_same(who))

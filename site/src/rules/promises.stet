@@ -37,14 +37,25 @@ spec fn is_verified_by(it: Cable, wire: Size, at: Size) -> Bool {
     and reading.is_good(done.reading, it.schedule.wires[wire].far, it.limits())
     and every later in at + 1..it.entries.size { not terms.is_about(it.entries[later], wire) }
     and every other in 0..it.entries.size {
-      if it.entries[other].event is :repair(repair) and touches(repair, wire) {
+      if touched(it, other, wire) {
         other < at and not it.entries[other].stamp.by.is_same(it.entries[at].stamp.by)
       }
     }
 }
 
-spec fn touches(repair: log.Repair, wire: Size) -> Bool {
-  repair.worked_on.has(wire) or repair.reopened.has(wire)
+// Entry `at` is a repair that touched this wire. That's worked out from the schedule and from what
+// had been found by then, and not from the repair's own list of what it reopened.
+spec fn touched(it: Cable, at: Size, wire: Size) -> Bool {
+  it.entries[at].event is :repair(repair)
+    and (repair.worked_on.has(wire)
+      or terms.is_touched(it.survey_after(at), repair.worked_on, wire))
+}
+
+pub proof fn a_repair_reopened_just_what_it_touched(it: Cable, at: Size, wire: Size) {
+  require at < it.entries.size and wire < it.schedule.wires.size
+  claim if it.entries[at].event is :repair(repair) {
+    repair.reopened.has(wire) == touched(it, at, wire)
+  }
 }
 
 pub proof fn an_accepted_wire_was_verified(it: Cable, wire: Size) {
@@ -83,6 +94,15 @@ pub proof fn a_signature_covers_every_wire(it: Cable) {
     if entry.event is :repair(_) and it.signer() is some(stamp) {
       not entry.stamp.by.is_same(stamp.by)
     }
+  }
+}
+
+// That goes for a signature that has since been taken off, too.
+pub proof fn every_signature_was_earned(it: Cable, at: Size) {
+  require at < it.entries.size and it.entries[at].event == :sign_off
+  claim every wire in 0..it.schedule.wires.size { it.survey_after(at).standing(wire) == :accepted }
+  claim every entry in it.entries[..at] {
+    if entry.event is :repair(_) { not entry.stamp.by.is_same(it.entries[at].stamp.by) }
   }
 }
 

@@ -3,13 +3,14 @@ import ./limits { Limits }
 import ./log { Entry, Repair }
 import ./schedule { Schedule }
 import ./survey { Survey }
+import ./terms
 
 pub spec fn is_after_repair(after: Survey, before: Survey, worked_on: [Size]) -> Bool {
   after.schedule == before.schedule
     and after.limits == before.limits
     and every wire in 0..before.evidence.size {
       after.evidence[wire]
-        == if before.is_disturbed(wire, worked_on) { :reopened } else { before.evidence[wire] }
+        == if terms.is_touched(before, worked_on, wire) { :reopened } else { before.evidence[wire] }
     }
 }
 
@@ -41,10 +42,10 @@ pub proof fn accepts_nothing(after: Survey, before: Survey, worked_on: [Size], w
   if after.standing(wire) != :accepted { return }
 
   // A wire that was disturbed would be waiting for a retest.
-  prove not before.is_disturbed(wire, worked_on)
+  prove not terms.is_touched(before, worked_on, wire)
 
   // An intruder would either still be there, or have had this wire reopened with it.
   prove every other in 0..before.evidence.size { not before.intrudes(other, wire) } by {
-    cases before.is_disturbed(other, worked_on)
+    cases terms.is_touched(before, worked_on, other)
   }
 }

@@ -25,12 +25,12 @@ pub fn Survey.new(schedule: Schedule, first_limits: Limits, entries: [Entry]) ->
   Survey {
     schedule,
     limits: log.limits_after(entries, first_limits),
-    evidence: List.filled_by(schedule.wires.size, wire => evidence_in(entries, wire)),
+    evidence: log.latest_of_each(entries, schedule.wires.size).map(at => evidence_at(entries, at)),
   }
 }
 
-fn evidence_in(entries: [Entry], wire: Int) -> Evidence {
-  position = log.latest(entries, wire) else return :untested
+fn evidence_at(entries: [Entry], at: Size?) -> Evidence {
+  position = at else return :untested
   if entries[position].event is :test(done) { :measured(done.reading) } else { :reopened }
 }
 
@@ -102,41 +102,47 @@ pub fn Survey.is_complete(self) -> Bool {
 pub fn Survey.disturbed_by(self, worked_on: [Size]) -> List<Size> {
   require worked_on.all(wire => wire < @evidence.size)
   claim result.all(wire => wire < @evidence.size)
-  claim every wire in 0..@evidence.size { result.has(wire) == @is_disturbed(wire, worked_on) }
   claim every wire in 0..@evidence.size {
     result.has(wire) == terms.is_touched(self, worked_on, wire)
   }
 
   claim worked_on.all(wire => result.has(wire))
 
+  handled = @schedule.positions().filter(wire => @is_handled(wire, worked_on))
+  prove every wire in 0..@evidence.size {
+    handled.has(wire) == terms.is_handled(self, worked_on, wire)
+  }
+
   var disturbed = List<Size>()
   for wire in 0..@evidence.size {
     invariant disturbed.all(other => other < wire)
+    invariant every other in 0..wire {
+      disturbed.has(other) == terms.is_touched(self, worked_on, other)
+    }
 
-    if @is_disturbed(wire, worked_on) { disturbed.push(wire) }
+    if handled.has(wire) or @is_freed(wire, handled) { disturbed.push(wire) }
   }
 
   disturbed
 }
 
-pub fn Survey.is_disturbed(self, wire: Size, worked_on: [Size]) -> Bool {
+fn Survey.is_handled(self, wire: Size, worked_on: [Size]) -> Bool {
   require wire < @evidence.size and worked_on.all(worked => worked < @evidence.size)
   claim never panics
-  claim if worked_on.any(worked => worked == wire or @meet(worked, wire)) { result }
-  claim result == terms.is_touched(self, worked_on, wire)
+  claim result == terms.is_handled(self, worked_on, wire)
 
-  worked_on.has(wire) or @is_handled(wire, worked_on) or @is_freed(wire, worked_on)
-}
-
-fn Survey.is_handled(self, wire: Size, worked_on: [Size]) -> Bool {
   worked_on.any(worked => @meet(worked, wire))
 }
 
 // A repair wipes out the reading that had a wire on hold. That wire has to be tested again too, or
 // it would be accepted on no new evidence.
-fn Survey.is_freed(self, wire: Size, worked_on: [Size]) -> Bool {
-  @standing(wire) == :on_hold
-    and any other in 0..@evidence.size { @intrudes(other, wire) and @is_handled(other, worked_on) }
+fn Survey.is_freed(self, wire: Size, handled: [Size]) -> Bool {
+  require wire < @evidence.size and handled.all(other => other < @evidence.size)
+  claim result
+    == (terms.has_good_reading(self, wire)
+      and any other in handled { terms.is_intruder(self, other, wire) })
+
+  handled.any(other => @intrudes(other, wire)) and @standing(wire) == :on_hold
 }
 
 // Whether two wires have a terminal in common, on paper or in fact. A wire meets itself.

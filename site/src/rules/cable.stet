@@ -41,6 +41,12 @@ pub type Cable {
       and (old @entries.is_empty()
         or (@schedule == old @schedule and @first_limits == old @first_limits))
   }
+  // No new test or signature comes from a name that may be the repairer's.
+  claim every method {
+    every at in old @entries.size..@entries.size {
+      terms.is_at_arms_length(@entries[..at], @entries[at])
+    }
+  }
   // A signature stays with the details that were signed for.
   claim every method {
     if log.signer(old @entries) is not none and @entries.size == old @entries.size {
@@ -171,7 +177,7 @@ pub fn Cable.needs_reason(self, wire: Size, measured: Reading) -> Bool {
 pub fn Cable.record_test(edit self, wire: Size, measured: Reading, stamp: Stamp, note: Str = "") {
   spec is_allowed = old (@schedule.is_ready()
     and wire < @schedule.wires.size
-    and not log.has_repaired(@entries, stamp.by, wire)
+    and not terms.is_barred(@entries, stamp.by, wire)
     and not (note.is_blank() and @needs_reason(wire, measured)))
   claim succeeds == is_allowed
   spec entry = Entry { stamp, event: :test(Test { wire, reading: measured }), note }
@@ -185,7 +191,7 @@ pub fn Cable.record_test(edit self, wire: Size, measured: Reading, stamp: Stamp,
 
   if not @schedule.is_ready() { fail Refusal.schedule_unready }
   if wire >= @schedule.wires.size { fail Refusal.no_such_wire }
-  if log.has_repaired(@entries, stamp.by, wire) { fail Refusal.own_repair }
+  if log.may_have_repaired(@entries, stamp.by, wire) { fail Refusal.own_repair }
   if note.is_blank() and @needs_reason(wire, measured) { fail Refusal.needs_reason }
   @entries.push(Entry { stamp, event: :test(Test { wire, reading: measured }), note })
 }
@@ -243,13 +249,13 @@ pub fn Cable.sign(edit self, stamp: Stamp) {
   claim succeeds
     == old (@signer() is none
       and @survey().is_complete()
-      and not log.has_repaired_any(@entries, stamp.by))
+      and not terms.is_barred_from_signing(@entries, stamp.by))
   claim if succeeds { @signer() == stamp }
   spec entry = Entry { stamp, event: :sign_off }
   claim if succeeds { has_logged(self, old self, entry) } else { identical(self, old self) }
 
   if @signer() is not none { fail Refusal.signed }
   if not @survey().is_complete() { fail Refusal.incomplete }
-  if log.has_repaired_any(@entries, stamp.by) { fail Refusal.own_repair }
+  if log.may_have_repaired_any(@entries, stamp.by) { fail Refusal.own_repair }
   @entries.push(Entry { stamp, event: :sign_off })
 }

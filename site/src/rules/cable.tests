@@ -25,6 +25,15 @@ test "a repairer can test other wires, but not the repaired ones" {
   it.record_test(2, found_at("B3"), by("Ben"))
 }
 
+test "a repairer can't verify or sign under a shorter or a longer name" {
+  (repairer, alias) = each(("Benjamin Okafor", "Ben Okafor"), ("Ben Okafor", "Benjamin Okafor"))
+  var it = cable_to("B1")
+  it.record_repair([0], by(repairer), "Spliced")
+  expect it.record_test(0, found_at("B1"), by(alias)) fails Refusal.own_repair
+  it.record_test(0, found_at("B1"), by("Ana Okafor"))
+  expect it.sign(by(alias)) fails Refusal.own_repair
+}
+
 test "a second repair doesn't let the first repairer verify the wire" {
   var it = repaired_swap()
   it.record_repair([0], by("Cy"), "Tightened")
@@ -125,7 +134,8 @@ test "a saved signature has to have been earned, even if it has since been taken
   expect json.try_decode<Cable>(edited) is none
 }
 
-// The first release wrote this. Its repair reopens one wire that it met and one that it freed.
+// The first release wrote this. Its repair reopens one wire that it met and one that it freed,
+// and it was verified and signed for by a name that would now be too like the repairer's.
 const first_release: [u8] = embed "golden/first_release.cable.json"
 
 test "a certificate that the first release saved still loads" {

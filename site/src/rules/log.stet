@@ -68,9 +68,13 @@ pub fn latest_of_each(entries: [Entry], count: Size) -> List<Size?> {
   found
 }
 
-// Whether this person made any repair that touched the wire.
-pub fn has_repaired(entries: [Entry], who: Person, wire: Int) -> Bool {
-  entries.any(entry => entry.reopens(wire) and entry.stamp.by.is_same(who))
+// Whether any repair that touched the wire was made under a name that may be this person's.
+pub fn may_have_repaired(entries: [Entry], who: Person, wire: Int) -> Bool {
+  entries.any(entry => entry.reopens(wire) and entry.stamp.by.may_be(who))
+}
+
+pub fn may_have_repaired_any(entries: [Entry], who: Person) -> Bool {
+  entries.any(entry => entry.event is :repair(_) and entry.stamp.by.may_be(who))
 }
 
 pub fn has_repaired_any(entries: [Entry], who: Person) -> Bool {

@@ -17,7 +17,39 @@ pub fn Person.named(typed: Str) -> Person? {
   if words.is_empty() { none } else { Person { name: unicode.trim(typed), words } }
 }
 
-// "Okafor, Ben", "B. Okafor" and "Ben" are all taken for Ben Okafor.
+// Decides who may verify a repair from now on. Beyond `is_same`, it takes "Benjamin Okafor", "Ben
+// O." and "B.O." for one another.
+pub fn Person.may_be(self, other: Person) -> Bool {
+  claim never panics
+  claim if @is_same(other) { result }
+
+  (@words.any(word => other.words.has(word)) or @has_ends_like(other))
+    and (@is_like_part_of(other) or other.is_like_part_of(self))
+}
+
+// With no whole word in common, order matters, or J. Ruiz would be taken for R. Jones.
+fn Person.has_ends_like(self, other: Person) -> Bool {
+  (ours, theirs) = (@words.size, other.words.size)
+  are_alike(@words[0], other.words[0])
+    and (ours == 1 or theirs == 1 or are_alike(@words[ours - 1], other.words[theirs - 1]))
+}
+
+fn Person.is_like_part_of(self, other: Person) -> Bool {
+  @words.all(word => {
+    other.words.has(word)
+      or other.words.any(spare => not @words.has(spare) and are_alike(word, spare))
+  })
+}
+
+fn are_alike(a: Str, b: Str) -> Bool { is_start_of(a, b) or is_start_of(b, a) }
+
+// A number is never short for another, so that badge 12 isn't badge 123.
+fn is_start_of(short: Str, word: Str) -> Bool {
+  word.starts_with(short) and not short.bytes.any(byte => byte.is_digit())
+}
+
+// "Okafor, Ben", "B. Okafor" and "Ben" are all taken for Ben Okafor. Saved cables are checked by
+// this, so widening it would lock people out of certificates that they already have.
 pub fn Person.is_same(self, other: Person) -> Bool {
   claim never panics
   claim if self == other { result }
@@ -56,5 +88,54 @@ fn is_in_word(char: Char) -> Bool {
     // These ranges have the spaces, dashes, quotes and invisible marks.
     '\u{0}'..='\u{bf}' | '\u{2000}'..='\u{206f}' | '\u{3000}'..='\u{3003}' | '\u{feff}' => false
     else => true
+  }
+}
+
+pub proof fn it_does_not_matter_who_came_first(a: Person, b: Person) {
+  claim a.is_same(b) == b.is_same(a) and a.may_be(b) == b.may_be(a)
+}
+
+pub proof fn dropping_or_moving_words_is_no_disguise(typed: Person, full: Person) {
+  require every word in typed.words { full.words.has(word) }
+  claim typed.is_same(full) and typed.may_be(full)
+}
+
+spec fn is_cut_from(short: Text, word: Text) -> Bool {
+  short.size <= word.size
+    and word.bytes[..short.size] == short.bytes
+    and every byte in short.bytes { byte is not '0'..='9' }
+}
+
+// One word has been cut short, and the others are still there, in any order.
+pub proof fn cutting_a_word_short_is_no_disguise(
+  typed: Person,
+  full: Person,
+  short: Text,
+  long: Text,
+) {
+  require full.words.has(long) and is_cut_from(short, long)
+  require every word in typed.words { word == short or full.words.has(word) }
+  require every word in full.words { word == long or typed.words.has(word) }
+  require typed.words.any(word => word != short)
+  claim typed.may_be(full)
+}
+
+pub proof fn cutting_both_names_short_is_no_disguise(typed: Person, full: Person) {
+  require typed.words.size == 2 and full.words.size == 2
+  require is_cut_from(typed.words[0], full.words[0]) and is_cut_from(typed.words[1], full.words[1])
+  claim typed.may_be(full)
+}
+
+// A surname or a badge number of their own is enough to tell two people apart.
+pub proof fn a_word_each_tells_people_apart(a: Person, b: Person) {
+  require has_word_unlike(a, b) and has_word_unlike(b, a)
+  claim not a.may_be(b) and not a.is_same(b)
+}
+
+spec fn has_word_unlike(a: Person, b: Person) -> Bool {
+  any word in a.words {
+    every other in b.words {
+      word != other and not is_cut_from(word, other) and not is_cut_from(other, word)
+    }
   }
 }

@@ -19,4 +19,29 @@ test "other names are other people" {
   expect not is_same("王伟", "王芳")
 }
 
+fn may_be(a: Str, b: Str) -> Bool { named(a).may_be(named(b)) }
+
+const spellings: List<Text> = [
+  "Benjamin Okafor", "Ben Okafor", "Ben T. Okafor", "B. Okafor", "Benj. O", "B.O.", "Ben",
+]
+
+test "any two shortenings of a name may be the same person" {
+  for a in spellings { expect spellings.filter(b => not may_be(a, b)) == [] }
+  expect may_be("Okafor, Benjamin", "Ben Okafor") and may_be("Ben Okafor", "BenOkafor")
+  expect may_be("José Ruiz", "Josefa Ruiz")
+}
+
+test "names that differ by more than their length are other people" {
+  expect not may_be("José Ruiz", each("José Diaz", "R. Ruiz", "R. Jones", "Joanna Ruiz"))
+  expect not may_be("J. Ruiz", each("R. Jones", "Jo Jones")) and not may_be("Ben", "Al Bennett")
+  expect not may_be("José Ruiz 12", "Josefa Ruiz 123") and not may_be("Crew T1", "Crew T12")
+  expect not may_be("王伟", "王芳")
+}
+
+// README.md gives these as the places where the matching stops.
+test "a nickname, a misspelling or initials that are run together pass for someone else" {
+  expect not may_be("Robert Okafor", each("Bob Okafor", "Robert Okafur", "Okafor 12"))
+  expect not may_be("Okafor, Robert", "Rob") and not may_be("Ben Okafor", "BO")
+}
+
 test "punctuation isn't a name" { expect Person.named(each("", " ", "-.")) is none }

@@ -1,7 +1,9 @@
-// What the words of the rules mean. Claims use these, and the code never does. They call none of
-// the code's helpers, so that a slip in a helper can't change a rule along with it.
+// What the words of the rules mean. Claims use these, and the code never does. They don't call
+// the code's helpers, so a slip in one can't change a rule along with it. The exception is
+// `Person.may_be`, which has claims of its own.
 import ./limits { Limits }
 import ./log { Entry }
+import ./person { Person }
 import ./reading
 import ./survey { Survey }
 import ./terminal { Terminal }
@@ -69,4 +71,23 @@ pub spec fn is_intruder(now: Survey, other: Size, wire: Size) -> Bool {
 pub spec fn has_good_reading(now: Survey, wire: Size) -> Bool {
   now.evidence[wire] is :measured(measured)
     and reading.is_good(measured, now.schedule.wires[wire].far, now.limits)
+}
+
+// Someone who may be this person made a repair that reopened the wire.
+pub spec fn is_barred(entries: [Entry], who: Person, wire: Size) -> Bool {
+  any entry in entries {
+    entry.event is :repair(repair) and repair.reopened.has(wire) and entry.stamp.by.may_be(who)
+  }
+}
+
+pub spec fn is_barred_from_signing(entries: [Entry], who: Person) -> Bool {
+  any entry in entries { entry.event is :repair(_) and entry.stamp.by.may_be(who) }
+}
+
+pub spec fn is_at_arms_length(earlier: [Entry], entry: Entry) -> Bool {
+  match entry.event {
+    :test(done) => not is_barred(earlier, entry.stamp.by, done.wire)
+    :sign_off => not is_barred_from_signing(earlier, entry.stamp.by)
+    :repair(_) | :new_limits(_) => true
+  }
 }

@@ -19,7 +19,7 @@ pub view TestForm(id: Text, it: Cable, now: Survey, wire: Size, draft: Text, on.
   live intended = now.intended(wire)
   live measured = @typed.reading(@intended.row)
   live is_own_repair =
-    Person.named(store.tester(id)) is some(who) and log.has_repaired(it.entries, who, wire)
+    Person.named(store.tester(id)) is some(who) and log.may_have_repaired(it.entries, who, wire)
   live needs_reason = @measured is some(ready) and it.needs_reason(wire, ready)
 
   fn enter(edited: Sheet) {

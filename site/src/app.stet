@@ -7,6 +7,9 @@ import ./store
 import ./views/cable_screen { CableScreen, Step }
 import ./views/home { Home }
 
+// Deleting a cable is the one way to lose its log, so it's never done without asking.
+claim before store.remove(_) { dialog.confirm returned true }
+
 view Layout(children: view()) {
   <header class="masthead">
     <a href="/"><Icon name={icons.cable}/>"Signal Cable Test Certificate"</a>

@@ -25,8 +25,6 @@ pub fn add(take it: Cable) -> Text {
   id
 }
 
-pub fn put(id: Str, take it: Cable) { @saved.set(id, it) }
-
 pub fn remove(id: Str) {
   @saved.remove(id)
   @testers.change(it => _ = it.names.swap_remove(id))
@@ -34,8 +32,18 @@ pub fn remove(id: Str) {
 
 // Makes a change to the newest copy of a cable, and returns the reason if it's refused.
 pub fn change(id: Str, make_change: fn(edit Cable) fails Refusal) -> Text? {
-  was_found = @saved.change(id, make_change) catch refusal { return refusal.message }
+  was_found = @saved.change(id, (edit it) => apply(edit it, make_change)) catch refusal {
+    return refusal.message
+  }
+
   if was_found { none } else { "This cable has been deleted." }
+}
+
+// The claim is proved for each change that the page passes in, even one that assigns a whole cable.
+fn apply(edit it: Cable, make_change: fn(edit Cable) fails Refusal) {
+  claim cable.keeps_record(it, old it)
+
+  make_change(edit it)
 }
 
 // The name is kept for each cable, so that one from practice can't end up on a real certificate.

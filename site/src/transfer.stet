@@ -29,8 +29,7 @@ fn take_in(opened: Cable) -> Text {
       return id
     }
 
-    if opened.continues(saved) {
-      store.put(id, opened)
+    if opened.continues(saved) and store.change(id, newest => newest.catch_up(opened)) is none {
       toasts.show("The cable has been brought up to date.", kind: :success)
       return id
     }

@@ -34,15 +34,9 @@ pub type Cable {
       and not log.has_repaired_any(@entries, stamp.by)
   }
   // Nothing is ever taken out of the log, and the schedule that it refers to never changes.
-  claim every method {
-    @entries.size >= old @entries.size
-      and @entries[..old @entries.size] == old @entries
-      and @is_practice == old @is_practice
-      and (old @entries.is_empty()
-        or (@schedule == old @schedule and @first_limits == old @first_limits))
-  }
+  claim every method { keeps_record(self, old self) }
   // No new test or signature comes from a name that may be the repairer's.
-  claim every method {
+  claim every method except [catch_up] {
     every at in old @entries.size..@entries.size {
       terms.is_at_arms_length(@entries[..at], @entries[at])
     }
@@ -55,6 +49,14 @@ pub type Cable {
   }
 
 pub Cable is Json
+
+pub spec fn keeps_record(after: Cable, before: Cable) -> Bool {
+  after.entries.size >= before.entries.size
+    and after.entries[..before.entries.size] == before.entries
+    and after.is_practice == before.is_practice
+    and (before.entries.is_empty()
+      or (after.schedule == before.schedule and after.first_limits == before.first_limits))
+}
 
 // Whether the one difference between two cables is this entry, at the end of the log.
 spec fn has_logged(after: Cable, before: Cable, entry: Entry) -> Bool {
@@ -74,6 +76,7 @@ pub table Refusal  | message: Str {
   needs_reason     | "Add a note that says why."
   incomplete       | "Every wire has to pass before the certificate is signed."
   signed           | "The certificate has already been signed."
+  different_log    | "That file doesn't have all of this cable's log."
 }
 
 pub fn Cable.new(
@@ -110,11 +113,28 @@ pub fn Cable.signer(self) -> Stamp? {
 
 // Whether this is the same cable as `earlier`, with all of its log and more.
 pub fn Cable.continues(self, earlier: Cable) -> Bool {
+  claim result
+    == (keeps_record(self, earlier)
+      and @details.name == earlier.details.name
+      and 0 < earlier.entries.size < @entries.size)
+
   @details.name == earlier.details.name
     and @schedule == earlier.schedule
     and @first_limits == earlier.first_limits
+    and @is_practice == earlier.is_practice
     and 0 < earlier.entries.size < @entries.size
     and @entries[..earlier.entries.size] == earlier.entries
+}
+
+// Takes on what has been added to a copy of this cable. The details come too, since any signature
+// in the copy was given for those.
+pub fn Cable.catch_up(edit self, later: Cable) {
+  claim succeeds == later.continues(old self)
+  claim if succeeds { self == later } else { identical(self, old self) }
+
+  if not later.continues(self) { fail Refusal.different_log }
+  @details = later.details
+  @entries = later.entries
 }
 
 pub fn Cable.set_details(edit self, details: Details) {

@@ -161,3 +161,12 @@ test "each entry is logged with the name and the note that were given" {
   expect it.entries.map(entry => "{entry.stamp.by.name}: {entry.note}")
     == ["Ana: No tone", "Ben: Spliced", "Di: The splice added some", "Ed: ", "Cy: "]
 }
+
+test "a cable catches up with a copy that has gone further, and with no other" {
+  var it = repaired_swap()
+  practice = json.encode(signed_cable()).replace(`"is_practice":false`, `"is_practice":true`)
+  expect it.catch_up(json.decode<Cable>(practice)) fails Refusal.different_log
+  it.catch_up(signed_cable())
+  expect it == signed_cable()
+  expect it.catch_up(repaired_swap()) fails Refusal.different_log
+}

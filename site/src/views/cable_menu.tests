@@ -29,6 +29,23 @@ test "a record goes to another device and back, and an older file doesn't undo i
   expect tab.address() == address and tally(tab) == "2 passed, 8 failed, 1 to retest, 3 not tested"
 }
 
+test "a longer log that has gone another way doesn't replace the one that's here" {
+  set_time_limit(120s)
+  tab = open_practice()
+  address = tab.address()
+  phone = open_tab("/", browser: "phone")
+  open_file(phone, download(tab))
+  repair(tab, "Wire 7 is broken")
+  for title in ["Wire 8 has too much resistance", "Wires 5 and 6 are touching"] {
+    repair(phone, title)
+  }
+
+  open_file(tab, download(phone))
+  expect tab.address() != address and tally(tab) == "2 passed, 6 failed, 3 to retest, 3 not tested"
+  tab.visit(address)
+  expect tally(tab) == "2 passed, 8 failed, 1 to retest, 3 not tested"
+}
+
 test "a file that isn't a record is turned away" {
   tab = open_tab("/")
   open_file(tab, "Wire,From,To")

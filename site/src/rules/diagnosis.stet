@@ -4,6 +4,7 @@ import ./limits { Hundredths, Limits, Meters, Ohms }
 import ./placement
 import ./reading { Fault }
 import ./survey { Survey }
+import ./terms
 
 pub type Cause =
   // The wires are one pair and then the other.
@@ -28,37 +29,114 @@ pub data Finding { cause: Cause, wires: List<Size> }
 const least_wires_for_length = 3
 
 pub fn findings(now: Survey) -> List<Finding> {
+  claim every wire in 0..now.evidence.size {
+    if now.standing(wire) is :failed | :on_hold { is_in(result, wire) }
+  }
+
+  claim every wire in 0..now.evidence.size {
+    if terms.shows(now, wire, :broken) { is_named(result, wire, :broken) }
+  }
+
+  claim every wire in 0..now.evidence.size {
+    if terms.shows(now, wire, :touching) { is_named(result, wire, :touching) }
+  }
+
   touches = touching_groups(now)
-  placement.findings(now, touches)
-    + touches
-    + one_for_each(wires_with(now, :broken), :broken)
-    + resistance_findings(now)
-    + one_for_each(wires_with(now, :leaks_to_ground), :leaks_to_ground)
-    + leaks_between_wires(now, touches)
+  var found = placement.findings(now, touches)
+  add(edit found, touches)
+  add(edit found, one_for_each(wires_with(now, :broken), :broken))
+  add(edit found, resistance_findings(now))
+  add(edit found, one_for_each(wires_with(now, :leaks_to_ground), :leaks_to_ground))
+  add(edit found, leaks_between_wires(now, touches))
+  prove every wire in 0..now.evidence.size {
+    if now.standing(wire) == :failed {
+      terms.is_stray(now, wire)
+        or terms.shows(now, wire, :touching)
+        or terms.shows(now, wire, :broken)
+        or terms.shows(now, wire, :high_resistance)
+        or terms.shows(now, wire, :low_resistance)
+        or terms.shows(now, wire, :leaks_to_ground)
+        or terms.shows(now, wire, :leaks_to_wires)
+    }
+  }
+
+  found
+}
+
+pub fn add(edit found: List<Finding>, more: [Finding]) {
+  claim found == old found + more
+  claim every wire: Size {
+    is_in(found, wire) == (is_in(old found, wire) or is_in(more, wire))
+  }
+
+  claim every wire: Size {
+    every cause: Cause {
+      is_named(found, wire, cause)
+        == (is_named(old found, wire, cause) or is_named(more, wire, cause))
+    }
+  }
+
+  found += more
+}
+
+pub spec fn is_in(found: [Finding], wire: Size) -> Bool {
+  any finding in found { finding.wires.has(wire) }
+}
+
+pub spec fn is_named(found: [Finding], wire: Size, cause: Cause) -> Bool {
+  any finding in found { finding.cause == cause and finding.wires.has(wire) }
 }
 
 pub fn involves(found: [Finding], wire: Size) -> Bool {
+  claim result == is_in(found, wire)
+
   found.any(finding => finding.wires.has(wire))
 }
 
 pub fn one_for_each(wires: [Size], cause: Cause) -> List<Finding> {
+  claim every wire in wires { is_named(result, wire, cause) }
+
   wires.map(wire => Finding { cause, wires: [wire] })
 }
 
 fn wires_with(now: Survey, fault: Fault) -> List<Size> {
+  claim every wire in result { wire < now.evidence.size }
+  claim every wire in 0..now.evidence.size { result.has(wire) == terms.shows(now, wire, fault) }
+
   now.schedule.positions().filter(wire => now.faults(wire).has(fault))
 }
 
 // Gathers the wires that share their terminals with one that comes out at several.
 pub fn touching_groups(now: Survey) -> List<Finding> {
+  claim every group in result { group.cause == :touching }
+  claim every wire in 0..now.evidence.size {
+    if terms.shows(now, wire, :touching) { is_in(result, wire) }
+  }
+
   var groups = List<Finding>()
-  for wire in wires_with(now, :touching) {
+  touching = wires_with(now, :touching)
+  for done, wire in touching {
+    invariant every group in groups { group.cause == :touching }
+    invariant every earlier in touching[..done] { is_in(groups, earlier) }
+
     var joined = now.schedule.positions().filter(other => is_joined(now, wire, other))
     overlapping = groups.filter(group => group.wires.any(other => joined.has(other)))
+    prove joined.has(wire)
+    spec before = groups
     groups.retain(group => not overlapping.has(group))
+    prove every group in before { groups.has(group) or overlapping.has(group) }
+    prove every earlier in touching[..done] {
+      is_in(groups, earlier) or is_in(overlapping, earlier)
+    }
+
+    spec kept = groups
     joined =
       now.schedule.positions().filter(other => joined.has(other) or involves(overlapping, other))
+    prove joined.has(wire)
+    prove every earlier in touching[..done] { is_in(kept, earlier) or joined.has(earlier) }
+    spec members = joined
     groups.push(Finding { cause: :touching, wires: joined })
+    prove every earlier in members { is_in(groups, earlier) }
   }
 
   groups
@@ -67,18 +145,31 @@ pub fn touching_groups(now: Survey) -> List<Finding> {
 // A wire that hasn't been measured is taken to be where the schedule has it. One that has passed
 // on a shared terminal isn't to blame for its neighbor.
 fn is_joined(now: Survey, wire: Size, other: Size) -> Bool {
+  require wire < now.evidence.size and other < now.evidence.size
+  claim if other == wire and terms.shows(now, wire, :touching) { result }
+
   measured = now.reading(other) else return now.is_found_at(wire, now.intended(other))
   measured.found.any(far => now.is_found_at(wire, far)) and now.standing(other) != :accepted
 }
 
 // Touching wires are bound to leak to each other, so that isn't reported again.
 fn leaks_between_wires(now: Survey, touches: [Finding]) -> List<Finding> {
+  claim every wire in 0..now.evidence.size {
+    if terms.shows(now, wire, :leaks_to_wires) { is_in(touches, wire) or is_in(result, wire) }
+  }
+
   wires = wires_with(now, :leaks_to_wires).filter(wire => not involves(touches, wire))
   if wires.is_empty() { [] } else { [Finding { cause: :leaks_to_wires, wires }] }
 }
 
 // Touching wires carry the current side by side, so their resistance says little.
 fn resistance_findings(now: Survey) -> List<Finding> {
+  claim every wire in 0..now.evidence.size {
+    if terms.shows(now, wire, :high_resistance) or terms.shows(now, wire, :low_resistance) {
+      terms.shows(now, wire, :touching) or is_in(result, wire)
+    }
+  }
+
   apart = now.schedule.positions().filter(wire => now.reading(wire)?.found.size == 1)
   high = wires_with(now, :high_resistance).filter(wire => apart.has(wire))
   low = wires_with(now, :low_resistance).filter(wire => apart.has(wire))

@@ -1,10 +1,19 @@
 // Finds the pattern in wires that come out at one terminal, but the wrong one.
-import ./diagnosis { Finding, involves }
+import ./diagnosis { Finding, involves, is_in }
 import ./survey { Survey }
 import ./terminal { Terminal }
+import ./terms
 
 // Each pattern takes its wires in turn, and those that are left over are simply misplaced.
 pub fn findings(now: Survey, touches: [Finding]) -> List<Finding> {
+  claim every wire in 0..now.evidence.size {
+    if terms.is_stray(now, wire) { is_in(result, wire) }
+  }
+
+  claim every wire in 0..now.evidence.size {
+    if now.standing(wire) == :on_hold { is_in(touches, wire) or is_in(result, wire) }
+  }
+
   var found = join_pairs(swaps(now))
   found += shifts(now, 1, found)
   found += shifts(now, -1, found)
@@ -113,8 +122,16 @@ fn wrapped_round(now: Survey, run: [Size]) -> Size? {
 }
 
 fn doubled_terminals(now: Survey, touches: [Finding]) -> List<Finding> {
+  claim every wire in 0..now.evidence.size {
+    if now.standing(wire) == :on_hold { is_in(touches, wire) or is_in(result, wire) }
+  }
+
   var found = List<Finding>()
   for wire, standing in now.standings() {
+    invariant every earlier in 0..wire {
+      if now.standing(earlier) == :on_hold { is_in(touches, earlier) or is_in(found, earlier) }
+    }
+
     if standing != :on_hold or involves(touches, wire) { continue }
     var wires: List<Size> = [wire]
     wires += now.schedule.positions().filter(other => now.intrudes(other, wire))

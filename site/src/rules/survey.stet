@@ -49,6 +49,9 @@ pub fn Survey.is_found_at(self, wire: Size, far: Terminal) -> Bool {
 }
 
 pub fn Survey.faults(self, wire: Size) -> List<Fault> {
+  require wire < @evidence.size
+  claim every fault: Fault { result.has(fault) == terms.shows(self, wire, fault) }
+
   measured = @reading(wire) else return []
   measured.faults(@intended(wire), @limits)
 }

@@ -4,7 +4,7 @@
 import ./limits { Limits }
 import ./log { Entry }
 import ./person { Person }
-import ./reading
+import ./reading { Fault }
 import ./survey { Survey }
 import ./terminal { Terminal }
 
@@ -90,4 +90,23 @@ pub spec fn is_at_arms_length(earlier: [Entry], entry: Entry) -> Bool {
     :sign_off => not is_barred_from_signing(earlier, entry.stamp.by)
     :repair(_) | :new_limits(_) => true
   }
+}
+
+// Whether a wire's current reading shows this fault.
+pub spec fn shows(now: Survey, wire: Size, fault: Fault) -> Bool {
+  :measured(measured) = now.evidence[wire] else return false
+  match fault {
+    :broken => measured.found.size == 0
+    :misplaced => measured.found.size > 0 and not measured.found.has(now.schedule.wires[wire].far)
+    :touching => measured.found.size > 1
+    :high_resistance => measured.resistance is some(ohms) and ohms > now.limits.band().high
+    :low_resistance => measured.resistance is some(ohms) and ohms < now.limits.band().low
+    :leaks_to_ground => measured.to_ground.megohms < now.limits.least_insulation
+    :leaks_to_wires => measured.to_wires.megohms < now.limits.least_insulation
+  }
+}
+
+// The wire comes out at just one terminal, and that's not its own.
+pub spec fn is_stray(now: Survey, wire: Size) -> Bool {
+  shows(now, wire, :misplaced) and not shows(now, wire, :touching)
 }

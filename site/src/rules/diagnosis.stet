@@ -1,5 +1,6 @@
 // Explains failed readings by what's likely to be wrong in the cable. A diagnosis only advises. It
 // has no say in whether a wire is accepted.
+import ./diagnosis_terms { are_borne_out, is_borne_out, is_in, is_named, is_touched_by }
 import ./limits { Hundredths, Limits, Meters, Ohms }
 import ./placement
 import ./reading { Fault }
@@ -29,6 +30,7 @@ pub data Finding { cause: Cause, wires: List<Size> }
 const least_wires_for_length = 3
 
 pub fn findings(now: Survey) -> List<Finding> {
+  claim are_borne_out(now, result)
   claim every wire in 0..now.evidence.size {
     if now.standing(wire) is :failed | :on_hold { is_in(result, wire) }
   }
@@ -63,7 +65,7 @@ pub fn findings(now: Survey) -> List<Finding> {
   found
 }
 
-pub fn add(edit found: List<Finding>, more: [Finding]) {
+fn add(edit found: List<Finding>, more: [Finding]) {
   claim found == old found + more
   claim every wire: Size {
     is_in(found, wire) == (is_in(old found, wire) or is_in(more, wire))
@@ -79,14 +81,6 @@ pub fn add(edit found: List<Finding>, more: [Finding]) {
   found += more
 }
 
-pub spec fn is_in(found: [Finding], wire: Size) -> Bool {
-  any finding in found { finding.wires.has(wire) }
-}
-
-pub spec fn is_named(found: [Finding], wire: Size, cause: Cause) -> Bool {
-  any finding in found { finding.cause == cause and finding.wires.has(wire) }
-}
-
 pub fn involves(found: [Finding], wire: Size) -> Bool {
   claim result == is_in(found, wire)
 
@@ -95,6 +89,9 @@ pub fn involves(found: [Finding], wire: Size) -> Bool {
 
 pub fn one_for_each(wires: [Size], cause: Cause) -> List<Finding> {
   claim every wire in wires { is_named(result, wire, cause) }
+  claim every finding in result {
+    finding.cause == cause and finding.wires is [only] and wires.has(only)
+  }
 
   wires.map(wire => Finding { cause, wires: [wire] })
 }
@@ -108,7 +105,7 @@ fn wires_with(now: Survey, fault: Fault) -> List<Size> {
 
 // Gathers the wires that share their terminals with one that comes out at several.
 pub fn touching_groups(now: Survey) -> List<Finding> {
-  claim every group in result { group.cause == :touching }
+  claim are_groups(now, result)
   claim every wire in 0..now.evidence.size {
     if terms.shows(now, wire, :touching) { is_in(result, wire) }
   }
@@ -116,30 +113,74 @@ pub fn touching_groups(now: Survey) -> List<Finding> {
   var groups = List<Finding>()
   touching = wires_with(now, :touching)
   for done, wire in touching {
-    invariant every group in groups { group.cause == :touching }
+    invariant are_groups(now, groups)
     invariant every earlier in touching[..done] { is_in(groups, earlier) }
 
-    var joined = now.schedule.positions().filter(other => is_joined(now, wire, other))
-    overlapping = groups.filter(group => group.wires.any(other => joined.has(other)))
+    joined = now.schedule.positions().filter(other => is_joined(now, wire, other))
     prove joined.has(wire)
-    spec before = groups
-    groups.retain(group => not overlapping.has(group))
-    prove every group in before { groups.has(group) or overlapping.has(group) }
-    prove every earlier in touching[..done] {
-      is_in(groups, earlier) or is_in(overlapping, earlier)
+    prove every other in joined {
+      other < now.evidence.size and is_touched_by(now, other, wire)
     }
 
-    spec kept = groups
-    joined =
-      now.schedule.positions().filter(other => joined.has(other) or involves(overlapping, other))
-    prove joined.has(wire)
-    prove every earlier in touching[..done] { is_in(kept, earlier) or joined.has(earlier) }
-    spec members = joined
-    groups.push(Finding { cause: :touching, wires: joined })
-    prove every earlier in members { is_in(groups, earlier) }
+    add_group(edit groups, now, joined)
   }
 
   groups
+}
+
+// Any groups that have one of these wires become part of the new one.
+fn add_group(edit groups: List<Finding>, now: Survey, joined: [Size]) {
+  proved require are_groups(now, groups)
+    and is_borne_out(now, Finding { cause: :touching, wires: joined })
+  claim are_groups(now, groups)
+  claim every wire: Size {
+    if is_in(old groups, wire) or joined.has(wire) { is_in(groups, wire) }
+  }
+
+  overlapping = groups.filter(group => group.wires.any(other => joined.has(other)))
+  prove are_groups(now, overlapping)
+  groups.retain(group => not overlapping.has(group))
+  prove every group in old groups { groups.has(group) or overlapping.has(group) }
+  prove every wire: Size {
+    if is_in(old groups, wire) { is_in(groups, wire) or is_in(overlapping, wire) }
+  }
+
+  add(edit groups, [merged(now, joined, overlapping)])
+}
+
+fn merged(now: Survey, joined: [Size], groups: [Finding]) -> Finding {
+  proved require are_groups(now, groups)
+    and is_borne_out(now, Finding { cause: :touching, wires: joined })
+  claim result.cause == :touching and is_borne_out(now, result)
+  claim every wire: Size {
+    result.wires.has(wire) == (joined.has(wire) or is_in(groups, wire))
+  }
+
+  wires = now.schedule.positions().filter(wire => joined.has(wire) or involves(groups, wire))
+  prove every wire: Size {
+    if joined.has(wire) or is_in(groups, wire) { wire < now.evidence.size }
+  }
+
+  prove every wire: Size { wires.has(wire) == (joined.has(wire) or is_in(groups, wire)) }
+  prove every wire in joined {
+    any other in wires { is_touched_by(now, wire, other) }
+  }
+
+  prove every group in groups {
+    every wire in group.wires { wires.has(wire) }
+  }
+
+  prove every group in groups {
+    every wire in group.wires {
+      any other in wires { is_touched_by(now, wire, other) }
+    }
+  }
+
+  Finding { cause: :touching, wires }
+}
+
+spec fn are_groups(now: Survey, groups: [Finding]) -> Bool {
+  every group in groups { group.cause == :touching and is_borne_out(now, group) }
 }
 
 // A wire that hasn't been measured is taken to be where the schedule has it. One that has passed
@@ -147,6 +188,7 @@ pub fn touching_groups(now: Survey) -> List<Finding> {
 fn is_joined(now: Survey, wire: Size, other: Size) -> Bool {
   require wire < now.evidence.size and other < now.evidence.size
   claim if other == wire and terms.shows(now, wire, :touching) { result }
+  claim if terms.shows(now, wire, :touching) { result == is_touched_by(now, other, wire) }
 
   measured = now.reading(other) else return now.is_found_at(wire, now.intended(other))
   measured.found.any(far => now.is_found_at(wire, far)) and now.standing(other) != :accepted
@@ -154,6 +196,7 @@ fn is_joined(now: Survey, wire: Size, other: Size) -> Bool {
 
 // Touching wires are bound to leak to each other, so that isn't reported again.
 fn leaks_between_wires(now: Survey, touches: [Finding]) -> List<Finding> {
+  claim are_borne_out(now, result)
   claim every wire in 0..now.evidence.size {
     if terms.shows(now, wire, :leaks_to_wires) { is_in(touches, wire) or is_in(result, wire) }
   }
@@ -164,6 +207,7 @@ fn leaks_between_wires(now: Survey, touches: [Finding]) -> List<Finding> {
 
 // Touching wires carry the current side by side, so their resistance says little.
 fn resistance_findings(now: Survey) -> List<Finding> {
+  claim are_borne_out(now, result)
   claim every wire in 0..now.evidence.size {
     if terms.shows(now, wire, :high_resistance) or terms.shows(now, wire, :low_resistance) {
       terms.shows(now, wire, :touching) or is_in(result, wire)
@@ -184,6 +228,12 @@ fn resistance_findings(now: Survey) -> List<Finding> {
 
 // Returns a length at which all of these readings would pass, if their average gives one.
 fn length_that_suits(readings: [Ohms], limits: Limits) -> Meters? {
+  claim if result is some(length) {
+    readings.size > 0 and every ohms in readings {
+      Limits { ..limits, length }.band().low <= ohms <= Limits { ..limits, length }.band().high
+    }
+  }
+
   if readings.size < least_wires_for_length { return none }
   average = Hundredths.units(readings.sum(ohms => ohms.units) / readings.size)
   length = try Meters.of(limits.length_for(average))

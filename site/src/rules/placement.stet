@@ -1,11 +1,15 @@
 // Finds the pattern in wires that come out at one terminal, but the wrong one.
-import ./diagnosis { Finding, involves, is_in }
+import ./diagnosis { Finding, involves }
+import ./diagnosis_terms {
+  are_borne_out, are_in_one_row, are_wires, has_moved, has_taken, is_borne_out, is_in, is_row,
+}
 import ./survey { Survey }
 import ./terminal { Terminal }
 import ./terms
 
 // Each pattern takes its wires in turn, and those that are left over are simply misplaced.
 pub fn findings(now: Survey, touches: [Finding]) -> List<Finding> {
+  claim are_borne_out(now, result)
   claim every wire in 0..now.evidence.size {
     if terms.is_stray(now, wire) { is_in(result, wire) }
   }
@@ -14,7 +18,7 @@ pub fn findings(now: Survey, touches: [Finding]) -> List<Finding> {
     if now.standing(wire) == :on_hold { is_in(touches, wire) or is_in(result, wire) }
   }
 
-  var found = join_pairs(swaps(now))
+  var found = swaps_and_pairs(now)
   found += shifts(now, 1, found)
   found += shifts(now, -1, found)
   found += doubled_terminals(now, touches)
@@ -33,14 +37,23 @@ fn is_stray(now: Survey, wire: Size) -> Bool {
 }
 
 fn takes_place_of(now: Survey, wire: Size, other: Size) -> Bool {
+  require wire < now.evidence.size and other < now.evidence.size
+  claim result == has_taken(now, wire, other)
+
   is_stray(now, wire) and landing(now, wire) == now.intended(other)
 }
 
 fn swaps(now: Survey) -> List<Finding> {
+  claim every swap in result { swap.cause == :swapped and is_borne_out(now, swap) }
+
   strays = now.schedule.positions().filter(wire => is_stray(now, wire))
   var found = List<Finding>()
   for a in strays {
+    invariant every swap in found { swap.cause == :swapped and is_borne_out(now, swap) }
+
     for b in strays {
+      invariant every swap in found { swap.cause == :swapped and is_borne_out(now, swap) }
+
       if not takes_place_of(now, a, b) or not takes_place_of(now, b, a) { continue }
       if involves(found, a) or involves(found, b) { continue }
       found.push(Finding { cause: :swapped, wires: [a, b] })
@@ -52,9 +65,14 @@ fn swaps(now: Survey) -> List<Finding> {
 
 // A schedule lists each twisted pair together, so its first two wires are a pair, and so on. Two
 // swaps side by side are then one mistake, where two whole pairs have changed places.
-fn join_pairs(swapped: [Finding]) -> List<Finding> {
+fn swaps_and_pairs(now: Survey) -> List<Finding> {
+  claim are_borne_out(now, result)
+
+  swapped = swaps(now)
   var found = List<Finding>()
   for swap in swapped {
+    invariant are_borne_out(now, found)
+
     (a, b) = (swap.wires[0], swap.wires[1])
     if involves(found, a) { continue }
     is_crossed = a % 2 == 0 and b % 2 == 0 and swapped.any(next => next.wires == [a + 1, b + 1])
@@ -71,27 +89,88 @@ fn join_pairs(swapped: [Finding]) -> List<Finding> {
 }
 
 fn shifts(now: Survey, steps: Int, explained: [Finding]) -> List<Finding> {
+  require steps == 1 or steps == -1
+  claim are_borne_out(now, result)
+
   var found = List<Finding>()
   for row in rows(now) {
+    invariant are_borne_out(now, found)
+
     // The wires are taken in the direction of the shift, so each lands on the next one's terminal.
     for run in shifted_runs(now, if steps > 0 { row } else { row.reversed() }, steps, explained) {
-      var wires = run
-      if wrapped_round(now, run) is some(last) and not involves(explained, last) {
-        wires.push(last)
-      }
+      invariant are_borne_out(now, found)
 
-      wires.sort()
-      found.push(Finding { cause: :shifted(steps, wires.size == row.size), wires })
+      found.push(shift_of(now, row, run, steps, explained))
     }
   }
 
   found
 }
 
+fn shift_of(now: Survey, row: [Size], run: [Size], steps: Int, explained: [Finding]) -> Finding {
+  proved require (steps == 1 or steps == -1)
+    and is_far_row(now, row)
+    and is_run(now, row, run, steps)
+  claim is_borne_out(now, result)
+
+  var wires: List<Size> = run
+  if wrapped_round(now, run) is some(last) and not involves(explained, last) { wires.push(last) }
+  spec unsorted = wires
+  prove every wire in wires { row.has(wire) }
+  prove diagnosis_terms.is_shift(now, wires, steps)
+  wires.sort()
+  prove every wire: Size { wires.has(wire) == unsorted.has(wire) }
+  prove diagnosis_terms.is_shift(now, wires, steps)
+  is_whole_row = row.all(wire => wires.has(wire))
+  prove every wire in wires { row.has(wire) }
+  prove if is_whole_row {
+    every wire in row { wires.has(wire) }
+  }
+
+  prove every wire in wires {
+    every other in 0..now.evidence.size {
+      diagnosis_terms.are_in_same_row(now, wire, other) == row.has(other)
+    }
+  }
+
+  prove is_whole_row == is_row(now, wires)
+  Finding { cause: :shifted(steps, is_whole_row), wires }
+}
+
+spec fn is_far_row(now: Survey, row: [Size]) -> Bool {
+  are_wires(now, row) and are_in_one_row(now, row) and is_row(now, row)
+}
+
+spec fn have_moved(now: Survey, row: [Size], run: [Size], steps: Int) -> Bool {
+  every wire in run {
+    wire < now.evidence.size and row.has(wire) and has_moved(now, wire, steps)
+  }
+}
+
+spec fn is_run(now: Survey, row: [Size], run: [Size], steps: Int) -> Bool {
+  have_moved(now, row, run, steps) and any wire in run {
+    now.schedule.wires[wire].far != now.schedule.wires[run[0]].far
+  }
+}
+
 // Returns the wires of each far row, in the order of their terminals.
 fn rows(now: Survey) -> List<List<Size>> {
+  claim every row in result { is_far_row(now, row) }
+
   var by_row = Map<Text, List<Size>>()
-  for wire in now.schedule.positions().sorted_by(wire => now.intended(wire).number) {
+  in_order = now.schedule.positions().sorted_by(wire => now.intended(wire).number)
+  prove every wire in 0..now.evidence.size { in_order.has(wire) }
+  for done, wire in in_order {
+    invariant every name, row in by_row {
+      every other in row {
+        other < now.evidence.size and now.schedule.wires[other].far.row == name
+      }
+    }
+
+    invariant every other in in_order[..done] {
+      by_row.get(now.schedule.wires[other].far.row) is some(row) and row.has(other)
+    }
+
     by_row.get_or_insert(now.intended(wire).row, []).push(wire)
   }
 
@@ -100,8 +179,14 @@ fn rows(now: Survey) -> List<List<Size>> {
 
 // A wire that has no single landing, such as one that's untested or broken, doesn't end a run.
 fn shifted_runs(now: Survey, row: [Size], steps: Int, explained: [Finding]) -> List<List<Size>> {
+  proved require are_wires(now, row)
+  claim every run in result { is_run(now, row, run, steps) }
+
   var runs = List<List<Size>>(), run = List<Size>()
   for wire in row {
+    invariant have_moved(now, row, run, steps)
+      and every earlier in runs { have_moved(now, row, earlier, steps) }
+
     far = landing(now, wire) else continue
     if now.intended(wire).along(steps) == far and not involves(explained, wire) {
       run.push(wire)
@@ -116,18 +201,28 @@ fn shifted_runs(now: Survey, row: [Size], steps: Int, explained: [Finding]) -> L
 
 // The wire that a run has pushed off its terminal is often put on the one that was left empty.
 fn wrapped_round(now: Survey, run: [Size]) -> Size? {
+  proved require are_wires(now, run)
+  claim if result is some(wire) {
+    wire < now.evidence.size
+      and run.size > 0
+      and has_taken(now, run[run.size - 1], wire)
+      and has_taken(now, wire, run[0])
+  }
+
   (first, last) = (try run.first(), try run.last())
   now.schedule.positions()
     .first_where(wire => takes_place_of(now, last, wire) and takes_place_of(now, wire, first))
 }
 
 fn doubled_terminals(now: Survey, touches: [Finding]) -> List<Finding> {
+  claim are_borne_out(now, result)
   claim every wire in 0..now.evidence.size {
     if now.standing(wire) == :on_hold { is_in(touches, wire) or is_in(result, wire) }
   }
 
   var found = List<Finding>()
   for wire, standing in now.standings() {
+    invariant are_borne_out(now, found)
     invariant every earlier in 0..wire {
       if now.standing(earlier) == :on_hold { is_in(touches, earlier) or is_in(found, earlier) }
     }

@@ -1,6 +1,8 @@
 // Explains failed readings by what's likely to be wrong in the cable. A diagnosis only advises. It
 // has no say in whether a wire is accepted.
-import ./diagnosis_terms { are_borne_out, is_borne_out, is_in, is_named, is_touched_by }
+import ./diagnosis_terms {
+  are_borne_out, is_borne_out, is_in, is_named, is_touched_by, names_each_shift, names_each_swap,
+}
 import ./limits { Hundredths, Limits, Meters, Ohms }
 import ./placement
 import ./reading { Fault }
@@ -31,6 +33,8 @@ const least_wires_for_length = 3
 
 pub fn findings(now: Survey) -> List<Finding> {
   claim are_borne_out(now, result)
+  claim names_each_swap(now, result)
+  claim names_each_shift(now, result, 1) and names_each_shift(now, result, -1)
   claim every wire in 0..now.evidence.size {
     if now.standing(wire) is :failed | :on_hold { is_in(result, wire) }
   }
@@ -41,6 +45,10 @@ pub fn findings(now: Survey) -> List<Finding> {
 
   claim every wire in 0..now.evidence.size {
     if terms.shows(now, wire, :touching) { is_named(result, wire, :touching) }
+  }
+
+  claim every wire in 0..now.evidence.size {
+    if terms.shows(now, wire, :leaks_to_ground) { is_named(result, wire, :leaks_to_ground) }
   }
 
   touches = touching_groups(now)
@@ -65,7 +73,7 @@ pub fn findings(now: Survey) -> List<Finding> {
   found
 }
 
-fn add(edit found: List<Finding>, more: [Finding]) {
+pub fn add(edit found: List<Finding>, more: [Finding]) {
   claim found == old found + more
   claim every wire: Size {
     is_in(found, wire) == (is_in(old found, wire) or is_in(more, wire))

@@ -13,6 +13,44 @@ pub spec fn is_named(found: [Finding], wire: Size, cause: Cause) -> Bool {
   any finding in found { finding.cause == cause and finding.wires.has(wire) }
 }
 
+pub spec fn is_called_swapped(found: [Finding], wire: Size) -> Bool {
+  is_named(found, wire, :swapped) or is_named(found, wire, :crossed_pairs)
+}
+
+// Where wires share a terminal, it may not be clear which of them has been swapped.
+pub spec fn is_plain_swap(now: Survey, a: Size, b: Size) -> Bool {
+  are_swapped(now, a, b) and every other in 0..now.evidence.size {
+    far = now.schedule.wires[other].far
+    (other == a or far != now.schedule.wires[a].far)
+      and (other == b or far != now.schedule.wires[b].far)
+  }
+}
+
+pub spec fn names_each_swap(now: Survey, found: [Finding]) -> Bool {
+  every a in 0..now.evidence.size {
+    every b in 0..now.evidence.size {
+      if is_plain_swap(now, a, b) { is_called_swapped(found, a) }
+    }
+  }
+}
+
+// Every wire of this one's row has moved by `steps`, and the row has more than one terminal.
+pub spec fn has_row_moved(now: Survey, wire: Size, steps: Int) -> Bool {
+  (every other in 0..now.evidence.size {
+    if are_in_same_row(now, wire, other) { has_moved(now, other, steps) }
+  })
+    and any other in 0..now.evidence.size {
+      are_in_same_row(now, wire, other)
+        and now.schedule.wires[other].far != now.schedule.wires[wire].far
+    }
+}
+
+pub spec fn names_each_shift(now: Survey, found: [Finding], steps: Int) -> Bool {
+  every wire in 0..now.evidence.size {
+    if has_row_moved(now, wire, steps) { is_named(found, wire, :shifted(steps, true)) }
+  }
+}
+
 pub spec fn are_borne_out(now: Survey, found: [Finding]) -> Bool {
   every finding in found { is_borne_out(now, finding) }
 }

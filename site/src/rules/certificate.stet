@@ -2,6 +2,7 @@
 import ./cable { Cable }
 import ./log
 import ./reading
+import ./terms
 
 // Returns the positions of the entries that the certificate tells in full.
 pub fn story(it: Cable) -> List<Size> {
@@ -12,11 +13,15 @@ pub fn story(it: Cable) -> List<Size> {
   // Whatever is left out is on the certificate anyway, as a wire's result or as the signature.
   claim every at in 0..it.entries.size {
     result.has(at) or match it.entries[at].event {
-      :test(done) => log.latest(it.entries, done.wire) == at
+      :test(done) => terms.is_current_test(it.entries, at, done.wire)
       :sign_off => at == it.entries.size - 1
       :repair(_) | :new_limits(_) => false
     }
   }
+
+  // Each is told once, in the order that it happened.
+  claim every at in result { at < it.entries.size }
+  claim every place in 1..result.size { result[place - 1] < result[place] }
 
   var told = List<Size>()
   for at in 0..it.entries.size {
@@ -45,7 +50,7 @@ spec fn is_fault_repair_or_retest(it: Cable, at: Size) -> Bool {
       done.reading,
       it.schedule.wires[done.wire].far,
       it.limits_before(at),
-    ) or it.entries[..at].any(earlier => earlier.tests(done.wire) or earlier.reopens(done.wire))
+    ) or it.entries[..at].any(earlier => terms.is_about(earlier, done.wire))
     :repair(_) => true
     :new_limits(_) | :sign_off => false
   }

@@ -16,6 +16,15 @@ pub data Line { number: Int, stamp: Stamp, kind: Kind, title: Text, detail: Text
 pub fn lines(it: Cable) -> List<Line> { List.filled_by(it.entries.size, at => line(it, at)) }
 
 pub fn line(it: Cable, at: Size) -> Line {
+  require at < it.entries.size
+  claim result.stamp == it.entries[at].stamp and result.note == it.entries[at].note
+  claim match it.entries[at].event {
+    :test(done) => result.kind == if is_pass(it, at, done) { :pass } else { :fault }
+    :repair(_) => result.kind == :repair
+    :new_limits(_) => result.kind == :correction
+    :sign_off => result.kind == :signature
+  }
+
   entry = it.entries[at]
   (kind, title, detail) = match entry.event {
     :test(done) => tell_test(it, at, done)
@@ -30,6 +39,10 @@ pub fn line(it: Cable, at: Size) -> Line {
   }
 
   Line { number: at + 1, stamp: entry.stamp, kind, title, detail, note: entry.note }
+}
+
+spec fn is_pass(it: Cable, at: Size, done: Test) -> Bool {
+  reading.is_good(done.reading, it.schedule.wires[done.wire].far, it.limits_before(at))
 }
 
 fn tell_test(it: Cable, at: Size, done: Test) -> (Kind, Text, Text) {

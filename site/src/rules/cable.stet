@@ -92,12 +92,18 @@ pub fn Cable.survey(self) -> Survey { Survey(@schedule, @first_limits, @entries)
 
 // The survey as it was when the log had only `count` entries.
 pub fn Cable.survey_after(self, count: Size) -> Survey {
+  require count <= @entries.size
+  claim never panics
+
   Survey(@schedule, @first_limits, @entries[..count])
 }
 
 pub fn Cable.limits(self) -> Limits { log.limits_after(@entries, @first_limits) }
 
 pub fn Cable.limits_before(self, at: Size) -> Limits {
+  require at <= @entries.size
+  claim never panics
+
   log.limits_after(@entries[..at], @first_limits)
 }
 
@@ -204,7 +210,7 @@ pub fn Cable.record_test(edit self, wire: Size, measured: Reading, stamp: Stamp,
   claim if succeeds { has_logged(self, old self, entry) } else { identical(self, old self) }
 
   // It's now that wire's result, and no other wire's.
-  claim if succeeds { @survey().reading(wire) == measured }
+  claim if succeeds { @survey().evidence[wire] == :measured(measured) }
   claim every other in 0..@schedule.wires.size {
     other == wire or @survey().evidence[other] == (old @survey()).evidence[other]
   }

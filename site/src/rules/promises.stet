@@ -3,7 +3,7 @@
 import ./cable { Cable }
 import ./log { Test }
 import ./reading { Reading }
-import ./schedule { Post }
+import ./schedule { Post, Schedule }
 import ./survey { Survey }
 import ./terminal { Terminal }
 import ./terms { are_in_force, is_current_test }
@@ -86,6 +86,12 @@ pub proof fn no_near_terminal_is_tested_twice(it: Cable, wire: Size, other: Size
   claim it.schedule.shared.has(Post { end: :near, terminal: it.schedule.wires[wire].near })
 }
 
+pub proof fn no_far_terminal_is_tested_twice(it: Cable, wire: Size, other: Size) {
+  require other < wire < it.schedule.wires.size and not it.entries.is_empty()
+  require it.schedule.wires[wire].far == it.schedule.wires[other].far
+  claim it.schedule.shared.has(Post { end: :far, terminal: it.schedule.wires[wire].far })
+}
+
 pub proof fn a_signature_covers_every_wire(it: Cable) {
   require it.signer() is not none
   claim it.schedule.wires.size > 0
@@ -130,4 +136,18 @@ pub proof fn a_sound_cable_is_complete(it: Survey) {
   }
 
   claim it.is_complete()
+}
+
+pub proof fn a_sound_schedule_can_be_tested(plan: Schedule) {
+  require plan.wires.size > 0 and plan.repeated_labels().is_empty()
+  require every a, first in plan.wires {
+    every b, second in plan.wires {
+      a == b
+        or ((first.near != second.near
+            or plan.shared.has(Post { end: :near, terminal: first.near }))
+          and (first.far != second.far or plan.shared.has(Post { end: :far, terminal: first.far })))
+    }
+  }
+
+  claim plan.is_ready()
 }

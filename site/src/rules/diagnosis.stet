@@ -32,13 +32,15 @@ pub data Finding { cause: Cause, wires: List<Size> }
 const least_wires_for_length = 3
 
 pub fn findings(now: Survey) -> List<Finding> {
+  // Nothing is made up, and nothing is left unexplained.
   claim are_borne_out(now, result)
-  claim names_each_swap(now, result)
-  claim names_each_shift(now, result, 1) and names_each_shift(now, result, -1)
   claim every wire in 0..now.evidence.size {
     if now.standing(wire) is :failed | :on_hold { is_in(result, wire) }
   }
 
+  // Each of these is called by its own name, and not by a vaguer one.
+  claim names_each_swap(now, result)
+  claim names_each_shift(now, result, 1) and names_each_shift(now, result, -1)
   claim every wire in 0..now.evidence.size {
     if terms.shows(now, wire, :broken) { is_named(result, wire, :broken) }
   }
@@ -58,21 +60,10 @@ pub fn findings(now: Survey) -> List<Finding> {
   add(edit found, resistance_findings(now))
   add(edit found, one_for_each(wires_with(now, :leaks_to_ground), :leaks_to_ground))
   add(edit found, leaks_between_wires(now, touches))
-  prove every wire in 0..now.evidence.size {
-    if now.standing(wire) == :failed {
-      terms.is_stray(now, wire)
-        or terms.shows(now, wire, :touching)
-        or terms.shows(now, wire, :broken)
-        or terms.shows(now, wire, :high_resistance)
-        or terms.shows(now, wire, :low_resistance)
-        or terms.shows(now, wire, :leaks_to_ground)
-        or terms.shows(now, wire, :leaks_to_wires)
-    }
-  }
-
   found
 }
 
+// This is `+=`, with the claims that carry a proof past it.
 pub fn add(edit found: List<Finding>, more: [Finding]) {
   claim found == old found + more
   claim every wire: Size {
@@ -121,15 +112,10 @@ pub fn touching_groups(now: Survey) -> List<Finding> {
   var groups = List<Finding>()
   touching = wires_with(now, :touching)
   for done, wire in touching {
-    invariant are_groups(now, groups)
     invariant every earlier in touching[..done] { is_in(groups, earlier) }
 
     joined = now.schedule.positions().filter(other => is_joined(now, wire, other))
     prove joined.has(wire)
-    prove every other in joined {
-      other < now.evidence.size and is_touched_by(now, other, wire)
-    }
-
     add_group(edit groups, now, joined)
   }
 
@@ -146,13 +132,7 @@ fn add_group(edit groups: List<Finding>, now: Survey, joined: [Size]) {
   }
 
   overlapping = groups.filter(group => group.wires.any(other => joined.has(other)))
-  prove are_groups(now, overlapping)
   groups.retain(group => not overlapping.has(group))
-  prove every group in old groups { groups.has(group) or overlapping.has(group) }
-  prove every wire: Size {
-    if is_in(old groups, wire) { is_in(groups, wire) or is_in(overlapping, wire) }
-  }
-
   add(edit groups, [merged(now, joined, overlapping)])
 }
 

@@ -1,5 +1,5 @@
-// What has to be true of the readings for each finding to be made. As in terms.stet, none of this
-// calls the code that it judges.
+// What has to be true of the readings for each finding to be made. None of this calls the code
+// of the diagnosis.
 import ./diagnosis { Cause, Finding }
 import ./limits { Limits }
 import ./survey { Survey }

@@ -44,9 +44,6 @@ pub fn latest_of_each(entries: [Entry], count: Size) -> List<Size?> {
 
   var found = List<Size?>.filled(count, none)
   for at, entry in entries {
-    invariant found.size == count
-    invariant every wire in 0..count { found[wire] == latest(entries[..at], wire) }
-
     match entry.event {
       :test(done) => if done.wire < count { found[done.wire] = at }
       :repair(repair) => for done, wire in repair.reopened {

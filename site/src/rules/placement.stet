@@ -1,8 +1,12 @@
 // Finds the pattern in wires that come out at one terminal, but the wrong one.
 import ./diagnosis { Finding, involves }
 import ./diagnosis_terms {
-  are_borne_out, are_in_one_row, are_wires, has_moved, has_taken, is_borne_out, is_in, is_row,
-  is_named, has_row_moved, names_each_shift, names_each_swap, are_swapped, is_called_swapped,
+  are_borne_out, are_swapped, are_wires, has_row_moved, has_taken, is_borne_out, is_in, is_named,
+  is_row, names_each_shift, names_each_swap,
+}
+import ./placement_lemmas {
+  are_shifts, have_been_paired, have_moved, is_far_row, is_run, leaves_moved_rows,
+  moved_rows_are_left,
 }
 import ./survey { Survey }
 import ./terminal { Terminal }
@@ -31,23 +35,6 @@ pub fn findings(now: Survey, touches: [Finding]) -> List<Finding> {
     now.schedule.positions().filter(wire => is_stray(now, wire) and not involves(found, wire))
   diagnosis.add(edit found, diagnosis.one_for_each(strays, :misplaced))
   found
-}
-
-// A row that has moved one way has no wire in a swap, or in a shift the other way.
-proof fn moved_rows_are_left(now: Survey, found: [Finding], steps: Int) {
-  require (steps == 1 or steps == -1) and are_borne_out(now, found)
-  require every finding in found {
-    finding.cause is :swapped | :crossed_pairs
-      or (finding.cause is :shifted(other, _) and other != steps)
-  }
-
-  claim leaves_moved_rows(now, found, steps)
-}
-
-spec fn leaves_moved_rows(now: Survey, found: [Finding], steps: Int) -> Bool {
-  every wire in 0..now.evidence.size {
-    if has_row_moved(now, wire, steps) { not is_in(found, wire) }
-  }
 }
 
 // Returns where a wire came out, if that was at just one terminal.
@@ -81,9 +68,7 @@ fn swaps(now: Survey) -> List<Finding> {
     invariant every swap in found { swap.cause == :swapped and is_borne_out(now, swap) }
 
     for tried, b in strays {
-      invariant have_been_paired(now, found, strays[..done], strays)
       invariant have_been_paired(now, found, [a], strays[..tried])
-      invariant every swap in found { swap.cause == :swapped and is_borne_out(now, swap) }
 
       if not takes_place_of(now, a, b) or not takes_place_of(now, b, a) { continue }
       if involves(found, a) or involves(found, b) { continue }
@@ -92,16 +77,6 @@ fn swaps(now: Survey) -> List<Finding> {
   }
 
   found
-}
-
-spec fn have_been_paired(now: Survey, found: [Finding], these: [Size], those: [Size]) -> Bool {
-  every a in these {
-    every b in those {
-      if a < now.evidence.size and b < now.evidence.size and are_swapped(now, a, b) {
-        is_in(found, a) or is_in(found, b)
-      }
-    }
-  }
 }
 
 // A schedule lists each twisted pair together, so its first two wires are a pair, and so on. Two
@@ -134,10 +109,8 @@ fn swaps_and_pairs(now: Survey) -> List<Finding> {
 }
 
 fn shifts(now: Survey, steps: Int, explained: [Finding]) -> List<Finding> {
-  require steps == 1 or steps == -1
-  proved require leaves_moved_rows(now, explained, steps)
-  claim are_borne_out(now, result)
-  claim every finding in result { finding.cause is :shifted(same, _) and same == steps }
+  proved require (steps == 1 or steps == -1) and leaves_moved_rows(now, explained, steps)
+  claim are_shifts(now, result, steps)
   claim names_each_shift(now, result, steps)
 
   var found = List<Finding>()
@@ -151,19 +124,11 @@ fn shifts(now: Survey, steps: Int, explained: [Finding]) -> List<Finding> {
     }
 
     // The wires are taken in the direction of the shift, so each lands on the next one's terminal.
-    diagnosis.add(
-      edit found,
-      shifts_in(now, if steps > 0 { row } else { row.reversed() }, steps, explained),
-    )
+    in_turn = if steps > 0 { row } else { row.reversed() }
+    diagnosis.add(edit found, shifts_in(now, in_turn, steps, explained))
   }
 
   found
-}
-
-spec fn are_shifts(now: Survey, found: [Finding], steps: Int) -> Bool {
-  every finding in found {
-    is_borne_out(now, finding) and finding.cause is :shifted(same, _) and same == steps
-  }
 }
 
 fn shifts_in(now: Survey, row: [Size], steps: Int, explained: [Finding]) -> List<Finding> {
@@ -181,16 +146,7 @@ fn shifts_in(now: Survey, row: [Size], steps: Int, explained: [Finding]) -> List
     }
   }
 
-  prove every wire in row {
-    if has_row_moved(now, wire, steps) { is_run(now, row, row, steps) }
-  }
-
-  runs = shifted_runs(now, row, steps, explained)
-  prove every wire in row {
-    if has_row_moved(now, wire, steps) { runs.size == 1 and runs[0] == row }
-  }
-
-  runs.map(run => shift_of(now, row, run, steps, explained))
+  shifted_runs(now, row, steps, explained).map(run => shift_of(now, row, run, steps, explained))
 }
 
 fn shift_of(now: Survey, row: [Size], run: [Size], steps: Int, explained: [Finding]) -> Finding {
@@ -206,7 +162,6 @@ fn shift_of(now: Survey, row: [Size], run: [Size], steps: Int, explained: [Findi
   if wrapped_round(now, run) is some(last) and not involves(explained, last) { wires.push(last) }
   spec unsorted = wires
   prove every wire in wires { row.has(wire) }
-  prove diagnosis_terms.is_shift(now, wires, steps)
   wires.sort()
   prove every wire: Size { wires.has(wire) == unsorted.has(wire) }
   prove diagnosis_terms.is_shift(now, wires, steps)
@@ -224,22 +179,6 @@ fn shift_of(now: Survey, row: [Size], run: [Size], steps: Int, explained: [Findi
 
   prove is_whole_row == is_row(now, wires)
   Finding { cause: :shifted(steps, is_whole_row), wires }
-}
-
-spec fn is_far_row(now: Survey, row: [Size]) -> Bool {
-  are_wires(now, row) and are_in_one_row(now, row) and is_row(now, row)
-}
-
-spec fn have_moved(now: Survey, row: [Size], run: [Size], steps: Int) -> Bool {
-  every wire in run {
-    wire < now.evidence.size and row.has(wire) and has_moved(now, wire, steps)
-  }
-}
-
-spec fn is_run(now: Survey, row: [Size], run: [Size], steps: Int) -> Bool {
-  have_moved(now, row, run, steps) and any wire in run {
-    now.schedule.wires[wire].far != now.schedule.wires[run[0]].far
-  }
 }
 
 // Returns the wires of each far row, in the order of their terminals.

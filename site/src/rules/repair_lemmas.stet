@@ -45,7 +45,5 @@ pub proof fn accepts_nothing(after: Survey, before: Survey, worked_on: [Size], w
   prove not terms.is_touched(before, worked_on, wire)
 
   // An intruder would either still be there, or have had this wire reopened with it.
-  prove every other in 0..before.evidence.size { not before.intrudes(other, wire) } by {
-    cases terms.is_touched(before, worked_on, other)
-  }
+  prove every other in 0..before.evidence.size { not before.intrudes(other, wire) }
 }

@@ -112,10 +112,6 @@ pub fn Survey.disturbed_by(self, worked_on: [Size]) -> List<Size> {
   claim worked_on.all(wire => result.has(wire))
 
   handled = @schedule.positions().filter(wire => @is_handled(wire, worked_on))
-  prove every wire in 0..@evidence.size {
-    handled.has(wire) == terms.is_handled(self, worked_on, wire)
-  }
-
   var disturbed = List<Size>()
   for wire in 0..@evidence.size {
     invariant disturbed.all(other => other < wire)

@@ -1,6 +1,6 @@
 // What the words of the rules mean. Claims use these, and the code never does. They don't call
-// the code's helpers, so a slip in one can't change a rule along with it. The exception is
-// `Person.may_be`, which has claims of its own.
+// the code's helpers, so a slip in one can't change a rule along with it. The exceptions are
+// `Person.may_be` and `Limits.band`, which have claims of their own.
 import ./limits { Limits }
 import ./log { Entry }
 import ./person { Person }

@@ -13,8 +13,11 @@ pub Person is StandIn {
 
 // Returns none if the name has no letters or digits.
 pub fn Person.named(typed: Str) -> Person? {
-  words = words_of(typed)
-  if words.is_empty() { none } else { Person { name: unicode.trim(typed), words } }
+  claim if result is some(who) { who.name == unicode.trim(typed) }
+
+  name = unicode.trim(typed)
+  words = words_of(name)
+  if words.is_empty() { none } else { Person { name, words } }
 }
 
 // Decides who may verify a repair from now on. Beyond `is_same`, it takes "Benjamin Okafor", "Ben

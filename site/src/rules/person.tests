@@ -45,3 +45,16 @@ test "a nickname, a misspelling or initials that are run together pass for someo
 }
 
 test "punctuation isn't a name" { expect Person.named(each("", " ", "-.")) is none }
+
+fn reads_back(typed: Str) -> Bool {
+  who = Person.named(typed) else return true
+  Person.from_stand_in(who.stand_in()) == who
+}
+
+test "any name that's accepted is the same person once it's saved and loaded" (typed: Text) {
+  expect reads_back(typed)
+}
+
+test "a rare space at the end of a name doesn't count as a word of it" {
+  expect Person.named("\u{1680}") is none and reads_back("Ben\u{1680}")
+}

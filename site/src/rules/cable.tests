@@ -1,4 +1,5 @@
 import ./helpers { by, cable_to, found_at, schedule_to, usual_limits }
+import ./survey { Standing }
 
 // Ana has found wires 1 and 2 swapped, and Ben has put them right.
 fn repaired_swap() -> Cable {
@@ -17,6 +18,27 @@ fn signed_cable() -> Cable {
 
 test "a repair reopens the wires that it touched" {
   expect repaired_swap().survey().standings() == [:reopened, :reopened, :accepted]
+}
+
+// Wires 1 and 2 are each one terminal along, so wire 2 is on wire 3's. Moving wire 1 wipes out wire
+// 2's reading, and Cy then passes wire 3, with wire 2 still on its terminal.
+test "moving a wire reopens the one whose terminal it was on, though its reading has been wiped" {
+  var it = cable_to("B1 B2 B3")
+  for wire, far in ["B2", "B3", "B3"] { it.record_test(wire, found_at(far), by("Ana")) }
+  it.record_repair([0], by("Ben"), "Moved it to B1")
+  it.record_test(2, found_at("B3"), by("Cy"))
+  it.record_repair([1], by("Cy"), "Moved it off B3")
+  expect it.survey().standings() == [:reopened, :reopened, :reopened]
+  expect it.record_test(2, found_at("B3"), by("Cy")) fails Refusal.own_repair
+}
+
+test "a wire that has lost continuity is where it was last found, until it's found elsewhere" {
+  (later, neighbor) = each(("", Standing.reopened), ("B9", Standing.accepted))
+  var it = cable_to("B1 B2")
+  it.record_test(1, found_at("B2"), by("Ana"))
+  for far in ["B2", later] { it.record_test(0, found_at(far), by("Ana")) }
+  it.record_repair([0], by("Ben"), "Terminated it again")
+  expect it.survey().standings() == [:reopened, neighbor]
 }
 
 test "a repairer can test other wires, but not the repaired ones" {

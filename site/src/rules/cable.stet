@@ -248,6 +248,17 @@ pub fn Cable.record_repair(edit self, worked_on: [Size], stamp: Stamp, work: Str
     }
   }
 
+  // No pass outlasts work on a wire that the log last had on its terminal.
+  claim if succeeds {
+    every worked in worked_on {
+      every wire in 0..@schedule.wires.size {
+        if terms.was_last_seen_at(old @entries, worked, @schedule.wires[wire].far) {
+          @survey().standing(wire) != :accepted
+        }
+      }
+    }
+  }
+
   // No wire comes to be accepted because of a repair alone.
   claim every wire in 0..@schedule.wires.size {
     if @survey().standing(wire) == :accepted { (old @survey()).standing(wire) == :accepted }

@@ -35,6 +35,20 @@ pub spec fn is_about(entry: Entry, wire: Size) -> Bool {
   }
 }
 
+// The last test that found this wire anywhere found it here, whatever has been recorded since.
+pub spec fn was_last_seen_at(entries: [Entry], wire: Size, far: Terminal) -> Bool {
+  any at in 0..entries.size {
+    entries[at].event is :test(done)
+      and done.wire == wire
+      and done.reading.found.has(far)
+      and every later in at + 1..entries.size { not is_sighting(entries[later], wire) }
+  }
+}
+
+spec fn is_sighting(entry: Entry, wire: Size) -> Bool {
+  entry.event is :test(done) and done.wire == wire and done.reading.found.size > 0
+}
+
 // Work on some wires touches each wire that has a terminal in common with one of them. It also
 // touches a good wire that one of those was keeping on hold.
 pub spec fn is_touched(now: Survey, worked_on: [Size], wire: Size) -> Bool {

@@ -165,6 +165,16 @@ test "a certificate that the first release saved still loads" {
   expect it.entries.size == 10 and it.signer() == by("Josefa Ruiz")
 }
 
+test "a repair loads whether it went by where its wire was last seen, or by its current result" {
+  var it = cable_to("B1 B2")
+  for far in ["B2", ""] { it.record_test(0, found_at(far), by("Ana")) }
+  it.record_repair([0], by("Ben"), "Terminated it again")
+  saved = json.encode(it)
+  expect json.decode<Cable>(saved).survey().standings() == [:reopened, :reopened]
+  older = saved.replace(`"reopened":[0,1]`, `"reopened":[0]`)
+  expect json.decode<Cable>(older).survey().standings() == [:reopened, :untested]
+}
+
 test "a cable continues only a copy whose whole log it has" {
   var other = repaired_swap()
   expect signed_cable().continues(other) and not other.continues(signed_cable())

@@ -52,7 +52,9 @@ pub fn surveyed(far_names: Str, found: [Str]) -> Survey {
     if names == "?" { Evidence.untested } else { Evidence.measured(found_at(names)) }
   })
 
-  Survey { schedule: schedule_to(far_names), limits: usual_limits, evidence }
+  last_seen: List<List<Terminal>> =
+    found.map(names => if names == "?" { [] } else { found_at(names).found })
+  Survey { schedule: schedule_to(far_names), limits: usual_limits, evidence, last_seen }
 }
 
 pub fn named(name: Str) -> Person { Person.named(name) else panic("that's not a name") }

@@ -4,6 +4,8 @@ import json { Json }
 import ./limits { Limits }
 import ./person { Person }
 import ./reading { Reading }
+import ./terminal { Terminal }
+import ./terms
 
 pub data Test { wire: Size, reading: Reading }
 
@@ -63,6 +65,20 @@ pub fn latest_of_each(entries: [Entry], count: Size) -> List<Size?> {
   }
 
   found
+}
+
+// Returns the terminals from the last test that found the wire anywhere.
+pub fn last_seen(entries: [Entry], wire: Size) -> List<Terminal> {
+  claim every far: Terminal {
+    result.has(far) == terms.was_last_seen_at(entries, wire, far)
+  }
+
+  at = entries.find_last_where(entry => entry.finds(wire)) else return []
+  if entries[at].event is :test(done) { done.reading.found } else { panic("only a test finds") }
+}
+
+fn Entry.finds(self, wire: Size) -> Bool {
+  @event is :test(done) and done.wire == wire and not done.reading.found.is_empty()
 }
 
 // Whether any repair that touched the wire was made under a name that may be this person's.

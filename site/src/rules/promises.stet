@@ -3,6 +3,7 @@
 import ./cable { Cable }
 import ./log { Test }
 import ./reading { Reading }
+import ./repair_lemmas
 import ./schedule { Post, Schedule }
 import ./survey { Survey }
 import ./terminal { Terminal }
@@ -29,6 +30,12 @@ pub proof fn results_come_from_the_log(it: Cable, count: Size, wire: Size, measu
   claim it.survey_after(it.entries.size) == it.survey()
 }
 
+pub proof fn sightings_come_from_the_log(it: Cable, count: Size, wire: Size, far: Terminal) {
+  require count <= it.entries.size and wire < it.schedule.wires.size
+  claim it.survey_after(count).last_seen[wire].has(far)
+    == terms.was_last_seen_at(it.entries[..count], wire, far)
+}
+
 // Entry `at` is this wire's own passing test, and its last. Every repair that touched the wire came
 // before it, and was made by someone else.
 spec fn is_verified_by(it: Cable, wire: Size, at: Size) -> Bool {
@@ -43,24 +50,39 @@ spec fn is_verified_by(it: Cable, wire: Size, at: Size) -> Bool {
     }
 }
 
-// Entry `at` is a repair that touched this wire. That's worked out from the schedule and from what
-// had been found by then, and not from the repair's own list of what it reopened.
+// Entry `at` is a repair that touched this wire. That's worked out from the schedule and from the
+// results that were current then, and not from the repair's own list of what it reopened. A new
+// repair also goes by where wires were last seen, but one from an earlier release didn't.
 spec fn touched(it: Cable, at: Size, wire: Size) -> Bool {
   it.entries[at].event is :repair(repair)
     and (repair.worked_on.has(wire)
-      or terms.is_touched(it.survey_after(at), repair.worked_on, wire))
+      or terms.is_touched(it.survey_after(at).without_sightings(), repair.worked_on, wire))
 }
 
 pub proof fn a_repair_reopened_just_what_it_touched(it: Cable, at: Size, wire: Size) {
   require at < it.entries.size and wire < it.schedule.wires.size
   claim if it.entries[at].event is :repair(repair) {
-    repair.reopened.has(wire) == touched(it, at, wire)
+    if touched(it, at, wire) { repair.reopened.has(wire) }
+  }
+
+  claim if it.entries[at].event is :repair(repair) and repair.reopened.has(wire) {
+    terms.is_touched(it.survey_after(at), repair.worked_on, wire)
+  }
+
+  if it.entries[at].event is :repair(repair) {
+    repair_lemmas.sightings_only_add(it.survey_after(at), repair.worked_on, wire)
   }
 }
 
 pub proof fn an_accepted_wire_was_verified(it: Cable, wire: Size) {
   require wire < it.schedule.wires.size and it.survey().standing(wire) == :accepted
   claim log.latest(it.entries, wire) is some(at) and is_verified_by(it, wire, at)
+
+  prove every at in 0..it.entries.size {
+    if touched(it, at, wire) { it.entries[at].reopens(wire) }
+  } by {
+    a_repair_reopened_just_what_it_touched(it, at, wire)
+  }
 }
 
 spec fn was_last_found_at(it: Cable, wire: Size, far: Terminal) -> Bool {

@@ -1,4 +1,4 @@
-// The lemmas behind the claims of `Cable.record_repair`.
+// The lemmas behind the claims about repairs.
 import ./limits { Limits }
 import ./log { Entry, Repair }
 import ./schedule { Schedule }
@@ -46,4 +46,12 @@ pub proof fn accepts_nothing(after: Survey, before: Survey, worked_on: [Size], w
 
   // An intruder would either still be there, or have had this wire reopened with it.
   prove every other in 0..before.evidence.size { not before.intrudes(other, wire) }
+}
+
+// Going by where wires were last seen never lets a repair touch fewer of them.
+pub proof fn sightings_only_add(now: Survey, worked_on: [Size], wire: Size) {
+  require wire < now.evidence.size and worked_on.all(worked => worked < now.evidence.size)
+  claim if terms.is_touched(now.without_sightings(), worked_on, wire) {
+    terms.is_touched(now, worked_on, wire)
+  }
 }

@@ -18,15 +18,27 @@ pub table Standing | label: Str   | counted_as: Str {
   accepted         | "Pass"       | "passed"
 }
 
-pub data Survey { schedule: Schedule, limits: Limits, evidence: List<Evidence> }
-  where evidence.size == schedule.wires.size
+// `last_seen` has where each wire was last found. It's taken to be there still, even after its
+// reading has been wiped out, until a test finds it somewhere else.
+pub data Survey {
+  schedule: Schedule,
+  limits: Limits,
+  evidence: List<Evidence>,
+  last_seen: List<List<Terminal>>,
+} where evidence.size == schedule.wires.size and last_seen.size == evidence.size
 
 pub fn Survey.new(schedule: Schedule, first_limits: Limits, entries: [Entry]) -> Survey {
   Survey {
     schedule,
     limits: log.limits_after(entries, first_limits),
     evidence: log.latest_of_each(entries, schedule.wires.size).map(at => evidence_at(entries, at)),
+    last_seen: List.filled_by(schedule.wires.size, wire => log.last_seen(entries, wire)),
   }
+}
+
+// Earlier releases only knew where a wire was from its current result.
+pub fn Survey.without_sightings(self) -> Survey {
+  Survey { ..self, last_seen: List.filled(@evidence.size, List<Terminal>()) }
 }
 
 fn evidence_at(entries: [Entry], at: Size?) -> Evidence {
@@ -101,7 +113,7 @@ pub fn Survey.is_complete(self) -> Bool {
 }
 
 // Returns the wires whose tests a repair of these ones reopens. Work on a terminal disturbs every
-// wire that's scheduled on it or has been found on it.
+// wire that's scheduled on it or was last found on it.
 pub fn Survey.disturbed_by(self, worked_on: [Size]) -> List<Size> {
   require worked_on.all(wire => wire < @evidence.size)
   claim result.all(wire => wire < @evidence.size)
@@ -151,10 +163,10 @@ pub fn Survey.meet(self, a: Size, b: Size) -> Bool {
   claim result == terms.share_a_terminal(self, a, b)
 
   if @schedule.wires[a].near == @schedule.wires[b].near { return true }
-  if @may_be_at(b, @intended(a)) { return true }
+  if @may_be_at(b, @intended(a)) or @last_seen[a].any(far => @may_be_at(b, far)) { return true }
   @evidence[a] is :measured(measured) and measured.found.any(far => @may_be_at(b, far))
 }
 
 fn Survey.may_be_at(self, wire: Size, far: Terminal) -> Bool {
-  @intended(wire) == far or @is_found_at(wire, far)
+  @intended(wire) == far or @is_found_at(wire, far) or @last_seen[wire].has(far)
 }

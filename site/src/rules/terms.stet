@@ -67,9 +67,11 @@ pub spec fn share_a_terminal(now: Survey, a: Size, b: Size) -> Bool {
     or any far: Terminal { is_on(now, a, far) and is_on(now, b, far) }
 }
 
-// The wire is on this terminal, on paper or in fact.
+// The wire is on this terminal, on paper, by its current result, or when it was last seen.
 pub spec fn is_on(now: Survey, wire: Size, far: Terminal) -> Bool {
-  now.schedule.wires[wire].far == far or was_found_at(now, wire, far)
+  now.schedule.wires[wire].far == far
+    or was_found_at(now, wire, far)
+    or now.last_seen[wire].has(far)
 }
 
 pub spec fn was_found_at(now: Survey, wire: Size, far: Terminal) -> Bool {

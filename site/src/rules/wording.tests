@@ -12,3 +12,15 @@ test "a long run of wires is given as a range" {
   expect wires_named(plan, [0, 1, 2, 4, 5, 6, 7]) == "wires 1, 2, 3 and 5 to 8"
   expect wires_named(plan, [0, 1, 2, 3, 5]) == "wires 1 to 4 and 6"
 }
+
+fn labeled(names: Str) -> Schedule {
+  var plan = schedule_to("B1 B2 B3 B4 B5 B6 B7 B8")
+  for wire, label in names.words().list() { plan.wires[wire].label = label }
+  plan
+}
+
+test "a range doesn't take in wires that are listed elsewhere in the schedule" {
+  expect wires_named(labeled("1 3 5 7 2 4 6 8"), [0, 1, 2, 3]) == "wires 1, 3, 5 and 7"
+  expect wires_named(labeled("1 2 9 4 5 6 7 3"), [0, 1, 2, 3, 4, 5, 6])
+    == "wires 1, 2, 9 and 4 to 7"
+}

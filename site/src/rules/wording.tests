@@ -1,4 +1,4 @@
-import ./helpers { schedule_to }
+import ./helpers { at, schedule_to }
 
 test "insulation is written as a meter shows it" {
   expect insulation(Insulation { megohms: 1000, is_off_scale: true }) == ">1000 MΩ"
@@ -23,4 +23,38 @@ test "a range doesn't take in wires that are listed elsewhere in the schedule" {
   expect wires_named(labeled("1 3 5 7 2 4 6 8"), [0, 1, 2, 3]) == "wires 1, 3, 5 and 7"
   expect wires_named(labeled("1 2 9 4 5 6 7 3"), [0, 1, 2, 3, 4, 5, 6])
     == "wires 1, 2, 9 and 4 to 7"
+}
+
+// Someone who reads "5 to 8" counts from 5 to 8, and doesn't look at the order of the schedule.
+fn as_read(said: Str, prefix: Str) -> List<Text> {
+  var names = List<Text>()
+  for part in said.replace(" and ", ", ").split_text(", ") {
+    (first, last) = part.cut_text(" to {prefix}")
+    if first.strip_prefix(prefix)?.to_int() is some(from) and last?.to_int() is some(to) {
+      for number in from..=to { names.push("{prefix}{number}") }
+    } else {
+      names.push(part)
+    }
+  }
+
+  names
+}
+
+type Skip = Int where 0 <= it <= 2
+
+test "whatever the labels, a list of wires reads as just those wires" (
+  drawn: List<(Skip, Bool)>,
+  is_reversed: Bool,
+) {
+  (prefix, suffix) = each(("", ""), ("W", ""), ("", "a"))
+  var plan = Schedule {}, wires = List<Size>(), number = 0
+  for wire, (skip, is_listed) in drawn {
+    number += 1 + skip / 2
+    plan.wires.push(Wire { label: "{prefix}{number}{suffix}", near: at("A1"), far: at("B1") })
+    if is_listed or skip == 0 { wires.push(wire) }
+  }
+
+  if wires.is_empty() { return }
+  if is_reversed { plan.wires.reverse() }
+  expect as_read(labels(plan, wires), prefix) == wires.map(wire => plan.wires[wire].label)
 }

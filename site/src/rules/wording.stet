@@ -13,17 +13,28 @@ pub fn listed(items: [Text]) -> Text {
   }
 }
 
-// Four or more wires in a row are given as a range, such as "5 to 12".
+// Four or more labels that count up by one are given as a range, such as "5 to 12" or "W1 to W4".
 pub fn labels(plan: Schedule, wires: [Size]) -> Text {
+  names: List<Text> = wires.map(wire => plan.wires[wire].label)
   var parts = List<Text>(), start = 0
-  for end in 1..=wires.size {
-    if end < wires.size and wires[end] == wires[end - 1] + 1 { continue }
-    run = wires[start..end].map(wire => plan.wires[wire].label)
+  for end in 1..=names.size {
+    if end < names.size and counts_on(names[end - 1], names[end]) { continue }
+    run = names[start..end]
     if run.size < 4 { parts += run } else { parts.push("{run[0]} to {run[run.size - 1]}") }
     start = end
   }
 
   listed(parts)
+}
+
+fn counts_on(label: Str, next: Str) -> Bool {
+  numbered(label) is some((prefix, number)) and numbered(next) == some((prefix, number + 1))
+}
+
+// Splits a label that ends in a number, such as W12.
+fn numbered(label: Str) -> (Text, Int)? {
+  start = (label.bytes.find_last_where(byte => not byte.is_digit()) else -1) + 1
+  (Text(label[..start]), Int(try u32.of(try label[start..].to_int())))
 }
 
 // Gives "wire 3" or "wires 3 and 4".

@@ -20,6 +20,7 @@ fn labeled(names: Str) -> Schedule {
 }
 
 test "a range doesn't take in wires that are listed elsewhere in the schedule" {
+  expect wires_named(labeled("Ω08 Ω09 Ω10 Ω11 X12"), [0, 1, 2, 3, 4]) == "wires Ω08 to Ω11 and X12"
   expect wires_named(labeled("1 3 5 7 2 4 6 8"), [0, 1, 2, 3]) == "wires 1, 3, 5 and 7"
   expect wires_named(labeled("1 2 9 4 5 6 7 3"), [0, 1, 2, 3, 4, 5, 6])
     == "wires 1, 2, 9 and 4 to 7"

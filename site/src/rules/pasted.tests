@@ -20,6 +20,13 @@ test "a line with a slip is reported by its number, even the first" {
   expect wires("1,A1,B1\n2,A2,\"B2") fails BadLine { number: 2 }
 }
 
+test "a ditto mark or an inch mark is part of its circuit, and hides no wire" {
+  (circuit, separator) = (each("Lamp", `12" lamp`), each(",", "\t"))
+  text = "1,A1,B1,{circuit}\n2,A2,B2,\"\n3,A3,B3,\"\n4,A4,B4,Spare".replace(",", separator)
+  expect wires(text).map(wire => "{wire.label} {wire.circuit}")
+    == ["1 {circuit}", `2 "`, `3 "`, "4 Spare"]
+}
+
 test "any text can be pasted" (text: Text) {
   _ = wires(text) catch _ { return }
 }

@@ -27,6 +27,37 @@ test "a ditto mark or an inch mark is part of its circuit, and hides no wire" {
     == ["1 {circuit}", `2 "`, `3 "`, "4 Spare"]
 }
 
+table Circuit | cell: Str {
+  plain       | "Red"
+  ditto       | `"`
+  inches      | `12" lamp`
+  opening     | `"A lamp`
+  closing     | `lamp 8"`
+  quoted      | `"Red, upper"`
+  two_lines   | "\"Red\nupper\""
+}
+
+test "a paste that's accepted has a wire for each row, whatever quotes its circuits have" (
+  circuits: List<Circuit>,
+) {
+  separator = each(",", "\t")
+  var text = "", labels = List<Text>()
+  for row, circuit in circuits {
+    text.add(["{row}", "A{row}", "B{row}", "{circuit.cell}\n"].join(separator))
+    labels.push("{row}")
+  }
+
+  // A cell on two lines needs its quotes, so stray ones beside it may get the paste refused.
+  is_mixed =
+    circuits.has(:two_lines) and circuits.any(it => it is :ditto | :inches | :opening | :closing)
+  found = wires(text) catch _ {
+    expect is_mixed
+    return
+  }
+
+  expect found.map(wire => wire.label) == labels
+}
+
 test "any text can be pasted" (text: Text) {
   _ = wires(text) catch _ { return }
 }

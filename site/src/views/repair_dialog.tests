@@ -78,3 +78,29 @@ test "Enter picks the wire that's been typed, and doesn't record the repair with
   tab.press("enter")
   expect tab.has_text(css(".reopens"), "This reopens wires 7 and 8,")
 }
+
+test "a wire that's typed and not picked isn't left out of the repair" {
+  set_time_limit(120s)
+  tab = open_practice()
+  tab.click("Repair: Wire 7 is broken")
+  tab.type("Repaired by", "Ben Okafor")
+  tab.type("Wires worked on", "2")
+  tab.press("tab")
+  tab.click("Record repair")
+  expect tally(tab) == "2 passed, 9 failed, 3 not tested"
+  expect alerts(tab).has("Pick “2” from the list of wires, or clear it.")
+
+  tab.type("Wires worked on", "")
+  tab.press("tab")
+  tab.click("Record repair")
+  expect tally(tab) == "2 passed, 8 failed, 1 to retest, 3 not tested"
+}
+
+test "a wire's number picks that wire, and not one that has it in its circuit" {
+  set_time_limit(120s)
+  tab = open_practice()
+  tab.click("Other repair")
+  tab.type("Wires worked on", "4")
+  tab.press("enter")
+  expect tab.texts(css(".reopens")) == ["This reopens wire 4, for someone else to test."]
+}

@@ -1,5 +1,7 @@
 import test_tabs { css, open_tab, role }
-import ./helpers { alerts, diagnoses, fill, open_practice, pick, record, repair, selected, tally }
+import ./helpers {
+  alerts, diagnoses, fill, open_new_cable, open_practice, pick, record, repair, selected, tally,
+}
 
 with test_tabs
 
@@ -103,4 +105,30 @@ test "a wire's number picks that wire, and not one that has it in its circuit" {
   tab.type("Wires worked on", "4")
   tab.press("enter")
   expect tab.texts(css(".reopens")) == ["This reopens wire 4, for someone else to test."]
+}
+
+// Each label is also part of an earlier wire's label or circuit.
+test "whichever label is typed, and however the field is left, no other repair is recorded" {
+  set_time_limit(240s)
+  key = each("enter", "tab")
+  tab = open_new_cable()
+  tab.click("Paste from a spreadsheet")
+  tab.type("Rows", "12,A1,B1,Track 3\n2,A2,B2,Lamp 1\n3,A3,B3\n1,A4,B4\nr,A5,B5")
+  tab.click("Add these wires")
+  for label in ["2", "3", "1", "R"] {
+    tab.click("Test")
+    tab.click("Other repair")
+    tab.type("Repaired by", "Ben Okafor")
+    tab.type("Wires worked on", label)
+    tab.press(key)
+    tab.type("What was done", "Tightened")
+    tab.click("Record repair")
+    if key == "tab" {
+      expect alerts(tab) == ["Pick “{label}” from the list of wires, or clear it."]
+      tab.click("Cancel")
+    } else {
+      tab.click("History")
+      expect tab.texts(css(".what b")).last() == "Repaired wire {label.lower_ascii()}"
+    }
+  }
 }

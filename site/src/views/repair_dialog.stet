@@ -1,5 +1,6 @@
 // Records a repair, having first shown which tests it will reopen.
 import text_search
+import unicode
 import widgets/combobox { MultiSelect, Option }
 import ../rules/cable { Cable }
 import ../rules/schedule { Schedule }
@@ -22,6 +23,7 @@ pub view RepairDialog(
   on.close,
 ) {
   var worked_on = proposal.wires
+  var search = ""
   var work = proposal.work
 
   // This starts blank, since the tester is often not the one who made the repair.
@@ -33,6 +35,11 @@ pub view RepairDialog(
     stamp = store.stamp(@repairer) else {
       @problem = "Say who made the repair."
       return Window.focus("repairer")
+    }
+
+    if not @search.is_blank() {
+      @problem = "Pick “{@search.trim()}” from the list of wires, or clear it."
+      return Window.focus("worked-on")
     }
 
     (wires, account, affected) = (copy @worked_on, copy @work, copy @reopened)
@@ -55,7 +62,7 @@ pub view RepairDialog(
       name={@repairer}
       on.input={@repairer = value}
     />
-    <WirePicker plan={now.schedule} wires={edit @worked_on}/>
+    <WirePicker plan={now.schedule} wires={edit @worked_on} search={edit @search}/>
     <label>"What was done" <textarea value={edit @work}></textarea></label>
     if not @reopened.is_empty() {
       <p class="alert warning reopens">
@@ -67,17 +74,21 @@ pub view RepairDialog(
   </FormDialog>
 }
 
-view WirePicker(plan: Schedule, edit wires: List<Size>) {
-  var search = ""
+view WirePicker(plan: Schedule, edit wires: List<Size>, edit search: Text) {
   live options = plan.positions()
     .map(wire => Option { value: "{wire}", label: wording.wire_title(plan.wires[wire]) })
+
+  // Enter picks the first, so the wire that has just this label comes before those that mention it.
+  live offered = plan.positions()
+    .filter(wire => text_search.contains(@options[wire].label, @search))
+    .sorted_by(wire => unicode.name_key(plan.wires[wire].label) != unicode.name_key(@search))
 
   <div class="field">
     <label for="worked-on">"Wires worked on"</label>
     <MultiSelect
       id="worked-on"
       chosen={@wires.filter_map(wire => @options.get(wire))}
-      options={@options.filter(option => text_search.contains(option.label, @search))}
+      options={@offered.map(wire => @options[wire])}
       on.search={@search = value}
       on.change={@wires = plan.positions().filter(wire => value.has(@options[wire]))}
     />

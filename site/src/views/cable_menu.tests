@@ -1,5 +1,7 @@
 import test_tabs { BrowserTab, css, open_tab }
-import ./helpers { open_practice, repair, rows, tally }
+import ./helpers {
+  alerts, open_mended_practice, open_practice, pick, record, repair, rows, sign, tally,
+}
 
 with test_tabs
 
@@ -44,6 +46,28 @@ test "a longer log that has gone another way doesn't replace the one that's here
   expect tab.address() != address and tally(tab) == "2 passed, 6 failed, 3 to retest, 3 not tested"
   tab.visit(address)
   expect tally(tab) == "2 passed, 8 failed, 1 to retest, 3 not tested"
+}
+
+const out_of_date = "Another copy of this cable has entries that this one lacks. Check it before you sign or print this one. Open the other copy"
+
+test "a signed cable says so when another copy has since found a fault" {
+  set_time_limit(240s)
+  tab = open_mended_practice()
+  phone = open_tab("/", browser: "phone")
+  open_file(phone, download(tab))
+  tab.click("Certificate")
+  sign(tab, "Cy Tran")
+  signed = tab.address()
+  expect not alerts(tab).has(out_of_date)
+  phone.type("Tested by", "Cy Tran")
+  pick(phone, 2)
+  record(phone, "B2", ohms: "40")
+
+  open_file(tab, download(phone))
+  tab.visit(signed)
+  expect alerts(tab).has(out_of_date)
+  tab.click("Open the other copy")
+  expect tally(tab) == "13 passed, 1 failed" and alerts(tab).has(out_of_date)
 }
 
 test "a file that isn't a record is turned away" {

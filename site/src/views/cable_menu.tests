@@ -1,4 +1,7 @@
+import json
 import test_tabs { BrowserTab, css, open_tab }
+import ../rules/cable { Cable, Details }
+import ../rules/helpers as rule_helpers { by, cable_to, found_at }
 import ./helpers {
   alerts, open_mended_practice, open_practice, pick, record, repair, rows, sign, tally,
 }
@@ -68,6 +71,34 @@ test "a signed cable says so when another copy has since found a fault" {
   expect alerts(tab).has(out_of_date)
   tab.click("Open the other copy")
   expect tally(tab) == "13 passed, 1 failed" and alerts(tab).has(out_of_date)
+}
+
+// Returns a copy of one cable, after these people have each tested its second wire.
+fn copy_after(testers: Str, details: Details) -> Cable {
+  var it = cable_to("B1 B2")
+  it.record_test(0, found_at("B1"), by("Ana"))
+  for name in testers.words() { it.record_test(1, found_at("B2"), by(name)) }
+  it.set_details(details)
+  it
+}
+
+// Opens a file in a browser that has `here` saved, at /?cable=here.
+fn open_beside(here: Cable, file: Cable) -> BrowserTab {
+  tab = open_tab("/")
+  tab.store_file("cables/here", json.encode(here).bytes)
+  open_file(tab, json.encode(file))
+  tab
+}
+
+test "once a file is opened, the cable here has all of its entries, or else says that it hasn't" {
+  set_time_limit(240s)
+  (ours, theirs) = each(("", "Cy"), ("Cy", ""), ("Cy", "Cy"), ("Cy", "Di"), ("Cy", "Di Cy"))
+  here = copy_after(ours, Details { name: "SC-1" })
+  file = copy_after(theirs, Details { name: each("SC-1", "SC-001") })
+  tab = open_beside(here, file)
+  tab.visit("/?cable=here&step=certificate")
+  kept = json.decode<Cable>(download(tab))
+  expect alerts(tab).has(out_of_date) == file.entries.any(entry => not kept.entries.has(entry))
 }
 
 test "a file that isn't a record is turned away" {

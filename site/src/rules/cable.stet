@@ -132,6 +132,18 @@ pub fn Cable.continues(self, earlier: Cable) -> Bool {
     and @entries[..earlier.entries.size] == earlier.entries
 }
 
+// Whether `other` is a copy of this cable, and has entries that this one doesn't. Copies are known
+// by their first entry, or by their name if they parted before testing began.
+pub fn Cable.is_behind(self, other: Cable) -> Bool {
+  claim if other.continues(self) { result }
+  claim if keeps_record(self, other) { not result }
+
+  is_namesake = @details.name == other.details.name and @details.project == other.details.project
+  (@entries.first() == other.entries.first() or (is_namesake and not @is_practice))
+    and @schedule == other.schedule
+    and (other.entries.size > @entries.size or @entries[..other.entries.size] != other.entries)
+}
+
 // Takes on what has been added to a copy of this cable. The details come too, since any signature
 // in the copy was given for those.
 pub fn Cable.catch_up(edit self, later: Cable) {

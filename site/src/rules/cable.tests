@@ -183,6 +183,14 @@ test "a cable continues only a copy whose whole log it has" {
   expect not signed_cable().continues(cable_to("B1 B2 B3"))
 }
 
+test "a cable is only behind a copy of itself" {
+  var fresh = cable_to("B1 B2 B3")
+  expect fresh.is_behind(signed_cable()) and not signed_cable().is_behind(fresh)
+  expect not cable_to("B1 B2").is_behind(signed_cable())
+  fresh.set_details(each(Details { name: "SC-2" }, Details { name: "SC-1", project: "Another" }))
+  expect not fresh.is_behind(signed_cable())
+}
+
 test "each entry is logged with the name and the note that were given" {
   var it = cable_to("B1")
   it.record_test(0, found_at(""), by("Ana"), note: "No tone")

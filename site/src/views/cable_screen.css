@@ -12,6 +12,8 @@ h1 { font-size: 1.4rem }
 .steps { grid-area: steps; margin: 0; font-weight: 600 }
 .menu { grid-area: menu; margin-inline-start: -0.75rem }
 
+.other-copy { margin-block: 0 1rem }
+
 .progress { grid-area: progress; display: grid; gap: 0.4rem }
 .tally { display: flex; flex-wrap: wrap; gap: 0.2rem 0.6rem; margin: 0; padding: 0; list-style: none }
 .tally li { display: flex; align-items: center; gap: 0.15rem; margin: 0; color: var(--tone); font-size: 0.78rem; font-weight: 600 }
@@ -31,5 +33,5 @@ h1 { font-size: 1.4rem }
 
 @media print {
   .cable { padding: 0 }
-  .certifying > header { display: none }
+  .certifying > header, .other-copy { display: none }
 }

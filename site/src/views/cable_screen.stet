@@ -2,6 +2,7 @@
 import widgets/tabs
 import ../rules/cable { Cable }
 import ../rules/survey { Standing }
+import ../store
 import ./badges
 import ./bench { Bench }
 import ./cable_menu { CableMenu }
@@ -39,6 +40,7 @@ pub view CableScreen(id: Text, it: Cable, edit step: Step) {
       <Progress standings={@now.standings()}/>
       <div class="menu"><CableMenu id={id} it={it}/></div>
     </header>
+    <OtherCopy it={it}/>
     <tabs.Panel id="steps">
       match @step {
         :setup => <Setup id={id} it={it} on.done={@step = :testing}/>
@@ -55,6 +57,21 @@ pub view CableScreen(id: Text, it: Cable, edit step: Step) {
       }
     </tabs.Panel>
   </main>
+}
+
+// Logs that have gone different ways aren't merged, so a fault or a repair may be in only one.
+view OtherCopy(it: Cable) {
+  live ahead =
+    store.cables.keys().filter(id => store.cables.get(id) is some(other) and it.is_behind(other))
+
+  if @ahead.first() is some(id) {
+    <p class="alert warning other-copy">
+      <span>
+        "Another copy of this cable has entries that this one lacks. Check it before you sign or print this one. "
+        <a href="/?cable={id}">"Open the other copy"</a>
+      </span>
+    </p>
+  }
 }
 
 view Unready(on.set_up) {

@@ -101,6 +101,16 @@ test "once a file is opened, the cable here has all of its entries, or else says
   expect alerts(tab).has(out_of_date) == file.entries.any(entry => not kept.entries.has(entry))
 }
 
+test "a file that replaces the instruments says what they were" {
+  set_time_limit(120s)
+  here = copy_after("", Details { name: "SC-1", instruments: "Megger 4471" })
+  tab = open_beside(here, copy_after("Cy", Details { name: "SC-1" }))
+  expect tally(tab) == "2 passed"
+  expect tab.is_visible(
+    "The cable has been brought up to date. The file’s details have replaced Instruments “Megger 4471”."
+  )
+}
+
 test "a file that isn't a record is turned away" {
   tab = open_tab("/")
   open_file(tab, "Wire,From,To")

@@ -111,6 +111,38 @@ test "a file that replaces the instruments says what they were" {
   )
 }
 
+test "once a file is opened, each detail of either copy is still saved, or is on the screen" {
+  set_time_limit(240s)
+  (ours, theirs) = each(("", "Cy"), ("Cy", ""))
+  old_details = Details {
+    name: "SC-1",
+    project: "Mill",
+    near_end: "Hut",
+    far_end: "Case 4",
+    instruments: "Fluke",
+  }
+
+  new_details = each(
+    Details {
+      name: "SC-1",
+      project: "Brook",
+      near_end: "Tower",
+      far_end: "Case 9",
+      instruments: "Megger",
+    },
+    Details { name: "SC-1" },
+  )
+  tab = open_beside(copy_after(ours, old_details), copy_after(theirs, new_details))
+  said = tab.screen()
+  saved = download(tab)
+  for details in [old_details, new_details] {
+    Details { name, project, near_end, far_end, instruments } = details
+    for text in [name, project, near_end, far_end, instruments] {
+      expect saved.contains(text) or said.contains("“{text}”")
+    }
+  }
+}
+
 test "a file that isn't a record is turned away" {
   tab = open_tab("/")
   open_file(tab, "Wire,From,To")

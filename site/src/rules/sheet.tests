@@ -7,6 +7,13 @@ test "terminals can be typed in any order, with or without their row" {
   expect Sheet { ..filled, found }.read("B") == found_at("B1 B2")
 }
 
+test "a bare number beside another row's terminal is refused, since its row is in doubt" {
+  expect Sheet { ..filled, found: "TB2 14" }.read("TB2") fails Field.found
+  expect Sheet { ..filled, found: "C5, 6" }.read("B") fails Field.found
+  expect Sheet { ..filled, found: "B5 6" }.read("B") == found_at("B5 B6")
+  expect Sheet { ..filled, found: "C5, B6" }.read("B") == found_at("B6 C5")
+}
+
 test "a broken wire has to be said, and then has no resistance" {
   expect Sheet { ..filled, found: " None " }.read("B") == found_at("")
   expect Sheet { ..filled, found: each("", ",", "B", "B1 oops") }.read("B") fails Field.found

@@ -14,6 +14,16 @@ test "a bare number beside another row's terminal is refused, since its row is i
   expect Sheet { ..filled, found: "C5, B6" }.read("B") == found_at("B6 C5")
 }
 
+test "a terminal that the schedule would take is recorded as that terminal, or refused" (
+  number: terminal.Number,
+) {
+  row: Row = each("B", "C", "TB2", "TB3")
+  usual_row: Row = each("B", "TB2")
+  typed = "{row}{each("-", "/", ".", " ", " - ")}{number}"
+  measured = Sheet { ..filled, found: typed }.reading(usual_row) else return
+  expect measured.found == [Terminal { row, number }]
+}
+
 test "a broken wire has to be said, and then has no resistance" {
   expect Sheet { ..filled, found: " None " }.read("B") == found_at("")
   expect Sheet { ..filled, found: each("", ",", "B", "B1 oops") }.read("B") fails Field.found

@@ -13,7 +13,7 @@ pub data Sheet {
 }
 
 pub table Field | hint: Str {
-  found         | "Give each terminal that it comes out at, as in B3 or B5, B6. If there’s none, say none."
+  found         | "Give each terminal that it comes out at, as in TB2-14 or B5, B6. If there’s none, say none."
   resistance    | "Give the resistance in ohms, to two decimal places at most."
   to_ground     | "Give the insulation to ground in megohms, as in 850 or >999."
   to_wires      | "Give the insulation to the other wires in megohms, as in 850 or >999."
@@ -54,11 +54,15 @@ pub fn Sheet.reading(self, usual_row: Row) -> Reading? {
 }
 
 fn read_terminals(typed: Str, usual_row: Row) -> List<Terminal>? {
-  var found = List<Terminal>()
+  var found = List<Terminal>(), has_borrowed_row = false
   for word in typed.replace(",", " ").replace("+", " ").words() {
-    found.push(try terminal.parse(word, usual_row))
+    far = try terminal.parse(word, usual_row)
+    if terminal.parse(word) != far { has_borrowed_row = true }
+    found.push(far)
   }
 
+  // Beside another row, a bare number could be on either, as in "C5, 6" or "TB2 14".
+  if has_borrowed_row and found.any(far => far.row != usual_row) { return none }
   if found.is_empty() { none } else { terminal.in_order(found) }
 }
 

@@ -41,6 +41,10 @@ test "wires on one terminal, and wires that touch" {
   expect said(["B1 B2", "B1 B2"]).starts_with("Wires 1 and 2 are touching: B1 and B2 are joined.")
 }
 
+test "a stray on a shared terminal is counted with all of the wires that belong there" {
+  expect said_of(surveyed("D1 D1 B1", ["D1", "D1", "D1"]))[0].starts_with("D1 has 3 wires on it")
+}
+
 test "a resistance is given as the length that it would suit" {
   expect said_of_one(found_at("B1", ohms: 25)).starts_with(
     "Wire 1 has too much resistance: 25.00 Ω would suit 1,250 m of cable, and this one is 500 m."

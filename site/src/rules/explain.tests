@@ -45,6 +45,21 @@ test "a stray on a shared terminal is counted with all of the wires that belong 
   expect said_of(surveyed("D1 D1 B1", ["D1", "D1", "D1"]))[0].starts_with("D1 has 3 wires on it")
 }
 
+table Place | far: Str {
+  first     | "B1"
+  second    | "B2"
+  third     | "B3"
+}
+
+test "the count on a terminal is of the wires that were found there" (drawn: List<(Place, Place)>) {
+  now = surveyed(drawn.map(wire => wire.0.far).join(" "), drawn.map(wire => wire.1.far))
+  for finding in diagnosis.findings(now).filter(it => it.cause == :doubled) {
+    place = drawn[finding.wires[0]].0
+    expect title(now, finding)
+      == "{place.far} has {drawn.count(wire => wire.1 == place)} wires on it"
+  }
+}
+
 test "a resistance is given as the length that it would suit" {
   expect said_of_one(found_at("B1", ohms: 25)).starts_with(
     "Wire 1 has too much resistance: 25.00 Ω would suit 1,250 m of cable, and this one is 500 m."

@@ -12,7 +12,7 @@ pub fn title(now: Survey, finding: Finding) -> Text {
     :crossed_pairs => "Two pairs are swapped"
     :swapped => "{subject} are swapped"
     :shifted(_, is_whole) => "{shifted_part(now, first, is_whole)} is shifted by one terminal"
-    :doubled => "{now.intended(first).name()} has {count} wires on it"
+    :doubled => crowding(now, now.intended(first))
     :misplaced => "{subject} is on the wrong terminal"
     :touching if count == 1 => "{subject} is touching another terminal"
     :touching => "{subject} are touching"
@@ -56,6 +56,12 @@ pub table remedy(cause: Cause) -> Str {
   :high_resistance                    => "Cleaned and remade the joint"
   :low_resistance                     => "Removed the second path"
   :leaks_to_ground or :leaks_to_wires => "Dried and restored the insulation"
+}
+
+// A shared terminal has more wires on it than any one finding does.
+fn crowding(now: Survey, far: Terminal) -> Text {
+  count = now.schedule.positions().count(wire => now.is_found_at(wire, far))
+  "{far.name()} has {count} wires on it"
 }
 
 fn crossing_detail(now: Survey, wires: [Size]) -> Text {

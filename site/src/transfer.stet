@@ -27,7 +27,9 @@ fn take_in(opened: Cable) -> Text {
   for id, saved in copy store.cables {
     if saved == opened or saved.continues(opened) {
       if left_out(opened.details, saved.details) is some(unused) {
-        warn("This browser already has all of that file’s log. It has kept its own details, and not the file’s {unused}.")
+        warn(
+          "This browser already has all of that file’s log. It has kept its own details, and not the file’s {unused}."
+        )
       } else {
         toasts.show("This browser already has everything in that file.")
       }

@@ -171,3 +171,16 @@ test "a cable is only deleted once that's confirmed" {
   tab.reload()
   expect tab.address() == "/" and rows(tab, "Your cables").is_empty()
 }
+
+// An earlier release wrote this. Dee Wu widened the tolerance to pass her own repair, and the test
+// voltage then went from 500 to 1,000 V with no word of why.
+const corrected_by_repairer: [u8] = embed "../rules/golden/corrected_by_repairer.cable.json"
+
+test "a certificate whose corrections could no longer be entered still opens as certified" {
+  set_time_limit(120s)
+  tab = open_tab("/")
+  open_file(tab, corrected_by_repairer.utf8_lossy())
+  tab.click("Certificate")
+  expect tally(tab) == "3 passed" and tab.texts(css(".seal")) == ["Certified"]
+  expect tab.texts(css(".limits dd"))[3..] == ["4.80 to 15.20 Ω", "100 MΩ or more at 1000 V"]
+}

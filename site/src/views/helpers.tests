@@ -1,4 +1,7 @@
+import json
 import test_tabs { BrowserTab, css, open_tab }
+import ../rules/cable { Cable }
+import ../rules/helpers as rule_helpers { cable_to }
 
 pub fn open_practice() -> BrowserTab {
   tab = open_tab("/")
@@ -67,4 +70,50 @@ pub fn open_mended_practice() -> BrowserTab {
 pub fn sign(tab: BrowserTab, name: Str) {
   tab.type("Signed by", name)
   tab.click("Sign certificate")
+}
+
+// Opens a cable at its test form, with Ana Ruiz as the tester.
+pub fn open_saved(it: Cable) -> BrowserTab {
+  tab = open_tab("/")
+  tab.store_file("cables/saved", json.encode(it).bytes)
+  tab.visit("/?cable=saved")
+  tab.type("Tested by", "Ana Ruiz")
+  tab
+}
+
+// Its wires pass from 8.80 Ω to 11.20 Ω, with 100 MΩ at 500 V.
+pub fn open_three_wires() -> BrowserTab { open_saved(cable_to("B1 B2 B3")) }
+
+pub fn measure(
+  tab: BrowserTab,
+  wire: Int,
+  ohms: Str = "10",
+  to_ground: Str = ">999",
+  to_wires: Str = ">999",
+) {
+  pick(tab, wire)
+  tab.type("Comes out at", "B{wire}")
+  tab.type("Resistance", ohms)
+  tab.type("To ground", to_ground)
+  tab.type("To other wires", to_wires)
+}
+
+pub fn record_good(tab: BrowserTab, wire: Int, ohms: Str = "10") {
+  measure(tab, wire, ohms: ohms)
+  tab.click("Record result")
+}
+
+pub fn record_broken(tab: BrowserTab, wire: Int) {
+  measure(tab, wire)
+  tab.click("Nowhere")
+  tab.click("Record result")
+}
+
+// Fills in a correction of one of the limits, and leaves it to be saved.
+pub fn start_correction(tab: BrowserTab, limit: Str, value: Str, by: Str = "Cy Tran") {
+  tab.click("Setup")
+  tab.click("Edit limits")
+  tab.type(limit, value)
+  tab.type("Corrected by", by)
+  tab.type("Note", "Read the project’s limits again")
 }

@@ -1,5 +1,8 @@
 import test_tabs { css, open_tab }
-import ./helpers { alerts, open_new_cable, open_practice, tally }
+import ./helpers {
+  alerts, open_new_cable, open_practice, open_three_wires, record_broken, record_good, repair,
+  start_correction, tally,
+}
 
 with test_tabs
 
@@ -39,6 +42,27 @@ test "once testing has begun, new limits need a reason, and the results are judg
   tab.type("Note", "Read the drum again")
   tab.click("Save")
   expect tally(tab) == "1 passed, 10 failed, 3 not tested"
+}
+
+test "a repairer can't pass her failed retest by widening the tolerance, but someone else can" {
+  set_time_limit(120s)
+  tab = open_three_wires()
+  record_broken(tab, 1)
+  repair(tab, "Wire 1 is broken", by: "Dee Wu")
+  record_good(tab, 1, ohms: "14")
+  logged = tab.stored_file("cables/saved")
+
+  start_correction(tab, "Resistance tolerance", "50", by: "D. Wu")
+  tab.click("Save")
+  expect tally(tab) == "1 failed, 2 not tested"
+  expect logged is not none and tab.stored_file("cables/saved") == logged
+  expect alerts(tab)
+    .has("Whoever made a repair can't correct the limits. Hand over to someone else.")
+
+  tab.type("Corrected by", "Cy Tran")
+  tab.click("Save")
+  expect tab.texts(css(".limits dd"))[3] == "4.80 to 15.20 Ω"
+  expect tally(tab) == "1 passed, 2 not tested"
 }
 
 test "the details can be corrected" {

@@ -41,6 +41,14 @@ pub type Cable {
       terms.is_at_arms_length(@entries[..at], @entries[at])
     }
   }
+  // Whatever changes the limits, it isn't done under a name that may be a repairer's.
+  claim every method except [catch_up] {
+    if old @entries.size > 0 and @limits() != old @limits() {
+      @entries.size == old @entries.size + 1
+        and @entries.last() is some(last)
+        and not terms.may_be_a_repairer(old @entries, last.stamp.by)
+    }
+  }
   // A signature stays with the details that were signed for.
   claim every method {
     if log.signer(old @entries) is not none and @entries.size == old @entries.size {
@@ -298,7 +306,7 @@ pub fn Cable.sign(edit self, stamp: Stamp) {
   claim succeeds
     == old (@signer() is none
       and @survey().is_complete()
-      and not terms.is_barred_from_signing(@entries, stamp.by))
+      and not terms.may_be_a_repairer(@entries, stamp.by))
   claim if succeeds { @signer() == stamp }
   spec entry = Entry { stamp, event: :sign_off }
   claim if succeeds { has_logged(self, old self, entry) } else { identical(self, old self) }

@@ -96,14 +96,14 @@ pub spec fn is_barred(entries: [Entry], who: Person, wire: Size) -> Bool {
   }
 }
 
-pub spec fn is_barred_from_signing(entries: [Entry], who: Person) -> Bool {
+pub spec fn may_be_a_repairer(entries: [Entry], who: Person) -> Bool {
   any entry in entries { entry.event is :repair(_) and entry.stamp.by.may_be(who) }
 }
 
 pub spec fn is_at_arms_length(earlier: [Entry], entry: Entry) -> Bool {
   match entry.event {
     :test(done) => not is_barred(earlier, entry.stamp.by, done.wire)
-    :sign_off => not is_barred_from_signing(earlier, entry.stamp.by)
+    :sign_off => not may_be_a_repairer(earlier, entry.stamp.by)
     :repair(_) | :new_limits(_) => true
   }
 }

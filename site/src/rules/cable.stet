@@ -80,6 +80,7 @@ pub table Refusal  | message: Str {
   no_such_wire     | "That wire isn't in the schedule."
   no_wires_named   | "Choose the wires that were worked on."
   own_repair       | "Whoever made a repair can't verify it. Hand over to someone else."
+  own_limits       | "Whoever made a repair can't correct the limits. Hand over to someone else."
   no_account       | "Say what was done."
   needs_reason     | "Add a note that says why."
   incomplete       | "Every wire has to pass before the certificate is signed."
@@ -190,10 +191,14 @@ pub fn Cable.set_first_limits(edit self, limits: Limits) {
   @first_limits = limits
 }
 
-// Once testing has begun, new limits can turn a fail into a pass, so they go in the log.
+// Once testing has begun, new limits can turn a fail into a pass, so they go in the log, and can't
+// come from anyone who made a repair.
 pub fn Cable.correct_limits(edit self, limits: Limits, stamp: Stamp, reason: Str) {
   spec entry = Entry { stamp, event: :new_limits(limits), note: reason }
-  claim succeeds == (old @schedule.is_ready() and not reason.is_blank())
+  claim succeeds
+    == old (@schedule.is_ready()
+      and not terms.may_be_a_repairer(@entries, stamp.by)
+      and not reason.is_blank())
   claim if succeeds { has_logged(self, old self, entry) } else { identical(self, old self) }
 
   // Every reading is kept, to be judged by the new limits.
@@ -202,6 +207,7 @@ pub fn Cable.correct_limits(edit self, limits: Limits, stamp: Stamp, reason: Str
   }
 
   if not @schedule.is_ready() { fail Refusal.schedule_unready }
+  if log.may_have_repaired_any(@entries, stamp.by) { fail Refusal.own_limits }
   if reason.is_blank() { fail Refusal.needs_reason }
   @entries.push(Entry { stamp, event: :new_limits(limits), note: reason })
 }

@@ -107,6 +107,12 @@ test "limits only change with a reason once testing has begun" {
   expect it.survey_after(it.entries.size - 1).is_complete()
 }
 
+test "a repairer can't correct the limits, even once the repair has been verified" {
+  var it = each(repaired_swap(), signed_cable())
+  longer = Limits { ..usual_limits, length: 510 }
+  expect it.correct_limits(longer, by(each("Ben", "Benjamin")), "Measured") fails Refusal.own_limits
+}
+
 test "a saved cable reads back, unless it has been edited to break a rule" {
   saved = json.encode(signed_cable())
   expect json.try_decode<Cable>(saved) == signed_cable()

@@ -117,3 +117,19 @@ pub fn start_correction(tab: BrowserTab, limit: Str, value: Str, by: Str = "Cy T
   tab.type("Corrected by", by)
   tab.type("Note", "Read the project’s limits again")
 }
+
+pub const not_a_repairer = "I’m not anyone named here"
+
+pub fn repairers(tab: BrowserTab) -> List<Text> { tab.texts(css(".repairers q")) }
+
+pub fn repair_wires(tab: BrowserTab, wires: [Int], by: Str) {
+  tab.click("Other repair")
+  tab.type("Repaired by", by)
+  for wire in wires {
+    tab.type("Wires worked on", "{wire}")
+    tab.press("enter")
+  }
+
+  tab.type("What was done", "Remade the joint")
+  tab.click("Record repair")
+}

@@ -1,7 +1,10 @@
-import test_tabs { css }
+import json
+import test_tabs { BrowserTab, css }
+import ../rules/cable { Cable }
+import ../rules/helpers as rule_helpers { by, cable_to, found_at }
 import ./helpers {
-  alerts, not_a_repairer, open_three_wires, pick, record_broken, record_good, repair_wires,
-  repairers, sign, tally,
+  alerts, not_a_repairer, measure, open_saved, open_three_wires, start_correction, pick,
+  record_broken, record_good, repair_wires, repairers, sign, tally,
 }
 
 with test_tabs
@@ -57,4 +60,74 @@ test "someone whose name is too like the repairer's is refused, and isn't called
   tab.click("Record result")
   expect alerts(tab).has("Whoever made a repair can't verify it. Hand over to someone else.")
   expect tally(tab) == "1 to retest, 2 not tested"
+}
+
+table Form   | name_field: Str | button: Str {
+  result     | "Tested by"     | "Record result"
+  signature  | "Signed by"     | "Sign certificate"
+  correction | "Corrected by"  | "Save"
+}
+
+// Each of these has repaired the one wire, and it has then passed.
+fn mended_by(names: [Text]) -> Cable {
+  var it = cable_to("B1")
+  for name in names { it.record_repair([0], by(name), "Spliced") }
+  it.record_test(0, found_at("B1"), by("Ana Ruiz"))
+  it
+}
+
+fn fill_in(tab: BrowserTab, form: Form, name: Str) {
+  match form {
+    :result => measure(tab, 1)
+    :signature => tab.click("Certificate")
+    :correction => start_correction(tab, "Length", "510")
+  }
+
+  tab.type(form.name_field, name)
+}
+
+fn makes_entry(tab: BrowserTab, form: Form) -> Bool {
+  logged = tab.stored_file("cables/saved")
+  tab.click(form.button)
+  tab.stored_file("cables/saved") != logged
+}
+
+type Lapse = never_confirmed | taken_back | name_changed | name_changed_back | another_repairer
+
+test "each form waits for a confirmation that's under the name in it, and covers every repairer" {
+  set_time_limit(240s)
+  (form, lapse) = (each(Form.all), each(Lapse.all))
+  var names: List<Text> = ["Robert Hale", "Ben and Cy"]
+  tab = open_saved(mended_by(names))
+  fill_in(tab, form, "Bob Hale")
+  if lapse != :never_confirmed { tab.click(not_a_repairer) }
+  match lapse {
+    :never_confirmed => {}
+    :taken_back => tab.click(not_a_repairer)
+    :name_changed => tab.type(form.name_field, "Ben Okafor")
+    :name_changed_back => for name in ["Ben Okafor", "Bob Hale"] { tab.type(form.name_field, name) }
+    :another_repairer => {
+      // This comes from another tab.
+      names.push("Dee Wu")
+      tab.store_file("cables/saved", json.encode(mended_by(names)).bytes)
+      if form == :result { measure(tab, 1) }
+    }
+  }
+
+  expect not makes_entry(tab, form)
+  expect repairers(tab) == names and not tab.is_checked(not_a_repairer)
+
+  // The refusal takes the keyboard to the box.
+  tab.press("space")
+  expect tab.is_checked(not_a_repairer) and makes_entry(tab, form)
+}
+
+test "no form lets a matching name through, and each names just the repairer that it matches" {
+  set_time_limit(240s)
+  (form, name) = (each(Form.all), each("Daniela Smith", "Daniela Smith 34"))
+  tab = open_saved(mended_by(["Dee Wu", "Dan Smith", "Ed Ng"]))
+  fill_in(tab, form, name)
+  expect tab.texts(css(".too-close")).map(text => text.starts_with("Dan Smith repaired")) == [true]
+  tab.click(not_a_repairer)
+  expect not makes_entry(tab, form) and not tab.screen().contains("{name} repaired")
 }

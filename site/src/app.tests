@@ -1,6 +1,6 @@
 import json
 import test_tabs { css, open_tab }
-import ./rules/helpers { by, cable_to, found_at }
+import ./rules/helpers { by, cable_to, found_at, retest }
 import ./views/helpers as page_helpers {
   add_run, diagnoses, open_new_cable, open_practice, record, rows, sign, tally,
 }
@@ -78,7 +78,7 @@ test "a large cable's certificate leaves nothing out" {
   expect diagnoses(tab) == ["Row B is shifted by one terminal"]
 
   it.record_repair(it.schedule.positions(), by("Ben"), "Moved them all")
-  for wire in 0..200 { it.record_test(wire, found_at("B{wire + 1}"), by("Ana")) }
+  for wire in 0..200 { retest(edit it, wire, found_at("B{wire + 1}"), "Ana") }
   tab.store_file("cables/large", json.encode(it).bytes)
   tab.click("Certificate")
   expect rows(tab, "Results").size == 200 and tab.count(css(".what")) == 401

@@ -3,6 +3,7 @@ import json { Json }
 import page
 import storage
 import ./rules/cable { Cable, Refusal }
+import ./rules/confirmation { Confirmation }
 import ./rules/log { Stamp }
 import ./rules/person { Person }
 
@@ -12,6 +13,9 @@ Testers is Json
 
 live saved = storage.records<Cable>("cables")
 live testers = storage.slot("testers", Testers {})
+
+// What each cable's tester has confirmed, which lasts until a reload or a change of name.
+var confirmations = Map<Text, Confirmation>()
 
 pub live cables = @saved.all
 pub live is_loading = @saved.is_loading
@@ -49,6 +53,13 @@ fn apply(edit it: Cable, make_change: fn(edit Cable) fails Refusal) {
 // The name is kept for each cable, so that one from practice can't end up on a real certificate.
 pub fn tester(id: Str) -> Text { @testers.value.names.get(id) else "" }
 
-pub fn set_tester(id: Str, name: Str) { @testers.change(it => it.names[id] = name) }
+pub fn set_tester(id: Str, name: Str) {
+  if name != tester(id) { _ = @confirmations.swap_remove(id) }
+  @testers.change(it => it.names[id] = name)
+}
+
+pub fn confirmation(id: Str) -> Confirmation { @confirmations.get(id) else Confirmation {} }
+
+pub fn set_confirmation(id: Str, take confirmed: Confirmation) { @confirmations[id] = confirmed }
 
 pub fn stamp(name: Str) -> Stamp? { Stamp { by: try Person.named(name), at: Clock.now() } }

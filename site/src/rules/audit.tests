@@ -3,7 +3,7 @@ import ./cable { Cable }
 import ./certificate
 import ./diagnosis
 import ./explain
-import ./helpers { by, cable_to, found_at, usual_limits }
+import ./helpers { by, cable_to, found_at, retest, sign_as, usual_limits, word_of }
 import ./history
 
 // There are few of each, so that wires often land on each other's terminals, and repairers often
@@ -26,18 +26,18 @@ fn take_step(edit it: Cable, step: Step) {
     :find(wire, (first, second, third), name) => {
       landings = [(first, "B1"), (second, "B2"), (third, "B3")].filter(pair => pair.0)
       measured = found_at(landings.map(pair => pair.1).join(" "))
-      it.record_test(wire, measured, by(name.name), note: "Probed")
+      retest(edit it, wire, measured, name.name, note: "Probed")
     }
-    :find_sound(wire, name) => it.record_test(wire, found_at("B{wire + 1}"), by(name.name))
+    :find_sound(wire, name) => retest(edit it, wire, found_at("B{wire + 1}"), name.name)
     :find_all_sound(name) => for wire in 0..3 {
-      it.record_test(wire, found_at("B{wire + 1}"), by(name.name), note: "Probed")
+      retest(edit it, wire, found_at("B{wire + 1}"), name.name, note: "Probed")
     }
     :repair((a, b), name) => it.record_repair([a, b], by(name.name), "Remade")
     :correct(is_longer, name) => {
       limits = Limits { ..usual_limits, length: if is_longer { 900 } else { 500 } }
-      it.correct_limits(limits, by(name.name), "Measured")
+      it.correct_limits(limits, by(name.name), "Measured", confirmed: word_of(name.name, it))
     }
-    :sign(name) => it.sign(by(name.name))
+    :sign(name) => sign_as(edit it, name.name)
   }
 }
 

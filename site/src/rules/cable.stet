@@ -2,6 +2,7 @@
 // checked against the same claims as it's read.
 import json { Json }
 import ./audit
+import ./confirmation { Confirmation }
 import ./limits { Limits }
 import ./log { Entry, Event, Repair, Stamp, Test }
 import ./reading { Reading }
@@ -81,6 +82,7 @@ pub table Refusal  | message: Str {
   no_wires_named   | "Choose the wires that were worked on."
   own_repair       | "Whoever made a repair can't verify it. Hand over to someone else."
   own_limits       | "Whoever made a repair can't correct the limits. Hand over to someone else."
+  unconfirmed      | "Confirm that you're none of the repairers."
   no_account       | "Say what was done."
   needs_reason     | "Add a note that says why."
   incomplete       | "Every wire has to pass before the certificate is signed."
@@ -193,11 +195,18 @@ pub fn Cable.set_first_limits(edit self, limits: Limits) {
 
 // Once testing has begun, new limits can turn a fail into a pass, so they go in the log, and can't
 // come from anyone who made a repair.
-pub fn Cable.correct_limits(edit self, limits: Limits, stamp: Stamp, reason: Str) {
+pub fn Cable.correct_limits(
+  edit self,
+  limits: Limits,
+  stamp: Stamp,
+  reason: Str,
+  confirmed: Confirmation = Confirmation {},
+) {
   spec entry = Entry { stamp, event: :new_limits(limits), note: reason }
   claim succeeds
     == old (@schedule.is_ready()
       and not terms.may_be_a_repairer(@entries, stamp.by)
+      and terms.has_confirmed_for_all(@entries, stamp.by, confirmed)
       and not reason.is_blank())
   claim if succeeds { has_logged(self, old self, entry) } else { identical(self, old self) }
 
@@ -208,6 +217,7 @@ pub fn Cable.correct_limits(edit self, limits: Limits, stamp: Stamp, reason: Str
 
   if not @schedule.is_ready() { fail Refusal.schedule_unready }
   if log.may_have_repaired_any(@entries, stamp.by) { fail Refusal.own_limits }
+  if not confirmed.covers(stamp.by, log.repairers(@entries)) { fail Refusal.unconfirmed }
   if reason.is_blank() { fail Refusal.needs_reason }
   @entries.push(Entry { stamp, event: :new_limits(limits), note: reason })
 }
@@ -226,10 +236,18 @@ pub fn Cable.needs_reason(self, wire: Size, measured: Reading) -> Bool {
   now.standing(wire) == :failed and measured.passes(now.intended(wire), now.limits)
 }
 
-pub fn Cable.record_test(edit self, wire: Size, measured: Reading, stamp: Stamp, note: Str = "") {
+pub fn Cable.record_test(
+  edit self,
+  wire: Size,
+  measured: Reading,
+  stamp: Stamp,
+  note: Str = "",
+  confirmed: Confirmation = Confirmation {},
+) {
   spec is_allowed = old (@schedule.is_ready()
     and wire < @schedule.wires.size
     and not terms.is_barred(@entries, stamp.by, wire)
+    and terms.has_confirmed_for(@entries, stamp.by, confirmed, wire)
     and not (note.is_blank() and @needs_reason(wire, measured)))
   claim succeeds == is_allowed
   spec entry = Entry { stamp, event: :test(Test { wire, reading: measured }), note }
@@ -244,6 +262,7 @@ pub fn Cable.record_test(edit self, wire: Size, measured: Reading, stamp: Stamp,
   if not @schedule.is_ready() { fail Refusal.schedule_unready }
   if wire >= @schedule.wires.size { fail Refusal.no_such_wire }
   if log.may_have_repaired(@entries, stamp.by, wire) { fail Refusal.own_repair }
+  if not confirmed.covers(stamp.by, log.repairers_of(@entries, [wire])) { fail Refusal.unconfirmed }
   if note.is_blank() and @needs_reason(wire, measured) { fail Refusal.needs_reason }
   @entries.push(Entry { stamp, event: :test(Test { wire, reading: measured }), note })
 }
@@ -308,11 +327,12 @@ pub fn Cable.record_repair(edit self, worked_on: [Size], stamp: Stamp, work: Str
 }
 
 // A signature vouches for every repair, so it can't come from anyone who made one.
-pub fn Cable.sign(edit self, stamp: Stamp) {
+pub fn Cable.sign(edit self, stamp: Stamp, confirmed: Confirmation = Confirmation {}) {
   claim succeeds
     == old (@signer() is none
       and @survey().is_complete()
-      and not terms.may_be_a_repairer(@entries, stamp.by))
+      and not terms.may_be_a_repairer(@entries, stamp.by)
+      and terms.has_confirmed_for_all(@entries, stamp.by, confirmed))
   claim if succeeds { @signer() == stamp }
   spec entry = Entry { stamp, event: :sign_off }
   claim if succeeds { has_logged(self, old self, entry) } else { identical(self, old self) }
@@ -320,5 +340,6 @@ pub fn Cable.sign(edit self, stamp: Stamp) {
   if @signer() is not none { fail Refusal.signed }
   if not @survey().is_complete() { fail Refusal.incomplete }
   if log.may_have_repaired_any(@entries, stamp.by) { fail Refusal.own_repair }
+  if not confirmed.covers(stamp.by, log.repairers(@entries)) { fail Refusal.unconfirmed }
   @entries.push(Entry { stamp, event: :sign_off })
 }

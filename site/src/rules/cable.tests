@@ -1,4 +1,6 @@
-import ./helpers { by, cable_to, found_at, schedule_to, usual_limits }
+import ./helpers {
+  by, cable_to, found_at, named, retest, schedule_to, sign_as, usual_limits, word_of,
+}
 import ./survey { Standing }
 
 // Ana has found wires 1 and 2 swapped, and Ben has put them right.
@@ -11,8 +13,8 @@ fn repaired_swap() -> Cable {
 
 fn signed_cable() -> Cable {
   var it = repaired_swap()
-  for wire, far in ["B1", "B2"] { it.record_test(wire, found_at(far), by("Ana")) }
-  it.sign(by("Cy"))
+  for wire, far in ["B1", "B2"] { retest(edit it, wire, found_at(far), "Ana") }
+  sign_as(edit it, "Cy")
   it
 }
 
@@ -26,10 +28,10 @@ test "moving a wire reopens the one whose terminal it was on, though its reading
   var it = cable_to("B1 B2 B3")
   for wire, far in ["B2", "B3", "B3"] { it.record_test(wire, found_at(far), by("Ana")) }
   it.record_repair([0], by("Ben"), "Moved it to B1")
-  it.record_test(2, found_at("B3"), by("Cy"))
+  retest(edit it, 2, found_at("B3"), "Cy")
   it.record_repair([1], by("Cy"), "Moved it off B3")
   expect it.survey().standings() == [:reopened, :reopened, :reopened]
-  expect it.record_test(2, found_at("B3"), by("Cy")) fails Refusal.own_repair
+  expect retest(edit it, 2, found_at("B3"), "Cy") fails Refusal.own_repair
 }
 
 test "a wire that has lost continuity is where it was last found, until it's found elsewhere" {
@@ -51,9 +53,26 @@ test "a repairer can't verify or sign under a shorter or a longer name" {
   (repairer, alias) = each(("Benjamin Okafor", "Ben Okafor"), ("Ben Okafor", "Benjamin Okafor"))
   var it = cable_to("B1")
   it.record_repair([0], by(repairer), "Spliced")
-  expect it.record_test(0, found_at("B1"), by(alias)) fails Refusal.own_repair
-  it.record_test(0, found_at("B1"), by("Ana Okafor"))
-  expect it.sign(by(alias)) fails Refusal.own_repair
+  expect retest(edit it, 0, found_at("B1"), alias) fails Refusal.own_repair
+  retest(edit it, 0, found_at("B1"), "Ana Okafor")
+  expect sign_as(edit it, alias) fails Refusal.own_repair
+}
+
+test "a confirmation is one person's, and has to cover each repairer of the wire" {
+  var it = repaired_swap()
+  earlier = word_of("Ana", it)
+  expect it.record_test(0, found_at("B1"), by("Di"), confirmed: earlier) fails Refusal.unconfirmed
+  it.record_repair([1], by("Cy"), "Tightened")
+  expect it.record_test(1, found_at("B2"), by("Ana"), confirmed: earlier) fails Refusal.unconfirmed
+  later = earlier.answered(named("Ana"), [named("Cy")], true)
+  it.record_test(1, found_at("B2"), by("Ana"), confirmed: later)
+}
+
+test "people with close names are told apart once each has a badge number" {
+  var it = cable_to("B1")
+  it.record_repair([0], by("Dan Smith 12"), "Spliced")
+  expect retest(edit it, 0, found_at("B1"), "Daniela Smith") fails Refusal.own_repair
+  retest(edit it, 0, found_at("B1"), "Daniela Smith 34")
 }
 
 test "a second repair doesn't let the first repairer verify the wire" {
@@ -74,9 +93,9 @@ test "a pass that follows a fail with no repair needs a reason" {
 test "signing takes a complete cable, and someone who made no repair" {
   var it = repaired_swap()
   expect it.sign(by("Cy")) fails Refusal.incomplete
-  for wire, far in ["B1", "B2"] { it.record_test(wire, found_at(far), by("Ana")) }
+  for wire, far in ["B1", "B2"] { retest(edit it, wire, found_at(far), "Ana") }
   expect it.sign(by("Ben")) fails Refusal.own_repair
-  it.sign(by("Ana"))
+  sign_as(edit it, "Ana")
   expect it.sign(by("Cy")) fails Refusal.signed
   expect it.set_details(Details { name: "Another" }) fails Refusal.signed
 }
@@ -101,8 +120,13 @@ test "limits only change with a reason once testing has begun" {
   var it = signed_cable()
   longer = Limits { ..usual_limits, length: 900 }
   expect it.set_first_limits(longer) fails Refusal.needs_reason
-  expect it.correct_limits(longer, by("Ana"), "") fails Refusal.needs_reason
-  it.correct_limits(longer, by("Ana"), "Read the drum again")
+  expect it.correct_limits(
+    longer,
+    by("Ana"),
+    "",
+    confirmed: word_of("Ana", it),
+  ) fails Refusal.needs_reason
+  it.correct_limits(longer, by("Ana"), "Read the drum again", confirmed: word_of("Ana", it))
   expect it.survey().standings() == [:failed, :failed, :failed] and it.signer() is none
   expect it.survey_after(it.entries.size - 1).is_complete()
 }
@@ -131,7 +155,7 @@ fn repaired_beside_a_pass() -> Cable {
   var it = cable_to("B1 B2 B3")
   for wire in [1, 0] { it.record_test(wire, found_at("B2"), by("Ana")) }
   it.record_repair([0], by("Ben"), "Moved it")
-  it.record_test(0, found_at("B1"), by("Ana"))
+  retest(edit it, 0, found_at("B1"), "Ana")
   it
 }
 
@@ -151,7 +175,7 @@ test "a saved repair can't misstate what it reopened, or leave out what was done
 
 test "a saved signature has to have been earned, even if it has since been taken off" {
   var it = signed_cable()
-  it.correct_limits(usual_limits, by("Ana"), "Checked the drum")
+  it.correct_limits(usual_limits, by("Ana"), "Checked the drum", confirmed: word_of("Ana", it))
   saved = json.encode(it)
   expect json.try_decode<Cable>(saved) == it
   edited = each(
@@ -201,9 +225,14 @@ test "each entry is logged with the name and the note that were given" {
   var it = cable_to("B1")
   it.record_test(0, found_at(""), by("Ana"), note: "No tone")
   it.record_repair([0], by("Ben"), "Spliced")
-  it.correct_limits(Limits { ..usual_limits, length: 510 }, by("Di"), "The splice added some")
-  it.record_test(0, found_at("B1"), by("Ed"))
-  it.sign(by("Cy"))
+  it.correct_limits(
+    Limits { ..usual_limits, length: 510 },
+    by("Di"),
+    "The splice added some",
+    confirmed: word_of("Di", it),
+  )
+  retest(edit it, 0, found_at("B1"), "Ed")
+  sign_as(edit it, "Cy")
   expect it.entries.map(entry => "{entry.stamp.by.name}: {entry.note}")
     == ["Ana: No tone", "Ben: Spliced", "Di: The splice added some", "Ed: ", "Cy: "]
 }

@@ -1,4 +1,4 @@
-import ./helpers { by, cable_to, found_at }
+import ./helpers { by, cable_to, found_at, retest, sign_as }
 
 test "only first-time passes and the signature are left out of the story" {
   var it = cable_to("B1 B2 B3 B4")
@@ -7,8 +7,8 @@ test "only first-time passes and the signature are left out of the story" {
   it.record_test(2, found_at("B3"), by("Ana"))
   it.record_test(3, found_at("B4"), by("Ana"), note: "The label is faded")
   it.record_repair([1, 2], by("Ben"), "Spliced")
-  it.record_test(1, found_at("B2"), by("Ana"))
-  it.record_test(2, found_at("B3"), by("Ana"))
-  it.sign(by("Ana"))
+  retest(edit it, 1, found_at("B2"), "Ana")
+  retest(edit it, 2, found_at("B3"), "Ana")
+  sign_as(edit it, "Ana")
   expect story(it) == [1, 2, 3, 4, 5, 6]
 }

@@ -1,5 +1,6 @@
 import time
 import ./cable { Cable, Details }
+import ./confirmation { Confirmation }
 import ./limits { Limits, Megohms, Ohms }
 import ./log { Stamp }
 import ./person { Person }
@@ -66,3 +67,15 @@ pub fn by(name: Str) -> Stamp {
 pub fn cable_to(far_names: Str) -> Cable {
   Cable(Details { name: "SC-1" }, usual_limits, plan: schedule_to(far_names))
 }
+
+// This person's word that they're none of the cable's repairers.
+pub fn word_of(name: Str, it: Cable) -> Confirmation {
+  Confirmation { by: named(name), repairers: log.repairers(it.entries) }
+}
+
+// Records a result, once the tester has confirmed being none of the repairers.
+pub fn retest(edit it: Cable, wire: Size, measured: Reading, name: Str, note: Str = "") {
+  it.record_test(wire, measured, by(name), note: note, confirmed: word_of(name, it))
+}
+
+pub fn sign_as(edit it: Cable, name: Str) { it.sign(by(name), confirmed: word_of(name, it)) }

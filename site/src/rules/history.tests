@@ -1,4 +1,4 @@
-import ./helpers { by, cable_to, found_at, usual_limits }
+import ./helpers { by, cable_to, found_at, retest, usual_limits }
 
 fn told_in(it: Cable) -> List<Text> { lines(it).map(said => "{said.title} | {said.detail}") }
 
@@ -8,7 +8,7 @@ test "a repair is told with the fault that it was for" {
   it.record_test(1, found_at("B1", ohms: 12), by("Ana"))
   it.record_test(2, found_at(""), by("Ana"))
   it.record_repair([0], by("Ben"), "Swapped back")
-  it.record_test(0, found_at("B1"), by("Ana"))
+  retest(edit it, 0, found_at("B1"), "Ana")
   insulation = "900 MΩ to ground, 800 MΩ to other wires."
   expect told_in(it) == [
     "Wire 1 failed: wrong terminal | At B2, 10.00 Ω, {insulation}",

@@ -94,6 +94,41 @@ pub fn has_repaired_any(entries: [Entry], who: Person) -> Bool {
   entries.any(entry => entry.event is :repair(_) and entry.stamp.by.is_same(who))
 }
 
+// Returns each name that a repair was recorded under, once.
+pub fn repairers(entries: [Entry]) -> List<Person> {
+  claim every who: Person {
+    result.has(who) == any entry in entries { entry.event is :repair(_) and entry.stamp.by == who }
+  }
+
+  authors(entries, entry => entry.event is :repair(_))
+}
+
+// Returns the same for just the repairs that touched one of these wires.
+pub fn repairers_of(entries: [Entry], wires: [Size]) -> List<Person> {
+  claim every who: Person {
+    result.has(who) == any entry in entries {
+      entry.event is :repair(repair)
+        and entry.stamp.by == who
+        and any wire in wires { repair.reopened.has(wire) }
+    }
+  }
+
+  authors(entries, entry => wires.any(wire => entry.reopens(wire)))
+}
+
+fn authors(entries: [Entry], is_wanted: pure fn(Entry) -> Bool) -> List<Person> {
+  var found = List<Person>()
+  for done, entry in entries {
+    invariant every who: Person {
+      found.has(who) == any seen in entries[..done] { is_wanted(seen) and seen.stamp.by == who }
+    }
+
+    if is_wanted(entry) and not found.has(entry.stamp.by) { found.push(entry.stamp.by) }
+  }
+
+  found
+}
+
 pub fn limits_after(entries: [Entry], first_limits: Limits) -> Limits {
   position =
     entries.find_last_where(entry => entry.event is :new_limits(_)) else return first_limits

@@ -1,5 +1,6 @@
 // A made-up cable with hidden faults, and a meter that reads it, for trying the page out.
 import ./cable { Cable, Details }
+import ./confirmation { Confirmation }
 import ./limits { Hundredths, Limits }
 import ./log { Stamp }
 import ./person { Person }
@@ -83,10 +84,13 @@ pub fn started(now: Moment) -> Cable {
   it
 }
 
-// Tests every wire that's waiting, or none of them if the tester repaired any.
-pub fn test_open_wires(edit it: Cable, stamp: Stamp) {
+// Tests every wire that's waiting, or none of them if any is refused.
+pub fn test_open_wires(edit it: Cable, stamp: Stamp, confirmed: Confirmation) {
   var tested = it
-  for wire in it.survey().open_wires() { tested.record_test(wire, meter(it, wire), stamp) }
+  for wire in it.survey().open_wires() {
+    tested.record_test(wire, meter(it, wire), stamp, confirmed: confirmed)
+  }
+
   it = tested
 }
 

@@ -1,6 +1,7 @@
 // What the words of the rules mean. Claims use these, and the code never does. They don't call
 // the code's helpers, so a slip in one can't change a rule along with it. The exceptions are
 // `Person.may_be` and `Limits.band`, which have claims of their own.
+import ./confirmation { Confirmation }
 import ./limits { Limits }
 import ./log { Entry }
 import ./person { Person }
@@ -98,6 +99,26 @@ pub spec fn is_barred(entries: [Entry], who: Person, wire: Size) -> Bool {
 
 pub spec fn may_be_a_repairer(entries: [Entry], who: Person) -> Bool {
   any entry in entries { entry.event is :repair(_) and entry.stamp.by.may_be(who) }
+}
+
+// This person has said that they're none of those whose repairs reopened the wire.
+pub spec fn has_confirmed_for(
+  entries: [Entry],
+  who: Person,
+  said: Confirmation,
+  wire: Size,
+) -> Bool {
+  every entry in entries {
+    if entry.event is :repair(repair) and repair.reopened.has(wire) {
+      said.by == who and said.repairers.has(entry.stamp.by)
+    }
+  }
+}
+
+pub spec fn has_confirmed_for_all(entries: [Entry], who: Person, said: Confirmation) -> Bool {
+  every entry in entries {
+    if entry.event is :repair(_) { said.by == who and said.repairers.has(entry.stamp.by) }
+  }
 }
 
 pub spec fn is_at_arms_length(earlier: [Entry], entry: Entry) -> Bool {

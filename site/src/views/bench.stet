@@ -45,7 +45,7 @@ pub view Bench(id: Text, it: Cable, now: Survey, on.done, on.check_limits) {
     toasts.show("Repair recorded", duration: 2s)
   }
 
-  if it.is_practice { <PracticeBar id={id} now={now}/> }
+  if it.is_practice { <PracticeBar id={id} it={it} now={now}/> }
   <div class="bench">
     <section class="entry card" aria-label="Test a wire">
       <WireHeading it={it} now={now} wire={@wire} on.choose={@chosen = value}/>

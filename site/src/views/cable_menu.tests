@@ -59,7 +59,7 @@ test "a signed cable says so when another copy has since found a fault" {
   phone = open_tab("/", browser: "phone")
   open_file(phone, download(tab))
   tab.click("Certificate")
-  sign(tab, "Cy Tran")
+  sign(tab, "Cy Tran", confirms: true)
   signed = tab.address()
   expect not alerts(tab).has(out_of_date)
   phone.type("Tested by", "Cy Tran")

@@ -64,11 +64,13 @@ pub fn open_mended_practice() -> BrowserTab {
   tab.click("Test the rest for me")
   for title in diagnoses(tab) { repair(tab, title) }
   tab.click("Test the rest for me")
+  tab.click("I’m none of them")
   tab
 }
 
-pub fn sign(tab: BrowserTab, name: Str) {
+pub fn sign(tab: BrowserTab, name: Str, confirms: Bool = false) {
   tab.type("Signed by", name)
+  if confirms { tab.click(not_a_repairer) }
   tab.click("Sign certificate")
 }
 

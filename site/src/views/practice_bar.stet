@@ -1,14 +1,35 @@
 // Says how to use the practice cable, and can do its routine tests.
+import widgets/dialog
 import widgets/toasts
+import ../rules/cable { Cable }
+import ../rules/log
 import ../rules/practice
 import ../rules/survey { Survey }
+import ../rules/wording
 import ../store
 
-pub view PracticeBar(id: Text, now: Survey) {
-  fn test_the_rest() {
+pub view PracticeBar(id: Text, it: Cable, now: Survey) {
+  action test_the_rest() {
+    skip if running
+
     stamp =
       store.stamp(store.tester(id)) else return toasts.show("Say who is testing.", kind: :warning)
-    refusal = store.change(id, saved => practice.test_open_wires(edit saved, stamp))
+    repairers = log.repairers_of(it.entries, now.open_wires())
+    is_barred = repairers.any(repairer => repairer.may_be(stamp.by))
+    if not is_barred and not store.confirmation(id).covers(stamp.by, repairers) {
+      names = wording.listed(repairers.map(repairer => "“{repairer.name}”"))
+      if not await dialog.confirm(
+        "These wires were repaired by {names}",
+        accept: "I’m none of them",
+      ) {
+        return
+      }
+
+      store.set_confirmation(id, store.confirmation(id).answered(stamp.by, repairers, true))
+    }
+
+    confirmed = store.confirmation(id)
+    refusal = store.change(id, saved => practice.test_open_wires(edit saved, stamp, confirmed))
     if refusal is some(message) { toasts.show(message, kind: :warning) }
   }
 

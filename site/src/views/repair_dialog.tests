@@ -1,6 +1,7 @@
 import test_tabs { css, open_tab, role }
 import ./helpers {
-  alerts, diagnoses, fill, open_new_cable, open_practice, pick, record, repair, selected, tally,
+  alerts, diagnoses, fill, not_a_repairer, open_new_cable, open_practice, pick, record, repair,
+  selected, tally,
 }
 
 with test_tabs
@@ -10,7 +11,8 @@ test "a repair reopens its wires, and only someone else can retest them" {
   repair(tab, "Wire 7 is broken", by: "ruiz, ana")
   expect tally(tab) == "2 passed, 8 failed, 1 to retest, 3 not tested"
   expect selected(tab) == "Wire 7: Retest" and tab.is_visible("Retest wire 7")
-  expect alerts(tab) == ["Ana Ruiz repaired this wire, so someone else has to test it."]
+  [warning] = alerts(tab) else panic("there's one warning")
+  expect warning.starts_with("ruiz, ana repaired this wire, so someone else has to test it.")
 
   record(tab, "B7")
   expect alerts(tab).has("Whoever made a repair can't verify it. Hand over to someone else.")
@@ -18,6 +20,7 @@ test "a repair reopens its wires, and only someone else can retest them" {
   expect tally(tab) == "2 passed, 8 failed, 1 to retest, 3 not tested"
 
   tab.type("Tested by", "Ben Okafor")
+  tab.click(not_a_repairer)
   tab.click("Record result")
   expect tally(tab) == "3 passed, 8 failed, 3 not tested"
 }

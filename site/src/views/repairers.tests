@@ -1,10 +1,10 @@
 import json
 import test_tabs { BrowserTab, css }
 import ../rules/cable { Cable }
-import ../rules/helpers as rule_helpers { by, cable_to, found_at }
+import ../rules/helpers as rule_helpers { by, cable_to, found_at, retest }
 import ./helpers {
-  alerts, not_a_repairer, measure, open_saved, open_three_wires, start_correction, pick,
-  record_broken, record_good, repair_wires, repairers, sign, tally,
+  alerts, not_a_repairer, measure, open_practice, open_saved, repair, open_three_wires,
+  start_correction, pick, record_broken, record_good, repair_wires, repairers, sign, tally,
 }
 
 with test_tabs
@@ -72,7 +72,7 @@ table Form   | name_field: Str | button: Str {
 fn mended_by(names: [Text]) -> Cable {
   var it = cable_to("B1")
   for name in names { it.record_repair([0], by(name), "Spliced") }
-  it.record_test(0, found_at("B1"), by("Ana Ruiz"))
+  retest(edit it, 0, found_at("B1"), "Ana Ruiz")
   it
 }
 
@@ -130,4 +130,18 @@ test "no form lets a matching name through, and each names just the repairer tha
   expect tab.texts(css(".too-close")).map(text => text.starts_with("Dan Smith repaired")) == [true]
   tab.click(not_a_repairer)
   expect not makes_entry(tab, form) and not tab.screen().contains("{name} repaired")
+}
+
+test "the practice cable's shortcut asks too, and its answer serves the form" {
+  set_time_limit(120s)
+  tab = open_practice()
+  repair(tab, "Wire 7 is broken", by: "Robert Hale")
+  repair(tab, "Wire 8 has too much resistance")
+  tab.click("Test the rest for me")
+  expect tab.is_visible("These wires were repaired by “Robert Hale” and “Ben Okafor”")
+  tab.click("Cancel")
+  expect tally(tab) == "2 passed, 7 failed, 2 to retest, 3 not tested"
+  tab.click("Test the rest for me")
+  tab.click("I’m none of them")
+  expect tally(tab) == "6 passed, 8 failed" and tab.is_checked(not_a_repairer)
 }

@@ -1,7 +1,7 @@
 import test_tabs { css, open_tab }
 import ./helpers {
-  alerts, open_new_cable, open_practice, open_three_wires, record_broken, record_good, repair,
-  start_correction, tally,
+  alerts, not_a_repairer, repairers, open_new_cable, open_practice, open_three_wires, record_broken,
+  record_good, repair, start_correction, tally,
 }
 
 with test_tabs
@@ -49,6 +49,7 @@ test "a repairer can't pass her failed retest by widening the tolerance, but som
   tab = open_three_wires()
   record_broken(tab, 1)
   repair(tab, "Wire 1 is broken", by: "Dee Wu")
+  tab.click(not_a_repairer)
   record_good(tab, 1, ohms: "14")
   logged = tab.stored_file("cables/saved")
 
@@ -60,6 +61,9 @@ test "a repairer can't pass her failed retest by widening the tolerance, but som
     .has("Whoever made a repair can't correct the limits. Hand over to someone else.")
 
   tab.type("Corrected by", "Cy Tran")
+  tab.click("Save")
+  expect repairers(tab) == ["Dee Wu"] and tab.stored_file("cables/saved") == logged
+  tab.click(not_a_repairer)
   tab.click("Save")
   expect tab.texts(css(".limits dd"))[3] == "4.80 to 15.20 Ω"
   expect tally(tab) == "1 passed, 2 not tested"

@@ -1,11 +1,14 @@
 // The certificate, under the form that signs it.
 import icons { Icon }
 import ../rules/cable { Cable }
+import ../rules/confirmation { Confirmation }
+import ../rules/log
 import ../rules/survey { Survey }
 import ../rules/wording
 import ../store
 import ./name_field { NameField }
 import ./paper { Paper }
+import ./repairers { CloseName, Repairers, focus_if_needed }
 
 pub view SignOff(id: Text, it: Cable, now: Survey) {
   live outstanding = now.schedule.positions().filter(wire => now.standing(wire) != :accepted)
@@ -29,7 +32,9 @@ pub view SignOff(id: Text, it: Cable, now: Survey) {
 
 view SignForm(id: Text, it: Cable) {
   var name = ""
+  var confirmed = Confirmation {}
   var problem: Text? = none
+  live repaired_by = log.repairers(it.entries)
 
   fn sign() {
     stamp = store.stamp(@name) else {
@@ -37,12 +42,28 @@ view SignForm(id: Text, it: Cable) {
       return
     }
 
-    @problem = store.change(id, saved => saved.sign(stamp))
+    said = copy @confirmed
+    @problem = store.change(id, saved => saved.sign(stamp, confirmed: said))
+    focus_if_needed(said, stamp.by, @repaired_by)
   }
 
   <form on.submit={sign()} on.input={@problem = none}>
-    <NameField label="Signed by" id="signer" it={it} name={@name} on.input={@name = value}/>
+    <NameField
+      label="Signed by"
+      id="signer"
+      it={it}
+      name={@name}
+      on.input={(@name, @confirmed) = (value, Confirmation {})}
+    />
+    <Repairers
+      repairers={@repaired_by}
+      subject="this cable"
+      name={@name}
+      confirmed={@confirmed}
+      on.confirm={@confirmed = value}
+    />
     <button class="primary"><Icon name={icons.signature}/>"Sign certificate"</button>
+    <CloseName repairers={@repaired_by} subject="this cable" job="sign" name={@name}/>
     if @problem is some(message) { <p class="alert danger" role="alert">{message}</p> }
   </form>
 }

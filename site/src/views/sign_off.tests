@@ -29,9 +29,9 @@ test "the signed certificate keeps the faults and the retests, and a later resul
   tab = open_mended_practice()
   tab.click("Go to the certificate")
   expect tab.texts(css(".seal")) == ["Unsigned"]
-  sign(tab, "ben okafor")
+  sign(tab, "ben okafor", confirms: true)
   expect alerts(tab).has("Whoever made a repair can't verify it. Hand over to someone else.")
-  sign(tab, "Cy Tran")
+  sign(tab, "Cy Tran", confirms: true)
   tab.reload()
   expect tab.texts(css(".seal")) == ["Certified"] and tab.texts(css(".signature b")) == ["Cy Tran"]
   expect tab.is_visible("14 of 14 wires passed, with 10 failed tests and 5 repairs on record.")

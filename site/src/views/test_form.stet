@@ -3,7 +3,6 @@ import icons { Icon }
 import ../drafts
 import ../rules/cable { Cable }
 import ../rules/log
-import ../rules/person { Person }
 import ../rules/practice
 import ../rules/reading { Reading }
 import ../rules/sheet { Sheet }
@@ -12,14 +11,14 @@ import ../rules/wording
 import ../store
 import ./name_field { NameField }
 import ./reading_fields { FoundField, InsulationFields, ResistanceField }
+import ./repairers { CloseName, Repairers, focus_if_needed }
 
 pub view TestForm(id: Text, it: Cable, now: Survey, wire: Size, draft: Text, on.record) {
   var problem: Text? = none
   live typed = drafts.get(draft)
   live intended = now.intended(wire)
   live measured = @typed.reading(@intended.row)
-  live is_own_repair =
-    Person.named(store.tester(id)) is some(who) and log.may_have_repaired(it.entries, who, wire)
+  live repaired_by = log.repairers_of(it.entries, [wire])
   live needs_reason = @measured is some(ready) and it.needs_reason(wire, ready)
 
   fn enter(edited: Sheet) {
@@ -39,9 +38,12 @@ pub view TestForm(id: Text, it: Cable, now: Survey, wire: Size, draft: Text, on.
   fn record() {
     stamp = store.stamp(store.tester(id)) else return refuse("Say who is testing.", "tester")
     ready = @typed.read(@intended.row) catch field { return refuse(field.hint, field.name) }
-    note = @typed.note.trim()
-    @problem = store.change(id, saved => saved.record_test(wire, ready, stamp, note: note))
-    if @problem is none { on.record() }
+    (note, confirmed) = (@typed.note.trim(), store.confirmation(id))
+    @problem = store.change(
+      id,
+      saved => saved.record_test(wire, ready, stamp, note: note, confirmed: confirmed),
+    )
+    if @problem is none { on.record() } else { focus_if_needed(confirmed, stamp.by, @repaired_by) }
   }
 
   <form aria-label="Readings" on.submit={record()}>
@@ -55,11 +57,7 @@ pub view TestForm(id: Text, it: Cable, now: Survey, wire: Size, draft: Text, on.
         store.set_tester(id, value)
       }
     />
-    if @is_own_repair {
-      <p class="alert warning">
-        "{store.tester(id).trim()} repaired this wire, so someone else has to test it."
-      </p>
-    }
+    <CloseName repairers={@repaired_by} subject="this wire" job="test it" name={store.tester(id)}/>
     <FoundField typed={@typed} intended={@intended} on.edit={enter(value)}/>
     <ResistanceField typed={@typed} limits={now.limits} on.edit={enter(value)}/>
     <InsulationFields typed={@typed} limits={now.limits} on.edit={enter(value)}/>
@@ -69,6 +67,16 @@ pub view TestForm(id: Text, it: Cable, now: Survey, wire: Size, draft: Text, on.
       placeholder={if @needs_reason { "Why does it pass, with no repair?" } else { "Note, if any" }}
       value={@typed.note}
       on.input={enter(Sheet { ..@typed, note: value })}
+    />
+    <Repairers
+      repairers={@repaired_by}
+      subject="this wire"
+      name={store.tester(id)}
+      confirmed={store.confirmation(id)}
+      on.confirm={
+        @problem = none
+        store.set_confirmation(id, value)
+      }
     />
     if @problem is some(message) {
       <p class="alert danger" role="alert">{message}</p>

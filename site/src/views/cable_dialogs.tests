@@ -1,0 +1,78 @@
+import test_tabs { BrowserTab, css }
+import ./helpers { alerts, diagnoses, open_three_wires, record_good, sign, start_correction, tally }
+
+with test_tabs
+
+const setup_was_wrong =
+  "The setup was wrong, and the readings were taken at the new voltage. The results stand."
+
+const requirement_changed = "The requirement has changed. No result so far can pass again."
+
+fn results(tab: BrowserTab) -> List<Text> {
+  tab.click("Certificate")
+  tab.texts(css(".paper .standing"))
+}
+
+fn correct(tab: BrowserTab, limit: Str, value: Str) {
+  start_correction(tab, limit, value)
+  expect not tab.is_visible(requirement_changed)
+  tab.click("Save")
+}
+
+test "once the requirement has changed to a higher voltage, no earlier result passes" {
+  set_time_limit(240s)
+  tab = open_three_wires()
+  record_good(tab, 1)
+  record_good(tab, 2, ohms: "14")
+  start_correction(tab, "Test voltage", "1000")
+  tab.click("Save")
+  expect tab.texts(css(".limits dd"))[4] == "100 MΩ or more at 500 V"
+  expect alerts(tab).has("Choose why the test voltage is going up.")
+  tab.click(requirement_changed)
+  tab.click("Save")
+  expect results(tab) == ["Retest", "Fail", "Not tested"]
+  expect tab.texts(css(".what b"))
+    == ["Wire 1 passed", "Wire 2 failed: resistance high", "Limits corrected"]
+  why = "Earlier results can’t pass, since the requirement then changed to a higher test voltage."
+  expect tab.is_visible("Retest wire 1. {why}")
+  tab.click("Test")
+  expect tab.texts(css(".retests")) == ["Retest wire 1 {why}"]
+  expect diagnoses(tab) == ["Wire 2 has too much resistance"]
+
+  correct(tab, "Resistance tolerance", "50")
+  expect results(tab) == ["Retest", "Retest", "Not tested"]
+  correct(tab, "Test voltage", "500")
+  tab.reload()
+  expect results(tab) == ["Retest", "Retest", "Not tested"]
+
+  tab.click("Test")
+  tab.type("Tested by", "Cy Tran")
+  for wire in 1..=3 { record_good(tab, wire) }
+  tab.click("Certificate")
+  sign(tab, "Ana Ruiz")
+  expect tab.texts(css(".seal")) == ["Certified"]
+  told = tab.texts(css(".what"))
+  expect told[0].starts_with("Wire 1 passed At B1, 10.00 Ω")
+  expect told[1].starts_with("Wire 2 failed: resistance high At B2, 14.00 Ω")
+  expect told[2].contains("The requirement has changed to 1000 V, so no earlier result can pass.")
+}
+
+test "if the readings were taken at the higher voltage, they stand, and the certificate says who said so" {
+  set_time_limit(120s)
+  tab = open_three_wires()
+  for wire in 1..=3 { record_good(tab, wire) }
+  start_correction(tab, "Test voltage", "1000")
+  expect not tab.is_checked(setup_was_wrong) and not tab.is_checked(requirement_changed)
+  tab.click(setup_was_wrong)
+  tab.click("Save")
+  expect tally(tab) == "3 passed"
+  for step in ["Certificate", "History"] {
+    tab.click(step)
+    [line] = tab.texts(css("tr:has(.kind-correction)")) else panic("there's one correction")
+    expect line.contains("The setup was wrong, and the readings were taken at 1000 V.")
+    expect line.contains("Cy Tran")
+  }
+
+  correct(tab, "Test voltage", "250")
+  expect tab.texts(css(".limits dd"))[4] == "100 MΩ or more at 250 V" and tally(tab) == "3 passed"
+}

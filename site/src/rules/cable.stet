@@ -50,6 +50,12 @@ pub type Cable {
         and not terms.may_be_a_repairer(old @entries, last.stamp.by)
     }
   }
+  // Results are never carried over to a higher test voltage without a word on whether they stand.
+  claim every method except [catch_up] {
+    if terms.has_a_result(old @entries) and @limits().test_volts > (old @limits()).test_volts {
+      @entries.last() is some(last) and last.event is not :new_limits(_)
+    }
+  }
   // A signature stays with the details that were signed for.
   claim every method {
     if log.signer(old @entries) is not none and @entries.size == old @entries.size {

@@ -20,6 +20,10 @@ spec fn has_correction_from(entries: [Entry], start: Int) -> Bool {
   any at in 0..entries.size { at >= start and entries[at].event is :new_limits(_) }
 }
 
+pub spec fn has_a_result(entries: [Entry]) -> Bool {
+  any entry in entries { entry.event is :test(_) }
+}
+
 // Entry `at` is a test of this wire, which no later test has replaced and no repair has reopened.
 pub spec fn is_current_test(entries: [Entry], at: Size, wire: Size) -> Bool {
   at < entries.size

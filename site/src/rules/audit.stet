@@ -16,7 +16,7 @@ pub fn may_follow(plan: Schedule, first_limits: Limits, earlier: [Entry], entry:
       and not repair.worked_on.is_empty()
       and repair.worked_on.all(wire => wire < plan.wires.size)
       and lists_what_it_disturbed(repair, Survey(plan, first_limits, earlier))
-    :new_limits(_) => not entry.note.is_blank()
+    :new_limits(_) | :higher_voltage(_, _) => not entry.note.is_blank()
     :sign_off => Survey(plan, first_limits, earlier).is_complete()
       and not log.has_repaired_any(earlier, entry.stamp.by)
   }

@@ -5,6 +5,7 @@ import ./diagnosis
 import ./explain
 import ./helpers { by, cable_to, found_at, retest, sign_as, usual_limits, word_of }
 import ./history
+import ./log { WhyHigher }
 
 // There are few of each, so that wires often land on each other's terminals, and repairers often
 // try to verify.
@@ -17,6 +18,7 @@ type Step =
   | find_all_sound(Name)
   | repair(wires: (Position, Position), Name)
   | correct(is_longer: Bool, Name)
+  | set_volts(is_higher: Bool, WhyHigher?, Name)
   | sign(Name)
 
 type Steps = List<Step> where it.size <= 16
@@ -34,8 +36,18 @@ fn take_step(edit it: Cable, step: Step) {
     }
     :repair((a, b), name) => it.record_repair([a, b], by(name.name), "Remade")
     :correct(is_longer, name) => {
-      limits = Limits { ..usual_limits, length: if is_longer { 900 } else { 500 } }
+      limits = Limits { ..it.limits(), length: if is_longer { 900 } else { 500 } }
       it.correct_limits(limits, by(name.name), "Measured", confirmed: word_of(name.name, it))
+    }
+    :set_volts(is_higher, why, name) => {
+      limits = Limits { ..it.limits(), test_volts: if is_higher { 1000 } else { 500 } }
+      it.correct_limits(
+        limits,
+        by(name.name),
+        "Asked",
+        confirmed: word_of(name.name, it),
+        why_higher: why,
+      )
     }
     :sign(name) => sign_as(edit it, name.name)
   }
@@ -54,4 +66,28 @@ test "whatever is recorded can be saved, loaded, diagnosed and told" (steps: Ste
   told = certificate.story(it).map(at => history.line(it, at))
   expect told.filter(line => line.kind is :fault | :repair)
     == history.lines(it).filter(line => line.kind is :fault | :repair)
+}
+
+test "a changed requirement reopens what had passed or was on hold, and keeps the diagnosis" (
+  steps: Steps,
+) {
+  set_time_limit(120s)
+  var it = cable_to("B1 B2 B3")
+  it.record_test(0, found_at("B1"), by("Di"))
+  for step in steps {
+    take_step(edit it, step) catch _ { continue }
+  }
+
+  before = it.survey()
+  higher = Limits { ..it.limits(), test_volts: 2500 }
+  it.correct_limits(
+    higher,
+    by("Di"),
+    "Asked",
+    confirmed: word_of("Di", it),
+    why_higher: :requirement_changed,
+  )
+  expect it.survey().standings()
+    == before.standings().map(was => if was is :accepted | :on_hold { :reopened } else { was })
+  expect diagnosis.findings(it.survey()) == diagnosis.findings(before)
 }

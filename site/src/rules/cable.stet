@@ -4,7 +4,7 @@ import json { Json }
 import ./audit
 import ./confirmation { Confirmation }
 import ./limits { Limits }
-import ./log { Entry, Event, Repair, Stamp, Test }
+import ./log { Entry, Event, Repair, Stamp, Test, WhyHigher }
 import ./reading { Reading }
 import ./repair_lemmas
 import ./schedule { Label, Schedule }
@@ -89,6 +89,7 @@ pub table Refusal  | message: Str {
   own_repair       | "Whoever made a repair can't verify it. Hand over to someone else."
   own_limits       | "Whoever made a repair can't correct the limits. Hand over to someone else."
   unconfirmed      | "Confirm that you're none of the repairers."
+  needs_choice     | "Choose why the test voltage is going up."
   no_account       | "Say what was done."
   needs_reason     | "Add a note that says why."
   incomplete       | "Every wire has to pass before the certificate is signed."
@@ -199,6 +200,13 @@ pub fn Cable.set_first_limits(edit self, limits: Limits) {
   @first_limits = limits
 }
 
+// Whether a correction to this test voltage has to say if the results so far stand.
+pub fn Cable.needs_choice(self, volts: Int) -> Bool {
+  claim result == (terms.has_a_result(@entries) and volts > @limits().test_volts)
+
+  volts > @limits().test_volts and @entries.any(entry => entry.event is :test(_))
+}
+
 // Once testing has begun, new limits can turn a fail into a pass, so they go in the log, and can't
 // come from anyone who made a repair.
 pub fn Cable.correct_limits(
@@ -207,13 +215,21 @@ pub fn Cable.correct_limits(
   stamp: Stamp,
   reason: Str,
   confirmed: Confirmation = Confirmation {},
+  why_higher: WhyHigher? = none,
 ) {
-  spec entry = Entry { stamp, event: :new_limits(limits), note: reason }
-  claim succeeds
-    == old (@schedule.is_ready()
-      and not terms.may_be_a_repairer(@entries, stamp.by)
-      and terms.has_confirmed_for_all(@entries, stamp.by, confirmed)
-      and not reason.is_blank())
+  spec is_raised = old @needs_choice(limits.test_volts)
+  spec kind = if is_raised and why_higher is some(why) {
+    Event.higher_voltage(limits, why)
+  } else {
+    Event.new_limits(limits)
+  }
+
+  spec entry = Entry { stamp, event: kind, note: reason }
+  spec is_allowed = old (@schedule.is_ready()
+    and not terms.may_be_a_repairer(@entries, stamp.by)
+    and terms.has_confirmed_for_all(@entries, stamp.by, confirmed)
+    and not reason.is_blank())
+  claim succeeds == (is_allowed and not (is_raised and why_higher is none))
   claim if succeeds { has_logged(self, old self, entry) } else { identical(self, old self) }
 
   // Every reading is kept, to be judged by the new limits.
@@ -221,11 +237,29 @@ pub fn Cable.correct_limits(
     @limits() == limits and @survey().evidence == (old @survey()).evidence
   }
 
+  // A changed requirement leaves no wire accepted. Any other correction outdates no result, and
+  // brings none back.
+  claim if succeeds {
+    every wire in 0..@schedule.wires.size {
+      if is_raised and why_higher == WhyHigher.requirement_changed {
+        @survey().standing(wire) != :accepted
+      } else {
+        @survey().is_outdated[wire] == (old @survey()).is_outdated[wire]
+      }
+    }
+  }
+
   if not @schedule.is_ready() { fail Refusal.schedule_unready }
   if log.may_have_repaired_any(@entries, stamp.by) { fail Refusal.own_limits }
   if not confirmed.covers(stamp.by, log.repairers(@entries)) { fail Refusal.unconfirmed }
   if reason.is_blank() { fail Refusal.needs_reason }
-  @entries.push(Entry { stamp, event: :new_limits(limits), note: reason })
+  event: Event = if @needs_choice(limits.test_volts) {
+    :higher_voltage(limits, why_higher else fail Refusal.needs_choice)
+  } else {
+    :new_limits(limits)
+  }
+
+  @entries.push(Entry { stamp, event, note: reason })
 }
 
 // A wire that has failed seldom mends itself. Asking why discourages a repair that isn't recorded.
@@ -260,7 +294,10 @@ pub fn Cable.record_test(
   claim if succeeds { has_logged(self, old self, entry) } else { identical(self, old self) }
 
   // It's now that wire's result, and no other wire's.
-  claim if succeeds { @survey().evidence[wire] == :measured(measured) }
+  claim if succeeds {
+    @survey().evidence[wire] == :measured(measured) and not @survey().is_outdated[wire]
+  }
+
   claim every other in 0..@schedule.wires.size {
     other == wire or @survey().evidence[other] == (old @survey()).evidence[other]
   }

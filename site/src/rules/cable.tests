@@ -1,6 +1,9 @@
+import ./diagnosis
+import ./explain
 import ./helpers {
   by, cable_to, found_at, named, retest, schedule_to, sign_as, usual_limits, word_of,
 }
+import ./limits { Volts }
 import ./survey { Standing }
 
 // Ana has found wires 1 and 2 swapped, and Ben has put them right.
@@ -135,6 +138,37 @@ test "a repairer can't correct the limits, even once the repair has been verifie
   var it = each(repaired_swap(), signed_cable())
   longer = Limits { ..usual_limits, length: 510 }
   expect it.correct_limits(longer, by(each("Ben", "Benjamin")), "Measured") fails Refusal.own_limits
+}
+
+fn set_volts(edit it: Cable, test_volts: Volts, why: WhyHigher?) {
+  it.correct_limits(
+    Limits { ..usual_limits, test_volts },
+    by("Cy"),
+    "Asked",
+    confirmed: word_of("Cy", it),
+    why_higher: why,
+  )
+}
+
+test "a higher voltage needs no choice until there's a result" {
+  var it = cable_to("B1")
+  it.record_repair([0], by("Ben"), "Spliced")
+  set_volts(edit it, 1000, none)
+  retest(edit it, 0, found_at("B1"), "Ana")
+  expect set_volts(edit it, 1001, none) fails Refusal.needs_choice
+}
+
+test "an outdated stray still holds a wire, and a later word on the setup brings no result back" {
+  var it = cable_to("B1 B2 B3")
+  for wire, far in ["B1", "B1", "B3"] { it.record_test(wire, found_at(far), by("Ana")) }
+  set_volts(edit it, 1000, :requirement_changed)
+  set_volts(edit it, 2500, :setup_was_wrong)
+  now = it.survey()
+  expect now.standings() == [:reopened, :failed, :reopened] and now.open_wires() == [0, 2]
+  expect explain.detail(now, diagnosis.findings(now)[0])
+    == "It's meant for wire 1, which can't pass until wire 2 can be cleared from it."
+  it.record_test(0, found_at("B1"), by("Ana"))
+  expect it.survey().standings() == [:on_hold, :failed, :reopened]
 }
 
 test "a saved cable reads back, unless it has been edited to break a rule" {

@@ -6,8 +6,14 @@ import ./terms
 
 // Returns the positions of the entries that the certificate tells in full.
 pub fn story(it: Cable) -> List<Size> {
+  // Every fault, repair and retest is told.
   claim every at in 0..it.entries.size {
     if is_fault_repair_or_retest(it, at) { result.has(at) }
+  }
+
+  // So is every result that a changed requirement has outdated.
+  claim every at in 0..it.entries.size {
+    if it.entries[at].event is :test(_) and terms.is_outdated(it.entries, at) { result.has(at) }
   }
 
   // Whatever is left out is on the certificate anyway, as a wire's result or as the signature.
@@ -15,7 +21,7 @@ pub fn story(it: Cable) -> List<Size> {
     result.has(at) or match it.entries[at].event {
       :test(done) => terms.is_current_test(it.entries, at, done.wire)
       :sign_off => at == it.entries.size - 1
-      :repair(_) | :new_limits(_) => false
+      :repair(_) | :new_limits(_) | :higher_voltage(_, _) => false
     }
   }
 
@@ -31,16 +37,18 @@ pub fn story(it: Cable) -> List<Size> {
   told
 }
 
-// A routine entry is a wire's only test, which passed without remark, or the standing signature.
+// A routine entry is a wire's only test, which passed without remark and isn't outdated, or the
+// standing signature.
 fn is_routine(it: Cable, at: Size) -> Bool {
   entry = it.entries[at]
   match entry.event {
     :test(done) => entry.note.is_empty()
       and done.reading.passes(it.schedule.wires[done.wire].far, it.limits_before(at))
+      and at >= log.requirement_start(it.entries)
       and log.latest(it.entries, done.wire) == at
       and log.latest(it.entries[..at], done.wire) is none
     :sign_off => at == it.entries.size - 1
-    :repair(_) | :new_limits(_) => false
+    :repair(_) | :new_limits(_) | :higher_voltage(_, _) => false
   }
 }
 
@@ -52,6 +60,6 @@ spec fn is_fault_repair_or_retest(it: Cable, at: Size) -> Bool {
       it.limits_before(at),
     ) or it.entries[..at].any(earlier => terms.is_about(earlier, done.wire))
     :repair(_) => true
-    :new_limits(_) | :sign_off => false
+    :new_limits(_) | :higher_voltage(_, _) | :sign_off => false
   }
 }

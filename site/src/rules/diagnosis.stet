@@ -179,7 +179,7 @@ fn is_joined(now: Survey, wire: Size, other: Size) -> Bool {
   claim if terms.shows(now, wire, :touching) { result == is_touched_by(now, other, wire) }
 
   measured = now.reading(other) else return now.is_found_at(wire, now.intended(other))
-  measured.found.any(far => now.is_found_at(wire, far)) and now.standing(other) != :accepted
+  measured.found.any(far => now.is_found_at(wire, far)) and now.verdict(other) != :accepted
 }
 
 // Touching wires are bound to leak to each other, so that isn't reported again.

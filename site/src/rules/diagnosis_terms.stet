@@ -154,8 +154,7 @@ pub spec fn are_in_same_row(now: Survey, a: Size, b: Size) -> Bool {
 pub spec fn is_touched_by(now: Survey, wire: Size, other: Size) -> Bool {
   shows(now, other, :touching)
     and if now.evidence[wire] is :measured(measured) {
-      now.standing(wire) != :accepted
-        and any far in measured.found { was_found_at(now, other, far) }
+      now.verdict(wire) != :accepted and any far in measured.found { was_found_at(now, other, far) }
     } else {
       was_found_at(now, other, now.schedule.wires[wire].far)
     }

@@ -5,6 +5,10 @@ import ./survey { Survey }
 import ./terminal { Terminal }
 import ./wording { capitalized, labels, short_number, terminals, wires_named }
 
+// Why a wire with good readings needs a retest, though it hasn't been repaired.
+pub const outdated =
+  "The requirement changed to a higher test voltage, so results from before that can’t pass."
+
 pub fn title(now: Survey, finding: Finding) -> Text {
   (first, count) = (finding.wires[0], finding.wires.size)
   subject = capitalized(wires_named(now.schedule, finding.wires))
@@ -71,7 +75,8 @@ fn crossing_detail(now: Survey, wires: [Size]) -> Text {
 
 fn hold_detail(now: Survey, wires: [Size]) -> Text {
   (held, strays) = (wires_named(now.schedule, wires[..1]), wires_named(now.schedule, wires[1..]))
-  "It's meant for {held}, which is on hold until {strays} can be cleared from it."
+  state = if now.standing(wires[0]) == :on_hold { "is on hold" } else { "can't pass" }
+  "It's meant for {held}, which {state} until {strays} can be cleared from it."
 }
 
 fn all_found(now: Survey, wires: [Size]) -> List<Terminal> {

@@ -55,7 +55,13 @@ pub fn surveyed(far_names: Str, found: [Str]) -> Survey {
 
   last_seen: List<List<Terminal>> =
     found.map(names => if names == "?" { [] } else { found_at(names).found })
-  Survey { schedule: schedule_to(far_names), limits: usual_limits, evidence, last_seen }
+  Survey {
+    schedule: schedule_to(far_names),
+    limits: usual_limits,
+    evidence,
+    last_seen,
+    is_outdated: List.filled(found.size, false),
+  }
 }
 
 pub fn named(name: Str) -> Person { Person.named(name) else panic("that's not a name") }

@@ -4,7 +4,7 @@ import ./cable { Cable }
 import ./diagnosis
 import ./explain
 import ./limits { Limits }
-import ./log { Repair, Stamp, Test }
+import ./log { Repair, Stamp, Test, WhyHigher }
 import ./reading { Reading }
 import ./wording
 
@@ -21,7 +21,7 @@ pub fn line(it: Cable, at: Size) -> Line {
   claim match it.entries[at].event {
     :test(done) => result.kind == if is_pass(it, at, done) { :pass } else { :fault }
     :repair(_) => result.kind == :repair
-    :new_limits(_) => result.kind == :correction
+    :new_limits(_) | :higher_voltage(_, _) => result.kind == :correction
     :sign_off => result.kind == :signature
   }
 
@@ -29,8 +29,9 @@ pub fn line(it: Cable, at: Size) -> Line {
   (kind, title, detail) = match entry.event {
     :test(done) => tell_test(it, at, done)
     :repair(repair) => tell_repair(it, at, repair)
-    :new_limits(limits) =>
-      (:correction, "Limits corrected", "From {told(it.limits_before(at))}. To {told(limits)}.")
+    :new_limits(limits) => (:correction, "Limits corrected", change(it, at, limits))
+    :higher_voltage(limits, why) =>
+      (:correction, "Limits corrected", "{change(it, at, limits)} {statement(why, limits)}")
     :sign_off => (
       :signature,
       if at + 1 < it.entries.size { "Signed, and later reopened" } else { "Signed" },
@@ -75,6 +76,18 @@ fn tell_repair(it: Cable, at: Size, repair: Repair) -> (Kind, Text, Text) {
     "Repaired {wording.wires_named(it.schedule, repair.worked_on)}",
     "{causes}Reopened {wording.wires_named(it.schedule, repair.reopened)}.",
   )
+}
+
+fn change(it: Cable, at: Size, limits: Limits) -> Text {
+  "From {told(it.limits_before(at))}. To {told(limits)}."
+}
+
+fn statement(why: WhyHigher, limits: Limits) -> Text {
+  match why {
+    :setup_was_wrong => "The setup was wrong, and the readings were taken at {limits.test_volts} V."
+    :requirement_changed =>
+      "The requirement has changed to {limits.test_volts} V, so no earlier result can pass."
+  }
 }
 
 fn told(limits: Limits) -> Text {

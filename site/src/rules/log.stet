@@ -12,7 +12,17 @@ pub data Test { wire: Size, reading: Reading }
 // `reopened` has the wires that were worked on, and any others that the work disturbed.
 pub data Repair { worked_on: List<Size>, reopened: List<Size> }
 
-pub type Event = test(Test) | repair(Repair) | new_limits(Limits) | sign_off
+// Earlier readings were taken at the higher voltage if the setup was wrong, and not otherwise.
+pub type WhyHigher = setup_was_wrong | requirement_changed
+
+// `higher_voltage` is a correction that raises the test voltage once there are results. It's a case
+// of its own so that an earlier release turns the cable away, and doesn't pass outdated results.
+pub type Event =
+  | test(Test)
+  | repair(Repair)
+  | new_limits(Limits)
+  | higher_voltage(Limits, WhyHigher)
+  | sign_off
 
 // Who is making an entry, and when.
 pub data Stamp { by: Person, at: Moment }
@@ -31,7 +41,7 @@ pub fn Entry.names_only_wires_below(self, count: Size) -> Bool {
     :test(done) => done.wire < count
     :repair(repair) => repair.reopened.all(wire => wire < count)
       and repair.worked_on.all(wire => repair.reopened.has(wire))
-    :new_limits(_) | :sign_off => true
+    :new_limits(_) | :higher_voltage(_, _) | :sign_off => true
   }
 }
 
@@ -60,7 +70,7 @@ pub fn latest_of_each(entries: [Entry], count: Size) -> List<Size?> {
 
         if wire < count { found[wire] = at }
       }
-      :new_limits(_) | :sign_off => {}
+      :new_limits(_) | :higher_voltage(_, _) | :sign_off => {}
     }
   }
 
@@ -131,8 +141,23 @@ fn authors(entries: [Entry], is_wanted: pure fn(Entry) -> Bool) -> List<Person> 
 
 pub fn limits_after(entries: [Entry], first_limits: Limits) -> Limits {
   position =
-    entries.find_last_where(entry => entry.event is :new_limits(_)) else return first_limits
-  if entries[position].event is :new_limits(changed) { changed } else { first_limits }
+    entries.find_last_where(entry => entry.corrected_limits() is not none) else return first_limits
+  entries[position].corrected_limits() else first_limits
+}
+
+fn Entry.corrected_limits(self) -> Limits? {
+  match @event {
+    :new_limits(changed) | :higher_voltage(changed, _) => changed
+    :test(_) | :repair(_) | :sign_off => none
+  }
+}
+
+// Returns where the requirement last changed to a higher voltage, or 0 if it never has. No result
+// from before there can pass.
+pub fn requirement_start(entries: [Entry]) -> Size {
+  claim every at in 0..entries.size { (at < result) == terms.is_outdated(entries, at) }
+
+  entries.find_last_where(entry => entry.event is :higher_voltage(_, :requirement_changed)) else 0
 }
 
 // Whether nobody has tested a wire after repairing it.

@@ -30,6 +30,23 @@ pub proof fn results_come_from_the_log(it: Cable, count: Size, wire: Size, measu
   claim it.survey_after(it.entries.size) == it.survey()
 }
 
+// A result is outdated just when the requirement has changed since its test.
+pub proof fn outdated_results_come_from_the_log(it: Cable, count: Size, wire: Size, at: Size) {
+  require count <= it.entries.size and wire < it.schedule.wires.size
+  require is_current_test(it.entries[..count], at, wire)
+  claim it.survey_after(count).is_outdated[wire] == terms.is_outdated(it.entries[..count], at)
+}
+
+// Once the requirement has changed to a higher voltage, an accepted wire has passed a test since.
+pub proof fn no_wire_is_accepted_on_an_outdated_result(it: Cable, wire: Size, change: Size) {
+  require wire < it.schedule.wires.size and it.survey().standing(wire) == :accepted
+  require change < it.entries.size
+  require it.entries[change].event is :higher_voltage(_, :requirement_changed)
+  claim any at in change + 1..it.entries.size { is_verified_by(it, wire, at) }
+
+  an_accepted_wire_was_verified(it, wire)
+}
+
 pub proof fn sightings_come_from_the_log(it: Cable, count: Size, wire: Size, far: Terminal) {
   require count <= it.entries.size and wire < it.schedule.wires.size
   claim it.survey_after(count).last_seen[wire].has(far)
@@ -134,7 +151,8 @@ pub proof fn every_signature_was_earned(it: Cable, at: Size) {
   }
 }
 
-// A wire is only failed for its own readings, and only held for another wire on its terminal.
+// A wire is only failed for its own readings, and only held for another wire on its terminal. Good
+// readings only need a retest if they're outdated.
 pub proof fn each_standing_has_its_reason(now: Survey, wire: Size) {
   require wire < now.evidence.size
 
@@ -145,6 +163,7 @@ pub proof fn each_standing_has_its_reason(now: Survey, wire: Size) {
     :untested => now.standing(wire) == :untested
     :reopened => now.standing(wire) == :reopened
     :measured(own) if not reading.is_good(own, far, now.limits) => now.standing(wire) == :failed
+    :measured(_) if now.is_outdated[wire] => now.standing(wire) == :reopened
     :measured(_) => now.standing(wire) == if has_intruder { :on_hold } else { :accepted }
   }
 }
@@ -155,6 +174,7 @@ pub proof fn a_sound_cable_is_complete(it: Survey) {
   require every wire in 0..it.evidence.size {
     it.evidence[wire] is :measured(measured)
       and reading.is_good(measured, it.schedule.wires[wire].far, it.limits)
+      and not it.is_outdated[wire]
   }
 
   claim it.is_complete()

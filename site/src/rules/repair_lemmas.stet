@@ -10,7 +10,13 @@ pub spec fn is_after_repair(after: Survey, before: Survey, worked_on: [Size]) ->
     and after.limits == before.limits
     and every wire in 0..before.evidence.size {
       after.evidence[wire]
-        == if terms.is_touched(before, worked_on, wire) { :reopened } else { before.evidence[wire] }
+          == if terms.is_touched(before, worked_on, wire) {
+            :reopened
+          } else {
+            before.evidence[wire]
+          }
+        and (terms.is_touched(before, worked_on, wire)
+          or after.is_outdated[wire] == before.is_outdated[wire])
     }
 }
 
@@ -30,6 +36,10 @@ pub proof fn only_reopens(
   claim every wire in 0..plan.wires.size {
     after.evidence[wire]
       == if repair.reopened.has(wire) { :reopened } else { before.evidence[wire] }
+  }
+
+  claim every wire in 0..plan.wires.size {
+    repair.reopened.has(wire) or after.is_outdated[wire] == before.is_outdated[wire]
   }
 }
 

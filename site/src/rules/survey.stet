@@ -19,20 +19,28 @@ pub table Standing | label: Str   | counted_as: Str {
 }
 
 // `last_seen` has where each wire was last found. It's taken to be there still, even after its
-// reading has been wiped out, until a test finds it somewhere else.
+// reading has been wiped out, until a test finds it somewhere else. `is_outdated` says
+// whose latest entry is from before the requirement changed to a higher voltage.
 pub data Survey {
   schedule: Schedule,
   limits: Limits,
   evidence: List<Evidence>,
   last_seen: List<List<Terminal>>,
-} where evidence.size == schedule.wires.size and last_seen.size == evidence.size
+  is_outdated: List<Bool>,
+}
+  where evidence.size == schedule.wires.size
+    and last_seen.size == evidence.size
+    and is_outdated.size == evidence.size
 
 pub fn Survey.new(schedule: Schedule, first_limits: Limits, entries: [Entry]) -> Survey {
+  (latest, start) =
+    (log.latest_of_each(entries, schedule.wires.size), log.requirement_start(entries))
   Survey {
     schedule,
     limits: log.limits_after(entries, first_limits),
-    evidence: log.latest_of_each(entries, schedule.wires.size).map(at => evidence_at(entries, at)),
+    evidence: latest.map(at => evidence_at(entries, at)),
     last_seen: List.filled_by(schedule.wires.size, wire => log.last_seen(entries, wire)),
+    is_outdated: latest.map(at => at is some(position) and position < start),
   }
 }
 
@@ -77,6 +85,20 @@ pub fn Survey.standing(self, wire: Size) -> Standing {
   require wire < @evidence.size
   claim never panics
 
+  if @is_good_but_outdated(wire) { :reopened } else { @verdict(wire) }
+}
+
+// Whether a wire's readings are good, but too early to count. One that fails stays failed.
+fn Survey.is_good_but_outdated(self, wire: Size) -> Bool {
+  @is_outdated[wire] and @verdict(wire) is :accepted | :on_hold
+}
+
+// The standing that the readings alone would give. An outdated result still shows where its wire
+// goes, so repairs and the diagnosis go by this.
+pub fn Survey.verdict(self, wire: Size) -> Standing {
+  require wire < @evidence.size
+  claim never panics
+
   match @evidence[wire] {
     :untested => :untested
     :reopened => :reopened
@@ -94,12 +116,18 @@ pub fn Survey.standings(self) -> List<Standing> {
 pub fn Survey.supposing(self, wire: Size, measured: Reading) -> Survey {
   var after = self
   after.evidence[wire] = :measured(measured)
+  after.is_outdated[wire] = false
   after
 }
 
 // Returns the wires that are waiting for a result.
 pub fn Survey.open_wires(self) -> List<Size> {
-  @schedule.positions().filter(wire => @evidence[wire] is :untested | :reopened)
+  @schedule.positions()
+    .filter(wire => @evidence[wire] is :untested | :reopened or @is_good_but_outdated(wire))
+}
+
+pub fn Survey.good_but_outdated(self) -> List<Size> {
+  @schedule.positions().filter(wire => @is_good_but_outdated(wire))
 }
 
 // Returns the first wire from `start` on that's waiting for a result, going round if need be.
@@ -153,7 +181,7 @@ fn Survey.is_freed(self, wire: Size, handled: [Size]) -> Bool {
     == (terms.has_good_reading(self, wire)
       and any other in handled { terms.is_intruder(self, other, wire) })
 
-  handled.any(other => @intrudes(other, wire)) and @standing(wire) == :on_hold
+  handled.any(other => @intrudes(other, wire)) and @verdict(wire) == :on_hold
 }
 
 // Whether two wires have a terminal in common, on paper or in fact. A wire meets itself.

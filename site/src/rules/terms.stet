@@ -12,12 +12,26 @@ import ./terminal { Terminal }
 // The limits in force are those of the last correction, or the first ones if there's been none.
 pub spec fn are_in_force(limits: Limits, first_limits: Limits, entries: [Entry]) -> Bool {
   (limits == first_limits and not has_correction_from(entries, 0)) or any at in 0..entries.size {
-    entries[at].event == :new_limits(limits) and not has_correction_from(entries, at + 1)
+    corrects_to(entries[at], limits) and not has_correction_from(entries, at + 1)
   }
 }
 
 spec fn has_correction_from(entries: [Entry], start: Int) -> Bool {
-  any at in 0..entries.size { at >= start and entries[at].event is :new_limits(_) }
+  any at in 0..entries.size {
+    at >= start and entries[at].event is :new_limits(_) | :higher_voltage(_, _)
+  }
+}
+
+pub spec fn corrects_to(entry: Entry, limits: Limits) -> Bool {
+  entry.event == :new_limits(limits)
+    or (entry.event is :higher_voltage(raised, _) and raised == limits)
+}
+
+// The requirement has changed to a higher voltage since entry `at`, whatever came after that.
+pub spec fn is_outdated(entries: [Entry], at: Size) -> Bool {
+  any later in at + 1..entries.size {
+    entries[later].event is :higher_voltage(_, :requirement_changed)
+  }
 }
 
 pub spec fn has_a_result(entries: [Entry]) -> Bool {
@@ -36,7 +50,7 @@ pub spec fn is_about(entry: Entry, wire: Size) -> Bool {
   match entry.event {
     :test(done) => done.wire == wire
     :repair(repair) => repair.reopened.has(wire)
-    :new_limits(_) | :sign_off => false
+    :new_limits(_) | :higher_voltage(_, _) | :sign_off => false
   }
 }
 
@@ -129,7 +143,7 @@ pub spec fn is_at_arms_length(earlier: [Entry], entry: Entry) -> Bool {
   match entry.event {
     :test(done) => not is_barred(earlier, entry.stamp.by, done.wire)
     :sign_off => not may_be_a_repairer(earlier, entry.stamp.by)
-    :repair(_) | :new_limits(_) => true
+    :repair(_) | :new_limits(_) | :higher_voltage(_, _) => true
   }
 }
 

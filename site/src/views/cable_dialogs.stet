@@ -2,7 +2,7 @@
 import ../rules/cable { Cable, Details }
 import ../rules/confirmation { Confirmation }
 import ../rules/limits { Limits }
-import ../rules/log
+import ../rules/log { WhyHigher }
 import ../store
 import ./cable_fields { DetailsFields, LimitsFields }
 import ./form_dialog { FormDialog }
@@ -33,15 +33,20 @@ pub view LimitsDialog(id: Text, it: Cable, on.close) {
   var name = store.tester(id)
   var confirmed = Confirmation {}
   var reason = ""
+
+  // This is none until a test voltage has been typed.
+  var volts: Int? = none
   var problem: Text? = none
   live repaired_by = log.repairers(it.entries)
 
-  fn save(limits: Limits) {
-    @problem = if limits == it.limits() { none } else { change_to(limits) }
+  fn save(limits: Limits, why_higher: WhyHigher?) {
+    // The form reads more spellings of a number than `to_int` does.
+    @volts = limits.test_volts
+    @problem = if limits == it.limits() { none } else { change_to(limits, why_higher) }
     if @problem is none { on.close() }
   }
 
-  fn change_to(limits: Limits) -> Text? {
+  fn change_to(limits: Limits, why_higher: WhyHigher?) -> Text? {
     if it.entries.is_empty() {
       return store.change(id, saved => saved.set_first_limits(limits))
     }
@@ -49,7 +54,16 @@ pub view LimitsDialog(id: Text, it: Cable, on.close) {
     stamp = store.stamp(@name) else return "Say who is correcting the limits."
     (why, said) = (copy @reason, copy @confirmed)
     focus_if_needed(said, stamp.by, @repaired_by)
-    store.change(id, saved => saved.correct_limits(limits, stamp, why.trim(), confirmed: said))
+    store.change(
+      id,
+      saved => saved.correct_limits(
+        limits,
+        stamp,
+        why.trim(),
+        confirmed: said,
+        why_higher: why_higher,
+      ),
+    )
   }
 
   // allow(unchecked-edit): A field that isn't typed in follows another tab's change.
@@ -60,7 +74,10 @@ pub view LimitsDialog(id: Text, it: Cable, on.close) {
     on.submit={save(form)}
     on.close={on.close()}
   >
-    <LimitsFields limits={it.limits()}/>
+    <LimitsFields limits={it.limits()} on.volts={@volts = value.replace(",", "").trim().to_int()}/>
+    if @volts is some(typed) and it.needs_choice(typed) {
+      <VoltageChoice on.choose={@problem = none}/>
+    }
     if not it.entries.is_empty() {
       <p class="alert warning">
         "Every result will be judged again, and the certificate will show this change."
@@ -89,4 +106,20 @@ pub view LimitsDialog(id: Text, it: Cable, on.close) {
       />
     }
   </FormDialog>
+}
+
+// Neither is picked in advance, since a wrong guess would certify readings at a voltage that they
+// weren't taken at, or throw good ones away.
+view VoltageChoice(on.choose) {
+  <fieldset class="stack" style.gap="0.4rem" on.change={on.choose()}>
+    <legend>"Why is the test voltage going up?"</legend>
+    for why in WhyHigher.all {
+      <label><input type="radio" name="why_higher" value={why.name}/>{choice(why)}</label>
+    }
+  </fieldset>
+}
+
+table choice(why: WhyHigher) -> Str {
+  :setup_was_wrong     => "The setup was wrong, and the readings were taken at the new voltage. The results stand."
+  :requirement_changed => "The requirement has changed. No result so far can pass again."
 }

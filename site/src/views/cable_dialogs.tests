@@ -1,5 +1,8 @@
 import test_tabs { BrowserTab, css }
-import ./helpers { alerts, diagnoses, open_three_wires, record_good, sign, start_correction, tally }
+import ./helpers {
+  alerts, diagnoses, measure, pick, selected, open_three_wires, record_good, sign, start_correction,
+  tally,
+}
 
 with test_tabs
 
@@ -33,7 +36,7 @@ test "once the requirement has changed to a higher voltage, no earlier result pa
   expect results(tab) == ["Retest", "Fail", "Not tested"]
   expect tab.texts(css(".what b"))
     == ["Wire 1 passed", "Wire 2 failed: resistance high", "Limits corrected"]
-  why = "Earlier results can’t pass, since the requirement then changed to a higher test voltage."
+  why = "The requirement changed to a higher test voltage, so results from before that can’t pass."
   expect tab.is_visible("Retest wire 1. {why}")
   tab.click("Test")
   expect tab.texts(css(".retests")) == ["Retest wire 1 {why}"]
@@ -75,4 +78,20 @@ test "if the readings were taken at the higher voltage, they stand, and the cert
 
   correct(tab, "Test voltage", "250")
   expect tab.texts(css(".limits dd"))[4] == "100 MΩ or more at 250 V" and tally(tab) == "3 passed"
+}
+
+test "the form offers each outdated wire afresh, without readings that were typed at the old voltage" {
+  set_time_limit(120s)
+  tab = open_three_wires()
+  record_good(tab, 1)
+  measure(tab, 2)
+  start_correction(tab, "Test voltage", each("1000", "1,000"))
+  tab.click(requirement_changed)
+  tab.click("Save")
+  tab.click("Test")
+  expect selected(tab) == "Wire 1: Retest"
+  measure(tab, 1)
+  expect tab.texts(css(".verdict")) == ["These readings pass."]
+  pick(tab, 2)
+  expect tab.value("To ground") == ""
 }

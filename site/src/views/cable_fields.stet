@@ -25,8 +25,9 @@ pub view DetailsFields(details: Details?) {
   </div>
 }
 
-// A new cable starts with common values, but nobody can guess its length.
-pub view LimitsFields(limits: Limits?) {
+// A new cable starts with common values, but nobody can guess its length. `on.volts` gets the
+// test voltage as it's typed.
+pub view LimitsFields(limits: Limits?, on.volts: Text) {
   <div class="fields">
     <Quantity
       label="Length"
@@ -66,6 +67,7 @@ pub view LimitsFields(limits: Limits?) {
       name="limits.test_volts"
       unit="V"
       first="{limits?.test_volts else 500}"
+      on.input={on.volts(value)}
     />
   </div>
 }
@@ -75,12 +77,12 @@ view Words(label: Str, name: HtmlName, first: Text?, ...input) {
   <div><label>{label} <input name={name} value={first else ""} .../></label></div>
 }
 
-view Quantity(label: Str, name: HtmlName, unit: Str, first: Str) {
+view Quantity(label: Str, name: HtmlName, unit: Str, first: Str, ...input) {
   <div>
     <label>
       {label}
       <span class="input">
-        <input aria-label={label} name={name} required inputmode="decimal" value={first}/>
+        <input aria-label={label} name={name} required inputmode="decimal" value={first} .../>
         <span>{unit}</span>
       </span>
     </label>

@@ -16,6 +16,7 @@ pub view Findings(
   on.check_limits,
 ) {
   live reopened = now.schedule.positions().filter(wire => now.evidence[wire] is :reopened)
+  live outdated = now.good_but_outdated()
 
   <section aria-label="Diagnosis">
     <header>
@@ -33,6 +34,12 @@ pub view Findings(
         on.check_limits={on.check_limits()}
       />
     }
+    if not @outdated.is_empty() {
+      <article class="retests is-reopened">
+        <h3>"Retest {wording.wires_named(now.schedule, @outdated)}"</h3>
+        <p>{explain.outdated}</p>
+      </article>
+    }
     if not @reopened.is_empty() {
       <article class="retests is-reopened">
         <h3>"Retest {wording.wires_named(now.schedule, @reopened)}"</h3>
@@ -43,7 +50,7 @@ pub view Findings(
         <h3>"Every wire has passed"</h3>
         <p><button class="link" on.click={on.done()}>"Go to the certificate"</button></p>
       </article>
-    } else if found.is_empty() {
+    } else if found.is_empty() and @outdated.is_empty() {
       <p class="calm">"No faults so far. When a wire fails, the likely cause appears here."</p>
     }
   </section>

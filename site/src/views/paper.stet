@@ -2,6 +2,7 @@
 import locale
 import ../rules/cable { Cable }
 import ../rules/certificate
+import ../rules/explain
 import ../rules/history { Kind, Line }
 import ../rules/survey { Survey }
 import ../rules/wording
@@ -11,6 +12,7 @@ import ./results_table { ResultsTable }
 
 pub view Paper(it: Cable, now: Survey) {
   live story = certificate.story(it).map(at => history.line(it, at))
+  live outdated = now.good_but_outdated()
 
   <article class="paper light" aria-label="Certificate">
     <header>
@@ -30,6 +32,11 @@ pub view Paper(it: Cable, now: Survey) {
     </div>
     <h3>"Results"</h3>
     <ResultsTable it={it} now={now}/>
+    if not @outdated.is_empty() {
+      <p class="remark">
+        "Retest {wording.wires_named(it.schedule, @outdated)}. {explain.outdated}"
+      </p>
+    }
     for post in it.schedule.shared key wording.post_name(post) {
       <p class="remark">
         "The schedule allows {wording.wires_named(it.schedule, it.schedule.wires_on(post))} to share {wording.post_name(post)}."

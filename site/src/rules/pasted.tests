@@ -27,6 +27,11 @@ test "a ditto mark or an inch mark is part of its circuit, and hides no wire" {
     == ["1 {circuit}", `2 "`, `3 "`, "4 Spare"]
 }
 
+test "a row that's no wire isn't swallowed by the ditto marks around it" {
+  row = each("Earth,E,E", "2,A2,oops")
+  expect wires("1,A1,B1,\"\n{row},\"\n3,A3,B3") fails BadLine { number: 2 }
+}
+
 table Circuit | cell: Str {
   plain       | "Red"
   ditto       | `"`

@@ -1,4 +1,4 @@
-import test_tabs { BrowserTab, css }
+import test_tabs { BrowserTab, css, wait }
 import ./helpers { add_run, alerts, open_new_cable, record, tally }
 
 with test_tabs
@@ -70,4 +70,21 @@ test "a pasted schedule is added whole, or not at all" {
   tab.click("Add these wires")
   expect cells(tab) == "1a A1 B1 Red 1a A2 B2"
   expect alerts(tab) == ["More than one wire is called 1a."] and tab.is_disabled("Start testing")
+}
+
+fn paste(tab: BrowserTab, rows: Str) {
+  tab.click("Paste from a spreadsheet")
+  tab.type("Rows", rows)
+  tab.click("Add these wires")
+}
+
+fn left_out(tab: BrowserTab) -> List<Text> { tab.texts(css(".left-out q")) }
+
+test "a row that's left out as a heading is quoted, and still is a minute later" {
+  set_time_limit(120s)
+  (first, quoted) = each(("Earth, E, E\n", "Earth, E, E"), ("", ""))
+  tab = open_new_cable()
+  paste(tab, "{first}1, A1, B1\n2, A2, B2")
+  wait(1m)
+  expect cells(tab) == "1 A1 B1 2 A2 B2" and left_out(tab).join("\n") == quoted
 }

@@ -63,6 +63,33 @@ test "a paste that's accepted has a wire for each row, whatever quotes its circu
   expect found.map(wire => wire.label) == labels
 }
 
+table Ends   | cells: Str {
+  sound      | "A1,B1"
+  lettered   | "E,E"
+  slip       | "A1,oops"
+  same_above | `",E`
+}
+
+type Few = List<(Ends, Circuit)?> where it.size <= 5
+
+test "every row that isn't blank becomes a wire, is refused, or is quoted" (drawn: Few) {
+  separator = each(",", "\t")
+  var text = "", labels = List<Text>()
+  for row in drawn {
+    (ends, circuit) = row else {
+      text.add("\n")
+      continue
+    }
+
+    label = "<{"x".repeat(labels.size + 1)}>"
+    text.add([label, ends.cells.replace(",", separator), "{circuit.cell}\n"].join(separator))
+    labels.push(label)
+  }
+
+  found = wires(text) catch _ { return }
+  for label in labels { expect found.any(wire => wire.label == label) }
+}
+
 test "any text can be pasted" (text: Text) {
   _ = wires(text) catch _ { return }
 }

@@ -11,8 +11,13 @@ import ./rules/person { Person }
 data Testers { names: Map<Text, Text> = Map() }
 Testers is Json
 
+// The pasted rows that were left out as headings, and haven't been dismissed, by the cable's id.
+data Headings { rows: Map<Text, List<Text>> = Map() }
+Headings is Json
+
 live saved = storage.records<Cable>("cables")
 live testers = storage.slot("testers", Testers {})
+live left_out = storage.slot("headings", Headings {})
 
 // What each cable's tester has confirmed, which lasts until a reload or a change of name.
 var confirmations = Map<Text, Confirmation>()
@@ -32,6 +37,7 @@ pub fn add(take it: Cable) -> Text {
 pub fn remove(id: Str) {
   @saved.remove(id)
   @testers.change(it => _ = it.names.swap_remove(id))
+  @left_out.change(it => _ = it.rows.swap_remove(id))
 }
 
 // Makes a change to the newest copy of a cable, and returns the reason if it's refused.
@@ -61,5 +67,18 @@ pub fn set_tester(id: Str, name: Str) {
 pub fn confirmation(id: Str) -> Confirmation { @confirmations.get(id) else Confirmation {} }
 
 pub fn set_confirmation(id: Str, take confirmed: Confirmation) { @confirmations[id] = confirmed }
+
+pub fn headings(id: Str) -> List<Text> { @left_out.value.rows.get(id) else [] }
+
+pub fn add_heading(id: Str, row: Str) {
+  @left_out.change(it => {
+    edit rows = it.rows.get_or_insert(id, [])
+    if not rows.has(row) { rows.push(row) }
+  })
+}
+
+pub fn dismiss_heading(id: Str, row: Str) {
+  @left_out.change(it => it.rows.get_or_insert(id, []).retain(other => other != row))
+}
 
 pub fn stamp(name: Str) -> Stamp? { Stamp { by: try Person.named(name), at: Clock.now() } }

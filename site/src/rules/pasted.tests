@@ -1,5 +1,7 @@
 import ./helpers { at }
 
+fn wires(text: Str) -> List<Wire> { parse(text).wires }
+
 test "cells may be separated by tabs or commas, under a heading or not" {
   text = each(
     "1a\tA1\tB1\tRed, upper\n1b\ta2\tb2\n",
@@ -30,6 +32,12 @@ test "a ditto mark or an inch mark is part of its circuit, and hides no wire" {
 test "a row that's no wire isn't swallowed by the ditto marks around it" {
   row = each("Earth,E,E", "2,A2,oops")
   expect wires("1,A1,B1,\"\n{row},\"\n3,A3,B3") fails BadLine { number: 2 }
+}
+
+test "a heading or a circuit may still take two lines, with more columns after it" {
+  found = parse("\"Wire\nname\"\tFrom\tTo\t\n1\tA1\tB1\t\"Red\nupper\"\tCase\tTop\n2\tA2\tB2")
+  expect found.heading == "Wire\nname, From, To"
+  expect found.wires.map(wire => wire.circuit) == ["Red\nupper, Case, Top", ""]
 }
 
 table Circuit | cell: Str {
@@ -86,8 +94,10 @@ test "every row that isn't blank becomes a wire, is refused, or is quoted" (draw
     labels.push(label)
   }
 
-  found = wires(text) catch _ { return }
-  for label in labels { expect found.any(wire => wire.label == label) }
+  found = parse(text) catch _ { return }
+  for label in labels {
+    expect found.wires.any(wire => wire.label == label) or (found.heading else "").contains(label)
+  }
 }
 
 test "any text can be pasted" (text: Text) {

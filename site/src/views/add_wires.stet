@@ -11,7 +11,8 @@ fn next_terminal(wires: [Wire], end: End, otherwise: Str) -> Text {
   last.post(end).terminal.along(1)?.name() else ""
 }
 
-pub view AddWires(plan: Schedule, on.add: List<Wire>) {
+// `on.leave_out` gets a pasted row that was taken for a heading.
+pub view AddWires(plan: Schedule, on.add: List<Wire>, on.leave_out: Text) {
   var count = if plan.wires.is_empty() { "12" } else { "1" }
   var near = next_terminal(plan.wires, :near, "A1")
   var far = next_terminal(plan.wires, :far, "B1")
@@ -45,7 +46,8 @@ pub view AddWires(plan: Schedule, on.add: List<Wire>) {
     <PasteDialog
       on.add={
         @is_pasting = false
-        on.add(value)
+        if value.heading is some(row) { on.leave_out(row) }
+        on.add(value.wires)
       }
       on.close={@is_pasting = false}
     />

@@ -1,19 +1,23 @@
 // Adds wires from rows that were copied out of a spreadsheet.
-import ../rules/pasted
-import ../rules/schedule { Wire }
+import ../rules/pasted { Paste }
 import ./form_dialog { FormDialog }
 
-pub view PasteDialog(on.add: List<Wire>, on.close) {
+pub view PasteDialog(on.add: Paste, on.close) {
   var text = ""
   var problem: Text? = none
 
   fn add() {
-    wires = pasted.wires(@text) catch line {
+    found = pasted.parse(@text) catch line {
       @problem = "Line {line.number} needs a wire, a near terminal and a far terminal."
       return
     }
 
-    if wires.is_empty() { @problem = "There are no wires in that." } else { on.add(wires) }
+    if not found.wires.is_empty() { return on.add(found) }
+    @problem = if found.heading is some(row) {
+      "There are no wires in that. “{row}” was taken for a heading."
+    } else {
+      "There are no wires in that."
+    }
   }
 
   <FormDialog

@@ -87,7 +87,14 @@ pub view ScheduleEditor(id: Text, it: Cable, on.done) {
       }
     </header>
     if @is_open {
-      <AddWires plan={@plan} on.add={save(@plan.with_wires(@plan.wires + value))}/>
+      <AddWires
+        plan={@plan}
+        on.add={save(@plan.with_wires(@plan.wires + value))}
+        on.leave_out={store.add_heading(id, value)}
+      />
+      for row in store.headings(id) key row {
+        <Heading row={row} on.dismiss={store.dismiss_heading(id, row)}/>
+      }
     }
     <ScheduleChecks plan={@plan} is_open={@is_open} on.change={save(value)}/>
     <grid.Grid
@@ -105,4 +112,14 @@ pub view ScheduleEditor(id: Text, it: Cable, on.done) {
       }
     </small>
   </section>
+}
+
+view Heading(row: Str, on.dismiss) {
+  <p class="alert warning left-out" role="alert">
+    <span>
+      <q>{row}</q>
+      " has no digits, so it was taken for a heading and left out. If it’s a wire, add it with numbered terminals."
+    </span>
+    <button class="small" aria-label="Dismiss “{row}”" on.click={on.dismiss()}>"Dismiss"</button>
+  </p>
 }

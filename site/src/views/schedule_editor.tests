@@ -88,3 +88,30 @@ test "a row that's left out as a heading is quoted, and still is a minute later"
   wait(1m)
   expect cells(tab) == "1 A1 B1 2 A2 B2" and left_out(tab).join("\n") == quoted
 }
+
+test "each quoted row stays until it's dismissed or there's a result, even over a reload" {
+  set_time_limit(120s)
+  tab = open_new_cable()
+  for rows in ["Earth, E, E\n1, A1, B1", "Screen\tS\tS\n2\tA2\tB2", "3, A3, B3"] {
+    paste(tab, rows)
+  }
+
+  tab.click("History")
+  tab.click("Setup")
+  tab.reload()
+  expect left_out(tab) == ["Earth, E, E", "Screen, S, S"]
+  tab.click("Dismiss “Screen, S, S”")
+  expect left_out(tab) == ["Earth, E, E"]
+
+  tab.click("Start testing")
+  tab.type("Tested by", "Ana Ruiz")
+  record(tab, "1", ohms: "6")
+  tab.click("Setup")
+  expect left_out(tab).is_empty()
+}
+
+test "a paste that's only a heading is refused, and quoted" {
+  tab = open_new_cable()
+  paste(tab, "Earth, E, E")
+  expect alerts(tab) == ["There are no wires in that. “Earth, E, E” was taken for a heading."]
+}

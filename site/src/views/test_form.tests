@@ -1,5 +1,8 @@
 import test_tabs { css }
-import ./helpers { alerts, diagnoses, fill, open_practice, pick, record, selected, tally }
+import ./helpers {
+  alerts, diagnoses, fill, measure, open_practice, open_three_wires, pick, record, record_good,
+  selected, start_correction, tally,
+}
 
 with test_tabs
 
@@ -96,4 +99,34 @@ test "the form goes on down the cable before it returns to a wire that was skipp
   expect selected(tab) == "Wire 14: Not tested"
   record(tab, "D1")
   expect selected(tab) == "Wire 3: Not tested"
+}
+
+const needs_higher_range =
+  "A > reading that's under the limit shows nothing. A higher range is needed."
+
+test "a meter's short range is refused, or explained as that, and only a real leak is called one" {
+  set_time_limit(120s)
+  tab = open_three_wires()
+  for (to_ground, to_wires) in [(">20", ">999"), (">999", ">99.99")] {
+    measure(tab, 1, to_ground: to_ground, to_wires: to_wires)
+    expect tab.texts(css(".verdict")) == [needs_higher_range]
+    tab.click("Record result")
+    expect tally(tab) == "3 not tested" and alerts(tab) == [needs_higher_range]
+  }
+
+  measure(tab, 1, to_ground: ">100", to_wires: ">100")
+  tab.click("Record result")
+  measure(tab, 2, to_ground: "20")
+  tab.click("Record result")
+  record_good(tab, 3)
+  expect tally(tab) == "2 passed, 1 failed" and diagnoses(tab) == ["Wire 2 leaks to ground"]
+
+  start_correction(tab, "Least insulation", "2000")
+  tab.click("Save")
+  tab.click("Test")
+  expect tally(tab) == "3 failed"
+  expect diagnoses(tab)
+    == ["Wires 1, 2 and 3 are out of the meter’s range", "Wire 2 leaks to ground"]
+  expect tab.texts(css(".mark")) == ["range", "leak", "range", "range"]
+  expect tab.count(css(".finding button")) == 1
 }

@@ -56,6 +56,12 @@ pub type Cable {
       @entries.last() is some(last) and last.event is not :new_limits(_)
     }
   }
+  // No new result rests on a range that's too short to judge it.
+  claim every method except [catch_up] {
+    every entry in @entries[old @entries.size..] {
+      if entry.event is :test(done) { not terms.has_short_range(done.reading, old @limits()) }
+    }
+  }
   // A signature stays with the details that were signed for.
   claim every method {
     if log.signer(old @entries) is not none and @entries.size == old @entries.size {

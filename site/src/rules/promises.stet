@@ -1,6 +1,7 @@
 // What someone who relies on a certificate has to be able to count on. These claims are worded from
 // the brief, and hold for every Cable, however it was made or loaded.
 import ./cable { Cable }
+import ./limits { Limits }
 import ./log { Test }
 import ./reading { Reading }
 import ./repair_lemmas
@@ -192,4 +193,13 @@ pub proof fn a_sound_schedule_can_be_tested(plan: Schedule) {
   }
 
   claim plan.is_ready()
+}
+
+// A leak is only reported on a value that the meter measured, and not on the end of its range.
+pub proof fn a_leak_was_measured(measured: Reading, far: Terminal, limits: Limits) {
+  claim measured.faults(far, limits).has(:leaks_to_ground)
+    == (not measured.to_ground.is_off_scale
+      and measured.to_ground.megohms < limits.least_insulation)
+  claim measured.faults(far, limits).has(:leaks_to_wires)
+    == (not measured.to_wires.is_off_scale and measured.to_wires.megohms < limits.least_insulation)
 }

@@ -5,7 +5,7 @@ import ./confirmation { Confirmation }
 import ./limits { Limits }
 import ./log { Entry }
 import ./person { Person }
-import ./reading { Fault }
+import ./reading { Fault, Reading }
 import ./survey { Survey }
 import ./terminal { Terminal }
 
@@ -145,6 +145,12 @@ pub spec fn is_at_arms_length(earlier: [Entry], entry: Entry) -> Bool {
     :sign_off => not may_be_a_repairer(earlier, entry.stamp.by)
     :repair(_) | :new_limits(_) | :higher_voltage(_, _) => true
   }
+}
+
+// The meter's range ended below the limit, to ground or to the other wires.
+pub spec fn has_short_range(measured: Reading, limits: Limits) -> Bool {
+  (measured.to_ground.is_off_scale and measured.to_ground.megohms < limits.least_insulation)
+    or (measured.to_wires.is_off_scale and measured.to_wires.megohms < limits.least_insulation)
 }
 
 // Whether a wire's current reading shows this fault.

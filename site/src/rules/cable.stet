@@ -96,6 +96,7 @@ pub table Refusal  | message: Str {
   own_limits       | "Whoever made a repair can't correct the limits. Hand over to someone else."
   unconfirmed      | "Confirm that you're none of the repairers."
   needs_choice     | "Choose why the test voltage is going up."
+  short_range      | "A > reading that's under the limit shows nothing. A higher range is needed."
   no_account       | "Say what was done."
   needs_reason     | "Add a note that says why."
   incomplete       | "Every wire has to pass before the certificate is signed."
@@ -294,6 +295,7 @@ pub fn Cable.record_test(
     and wire < @schedule.wires.size
     and not terms.is_barred(@entries, stamp.by, wire)
     and terms.has_confirmed_for(@entries, stamp.by, confirmed, wire)
+    and not terms.has_short_range(measured, @limits())
     and not (note.is_blank() and @needs_reason(wire, measured)))
   claim succeeds == is_allowed
   spec entry = Entry { stamp, event: :test(Test { wire, reading: measured }), note }
@@ -312,6 +314,7 @@ pub fn Cable.record_test(
   if wire >= @schedule.wires.size { fail Refusal.no_such_wire }
   if log.may_have_repaired(@entries, stamp.by, wire) { fail Refusal.own_repair }
   if not confirmed.covers(stamp.by, log.repairers_of(@entries, [wire])) { fail Refusal.unconfirmed }
+  if measured.has_short_range(@limits()) { fail Refusal.short_range }
   if note.is_blank() and @needs_reason(wire, measured) { fail Refusal.needs_reason }
   @entries.push(Entry { stamp, event: :test(Test { wire, reading: measured }), note })
 }

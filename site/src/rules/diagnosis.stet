@@ -25,6 +25,7 @@ pub type Cause =
   | low_resistance
   | leaks_to_ground
   | leaks_to_wires
+  | out_of_range
 
 pub data Finding { cause: Cause, wires: List<Size> }
 
@@ -53,6 +54,10 @@ pub fn findings(now: Survey) -> List<Finding> {
     if terms.shows(now, wire, :leaks_to_ground) { is_named(result, wire, :leaks_to_ground) }
   }
 
+  claim every wire in 0..now.evidence.size {
+    if terms.shows(now, wire, :out_of_range) { is_named(result, wire, :out_of_range) }
+  }
+
   touches = touching_groups(now)
   var found = placement.findings(now, touches)
   add(edit found, touches)
@@ -60,6 +65,7 @@ pub fn findings(now: Survey) -> List<Finding> {
   add(edit found, resistance_findings(now))
   add(edit found, one_for_each(wires_with(now, :leaks_to_ground), :leaks_to_ground))
   add(edit found, leaks_between_wires(now, touches))
+  add(edit found, short_ranges(now))
   found
 }
 
@@ -191,6 +197,17 @@ fn leaks_between_wires(now: Survey, touches: [Finding]) -> List<Finding> {
 
   wires = wires_with(now, :leaks_to_wires).filter(wire => not involves(touches, wire))
   if wires.is_empty() { [] } else { [Finding { cause: :leaks_to_wires, wires }] }
+}
+
+// The meter is to blame and not the wires, so they're reported together.
+fn short_ranges(now: Survey) -> List<Finding> {
+  claim are_borne_out(now, result)
+  claim every wire in 0..now.evidence.size {
+    if terms.shows(now, wire, :out_of_range) { is_named(result, wire, :out_of_range) }
+  }
+
+  wires = wires_with(now, :out_of_range)
+  if wires.is_empty() { [] } else { [Finding { cause: :out_of_range, wires }] }
 }
 
 // Touching wires carry the current side by side, so their resistance says little.

@@ -82,6 +82,7 @@ pub spec fn is_borne_out(now: Survey, finding: Finding) -> Bool {
     :low_resistance => every wire in wires { shows(now, wire, :low_resistance) }
     :leaks_to_ground => every wire in wires { shows(now, wire, :leaks_to_ground) }
     :leaks_to_wires => every wire in wires { shows(now, wire, :leaks_to_wires) }
+    :out_of_range => every wire in wires { shows(now, wire, :out_of_range) }
   }
 }
 

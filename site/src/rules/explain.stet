@@ -27,6 +27,8 @@ pub fn title(now: Survey, finding: Finding) -> Text {
     :leaks_to_ground => "{subject} leaks to ground"
     :leaks_to_wires if count == 1 => "{subject} leaks to another wire"
     :leaks_to_wires => "{subject} leak to other wires"
+    :out_of_range if count == 1 => "{subject} is out of the meter’s range"
+    :out_of_range => "{subject} are out of the meter’s range"
   }
 }
 
@@ -45,6 +47,7 @@ pub fn detail(now: Survey, finding: Finding) -> Text {
     :low_resistance => "{resistance_detail(now, first)} Look for a link that was left in."
     :leaks_to_ground => "{below_limit(now)} Look for water or a nick in the sheath."
     :leaks_to_wires => "{below_limit(now)} Wires may be touching through damaged insulation."
+    :out_of_range => "The range ended under the limit of {short_number(now.limits.least_insulation)} MΩ, so it can’t show a pass. Test again on a higher range."
   }
 }
 
@@ -60,6 +63,7 @@ pub table remedy(cause: Cause) -> Str {
   :high_resistance                    => "Cleaned and remade the joint"
   :low_resistance                     => "Removed the second path"
   :leaks_to_ground or :leaks_to_wires => "Dried and restored the insulation"
+  :out_of_range                       => ""
 }
 
 // A shared terminal has more wires on it than any one finding does.

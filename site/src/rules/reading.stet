@@ -25,6 +25,7 @@ pub table Fault   | label: Str {
   low_resistance  | "Resistance low"
   leaks_to_ground | "Leaks to ground"
   leaks_to_wires  | "Leaks to other wires"
+  out_of_range    | "Out of the meter’s range"
 }
 
 pub fn Reading.has_fault(self, fault: Fault, intended: Terminal, limits: Limits) -> Bool {
@@ -34,9 +35,19 @@ pub fn Reading.has_fault(self, fault: Fault, intended: Terminal, limits: Limits)
     :touching => @found.size > 1
     :high_resistance => @resistance is some(ohms) and ohms > limits.band().high
     :low_resistance => @resistance is some(ohms) and ohms < limits.band().low
-    :leaks_to_ground => @to_ground.megohms < limits.least_insulation
-    :leaks_to_wires => @to_wires.megohms < limits.least_insulation
+    :leaks_to_ground => @to_ground.leaks(limits)
+    :leaks_to_wires => @to_wires.leaks(limits)
+    :out_of_range => @has_short_range(limits)
   }
+}
+
+fn Insulation.leaks(self, limits: Limits) -> Bool {
+  not @is_off_scale and @megohms < limits.least_insulation
+}
+
+// A meter whose range ends below the limit can show neither a pass nor a leak.
+pub fn Reading.has_short_range(self, limits: Limits) -> Bool {
+  [@to_ground, @to_wires].any(it => it.is_off_scale and it.megohms < limits.least_insulation)
 }
 
 pub fn Reading.faults(self, intended: Terminal, limits: Limits) -> List<Fault> {

@@ -21,5 +21,5 @@ test "a reading that's on a limit passes, and one just past it doesn't" {
 
 test "a meter whose scale ends below the limit can't show a pass" {
   to_ground = Insulation { megohms: 50, is_off_scale: true }
-  expect faults_of(Reading { ..found_at("B1"), to_ground }) == [:leaks_to_ground]
+  expect faults_of(Reading { ..found_at("B1"), to_ground }) == [:out_of_range]
 }

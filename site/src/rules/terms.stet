@@ -162,8 +162,11 @@ pub spec fn shows(now: Survey, wire: Size, fault: Fault) -> Bool {
     :touching => measured.found.size > 1
     :high_resistance => measured.resistance is some(ohms) and ohms > now.limits.band().high
     :low_resistance => measured.resistance is some(ohms) and ohms < now.limits.band().low
-    :leaks_to_ground => measured.to_ground.megohms < now.limits.least_insulation
-    :leaks_to_wires => measured.to_wires.megohms < now.limits.least_insulation
+    :leaks_to_ground => not measured.to_ground.is_off_scale
+      and measured.to_ground.megohms < now.limits.least_insulation
+    :leaks_to_wires =>
+      not measured.to_wires.is_off_scale and measured.to_wires.megohms < now.limits.least_insulation
+    :out_of_range => has_short_range(measured, now.limits)
   }
 }
 

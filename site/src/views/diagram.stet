@@ -123,6 +123,9 @@ view FaultMark(fault: Fault) {
     :leaks_to_wires => <span class="mark">
       <Icon name={icons.zap}/><span class="word">"leak"</span>
     </span>
+    :out_of_range => <span class="mark">
+      <Icon name={icons.gauge}/><span class="word">"range"</span>
+    </span>
     :misplaced | :touching => {}
   }
 }

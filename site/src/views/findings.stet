@@ -74,7 +74,7 @@ view FindingCard(
     <h3>{@title}</h3>
     if finding.cause is :wrong_length(_) {
       <button class="small" on.click={on.check_limits()}><Icon name={icons.ruler}/>"Check"</button>
-    } else {
+    } else if finding.cause != :out_of_range {
       <button class="small" aria-label="Repair: {@title}" on.click={on.repair(@proposal)}>
         <Icon name={icons.wrench}/>"Repair"
       </button>

@@ -1,7 +1,7 @@
 // The form for one wire's readings. It gives its verdict before anything is recorded.
 import icons { Icon }
 import ../drafts
-import ../rules/cable { Cable }
+import ../rules/cable { Cable, Refusal }
 import ../rules/log
 import ../rules/practice
 import ../rules/reading { Reading }
@@ -104,6 +104,7 @@ view Verdict(now: Survey, wire: Size, measured: Reading?) {
   <p class="verdict is-{@standing.name}" role="status">
     match @standing {
       :untested | :reopened => "Enter all four to see the verdict."
+      :failed if @after.faults(wire).has(:out_of_range) => "{Refusal.short_range.message}"
       :failed => "These readings fail: {wording.faults(@after.faults(wire))}."
       :on_hold => "These readings pass, but another wire is on this terminal too."
       :accepted => "These readings pass."

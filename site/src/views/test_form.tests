@@ -127,6 +127,8 @@ test "a meter's short range is refused, or explained as that, and only a real le
   expect tally(tab) == "3 failed"
   expect diagnoses(tab)
     == ["Wires 1, 2 and 3 are out of the meter’s range", "Wire 2 leaks to ground"]
-  expect tab.texts(css(".mark")) == ["range", "leak", "range", "range"]
+
+  // A wire that has two marks shows only their icons.
+  expect tab.texts(css(".mark")) == ["range", "", "", "range"]
   expect tab.count(css(".finding button")) == 1
 }

@@ -184,3 +184,19 @@ test "a certificate whose corrections could no longer be entered still opens as 
   expect tally(tab) == "3 passed" and tab.texts(css(".seal")) == ["Certified"]
   expect tab.texts(css(".limits dd"))[3..] == ["4.80 to 15.20 Ω", "100 MΩ or more at 1000 V"]
 }
+
+// The last release that took all four readings at once wrote these, each after three good results.
+const signed_in_one_pass: [u8] = embed "../rules/golden/signed_in_one_pass.cable.json"
+const raised_after_one_pass: [u8] = embed "../rules/golden/raised_after_one_pass.cable.json"
+
+test "cables from before there were two passes open with the verdicts that they had" {
+  set_time_limit(120s)
+  tab = open_tab("/")
+  open_file(tab, signed_in_one_pass.utf8_lossy())
+  tab.click("Certificate")
+  expect tally(tab) == "3 passed" and tab.texts(css(".seal")) == ["Certified"]
+  expect download(tab).bytes == signed_in_one_pass
+
+  open_file(tab, raised_after_one_pass.utf8_lossy())
+  expect tally(tab) == "3 to retest"
+}

@@ -11,6 +11,7 @@
 
 /* A wire's standing has the colors of a signal's aspects. */
 .is-untested { --tone: light-dark(#5d6d79, #8da0ae) }
+.is-part_tested { --tone: light-dark(#0b6aa8, #6cc4ff) }
 .is-reopened { --tone: var(--amber) }
 .is-on_hold { --tone: light-dark(#6b46c1, #c3a6ff) }
 .is-failed { --tone: var(--red) }

@@ -59,7 +59,9 @@ pub type Cable {
   // No new result rests on a range that's too short to judge it.
   claim every method except [catch_up] {
     every entry in @entries[old @entries.size..] {
-      if entry.event is :test(done) { not terms.has_short_range(done.reading, old @limits()) }
+      if entry.event is :test(done) {
+        not terms.has_short_range(done.reading.insulation(), old @limits())
+      }
     }
   }
   // A signature stays with the details that were signed for.
@@ -275,8 +277,8 @@ pub fn Cable.needs_reason(self, wire: Size, measured: Reading) -> Bool {
 
   spec far = @schedule.wires[wire].far
   claim result
-    == (@survey().evidence[wire] is :measured(last)
-      and not reading.is_good(last, far, @limits())
+    == ((terms.has_failed(@survey(), wire, :continuity)
+        or terms.has_failed(@survey(), wire, :insulation))
       and reading.is_good(measured, far, @limits()))
 
   now = @survey()
@@ -295,7 +297,7 @@ pub fn Cable.record_test(
     and wire < @schedule.wires.size
     and not terms.is_barred(@entries, stamp.by, wire)
     and terms.has_confirmed_for(@entries, stamp.by, confirmed, wire)
-    and not terms.has_short_range(measured, @limits())
+    and not terms.has_short_range(measured.insulation(), @limits())
     and not (note.is_blank() and @needs_reason(wire, measured)))
   claim succeeds == is_allowed
   spec entry = Entry { stamp, event: :test(Test { wire, reading: measured }), note }
@@ -303,7 +305,9 @@ pub fn Cable.record_test(
 
   // It's now that wire's result, and no other wire's.
   claim if succeeds {
-    @survey().evidence[wire] == :measured(measured) and not @survey().is_outdated[wire]
+    @survey().continuity(wire) == measured.continuity()
+      and @survey().insulation(wire) == measured.insulation()
+      and not @survey().is_outdated[wire]
   }
 
   claim every other in 0..@schedule.wires.size {
@@ -314,7 +318,7 @@ pub fn Cable.record_test(
   if wire >= @schedule.wires.size { fail Refusal.no_such_wire }
   if log.may_have_repaired(@entries, stamp.by, wire) { fail Refusal.own_repair }
   if not confirmed.covers(stamp.by, log.repairers_of(@entries, [wire])) { fail Refusal.unconfirmed }
-  if measured.has_short_range(@limits()) { fail Refusal.short_range }
+  if measured.insulation().has_short_range(@limits()) { fail Refusal.short_range }
   if note.is_blank() and @needs_reason(wire, measured) { fail Refusal.needs_reason }
   @entries.push(Entry { stamp, event: :test(Test { wire, reading: measured }), note })
 }

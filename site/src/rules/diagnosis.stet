@@ -177,15 +177,16 @@ spec fn are_groups(now: Survey, groups: [Finding]) -> Bool {
   every group in groups { group.cause == :touching and is_borne_out(now, group) }
 }
 
-// A wire that hasn't been measured is taken to be where the schedule has it. One that has passed
+// A wire that has no continuity result is taken to be where the schedule has it. One that's good
 // on a shared terminal isn't to blame for its neighbor.
 fn is_joined(now: Survey, wire: Size, other: Size) -> Bool {
   require wire < now.evidence.size and other < now.evidence.size
   claim if other == wire and terms.shows(now, wire, :touching) { result }
   claim if terms.shows(now, wire, :touching) { result == is_touched_by(now, other, wire) }
 
-  measured = now.reading(other) else return now.is_found_at(wire, now.intended(other))
-  measured.found.any(far => now.is_found_at(wire, far)) and now.verdict(other) != :accepted
+  measured = now.continuity(other) else return now.is_found_at(wire, now.intended(other))
+  measured.found.any(far => now.is_found_at(wire, far))
+    and (not now.is_good(other) or now.is_held(other))
 }
 
 // Touching wires are bound to leak to each other, so that isn't reported again.
@@ -219,10 +220,10 @@ fn resistance_findings(now: Survey) -> List<Finding> {
     }
   }
 
-  apart = now.schedule.positions().filter(wire => now.reading(wire)?.found.size == 1)
+  apart = now.schedule.positions().filter(wire => now.continuity(wire)?.found.size == 1)
   high = wires_with(now, :high_resistance).filter(wire => apart.has(wire))
   low = wires_with(now, :low_resistance).filter(wire => apart.has(wire))
-  readings = apart.filter_map(wire => (try now.reading(wire)).resistance)
+  readings = apart.filter_map(wire => (try now.continuity(wire)).resistance)
 
   if (high == apart or low == apart) and length_that_suits(readings, now.limits) is some(length) {
     return [Finding { cause: :wrong_length(length), wires: apart }]

@@ -1,5 +1,7 @@
-import ./helpers { found_at, surveyed }
+import ./helpers { evidence_of, found_at, surveyed, usual_limits, without_insulation }
 import ./reading { Reading }
+
+const longer = Limits { ..usual_limits, length: 900 }
 
 fn finding(cause: Cause, wires: List<Size>) -> Finding { Finding { cause, wires } }
 
@@ -10,7 +12,7 @@ fn in_row(found: [Str]) -> List<Finding> {
 
 fn from_readings(readings: [Reading]) -> List<Finding> {
   var now = surveyed("B1 B2 B3", ["?", "?", "?"])
-  for wire, measured in readings { now.evidence[wire] = :measured(measured) }
+  for wire, measured in readings { now.evidence[wire] = evidence_of(measured) }
   findings(now)
 }
 
@@ -86,6 +88,26 @@ test "the length is doubted only if three or more wires agree, and none passes" 
   expect from_readings([found_at("B1", ohms: 5)]) == [finding(:low_resistance, [0])]
 }
 
+test "continuity alone gives the same findings as it does with good insulation" {
+  now = each(
+    surveyed("B1 B2 B3", ["B2", "B1", ""]),
+    surveyed("B1 B2 B3", ["B2", "B3", "B4"]),
+    surveyed("B1 B2 B3", ["B1", "B1", "B3 B4"]),
+    surveyed("B1 B1", ["B1", "B1 B2"]),
+    Survey { ..surveyed("B1 B2", ["B1", "B2"]), limits: longer },
+    Survey { ..surveyed("B1 B2 B3", ["B1", "B2", "B3"]), limits: longer },
+  )
+  expect not findings(now).is_empty() and findings(without_insulation(now)) == findings(now)
+}
+
+test "insulation alone shows leaks, and nothing about where a wire goes" {
+  var now = surveyed("B1 B2 B3", ["?", "?", "B1"])
+  now.evidence[0].insulation = evidence_of(found_at("B1")).insulation
+  now.evidence[1].insulation = evidence_of(found_at("B2", to_ground: 2, to_wires: 2)).insulation
+  expect findings(now)
+    == [finding(:misplaced, [2]), finding(:leaks_to_ground, [1]), finding(:leaks_to_wires, [1])]
+}
+
 type Few = Int where 1 <= it <= 5
 
 // These have few terminals, so that the wires often land on each other's.
@@ -98,7 +120,7 @@ test "each wire that isn't passing is explained, and none that passes is blamed"
     numbers = Set.of(found else continue)
     names = [1, 2, 3, 4, 5].filter(number => numbers.has(number)).map(number => "B{number}")
     now.evidence[wire] =
-      :measured(found_at(names.join(" "), ohms: if ohms < 100 { 10 } else { ohms }))
+      evidence_of(found_at(names.join(" "), ohms: if ohms < 100 { 10 } else { ohms }))
   }
 
   found = findings(now)

@@ -67,7 +67,7 @@ pub spec fn is_borne_out(now: Survey, finding: Finding) -> Bool {
     :shifted(steps, is_whole_row) =>
       is_shift(now, wires, steps) and is_whole_row == is_row(now, wires)
     :doubled => wires.size > 1
-      and terms.has_good_reading(now, wires[0])
+      and terms.is_good(now, wires[0])
       and every at in 1..wires.size { terms.is_intruder(now, wires[at], wires[0]) }
     :misplaced => every wire in wires { is_stray(now, wire) }
     :touching => every wire in wires {
@@ -120,7 +120,7 @@ pub spec fn is_shift(now: Survey, wires: [Size], steps: Int) -> Bool {
 
 pub spec fn has_moved(now: Survey, wire: Size, steps: Int) -> Bool {
   own = now.schedule.wires[wire].far
-  now.evidence[wire] is :measured(measured)
+  now.evidence[wire].continuity is :measured(measured)
     and measured.found is [only]
     and only.row == own.row
     and only.number == own.number + steps
@@ -150,19 +150,20 @@ pub spec fn are_in_same_row(now: Survey, a: Size, b: Size) -> Bool {
   now.schedule.wires[a].far.row == now.schedule.wires[b].far.row
 }
 
-// `other` comes out at several terminals, and this wire is on one of them and hasn't passed. A wire
-// that has no reading is taken to be where the schedule has it.
+// `other` comes out at several terminals, and this wire is on one of them, and has failed or is
+// held. A wire that has no continuity result is taken to be where the schedule has it.
 pub spec fn is_touched_by(now: Survey, wire: Size, other: Size) -> Bool {
   shows(now, other, :touching)
-    and if now.evidence[wire] is :measured(measured) {
-      now.verdict(wire) != :accepted and any far in measured.found { was_found_at(now, other, far) }
+    and if now.evidence[wire].continuity is :measured(measured) {
+      (not terms.is_good(now, wire) or terms.is_held(now, wire))
+        and any far in measured.found { was_found_at(now, other, far) }
     } else {
       was_found_at(now, other, now.schedule.wires[wire].far)
     }
 }
 
 pub spec fn reads_within(now: Survey, wire: Size, limits: Limits) -> Bool {
-  now.evidence[wire] is :measured(measured)
+  now.evidence[wire].continuity is :measured(measured)
     and measured.resistance is some(ohms)
     and limits.band().low <= ohms <= limits.band().high
 }

@@ -110,14 +110,14 @@ fn shift_detail(now: Survey, wires: [Size], steps: Int) -> Text {
 // The wire whose terminal has been taken is the one that tells a swap from a shift.
 fn next_to_test(now: Survey, wire: Size) -> Text {
   owner = now.schedule.positions().first_where(other => {
-    now.is_found_at(wire, now.intended(other)) and now.reading(other) is none
+    now.is_found_at(wire, now.intended(other)) and now.continuity(other) is none
   }) else return ""
 
   " Test {wires_named(now.schedule, [owner])} next, to see whether they're swapped."
 }
 
 fn resistance_detail(now: Survey, wire: Size) -> Text {
-  ohms = now.reading(wire)?.resistance else panic("a finding about resistance has a reading")
+  ohms = now.continuity(wire)?.resistance else panic("a finding about resistance has a reading")
   "{ohms} Ω would suit {now.limits.length_for(ohms).with_commas()} m of cable, and this one is {now.limits.length.with_commas()} m."
 }
 

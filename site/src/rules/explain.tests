@@ -1,4 +1,4 @@
-import ./helpers { found_at, surveyed }
+import ./helpers { evidence_of, found_at, surveyed }
 import ./reading { Reading }
 
 fn said_of(now: Survey) -> List<Text> {
@@ -11,7 +11,7 @@ fn said(found: [Str]) -> Text {
 }
 
 fn said_of_one(measured: Reading) -> Text {
-  said_of(Survey { ..surveyed("B1", ["?"]), evidence: [:measured(measured)] }).join("\n")
+  said_of(Survey { ..surveyed("B1", ["?"]), evidence: [evidence_of(measured)] }).join("\n")
 }
 
 test "a misplaced wire points to the next one to test" {

@@ -47,12 +47,17 @@ pub fn found_at(
   }
 }
 
+pub fn evidence_of(measured: Reading) -> Evidence {
+  Evidence {
+    continuity: :measured(measured.continuity()),
+    insulation: :measured(measured.insulation()),
+  }
+}
+
 // Returns a survey in which each wire was found at these terminals. "?" leaves one untested.
 pub fn surveyed(far_names: Str, found: [Str]) -> Survey {
-  evidence: List<Evidence> = found.map(names => {
-    if names == "?" { Evidence.untested } else { Evidence.measured(found_at(names)) }
-  })
-
+  untested = Evidence { continuity: :untested, insulation: :untested }
+  evidence = found.map(names => if names == "?" { untested } else { evidence_of(found_at(names)) })
   last_seen: List<List<Terminal>> =
     found.map(names => if names == "?" { [] } else { found_at(names).found })
   Survey {
@@ -62,6 +67,11 @@ pub fn surveyed(far_names: Str, found: [Str]) -> Survey {
     last_seen,
     is_outdated: List.filled(found.size, false),
   }
+}
+
+// Returns the survey as if no wire's insulation had been tested.
+pub fn without_insulation(take now: Survey) -> Survey {
+  Survey { ..now, evidence: now.evidence.map(known => Evidence { ..known, insulation: :untested }) }
 }
 
 pub fn named(name: Str) -> Person { Person.named(name) else panic("that's not a name") }

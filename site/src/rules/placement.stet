@@ -22,7 +22,7 @@ pub fn findings(now: Survey, touches: [Finding]) -> List<Finding> {
   }
 
   claim every wire in 0..now.evidence.size {
-    if now.verdict(wire) == :on_hold { is_in(touches, wire) or is_in(result, wire) }
+    if terms.is_held(now, wire) { is_in(touches, wire) or is_in(result, wire) }
   }
 
   var found = swaps_and_pairs(now)
@@ -39,7 +39,7 @@ pub fn findings(now: Survey, touches: [Finding]) -> List<Finding> {
 
 // Returns where a wire came out, if that was at just one terminal.
 pub fn landing(now: Survey, wire: Size) -> Terminal? {
-  if (try now.reading(wire)).found is [only] { only } else { none }
+  if (try now.continuity(wire)).found is [only] { only } else { none }
 }
 
 fn is_stray(now: Survey, wire: Size) -> Bool {
@@ -252,17 +252,17 @@ fn wrapped_round(now: Survey, run: [Size]) -> Size? {
 fn doubled_terminals(now: Survey, touches: [Finding]) -> List<Finding> {
   claim are_borne_out(now, result)
   claim every wire in 0..now.evidence.size {
-    if now.verdict(wire) == :on_hold { is_in(touches, wire) or is_in(result, wire) }
+    if terms.is_held(now, wire) { is_in(touches, wire) or is_in(result, wire) }
   }
 
   var found = List<Finding>()
   for wire in 0..now.evidence.size {
     invariant are_borne_out(now, found)
     invariant every earlier in 0..wire {
-      if now.verdict(earlier) == :on_hold { is_in(touches, earlier) or is_in(found, earlier) }
+      if terms.is_held(now, earlier) { is_in(touches, earlier) or is_in(found, earlier) }
     }
 
-    if now.verdict(wire) != :on_hold or involves(touches, wire) { continue }
+    if not now.is_held(wire) or involves(touches, wire) { continue }
     var wires: List<Size> = [wire]
     wires += now.schedule.positions().filter(other => now.intrudes(other, wire))
     found.push(Finding { cause: :doubled, wires })

@@ -6,7 +6,7 @@ import ./log { Test }
 import ./reading { Reading }
 import ./repair_lemmas
 import ./schedule { Post, Schedule }
-import ./survey { Survey }
+import ./survey { Standing, Survey }
 import ./terminal { Terminal }
 import ./terms { are_in_force, is_current_test }
 
@@ -22,10 +22,12 @@ pub proof fn the_limits_in_force_are_used(it: Cable, count: Size) {
 // A wire's result is its current test in the log, and it has none if there's no such test.
 pub proof fn results_come_from_the_log(it: Cable, count: Size, wire: Size, measured: Reading) {
   require count <= it.entries.size and wire < it.schedule.wires.size
-  claim (it.survey_after(count).evidence[wire] == :measured(measured)) == any at in 0..count {
-    is_current_test(it.entries[..count], at, wire)
-      and it.entries[at].event == :test(Test { wire, reading: measured })
-  }
+  claim (it.survey_after(count).continuity(wire) == measured.continuity()
+      and it.survey_after(count).insulation(wire) == measured.insulation())
+    == any at in 0..count {
+      is_current_test(it.entries[..count], at, wire)
+        and it.entries[at].event == :test(Test { wire, reading: measured })
+    }
 
   claim it.survey_after(count).schedule == it.schedule
   claim it.survey_after(it.entries.size) == it.survey()
@@ -152,29 +154,39 @@ pub proof fn every_signature_was_earned(it: Cable, at: Size) {
   }
 }
 
-// A wire is only failed for its own readings, and only held for another wire on its terminal. Good
-// readings only need a retest if they're outdated.
+// A wire's verdict is the first of these that applies.
 pub proof fn each_standing_has_its_reason(now: Survey, wire: Size) {
   require wire < now.evidence.size
 
-  spec far = now.schedule.wires[wire].far
+  spec known = now.evidence[wire]
+  spec has_continuity = terms.has_passed(now, wire, :continuity)
+  spec has_insulation = terms.has_passed(now, wire, :insulation)
   spec has_intruder = any other in 0..now.evidence.size { terms.is_intruder(now, other, wire) }
 
-  claim match now.evidence[wire] {
-    :untested => now.standing(wire) == :untested
-    :reopened => now.standing(wire) == :reopened
-    :measured(own) if not reading.is_good(own, far, now.limits) => now.standing(wire) == :failed
-    :measured(_) if now.is_outdated[wire] => now.standing(wire) == :reopened
-    :measured(_) => now.standing(wire) == if has_intruder { :on_hold } else { :accepted }
-  }
+  claim now.standing(wire)
+    == if terms.has_failed(now, wire, :continuity) or terms.has_failed(now, wire, :insulation) {
+      Standing.failed
+    } else if known.continuity is :reopened
+        or known.insulation is :reopened
+        or (has_insulation and now.is_outdated[wire]) {
+          Standing.reopened
+        } else if has_continuity and has_intruder {
+          Standing.on_hold
+        } else if has_continuity and has_insulation {
+          Standing.accepted
+        } else if has_continuity or has_insulation {
+          Standing.part_tested
+        } else {
+          Standing.untested
+        }
 }
 
 // The rules don't keep their promises by refusing everything.
 pub proof fn a_sound_cable_is_complete(it: Survey) {
   require it.evidence.size > 0
   require every wire in 0..it.evidence.size {
-    it.evidence[wire] is :measured(measured)
-      and reading.is_good(measured, it.schedule.wires[wire].far, it.limits)
+    terms.has_passed(it, wire, :continuity)
+      and terms.has_passed(it, wire, :insulation)
       and not it.is_outdated[wire]
   }
 

@@ -2,19 +2,17 @@
 import ./limits { Limits }
 import ./log { Entry, Repair }
 import ./schedule { Schedule }
-import ./survey { Survey }
+import ./survey { Evidence, Survey }
 import ./terms
+
+const wiped = Evidence { continuity: :reopened, insulation: :reopened }
 
 pub spec fn is_after_repair(after: Survey, before: Survey, worked_on: [Size]) -> Bool {
   after.schedule == before.schedule
     and after.limits == before.limits
     and every wire in 0..before.evidence.size {
       after.evidence[wire]
-          == if terms.is_touched(before, worked_on, wire) {
-            :reopened
-          } else {
-            before.evidence[wire]
-          }
+          == if terms.is_touched(before, worked_on, wire) { wiped } else { before.evidence[wire] }
         and (terms.is_touched(before, worked_on, wire)
           or after.is_outdated[wire] == before.is_outdated[wire])
     }
@@ -34,8 +32,7 @@ pub proof fn only_reopens(
   spec (before, after) = (Survey(plan, limits, earlier), Survey(plan, limits, later))
   claim after.limits == before.limits
   claim every wire in 0..plan.wires.size {
-    after.evidence[wire]
-      == if repair.reopened.has(wire) { :reopened } else { before.evidence[wire] }
+    after.evidence[wire] == if repair.reopened.has(wire) { wiped } else { before.evidence[wire] }
   }
 
   claim every wire in 0..plan.wires.size {

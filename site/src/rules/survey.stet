@@ -1,26 +1,28 @@
 // What's known about each wire at one point in the log, and whether that's enough to accept it.
 import ./limits { Limits }
 import ./log { Entry }
-import ./reading { Fault, Reading }
+import ./reading { ContinuityPart, Fault, InsulationPart, Part, Reading }
 import ./schedule { Schedule }
 import ./terminal { Terminal }
 import ./terms
 
-// A repair wipes out what was known about a wire.
-pub type Evidence = untested | reopened | measured(Reading)
+// A repair wipes out what was known about both parts of a wire.
+pub type Known<T> = untested | reopened | measured(T)
+pub data Evidence { continuity: Known<ContinuityPart>, insulation: Known<InsulationPart> }
 
-// A wire is on hold if its own readings pass, but another wire has been found on its terminal.
-pub table Standing | label: Str   | counted_as: Str {
-  untested         | "Not tested" | "not tested"
-  reopened         | "Retest"     | "to retest"
-  failed           | "Fail"       | "failed"
-  on_hold          | "On hold"    | "on hold"
-  accepted         | "Pass"       | "passed"
+// A wire is on hold if its own continuity is good, but another wire has been found on its terminal.
+pub table Standing | label: Str    | counted_as: Str {
+  untested         | "Not tested"  | "not tested"
+  part_tested      | "Part tested" | "part tested"
+  reopened         | "Retest"      | "to retest"
+  failed           | "Fail"        | "failed"
+  on_hold          | "On hold"     | "on hold"
+  accepted         | "Pass"        | "passed"
 }
 
 // `last_seen` has where each wire was last found. It's taken to be there still, even after its
-// reading has been wiped out, until a test finds it somewhere else. `is_outdated` says
-// whose latest entry is from before the requirement changed to a higher voltage.
+// continuity has been wiped out, until a test finds it somewhere else. `is_outdated` says whose
+// insulation is from before the requirement changed to a higher voltage.
 pub data Survey {
   schedule: Schedule,
   limits: Limits,
@@ -50,30 +52,57 @@ pub fn Survey.without_sightings(self) -> Survey {
 }
 
 fn evidence_at(entries: [Entry], at: Size?) -> Evidence {
-  position = at else return :untested
-  if entries[position].event is :test(done) { :measured(done.reading) } else { :reopened }
+  position = at else return Evidence { continuity: :untested, insulation: :untested }
+  :test(done) = entries[position].event
+    else return Evidence { continuity: :reopened, insulation: :reopened }
+  Evidence {
+    continuity: :measured(done.reading.continuity()),
+    insulation: :measured(done.reading.insulation()),
+  }
 }
 
-pub fn Survey.reading(self, wire: Size) -> Reading? {
-  if @evidence[wire] is :measured(measured) { measured } else { none }
+pub fn Survey.continuity(self, wire: Size) -> ContinuityPart? {
+  if @evidence[wire].continuity is :measured(measured) { measured } else { none }
+}
+
+pub fn Survey.insulation(self, wire: Size) -> InsulationPart? {
+  if @evidence[wire].insulation is :measured(measured) { measured } else { none }
 }
 
 pub fn Survey.intended(self, wire: Size) -> Terminal { @schedule.wires[wire].far }
 
 pub fn Survey.found(self, wire: Size) -> List<Terminal> {
-  if @evidence[wire] is :measured(measured) { measured.found } else { [] }
+  if @evidence[wire].continuity is :measured(measured) { measured.found } else { [] }
 }
 
 pub fn Survey.is_found_at(self, wire: Size, far: Terminal) -> Bool {
-  @evidence[wire] is :measured(measured) and measured.found.has(far)
+  @evidence[wire].continuity is :measured(measured) and measured.found.has(far)
 }
 
 pub fn Survey.faults(self, wire: Size) -> List<Fault> {
   require wire < @evidence.size
   claim every fault: Fault { result.has(fault) == terms.shows(self, wire, fault) }
 
-  measured = @reading(wire) else return []
-  measured.faults(@intended(wire), @limits)
+  Fault.all.filter(fault => @has_fault(wire, fault))
+}
+
+fn Survey.has_fault(self, wire: Size, fault: Fault) -> Bool {
+  known = @evidence[wire]
+  (known.continuity is :measured(path) and path.has_fault(fault, @intended(wire), @limits))
+    or (known.insulation is :measured(values) and values.has_fault(fault, @limits))
+}
+
+// Insulation that fails stays failed, even once it's outdated.
+pub fn Survey.has_failed(self, wire: Size, part: Part) -> Bool {
+  require wire < @evidence.size
+  claim result == terms.has_failed(self, wire, part)
+
+  known = @evidence[wire]
+  match part {
+    :continuity =>
+      known.continuity is :measured(measured) and not measured.passes(@intended(wire), @limits)
+    :insulation => known.insulation is :measured(measured) and not measured.passes(@limits)
+  }
 }
 
 // Whether `other` has been found on this wire's terminal, though it isn't scheduled there.
@@ -85,27 +114,46 @@ pub fn Survey.standing(self, wire: Size) -> Standing {
   require wire < @evidence.size
   claim never panics
 
-  if @is_good_but_outdated(wire) { :reopened } else { @verdict(wire) }
+  if @has_failed(wire, :continuity) or @has_failed(wire, :insulation) { return :failed }
+  if @awaits_verifying(wire) or @is_good_but_outdated(wire) { return :reopened }
+  if @is_held(wire) { return :on_hold }
+  match (@evidence[wire].continuity is :measured(_), @evidence[wire].insulation is :measured(_)) {
+    (true, true) => :accepted
+    (true, false) | (false, true) => :part_tested
+    (false, false) => :untested
+  }
 }
 
-// Whether a wire's readings are good, but too early to count. One that fails stays failed.
+// Whether a repair has left a part to be done again.
+fn Survey.awaits_verifying(self, wire: Size) -> Bool {
+  @evidence[wire].continuity is :reopened or @evidence[wire].insulation is :reopened
+}
+
+// Whether a wire's insulation is good, but too early to count.
 fn Survey.is_good_but_outdated(self, wire: Size) -> Bool {
-  @is_outdated[wire] and @verdict(wire) is :accepted | :on_hold
+  @is_outdated[wire]
+    and @evidence[wire].insulation is :measured(measured)
+    and measured.passes(@limits)
 }
 
-// The standing that the readings alone would give. An outdated result still shows where its wire
-// goes, so repairs and the diagnosis go by this.
-pub fn Survey.verdict(self, wire: Size) -> Standing {
+// Whether a wire has good continuity and no failed part. Repairs and the diagnosis go by this, and
+// not by its standing, since they don't wait for its insulation to be done or done again.
+pub fn Survey.is_good(self, wire: Size) -> Bool {
+  require wire < @evidence.size
+  claim result == terms.is_good(self, wire)
+
+  @evidence[wire].continuity is :measured(_)
+    and not @has_failed(wire, :continuity)
+    and not @has_failed(wire, :insulation)
+}
+
+// Whether a wire is good, but has another on its terminal.
+pub fn Survey.is_held(self, wire: Size) -> Bool {
   require wire < @evidence.size
   claim never panics
+  claim result == terms.is_held(self, wire)
 
-  match @evidence[wire] {
-    :untested => :untested
-    :reopened => :reopened
-    :measured(measured) if not measured.passes(@intended(wire), @limits) => :failed
-    :measured(_) if any other in 0..@evidence.size { @intrudes(other, wire) } => :on_hold
-    :measured(_) => :accepted
-  }
+  @is_good(wire) and any other in 0..@evidence.size { @intrudes(other, wire) }
 }
 
 pub fn Survey.standings(self) -> List<Standing> {
@@ -115,19 +163,25 @@ pub fn Survey.standings(self) -> List<Standing> {
 // Returns the survey as it would be if this reading were recorded.
 pub fn Survey.supposing(self, wire: Size, measured: Reading) -> Survey {
   var after = self
-  after.evidence[wire] = :measured(measured)
+  after.evidence[wire].continuity = :measured(measured.continuity())
+  after.evidence[wire].insulation = :measured(measured.insulation())
   after.is_outdated[wire] = false
   after
 }
 
 // Returns the wires that are waiting for a result.
 pub fn Survey.open_wires(self) -> List<Size> {
-  @schedule.positions()
-    .filter(wire => @evidence[wire] is :untested | :reopened or @is_good_but_outdated(wire))
+  @schedule.positions().filter(wire => @standing(wire) is :untested | :part_tested | :reopened)
 }
 
-pub fn Survey.good_but_outdated(self) -> List<Size> {
-  @schedule.positions().filter(wire => @is_good_but_outdated(wire))
+// Returns the wires that show Retest because of a repair.
+pub fn Survey.retests_for_repairs(self) -> List<Size> {
+  @schedule.positions().filter(wire => @awaits_verifying(wire) and @standing(wire) == :reopened)
+}
+
+// Returns the wires that show Retest because the requirement has changed.
+pub fn Survey.retests_for_voltage(self) -> List<Size> {
+  @schedule.positions().filter(wire => @is_good_but_outdated(wire) and @standing(wire) == :reopened)
 }
 
 // Returns the first wire from `start` on that's waiting for a result, going round if need be.
@@ -178,10 +232,9 @@ fn Survey.is_handled(self, wire: Size, worked_on: [Size]) -> Bool {
 fn Survey.is_freed(self, wire: Size, handled: [Size]) -> Bool {
   require wire < @evidence.size and handled.all(other => other < @evidence.size)
   claim result
-    == (terms.has_good_reading(self, wire)
-      and any other in handled { terms.is_intruder(self, other, wire) })
+    == (terms.is_good(self, wire) and any other in handled { terms.is_intruder(self, other, wire) })
 
-  handled.any(other => @intrudes(other, wire)) and @verdict(wire) == :on_hold
+  handled.any(other => @intrudes(other, wire)) and @is_good(wire)
 }
 
 // Whether two wires have a terminal in common, on paper or in fact. A wire meets itself.
@@ -192,7 +245,7 @@ pub fn Survey.meet(self, a: Size, b: Size) -> Bool {
 
   if @schedule.wires[a].near == @schedule.wires[b].near { return true }
   if @may_be_at(b, @intended(a)) or @last_seen[a].any(far => @may_be_at(b, far)) { return true }
-  @evidence[a] is :measured(measured) and measured.found.any(far => @may_be_at(b, far))
+  @evidence[a].continuity is :measured(measured) and measured.found.any(far => @may_be_at(b, far))
 }
 
 fn Survey.may_be_at(self, wire: Size, far: Terminal) -> Bool {

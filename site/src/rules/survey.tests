@@ -1,4 +1,6 @@
-import ./helpers { at, by, found_at, schedule_to, surveyed, usual_limits }
+import ./helpers {
+  at, by, found_at, schedule_to, evidence_of, surveyed, usual_limits, without_insulation,
+}
 import ./log { Event, Repair, Test }
 
 fn after(events: [Event]) -> Survey {
@@ -46,4 +48,18 @@ test "a repair disturbs the wires on the same terminals, and no others" {
 
 test "a repair reopens a wire that it would otherwise take off hold" {
   expect surveyed("B1 B2 B3", ["B2", "B2", "B1"]).disturbed_by([2]) == [0, 1, 2]
+}
+
+test "a wire with one part is part tested, unless it fails or is held" {
+  var now = without_insulation(surveyed("B1 B2 B3 B4 B5", ["B1", "B2", "B2", "?", "B4"]))
+  now.evidence[3].insulation = evidence_of(found_at("B4")).insulation
+  expect now.standings() == [:part_tested, :on_hold, :failed, :part_tested, :failed]
+}
+
+test "a repair frees a held wire that has good continuity, unless its insulation has failed" {
+  var now = without_insulation(surveyed("B1 B2 B3", ["B1", "B1", "B2"]))
+  now.evidence[0].insulation = each(Known<InsulationPart>.untested, Known<InsulationPart>.reopened)
+  expect now.disturbed_by([2]) == [0, 1, 2]
+  now.evidence[0] = evidence_of(found_at("B1", to_ground: 20))
+  expect now.disturbed_by([2]) == [1, 2]
 }

@@ -5,7 +5,7 @@ import ./confirmation { Confirmation }
 import ./limits { Limits }
 import ./log { Entry }
 import ./person { Person }
-import ./reading { Fault, Reading }
+import ./reading { ContinuityPart, Fault, InsulationPart, Part }
 import ./survey { Survey }
 import ./terminal { Terminal }
 
@@ -72,7 +72,7 @@ spec fn is_sighting(entry: Entry, wire: Size) -> Bool {
 // touches a good wire that one of those was keeping on hold.
 pub spec fn is_touched(now: Survey, worked_on: [Size], wire: Size) -> Bool {
   is_handled(now, worked_on, wire)
-    or (has_good_reading(now, wire) and any other in 0..now.evidence.size {
+    or (is_good(now, wire) and any other in 0..now.evidence.size {
       is_intruder(now, other, wire) and is_handled(now, worked_on, other)
     })
 }
@@ -86,7 +86,7 @@ pub spec fn share_a_terminal(now: Survey, a: Size, b: Size) -> Bool {
     or any far: Terminal { is_on(now, a, far) and is_on(now, b, far) }
 }
 
-// The wire is on this terminal, on paper, by its current result, or when it was last seen.
+// The wire is on this terminal, on paper, by its current continuity, or when it was last seen.
 pub spec fn is_on(now: Survey, wire: Size, far: Terminal) -> Bool {
   now.schedule.wires[wire].far == far
     or was_found_at(now, wire, far)
@@ -94,7 +94,7 @@ pub spec fn is_on(now: Survey, wire: Size, far: Terminal) -> Bool {
 }
 
 pub spec fn was_found_at(now: Survey, wire: Size, far: Terminal) -> Bool {
-  now.evidence[wire] is :measured(measured) and measured.found.has(far)
+  now.evidence[wire].continuity is :measured(measured) and measured.found.has(far)
 }
 
 // `other` was found on this wire's terminal, where the schedule doesn't put it.
@@ -103,9 +103,30 @@ pub spec fn is_intruder(now: Survey, other: Size, wire: Size) -> Bool {
   was_found_at(now, other, far) and now.schedule.wires[other].far != far
 }
 
-pub spec fn has_good_reading(now: Survey, wire: Size) -> Bool {
-  now.evidence[wire] is :measured(measured)
-    and reading.is_good(measured, now.schedule.wires[wire].far, now.limits)
+// The wire has a current result for this part, which meets the limits.
+pub spec fn has_passed(now: Survey, wire: Size, part: Part) -> Bool {
+  match part {
+    :continuity => now.evidence[wire].continuity is :measured(measured)
+      and reading.is_good_continuity(measured, now.schedule.wires[wire].far, now.limits)
+    :insulation => now.evidence[wire].insulation is :measured(measured)
+      and reading.is_good_insulation(measured, now.limits)
+  }
+}
+
+pub spec fn has_failed(now: Survey, wire: Size, part: Part) -> Bool {
+  not has_passed(now, wire, part) and match part {
+    :continuity => now.evidence[wire].continuity is :measured(_)
+    :insulation => now.evidence[wire].insulation is :measured(_)
+  }
+}
+
+// A wire counts as good if it has good continuity and no failed part.
+pub spec fn is_good(now: Survey, wire: Size) -> Bool {
+  has_passed(now, wire, :continuity) and not has_failed(now, wire, :insulation)
+}
+
+pub spec fn is_held(now: Survey, wire: Size) -> Bool {
+  is_good(now, wire) and any other in 0..now.evidence.size { is_intruder(now, other, wire) }
 }
 
 // Someone who may be this person made a repair that reopened the wire.
@@ -148,25 +169,46 @@ pub spec fn is_at_arms_length(earlier: [Entry], entry: Entry) -> Bool {
 }
 
 // The meter's range ended below the limit, to ground or to the other wires.
-pub spec fn has_short_range(measured: Reading, limits: Limits) -> Bool {
+pub spec fn has_short_range(measured: InsulationPart, limits: Limits) -> Bool {
   (measured.to_ground.is_off_scale and measured.to_ground.megohms < limits.least_insulation)
     or (measured.to_wires.is_off_scale and measured.to_wires.megohms < limits.least_insulation)
 }
 
-// Whether a wire's current reading shows this fault.
+// Whether a wire's current parts show this fault. Each fault goes by just one of them.
 pub spec fn shows(now: Survey, wire: Size, fault: Fault) -> Bool {
-  :measured(measured) = now.evidence[wire] else return false
+  if fault is :leaks_to_ground | :leaks_to_wires | :out_of_range {
+    now.evidence[wire].insulation is :measured(values)
+      and insulation_shows(values, now.limits, fault)
+  } else {
+    now.evidence[wire].continuity is :measured(path)
+      and continuity_shows(path, now.schedule.wires[wire].far, now.limits, fault)
+  }
+}
+
+spec fn continuity_shows(
+  measured: ContinuityPart,
+  far: Terminal,
+  limits: Limits,
+  fault: Fault,
+) -> Bool {
   match fault {
     :broken => measured.found.size == 0
-    :misplaced => measured.found.size > 0 and not measured.found.has(now.schedule.wires[wire].far)
+    :misplaced => measured.found.size > 0 and not measured.found.has(far)
     :touching => measured.found.size > 1
-    :high_resistance => measured.resistance is some(ohms) and ohms > now.limits.band().high
-    :low_resistance => measured.resistance is some(ohms) and ohms < now.limits.band().low
-    :leaks_to_ground => not measured.to_ground.is_off_scale
-      and measured.to_ground.megohms < now.limits.least_insulation
+    :high_resistance => measured.resistance is some(ohms) and ohms > limits.band().high
+    :low_resistance => measured.resistance is some(ohms) and ohms < limits.band().low
+    else => false
+  }
+}
+
+spec fn insulation_shows(measured: InsulationPart, limits: Limits, fault: Fault) -> Bool {
+  match fault {
+    :leaks_to_ground =>
+      not measured.to_ground.is_off_scale and measured.to_ground.megohms < limits.least_insulation
     :leaks_to_wires =>
-      not measured.to_wires.is_off_scale and measured.to_wires.megohms < now.limits.least_insulation
-    :out_of_range => has_short_range(measured, now.limits)
+      not measured.to_wires.is_off_scale and measured.to_wires.megohms < limits.least_insulation
+    :out_of_range => has_short_range(measured, limits)
+    else => false
   }
 }
 

@@ -15,8 +15,8 @@ pub view Findings(
   on.done,
   on.check_limits,
 ) {
-  live reopened = now.schedule.positions().filter(wire => now.evidence[wire] is :reopened)
-  live outdated = now.good_but_outdated()
+  live reopened = now.retests_for_repairs()
+  live outdated = now.retests_for_voltage()
 
   <section aria-label="Diagnosis">
     <header>

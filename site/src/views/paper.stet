@@ -12,7 +12,7 @@ import ./results_table { ResultsTable }
 
 pub view Paper(it: Cable, now: Survey) {
   live story = certificate.story(it).map(at => history.line(it, at))
-  live outdated = now.good_but_outdated()
+  live outdated = now.retests_for_voltage()
 
   <article class="paper light" aria-label="Certificate">
     <header>

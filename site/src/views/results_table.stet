@@ -27,14 +27,15 @@ fn row_for(it: Cable, now: Survey, position: Size) -> Row {
   wire = now.schedule.wires[position]
   intended = "{wire.near.name()}\u{a0}→\u{a0}{wire.far.name()}"
   row = Row { label: wire.label, circuit: wire.circuit, intended, standing: now.standing(position) }
-  measured = now.reading(position) else return row
+  measured = now.continuity(position) else return row
+  values = now.insulation(position) else return row
   stamp = it.entries[log.latest(it.entries, position) else panic("a reading is in the log")].stamp
   Row {
     ..row,
     found: wording.terminals(measured.found),
     resistance: if measured.resistance is some(ohms) { "{ohms}" } else { "open" },
-    to_ground: wording.megohms(measured.to_ground),
-    to_wires: wording.megohms(measured.to_wires),
+    to_ground: wording.megohms(values.to_ground),
+    to_wires: wording.megohms(values.to_wires),
     by: stamp.by.name,
     at: stamp.at,
   }

@@ -103,7 +103,7 @@ view Verdict(now: Survey, wire: Size, measured: Reading?) {
 
   <p class="verdict is-{@standing.name}" role="status">
     match @standing {
-      :untested | :reopened => "Enter all four to see the verdict."
+      :untested | :part_tested | :reopened => "Enter all four to see the verdict."
       :failed if @after.faults(wire).has(:out_of_range) => "{Refusal.short_range.message}"
       :failed => "These readings fail: {wording.faults(@after.faults(wire))}."
       :on_hold => "These readings pass, but another wire is on this terminal too."

@@ -8,7 +8,7 @@ import ./rules/sheet { Sheet }
 var sheets = Map<Text, Sheet>()
 
 pub fn key_for(id: Str, it: Cable, wire: Size) -> Text {
-  (latest, start) = (log.latest(it.entries, wire) else -1, log.requirement_start(it.entries))
+  (latest, start) = (log.latest_of_any(it.entries, wire) else -1, log.requirement_start(it.entries))
   "{id} {it.schedule.wires[wire].label} {latest} {start}"
 }
 

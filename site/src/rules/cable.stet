@@ -5,7 +5,7 @@ import ./audit
 import ./confirmation { Confirmation }
 import ./limits { Limits }
 import ./log { Entry, Event, Repair, Stamp, Test, WhyHigher }
-import ./reading { Reading }
+import ./reading { Part, Reading }
 import ./repair_lemmas
 import ./schedule { Label, Schedule }
 import ./survey { Survey }
@@ -59,8 +59,8 @@ pub type Cable {
   // No new result rests on a range that's too short to judge it.
   claim every method except [catch_up] {
     every entry in @entries[old @entries.size..] {
-      if entry.event is :test(done) {
-        not terms.has_short_range(done.reading.insulation(), old @limits())
+      if entry.event is :test(done) and done.reading.insulation is some(values) {
+        not terms.has_short_range(values, old @limits())
       }
     }
   }
@@ -271,18 +271,20 @@ pub fn Cable.correct_limits(
   @entries.push(Entry { stamp, event, note: reason })
 }
 
-// A wire that has failed seldom mends itself. Asking why discourages a repair that isn't recorded.
+// A part that has failed seldom mends itself. Asking why discourages a repair that isn't recorded.
 pub fn Cable.needs_reason(self, wire: Size, measured: Reading) -> Bool {
   require wire < @schedule.wires.size
 
   spec far = @schedule.wires[wire].far
-  claim result
-    == ((terms.has_failed(@survey(), wire, :continuity)
-        or terms.has_failed(@survey(), wire, :insulation))
-      and reading.is_good(measured, far, @limits()))
+  claim result == any part: Part {
+    terms.has_failed(@survey(), wire, part)
+      and reading.has_good_part(measured, part, far, @limits())
+  }
 
   now = @survey()
-  now.standing(wire) == :failed and measured.passes(now.intended(wire), now.limits)
+  Part.all.any(part => {
+    now.has_failed(wire, part) and measured.passes_part(part, now.intended(wire), now.limits)
+  })
 }
 
 pub fn Cable.record_test(
@@ -297,17 +299,29 @@ pub fn Cable.record_test(
     and wire < @schedule.wires.size
     and not terms.is_barred(@entries, stamp.by, wire)
     and terms.has_confirmed_for(@entries, stamp.by, confirmed, wire)
-    and not terms.has_short_range(measured.insulation(), @limits())
+    and not (measured.insulation is some(values) and terms.has_short_range(values, @limits()))
     and not (note.is_blank() and @needs_reason(wire, measured)))
   claim succeeds == is_allowed
   spec entry = Entry { stamp, event: :test(Test { wire, reading: measured }), note }
   claim if succeeds { has_logged(self, old self, entry) } else { identical(self, old self) }
 
-  // It's now that wire's result, and no other wire's.
+  // Each part that it has is now that wire's, and no other wire's. A part that it lacks is left as
+  // it was.
   claim if succeeds {
-    @survey().continuity(wire) == measured.continuity()
-      and @survey().insulation(wire) == measured.insulation()
-      and not @survey().is_outdated[wire]
+    if measured.continuity is some(path) {
+      @survey().evidence[wire].continuity == :measured(path)
+    } else {
+      @survey().evidence[wire].continuity == (old @survey()).evidence[wire].continuity
+    }
+  }
+
+  claim if succeeds {
+    if measured.insulation is some(values) {
+      @survey().evidence[wire].insulation == :measured(values) and not @survey().is_outdated[wire]
+    } else {
+      @survey().evidence[wire].insulation == (old @survey()).evidence[wire].insulation
+        and @survey().is_outdated[wire] == (old @survey()).is_outdated[wire]
+    }
   }
 
   claim every other in 0..@schedule.wires.size {
@@ -318,7 +332,7 @@ pub fn Cable.record_test(
   if wire >= @schedule.wires.size { fail Refusal.no_such_wire }
   if log.may_have_repaired(@entries, stamp.by, wire) { fail Refusal.own_repair }
   if not confirmed.covers(stamp.by, log.repairers_of(@entries, [wire])) { fail Refusal.unconfirmed }
-  if measured.insulation().has_short_range(@limits()) { fail Refusal.short_range }
+  if measured.has_short_range(@limits()) { fail Refusal.short_range }
   if note.is_blank() and @needs_reason(wire, measured) { fail Refusal.needs_reason }
   @entries.push(Entry { stamp, event: :test(Test { wire, reading: measured }), note })
 }

@@ -1,7 +1,8 @@
 import ./diagnosis
 import ./explain
 import ./helpers {
-  by, cable_to, found_at, named, retest, schedule_to, sign_as, usual_limits, word_of,
+  by, cable_to, continuity_at, found_at, insulated, named, retest, schedule_to, sign_as,
+  usual_limits, word_of,
 }
 import ./limits { Volts }
 import ./survey { Standing }
@@ -93,6 +94,39 @@ test "a pass that follows a fail with no repair needs a reason" {
   expect it.survey().is_complete() and it.entries.size == 3
 }
 
+test "a part that passes after failing needs a note, even beside another that fails" {
+  (failed, again) = each(
+    (continuity_at("B2"), found_at("B1", to_ground: 2)),
+    (insulated(to_wires: 2), found_at("")),
+    (found_at("B2"), continuity_at("B1")),
+    (found_at("B1", to_ground: 2), insulated()),
+  )
+  var it = cable_to("B1")
+  it.record_test(0, failed, by("Ana"))
+  expect it.record_test(0, again, by("Ana")) fails Refusal.needs_reason
+  it.record_test(0, again, by("Ana"), note: "The probe had slipped")
+}
+
+test "passing the other part needs no note, and clears nothing" {
+  (failed, other) =
+    each((continuity_at(""), insulated()), (insulated(to_wires: 2), continuity_at("B1")))
+  var it = cable_to("B1")
+  for measured in [failed, other] { it.record_test(0, measured, by("Ana")) }
+  expect it.survey().standings() == [:failed]
+  expect it.record_test(0, found_at("B1"), by("Ana")) fails Refusal.needs_reason
+}
+
+test "a repair reopens both parts, and each needs someone else and a confirmation" {
+  (first, second) = each((continuity_at("B1"), insulated()), (insulated(), continuity_at("B1")))
+  var it = repaired_swap()
+  for (measured, standing) in [(first, Standing.reopened), (second, Standing.accepted)] {
+    expect retest(edit it, 0, measured, "Ben") fails Refusal.own_repair
+    expect it.record_test(0, measured, by("Ana")) fails Refusal.unconfirmed
+    retest(edit it, 0, measured, "Ana")
+    expect it.survey().standing(0) == standing
+  }
+}
+
 test "signing takes a complete cable, and someone who made no repair" {
   var it = repaired_swap()
   expect it.sign(by("Cy")) fails Refusal.incomplete
@@ -180,6 +214,7 @@ test "a saved cable reads back, unless it has been edited to break a rule" {
     saved.replace(`"length":500`, `"length":900`),
     saved.replace(`"wire":2`, `"wire":3`),
     saved.replace(`"reopened":[0,1]`, `"reopened":[1]`),
+    saved.replace(`"found":[{"row":"B","number":3}],"resistance":10.00,`, ""),
   )
   expect json.try_decode<Cable>(edited) is none
 }

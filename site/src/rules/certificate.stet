@@ -1,7 +1,7 @@
 // Chooses what goes on the certificate: each wire's result, and the story of how it got there.
 import ./cable { Cable }
-import ./log
-import ./reading
+import ./log { Test }
+import ./reading { Part }
 import ./terms
 
 // Returns the positions of the entries that the certificate tells in full.
@@ -11,15 +11,25 @@ pub fn story(it: Cable) -> List<Size> {
     if is_fault_repair_or_retest(it, at) { result.has(at) }
   }
 
-  // So is every result that a changed requirement has outdated.
+  // So is all insulation that a changed requirement has outdated.
   claim every at in 0..it.entries.size {
-    if it.entries[at].event is :test(_) and terms.is_outdated(it.entries, at) { result.has(at) }
+    if it.entries[at].event is :test(done) and is_outdated(it, at, done) { result.has(at) }
+  }
+
+  // Nothing else is told of a wire that simply passed each part, however far apart they were.
+  claim every at in result {
+    if it.entries[at].event is :test(done) {
+      is_fault_repair_or_retest(it, at)
+        or is_outdated(it, at, done)
+        or not is_all_current(it, at, done)
+        or not it.entries[at].note.is_empty()
+    }
   }
 
   // Whatever is left out is on the certificate anyway, as a wire's result or as the signature.
   claim every at in 0..it.entries.size {
     result.has(at) or match it.entries[at].event {
-      :test(done) => terms.is_current_test(it.entries, at, done.wire)
+      :test(done) => is_all_current(it, at, done)
       :sign_off => at == it.entries.size - 1
       :repair(_) | :new_limits(_) | :higher_voltage(_, _) => false
     }
@@ -37,19 +47,32 @@ pub fn story(it: Cable) -> List<Size> {
   told
 }
 
-// A routine entry is a wire's only test, which passed without remark and isn't outdated, or the
-// standing signature.
+// A routine entry is the standing signature, or a wire's only test of each part that it has, which
+// passed without remark and isn't outdated.
 fn is_routine(it: Cable, at: Size) -> Bool {
   entry = it.entries[at]
   match entry.event {
     :test(done) => entry.note.is_empty()
       and done.reading.passes(it.schedule.wires[done.wire].far, it.limits_before(at))
-      and at >= log.requirement_start(it.entries)
-      and log.latest(it.entries, done.wire) == at
-      and log.latest(it.entries[..at], done.wire) is none
+      and (done.reading.insulation is none or at >= log.requirement_start(it.entries))
+      and Part.all.all(part => not done.reading.has(part) or is_only_test(it, at, done.wire, part))
     :sign_off => at == it.entries.size - 1
     :repair(_) | :new_limits(_) | :higher_voltage(_, _) => false
   }
+}
+
+fn is_only_test(it: Cable, at: Size, wire: Size, part: Part) -> Bool {
+  log.latest(it.entries, wire, part) == at and log.latest(it.entries[..at], wire, part) is none
+}
+
+spec fn is_all_current(it: Cable, at: Size, done: Test) -> Bool {
+  every part: Part {
+    if terms.has_part(done.reading, part) { terms.is_current_test(it.entries, at, done.wire, part) }
+  }
+}
+
+spec fn is_outdated(it: Cable, at: Size, done: Test) -> Bool {
+  terms.has_part(done.reading, :insulation) and terms.is_outdated(it.entries, at)
 }
 
 spec fn is_fault_repair_or_retest(it: Cable, at: Size) -> Bool {
@@ -58,7 +81,11 @@ spec fn is_fault_repair_or_retest(it: Cable, at: Size) -> Bool {
       done.reading,
       it.schedule.wires[done.wire].far,
       it.limits_before(at),
-    ) or it.entries[..at].any(earlier => terms.is_about(earlier, done.wire))
+    )
+      or any part: Part {
+        terms.has_part(done.reading, part)
+          and it.entries[..at].any(earlier => terms.is_about(earlier, done.wire, part))
+      }
     :repair(_) => true
     :new_limits(_) | :higher_voltage(_, _) | :sign_off => false
   }

@@ -1,4 +1,4 @@
-import ./helpers { by, cable_to, found_at, retest, sign_as }
+import ./helpers { by, cable_to, continuity_at, found_at, insulated, retest, sign_as }
 
 test "only first-time passes and the signature are left out of the story" {
   var it = cable_to("B1 B2 B3 B4")
@@ -11,4 +11,19 @@ test "only first-time passes and the signature are left out of the story" {
   retest(edit it, 2, found_at("B3"), "Ana")
   sign_as(edit it, "Ana")
   expect story(it) == [1, 2, 3, 4, 5, 6]
+}
+
+test "a first pass of each part is left out, and an entry is told once any part of it is replaced" {
+  var it = cable_to("B1 B2 B3")
+  for wire, measured in [continuity_at("B1"), insulated(), found_at("B3")] {
+    it.record_test(wire, measured, by("Ana"))
+  }
+
+  for wire, measured in [insulated(), continuity_at("B2")] {
+    it.record_test(wire, measured, by("Cy"))
+  }
+
+  expect story(it).is_empty()
+  it.record_test(2, each(insulated(), continuity_at("B3")), by("Cy"))
+  expect story(it) == [2, 5]
 }

@@ -4,7 +4,7 @@ import ./confirmation { Confirmation }
 import ./limits { Limits, Megohms, Ohms }
 import ./log { Stamp }
 import ./person { Person }
-import ./reading { Insulation, Reading }
+import ./reading { ContinuityPart, Insulation, InsulationPart, Reading }
 import ./schedule { Schedule, Wire }
 import ./survey { Evidence, Survey }
 import ./terminal { Terminal }
@@ -38,19 +38,37 @@ pub fn found_at(
   to_ground: Megohms = 900,
   to_wires: Megohms = 800,
 ) -> Reading {
-  found = names.words().list().map(name => at(name))
   Reading {
-    found,
-    resistance: if found.is_empty() { none } else { some(ohms) },
-    to_ground: Insulation { megohms: to_ground },
-    to_wires: Insulation { megohms: to_wires },
+    continuity: continuity_at(names, ohms: ohms).continuity,
+    insulation: insulated(to_ground: to_ground, to_wires: to_wires).insulation,
   }
 }
 
+pub fn continuity_at(names: Str, ohms: Ohms = 10) -> Reading {
+  found = terminals(names)
+  Reading {
+    continuity: ContinuityPart {
+      found,
+      resistance: if found.is_empty() { none } else { some(ohms) },
+    },
+  }
+}
+
+pub fn insulated(to_ground: Megohms = 900, to_wires: Megohms = 800) -> Reading {
+  Reading {
+    insulation: InsulationPart {
+      to_ground: Insulation { megohms: to_ground },
+      to_wires: Insulation { megohms: to_wires },
+    },
+  }
+}
+
+fn terminals(names: Str) -> List<Terminal> { names.words().list().map(name => at(name)) }
+
 pub fn evidence_of(measured: Reading) -> Evidence {
   Evidence {
-    continuity: :measured(measured.continuity()),
-    insulation: :measured(measured.insulation()),
+    continuity: if measured.continuity is some(path) { :measured(path) } else { :untested },
+    insulation: if measured.insulation is some(values) { :measured(values) } else { :untested },
   }
 }
 
@@ -59,7 +77,7 @@ pub fn surveyed(far_names: Str, found: [Str]) -> Survey {
   untested = Evidence { continuity: :untested, insulation: :untested }
   evidence = found.map(names => if names == "?" { untested } else { evidence_of(found_at(names)) })
   last_seen: List<List<Terminal>> =
-    found.map(names => if names == "?" { [] } else { found_at(names).found })
+    found.map(names => if names == "?" { [] } else { terminals(names) })
   Survey {
     schedule: schedule_to(far_names),
     limits: usual_limits,

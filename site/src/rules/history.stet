@@ -5,7 +5,7 @@ import ./diagnosis
 import ./explain
 import ./limits { Limits }
 import ./log { Repair, Stamp, Test, WhyHigher }
-import ./reading { Reading }
+import ./reading { Part, Reading }
 import ./wording
 
 pub type Kind = pass | fault | repair | correction | signature
@@ -50,20 +50,43 @@ fn tell_test(it: Cable, at: Size, done: Test) -> (Kind, Text, Text) {
   wire = it.schedule.wires[done.wire]
   faults = done.reading.faults(wire.far, it.limits_before(at))
   outcome = if faults.is_empty() { "passed" } else { "failed" }
-  occasion = if log.latest(it.entries[..at], done.wire) is none { "" } else { " a retest" }
+  parts = Part.all.filter(part => done.reading.has(part))
+  repeated = parts.filter(part => log.latest(it.entries[..at], done.wire, part) is not none)
   why = if faults.is_empty() { "" } else { ": {wording.faults(faults)}" }
   kind: Kind = if faults.is_empty() { :pass } else { :fault }
-  (kind, "Wire {wire.label} {outcome}{occasion}{why}", readings(done.reading))
+  (kind, "Wire {wire.label} {outcome}{occasion(parts, repeated)}{why}", readings(done.reading))
+}
+
+// Says which parts an entry has, unless it has both, and which of them are retests.
+fn occasion(parts: [Part], repeated: [Part]) -> Text {
+  match (parts.size, repeated.size) {
+    (1, 0) => " {parts[0].name}"
+    (1, _) => " a retest of {parts[0].name}"
+    (_, 0) => ""
+    (_, 1) => " ({repeated[0].name} retested)"
+    (_, _) => " a retest"
+  }
 }
 
 fn readings(measured: Reading) -> Text {
-  path = if measured.resistance is some(ohms) {
-    "At {wording.terminals(measured.found)}, {ohms} Ω"
-  } else {
-    "Open circuit"
+  var said = List<Text>()
+  if measured.continuity is some(path) {
+    said.push(
+      if path.resistance is some(ohms) {
+        "Continuity: at {wording.terminals(path.found)}, {ohms} Ω."
+      } else {
+        "Continuity: open circuit."
+      }
+    )
   }
 
-  "{path}, {wording.insulation(measured.to_ground)} to ground, {wording.insulation(measured.to_wires)} to other wires."
+  if measured.insulation is some(values) {
+    (to_ground, to_wires) =
+      (wording.insulation(values.to_ground), wording.insulation(values.to_wires))
+    said.push("Insulation: {to_ground} to ground, {to_wires} to other wires.")
+  }
+
+  said.join(" ")
 }
 
 fn tell_repair(it: Cable, at: Size, repair: Repair) -> (Kind, Text, Text) {

@@ -3,7 +3,7 @@
 import json { Json }
 import ./limits { Limits }
 import ./person { Person }
-import ./reading { Reading }
+import ./reading { Part, Reading }
 import ./terminal { Terminal }
 import ./terms
 
@@ -30,7 +30,9 @@ pub data Stamp { by: Person, at: Moment }
 pub data Entry { stamp: Stamp, event: Event, note: Text = "" }
 pub Entry is Json
 
-pub fn Entry.tests(self, wire: Int) -> Bool { @event is :test(done) and done.wire == wire }
+pub fn Entry.tests(self, wire: Int, part: Part) -> Bool {
+  @event is :test(done) and done.wire == wire and done.reading.has(part)
+}
 
 pub fn Entry.reopens(self, wire: Int) -> Bool {
   @event is :repair(repair) and repair.reopened.any(other => other == wire)
@@ -45,26 +47,32 @@ pub fn Entry.names_only_wires_below(self, count: Size) -> Bool {
   }
 }
 
+// Returns the position of the last test of this part of a wire, or of a repair since.
+pub fn latest(entries: [Entry], wire: Int, part: Part) -> Size? {
+  entries.find_last_where(entry => entry.tests(wire, part) or entry.reopens(wire))
+}
+
 // Returns the position of the last test or repair of a wire.
-pub fn latest(entries: [Entry], wire: Int) -> Size? {
-  entries.find_last_where(entry => entry.tests(wire) or entry.reopens(wire))
+pub fn latest_of_any(entries: [Entry], wire: Int) -> Size? {
+  Part.all.filter_map(part => latest(entries, wire, part)).max()
 }
 
 // Returns `latest` for each of the first `count` wires, in one pass.
-pub fn latest_of_each(entries: [Entry], count: Size) -> List<Size?> {
-  claim result.size == count and every wire in 0..count { result[wire] == latest(entries, wire) }
+pub fn latest_of_each(entries: [Entry], count: Size, part: Part) -> List<Size?> {
+  claim result.size == count
+    and every wire in 0..count { result[wire] == latest(entries, wire, part) }
 
   var found = List<Size?>.filled(count, none)
   for at, entry in entries {
     match entry.event {
-      :test(done) => if done.wire < count { found[done.wire] = at }
+      :test(done) => if done.wire < count and done.reading.has(part) { found[done.wire] = at }
       :repair(repair) => for done, wire in repair.reopened {
         invariant found.size == count and every other in 0..count {
           found[other]
             == if repair.reopened[..done].has(other) {
               some(at)
             } else {
-              latest(entries[..at], other)
+              latest(entries[..at], other, part)
             }
         }
 
@@ -84,11 +92,18 @@ pub fn last_seen(entries: [Entry], wire: Size) -> List<Terminal> {
   }
 
   at = entries.find_last_where(entry => entry.finds(wire)) else return []
-  if entries[at].event is :test(done) { done.reading.found } else { panic("only a test finds") }
+  if entries[at].event is :test(done) and done.reading.continuity is some(measured) {
+    measured.found
+  } else {
+    panic("only a test of continuity finds")
+  }
 }
 
 fn Entry.finds(self, wire: Size) -> Bool {
-  @event is :test(done) and done.wire == wire and not done.reading.found.is_empty()
+  @event is :test(done)
+    and done.wire == wire
+    and done.reading.continuity is some(measured)
+    and not measured.found.is_empty()
 }
 
 // Whether any repair that touched the wire was made under a name that may be this person's.
@@ -152,8 +167,8 @@ fn Entry.corrected_limits(self) -> Limits? {
   }
 }
 
-// Returns where the requirement last changed to a higher voltage, or 0 if it never has. No result
-// from before there can pass.
+// Returns where the requirement last changed to a higher voltage, or 0 if it never has. No
+// insulation from before there can pass.
 pub fn requirement_start(entries: [Entry]) -> Size {
   claim every at in 0..entries.size { (at < result) == terms.is_outdated(entries, at) }
 

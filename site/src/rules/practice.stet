@@ -4,7 +4,7 @@ import ./confirmation { Confirmation }
 import ./limits { Hundredths, Limits }
 import ./log { Stamp }
 import ./person { Person }
-import ./reading { Insulation, Reading }
+import ./reading { ContinuityPart, Insulation, InsulationPart, Reading }
 import ./schedule { Post, Schedule, Wire }
 import ./terminal { Terminal }
 
@@ -97,23 +97,23 @@ pub fn test_open_wires(edit it: Cable, stamp: Stamp, confirmed: Confirmation) {
 // Returns what the meter shows for a wire, after the repairs that have been recorded so far.
 pub fn meter(it: Cable, wire: Size) -> Reading {
   intended = it.schedule.wires[wire].far
-  off_scale = Insulation { megohms: 999, is_off_scale: true }
-  sound = Reading {
-    found: [intended],
-    resistance: Hundredths.units(741 + wire * 7 % 23),
-    to_ground: off_scale,
+  var path = ContinuityPart { found: [intended], resistance: Hundredths.units(741 + wire * 7 % 23) }
+  var values = InsulationPart {
+    to_ground: Insulation { megohms: 999, is_off_scale: true },
     to_wires: Insulation { megohms: Hundredths.units((720 + wire * 37 % 200) * 100) },
   }
 
-  defect = Defect.all.first_where(defect => defect.wires.has(wire) and not is_mended(it, defect))
-    else return sound
-  match defect {
-    :swap => Reading { ..sound, found: [at(if wire == 0 { "B3" } else { "B1" })] }
-    :touch => Reading { ..sound, found: [at("B5"), at("B6")], to_wires: Insulation { megohms: 0 } }
-    :cut => Reading { ..sound, found: [], resistance: none }
-    :bad_joint => Reading { ..sound, resistance: 11.84 }
-    :shift => Reading { ..sound, found: [intended.along(1) else intended] }
+  match Defect.all.first_where(defect => defect.wires.has(wire) and not is_mended(it, defect)) {
+    none => {}
+    some(:swap) => path.found = [at(if wire == 0 { "B3" } else { "B1" })]
+    some(:touch) =>
+      (path.found, values.to_wires) = ([at("B5"), at("B6")], Insulation { megohms: 0 })
+    some(:cut) => path = ContinuityPart { found: [], resistance: none }
+    some(:bad_joint) => path.resistance = 11.84
+    some(:shift) => path.found = [intended.along(1) else intended]
   }
+
+  Reading { continuity: path, insulation: values }
 }
 
 fn is_mended(it: Cable, defect: Defect) -> Bool {

@@ -2,8 +2,8 @@
 // the brief, and hold for every Cable, however it was made or loaded.
 import ./cable { Cable }
 import ./limits { Limits }
-import ./log { Test }
-import ./reading { Reading }
+import ./log
+import ./reading { ContinuityPart, InsulationPart, Part, Reading }
 import ./repair_lemmas
 import ./schedule { Post, Schedule }
 import ./survey { Standing, Survey }
@@ -19,35 +19,74 @@ pub proof fn the_limits_in_force_are_used(it: Cable, count: Size) {
   claim it.survey_after(count).limits == it.limits_before(count)
 }
 
-// A wire's result is its current test in the log, and it has none if there's no such test.
-pub proof fn results_come_from_the_log(it: Cable, count: Size, wire: Size, measured: Reading) {
+// A wire's continuity is its current one in the log, and it has none if there's no such test.
+pub proof fn continuity_comes_from_the_log(
+  it: Cable,
+  count: Size,
+  wire: Size,
+  measured: ContinuityPart,
+) {
   require count <= it.entries.size and wire < it.schedule.wires.size
-  claim (it.survey_after(count).continuity(wire) == measured.continuity()
-      and it.survey_after(count).insulation(wire) == measured.insulation())
+  claim (it.survey_after(count).evidence[wire].continuity == :measured(measured))
     == any at in 0..count {
-      is_current_test(it.entries[..count], at, wire)
-        and it.entries[at].event == :test(Test { wire, reading: measured })
+      is_current_test(it.entries[..count], at, wire, :continuity)
+        and it.entries[at].event is :test(done)
+        and done.reading.continuity == measured
     }
 
   claim it.survey_after(count).schedule == it.schedule
   claim it.survey_after(it.entries.size) == it.survey()
 }
 
-// A result is outdated just when the requirement has changed since its test.
+// The same goes for its insulation.
+pub proof fn insulation_comes_from_the_log(
+  it: Cable,
+  count: Size,
+  wire: Size,
+  measured: InsulationPart,
+) {
+  require count <= it.entries.size and wire < it.schedule.wires.size
+  claim (it.survey_after(count).evidence[wire].insulation == :measured(measured))
+    == any at in 0..count {
+      is_current_test(it.entries[..count], at, wire, :insulation)
+        and it.entries[at].event is :test(done)
+        and done.reading.insulation == measured
+    }
+}
+
+// A part is left to be done again just when a repair has reopened the wire since its last test.
+pub proof fn reopened_parts_come_from_the_log(it: Cable, count: Size, wire: Size) {
+  require count <= it.entries.size and wire < it.schedule.wires.size
+
+  spec known = it.survey_after(count).evidence[wire]
+  claim (known.continuity is :reopened) == is_reopened(it.entries[..count], wire, :continuity)
+  claim (known.insulation is :reopened) == is_reopened(it.entries[..count], wire, :insulation)
+}
+
+spec fn is_reopened(entries: [log.Entry], wire: Size, part: Part) -> Bool {
+  any at in 0..entries.size {
+    entries[at].event is :repair(repair)
+      and repair.reopened.has(wire)
+      and every later in at + 1..entries.size { not terms.is_about(entries[later], wire, part) }
+  }
+}
+
+// Insulation is outdated just when the requirement has changed since its test.
 pub proof fn outdated_results_come_from_the_log(it: Cable, count: Size, wire: Size, at: Size) {
   require count <= it.entries.size and wire < it.schedule.wires.size
-  require is_current_test(it.entries[..count], at, wire)
+  require is_current_test(it.entries[..count], at, wire, :insulation)
   claim it.survey_after(count).is_outdated[wire] == terms.is_outdated(it.entries[..count], at)
 }
 
-// Once the requirement has changed to a higher voltage, an accepted wire has passed a test since.
+// Once the requirement has changed to a higher voltage, an accepted wire's insulation has passed
+// since.
 pub proof fn no_wire_is_accepted_on_an_outdated_result(it: Cable, wire: Size, change: Size) {
   require wire < it.schedule.wires.size and it.survey().standing(wire) == :accepted
   require change < it.entries.size
   require it.entries[change].event is :higher_voltage(_, :requirement_changed)
-  claim any at in change + 1..it.entries.size { is_verified_by(it, wire, at) }
+  claim any at in change + 1..it.entries.size { is_verified_by(it, wire, :insulation, at) }
 
-  an_accepted_wire_was_verified(it, wire)
+  an_accepted_wire_was_verified(it, wire, :insulation)
 }
 
 pub proof fn sightings_come_from_the_log(it: Cable, count: Size, wire: Size, far: Terminal) {
@@ -56,13 +95,13 @@ pub proof fn sightings_come_from_the_log(it: Cable, count: Size, wire: Size, far
     == terms.was_last_seen_at(it.entries[..count], wire, far)
 }
 
-// Entry `at` is this wire's own passing test, and its last. Every repair that touched the wire came
-// before it, and was made by someone else.
-spec fn is_verified_by(it: Cable, wire: Size, at: Size) -> Bool {
+// Entry `at` is this wire's own pass of this part, and its last test of it. Every repair that
+// touched the wire came before it, and was made by someone else.
+spec fn is_verified_by(it: Cable, wire: Size, part: Part, at: Size) -> Bool {
   it.entries[at].event is :test(done)
     and done.wire == wire
-    and reading.is_good(done.reading, it.schedule.wires[wire].far, it.limits())
-    and every later in at + 1..it.entries.size { not terms.is_about(it.entries[later], wire) }
+    and reading.has_good_part(done.reading, part, it.schedule.wires[wire].far, it.limits())
+    and every later in at + 1..it.entries.size { not terms.is_about(it.entries[later], wire, part) }
     and every other in 0..it.entries.size {
       if touched(it, other, wire) {
         other < at and not it.entries[other].stamp.by.is_same(it.entries[at].stamp.by)
@@ -94,9 +133,10 @@ pub proof fn a_repair_reopened_just_what_it_touched(it: Cable, at: Size, wire: S
   }
 }
 
-pub proof fn an_accepted_wire_was_verified(it: Cable, wire: Size) {
+// This holds of both parts.
+pub proof fn an_accepted_wire_was_verified(it: Cable, wire: Size, part: Part) {
   require wire < it.schedule.wires.size and it.survey().standing(wire) == :accepted
-  claim log.latest(it.entries, wire) is some(at) and is_verified_by(it, wire, at)
+  claim log.latest(it.entries, wire, part) is some(at) and is_verified_by(it, wire, part, at)
 
   prove every at in 0..it.entries.size {
     if touched(it, at, wire) { it.entries[at].reopens(wire) }
@@ -107,13 +147,14 @@ pub proof fn an_accepted_wire_was_verified(it: Cable, wire: Size) {
 
 spec fn was_last_found_at(it: Cable, wire: Size, far: Terminal) -> Bool {
   any at in 0..it.entries.size {
-    is_current_test(it.entries, at, wire)
+    is_current_test(it.entries, at, wire, :continuity)
       and it.entries[at].event is :test(done)
-      and done.reading.found.has(far)
+      and done.reading.continuity is some(measured)
+      and measured.found.has(far)
   }
 }
 
-// If another wire's latest result has it on an accepted wire's terminal, the schedule says so.
+// If another wire's current continuity has it on an accepted wire's terminal, the schedule says so.
 pub proof fn no_terminal_is_accepted_twice(it: Cable, wire: Size, other: Size, far: Terminal) {
   require wire < it.schedule.wires.size and other < it.schedule.wires.size and wire != other
   require it.survey().standing(wire) == :accepted
@@ -210,8 +251,11 @@ pub proof fn a_sound_schedule_can_be_tested(plan: Schedule) {
 // A leak is only reported on a value that the meter measured, and not on the end of its range.
 pub proof fn a_leak_was_measured(measured: Reading, far: Terminal, limits: Limits) {
   claim measured.faults(far, limits).has(:leaks_to_ground)
-    == (not measured.to_ground.is_off_scale
-      and measured.to_ground.megohms < limits.least_insulation)
+    == (measured.insulation is some(values)
+      and not values.to_ground.is_off_scale
+      and values.to_ground.megohms < limits.least_insulation)
   claim measured.faults(far, limits).has(:leaks_to_wires)
-    == (not measured.to_wires.is_off_scale and measured.to_wires.megohms < limits.least_insulation)
+    == (measured.insulation is some(values)
+      and not values.to_wires.is_off_scale
+      and values.to_wires.megohms < limits.least_insulation)
 }

@@ -2,6 +2,7 @@
 import json { Json }
 import ./limits { Limits, Megohms, Ohms }
 import ./terminal { Terminal }
+import ./terms
 
 // A meter that's off its scale shows ">999", and the insulation is then only known to be that much.
 pub data Insulation { megohms: Megohms, is_off_scale: Bool = false }
@@ -16,14 +17,56 @@ pub data ContinuityPart { found: List<Terminal>, resistance: Ohms? }
 
 pub data InsulationPart { to_ground: Insulation, to_wires: Insulation }
 
-pub data Reading {
-  found: List<Terminal>,
-  resistance: Ohms?,
-  to_ground: Insulation,
-  to_wires: Insulation,
-} where found.is_empty() == (resistance is none)
+// What one entry recorded.
+pub data Reading { continuity: ContinuityPart? = none, insulation: InsulationPart? = none }
+  where continuity is not none or insulation is not none
 
 pub Reading is Json
+
+// A reading is saved as it was before it had parts, less the fields of any part that it lacks. So
+// an earlier release turns such a cable away, and doesn't take one part for a whole test.
+pub data SavedReading {
+  found: List<Terminal>? = none,
+  resistance: Ohms? = none,
+  to_ground: Insulation? = none,
+  to_wires: Insulation? = none,
+}
+
+pub Reading is StandIn {
+  fn stand_in(self) -> SavedReading {
+    SavedReading {
+      found: @continuity?.found,
+      resistance: @continuity?.resistance,
+      to_ground: @insulation?.to_ground,
+      to_wires: @insulation?.to_wires,
+    }
+  }
+
+  rejection = "must have a part, and no half of one"
+
+  fn from_stand_in(take saved: SavedReading) -> Reading? {
+    continuity: ContinuityPart? = match (saved.found, saved.resistance) {
+      (none, none) => none
+      (some(found), resistance) if found.is_empty() == (resistance is none) => ContinuityPart {
+        found,
+        resistance,
+      }
+      else => return none
+    }
+
+    insulation: InsulationPart? = match (saved.to_ground, saved.to_wires) {
+      (none, none) => none
+      (some(to_ground), some(to_wires)) => InsulationPart { to_ground, to_wires }
+      else => return none
+    }
+
+    if continuity is none and insulation is none {
+      none
+    } else {
+      Reading { continuity, insulation }
+    }
+  }
+}
 
 pub table Fault   | label: Str {
   broken          | "No continuity"
@@ -36,12 +79,13 @@ pub table Fault   | label: Str {
   out_of_range    | "Out of the meter’s range"
 }
 
-pub fn Reading.continuity(self) -> ContinuityPart {
-  ContinuityPart { found: @found, resistance: @resistance }
-}
+pub fn Reading.has(self, part: Part) -> Bool {
+  claim result == terms.has_part(self, part)
 
-pub fn Reading.insulation(self) -> InsulationPart {
-  InsulationPart { to_ground: @to_ground, to_wires: @to_wires }
+  match part {
+    :continuity => @continuity is not none
+    :insulation => @insulation is not none
+  }
 }
 
 pub fn ContinuityPart.has_fault(self, fault: Fault, intended: Terminal, limits: Limits) -> Bool {
@@ -73,9 +117,14 @@ pub fn InsulationPart.has_short_range(self, limits: Limits) -> Bool {
   [@to_ground, @to_wires].any(it => it.is_off_scale and it.megohms < limits.least_insulation)
 }
 
+pub fn Reading.has_short_range(self, limits: Limits) -> Bool {
+  @insulation is some(measured) and measured.has_short_range(limits)
+}
+
 pub fn Reading.faults(self, intended: Terminal, limits: Limits) -> List<Fault> {
   Fault.all.filter(fault => {
-    @continuity().has_fault(fault, intended, limits) or @insulation().has_fault(fault, limits)
+    (@continuity is some(path) and path.has_fault(fault, intended, limits))
+      or (@insulation is some(values) and values.has_fault(fault, limits))
   })
 }
 
@@ -91,16 +140,40 @@ pub fn InsulationPart.passes(self, limits: Limits) -> Bool {
   not Fault.all.any(fault => @has_fault(fault, limits))
 }
 
+// Whether the reading has this part, and that part passes.
+pub fn Reading.passes_part(self, part: Part, intended: Terminal, limits: Limits) -> Bool {
+  claim result == has_good_part(self, part, intended, limits)
+
+  match part {
+    :continuity => @continuity is some(measured) and measured.passes(intended, limits)
+    :insulation => @insulation is some(measured) and measured.passes(limits)
+  }
+}
+
+// Whether each part that it has passes.
 pub fn Reading.passes(self, intended: Terminal, limits: Limits) -> Bool {
   claim result == is_good(self, intended, limits)
 
-  @continuity().passes(intended, limits) and @insulation().passes(limits)
+  Part.all.all(part => not @has(part) or @passes_part(part, intended, limits))
 }
 
 // What a passing result is, said without the list of faults.
 pub spec fn is_good(reading: Reading, intended: Terminal, limits: Limits) -> Bool {
-  is_good_continuity(reading.continuity(), intended, limits)
-    and is_good_insulation(reading.insulation(), limits)
+  (reading.continuity is none or has_good_part(reading, :continuity, intended, limits))
+    and (reading.insulation is none or has_good_part(reading, :insulation, intended, limits))
+}
+
+pub spec fn has_good_part(
+  reading: Reading,
+  part: Part,
+  intended: Terminal,
+  limits: Limits,
+) -> Bool {
+  match part {
+    :continuity =>
+      reading.continuity is some(measured) and is_good_continuity(measured, intended, limits)
+    :insulation => reading.insulation is some(measured) and is_good_insulation(measured, limits)
+  }
 }
 
 pub spec fn is_good_continuity(

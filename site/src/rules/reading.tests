@@ -1,4 +1,4 @@
-import ./helpers { at, found_at, usual_limits }
+import ./helpers { at, continuity_at, found_at, insulated, usual_limits }
 
 fn faults_of(reading: Reading) -> List<Fault> { reading.faults(at("B1"), usual_limits) }
 
@@ -21,5 +21,32 @@ test "a reading that's on a limit passes, and one just past it doesn't" {
 
 test "a meter whose scale ends below the limit can't show a pass" {
   to_ground = Insulation { megohms: 50, is_off_scale: true }
-  expect faults_of(Reading { ..found_at("B1"), to_ground }) == [:out_of_range]
+  insulation = InsulationPart { to_ground, to_wires: Insulation { megohms: 800 } }
+  expect faults_of(Reading { ..found_at("B1"), insulation }) == [:out_of_range]
+}
+
+test "a reading is only faulted for the part that it has" {
+  expect faults_of(continuity_at("B1")).is_empty() and faults_of(insulated()).is_empty()
+  expect faults_of(continuity_at("")) == [:broken]
+  expect faults_of(insulated(to_wires: 99)) == [:leaks_to_wires]
+}
+
+test "a saved reading reads back with the parts that it had" (measured: Reading) {
+  expect json.try_decode<Reading>(json.encode(measured)) == measured
+}
+
+test "a saved reading can't have half of a part, or none" {
+  (found, values) = (`"found":[{"row":"B","number":1}]`, `"to_ground":{"megohms":900}`)
+  (path, insulation) = (`"found":[]`, values + `,"to_wires":{"megohms":800}`)
+  expect json.try_decode<Reading>("\{{path},{insulation}}") == found_at("")
+  fields = each(
+    "",
+    found,
+    values,
+    "{found},{insulation}",
+    "{path},{values}",
+    `"resistance":10,` + insulation,
+    `"resistance":10,` + path,
+  )
+  expect json.try_decode<Reading>("\{{fields}}") is none
 }

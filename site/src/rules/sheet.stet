@@ -1,6 +1,6 @@
 // One wire's readings as they're typed, and the Reading that they make.
 import ./limits { Hundredths, Megohms, Ohms }
-import ./reading { Insulation, Reading }
+import ./reading { ContinuityPart, Insulation, InsulationPart, Reading }
 import ./terminal { Row, Terminal }
 import ./wording
 
@@ -22,13 +22,19 @@ pub table Field | hint: Str {
 pub const no_terminal = "none"
 
 pub fn Sheet.of(measured: Reading) -> Sheet {
-  names = measured.found.map(far => far.name())
-  Sheet {
-    found: if names.is_empty() { no_terminal } else { names.join(", ") },
-    resistance: if measured.resistance is some(ohms) { "{ohms}" } else { "" },
-    to_ground: wording.megohms(measured.to_ground),
-    to_wires: wording.megohms(measured.to_wires),
+  var filled = Sheet {}
+  if measured.continuity is some(path) {
+    names = path.found.map(far => far.name())
+    filled.found = if names.is_empty() { no_terminal } else { names.join(", ") }
+    filled.resistance = if path.resistance is some(ohms) { "{ohms}" } else { "" }
   }
+
+  if measured.insulation is some(values) {
+    filled.to_ground = wording.megohms(values.to_ground)
+    filled.to_wires = wording.megohms(values.to_wires)
+  }
+
+  filled
 }
 
 // A blank doesn't count, so that a skipped field is never recorded as a broken wire.
@@ -46,7 +52,10 @@ pub fn Sheet.read(self, usual_row: Row) -> Reading {
 
   to_ground = read_insulation(@to_ground) else fail Field.to_ground
   to_wires = read_insulation(@to_wires) else fail Field.to_wires
-  Reading { found, resistance, to_ground, to_wires }
+  Reading {
+    continuity: ContinuityPart { found, resistance },
+    insulation: InsulationPart { to_ground, to_wires },
+  }
 }
 
 pub fn Sheet.reading(self, usual_row: Row) -> Reading? {

@@ -21,7 +21,7 @@ test "a terminal that the schedule would take is recorded as that terminal, or r
   usual_row: Row = each("B", "TB2")
   typed = "{row}{each("-", "/", ".", " ", " - ")}{number}"
   measured = Sheet { ..filled, found: typed }.reading(usual_row) else return
-  expect measured.found == [Terminal { row, number }]
+  expect measured.continuity?.found == [Terminal { row, number }]
 }
 
 test "a broken wire has to be said, and then has no resistance" {
@@ -30,7 +30,9 @@ test "a broken wire has to be said, and then has no resistance" {
 }
 
 test "a number may have a point or a comma" {
-  expect Sheet { ..filled, resistance: each("0.5", " 0,50 ", ".5") }.read("B").resistance == 0.50
+  expect Sheet { ..filled, resistance: each("0.5", " 0,50 ", ".5") }.read(
+    "B"
+  ).continuity?.resistance == 0.50
 }
 
 test "a number that's missing, negative or in doubt is refused" {
@@ -42,11 +44,12 @@ test "a number that's missing, negative or in doubt is refused" {
 
 test "only insulation can be off the scale" {
   off_scale = Insulation { megohms: 999, is_off_scale: true }
-  expect Sheet { ..filled, to_wires: "> 999" }.read("B").to_wires == off_scale
+  expect Sheet { ..filled, to_wires: "> 999" }.read("B").insulation?.to_wires == off_scale
   expect Sheet { ..filled, resistance: ">10" }.read("B") fails Field.resistance
 }
 
-test "a reading that's written out reads back" (measured: Reading) {
-  expect Sheet.of(measured).read("")
-    == Reading { ..measured, found: terminal.in_order(measured.found) }
+test "a reading that's written out reads back" (path: ContinuityPart, insulation: InsulationPart) {
+  in_order = ContinuityPart { ..path, found: terminal.in_order(path.found) }
+  expect Sheet.of(Reading { continuity: path, insulation }).read("")
+    == Reading { continuity: in_order, insulation }
 }

@@ -35,14 +35,19 @@ pub data Survey {
     and is_outdated.size == evidence.size
 
 pub fn Survey.new(schedule: Schedule, first_limits: Limits, entries: [Entry]) -> Survey {
-  (latest, start) =
-    (log.latest_of_each(entries, schedule.wires.size), log.requirement_start(entries))
+  count = schedule.wires.size
+  continuity = log.latest_of_each(entries, count, :continuity)
+  insulation = log.latest_of_each(entries, count, :insulation)
+  start = log.requirement_start(entries)
   Survey {
     schedule,
     limits: log.limits_after(entries, first_limits),
-    evidence: latest.map(at => evidence_at(entries, at)),
-    last_seen: List.filled_by(schedule.wires.size, wire => log.last_seen(entries, wire)),
-    is_outdated: latest.map(at => at is some(position) and position < start),
+    evidence: List.filled_by(count, wire => Evidence {
+      continuity: continuity_at(entries, continuity[wire]),
+      insulation: insulation_at(entries, insulation[wire]),
+    }),
+    last_seen: List.filled_by(count, wire => log.last_seen(entries, wire)),
+    is_outdated: insulation.map(at => at is some(position) and position < start),
   }
 }
 
@@ -51,13 +56,21 @@ pub fn Survey.without_sightings(self) -> Survey {
   Survey { ..self, last_seen: List.filled(@evidence.size, List<Terminal>()) }
 }
 
-fn evidence_at(entries: [Entry], at: Size?) -> Evidence {
-  position = at else return Evidence { continuity: :untested, insulation: :untested }
-  :test(done) = entries[position].event
-    else return Evidence { continuity: :reopened, insulation: :reopened }
-  Evidence {
-    continuity: :measured(done.reading.continuity()),
-    insulation: :measured(done.reading.insulation()),
+fn continuity_at(entries: [Entry], at: Size?) -> Known<ContinuityPart> {
+  position = at else return :untested
+  if entries[position].event is :test(done) and done.reading.continuity is some(measured) {
+    :measured(measured)
+  } else {
+    :reopened
+  }
+}
+
+fn insulation_at(entries: [Entry], at: Size?) -> Known<InsulationPart> {
+  position = at else return :untested
+  if entries[position].event is :test(done) and done.reading.insulation is some(measured) {
+    :measured(measured)
+  } else {
+    :reopened
   }
 }
 
@@ -163,9 +176,12 @@ pub fn Survey.standings(self) -> List<Standing> {
 // Returns the survey as it would be if this reading were recorded.
 pub fn Survey.supposing(self, wire: Size, measured: Reading) -> Survey {
   var after = self
-  after.evidence[wire].continuity = :measured(measured.continuity())
-  after.evidence[wire].insulation = :measured(measured.insulation())
-  after.is_outdated[wire] = false
+  if measured.continuity is some(path) { after.evidence[wire].continuity = :measured(path) }
+  if measured.insulation is some(values) {
+    after.evidence[wire].insulation = :measured(values)
+    after.is_outdated[wire] = false
+  }
+
   after
 }
 

@@ -5,7 +5,7 @@ import ./confirmation { Confirmation }
 import ./limits { Limits }
 import ./log { Entry }
 import ./person { Person }
-import ./reading { ContinuityPart, Fault, InsulationPart, Part }
+import ./reading { ContinuityPart, Fault, InsulationPart, Part, Reading }
 import ./survey { Survey }
 import ./terminal { Terminal }
 
@@ -38,17 +38,24 @@ pub spec fn has_a_result(entries: [Entry]) -> Bool {
   any entry in entries { entry.event is :test(_) }
 }
 
-// Entry `at` is a test of this wire, which no later test has replaced and no repair has reopened.
-pub spec fn is_current_test(entries: [Entry], at: Size, wire: Size) -> Bool {
+pub spec fn has_part(measured: Reading, part: Part) -> Bool {
+  (part == :continuity and measured.continuity is not none)
+    or (part == :insulation and measured.insulation is not none)
+}
+
+// Entry `at` has this part of this wire, which no later test has replaced and no repair has
+// reopened.
+pub spec fn is_current_test(entries: [Entry], at: Size, wire: Size, part: Part) -> Bool {
   at < entries.size
     and entries[at].event is :test(done)
     and done.wire == wire
-    and every later in at + 1..entries.size { not is_about(entries[later], wire) }
+    and has_part(done.reading, part)
+    and every later in at + 1..entries.size { not is_about(entries[later], wire, part) }
 }
 
-pub spec fn is_about(entry: Entry, wire: Size) -> Bool {
+pub spec fn is_about(entry: Entry, wire: Size, part: Part) -> Bool {
   match entry.event {
-    :test(done) => done.wire == wire
+    :test(done) => done.wire == wire and has_part(done.reading, part)
     :repair(repair) => repair.reopened.has(wire)
     :new_limits(_) | :higher_voltage(_, _) | :sign_off => false
   }
@@ -59,13 +66,17 @@ pub spec fn was_last_seen_at(entries: [Entry], wire: Size, far: Terminal) -> Boo
   any at in 0..entries.size {
     entries[at].event is :test(done)
       and done.wire == wire
-      and done.reading.found.has(far)
+      and done.reading.continuity is some(measured)
+      and measured.found.has(far)
       and every later in at + 1..entries.size { not is_sighting(entries[later], wire) }
   }
 }
 
 spec fn is_sighting(entry: Entry, wire: Size) -> Bool {
-  entry.event is :test(done) and done.wire == wire and done.reading.found.size > 0
+  entry.event is :test(done)
+    and done.wire == wire
+    and done.reading.continuity is some(measured)
+    and measured.found.size > 0
 }
 
 // Work on some wires touches each wire that has a terminal in common with one of them. It also

@@ -109,7 +109,7 @@ view WireHeading(it: Cable, now: Survey, wire: Size, on.choose: Size) {
       <b>{now.intended(wire).name()}</b>
     </p>
     <badges.StandingBadge standing={now.standing(wire)}/>
-    if log.latest(it.entries, wire) is some(at) {
+    if log.latest_of_any(it.entries, wire) is some(at) {
       last = history.line(it, at)
       <small class="last">"Last, by {last.stamp.by.name}: {last.detail}"</small>
     }

@@ -55,8 +55,8 @@ test "once the requirement has changed to a higher voltage, no earlier result pa
   sign(tab, "Ana Ruiz")
   expect tab.texts(css(".seal")) == ["Certified"]
   told = tab.texts(css(".what"))
-  expect told[0].starts_with("Wire 1 passed At B1, 10.00 Ω")
-  expect told[1].starts_with("Wire 2 failed: resistance high At B2, 14.00 Ω")
+  expect told[0].starts_with("Wire 1 passed Continuity: at B1, 10.00 Ω")
+  expect told[1].starts_with("Wire 2 failed: resistance high Continuity: at B2, 14.00 Ω")
   expect told[2].contains("The requirement has changed to 1000 V, so no earlier result can pass.")
 }
 

@@ -39,6 +39,7 @@ test "the history can be searched" {
 test "the form shows the last thing that happened to its wire" {
   tab = open_practice()
   pick(tab, 8)
-  expect tab.texts(css(".last"))
-    == ["Last, by Ana Ruiz: At B8, 11.84 Ω, >999 MΩ to ground, 779 MΩ to other wires."]
+  expect tab.texts(css(".last")) == [
+    "Last, by Ana Ruiz: Continuity: at B8, 11.84 Ω. Insulation: >999 MΩ to ground, 779 MΩ to other wires.",
+  ]
 }

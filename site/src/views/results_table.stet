@@ -29,7 +29,8 @@ fn row_for(it: Cable, now: Survey, position: Size) -> Row {
   row = Row { label: wire.label, circuit: wire.circuit, intended, standing: now.standing(position) }
   measured = now.continuity(position) else return row
   values = now.insulation(position) else return row
-  stamp = it.entries[log.latest(it.entries, position) else panic("a reading is in the log")].stamp
+  stamp =
+    it.entries[log.latest_of_any(it.entries, position) else panic("a reading is in the log")].stamp
   Row {
     ..row,
     found: wording.terminals(measured.found),

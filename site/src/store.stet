@@ -6,10 +6,15 @@ import ./rules/cable { Cable, Refusal }
 import ./rules/confirmation { Confirmation }
 import ./rules/log { Stamp }
 import ./rules/person { Person }
+import ./rules/sheet { Choice }
 
 // The name in the test form, by the cable's id.
 data Testers { names: Map<Text, Text> = Map() }
 Testers is Json
+
+// The parts that the test form asks for, by the cable's id.
+data Choices { parts: Map<Text, Choice> = Map() }
+Choices is Json
 
 // The pasted rows that were left out as headings, and haven't been dismissed, by the cable's id.
 data Headings { rows: Map<Text, List<Text>> = Map() }
@@ -17,6 +22,7 @@ Headings is Json
 
 live saved = storage.records<Cable>("cables")
 live testers = storage.slot("testers", Testers {})
+live choices = storage.slot("choices", Choices {})
 live left_out = storage.slot("headings", Headings {})
 
 // What each cable's tester has confirmed, which lasts until a reload or a change of name.
@@ -37,6 +43,7 @@ pub fn add(take it: Cable) -> Text {
 pub fn remove(id: Str) {
   @saved.remove(id)
   @testers.change(it => _ = it.names.swap_remove(id))
+  @choices.change(it => _ = it.parts.swap_remove(id))
   @left_out.change(it => _ = it.rows.swap_remove(id))
 }
 
@@ -63,6 +70,10 @@ pub fn set_tester(id: Str, name: Str) {
   if name != tester(id) { _ = @confirmations.swap_remove(id) }
   @testers.change(it => it.names[id] = name)
 }
+
+pub fn choice(id: Str) -> Choice { @choices.value.parts.get(id) else :both }
+
+pub fn set_choice(id: Str, chosen: Choice) { @choices.change(it => it.parts[id] = chosen) }
 
 pub fn confirmation(id: Str) -> Confirmation { @confirmations.get(id) else Confirmation {} }
 

@@ -1,7 +1,9 @@
 // One wire's readings as they're typed, and the Reading that they make.
+import json { Json }
 import ./limits { Hundredths, Megohms, Ohms }
-import ./reading { ContinuityPart, Insulation, InsulationPart, Reading }
+import ./reading { ContinuityPart, Insulation, InsulationPart, Part, Reading }
 import ./terminal { Row, Terminal }
+import ./terms
 import ./wording
 
 pub data Sheet {
@@ -18,6 +20,15 @@ pub table Field | hint: Str {
   to_ground     | "Give the insulation to ground in megohms, as in 850 or >999."
   to_wires      | "Give the insulation to the other wires in megohms, as in 850 or >999."
 }
+
+// Which parts the form asks for.
+pub table Choice | label: Str   | parts: List<Part>          | first_field: Field {
+  both           | "Both"       | [:continuity, :insulation] | :found
+  continuity     | "Continuity" | [:continuity]              | :found
+  insulation     | "Insulation" | [:insulation]              | :to_ground
+}
+
+pub Choice is Json
 
 pub const no_terminal = "none"
 
@@ -42,24 +53,34 @@ pub fn Sheet.says_broken(self) -> Bool {
   @found.trim().lower_ascii() is "none" | "nowhere" | "open"
 }
 
-// Fails with the first field that can't be read. A bare number is a terminal on `usual_row`.
-pub fn Sheet.read(self, usual_row: Row) -> Reading {
-  var found = List<Terminal>(), resistance: Ohms? = none
-  if not @says_broken() {
-    found = read_terminals(@found, usual_row) else fail Field.found
-    resistance = some(read_ohms(@resistance) else fail Field.resistance)
+// Reads just the chosen parts, and fails with the first of their fields that can't be read. A bare
+// number is a terminal on `usual_row`.
+pub fn Sheet.read(self, usual_row: Row, choice: Choice = :both) -> Reading {
+  claim if succeeds {
+    every part: Part { terms.has_part(result, part) == choice.parts.has(part) }
   }
 
-  to_ground = read_insulation(@to_ground) else fail Field.to_ground
-  to_wires = read_insulation(@to_wires) else fail Field.to_wires
-  Reading {
-    continuity: ContinuityPart { found, resistance },
-    insulation: InsulationPart { to_ground, to_wires },
+  match choice {
+    :both => Reading { continuity: @continuity(usual_row), insulation: @insulation() }
+    :continuity => Reading { continuity: @continuity(usual_row) }
+    :insulation => Reading { insulation: @insulation() }
   }
 }
 
-pub fn Sheet.reading(self, usual_row: Row) -> Reading? {
-  @read(usual_row) catch _ { return none }
+pub fn Sheet.reading(self, usual_row: Row, choice: Choice = :both) -> Reading? {
+  @read(usual_row, choice: choice) catch _ { return none }
+}
+
+fn Sheet.continuity(self, usual_row: Row) -> ContinuityPart {
+  if @says_broken() { return ContinuityPart { found: [], resistance: none } }
+  found = read_terminals(@found, usual_row) else fail Field.found
+  ContinuityPart { found, resistance: some(read_ohms(@resistance) else fail Field.resistance) }
+}
+
+fn Sheet.insulation(self) -> InsulationPart {
+  to_ground = read_insulation(@to_ground) else fail Field.to_ground
+  to_wires = read_insulation(@to_wires) else fail Field.to_wires
+  InsulationPart { to_ground, to_wires }
 }
 
 fn read_terminals(typed: Str, usual_row: Row) -> List<Terminal>? {

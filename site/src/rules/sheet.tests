@@ -1,4 +1,4 @@
-import ./helpers { found_at }
+import ./helpers { continuity_at, found_at, insulated }
 
 const filled = Sheet { found: "B1", resistance: "10", to_ground: "900", to_wires: "800" }
 
@@ -40,6 +40,13 @@ test "a number that's missing, negative or in doubt is refused" {
   expect Sheet { ..filled, resistance: typed }.read("B") fails Field.resistance
   expect Sheet { ..filled, to_ground: typed }.read("B") fails Field.to_ground
   expect Sheet { ..filled, to_wires: typed }.read("B") fails Field.to_wires
+}
+
+test "only the chosen part is read, and half of it is refused" {
+  expect Sheet { ..filled, to_ground: "oops" }.read("B", choice: :continuity) == continuity_at("B1")
+  expect Sheet { ..filled, found: each("", "none") }.read("B", choice: :insulation) == insulated()
+  expect Sheet { ..filled, resistance: "" }.read("B", choice: :continuity) fails Field.resistance
+  expect Sheet { ..filled, to_wires: "" }.read("B", choice: :insulation) fails Field.to_wires
 }
 
 test "only insulation can be off the scale" {

@@ -185,9 +185,25 @@ pub fn Survey.supposing(self, wire: Size, measured: Reading) -> Survey {
   after
 }
 
-// Returns the wires that are waiting for a result.
-pub fn Survey.open_wires(self) -> List<Size> {
-  @schedule.positions().filter(wire => @standing(wire) is :untested | :part_tested | :reopened)
+// Whether a part has still to be done, or done again. One that has failed waits for a repair.
+pub fn Survey.is_due(self, wire: Size, part: Part) -> Bool {
+  require wire < @evidence.size
+  claim result == terms.is_due(self, wire, part)
+
+  match part {
+    :continuity => @evidence[wire].continuity is not :measured(_)
+    :insulation => @evidence[wire].insulation is not :measured(_) or @is_good_but_outdated(wire)
+  }
+}
+
+// Returns the wires that are due any of these parts.
+pub fn Survey.open_wires(self, parts: [Part] = Part.all) -> List<Size> {
+  claim result.all(wire => wire < @evidence.size)
+  claim every wire in 0..@evidence.size {
+    result.has(wire) == any part in parts { terms.is_due(self, wire, part) }
+  }
+
+  @schedule.positions().filter(wire => parts.any(part => @is_due(wire, part)))
 }
 
 // Returns the wires that show Retest because of a repair.
@@ -200,9 +216,9 @@ pub fn Survey.retests_for_voltage(self) -> List<Size> {
   @schedule.positions().filter(wire => @is_good_but_outdated(wire) and @standing(wire) == :reopened)
 }
 
-// Returns the first wire from `start` on that's waiting for a result, going round if need be.
-pub fn Survey.next_to_test(self, start: Size) -> Size? {
-  open = @open_wires()
+// Returns the first wire from `start` on that's due one of these parts, going round if need be.
+pub fn Survey.next_to_test(self, start: Size, parts: [Part]) -> Size? {
+  open = @open_wires(parts: parts)
   open.first_where(wire => wire >= start) else try open.first()
 }
 

@@ -131,6 +131,12 @@ pub spec fn has_failed(now: Survey, wire: Size, part: Part) -> Bool {
   }
 }
 
+// A part is due unless it has failed, or has a pass that still counts.
+pub spec fn is_due(now: Survey, wire: Size, part: Part) -> Bool {
+  not has_failed(now, wire, part)
+    and (not has_passed(now, wire, part) or (part == :insulation and now.is_outdated[wire]))
+}
+
 // A wire counts as good if it has good continuity and no failed part.
 pub spec fn is_good(now: Survey, wire: Size) -> Bool {
   has_passed(now, wire, :continuity) and not has_failed(now, wire, :insulation)

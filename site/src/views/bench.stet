@@ -16,7 +16,7 @@ import ./repair_dialog { Proposal, RepairDialog }
 import ./test_form { TestForm }
 
 pub view Bench(id: Text, it: Cable, now: Survey, on.done, on.check_limits) {
-  var chosen: Size = now.next_to_test(0) else 0
+  var chosen: Size = now.next_to_test(0, store.choice(id).parts) else 0
   var pointed_at: Finding? = none
 
   var repairing: Proposal? = none
@@ -29,14 +29,14 @@ pub view Bench(id: Text, it: Cable, now: Survey, on.done, on.check_limits) {
 
   fn choose(next: Size) {
     @chosen = next
-    Window.focus("found")
+    Window.focus(store.choice(id).first_field.name)
   }
 
   fn move_on() {
     after = (store.cables.get(id) else return).survey()
     name = wording.capitalized(wording.wires_named(after.schedule, [@wire]))
     toasts.show("{name} recorded: {after.standing(@wire).counted_as}", duration: 2s)
-    choose(after.next_to_test(@wire) else @wire)
+    choose(after.next_to_test(@wire, store.choice(id).parts) else @wire)
   }
 
   fn start_retests(reopened: [Size]) {

@@ -135,3 +135,38 @@ pub fn repair_wires(tab: BrowserTab, wires: [Int], by: Str) {
   tab.type("What was done", "Remade the joint")
   tab.click("Record repair")
 }
+
+// Returns each wire's verdict, as the diagram has it.
+pub fn verdicts(tab: BrowserTab) -> List<Text> {
+  List.filled_by(tab.count(css(".lane")), wire => {
+    name = tab.name_of(css(".lane[aria-label^='Wire {wire + 1}:']"))
+    Text(name.cut_text(": ").1 else panic("a lane names its verdict"))
+  })
+}
+
+pub fn record_continuity(tab: BrowserTab, wire: Int, found: Str) {
+  tab.click("Continuity")
+  pick(tab, wire)
+  tab.type("Comes out at", found)
+  tab.type("Resistance", "10")
+  tab.click("Record result")
+}
+
+pub fn record_insulation(
+  tab: BrowserTab,
+  wire: Int,
+  to_ground: Str = ">999",
+  to_wires: Str = ">999",
+) {
+  tab.click("Insulation")
+  pick(tab, wire)
+  tab.type("To ground", to_ground)
+  tab.type("To other wires", to_wires)
+  tab.click("Record result")
+}
+
+// Returns the certificate's summary, and the title of each entry that it tells.
+pub fn story(tab: BrowserTab) -> List<Text> {
+  tab.click("Certificate")
+  tab.texts(css(".summary, .what b"))
+}

@@ -5,11 +5,12 @@ import ../rules/terminal { Terminal }
 import ../rules/wording
 import ./gauge { Gauge }
 
-// The buttons only save typing, so Tab goes past them to the next reading.
-pub view FoundField(typed: Sheet, intended: Terminal, on.edit: Sheet) {
-  fn fill(found: Str, next: Field) {
+// The buttons only save typing, so Tab goes past them to the next reading. A broken wire has no
+// resistance, so the keyboard then goes to the field whose id is `after_resistance`.
+pub view FoundField(typed: Sheet, intended: Terminal, after_resistance: Str, on.edit: Sheet) {
+  fn fill(found: Str, next: Str) {
     on.edit(Sheet { ..typed, found })
-    Window.focus(next.name)
+    Window.focus(next)
   }
 
   <div class="field">
@@ -27,11 +28,11 @@ pub view FoundField(typed: Sheet, intended: Terminal, on.edit: Sheet) {
         type="button"
         tabindex="-1"
         aria-label="At {intended.name()}, as scheduled"
-        on.click={fill(intended.name(), :resistance)}
+        on.click={fill(intended.name(), Field.resistance.name)}
       >
         {intended.name()}
       </button>
-      <button type="button" tabindex="-1" on.click={fill(sheet.no_terminal, :to_ground)}>
+      <button type="button" tabindex="-1" on.click={fill(sheet.no_terminal, after_resistance)}>
         "Nowhere"
       </button>
     </div>

@@ -1,4 +1,6 @@
 form { display: grid; grid-template-columns: minmax(0, 1fr); gap: 0.7rem }
+.segmented { display: flex }
+.segmented button { flex: 1 }
 .buttons { display: flex; gap: 0.4rem }
 .buttons .primary { flex: 1 }
 

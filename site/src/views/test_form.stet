@@ -4,8 +4,8 @@ import ../drafts
 import ../rules/cable { Cable, Refusal }
 import ../rules/log
 import ../rules/practice
-import ../rules/reading { Reading }
-import ../rules/sheet { Sheet }
+import ../rules/reading { Part, Reading }
+import ../rules/sheet { Choice, Field, Sheet }
 import ../rules/survey { Standing, Survey }
 import ../rules/wording
 import ../store
@@ -17,7 +17,8 @@ pub view TestForm(id: Text, it: Cable, now: Survey, wire: Size, draft: Text, on.
   var problem: Text? = none
   live typed = drafts.get(draft)
   live intended = now.intended(wire)
-  live measured = @typed.reading(@intended.row)
+  live choice = store.choice(id)
+  live measured = @typed.reading(@intended.row, choice: @choice)
   live repaired_by = log.repairers_of(it.entries, [wire])
   live needs_reason = @measured is some(ready) and it.needs_reason(wire, ready)
 
@@ -37,7 +38,10 @@ pub view TestForm(id: Text, it: Cable, now: Survey, wire: Size, draft: Text, on.
 
   fn record() {
     stamp = store.stamp(store.tester(id)) else return refuse("Say who is testing.", "tester")
-    ready = @typed.read(@intended.row) catch field { return refuse(field.hint, field.name) }
+    ready = @typed.read(@intended.row, choice: @choice) catch field {
+      return refuse(field.hint, field.name)
+    }
+
     (note, confirmed) = (@typed.note.trim(), store.confirmation(id))
     @problem = store.change(
       id,
@@ -47,6 +51,20 @@ pub view TestForm(id: Text, it: Cable, now: Survey, wire: Size, draft: Text, on.
   }
 
   <form aria-label="Readings" on.submit={record()}>
+    <div class="segmented" role="group" aria-label="Parts to test">
+      for offered in Choice.all {
+        <button
+          type="button"
+          aria-pressed={offered == @choice}
+          on.click={
+            @problem = none
+            store.set_choice(id, offered)
+          }
+        >
+          {offered.label}
+        </button>
+      }
+    </div>
     <NameField
       label="Tested by"
       id="tester"
@@ -58,10 +76,20 @@ pub view TestForm(id: Text, it: Cable, now: Survey, wire: Size, draft: Text, on.
       }
     />
     <CloseName repairers={@repaired_by} subject="this wire" job="test it" name={store.tester(id)}/>
-    <FoundField typed={@typed} intended={@intended} on.edit={enter(value)}/>
-    <ResistanceField typed={@typed} limits={now.limits} on.edit={enter(value)}/>
-    <InsulationFields typed={@typed} limits={now.limits} on.edit={enter(value)}/>
+    if @choice.parts.has(:continuity) {
+      <FoundField
+        typed={@typed}
+        intended={@intended}
+        after_resistance={if @choice == :both { Field.to_ground.name } else { "note" }}
+        on.edit={enter(value)}
+      />
+      <ResistanceField typed={@typed} limits={now.limits} on.edit={enter(value)}/>
+    }
+    if @choice.parts.has(:insulation) {
+      <InsulationFields typed={@typed} limits={now.limits} on.edit={enter(value)}/>
+    }
     <input
+      id="note"
       aria-label="Note"
       autocomplete="off"
       placeholder={if @needs_reason { "Why does it pass, with no repair?" } else { "Note, if any" }}
@@ -81,7 +109,7 @@ pub view TestForm(id: Text, it: Cable, now: Survey, wire: Size, draft: Text, on.
     if @problem is some(message) {
       <p class="alert danger" role="alert">{message}</p>
     } else {
-      <Verdict now={now} wire={wire} measured={@measured}/>
+      <Verdict now={now} wire={wire} choice={@choice} measured={@measured}/>
     }
     if it.signer() is not none {
       <p class="alert warning">"A new result takes the signature off the certificate."</p>
@@ -97,17 +125,33 @@ pub view TestForm(id: Text, it: Cable, now: Survey, wire: Size, draft: Text, on.
   </form>
 }
 
-view Verdict(now: Survey, wire: Size, measured: Reading?) {
-  live after = if measured is some(ready) { now.supposing(wire, ready) } else { now }
-  live standing = if measured is none { Standing.untested } else { @after.standing(wire) }
+view Verdict(now: Survey, wire: Size, choice: Choice, measured: Reading?) {
+  live said = if measured is some(ready) {
+    verdict_on(now, wire, ready)
+  } else {
+    (
+      Standing.untested,
+      "Enter {if choice == :both { "all four" } else { "both readings" }} to see the verdict.",
+    )
+  }
 
-  <p class="verdict is-{@standing.name}" role="status">
-    match @standing {
-      :untested | :part_tested | :reopened => "Enter all four to see the verdict."
-      :failed if @after.faults(wire).has(:out_of_range) => "{Refusal.short_range.message}"
-      :failed => "These readings fail: {wording.faults(@after.faults(wire))}."
-      :on_hold => "These readings pass, but another wire is on this terminal too."
-      :accepted => "These readings pass."
-    }
-  </p>
+  <p class="verdict is-{@said.0.name}" role="status">{@said.1}</p>
+}
+
+// Judges just these readings, and says if something else will keep their wire from passing.
+fn verdict_on(now: Survey, wire: Size, measured: Reading) -> (Standing, Text) {
+  if measured.has_short_range(now.limits) { return (:failed, Refusal.short_range.message) }
+  faults = measured.faults(now.intended(wire), now.limits)
+  if not faults.is_empty() {
+    return (:failed, "These readings fail: {wording.faults(faults)}.")
+  }
+
+  after = now.supposing(wire, measured)
+  if Part.all.first_where(part => after.has_failed(wire, part)) is some(other) {
+    (:part_tested, "These readings pass, but this wire’s {other.name} still fails.")
+  } else if after.is_held(wire) {
+    (:on_hold, "These readings pass, but another wire is on this terminal too.")
+  } else {
+    (:accepted, "These readings pass.")
+  }
 }

@@ -50,9 +50,10 @@ pub type Cable {
         and not terms.may_be_a_repairer(old @entries, last.stamp.by)
     }
   }
-  // Results are never carried over to a higher test voltage without a word on whether they stand.
+  // Insulation is never carried over to a higher test voltage without a word on whether it stands.
   claim every method except [catch_up] {
-    if terms.has_a_result(old @entries) and @limits().test_volts > (old @limits()).test_volts {
+    if terms.has_insulation_result(old @entries)
+        and @limits().test_volts > (old @limits()).test_volts {
       @entries.last() is some(last) and last.event is not :new_limits(_)
     }
   }
@@ -209,11 +210,12 @@ pub fn Cable.set_first_limits(edit self, limits: Limits) {
   @first_limits = limits
 }
 
-// Whether a correction to this test voltage has to say if the results so far stand.
+// Whether a correction to this test voltage has to say if the insulation so far stands.
 pub fn Cable.needs_choice(self, volts: Int) -> Bool {
-  claim result == (terms.has_a_result(@entries) and volts > @limits().test_volts)
+  claim result == (terms.has_insulation_result(@entries) and volts > @limits().test_volts)
 
-  volts > @limits().test_volts and @entries.any(entry => entry.event is :test(_))
+  volts > @limits().test_volts
+    and @entries.any(entry => entry.event is :test(done) and done.reading.has(:insulation))
 }
 
 // Once testing has begun, new limits can turn a fail into a pass, so they go in the log, and can't

@@ -184,9 +184,11 @@ fn set_volts(edit it: Cable, test_volts: Volts, why: WhyHigher?) {
   )
 }
 
-test "a higher voltage needs no choice until there's a result" {
+test "a higher voltage needs no choice until there's an insulation result" {
   var it = cable_to("B1")
   it.record_repair([0], by("Ben"), "Spliced")
+  set_volts(edit it, 900, none)
+  retest(edit it, 0, continuity_at("B1"), "Ana")
   set_volts(edit it, 1000, none)
   retest(edit it, 0, found_at("B1"), "Ana")
   expect set_volts(edit it, 1001, none) fails Refusal.needs_choice

@@ -7,7 +7,7 @@ import ./wording { capitalized, labels, short_number, terminals, wires_named }
 
 // Why a wire with good readings needs a retest, though it hasn't been repaired.
 pub const outdated =
-  "The requirement changed to a higher test voltage, so results from before that can’t pass."
+  "The requirement changed to a higher test voltage, so insulation from before that can’t pass."
 
 pub fn title(now: Survey, finding: Finding) -> Text {
   (first, count) = (finding.wires[0], finding.wires.size)

@@ -107,9 +107,9 @@ fn change(it: Cable, at: Size, limits: Limits) -> Text {
 
 fn statement(why: WhyHigher, limits: Limits) -> Text {
   match why {
-    :setup_was_wrong => "The setup was wrong, and the readings were taken at {limits.test_volts} V."
-    :requirement_changed =>
-      "The requirement has changed to {limits.test_volts} V, so no earlier result can pass."
+    :setup_was_wrong =>
+      "The setup was wrong, and the insulation readings were taken at {limits.test_volts} V."
+    :requirement_changed => "The requirement has changed to {limits.test_volts} V, so no earlier insulation result can pass."
   }
 }
 

@@ -12,11 +12,12 @@ pub data Test { wire: Size, reading: Reading }
 // `reopened` has the wires that were worked on, and any others that the work disturbed.
 pub data Repair { worked_on: List<Size>, reopened: List<Size> }
 
-// Earlier readings were taken at the higher voltage if the setup was wrong, and not otherwise.
+// Earlier insulation was tested at the higher voltage if the setup was wrong, and not otherwise.
 pub type WhyHigher = setup_was_wrong | requirement_changed
 
-// `higher_voltage` is a correction that raises the test voltage once there are results. It's a case
-// of its own so that an earlier release turns the cable away, and doesn't pass outdated results.
+// `higher_voltage` is a correction that raises the test voltage once there are insulation results.
+// It's a case of its own so that an earlier release turns the cable away, and doesn't pass outdated
+// results.
 pub type Event =
   | test(Test)
   | repair(Repair)

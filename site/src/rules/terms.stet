@@ -34,8 +34,10 @@ pub spec fn is_outdated(entries: [Entry], at: Size) -> Bool {
   }
 }
 
-pub spec fn has_a_result(entries: [Entry]) -> Bool {
-  any entry in entries { entry.event is :test(_) }
+pub spec fn has_insulation_result(entries: [Entry]) -> Bool {
+  any entry in entries {
+    entry.event is :test(done) and has_part(done.reading, :insulation)
+  }
 }
 
 pub spec fn has_part(measured: Reading, part: Part) -> Bool {

@@ -120,6 +120,6 @@ view VoltageChoice(on.choose) {
 }
 
 table choice(why: WhyHigher) -> Str {
-  :setup_was_wrong     => "The setup was wrong, and the readings were taken at the new voltage. The results stand."
-  :requirement_changed => "The requirement has changed. No result so far can pass again."
+  :setup_was_wrong     => "The setup was wrong, and the insulation readings were taken at the new voltage. The results stand."
+  :requirement_changed => "The requirement has changed. No insulation result so far can pass again, but continuity stands."
 }

@@ -1,15 +1,15 @@
 import test_tabs { BrowserTab, css }
 import ./helpers {
-  alerts, diagnoses, measure, pick, selected, open_three_wires, record_good, sign, start_correction,
-  tally,
+  alerts, diagnoses, record_continuity, record_insulation, story, verdicts, measure, pick, selected,
+  open_three_wires, record_good, sign, start_correction, tally,
 }
 
 with test_tabs
 
-const setup_was_wrong =
-  "The setup was wrong, and the readings were taken at the new voltage. The results stand."
+const setup_was_wrong = "The setup was wrong, and the insulation readings were taken at the new voltage. The results stand."
 
-const requirement_changed = "The requirement has changed. No result so far can pass again."
+const requirement_changed =
+  "The requirement has changed. No insulation result so far can pass again, but continuity stands."
 
 fn results(tab: BrowserTab) -> List<Text> {
   tab.click("Certificate")
@@ -22,7 +22,7 @@ fn correct(tab: BrowserTab, limit: Str, value: Str) {
   tab.click("Save")
 }
 
-test "once the requirement has changed to a higher voltage, no earlier result passes" {
+test "once the requirement has changed to a higher voltage, no earlier insulation passes" {
   set_time_limit(240s)
   tab = open_three_wires()
   record_good(tab, 1)
@@ -36,7 +36,8 @@ test "once the requirement has changed to a higher voltage, no earlier result pa
   expect results(tab) == ["Retest", "Fail", "Not tested"]
   expect tab.texts(css(".what b"))
     == ["Wire 1 passed", "Wire 2 failed: resistance high", "Limits corrected"]
-  why = "The requirement changed to a higher test voltage, so results from before that can’t pass."
+  why =
+    "The requirement changed to a higher test voltage, so insulation from before that can’t pass."
   expect tab.is_visible("Retest wire 1. {why}")
   tab.click("Test")
   expect tab.texts(css(".retests")) == ["Retest wire 1 {why}"]
@@ -57,7 +58,9 @@ test "once the requirement has changed to a higher voltage, no earlier result pa
   told = tab.texts(css(".what"))
   expect told[0].starts_with("Wire 1 passed Continuity: at B1, 10.00 Ω")
   expect told[1].starts_with("Wire 2 failed: resistance high Continuity: at B2, 14.00 Ω")
-  expect told[2].contains("The requirement has changed to 1000 V, so no earlier result can pass.")
+  expect told[2].contains(
+    "The requirement has changed to 1000 V, so no earlier insulation result can pass."
+  )
 }
 
 test "if the readings were taken at the higher voltage, they stand, and the certificate says who said so" {
@@ -72,7 +75,7 @@ test "if the readings were taken at the higher voltage, they stand, and the cert
   for step in ["Certificate", "History"] {
     tab.click(step)
     [line] = tab.texts(css("tr:has(.kind-correction)")) else panic("there's one correction")
-    expect line.contains("The setup was wrong, and the readings were taken at 1000 V.")
+    expect line.contains("The setup was wrong, and the insulation readings were taken at 1000 V.")
     expect line.contains("Cy Tran")
   }
 
@@ -94,4 +97,27 @@ test "the form offers each outdated wire afresh, without readings that were type
   expect tab.texts(css(".verdict")) == ["These readings pass."]
   pick(tab, 2)
   expect tab.value("To ground") == ""
+}
+
+test "a changed requirement outdates insulation, and leaves continuity standing" {
+  set_time_limit(120s)
+  tab = open_three_wires()
+  record_good(tab, 1)
+  record_continuity(tab, 2, "B2")
+  record_insulation(tab, 3)
+  start_correction(tab, "Test voltage", "1000")
+  tab.click(requirement_changed)
+  tab.click("Save")
+  tab.click("Test")
+  expect verdicts(tab) == ["Retest", "Part tested", "Retest"]
+  expect tab.texts(css(".retests h3")) == ["Retest wires 1 and 3"]
+  for wire in 1..=3 { record_insulation(tab, wire) }
+  expect verdicts(tab) == ["Pass", "Pass", "Part tested"]
+  expect story(tab)[1..] == [
+    "Wire 1 passed",
+    "Wire 3 passed insulation",
+    "Limits corrected",
+    "Wire 1 passed a retest of insulation",
+    "Wire 3 passed a retest of insulation",
+  ]
 }

@@ -3,7 +3,8 @@ import test_tabs { BrowserTab, css, open_tab }
 import ../rules/cable { Cable, Details }
 import ../rules/helpers as rule_helpers { by, cable_to, found_at }
 import ./helpers {
-  alerts, open_mended_practice, open_practice, pick, record, repair, rows, sign, tally,
+  alerts, open_mended_practice, open_practice, pick, record, record_insulation, repair, rows, sign,
+  tally, verdicts,
 }
 
 with test_tabs
@@ -199,4 +200,25 @@ test "cables from before there were two passes open with the verdicts that they 
 
   open_file(tab, raised_after_one_pass.utf8_lossy())
   expect tally(tab) == "3 to retest"
+}
+
+fn shown_in(tab: BrowserTab) -> List<Text> {
+  tab.click("Certificate")
+  results = rows(tab, "Results")
+  tab.click("History")
+  results + rows(tab, "History")
+}
+
+test "an older cable needs only its insulation again, and then goes to another browser whole" {
+  set_time_limit(120s)
+  tab = open_tab("/")
+  open_file(tab, raised_after_one_pass.utf8_lossy())
+  tab.type("Tested by", "Cy Tran")
+  record_insulation(tab, 1)
+  expect verdicts(tab) == ["Pass", "Retest", "Retest"]
+
+  phone = open_tab("/", browser: "phone")
+  open_file(phone, download(tab))
+  expect verdicts(phone) == ["Pass", "Retest", "Retest"]
+  expect shown_in(phone) == shown_in(tab) and shown_in(phone).size == 8
 }

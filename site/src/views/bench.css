@@ -8,6 +8,8 @@
 .entry.card { padding: 1rem }
 .entry header { display: grid; grid-template-columns: minmax(0, 1fr) auto; align-items: center; gap: 0.5rem; margin-bottom: 0.75rem; padding-bottom: 0.75rem; border-bottom: 1px solid var(--border) }
 .entry select { grid-column: 1 / -1; width: 100%; font-weight: 650 }
+.wire-due { grid-column: 1 / -1; margin: 0; color: var(--muted-foreground); font-size: 0.9rem }
+.wire-due b { color: var(--foreground); font-weight: 600 }
 .last { grid-column: 1 / -1; color: var(--muted-foreground); font-size: 0.8rem }
 .route { margin: 0; color: var(--muted-foreground); font-size: 0.9rem }
 .route b { color: var(--foreground); font-family: var(--font-mono) }

@@ -5,6 +5,7 @@ import ../rules/cable { Cable }
 import ../rules/diagnosis { Finding }
 import ../rules/history
 import ../rules/log
+import ../rules/reading { Part }
 import ../rules/survey { Survey }
 import ../rules/wording
 import ../store
@@ -96,6 +97,8 @@ pub view Bench(id: Text, it: Cable, now: Survey, on.done, on.check_limits) {
 }
 
 view WireHeading(it: Cable, now: Survey, wire: Size, on.choose: Size) {
+  live due = Part.all.filter(part => now.is_due(wire, part))
+
   <header>
     <select aria-label="Wire" value={wire} on.change={on.choose(value)}>
       for position, other in now.schedule.wires key position {
@@ -109,6 +112,11 @@ view WireHeading(it: Cable, now: Survey, wire: Size, on.choose: Size) {
       <b>{now.intended(wire).name()}</b>
     </p>
     <badges.StandingBadge standing={now.standing(wire)}/>
+    if not @due.is_empty() {
+      <p class="wire-due">
+        "Still due: " <b>{wording.listed(@due.map(part => Text(part.name)))}</b>
+      </p>
+    }
     if log.latest_of_any(it.entries, wire) is some(at) {
       last = history.line(it, at)
       <small class="last">"Last, by {last.stamp.by.name}: {last.detail}"</small>

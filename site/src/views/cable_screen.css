@@ -17,6 +17,7 @@ h1 { font-size: 1.4rem }
 .progress { grid-area: progress; display: grid; gap: 0.4rem }
 .tally { display: flex; flex-wrap: wrap; gap: 0.2rem 0.6rem; margin: 0; padding: 0; list-style: none }
 .tally li { display: flex; align-items: center; gap: 0.15rem; margin: 0; color: var(--tone); font-size: 0.78rem; font-weight: 600 }
+.due { margin: 0; color: var(--muted-foreground); font-size: 0.78rem }
 .lamps { display: flex; gap: min(3px, 0.3%) }
 .lamps span { flex: 1; height: 8px; border-radius: 2px; background: var(--tone) }
 .lamps .is-untested { opacity: 0.3 }

@@ -1,7 +1,8 @@
 // One cable: its heading, its progress, and the steps of the work.
 import widgets/tabs
 import ../rules/cable { Cable }
-import ../rules/survey { Standing }
+import ../rules/reading { Part }
+import ../rules/survey { Standing, Survey }
 import ../store
 import ./badges
 import ./bench { Bench }
@@ -37,7 +38,7 @@ pub view CableScreen(id: Text, it: Cable, edit step: Step) {
       >
         view label(choice) { {choice.label} }
       </tabs.Tabs>
-      <Progress standings={@now.standings()}/>
+      <Progress now={@now}/>
       <div class="menu"><CableMenu id={id} it={it}/></div>
     </header>
     <OtherCopy it={it}/>
@@ -81,12 +82,15 @@ view Unready(on.set_up) {
   </div>
 }
 
-view Progress(standings: [Standing]) {
-  if standings.is_empty() { return }
+view Progress(now: Survey) {
+  live standings = now.standings()
+  live due = Part.all.map(part => "{now.open_wires(parts: [part]).size} due {part.name}")
+
+  if @standings.is_empty() { return }
   <div class="progress">
     <ul class="tally" aria-label="Progress">
       for standing in Standing.all.reversed() {
-        count = standings.count(other => other == standing)
+        count = @standings.count(other => other == standing)
         if count == 0 { continue }
         <li class="is-{standing.name}">
           <badges.StandingIcon standing={standing}/>"{count} {standing.counted_as}"
@@ -94,7 +98,8 @@ view Progress(standings: [Standing]) {
       }
     </ul>
     <div class="lamps" aria-hidden="true">
-      for wire, standing in standings key wire { <span class="is-{standing.name}"></span> }
+      for wire, standing in @standings key wire { <span class="is-{standing.name}"></span> }
     </div>
+    if not now.open_wires().is_empty() { <p class="due">{@due.join(", ")}</p> }
   </div>
 }

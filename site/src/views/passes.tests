@@ -14,6 +14,8 @@ const needs_note = "Add a note that says why."
 
 fn chosen(tab: BrowserTab) -> List<Text> { tab.texts(css(".segmented [aria-pressed=true]")) }
 
+fn due(tab: BrowserTab) -> List<Text> { tab.texts(css(".due, .wire-due")) }
+
 // Types two readings by keyboard, starting in the field that has the focus.
 fn key_in(tab: BrowserTab, first: Str, second: Str) {
   tab.type(css("input:focus"), first)
@@ -26,6 +28,7 @@ test "one person rings out every wire, and another goes round later with the ins
   set_time_limit(120s)
   tab = open_three_wires()
   expect chosen(tab) == ["Both"] and tab.is_visible("To ground")
+  expect due(tab) == ["3 due continuity, 3 due insulation", "Still due: continuity and insulation"]
   tab.click("Continuity")
   expect not tab.is_visible("To ground")
   tab.focus("Comes out at")
@@ -33,6 +36,7 @@ test "one person rings out every wire, and another goes round later with the ins
   for _ in 0..2 {
     expect tally(tab) == "3 part tested" and chosen(tab) == ["Continuity"]
     expect verdicts(tab) == ["Part tested", "Part tested", "Part tested"]
+    expect due(tab) == ["0 due continuity, 3 due insulation", "Still due: insulation"]
     tab.click("Certificate")
     expect not tab.is_visible("Sign certificate")
     tab.click("Test")
@@ -44,7 +48,7 @@ test "one person rings out every wire, and another goes round later with the ins
   expect not tab.is_visible("Comes out at") and not tab.is_visible("Resistance")
   tab.focus("To ground")
   for _ in 0..3 { key_in(tab, ">999", ">999") }
-  expect verdicts(tab) == ["Pass", "Pass", "Pass"]
+  expect verdicts(tab) == ["Pass", "Pass", "Pass"] and due(tab).is_empty()
   expect story(tab) == ["3 of 3 wires passed, with 0 failed tests and 0 repairs on record."]
   sign(tab, "Ana Ruiz")
   expect tab.texts(css(".seal")) == ["Certified"]
@@ -77,7 +81,9 @@ test "continuity alone finds a swap, whose repair reopens both parts" {
   tab.type("Tested by", "Ana Ruiz")
   tab.click(not_a_repairer)
   record_continuity(tab, 1, "B1")
+  pick(tab, 1)
   expect verdicts(tab)[0] == "Retest"
+  expect due(tab) == ["2 due continuity, 2 due insulation", "Still due: insulation"]
   record_insulation(tab, 1)
   expect verdicts(tab) == ["Pass", "Retest", "Part tested"]
   expect story(tab) == [
@@ -117,6 +123,7 @@ test "insulation alone finds a leak, and says nothing about where the wire goes"
   record_insulation(tab, 2, to_wires: "")
   expect alerts(tab) == [sheet.Field.to_wires.hint]
   expect verdicts(tab) == ["Fail", "Not tested", "Not tested"]
+  expect due(tab)[0] == "3 due continuity, 2 due insulation"
 
   record_continuity(tab, 1, "B1")
   expect tab.count(css(".measured")) == 1 and verdicts(tab)[0] == "Fail"
@@ -138,6 +145,8 @@ test "a repair reopens a held wire that has only its continuity" {
   tab.click(not_a_repairer)
   record_insulation(tab, 1)
   expect selected(tab) == "Wire 2: Retest" and verdicts(tab)[0] == "Retest"
+  pick(tab, 1)
+  expect due(tab) == ["3 due continuity, 2 due insulation", "Still due: continuity"]
 }
 
 test "readings that were typed for the other part are neither judged nor recorded" {

@@ -38,8 +38,8 @@ test "a cable goes from its schedule to a certificate that has each tester, note
   sign(tab, "Ana Ruiz")
   expect tab.texts(css(".limits dd"))[0] == "600 m"
   expect rows(tab, "Results") == [
-    "1 A1 → B1 B1 7.20 >999 850 Ana Ruiz Mar 1, 2027 Pass",
-    "2 A2 → B2 B2 7.30 >999 850 Cy Tran Mar 1, 2027 Pass",
+    "1 A1 → B1 at B1, 7.20 Ω Ana Ruiz, Mar 1, 2027, 9:00 AM >999 MΩ to ground, 850 MΩ to other wires Ana Ruiz, Mar 1, 2027, 9:00 AM Pass",
+    "2 A2 → B2 at B2, 7.30 Ω Cy Tran, Mar 1, 2027, 9:00 AM >999 MΩ to ground, 850 MΩ to other wires Cy Tran, Mar 1, 2027, 9:00 AM Pass",
   ]
   expect tab.texts(css(".what q"))
     == ["The label is faded", "The drum says 6000", "The drum says 600"]

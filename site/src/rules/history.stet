@@ -71,19 +71,11 @@ fn occasion(parts: [Part], repeated: [Part]) -> Text {
 fn readings(measured: Reading) -> Text {
   var said = List<Text>()
   if measured.continuity is some(path) {
-    said.push(
-      if path.resistance is some(ohms) {
-        "Continuity: at {wording.terminals(path.found)}, {ohms} Ω."
-      } else {
-        "Continuity: open circuit."
-      }
-    )
+    said.push("Continuity: {wording.continuity_part(path).join(", ")}.")
   }
 
   if measured.insulation is some(values) {
-    (to_ground, to_wires) =
-      (wording.insulation(values.to_ground), wording.insulation(values.to_wires))
-    said.push("Insulation: {to_ground} to ground, {to_wires} to other wires.")
+    said.push("Insulation: {wording.insulation_part(values).join(", ")}.")
   }
 
   said.join(" ")

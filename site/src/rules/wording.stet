@@ -1,6 +1,6 @@
 // Writes wires, terminals and readings as a tester would.
 import ./limits { Hundredths, Limits }
-import ./reading { Fault, Insulation }
+import ./reading { ContinuityPart, Fault, Insulation, InsulationPart }
 import ./schedule { Post, Schedule, Wire }
 import ./terminal { Terminal }
 
@@ -61,6 +61,16 @@ pub fn terminals(found: [Terminal]) -> Text {
 pub fn short_number(number: Hundredths) -> Text {
   text = "{number}"
   text.strip_suffix(".00") else text.strip_suffix("0") else text
+}
+
+// These two give a phrase for each reading.
+pub fn continuity_part(measured: ContinuityPart) -> List<Text> {
+  ohms = measured.resistance else return ["open circuit"]
+  ["at {terminals(measured.found)}", "{ohms} Ω"]
+}
+
+pub fn insulation_part(measured: InsulationPart) -> List<Text> {
+  ["{insulation(measured.to_ground)} to ground", "{insulation(measured.to_wires)} to other wires"]
 }
 
 pub fn insulation(measured: Insulation) -> Text { "{megohms(measured)} MΩ" }

@@ -5,7 +5,7 @@ import ../rules/survey { Standing }
 pub view StandingIcon(standing: Standing) {
   match standing {
     :untested => <Icon name={icons.circle_dashed}/>
-    :part_tested => <Icon name={icons.contrast}/>
+    :part_tested => <Icon name={icons.ellipsis}/>
     :reopened => <Icon name={icons.rotate_ccw}/>
     :failed => <Icon name={icons.x}/>
     :on_hold => <Icon name={icons.pause}/>

@@ -111,6 +111,10 @@ test "a changed requirement outdates insulation, and leaves continuity standing"
   tab.click("Test")
   expect verdicts(tab) == ["Retest", "Part tested", "Retest"]
   expect tab.texts(css(".retests h3")) == ["Retest wires 1 and 3"]
+  tab.click("Certificate")
+  expect tab.texts(css(".part")).map(cell => Text(cell.cut(' ').0))
+    == ["at", "Outdated", "at", "Missing", "Missing", "Outdated"]
+  tab.click("Test")
   for wire in 1..=3 { record_insulation(tab, wire) }
   expect verdicts(tab) == ["Pass", "Pass", "Part tested"]
   expect story(tab)[1..] == [

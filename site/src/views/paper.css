@@ -37,6 +37,9 @@ h3 { margin: 1.75rem 0 0.25rem; font: 700 1.15rem Georgia, "Noto Serif", serif; 
 }
 .remark { margin-top: 0.6rem; color: var(--muted-foreground); font-size: 0.85rem }
 
+/* On a phone a row is a card, where each part needs the whole width. */
+.paper :global(td:has(.part)) { flex-basis: 100% }
+
 footer { display: flex; flex-wrap: wrap; align-items: end; gap: 1rem 3rem; margin-top: 2rem; break-inside: avoid }
 footer .remark { flex: 1 1 16rem }
 .signature { display: grid; flex: 0 1 16rem; gap: 0.25rem }

@@ -75,8 +75,8 @@ view Signature(it: Cable) {
   <footer>
     if it.signer() is some(stamp) {
       <p class="remark">
-        "Every wire in the schedule has its own passing result, recorded after the last repair that "
-        "touched it, by someone who didn’t repair it."
+        "Every wire in the schedule has its own passing continuity and insulation, each recorded after "
+        "the last repair that touched it, by someone who didn’t repair it."
       </p>
       <p class="signature">
         <b>{stamp.by.name}</b>

@@ -1,15 +1,17 @@
 // Continuity and insulation, tested in separate passes.
-import test_tabs { BrowserTab, css }
+import test_tabs { BrowserTab, css, wait }
 import ./helpers {
   alerts, diagnoses, measure, not_a_repairer, open_three_wires, pick, record_continuity,
-  record_good, record_insulation, repair, repair_wires, selected, sign, start_correction, story,
-  tally, verdicts,
+  record_good, record_insulation, repair, repair_wires, rows, selected, sign, start_correction,
+  story, tally, verdicts,
 }
 import ../rules/cable
 import ../rules/sheet
 
 with test_tabs
 
+const ana = "Ana Ruiz, Mar 1, 2027, 9:00 AM"
+const off_scale = ">999 MΩ to ground, >999 MΩ to other wires"
 const needs_note = "Add a note that says why."
 
 fn chosen(tab: BrowserTab) -> List<Text> { tab.texts(css(".segmented [aria-pressed=true]")) }
@@ -39,10 +41,12 @@ test "one person rings out every wire, and another goes round later with the ins
     expect due(tab) == ["0 due continuity, 3 due insulation", "Still due: insulation"]
     tab.click("Certificate")
     expect not tab.is_visible("Sign certificate")
+    expect rows(tab, "Results")[0] == "1 A1 → B1 at B1, 10.00 Ω {ana} Missing Part tested"
     tab.click("Test")
     tab.reload()
   }
 
+  wait(2h)
   tab.type("Tested by", "Cy Tran")
   tab.click("Insulation")
   expect not tab.is_visible("Comes out at") and not tab.is_visible("Resistance")
@@ -52,6 +56,9 @@ test "one person rings out every wire, and another goes round later with the ins
   expect story(tab) == ["3 of 3 wires passed, with 0 failed tests and 0 repairs on record."]
   sign(tab, "Ana Ruiz")
   expect tab.texts(css(".seal")) == ["Certified"]
+  cy = "Cy Tran, Mar 1, 2027, 11:00 AM"
+  expect rows(tab, "Results")
+    == [1, 2, 3].map(n => "{n} A{n} → B{n} at B{n}, 10.00 Ω {ana} {off_scale} {cy} Pass")
 }
 
 test "continuity alone finds a swap, whose repair reopens both parts" {
@@ -172,6 +179,8 @@ test "readings that were typed for the other part are neither judged nor recorde
     == ["These readings pass, but this wire’s continuity still fails."]
   tab.click("Certificate")
   expect tab.texts(css(".seal")) == ["Not certified"]
+  expect rows(tab, "Results")[0]
+    == "1 A1 → B1 at B1, 11.21 Ω Cy Tran, Mar 1, 2027, 9:00 AM {off_scale} {ana} Fail"
 
   start_correction(tab, "Resistance tolerance", "11")
   tab.click("Save")

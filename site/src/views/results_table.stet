@@ -1,57 +1,47 @@
-// Each wire's standing, with the readings that it rests on.
+// Each wire's standing, with the current parts that it rests on.
 import fields
 import locale
 import extra/data_table
 import ../rules/cable { Cable }
-import ../rules/log
+import ../rules/log { Stamp }
+import ../rules/reading { Part }
 import ../rules/survey { Standing, Survey }
 import ../rules/wording
 import ./badges
 
+// Each part has its readings in words, or is empty if it's missing.
 data Row {
+  wire: Size,
   label: Text,
   circuit: Text,
   intended: Text,
+  continuity: List<Text>,
+  insulation: List<Text>,
   standing: Standing,
-  found: Text = "",
-  resistance: Text = "",
-  to_ground: Text = "",
-  to_wires: Text = "",
-  by: Text = "",
-  at: Moment? = none,
 }
 
 Row is fields.Fields
 
-fn row_for(it: Cable, now: Survey, position: Size) -> Row {
+fn row_for(now: Survey, position: Size) -> Row {
   wire = now.schedule.wires[position]
-  intended = "{wire.near.name()}\u{a0}→\u{a0}{wire.far.name()}"
-  row = Row { label: wire.label, circuit: wire.circuit, intended, standing: now.standing(position) }
-  measured = now.continuity(position) else return row
-  values = now.insulation(position) else return row
-  stamp =
-    it.entries[log.latest_of_any(it.entries, position) else panic("a reading is in the log")].stamp
   Row {
-    ..row,
-    found: wording.terminals(measured.found),
-    resistance: if measured.resistance is some(ohms) { "{ohms}" } else { "open" },
-    to_ground: wording.megohms(values.to_ground),
-    to_wires: wording.megohms(values.to_wires),
-    by: stamp.by.name,
-    at: stamp.at,
+    wire: position,
+    label: wire.label,
+    circuit: wire.circuit,
+    intended: "{wire.near.name()}\u{a0}→\u{a0}{wire.far.name()}",
+    continuity: now.continuity(position).map(wording.continuity_part) else [],
+    insulation: now.insulation(position).map(wording.insulation_part) else [],
+    standing: now.standing(position),
   }
 }
 
 pub view ResultsTable(it: Cable, now: Survey) {
-  live rows = now.schedule.positions().map(wire => row_for(it, now, wire))
+  live rows = now.schedule.positions().map(wire => row_for(now, wire))
   live columns = [
     data_table.column("label", "Wire", sortable: false, cell_class: "wrap"),
     data_table.column("intended", "Schedule", sortable: false),
-    data_table.column("found", "Found at", sortable: false),
-    data_table.column("resistance", "Wire Ω", sortable: false, numeric: true),
-    data_table.column("to_ground", "Ground MΩ", sortable: false, numeric: true),
-    data_table.column("to_wires", "Others MΩ", sortable: false, numeric: true),
-    data_table.column("by", "Tested by", sortable: false, cell_class: "wrap"),
+    data_table.column("continuity", "Continuity", sortable: false, cell_class: "wrap"),
+    data_table.column("insulation", "Insulation", sortable: false, cell_class: "wrap"),
     data_table.column("standing", "Result", sortable: false, cell_class: "card-top"),
   ]
   live on_one_page = data_table.Query { page_size: max(1, @rows.size) }
@@ -61,12 +51,42 @@ pub view ResultsTable(it: Cable, now: Survey) {
     view cell(row, field) {
       match field {
         "label" => <span><b>{row.label}</b>" {row.circuit}"</span>
-        "by" => if row.at is some(at) {
-          <span>"{row.by} "<small class="muted">{locale.moment_date(at)}</small></span>
-        }
+        "continuity" => <PartCell
+          readings={row.continuity}
+          stamp={stamp_of(it, row.wire, :continuity)}
+        />
+        "insulation" => <PartCell
+          readings={row.insulation}
+          stamp={stamp_of(it, row.wire, :insulation)}
+          is_outdated={now.is_outdated[row.wire]}
+        />
         "standing" => <badges.StandingBadge standing={row.standing}/>
         else => "{@table.cell_text(row, field)}"
       }
     }
   </data_table.Table>
+}
+
+// Returns who recorded a wire's current part, and when.
+fn stamp_of(it: Cable, wire: Size, part: Part) -> Stamp? {
+  entry = it.entries[try log.latest(it.entries, wire, part)]
+  if entry.event is :test(_) { entry.stamp } else { none }
+}
+
+view PartCell(readings: [Text], stamp: Stamp?, is_outdated: Bool = false) {
+  if stamp is some(recorded) {
+    <div class="part">
+      if is_outdated { <b>"Outdated "</b> }
+      for place, phrase in readings key place {
+        <span>
+          {phrase} if place + 1 < readings.size { "," }
+        </span>" "
+      }
+      <small class="muted">
+        "{recorded.by.name}, "<span>{locale.date_time(recorded.at)}</span>
+      </small>
+    </div>
+  } else {
+    <em class="part muted">"Missing"</em>
+  }
 }

@@ -1,5 +1,8 @@
 import test_tabs { css }
-import ./helpers { alerts, open_mended_practice, open_practice, pick, record, repair, rows, sign }
+import ./helpers {
+  alerts, open_mended_practice, open_practice, pick, record, record_continuity, record_insulation,
+  repair, rows, sign,
+}
 
 with test_tabs
 
@@ -12,15 +15,16 @@ test "a draft shows each wire's latest readings, and none from before a repair" 
   expect tab.is_visible("It can be signed once wires 1, 3 and 5 to 14 have passed.")
   expect tab.is_visible("2 of 14 wires passed, with 9 failed tests and 1 repair on record.")
   expect tab.is_visible("The schedule allows wires 13 and 14 to share far terminal D1.")
+  ana = "Ana Ruiz, Mar 1, 2027, 8"
   expect rows(tab, "Results")[..8] == [
-    "1 Signal 4 red A1 → B1 B3 7.41 >999 720 Ana Ruiz Mar 1, 2027 Fail",
-    "2 Signal 4 yellow A2 → B2 B2 7.48 >999 757 Ana Ruiz Mar 1, 2027 Pass",
-    "3 Signal 4 green A3 → B3 Not tested",
-    "4 Signal 4 return A4 → B4 B4 7.62 >999 831 Ana Ruiz Mar 1, 2027 Pass",
-    "5 Track 4T feed A5 → B5 B5 and B6 7.46 >999 0 Ana Ruiz Mar 1, 2027 Fail",
-    "6 Track 4T return A6 → B6 B5 and B6 7.53 >999 0 Ana Ruiz Mar 1, 2027 Fail",
-    "7 Crossing bell A7 → B7 nowhere open >999 742 Ana Ruiz Mar 1, 2027 Fail",
-    "8 Case heater A8 → B8 Retest",
+    "1 Signal 4 red A1 → B1 at B3, 7.41 Ω {ana}:46 AM >999 MΩ to ground, 720 MΩ to other wires {ana}:46 AM Fail",
+    "2 Signal 4 yellow A2 → B2 at B2, 7.48 Ω {ana}:47 AM >999 MΩ to ground, 757 MΩ to other wires {ana}:47 AM Pass",
+    "3 Signal 4 green A3 → B3 Missing Missing Not tested",
+    "4 Signal 4 return A4 → B4 at B4, 7.62 Ω {ana}:49 AM >999 MΩ to ground, 831 MΩ to other wires {ana}:49 AM Pass",
+    "5 Track 4T feed A5 → B5 at B5 and B6, 7.46 Ω {ana}:50 AM >999 MΩ to ground, 0 MΩ to other wires {ana}:50 AM Fail",
+    "6 Track 4T return A6 → B6 at B5 and B6, 7.53 Ω {ana}:51 AM >999 MΩ to ground, 0 MΩ to other wires {ana}:51 AM Fail",
+    "7 Crossing bell A7 → B7 open circuit {ana}:52 AM >999 MΩ to ground, 742 MΩ to other wires {ana}:52 AM Fail",
+    "8 Case heater A8 → B8 Missing Missing Retest",
   ]
 }
 
@@ -51,6 +55,9 @@ test "the signed certificate keeps the faults and the retests, and a later resul
 test "only the certificate is printed, and it fits the sheet" {
   set_time_limit(120s)
   tab = open_practice()
+  tab.type("Tested by", "Maximiliana Featherstonehaugh")
+  record_continuity(tab, 13, "D1")
+  record_insulation(tab, 14)
   tab.click("Certificate")
   expect tab.is_visible("Print") and tab.is_visible("Setup")
   tab.set_printing(true)
@@ -60,4 +67,18 @@ test "only the certificate is printed, and it fits the sheet" {
   // This is the width of an A4 sheet, inside its margins.
   tab.resize(680, 1000)
   expect tab.bounding_boxes(css("table")).all(box => box.x + box.width <= 680.0)
+}
+
+test "no verdict is cut off on a screen, and each part has room on a phone" {
+  set_time_limit(120s)
+  tab = open_practice()
+  tab.click("Certificate")
+  for width in [1280, 820, 360] {
+    tab.resize(width, 800)
+    paper = tab.bounding_box(css(".paper"))
+    expect tab.bounding_boxes(css(".standing, .part"))
+      .all(box => box.x + box.width < paper.x + paper.width)
+  }
+
+  expect tab.bounding_boxes(css("div.part")).all(box => box.width > 200.0)
 }

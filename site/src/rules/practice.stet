@@ -4,7 +4,7 @@ import ./confirmation { Confirmation }
 import ./limits { Hundredths, Limits }
 import ./log { Stamp }
 import ./person { Person }
-import ./reading { ContinuityPart, Insulation, InsulationPart, Reading }
+import ./reading { ContinuityPart, Insulation, InsulationPart, Part, Reading }
 import ./schedule { Post, Schedule, Wire }
 import ./terminal { Terminal }
 
@@ -84,18 +84,22 @@ pub fn started(now: Moment) -> Cable {
   it
 }
 
-// Tests every wire that's waiting, or none of them if any is refused.
+// Tests every part that's due, or none of them if any is refused.
 pub fn test_open_wires(edit it: Cable, stamp: Stamp, confirmed: Confirmation) {
   var tested = it
-  for wire in it.survey().open_wires() {
-    tested.record_test(wire, meter(it, wire), stamp, confirmed: confirmed)
+  now = it.survey()
+  for wire in now.open_wires() {
+    tested.record_test(wire, meter(it, wire, parts: now.due(wire)), stamp, confirmed: confirmed)
   }
 
   it = tested
 }
 
-// Returns what the meter shows for a wire, after the repairs that have been recorded so far.
-pub fn meter(it: Cable, wire: Size) -> Reading {
+// Returns what the meter shows for these parts of a wire, after the repairs that have been recorded
+// so far.
+pub fn meter(it: Cable, wire: Size, parts: [Part] = Part.all) -> Reading {
+  require not parts.is_empty()
+
   intended = it.schedule.wires[wire].far
   var path = ContinuityPart { found: [intended], resistance: Hundredths.units(741 + wire * 7 % 23) }
   var values = InsulationPart {
@@ -113,7 +117,10 @@ pub fn meter(it: Cable, wire: Size) -> Reading {
     some(:shift) => path.found = [intended.along(1) else intended]
   }
 
-  Reading { continuity: path, insulation: values }
+  Reading {
+    continuity: if parts.has(:continuity) { path } else { none },
+    insulation: if parts.has(:insulation) { values } else { none },
+  }
 }
 
 fn is_mended(it: Cable, defect: Defect) -> Bool {

@@ -32,8 +32,9 @@ pub Choice is Json
 
 pub const no_terminal = "none"
 
-pub fn Sheet.of(measured: Reading) -> Sheet {
-  var filled = Sheet {}
+// Writes in the parts that the reading has, and leaves the rest as it was typed.
+pub fn Sheet.filled_with(self, measured: Reading) -> Sheet {
+  var filled = self
   if measured.continuity is some(path) {
     names = path.found.map(far => far.name())
     filled.found = if names.is_empty() { no_terminal } else { names.join(", ") }

@@ -57,6 +57,6 @@ test "only insulation can be off the scale" {
 
 test "a reading that's written out reads back" (path: ContinuityPart, insulation: InsulationPart) {
   in_order = ContinuityPart { ..path, found: terminal.in_order(path.found) }
-  expect Sheet.of(Reading { continuity: path, insulation }).read("")
+  expect Sheet {}.filled_with(Reading { continuity: path, insulation }).read("")
     == Reading { continuity: in_order, insulation }
 }

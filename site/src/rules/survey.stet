@@ -186,7 +186,7 @@ pub fn Survey.supposing(self, wire: Size, measured: Reading) -> Survey {
 }
 
 // Whether a part has still to be done, or done again. One that has failed waits for a repair.
-pub fn Survey.is_due(self, wire: Size, part: Part) -> Bool {
+fn Survey.is_due(self, wire: Size, part: Part) -> Bool {
   require wire < @evidence.size
   claim result == terms.is_due(self, wire, part)
 
@@ -195,6 +195,8 @@ pub fn Survey.is_due(self, wire: Size, part: Part) -> Bool {
     :insulation => @evidence[wire].insulation is not :measured(_) or @is_good_but_outdated(wire)
   }
 }
+
+pub fn Survey.due(self, wire: Size) -> List<Part> { Part.all.filter(part => @is_due(wire, part)) }
 
 // Returns the wires that are due any of these parts.
 pub fn Survey.open_wires(self, parts: [Part] = Part.all) -> List<Size> {

@@ -5,7 +5,6 @@ import ../rules/cable { Cable }
 import ../rules/diagnosis { Finding }
 import ../rules/history
 import ../rules/log
-import ../rules/reading { Part }
 import ../rules/survey { Survey }
 import ../rules/wording
 import ../store
@@ -97,7 +96,7 @@ pub view Bench(id: Text, it: Cable, now: Survey, on.done, on.check_limits) {
 }
 
 view WireHeading(it: Cable, now: Survey, wire: Size, on.choose: Size) {
-  live due = Part.all.filter(part => now.is_due(wire, part))
+  live due = now.due(wire)
 
   <header>
     <select aria-label="Wire" value={wire} on.change={on.choose(value)}>

@@ -1,9 +1,9 @@
 // Continuity and insulation, tested in separate passes.
 import test_tabs { BrowserTab, css, wait }
 import ./helpers {
-  alerts, diagnoses, measure, not_a_repairer, open_three_wires, pick, record_continuity,
-  record_good, record_insulation, repair, repair_wires, rows, selected, sign, start_correction,
-  story, tally, verdicts,
+  alerts, diagnoses, measure, not_a_repairer, open_practice, open_three_wires, pick,
+  record_continuity, record_good, record_insulation, repair, repair_wires, rows, selected, sign,
+  start_correction, story, tally, verdicts,
 }
 import ../rules/cable
 import ../rules/sheet
@@ -203,4 +203,41 @@ test "the form moves on past wires that aren't due a chosen part" {
   tab.click("Nowhere")
   tab.press("enter")
   expect diagnoses(tab) == ["Wire 1 is broken"] and selected(tab) == "Wire 2: Part tested"
+}
+
+test "the practice meter reads the chosen part, and the shortcut finishes whatever is due" {
+  set_time_limit(120s)
+  tab = open_practice()
+  pick(tab, 13)
+  for part in ["Continuity", "Insulation"] {
+    tab.click(part)
+    tab.click("Read meter")
+    tab.click("Both")
+    expect ["Resistance", "To ground"].map(field => tab.value(field))
+      == if part == "Continuity" { ["7.56", ""] } else { ["", ">999"] }
+    tab.click(part)
+    tab.click("Record result")
+  }
+
+  expect verdicts(tab)[12..] == ["Part tested", "Part tested"]
+  tab.click("Test the rest for me")
+  expect tally(tab) == "4 passed, 10 failed" and tab.is_disabled("Test the rest for me")
+  tab.click("History")
+  expect tab.texts(css(".what b"))[11..] == [
+    "Wire 13 passed continuity",
+    "Wire 14 passed insulation",
+    "Wire 3 failed: wrong terminal",
+    "Wire 13 passed insulation",
+    "Wire 14 passed continuity",
+  ]
+
+  tab.click("Wire 14 passed insulation")
+  expect tab.count(css(".lane.is-part_tested")) == 2
+  expect tab.count(css(".trace.is-part_tested .measured")) == 1
+}
+
+test "a choice is one cable's, and another starts with both parts" {
+  tab = open_three_wires()
+  tab.click("Insulation")
+  expect chosen(open_practice()) == ["Both"] and chosen(tab) == ["Insulation"]
 }

@@ -28,7 +28,7 @@ pub view TestForm(id: Text, it: Cable, now: Survey, wire: Size, draft: Text, on.
   }
 
   fn read_meter() {
-    enter(Sheet { ..Sheet.of(practice.meter(it, wire)), note: @typed.note })
+    enter(@typed.filled_with(practice.meter(it, wire, parts: @choice.parts)))
   }
 
   fn refuse(message: Str, field_id: Str) {

@@ -3,7 +3,9 @@ import ./cable { Cable }
 import ./certificate
 import ./diagnosis
 import ./explain
-import ./helpers { by, cable_to, found_at, retest, sign_as, usual_limits, word_of }
+import ./helpers {
+  by, cable_to, continuity_at, found_at, insulated, retest, sign_as, usual_limits, word_of,
+}
 import ./history
 import ./log { WhyHigher }
 
@@ -16,6 +18,8 @@ type Step =
   | find(wire: Position, landings: (Bool, Bool, Bool), Name)
   | find_sound(wire: Position, Name)
   | find_all_sound(Name)
+  | ring_out(wire: Position, landing: Position, Name)
+  | insulate(wire: Position, is_leaky: Bool, Name)
   | repair(wires: (Position, Position), Name)
   | correct(is_longer: Bool, Name)
   | set_volts(is_higher: Bool, WhyHigher?, Name)
@@ -33,6 +37,12 @@ fn take_step(edit it: Cable, step: Step) {
     :find_sound(wire, name) => retest(edit it, wire, found_at("B{wire + 1}"), name.name)
     :find_all_sound(name) => for wire in 0..3 {
       retest(edit it, wire, found_at("B{wire + 1}"), name.name, note: "Probed")
+    }
+    :ring_out(wire, landing, name) =>
+      retest(edit it, wire, continuity_at("B{landing + 1}"), name.name, note: "Probed")
+    :insulate(wire, is_leaky, name) => {
+      measured = insulated(to_ground: if is_leaky { 20 } else { 900 })
+      retest(edit it, wire, measured, name.name, note: "Probed")
     }
     :repair((a, b), name) => it.record_repair([a, b], by(name.name), "Remade")
     :correct(is_longer, name) => {
@@ -68,7 +78,7 @@ test "whatever is recorded can be saved, loaded, diagnosed and told" (steps: Ste
     == history.lines(it).filter(line => line.kind is :fault | :repair)
 }
 
-test "a changed requirement reopens what had passed or was on hold, and keeps the diagnosis" (
+test "a changed requirement reopens each wire that has insulation and hasn't failed, and keeps the diagnosis" (
   steps: Steps,
 ) {
   set_time_limit(120s)
@@ -87,7 +97,10 @@ test "a changed requirement reopens what had passed or was on hold, and keeps th
     confirmed: word_of("Di", it),
     why_higher: :requirement_changed,
   )
-  expect it.survey().standings()
-    == before.standings().map(was => if was is :accepted | :on_hold { :reopened } else { was })
+  expect it.survey().standings() == [0, 1, 2].map(wire => {
+    was = before.standing(wire)
+    if was != :failed and before.insulation(wire) is not none { :reopened } else { was }
+  })
+
   expect diagnosis.findings(it.survey()) == diagnosis.findings(before)
 }

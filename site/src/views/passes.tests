@@ -1,5 +1,5 @@
 // Continuity and insulation, tested in separate passes.
-import test_tabs { BrowserTab, css, wait }
+import test_tabs { BrowserTab, css, open_tab, wait }
 import ./helpers {
   alerts, diagnoses, measure, not_a_repairer, open_practice, open_three_wires, pick,
   record_continuity, record_good, record_insulation, repair, repair_wires, rows, selected, sign,
@@ -240,4 +240,14 @@ test "a choice is one cable's, and another starts with both parts" {
   tab = open_three_wires()
   tab.click("Insulation")
   expect chosen(open_practice()) == ["Both"] and chosen(tab) == ["Insulation"]
+}
+
+test "two tabs that are open on one wire can each record a part of it" {
+  set_time_limit(120s)
+  tab = open_three_wires()
+  other = open_tab(tab.address())
+  measure(other, 1)
+  record_continuity(tab, 1, "B1")
+  record_insulation(other, 1)
+  expect tally(tab) == "1 passed, 2 not tested" and tally(other) == tally(tab)
 }

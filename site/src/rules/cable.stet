@@ -8,7 +8,7 @@ import ./log { Entry, Event, Repair, Stamp, Test, WhyHigher }
 import ./reading { Part, Reading }
 import ./repair_lemmas
 import ./schedule { Label, Schedule }
-import ./survey { Survey }
+import ./survey { Standing, Survey }
 import ./terms
 
 pub data Details {
@@ -392,9 +392,14 @@ pub fn Cable.record_repair(edit self, worked_on: [Size], stamp: Stamp, work: Str
   proof repair_lemmas.only_reopens(@schedule, @first_limits, earlier, @entries, recorded)
   prove repair_lemmas.is_after_repair(@survey(), before, worked_on)
   prove every wire in 0..@schedule.wires.size {
-    if @survey().standing(wire) == :accepted { before.standing(wire) == :accepted }
+    @survey().standing(wire)
+      == if terms.is_touched(before, worked_on, wire) {
+        Standing.reopened
+      } else {
+        before.standing(wire)
+      }
   } by {
-    repair_lemmas.accepts_nothing(@survey(), before, worked_on, wire)
+    repair_lemmas.keeps_standing(@survey(), before, worked_on, wire)
   }
 }
 
@@ -413,5 +418,7 @@ pub fn Cable.sign(edit self, stamp: Stamp, confirmed: Confirmation = Confirmatio
   if not @survey().is_complete() { fail Refusal.incomplete }
   if log.may_have_repaired_any(@entries, stamp.by) { fail Refusal.own_repair }
   if not confirmed.covers(stamp.by, log.repairers(@entries)) { fail Refusal.unconfirmed }
+  spec earlier = @entries
   @entries.push(Entry { stamp, event: :sign_off })
+  proof repair_lemmas.signing_changes_nothing(@schedule, @first_limits, earlier, @entries)
 }

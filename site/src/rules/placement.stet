@@ -105,6 +105,19 @@ fn swaps_and_pairs(now: Survey) -> List<Finding> {
     )
   }
 
+  prove every swap in swapped { is_in(found, swap.wires[0]) }
+  prove every a in 0..now.evidence.size {
+    every b in 0..now.evidence.size {
+      if diagnosis_terms.is_plain_swap(now, a, b) { is_in(found, a) or is_in(found, b) }
+    }
+  }
+
+  prove every a in 0..now.evidence.size {
+    every b in 0..now.evidence.size {
+      if diagnosis_terms.is_plain_swap(now, a, b) { is_in(found, a) }
+    }
+  }
+
   found
 }
 

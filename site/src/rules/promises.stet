@@ -259,3 +259,20 @@ pub proof fn a_leak_was_measured(measured: Reading, far: Terminal, limits: Limit
       and not values.to_wires.is_off_scale
       and values.to_wires.megohms < limits.least_insulation)
 }
+
+// Whatever anyone's insulation shows, no wire passes while another is found on its terminal, and
+// none is called broken or out of place without a continuity result.
+pub proof fn insulation_says_nothing_of_where_a_wire_goes(now: Survey, wire: Size, other: Size) {
+  require wire < now.evidence.size and other < now.evidence.size
+  claim if terms.is_intruder(now, other, wire) and now.continuity(wire) is not none {
+    now.standing(wire) is :failed | :reopened | :on_hold
+  }
+
+  claim if now.continuity(wire) is none {
+    now.found(wire).is_empty()
+      and now.standing(wire) is not :accepted | :on_hold
+      and every fault in now.faults(wire) {
+        fault is :leaks_to_ground | :leaks_to_wires | :out_of_range
+      }
+  }
+}

@@ -1,8 +1,8 @@
-// The lemmas behind the claims about repairs.
+// The lemmas behind the claims about repairs and signatures.
 import ./limits { Limits }
 import ./log { Entry, Repair }
 import ./schedule { Schedule }
-import ./survey { Evidence, Survey }
+import ./survey { Evidence, Standing, Survey }
 import ./terms
 
 const wiped = Evidence { continuity: :reopened, insulation: :reopened }
@@ -40,19 +40,33 @@ pub proof fn only_reopens(
   }
 }
 
-// If a reading that held a wire back has been wiped out, that wire was reopened along with it.
-pub proof fn accepts_nothing(after: Survey, before: Survey, worked_on: [Size], wire: Size) {
+// Adding a signature to the log leaves the survey as it was.
+pub proof fn signing_changes_nothing(
+  plan: Schedule,
+  limits: Limits,
+  earlier: [Entry],
+  later: [Entry],
+) {
+  require later.size == earlier.size + 1 and later[..earlier.size] == earlier
+  require later[earlier.size].event == :sign_off
+  claim Survey(plan, limits, later) == Survey(plan, limits, earlier)
+}
+
+// A wire that a repair doesn't touch has the same wires on its terminal, if that matters to it.
+pub proof fn keeps_standing(after: Survey, before: Survey, worked_on: [Size], wire: Size) {
   require wire < before.evidence.size and worked_on.all(worked => worked < before.evidence.size)
   require is_after_repair(after, before, worked_on)
-  claim if after.standing(wire) == :accepted { before.standing(wire) == :accepted }
+  claim after.standing(wire)
+    == if terms.is_touched(before, worked_on, wire) {
+      Standing.reopened
+    } else {
+      before.standing(wire)
+    }
 
-  if after.standing(wire) != :accepted { return }
-
-  // A wire that was disturbed would be waiting for a retest.
-  prove not terms.is_touched(before, worked_on, wire)
+  if terms.is_touched(before, worked_on, wire) { return }
 
   // An intruder would either still be there, or have had this wire reopened with it.
-  prove every other in 0..before.evidence.size { not before.intrudes(other, wire) }
+  prove terms.is_held(after, wire) == terms.is_held(before, wire)
 }
 
 // Going by where wires were last seen never lets a repair touch fewer of them.

@@ -35,6 +35,18 @@ pub data Survey {
     and is_outdated.size == evidence.size
 
 pub fn Survey.new(schedule: Schedule, first_limits: Limits, entries: [Entry]) -> Survey {
+  claim never panics
+  claim result.schedule == schedule and result.limits == log.limits_after(entries, first_limits)
+  claim every wire in 0..schedule.wires.size {
+    result.evidence[wire].continuity
+        == continuity_at(entries, log.latest(entries, wire, :continuity))
+      and result.evidence[wire].insulation
+        == insulation_at(entries, log.latest(entries, wire, :insulation))
+      and result.is_outdated[wire]
+        == (log.latest(entries, wire, :insulation) is some(at)
+          and at < log.requirement_start(entries))
+  }
+
   count = schedule.wires.size
   continuity = log.latest_of_each(entries, count, :continuity)
   insulation = log.latest_of_each(entries, count, :insulation)
@@ -57,6 +69,9 @@ pub fn Survey.without_sightings(self) -> Survey {
 }
 
 fn continuity_at(entries: [Entry], at: Size?) -> Known<ContinuityPart> {
+  proved require if at is some(position) { position < entries.size }
+  claim never panics
+
   position = at else return :untested
   if entries[position].event is :test(done) and done.reading.continuity is some(measured) {
     :measured(measured)
@@ -66,6 +81,9 @@ fn continuity_at(entries: [Entry], at: Size?) -> Known<ContinuityPart> {
 }
 
 fn insulation_at(entries: [Entry], at: Size?) -> Known<InsulationPart> {
+  proved require if at is some(position) { position < entries.size }
+  claim never panics
+
   position = at else return :untested
   if entries[position].event is :test(done) and done.reading.insulation is some(measured) {
     :measured(measured)

@@ -401,6 +401,15 @@ pub fn Cable.record_repair(edit self, worked_on: [Size], stamp: Stamp, work: Str
   } by {
     repair_lemmas.keeps_standing(@survey(), before, worked_on, wire)
   }
+
+  prove every worked in worked_on {
+    every wire in 0..@schedule.wires.size {
+      if terms.was_last_seen_at(earlier, worked, @schedule.wires[wire].far) {
+        before.last_seen[worked].has(@schedule.wires[wire].far)
+          and terms.is_touched(before, worked_on, wire)
+      }
+    }
+  }
 }
 
 // A signature vouches for every repair, so it can't come from anyone who made one.

@@ -118,7 +118,7 @@ view WireHeading(it: Cable, now: Survey, wire: Size, on.choose: Size) {
     }
     if log.latest_of_any(it.entries, wire) is some(at) {
       last = history.line(it, at)
-      <small class="last">"Last, by {last.stamp.by.name}: {last.detail}"</small>
+      <small class="last">"Last, by {last.stamp.by.name} · {last.detail}"</small>
     }
   </header>
 }

@@ -40,6 +40,6 @@ test "the form shows the last thing that happened to its wire" {
   tab = open_practice()
   pick(tab, 8)
   expect tab.texts(css(".last")) == [
-    "Last, by Ana Ruiz: Continuity: at B8, 11.84 Ω. Insulation: >999 MΩ to ground, 779 MΩ to other wires.",
+    "Last, by Ana Ruiz · Continuity: at B8, 11.84 Ω. Insulation: >999 MΩ to ground, 779 MΩ to other wires.",
   ]
 }

@@ -222,3 +222,13 @@ test "an older cable needs only its insulation again, and then goes to another b
   expect verdicts(phone) == ["Pass", "Retest", "Retest"]
   expect shown_in(phone) == shown_in(tab) and shown_in(phone).size == 8
 }
+
+// The last release that couldn't correct a name wrote this, after three good results by "Ana Riuz".
+const misspelled: [u8] = embed "../rules/golden/misspelled.cable.json"
+
+test "a cable from before names could be corrected opens, and is saved as it was" {
+  set_time_limit(120s)
+  tab = open_tab("/")
+  open_file(tab, misspelled.utf8_lossy())
+  expect tally(tab) == "3 passed" and download(tab).bytes == misspelled
+}

@@ -19,6 +19,8 @@ pub fn may_follow(plan: Schedule, first_limits: Limits, earlier: [Entry], entry:
     :new_limits(_) | :higher_voltage(_, _) => not entry.note.is_blank()
     :sign_off => Survey(plan, first_limits, earlier).is_complete()
       and not log.has_repaired_any(earlier, entry.stamp.by)
+    :respelling(fix) =>
+      not entry.note.is_blank() and fix.right != fix.wrong and log.names(earlier).has(fix.wrong)
   }
 }
 

@@ -4,7 +4,7 @@ import json { Json }
 import ./audit
 import ./confirmation { Confirmation }
 import ./limits { Limits }
-import ./log { Entry, Event, Repair, Stamp, Test, WhyHigher }
+import ./log { Entry, Event, Repair, Respelling, Stamp, Test, WhyHigher }
 import ./reading { Part, Reading }
 import ./repair_lemmas
 import ./schedule { Label, Schedule }
@@ -104,6 +104,8 @@ pub table Refusal  | message: Str {
   needs_reason     | "Add a note that says why."
   incomplete       | "Every wire has to pass before the certificate is signed."
   signed           | "The certificate has already been signed."
+  no_such_name     | "No entry is under that spelling any more."
+  same_spelling    | "That's the same spelling. Type the right one."
   different_log    | "That file doesn't have all of this cable's log."
 }
 
@@ -410,6 +412,13 @@ pub fn Cable.record_repair(edit self, worked_on: [Size], stamp: Stamp, work: Str
       }
     }
   }
+}
+
+pub fn Cable.correct_name(edit self, fix: Respelling, stamp: Stamp, reason: Str) {
+  if not log.names(@entries).has(fix.wrong) { fail Refusal.no_such_name }
+  if fix.right == fix.wrong { fail Refusal.same_spelling }
+  if reason.is_blank() { fail Refusal.needs_reason }
+  @entries.push(Entry { stamp, event: :respelling(fix), note: reason })
 }
 
 // A signature vouches for every repair, so it can't come from anyone who made one.

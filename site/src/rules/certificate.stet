@@ -31,7 +31,7 @@ pub fn story(it: Cable) -> List<Size> {
     result.has(at) or match it.entries[at].event {
       :test(done) => is_all_current(it, at, done)
       :sign_off => at == it.entries.size - 1
-      :repair(_) | :new_limits(_) | :higher_voltage(_, _) => false
+      :repair(_) | :new_limits(_) | :higher_voltage(_, _) | :respelling(_) => false
     }
   }
 
@@ -57,7 +57,7 @@ fn is_routine(it: Cable, at: Size) -> Bool {
       and (done.reading.insulation is none or at >= log.requirement_start(it.entries))
       and Part.all.all(part => not done.reading.has(part) or is_only_test(it, at, done.wire, part))
     :sign_off => at == it.entries.size - 1
-    :repair(_) | :new_limits(_) | :higher_voltage(_, _) => false
+    :repair(_) | :new_limits(_) | :higher_voltage(_, _) | :respelling(_) => false
   }
 }
 
@@ -87,6 +87,6 @@ spec fn is_fault_repair_or_retest(it: Cable, at: Size) -> Bool {
           and it.entries[..at].any(earlier => terms.is_about(earlier, done.wire, part))
       }
     :repair(_) => true
-    :new_limits(_) | :higher_voltage(_, _) | :sign_off => false
+    :new_limits(_) | :higher_voltage(_, _) | :sign_off | :respelling(_) => false
   }
 }

@@ -2,7 +2,7 @@ import time
 import ./cable { Cable, Details }
 import ./confirmation { Confirmation }
 import ./limits { Limits, Megohms, Ohms }
-import ./log { Stamp }
+import ./log { Respelling, Stamp }
 import ./person { Person }
 import ./reading { ContinuityPart, Insulation, InsulationPart, Reading }
 import ./schedule { Schedule, Wire }
@@ -113,3 +113,7 @@ pub fn retest(edit it: Cable, wire: Size, measured: Reading, name: Str, note: St
 }
 
 pub fn sign_as(edit it: Cable, name: Str) { it.sign(by(name), confirmed: word_of(name, it)) }
+
+pub fn respell(edit it: Cable, wrong: Str, right: Str, name: Str = "Cy Tran", why: Str = "Typo") {
+  it.correct_name(Respelling { wrong: named(wrong), right: named(right) }, by(name), why)
+}

@@ -8,21 +8,23 @@ import ./log { Repair, Stamp, Test, WhyHigher }
 import ./reading { Part, Reading }
 import ./wording
 
-pub type Kind = pass | fault | repair | correction | signature
+pub type Kind = pass | fault | repair | correction | signature | respelling
 
-// `number` counts the log's entries from 1.
+// `number` counts the log's entries from 1, and `stamp` has the name as it's spelled now.
 pub data Line { number: Int, stamp: Stamp, kind: Kind, title: Text, detail: Text, note: Text }
 
 pub fn lines(it: Cable) -> List<Line> { List.filled_by(it.entries.size, at => line(it, at)) }
 
 pub fn line(it: Cable, at: Size) -> Line {
   require at < it.entries.size
-  claim result.stamp == it.entries[at].stamp and result.note == it.entries[at].note
+  claim result.stamp.at == it.entries[at].stamp.at and result.note == it.entries[at].note
+  claim result.stamp.by == log.author(it.entries, at)
   claim match it.entries[at].event {
     :test(done) => result.kind == if is_pass(it, at, done) { :pass } else { :fault }
     :repair(_) => result.kind == :repair
     :new_limits(_) | :higher_voltage(_, _) => result.kind == :correction
     :sign_off => result.kind == :signature
+    :respelling(_) => result.kind == :respelling
   }
 
   entry = it.entries[at]
@@ -37,9 +39,12 @@ pub fn line(it: Cable, at: Size) -> Line {
       if at + 1 < it.entries.size { "Signed, and later reopened" } else { "Signed" },
       "",
     )
+    :respelling(fix) =>
+      (:respelling, "Name corrected", "From “{fix.wrong.name}” to “{fix.right.name}”.")
   }
 
-  Line { number: at + 1, stamp: entry.stamp, kind, title, detail, note: entry.note }
+  stamp = Stamp { ..entry.stamp, by: log.author(it.entries, at) }
+  Line { number: at + 1, stamp, kind, title, detail, note: entry.note }
 }
 
 spec fn is_pass(it: Cable, at: Size, done: Test) -> Bool {

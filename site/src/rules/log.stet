@@ -12,6 +12,9 @@ pub data Test { wire: Size, reading: Reading }
 // `reopened` has the wires that were worked on, and any others that the work disturbed.
 pub data Repair { worked_on: List<Size>, reopened: List<Size> }
 
+// A correction of a name. Earlier entries keep what was typed, and are shown with it applied.
+pub data Respelling { wrong: Person, right: Person }
+
 // Earlier insulation was tested at the higher voltage if the setup was wrong, and not otherwise.
 pub type WhyHigher = setup_was_wrong | requirement_changed
 
@@ -24,8 +27,9 @@ pub type Event =
   | new_limits(Limits)
   | higher_voltage(Limits, WhyHigher)
   | sign_off
+  | respelling(Respelling)
 
-// Who is making an entry, and when.
+// Who is making an entry, as they typed it, and when. `author` gives the name to show.
 pub data Stamp { by: Person, at: Moment }
 
 pub data Entry { stamp: Stamp, event: Event, note: Text = "" }
@@ -44,7 +48,7 @@ pub fn Entry.names_only_wires_below(self, count: Size) -> Bool {
     :test(done) => done.wire < count
     :repair(repair) => repair.reopened.all(wire => wire < count)
       and repair.worked_on.all(wire => repair.reopened.has(wire))
-    :new_limits(_) | :higher_voltage(_, _) | :sign_off => true
+    :new_limits(_) | :higher_voltage(_, _) | :sign_off | :respelling(_) => true
   }
 }
 
@@ -79,7 +83,7 @@ pub fn latest_of_each(entries: [Entry], count: Size, part: Part) -> List<Size?> 
 
         if wire < count { found[wire] = at }
       }
-      :new_limits(_) | :higher_voltage(_, _) | :sign_off => {}
+      :new_limits(_) | :higher_voltage(_, _) | :sign_off | :respelling(_) => {}
     }
   }
 
@@ -105,6 +109,28 @@ fn Entry.finds(self, wire: Size) -> Bool {
     and done.wire == wire
     and done.reading.continuity is some(measured)
     and not measured.found.is_empty()
+}
+
+// Returns each name that entry `at` has shown, from the one that was typed to the one it shows now.
+pub fn spellings(entries: [Entry], at: Size) -> List<Person> {
+  require at < entries.size
+
+  var known: List<Person> = [entries[at].stamp.by]
+  for later in at + 1..entries.size {
+    if entries[later].event is :respelling(fix) and known.last() == fix.wrong {
+      known.push(fix.right)
+    }
+  }
+
+  known
+}
+
+// Returns who made entry `at`, as that's spelled now.
+pub fn author(entries: [Entry], at: Size) -> Person {
+  require at < entries.size
+
+  known = spellings(entries, at)
+  known[known.size - 1]
 }
 
 // Whether any repair that touched the wire was made under a name that may be this person's.
@@ -164,7 +190,7 @@ pub fn limits_after(entries: [Entry], first_limits: Limits) -> Limits {
 fn Entry.corrected_limits(self) -> Limits? {
   match @event {
     :new_limits(changed) | :higher_voltage(changed, _) => changed
-    :test(_) | :repair(_) | :sign_off => none
+    :test(_) | :repair(_) | :sign_off | :respelling(_) => none
   }
 }
 
@@ -193,11 +219,17 @@ pub fn signer(entries: [Entry]) -> Stamp? {
   if last.event is :sign_off { last.stamp } else { none }
 }
 
-// Returns each name in the log once, after those that come `first`.
-pub fn names(entries: [Entry], first: [Text] = []) -> List<Text> {
-  var known: List<Text> = first
+// Returns each name that the log shows, once, after those that come `first`. Those are corrected
+// too.
+pub fn names(entries: [Entry], first: [Person] = []) -> List<Person> {
+  var known: List<Person> = first
   for entry in entries {
-    if not known.has(entry.stamp.by.name) { known.push(entry.stamp.by.name) }
+    if entry.event is :respelling(fix) and known.has(fix.wrong) {
+      known.retain(name => name != fix.wrong)
+      if not known.has(fix.right) { known.push(fix.right) }
+    }
+
+    if not known.has(entry.stamp.by) { known.push(entry.stamp.by) }
   }
 
   known

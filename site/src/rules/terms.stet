@@ -59,7 +59,7 @@ pub spec fn is_about(entry: Entry, wire: Size, part: Part) -> Bool {
   match entry.event {
     :test(done) => done.wire == wire and has_part(done.reading, part)
     :repair(repair) => repair.reopened.has(wire)
-    :new_limits(_) | :higher_voltage(_, _) | :sign_off => false
+    :new_limits(_) | :higher_voltage(_, _) | :sign_off | :respelling(_) => false
   }
 }
 
@@ -183,7 +183,7 @@ pub spec fn is_at_arms_length(earlier: [Entry], entry: Entry) -> Bool {
   match entry.event {
     :test(done) => not is_barred(earlier, entry.stamp.by, done.wire)
     :sign_off => not may_be_a_repairer(earlier, entry.stamp.by)
-    :repair(_) | :new_limits(_) | :higher_voltage(_, _) => true
+    :repair(_) | :new_limits(_) | :higher_voltage(_, _) | :respelling(_) => true
   }
 }
 

@@ -67,5 +67,6 @@ view KindIcon(kind: Kind) {
     :repair => <Icon name={icons.wrench}/>
     :correction => <Icon name={icons.ruler}/>
     :signature => <Icon name={icons.signature}/>
+    :respelling => <Icon name={icons.pencil}/>
   }
 }

@@ -69,8 +69,9 @@ pub view ResultsTable(it: Cable, now: Survey) {
 
 // Returns who recorded a wire's current part, and when.
 fn stamp_of(it: Cable, wire: Size, part: Part) -> Stamp? {
-  entry = it.entries[try log.latest(it.entries, wire, part)]
-  if entry.event is :test(_) { entry.stamp } else { none }
+  at = try log.latest(it.entries, wire, part)
+  if it.entries[at].event is not :test(_) { return none }
+  Stamp { ..it.entries[at].stamp, by: log.author(it.entries, at) }
 }
 
 view PartCell(readings: [Text], stamp: Stamp?, is_outdated: Bool = false) {

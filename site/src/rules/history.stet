@@ -6,6 +6,7 @@ import ./explain
 import ./limits { Limits }
 import ./log { Repair, Stamp, Test, WhyHigher }
 import ./reading { Part, Reading }
+import ./terms
 import ./wording
 
 pub type Kind = pass | fault | repair | correction | signature | respelling
@@ -18,7 +19,7 @@ pub fn lines(it: Cable) -> List<Line> { List.filled_by(it.entries.size, at => li
 pub fn line(it: Cable, at: Size) -> Line {
   require at < it.entries.size
   claim result.stamp.at == it.entries[at].stamp.at and result.note == it.entries[at].note
-  claim result.stamp.by == log.author(it.entries, at)
+  claim result.stamp.by == terms.name_shown(it.entries, at)
   claim match it.entries[at].event {
     :test(done) => result.kind == if is_pass(it, at, done) { :pass } else { :fault }
     :repair(_) => result.kind == :repair

@@ -114,6 +114,7 @@ fn Entry.finds(self, wire: Size) -> Bool {
 // Returns each name that entry `at` has shown, from the one that was typed to the one it shows now.
 pub fn spellings(entries: [Entry], at: Size) -> List<Person> {
   require at < entries.size
+  claim result == terms.spellings(entries, at)
 
   var known: List<Person> = [entries[at].stamp.by]
   for later in at + 1..entries.size {
@@ -128,28 +129,44 @@ pub fn spellings(entries: [Entry], at: Size) -> List<Person> {
 // Returns who made entry `at`, as that's spelled now.
 pub fn author(entries: [Entry], at: Size) -> Person {
   require at < entries.size
+  claim result == terms.name_shown(entries, at)
 
   known = spellings(entries, at)
   known[known.size - 1]
 }
 
-// Whether any repair that touched the wire was made under a name that may be this person's.
-pub fn may_have_repaired(entries: [Entry], who: Person, wire: Int) -> Bool {
-  entries.any(entry => entry.reopens(wire) and entry.stamp.by.may_be(who))
+// Returns who made the first repair that bars this person from a wire, or if none is given, from
+// the whole cable. Every spelling that a repair has had counts, or a repairer could correct their
+// way out.
+pub fn close_repairer(entries: [Entry], who: Person, wire: Size? = none) -> Person? {
+  for at, entry in entries {
+    is_relevant = if wire is some(one) { entry.reopens(one) } else { entry.event is :repair(_) }
+    if is_relevant and spellings(entries, at).any(name => name.may_be(who)) {
+      return author(entries, at)
+    }
+  }
+
+  none
+}
+
+pub fn may_have_repaired(entries: [Entry], who: Person, wire: Size) -> Bool {
+  close_repairer(entries, who, wire: wire) is not none
 }
 
 pub fn may_have_repaired_any(entries: [Entry], who: Person) -> Bool {
-  entries.any(entry => entry.event is :repair(_) and entry.stamp.by.may_be(who))
+  close_repairer(entries, who) is not none
 }
 
 pub fn has_repaired_any(entries: [Entry], who: Person) -> Bool {
   entries.any(entry => entry.event is :repair(_) and entry.stamp.by.is_same(who))
 }
 
-// Returns each name that a repair was recorded under, once.
+// Returns each name that a repair shows, once.
 pub fn repairers(entries: [Entry]) -> List<Person> {
   claim every who: Person {
-    result.has(who) == any entry in entries { entry.event is :repair(_) and entry.stamp.by == who }
+    result.has(who) == any at in 0..entries.size {
+      entries[at].event is :repair(_) and terms.name_shown(entries, at) == who
+    }
   }
 
   authors(entries, entry => entry.event is :repair(_))
@@ -158,9 +175,9 @@ pub fn repairers(entries: [Entry]) -> List<Person> {
 // Returns the same for just the repairs that touched one of these wires.
 pub fn repairers_of(entries: [Entry], wires: [Size]) -> List<Person> {
   claim every who: Person {
-    result.has(who) == any entry in entries {
-      entry.event is :repair(repair)
-        and entry.stamp.by == who
+    result.has(who) == any at in 0..entries.size {
+      entries[at].event is :repair(repair)
+        and terms.name_shown(entries, at) == who
         and any wire in wires { repair.reopened.has(wire) }
     }
   }
@@ -172,10 +189,14 @@ fn authors(entries: [Entry], is_wanted: pure fn(Entry) -> Bool) -> List<Person> 
   var found = List<Person>()
   for done, entry in entries {
     invariant every who: Person {
-      found.has(who) == any seen in entries[..done] { is_wanted(seen) and seen.stamp.by == who }
+      found.has(who) == any at in 0..done {
+        is_wanted(entries[at]) and terms.name_shown(entries, at) == who
+      }
     }
 
-    if is_wanted(entry) and not found.has(entry.stamp.by) { found.push(entry.stamp.by) }
+    if not is_wanted(entry) { continue }
+    name = author(entries, done)
+    if not found.has(name) { found.push(name) }
   }
 
   found
@@ -202,15 +223,53 @@ pub fn requirement_start(entries: [Entry]) -> Size {
   entries.find_last_where(entry => entry.event is :higher_voltage(_, :requirement_changed)) else 0
 }
 
-// Whether nobody has tested a wire after repairing it.
+// Whether nobody has tested a wire after repairing it, or signed after any repair of theirs, by any
+// spelling that the two entries have had.
 pub fn is_independent(entries: [Entry]) -> Bool {
+  known = spellings_of_each(entries)
   every later in 0..entries.size {
-    every earlier in 0..later { not entries[later].verifies_own(entries[earlier]) }
+    every earlier in 0..later {
+      not (entries[later].verifies(entries[earlier]) and any_same(known[earlier], known[later]))
+    }
   }
 }
 
-fn Entry.verifies_own(self, earlier: Entry) -> Bool {
-  @event is :test(done) and earlier.reopens(done.wire) and earlier.stamp.by.is_same(@stamp.by)
+// Whether this correction would give a repair the name on an entry that its repairer was barred
+// from, or the other way round. Older records have some such matches, which only count if they get
+// closer.
+pub fn would_show_own_check(entries: [Entry], correction: Entry) -> Bool {
+  (was, now) = (spellings_of_each(entries), spellings_of_each(entries + [correction]))
+  any later in 0..entries.size {
+    any earlier in 0..later {
+      entries[later].checks(entries[earlier])
+        and likeness(now[earlier], now[later]) > likeness(was[earlier], was[later])
+    }
+  }
+}
+
+fn spellings_of_each(entries: [Entry]) -> List<List<Person>> {
+  List.filled_by(entries.size, at => spellings(entries, at))
+}
+
+// Whether `earlier` is a repair that this entry is a retest of, or signs for.
+fn Entry.verifies(self, earlier: Entry) -> Bool {
+  (@event is :test(done) and earlier.reopens(done.wire))
+    or (@event is :sign_off and earlier.event is :repair(_))
+}
+
+// Whether `earlier` is a repair whose repairer is barred from making this entry.
+fn Entry.checks(self, earlier: Entry) -> Bool {
+  @verifies(earlier) or (@corrected_limits() is not none and earlier.event is :repair(_))
+}
+
+fn any_same(ours: [Person], theirs: [Person]) -> Bool {
+  ours.any(name => theirs.any(other => name.is_same(other)))
+}
+
+// Gives 2 if any two of the names match by the narrower rule, 1 if only by the wider, and else 0.
+fn likeness(ours: [Person], theirs: [Person]) -> Int {
+  if not ours.any(name => theirs.any(other => name.may_be(other))) { return 0 }
+  if any_same(ours, theirs) { 2 } else { 1 }
 }
 
 // A signature only stands until something else is recorded.

@@ -2,7 +2,7 @@
 import json
 import ./cable { Cable, Refusal }
 import ./certificate
-import ./helpers { by, cable_to, found_at, named, respell, retest, sign_as, usual_limits }
+import ./helpers { by, cable_to, found_at, named, respell, retest, sign_as, usual_limits, word_of }
 import ./history
 import ./limits { Limits }
 import ./log
@@ -61,4 +61,98 @@ test "a file whose correction couldn't have been entered is turned away" {
     (`"wrong":"Ana Riuz"`, `"wrong":"Di Wu"`),
   )
   expect json.try_decode<Cable>(json.encode(it).replace(text, edited)) is none
+}
+
+// These are the things that a repairer of the first wire is barred from.
+type Check = retest | signature | limits
+
+fn make(edit it: Cable, check: Check, name: Str) {
+  match check {
+    :retest => retest(edit it, 0, found_at("B1"), name)
+    :signature => sign_as(edit it, name)
+    :limits => {
+      longer = Limits { ..usual_limits, length: 510 }
+      it.correct_limits(longer, by(name), "Remeasured", confirmed: word_of(name, it))
+    }
+  }
+}
+
+fn mended_by(name: Str) -> Cable {
+  var it = cable_to("B1")
+  it.record_repair([0], by(name), "Spliced")
+  retest(edit it, 0, found_at("B1"), "Di Wu")
+  it
+}
+
+test "a repairer is barred under every spelling that the repair has had" {
+  var it = mended_by("Ben Okafro")
+  respell(edit it, "Ben Okafro", "Ben Okafor", name: "Ben Okafor")
+  respell(edit it, "Ben Okafor", "Ed Ng", name: "Ben Okafor")
+  expect log.repairers(it.entries) == [named("Ed Ng")]
+  check = each(Check.all)
+  for name in ["Ben Okafro", "Benjamin Okafor", "Ed Ng"] {
+    expect make(edit it, check, name) fails Refusal.own_repair | Refusal.own_limits
+  }
+
+  make(edit it, check, "Ana Ruiz")
+}
+
+test "no correction shows a repairer checking their own work, whichever of the names it's of" {
+  var it = mended_by("Ben Okafro")
+  make(edit it, each(Check.all), "Ben Okafor")
+
+  // It makes no difference that someone else has tested the wire since.
+  retest(edit it, 0, found_at("B1"), "Di Wu")
+  before = copy it
+  for (wrong, right) in [
+    ("Ben Okafro", "Ben Okafor"),
+    ("Ben Okafro", "Benjamin Okafor"),
+    ("Ben Okafor", "Ben Okafro"),
+    ("Di Wu", "B.O."),
+  ] {
+    expect respell(edit it, wrong, right) fails Refusal.own_check
+  }
+
+  expect it == before
+}
+
+test "nor can two corrections, with one of the names moved out of the way first" {
+  var it = mended_by("Ben Okafro")
+  make(edit it, each(Check.all), "Ben Okafor")
+  (first, second) = each(("Ben Okafro", "Ben Okafor"), ("Ben Okafor", "Ben Okafro"))
+  respell(edit it, first, "Ed Ng")
+  expect respell(edit it, second, first) fails Refusal.own_check
+}
+
+test "what a repairer did before the repair, or to another wire, can be put under their name" {
+  var it = cable_to("B1 B2")
+  for wire in 0..2 {
+    it.record_test(wire, found_at("B{wire + 1}"), by("Ben Okafro"))
+  }
+
+  for check in [Check.limits, Check.signature] { make(edit it, check, "Ben Okafro") }
+  it.record_repair([0], by("Ben Okafor"), "Spliced")
+  it.record_test(1, found_at("B2"), by("Ben Okafro"))
+  respell(edit it, "Ben Okafro", "Ben Okafor")
+  expect offered(it) == ["Ben Okafor", "Cy Tran"]
+  expect json.try_decode<Cable>(json.encode(it)) == it
+}
+
+test "a match that an older record already has stops no correction, unless that makes it closer" {
+  var it =
+    json.decode<Cable>(json.encode(mended_by("Benjamin Okafor")).replace("Di Wu", "Ben Okafor"))
+  respell(edit it, "Ben Okafor", "ben okafor")
+  expect respell(edit it, "ben okafor", "Benjamin Okafor") fails Refusal.own_check
+}
+
+test "a file is turned away if its corrections show a repair that its repairer verified" {
+  var it = mended_by("Ben Okafro")
+  check = each(Check.retest, Check.signature)
+  is_checked_first = each(true, false)
+  if is_checked_first { make(edit it, check, "Ana Ruiz") }
+  respell(edit it, "Ben Okafro", "Ben Okafor")
+  if not is_checked_first { make(edit it, check, "Ana Ruiz") }
+  saved = json.encode(it)
+  expect json.try_decode<Cable>(saved) == it
+  expect json.try_decode<Cable>(saved.replace("Ana Ruiz", each("Ben Okafor", "Ben Okafro"))) is none
 }

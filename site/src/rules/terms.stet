@@ -148,15 +148,45 @@ pub spec fn is_held(now: Survey, wire: Size) -> Bool {
   is_good(now, wire) and any other in 0..now.evidence.size { is_intruder(now, other, wire) }
 }
 
+// The names that entry `at` has shown. It starts with the one that was typed, and each later
+// correction of the name that it then shows adds the right one.
+pub spec fn spellings(entries: [Entry], at: Size) -> [Person] {
+  require at < entries.size
+  claim result.size > 0 and result[0] == entries[at].stamp.by
+
+  last = entries.size - 1
+  if at == last { return [entries[at].stamp.by] }
+  before = spellings(entries[..last], at)
+  if entries[last].event is :respelling(fix) and before[before.size - 1] == fix.wrong {
+    before + [fix.right]
+  } else {
+    before
+  }
+}
+
+pub spec fn name_shown(entries: [Entry], at: Size) -> Person {
+  known = spellings(entries, at)
+  known[known.size - 1]
+}
+
+// Entry `at` has shown a name that may be this person's, whatever it shows now.
+spec fn may_have_made(entries: [Entry], who: Person, at: Size) -> Bool {
+  any name in spellings(entries, at) { name.may_be(who) }
+}
+
 // Someone who may be this person made a repair that reopened the wire.
 pub spec fn is_barred(entries: [Entry], who: Person, wire: Size) -> Bool {
-  any entry in entries {
-    entry.event is :repair(repair) and repair.reopened.has(wire) and entry.stamp.by.may_be(who)
+  any at in 0..entries.size {
+    entries[at].event is :repair(repair)
+      and repair.reopened.has(wire)
+      and may_have_made(entries, who, at)
   }
 }
 
 pub spec fn may_be_a_repairer(entries: [Entry], who: Person) -> Bool {
-  any entry in entries { entry.event is :repair(_) and entry.stamp.by.may_be(who) }
+  any at in 0..entries.size {
+    entries[at].event is :repair(_) and may_have_made(entries, who, at)
+  }
 }
 
 // This person has said that they're none of those whose repairs reopened the wire.
@@ -166,16 +196,18 @@ pub spec fn has_confirmed_for(
   said: Confirmation,
   wire: Size,
 ) -> Bool {
-  every entry in entries {
-    if entry.event is :repair(repair) and repair.reopened.has(wire) {
-      said.by == who and said.repairers.has(entry.stamp.by)
+  every at in 0..entries.size {
+    if entries[at].event is :repair(repair) and repair.reopened.has(wire) {
+      said.by == who and said.repairers.has(name_shown(entries, at))
     }
   }
 }
 
 pub spec fn has_confirmed_for_all(entries: [Entry], who: Person, said: Confirmation) -> Bool {
-  every entry in entries {
-    if entry.event is :repair(_) { said.by == who and said.repairers.has(entry.stamp.by) }
+  every at in 0..entries.size {
+    if entries[at].event is :repair(_) {
+      said.by == who and said.repairers.has(name_shown(entries, at))
+    }
   }
 }
 

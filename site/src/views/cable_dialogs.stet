@@ -90,12 +90,7 @@ pub view LimitsDialog(id: Text, it: Cable, on.close) {
         name={@name}
         on.input={(@name, @confirmed) = (value, Confirmation {})}
       />
-      <CloseName
-        repairers={@repaired_by}
-        subject="this cable"
-        job="correct its limits"
-        name={@name}
-      />
+      <CloseName it={it} subject="this cable" job="correct its limits" name={@name}/>
       <label>"Note" <input placeholder="Why they’re changing" value={edit @reason}/></label>
       <Repairers
         repairers={@repaired_by}

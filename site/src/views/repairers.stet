@@ -1,19 +1,26 @@
 // Tells the person whose name is in a form who made the repairs. `subject` is what was repaired.
+import ../rules/cable { Cable }
 import ../rules/confirmation { Confirmation }
+import ../rules/log
 import ../rules/person { Person }
 import ../rules/wording
 
 const box_id: HtmlName = "not-a-repairer"
 
-// Warns that this name will be refused. `job` is what it's barred from.
-pub view CloseName(repairers: [Person], subject: Str, job: Str, name: Str) {
+// Warns that this name will be refused. `job` is what it's barred from, on one wire or on the
+// cable.
+pub view CloseName(it: Cable, wire: Size? = none, subject: Str, job: Str, name: Str) {
   who = Person.named(name) else return
-  repairer = repairers.first_where(known => known.may_be(who)) else return
+  repairer = log.close_repairer(it.entries, who, wire: wire) else return
 
   <p class="alert warning too-close">
-    "{repairer.name} repaired {subject}, so someone else has to {job}. Two people with such close "
-    "names are only told apart if each has something of their own, such as a badge number, so the "
-    "repair has to have been recorded with one too."
+    "{repairer.name} repaired {subject}, so someone else has to {job}. "
+    if repairer.may_be(who) {
+      "Two people with such close names are only told apart if each has something of their own, "
+      "such as a badge number, so the repair has to have been recorded with one too."
+    } else {
+      "That goes for the name that the repair had before it was corrected, too."
+    }
   </p>
 }
 

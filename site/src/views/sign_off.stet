@@ -63,7 +63,7 @@ view SignForm(id: Text, it: Cable) {
       on.confirm={@confirmed = value}
     />
     <button class="primary"><Icon name={icons.signature}/>"Sign certificate"</button>
-    <CloseName repairers={@repaired_by} subject="this cable" job="sign" name={@name}/>
+    <CloseName it={it} subject="this cable" job="sign" name={@name}/>
     if @problem is some(message) { <p class="alert danger" role="alert">{message}</p> }
   </form>
 }

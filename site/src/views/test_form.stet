@@ -75,7 +75,7 @@ pub view TestForm(id: Text, it: Cable, now: Survey, wire: Size, draft: Text, on.
         store.set_tester(id, value)
       }
     />
-    <CloseName repairers={@repaired_by} subject="this wire" job="test it" name={store.tester(id)}/>
+    <CloseName it={it} wire={wire} subject="this wire" job="test it" name={store.tester(id)}/>
     if @choice.parts.has(:continuity) {
       <FoundField
         typed={@typed}

@@ -4,7 +4,7 @@ import page
 import storage
 import ./rules/cable { Cable, Refusal }
 import ./rules/confirmation { Confirmation }
-import ./rules/log { Stamp }
+import ./rules/log { Respelling, Stamp }
 import ./rules/person { Person }
 import ./rules/sheet { Choice }
 
@@ -69,6 +69,10 @@ pub fn tester(id: Str) -> Text { @testers.value.names.get(id) else "" }
 pub fn set_tester(id: Str, name: Str) {
   if name != tester(id) { _ = @confirmations.swap_remove(id) }
   @testers.change(it => it.names[id] = name)
+}
+
+pub fn correct_tester(id: Str, fix: Respelling) {
+  if Person.named(tester(id)) == fix.wrong { set_tester(id, fix.right.name) }
 }
 
 pub fn choice(id: Str) -> Choice { @choices.value.parts.get(id) else :both }

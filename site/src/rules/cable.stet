@@ -106,6 +106,7 @@ pub table Refusal  | message: Str {
   signed           | "The certificate has already been signed."
   no_such_name     | "No entry is under that spelling any more."
   same_spelling    | "That's the same spelling. Type the right one."
+  why_respelled    | "Say why the name is being corrected."
   own_check        | "That would show a repairer testing their own repair, or signing or correcting the limits after it. Nobody may do that, so this name can't be corrected to that one."
   different_log    | "That file doesn't have all of this cable's log."
 }
@@ -419,7 +420,7 @@ pub fn Cable.record_repair(edit self, worked_on: [Size], stamp: Stamp, work: Str
 pub fn Cable.correct_name(edit self, fix: Respelling, stamp: Stamp, reason: Str) {
   if not log.names(@entries).has(fix.wrong) { fail Refusal.no_such_name }
   if fix.right == fix.wrong { fail Refusal.same_spelling }
-  if reason.is_blank() { fail Refusal.needs_reason }
+  if reason.is_blank() { fail Refusal.why_respelled }
   correction = Entry { stamp, event: :respelling(fix), note: reason }
   if log.would_show_own_check(@entries, correction) { fail Refusal.own_check }
   @entries.push(correction)

@@ -44,7 +44,7 @@ test "a correction needs a spelling that the log still shows, a different one, a
   it.record_test(0, found_at("B1"), by("Ana Riuz"))
   expect respell(edit it, "ana riuz", "Ana Ruiz") fails Refusal.no_such_name
   expect respell(edit it, "Ana Riuz", " Ana Riuz ") fails Refusal.same_spelling
-  expect respell(edit it, "Ana Riuz", "Ana Ruiz", why: " ") fails Refusal.needs_reason
+  expect respell(edit it, "Ana Riuz", "Ana Ruiz", why: " ") fails Refusal.why_respelled
   respell(edit it, "Ana Riuz", "Ana Ruiz")
   expect respell(edit it, "Ana Riuz", "Ana Ruis") fails Refusal.no_such_name
   expect it.entries.size == 2

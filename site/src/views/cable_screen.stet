@@ -53,7 +53,7 @@ pub view CableScreen(id: Text, it: Cable, edit step: Step) {
           on.done={@step = :certificate}
           on.check_limits={@step = :setup}
         />
-        :history => <Replay it={it}/>
+        :history => <Replay id={id} it={it}/>
         :certificate => <SignOff id={id} it={it} now={@now}/>
       }
     </tabs.Panel>

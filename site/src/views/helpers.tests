@@ -170,3 +170,14 @@ pub fn story(tab: BrowserTab) -> List<Text> {
   tab.click("Certificate")
   tab.texts(css(".summary, .what b"))
 }
+
+// Leaves the dialog open if the correction is refused.
+pub fn correct_name(tab: BrowserTab, wrong: Str, right: Str, by: Str = "Cy Tran", why: Str = "Typo") {
+  tab.click("History")
+  tab.click("Correct a name")
+  tab.click(css(".spellings label", text: wrong))
+  tab.type("Right spelling", right)
+  tab.type("Corrected by", by)
+  tab.type("Reason", why)
+  tab.click("Record correction")
+}

@@ -4,10 +4,11 @@ import ../rules/cable { Cable }
 import ../rules/history
 import ./diagram { Diagram }
 import ./log_table { LogTable }
+import ./name_correction { NameCorrection }
 
 const pace = 450ms
 
-pub view Replay(it: Cable) {
+pub view Replay(id: Text, it: Cable) {
   // While this is none, the diagram keeps up with the latest entry.
   var chosen: Int? = none
   live shown = (@chosen else it.entries.size).clamp(0, it.entries.size)
@@ -62,6 +63,7 @@ pub view Replay(it: Cable) {
       <Diagram now={it.survey_after(@shown)} details={it.details}/>
     </div>
     <div class="stack">
+      <NameCorrection id={id} it={it}/>
       <LogTable label="History" lines={@lines} current={@shown} on.pick={show(value)}/>
     </div>
   </div>

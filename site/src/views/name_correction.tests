@@ -1,0 +1,160 @@
+import test_tabs { BrowserTab, css, wait }
+import ./helpers {
+  correct_name, not_a_repairer, open_three_wires, record_broken, record_continuity, record_good,
+  record_insulation, repair_wires, repairers, rows, sign, story, verdicts,
+}
+
+with test_tabs
+
+const nine = "Mar 1, 2027, 9:00 AM"
+const all_pass: List<Text> = ["Pass", "Pass", "Pass"]
+
+fn open_tested_by(name: Str, wires: [Int] = [1, 2, 3]) -> BrowserTab {
+  tab = open_three_wires()
+  tab.type("Tested by", name)
+  for wire in wires { record_good(tab, wire) }
+  tab
+}
+
+fn offered(tab: BrowserTab) -> List<Text> {
+  tab.click("History")
+  tab.click("Correct a name")
+  spellings = tab.texts(css(".spellings label"))
+  tab.click("Cancel")
+  spellings
+}
+
+// Returns the name on each wire's continuity and then its insulation, on the certificate.
+fn testers(tab: BrowserTab) -> List<Text> {
+  tab.click("Certificate")
+  tab.texts(css(".part small")).map(text => Text(text.cut(',').0))
+}
+
+// Returns the name on each entry that's listed at this step.
+fn authors(tab: BrowserTab, step: Str) -> List<Text> {
+  tab.click(step)
+  tab.texts(css(".by")).map(text => Text(text.cut_text(" Mar ").0))
+}
+
+fn listed(tab: BrowserTab) -> List<Text> {
+  tab.click("Certificate")
+  rows(tab, "Faults, repairs and retests")
+}
+
+fn refusals(tab: BrowserTab) -> List<Text> { tab.texts(css("p.alert.danger")) }
+
+test "one correction puts a tester's name right on every result, and is all that's listed" {
+  set_time_limit(120s)
+  tab = open_tested_by("Ana Riuz")
+  wait(2h)
+  correct_name(tab, "Ana Riuz", "Ana Ruiz", by: "Ana Ruiz")
+  for _ in 0..2 {
+    tab.click("Test")
+    expect verdicts(tab) == all_pass and tab.value("Tested by") == "Ana Ruiz"
+    expect tab.texts(css(".last"))[0].starts_with("Last, by Ana Ruiz ·")
+    expect story(tab)
+      == ["3 of 3 wires passed, with 0 failed tests and 0 repairs on record.", "Name corrected"]
+    expect tab.texts(css(".part small")) == List.filled(6, "Ana Ruiz, {nine}")
+    expect listed(tab)
+      == ["Name corrected From “Ana Riuz” to “Ana Ruiz”. Typo Ana Ruiz Mar 1, 2027, 11:00 AM"]
+    tab.reload()
+  }
+
+  sign(tab, "Ana Ruiz")
+  expect tab.texts(css(".seal")) == ["Certified"]
+}
+
+test "spellings are corrected one at a time, into one that's in the log already" {
+  set_time_limit(120s)
+  tab = open_three_wires()
+  for place, name in ["Ana Riuz", "ana ruiz", "Ana Ruiz"] {
+    tab.type("Tested by", name)
+    record_continuity(tab, place + 1, "B{place + 1}")
+  }
+
+  tab.type("Tested by", "Cy Tran")
+  for wire in 1..=3 { record_insulation(tab, wire) }
+  expect offered(tab) == ["Ana Riuz", "ana ruiz", "Ana Ruiz", "Cy Tran"]
+  correct_name(tab, "Ana Riuz", "Ana Ruiz")
+  expect offered(tab) == ["ana ruiz", "Ana Ruiz", "Cy Tran"]
+  expect testers(tab) == ["Ana Ruiz", "Cy Tran", "ana ruiz", "Cy Tran", "Ana Ruiz", "Cy Tran"]
+  correct_name(tab, "ana ruiz", "Ana Ruiz")
+  expect offered(tab) == ["Ana Ruiz", "Cy Tran"]
+  expect testers(tab) == ["Ana Ruiz", "Cy Tran", "Ana Ruiz", "Cy Tran", "Ana Ruiz", "Cy Tran"]
+  tab.click("Test")
+  expect tab.value("Tested by") == "Cy Tran"
+}
+
+test "a repair shows its corrected name, and keeps its note" {
+  set_time_limit(120s)
+  tab = open_tested_by("Ana Ruiz", wires: [1, 3])
+  record_broken(tab, 2)
+  tab.click("Repair: Wire 2 is broken")
+  tab.type("Repaired by", "Ben Okafro")
+  tab.type("What was done", "Ben Okafro remade the joint")
+  tab.click("Record repair")
+  tab.click(not_a_repairer)
+  record_good(tab, 2)
+  correct_name(tab, "Ben Okafro", "Ben Okafor")
+  repair = "Repaired wire 2 Wire 2 is broken. Reopened wire 2. Ben Okafro remade the joint Ben Okafor {nine}"
+  expect rows(tab, "History")[3] == repair and verdicts(tab) == all_pass
+  expect listed(tab)[1] == repair and repairers(tab) == ["Ben Okafor"]
+  expect story(tab)[0] == "3 of 3 wires passed, with 1 failed test and 1 repair on record."
+  sign(tab, "Ana Ruiz", confirms: true)
+  expect tab.texts(css(".seal")) == ["Certified"]
+}
+
+test "correcting the signer's name takes the signature off, and lists it under the right one" {
+  set_time_limit(120s)
+  tab = open_tested_by("Ana Ruiz")
+  tab.click("Certificate")
+  sign(tab, "Cy Tarn")
+  correct_name(tab, "Cy Tarn", "Cy Tran", by: "Ana Ruiz")
+  expect listed(tab) == [
+    "Signed, and later reopened Cy Tran {nine}",
+    "Name corrected From “Cy Tarn” to “Cy Tran”. Typo Ana Ruiz {nine}",
+  ]
+  expect tab.texts(css(".seal")) == ["Unsigned"]
+  sign(tab, "Cy Tran")
+  expect tab.texts(css(".seal")) == ["Certified"]
+}
+
+test "a correction needs a name in the log, a new spelling, who is making it and why" {
+  set_time_limit(120s)
+  tab = open_tested_by("Ana Riuz", wires: [])
+  tab.click("History")
+  expect tab.is_disabled("Correct a name") and tab.is_visible("There’s no name to correct yet.")
+  tab.click("Test")
+  record_good(tab, 1)
+  no_spelling = "Type the right spelling, with a letter or a digit in it."
+  for (right, by, why, refusal) in [
+    (" ", "Cy Tran", "Typo", no_spelling),
+    ("...", "Cy Tran", "Typo", no_spelling),
+    ("Ana Riuz", "Cy Tran", "Typo", "That's the same spelling. Type the right one."),
+    ("Ana Ruiz", "", "Typo", "Say who is correcting it."),
+    ("Ana Ruiz", "Cy Tran", " ", "Say why the name is being corrected."),
+  ] {
+    correct_name(tab, "Ana Riuz", right, by: by, why: why)
+    expect refusals(tab) == [refusal]
+    tab.click("Cancel")
+  }
+
+  expect authors(tab, "History") == ["Ana Riuz"]
+  tab.click("Test")
+  expect tab.value("Tested by") == "Ana Riuz"
+}
+
+test "a correction can be corrected, and neither reaches a later entry" {
+  set_time_limit(120s)
+  tab = open_tested_by("Ana Riuz", wires: [1])
+  correct_name(tab, "Ana Riuz", "Ana Ruis")
+  correct_name(tab, "Ana Ruis", "Ana Ruiz")
+  tab.click("Test")
+  tab.type("Tested by", "Ana Riuz")
+  record_good(tab, 2)
+  expect testers(tab) == ["Ana Ruiz", "Ana Ruiz", "Ana Riuz", "Ana Riuz"]
+  expect listed(tab) == [
+    "Name corrected From “Ana Riuz” to “Ana Ruis”. Typo Cy Tran {nine}",
+    "Name corrected From “Ana Ruis” to “Ana Ruiz”. Typo Cy Tran {nine}",
+  ]
+}

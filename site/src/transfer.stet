@@ -38,6 +38,10 @@ fn take_in(opened: Cable) -> Text {
     }
 
     if opened.continues(saved) and store.change(id, newest => newest.catch_up(opened)) is none {
+      for entry in opened.entries[saved.entries.size..] {
+        if entry.event is :respelling(fix) { store.correct_tester(id, fix) }
+      }
+
       if left_out(saved.details, opened.details) is some(replaced) {
         warn("The cable has been brought up to date. The file’s details have replaced {replaced}.")
       } else {

@@ -3,8 +3,8 @@ import test_tabs { BrowserTab, css, open_tab }
 import ../rules/cable { Cable, Details }
 import ../rules/helpers as rule_helpers { by, cable_to, found_at }
 import ./helpers {
-  alerts, open_mended_practice, open_practice, pick, record, record_insulation, repair, rows, sign,
-  tally, verdicts,
+  alerts, correct_name, open_mended_practice, open_practice, pick, record, record_insulation,
+  repair, rows, sign, tally, verdicts,
 }
 
 with test_tabs
@@ -231,4 +231,21 @@ test "a cable from before names could be corrected opens, and is saved as it was
   tab = open_tab("/")
   open_file(tab, misspelled.utf8_lossy())
   expect tally(tab) == "3 passed" and download(tab).bytes == misspelled
+}
+
+test "a corrected name goes to another browser, and reaches the name in its test form" {
+  set_time_limit(120s)
+  (tab, phone) = (open_tab("/"), open_tab("/", browser: "phone"))
+  open_file(tab, misspelled.utf8_lossy())
+  open_file(phone, misspelled.utf8_lossy())
+  phone.type("Tested by", "Ana Riuz ")
+  correct_name(tab, "Ana Riuz", "Ana Ruiz")
+  open_file(phone, download(tab))
+  expect phone.is_visible("The cable has been brought up to date.")
+  expect phone.value("Tested by") == "Ana Ruiz" and verdicts(phone) == ["Pass", "Pass", "Pass"]
+  shown = shown_in(phone)
+  expect shown == shown_in(tab) and shown.size == 7
+  expect shown[..6].all(row => row.contains("Ana Ruiz") and not row.contains("Ana Riuz"))
+  phone.click("Your cables")
+  expect rows(phone, "Your cables") == ["SC-1 3 of 3 passed"]
 }

@@ -1,7 +1,8 @@
-import test_tabs { BrowserTab, css, wait }
+import test_tabs { BrowserTab, css, open_tab, wait }
 import ./helpers {
-  correct_name, not_a_repairer, open_three_wires, record_broken, record_continuity, record_good,
-  record_insulation, repair_wires, repairers, rows, sign, story, verdicts,
+  alerts, correct_name, not_a_repairer, open_practice, open_three_wires, record_broken,
+  record_continuity, record_good, record_insulation, repair_wires, repairers, rows, sign, story,
+  tally, verdicts,
 }
 
 with test_tabs
@@ -157,4 +158,77 @@ test "a correction can be corrected, and neither reaches a later entry" {
     "Name corrected From “Ana Riuz” to “Ana Ruis”. Typo Cy Tran {nine}",
     "Name corrected From “Ana Ruis” to “Ana Ruiz”. Typo Cy Tran {nine}",
   ]
+}
+
+test "the old spelling is no longer suggested, even if it's one of the practice crew's" {
+  set_time_limit(120s)
+  tab = open_practice()
+  expect offered(tab) == ["Ana Ruiz"]
+  correct_name(tab, "Ana Ruiz", "Anna Ruiz")
+  tab.click("Test")
+  tab.type("Tested by", "a")
+  expect tab.texts(css("[role=option]")) == ["Ben Okafor", "Anna Ruiz", "Cy Tran"]
+}
+
+test "the page says why a repair can't be put under the name of whoever retested it" {
+  set_time_limit(120s)
+  tab = open_tested_by("Ben Okafor", wires: [])
+  repair_wires(tab, [1], "Ben Okafro")
+  tab.click(not_a_repairer)
+  record_good(tab, 1)
+  correct_name(tab, "Ben Okafor", "Ben Okafro")
+  expect refusals(tab) == [
+    "That would show a repairer testing their own repair, or signing or correcting the limits after it. Nobody may do that, so this name can't be corrected to that one.",
+  ]
+  tab.click("Cancel")
+  expect authors(tab, "History") == ["Ben Okafro", "Ben Okafor"]
+  tab.click("Test")
+  expect tab.value("Tested by") == "Ben Okafor"
+}
+
+test "once a repair's name is corrected, testers confirm again, and both spellings are barred" {
+  set_time_limit(120s)
+  tab = open_three_wires()
+  repair_wires(tab, [1], "Ben Okafro")
+  tab.click(not_a_repairer)
+  correct_name(tab, "Ben Okafro", "Ben Okafor")
+  tab.click("Test")
+  expect repairers(tab) == ["Ben Okafor"] and not tab.is_checked(not_a_repairer)
+  for (name, why) in [
+    ("Ben Okafor", "Two people with such close"),
+    ("Ben Okafro", "That goes for"),
+  ] {
+    tab.type("Tested by", name)
+    tab.click(not_a_repairer)
+    record_good(tab, 1)
+    expect alerts(tab)[0]
+      .starts_with("Ben Okafor repaired this wire, so someone else has to test it. {why}")
+    expect tally(tab) == "1 to retest, 2 not tested"
+  }
+}
+
+test "of two tabs that are correcting one spelling, the second is told that it has gone" {
+  set_time_limit(120s)
+  tab = open_tested_by("Ana Riuz", wires: [1])
+  other = open_tab(tab.address())
+  correct_name(other, "Ana Riuz", "Ana Ruis", why: "")
+  correct_name(tab, "Ana Riuz", "Ana Ruiz")
+  other.type("Reason", "Typo")
+  other.click("Record correction")
+  expect refusals(other) == ["No entry is under that spelling any more."]
+  other.click("Cancel")
+  expect authors(other, "History") == ["Ana Ruiz", "Cy Tran"]
+  other.click("Test")
+  expect other.value("Tested by") == "Ana Ruiz"
+}
+
+test "no name is picked in advance when there are several" {
+  set_time_limit(120s)
+  tab = open_tested_by("Ana Riuz", wires: [1])
+  tab.type("Tested by", "Cy Tran")
+  record_good(tab, 2)
+  tab.click("History")
+  tab.click("Correct a name")
+  tab.click("Record correction")
+  expect refusals(tab) == ["Choose the name to correct."]
 }

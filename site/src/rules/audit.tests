@@ -4,7 +4,7 @@ import ./certificate
 import ./diagnosis
 import ./explain
 import ./helpers {
-  by, cable_to, continuity_at, found_at, insulated, retest, sign_as, usual_limits, word_of,
+  by, cable_to, continuity_at, found_at, insulated, respell, retest, sign_as, usual_limits, word_of,
 }
 import ./history
 import ./log { WhyHigher }
@@ -24,6 +24,7 @@ type Step =
   | correct(is_longer: Bool, Name)
   | set_volts(is_higher: Bool, WhyHigher?, Name)
   | sign(Name)
+  | correct_name(wrong: Name, right: Name, Name)
 
 type Steps = List<Step> where it.size <= 16
 
@@ -60,6 +61,7 @@ fn take_step(edit it: Cable, step: Step) {
       )
     }
     :sign(name) => sign_as(edit it, name.name)
+    :correct_name(wrong, right, name) => respell(edit it, wrong.name, right.name, name: name.name)
   }
 }
 
@@ -74,8 +76,8 @@ test "whatever is recorded can be saved, loaded, diagnosed and told" (steps: Ste
   }
 
   told = certificate.story(it).map(at => history.line(it, at))
-  expect told.filter(line => line.kind is :fault | :repair)
-    == history.lines(it).filter(line => line.kind is :fault | :repair)
+  expect told.filter(line => line.kind is :fault | :repair | :respelling)
+    == history.lines(it).filter(line => line.kind is :fault | :repair | :respelling)
 }
 
 test "a changed requirement reopens each wire that has insulation and hasn't failed, and keeps the diagnosis" (

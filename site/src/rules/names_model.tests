@@ -1,0 +1,95 @@
+// A plain model of correcting names, written from the rules in README.md. It rewrites its entries
+// as it goes, where the program works their names out from the log.
+import json
+import ./cable { Cable }
+import ./helpers { by, cable_to, found_at, respell, retest, sign_as, word_of }
+import ./history
+import ./limits { Limits }
+import ./log
+
+// Spellings match just when they have the same `person`.
+table Name  | typed: Str        | person: Int {
+  ana       | "Ana Ruiz"        | 1
+  lower_ana | "ana ruiz"        | 1
+  okafro    | "Ben Okafro"      | 2
+  ben       | "Ben Okafor"      | 3
+  benjamin  | "Benjamin Okafor" | 3
+  cy        | "Cy Tran"         | 4
+}
+
+type Position = Int where 0 <= it <= 1
+
+type Deed =
+  | test(Position)
+  | repair(Position)
+  | sign
+  | set_limits
+  | correct(wrong: Name, right: Name)
+
+type Steps = List<(Deed, Name)> where it.size <= 20
+
+// `people` has everyone whose name the entry has shown.
+data Made { deed: Deed, shown: Name, people: List<Int> }
+
+fn has_own_check(made: [Made]) -> Bool {
+  for at, first in made {
+    :repair(wire) = first.deed else continue
+    for later in made[at + 1..] {
+      is_check = later.deed == :test(wire) or later.deed is :sign | :set_limits
+      if is_check and later.people.any(person => first.people.has(person)) { return true }
+    }
+  }
+
+  false
+}
+
+// Returns none if the deed is refused.
+fn after(made: [Made], deed: Deed, name: Name, can_sign: Bool) -> List<Made>? {
+  var next: List<Made> = made
+  if deed is :sign and not can_sign { return none }
+  if deed is :correct(wrong, right) {
+    if wrong == right or not made.any(entry => entry.shown == wrong) { return none }
+    for edit entry in next {
+      if entry.shown != wrong { continue }
+      entry.shown = right
+      entry.people.push(right.person)
+    }
+  }
+
+  next.push(Made { deed, shown: name, people: [name.person] })
+  if has_own_check(next) { none } else { next }
+}
+
+fn carry_out(edit it: Cable, deed: Deed, name: Str) {
+  match deed {
+    :test(wire) => retest(edit it, wire, found_at("B{wire + 1}"), name)
+    :repair(wire) => it.record_repair([wire], by(name), "Remade")
+    :sign => sign_as(edit it, name)
+    :set_limits => {
+      limits = Limits { ..it.limits(), length: 510 }
+      it.correct_limits(limits, by(name), "Measured", confirmed: word_of(name, it))
+    }
+    :correct(wrong, right) => respell(edit it, wrong.typed, right.typed, name: name)
+  }
+}
+
+test "the names shown and offered, and what's refused, agree with the model" (steps: Steps) {
+  set_time_limit(120s)
+  var it = cable_to("B1 B2"), made = List<Made>()
+  for (deed, name) in steps {
+    can_sign = it.survey().is_complete() and it.signer() is none
+    if after(made, deed, name, can_sign) is some(next) {
+      carry_out(edit it, deed, name.typed)
+      made = next
+    } else {
+      expect carry_out(edit it, deed, name.typed) fails _
+    }
+
+    shown = made.map(entry => Text(entry.shown.typed))
+    expect history.lines(it).map(line => line.stamp.by.name) == shown
+    expect log.names(it.entries).map(who => who.name).sorted()
+      == Name.all.map(known => Text(known.typed)).filter(typed => shown.has(typed)).sorted()
+  }
+
+  expect json.try_decode<Cable>(json.encode(it)) == it
+}

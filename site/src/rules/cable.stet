@@ -5,6 +5,7 @@ import ./audit
 import ./confirmation { Confirmation }
 import ./limits { Limits }
 import ./log { Entry, Event, Repair, Respelling, Stamp, Test, WhyHigher }
+import ./person { Person }
 import ./reading { Part, Reading }
 import ./repair_lemmas
 import ./schedule { Label, Schedule }
@@ -340,7 +341,9 @@ pub fn Cable.record_test(
   if not confirmed.covers(stamp.by, log.repairers_of(@entries, [wire])) { fail Refusal.unconfirmed }
   if measured.has_short_range(@limits()) { fail Refusal.short_range }
   if note.is_blank() and @needs_reason(wire, measured) { fail Refusal.needs_reason }
+  spec earlier = @entries
   @entries.push(Entry { stamp, event: :test(Test { wire, reading: measured }), note })
+  proof repair_lemmas.stays_independent(earlier, @entries, entry)
 }
 
 pub fn Cable.record_repair(edit self, worked_on: [Size], stamp: Stamp, work: Str) {
@@ -418,6 +421,38 @@ pub fn Cable.record_repair(edit self, worked_on: [Size], stamp: Stamp, work: Str
 
 // A repairer may do this too, since it lifts no bar.
 pub fn Cable.correct_name(edit self, fix: Respelling, stamp: Stamp, reason: Str) {
+  spec entry = Entry { stamp, event: :respelling(fix), note: reason }
+  spec is_shown = any at in 0..old @entries.size { terms.name_shown(old @entries, at) == fix.wrong }
+  claim succeeds
+    == (is_shown
+      and fix.right != fix.wrong
+      and not reason.is_blank()
+      and not terms.has_new_own_check(old @entries, old @entries + [entry]))
+  claim if succeeds { has_logged(self, old self, entry) } else { identical(self, old self) }
+
+  // Each earlier entry under just that spelling shows the right one, and the rest are as they were.
+  claim if succeeds {
+    every at in 0..old @entries.size {
+      was = terms.name_shown(old @entries, at)
+      terms.name_shown(@entries, at) == if was == fix.wrong { fix.right } else { was }
+    }
+  }
+
+  // No reading, limit or verdict changes, and a signature comes off.
+  claim @survey() == old @survey()
+  claim if succeeds { @signer() is none }
+
+  // Nobody is freed to check their own repair.
+  claim every who: Person {
+    if terms.may_be_a_repairer(old @entries, who) { terms.may_be_a_repairer(@entries, who) }
+  }
+
+  claim every who: Person {
+    every wire in 0..@schedule.wires.size {
+      if terms.is_barred(old @entries, who, wire) { terms.is_barred(@entries, who, wire) }
+    }
+  }
+
   if not log.names(@entries).has(fix.wrong) { fail Refusal.no_such_name }
   if fix.right == fix.wrong { fail Refusal.same_spelling }
   if reason.is_blank() { fail Refusal.why_respelled }
@@ -442,6 +477,8 @@ pub fn Cable.sign(edit self, stamp: Stamp, confirmed: Confirmation = Confirmatio
   if log.may_have_repaired_any(@entries, stamp.by) { fail Refusal.own_repair }
   if not confirmed.covers(stamp.by, log.repairers(@entries)) { fail Refusal.unconfirmed }
   spec earlier = @entries
+  prove not log.has_repaired_any(earlier, stamp.by)
   @entries.push(Entry { stamp, event: :sign_off })
+  proof repair_lemmas.stays_independent(earlier, @entries, entry)
   proof repair_lemmas.signing_changes_nothing(@schedule, @first_limits, earlier, @entries)
 }

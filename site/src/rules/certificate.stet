@@ -16,6 +16,11 @@ pub fn story(it: Cable) -> List<Size> {
     if it.entries[at].event is :test(done) and is_outdated(it, at, done) { result.has(at) }
   }
 
+  // So is every correction of a name.
+  claim every at in 0..it.entries.size {
+    if it.entries[at].event is :respelling(_) { result.has(at) }
+  }
+
   // Nothing else is told of a wire that simply passed each part, however far apart they were.
   claim every at in result {
     if it.entries[at].event is :test(done) {

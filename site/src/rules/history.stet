@@ -25,7 +25,8 @@ pub fn line(it: Cable, at: Size) -> Line {
     :repair(_) => result.kind == :repair
     :new_limits(_) | :higher_voltage(_, _) => result.kind == :correction
     :sign_off => result.kind == :signature
-    :respelling(_) => result.kind == :respelling
+    :respelling(fix) => result.kind == :respelling
+      and result.detail == "From “{fix.wrong.name}” to “{fix.right.name}”."
   }
 
   entry = it.entries[at]

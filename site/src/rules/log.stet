@@ -118,6 +118,8 @@ pub fn spellings(entries: [Entry], at: Size) -> List<Person> {
 
   var known: List<Person> = [entries[at].stamp.by]
   for later in at + 1..entries.size {
+    invariant known == terms.spellings(entries[..later], at)
+
     if entries[later].event is :respelling(fix) and known.last() == fix.wrong {
       known.push(fix.right)
     }
@@ -139,7 +141,21 @@ pub fn author(entries: [Entry], at: Size) -> Person {
 // the whole cable. Every spelling that a repair has had counts, or a repairer could correct their
 // way out.
 pub fn close_repairer(entries: [Entry], who: Person, wire: Size? = none) -> Person? {
+  claim (result is not none)
+    == if wire is some(one) {
+      terms.is_barred(entries, who, one)
+    } else {
+      terms.may_be_a_repairer(entries, who)
+    }
+
   for at, entry in entries {
+    invariant every seen in 0..at {
+      if entries[seen].event is :repair(repair)
+          and (if wire is some(one) { repair.reopened.has(one) }) {
+        not terms.may_have_made(entries, who, seen)
+      }
+    }
+
     is_relevant = if wire is some(one) { entry.reopens(one) } else { entry.event is :repair(_) }
     if is_relevant and spellings(entries, at).any(name => name.may_be(who)) {
       return author(entries, at)
@@ -226,6 +242,8 @@ pub fn requirement_start(entries: [Entry]) -> Size {
 // Whether nobody has tested a wire after repairing it, or signed after any repair of theirs, by any
 // spelling that the two entries have had.
 pub fn is_independent(entries: [Entry]) -> Bool {
+  claim result == terms.is_independent(entries)
+
   known = spellings_of_each(entries)
   every later in 0..entries.size {
     every earlier in 0..later {
@@ -238,16 +256,22 @@ pub fn is_independent(entries: [Entry]) -> Bool {
 // from, or the other way round. Older records have some such matches, which only count if they get
 // closer.
 pub fn would_show_own_check(entries: [Entry], correction: Entry) -> Bool {
+  claim result == terms.has_new_own_check(entries, entries + [correction])
+
   (was, now) = (spellings_of_each(entries), spellings_of_each(entries + [correction]))
   any later in 0..entries.size {
     any earlier in 0..later {
       entries[later].checks(entries[earlier])
-        and likeness(now[earlier], now[later]) > likeness(was[earlier], was[later])
+        and ((any_alike(now[earlier], now[later]) and not any_alike(was[earlier], was[later]))
+          or (any_same(now[earlier], now[later]) and not any_same(was[earlier], was[later])))
     }
   }
 }
 
 fn spellings_of_each(entries: [Entry]) -> List<List<Person>> {
+  claim result.size == entries.size
+    and every at in 0..entries.size { result[at] == terms.spellings(entries, at) }
+
   List.filled_by(entries.size, at => spellings(entries, at))
 }
 
@@ -266,10 +290,8 @@ fn any_same(ours: [Person], theirs: [Person]) -> Bool {
   ours.any(name => theirs.any(other => name.is_same(other)))
 }
 
-// Gives 2 if any two of the names match by the narrower rule, 1 if only by the wider, and else 0.
-fn likeness(ours: [Person], theirs: [Person]) -> Int {
-  if not ours.any(name => theirs.any(other => name.may_be(other))) { return 0 }
-  if any_same(ours, theirs) { 2 } else { 1 }
+fn any_alike(ours: [Person], theirs: [Person]) -> Bool {
+  ours.any(name => theirs.any(other => name.may_be(other)))
 }
 
 // A signature only stands until something else is recorded.
@@ -281,6 +303,12 @@ pub fn signer(entries: [Entry]) -> Stamp? {
 // Returns each name that the log shows, once, after those that come `first`. Those are corrected
 // too.
 pub fn names(entries: [Entry], first: [Person] = []) -> List<Person> {
+  claim if first.is_empty() {
+    every who: Person {
+      result.has(who) == any at in 0..entries.size { terms.name_shown(entries, at) == who }
+    }
+  }
+
   var known: List<Person> = first
   for entry in entries {
     if entry.event is :respelling(fix) and known.has(fix.wrong) {

@@ -195,6 +195,29 @@ pub proof fn every_signature_was_earned(it: Cable, at: Size) {
   }
 }
 
+// However names have been corrected, no retest or signature shows its repairer's, or ever has.
+pub proof fn no_repair_is_shown_as_verified_by_its_repairer(it: Cable, repair: Size, check: Size) {
+  require repair < check < it.entries.size
+  require terms.is_check_on(it.entries[check], it.entries[repair])
+  require it.entries[check].event is :test(_) | :sign_off
+  claim not terms.share_a_name(it.entries, repair, check)
+  claim not terms.name_shown(it.entries, repair).is_same(terms.name_shown(it.entries, check))
+}
+
+// An entry shows the name that was typed until that very spelling is corrected after it.
+pub proof fn a_name_is_left_as_it_was_typed(entries: [log.Entry], at: Size) {
+  require at < entries.size
+  require every later in at + 1..entries.size {
+    not (entries[later].event is :respelling(fix) and fix.wrong == entries[at].stamp.by)
+  }
+
+  claim terms.name_shown(entries, at) == entries[at].stamp.by
+
+  if at + 1 < entries.size {
+    a_name_is_left_as_it_was_typed(entries[..entries.size - 1], at)
+  }
+}
+
 // A wire's verdict is the first of these that applies.
 pub proof fn each_standing_has_its_reason(now: Survey, wire: Size) {
   require wire < now.evidence.size

@@ -52,6 +52,17 @@ pub proof fn signing_changes_nothing(
   claim Survey(plan, limits, later) == Survey(plan, limits, earlier)
 }
 
+// An entry that corrects no name leaves the others' spellings alone, so only its own name matters.
+pub proof fn stays_independent(earlier: [Entry], later: [Entry], entry: Entry) {
+  require later == earlier + [entry] and entry.event is not :respelling(_)
+  require terms.is_independent(earlier) and terms.is_at_arms_length(earlier, entry)
+  claim terms.is_independent(later)
+
+  prove later[..earlier.size] == earlier
+  prove every at in 0..earlier.size { terms.spellings(later, at) == terms.spellings(earlier, at) }
+  prove terms.spellings(later, earlier.size) == [entry.stamp.by]
+}
+
 // A wire that a repair doesn't touch has the same wires on its terminal, if that matters to it.
 pub proof fn keeps_standing(after: Survey, before: Survey, worked_on: [Size], wire: Size) {
   require wire < before.evidence.size and worked_on.all(worked => worked < before.evidence.size)

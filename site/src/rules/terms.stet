@@ -1,6 +1,6 @@
 // What the words of the rules mean. Claims use these, and the code never does. They don't call
 // the code's helpers, so a slip in one can't change a rule along with it. The exceptions are
-// `Person.may_be` and `Limits.band`, which have claims of their own.
+// `Person.may_be`, `Person.is_same` and `Limits.band`, which have claims of their own.
 import ./confirmation { Confirmation }
 import ./limits { Limits }
 import ./log { Entry }
@@ -170,8 +170,54 @@ pub spec fn name_shown(entries: [Entry], at: Size) -> Person {
 }
 
 // Entry `at` has shown a name that may be this person's, whatever it shows now.
-spec fn may_have_made(entries: [Entry], who: Person, at: Size) -> Bool {
+pub spec fn may_have_made(entries: [Entry], who: Person, at: Size) -> Bool {
   any name in spellings(entries, at) { name.may_be(who) }
+}
+
+// Two entries have shown names that match, by the wider rule or by the narrower one.
+pub spec fn may_share_a_name(entries: [Entry], a: Size, b: Size) -> Bool {
+  any name in spellings(entries, a) {
+    any other in spellings(entries, b) { name.may_be(other) }
+  }
+}
+
+pub spec fn share_a_name(entries: [Entry], a: Size, b: Size) -> Bool {
+  any name in spellings(entries, a) {
+    any other in spellings(entries, b) { name.is_same(other) }
+  }
+}
+
+// `earlier` is a repair, and `later` is something that its repairer mustn't do.
+pub spec fn is_check_on(later: Entry, earlier: Entry) -> Bool {
+  earlier.event is :repair(repair) and match later.event {
+    :test(done) => repair.reopened.has(done.wire)
+    :sign_off | :new_limits(_) | :higher_voltage(_, _) => true
+    :repair(_) | :respelling(_) => false
+  }
+}
+
+// No retest or signature has shown a name that its repair has, by the narrower rule.
+pub spec fn is_independent(entries: [Entry]) -> Bool {
+  every later in 0..entries.size {
+    every earlier in 0..later {
+      if is_check_on(entries[later], entries[earlier])
+          and entries[later].event is :test(_) | :sign_off {
+        not share_a_name(entries, earlier, later)
+      }
+    }
+  }
+}
+
+// A repair and a check on it have names that match in `after`, by a rule that they didn't `before`.
+pub spec fn has_new_own_check(before: [Entry], after: [Entry]) -> Bool {
+  any later in 0..before.size {
+    any earlier in 0..later {
+      is_check_on(before[later], before[earlier])
+        and ((may_share_a_name(after, earlier, later)
+            and not may_share_a_name(before, earlier, later))
+          or (share_a_name(after, earlier, later) and not share_a_name(before, earlier, later)))
+    }
+  }
 }
 
 // Someone who may be this person made a repair that reopened the wire.

@@ -172,7 +172,13 @@ pub fn story(tab: BrowserTab) -> List<Text> {
 }
 
 // Leaves the dialog open if the correction is refused.
-pub fn correct_name(tab: BrowserTab, wrong: Str, right: Str, by: Str = "Cy Tran", why: Str = "Typo") {
+pub fn correct_name(
+  tab: BrowserTab,
+  wrong: Str,
+  right: Str,
+  by: Str = "Cy Tran",
+  why: Str = "Typo",
+) {
   tab.click("History")
   tab.click("Correct a name")
   tab.click(css(".spellings label", text: wrong))

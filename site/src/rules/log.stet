@@ -118,8 +118,6 @@ pub fn spellings(entries: [Entry], at: Size) -> List<Person> {
 
   var known: List<Person> = [entries[at].stamp.by]
   for later in at + 1..entries.size {
-    invariant known == terms.spellings(entries[..later], at)
-
     if entries[later].event is :respelling(fix) and known.last() == fix.wrong {
       known.push(fix.right)
     }

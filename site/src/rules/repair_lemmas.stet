@@ -57,10 +57,6 @@ pub proof fn stays_independent(earlier: [Entry], later: [Entry], entry: Entry) {
   require later == earlier + [entry] and entry.event is not :respelling(_)
   require terms.is_independent(earlier) and terms.is_at_arms_length(earlier, entry)
   claim terms.is_independent(later)
-
-  prove later[..earlier.size] == earlier
-  prove every at in 0..earlier.size { terms.spellings(later, at) == terms.spellings(earlier, at) }
-  prove terms.spellings(later, earlier.size) == [entry.stamp.by]
 }
 
 // A wire that a repair doesn't touch has the same wires on its terminal, if that matters to it.

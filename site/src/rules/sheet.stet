@@ -2,6 +2,7 @@
 import json { Json }
 import ./limits { Hundredths, Megohms, Ohms }
 import ./reading { ContinuityPart, Insulation, InsulationPart, Part, Reading }
+import ./schedule { Schedule }
 import ./terminal { Row, Terminal }
 import ./terms
 import ./wording
@@ -54,13 +55,14 @@ pub fn Sheet.says_broken(self) -> Bool {
   @found.trim().lower_ascii() is "none" | "nowhere" | "open"
 }
 
-// Reads just the chosen parts, and fails with the first of their fields that can't be read. A bare
-// number is a terminal on `usual_row`.
-pub fn Sheet.read(self, usual_row: Row, choice: Choice = :both) -> Reading {
+// Reads just the chosen parts, and fails with the first of their fields that can't be read.
+pub fn Sheet.read(self, plan: Schedule, wire: Size, choice: Choice = :both) -> Reading {
+  require wire < plan.wires.size
   claim if succeeds {
     every part: Part { terms.has_part(result, part) == choice.parts.has(part) }
   }
 
+  usual_row = plan.wires[wire].far.row
   match choice {
     :both => Reading { continuity: @continuity(usual_row), insulation: @insulation() }
     :continuity => Reading { continuity: @continuity(usual_row) }
@@ -68,8 +70,8 @@ pub fn Sheet.read(self, usual_row: Row, choice: Choice = :both) -> Reading {
   }
 }
 
-pub fn Sheet.reading(self, usual_row: Row, choice: Choice = :both) -> Reading? {
-  @read(usual_row, choice: choice) catch _ { return none }
+pub fn Sheet.reading(self, plan: Schedule, wire: Size, choice: Choice = :both) -> Reading? {
+  @read(plan, wire, choice: choice) catch _ { return none }
 }
 
 fn Sheet.continuity(self, usual_row: Row) -> ContinuityPart {

@@ -18,7 +18,7 @@ pub view TestForm(id: Text, it: Cable, now: Survey, wire: Size, draft: Text, on.
   live typed = drafts.get(draft)
   live intended = now.intended(wire)
   live choice = store.choice(id)
-  live measured = @typed.reading(@intended.row, choice: @choice)
+  live measured = @typed.reading(now.schedule, wire, choice: @choice)
   live repaired_by = log.repairers_of(it.entries, [wire])
   live needs_reason = @measured is some(ready) and it.needs_reason(wire, ready)
 
@@ -38,7 +38,7 @@ pub view TestForm(id: Text, it: Cable, now: Survey, wire: Size, draft: Text, on.
 
   fn record() {
     stamp = store.stamp(store.tester(id)) else return refuse("Say who is testing.", "tester")
-    ready = @typed.read(@intended.row, choice: @choice) catch field {
+    ready = @typed.read(now.schedule, wire, choice: @choice) catch field {
       return refuse(field.hint, field.name)
     }
 

@@ -62,7 +62,7 @@ pub fn Sheet.read(self, plan: Schedule, wire: Size, choice: Choice = :both) -> R
     every part: Part { terms.has_part(result, part) == choice.parts.has(part) }
   }
 
-  usual_row = plan.wires[wire].far.row
+  usual_row = row_of_bare_numbers(plan, wire)
   match choice {
     :both => Reading { continuity: @continuity(usual_row), insulation: @insulation() }
     :continuity => Reading { continuity: @continuity(usual_row) }
@@ -72,6 +72,12 @@ pub fn Sheet.read(self, plan: Schedule, wire: Size, choice: Choice = :both) -> R
 
 pub fn Sheet.reading(self, plan: Schedule, wire: Size, choice: Choice = :both) -> Reading? {
   @read(plan, wire, choice: choice) catch _ { return none }
+}
+
+// A terminal with no row can only be typed as a bare number, so if the schedule has one, that's
+// what such a number means.
+fn row_of_bare_numbers(plan: Schedule, wire: Size) -> Row {
+  if plan.wires.any(other => other.far.row.is_empty()) { "" } else { plan.wires[wire].far.row }
 }
 
 fn Sheet.continuity(self, usual_row: Row) -> ContinuityPart {

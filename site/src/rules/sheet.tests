@@ -15,6 +15,10 @@ test "a bare number beside another row's terminal is refused, since its row is i
   expect Sheet { ..filled, found: "C5, B6" }.read(to_b1, 0) == found_at("B6 C5")
 }
 
+test "a bare number has no row if any far terminal has none, even one that isn't scheduled" {
+  expect Sheet { ..filled, found: "C5, 6" }.read(schedule_to("B1 2"), 0) == found_at("6 C5")
+}
+
 test "a terminal that the schedule would take is recorded as that terminal, or refused" (
   number: terminal.Number,
 ) {

@@ -1,0 +1,61 @@
+// Pasting into the schedule's grid.
+import test_tabs { BrowserTab, css }
+import ../rules/helpers as rule_helpers { cable_to }
+import ./helpers { open_saved, rows }
+
+with test_tabs
+
+// Wire N goes from AN to BN.
+fn open_grid(count: Size) -> BrowserTab {
+  tab = open_saved(cable_to(List.filled_by(count, wire => "B{wire + 1}").join(" ")))
+  tab.click("Setup")
+  tab
+}
+
+fn wires(tab: BrowserTab) -> List<Text> { rows(tab, "Wiring schedule") }
+
+fn as_first_set_up(count: Size) -> List<Text> {
+  List.filled_by(count, wire => "{wire + 1} A{wire + 1} B{wire + 1}")
+}
+
+table Column | place: Int {
+  label      | 2
+  near       | 3
+  far        | 4
+  circuit    | 5
+}
+
+// Lines count from 1.
+fn cell(line: Int, column: Column) -> Text {
+  css("tbody tr[aria-rowindex='{line + 1}'] td:nth-child({column.place})")
+}
+
+fn paste(tab: BrowserTab, column: Column, text: Str) {
+  tab.click(cell(1, column))
+  tab.paste(css("[role=grid]"), text)
+}
+
+const joined_lines = "Nothing was pasted, since quotes would join two of its lines. Write out any ditto marks, and keep each cell to one line."
+
+test "rows with ditto marks are refused, whether or not they'd fit" {
+  set_time_limit(120s)
+  lines = ["1\tA1\tC1\tLamp", "2\tA2\tC2\t\"", "3\tA3\tC3\t\"", "4\tA4\tC4\tBell"]
+  tab = open_grid(3)
+  paste(tab, :label, lines[..each(4, 3)].join("\n"))
+  expect wires(tab) == as_first_set_up(3)
+  expect tab.is_visible(joined_lines)
+
+  paste(tab, :label, lines[..3].join("\n").replace("\"", "Lamp"))
+  expect wires(tab) == ["1 A1 C1 Lamp", "2 A2 C2 Lamp", "3 A3 C3 Lamp"]
+}
+
+test "circuits with ditto marks or a cell of two lines are refused, and inch marks are kept" {
+  set_time_limit(120s)
+  tab = open_grid(4)
+  paste(tab, :circuit, each("Lamp\n\"\n\"\nBell", "Lamp\r\n\"Red\nlamp\"\r\nBell\r\n"))
+  expect wires(tab) == as_first_set_up(4)
+  expect tab.is_visible(joined_lines)
+
+  paste(tab, :circuit, "Lamp\n8\" lens\n12\" lens\nBell")
+  expect wires(tab) == ["1 A1 B1 Lamp", "2 A2 B2 8\" lens", "3 A3 B3 12\" lens", "4 A4 B4 Bell"]
+}

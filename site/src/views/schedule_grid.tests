@@ -1,5 +1,5 @@
 // Pasting into the schedule's grid.
-import test_tabs { BrowserTab, css }
+import test_tabs { BrowserTab, css, wait }
 import ../rules/helpers as rule_helpers { cable_to }
 import ./helpers { open_saved, rows }
 
@@ -58,4 +58,47 @@ test "circuits with ditto marks or a cell of two lines are refused, and inch mar
 
   paste(tab, :circuit, "Lamp\n8\" lens\n12\" lens\nBell")
   expect wires(tab) == ["1 A1 B1 Lamp", "2 A2 B2 8\" lens", "3 A3 B3 12\" lens", "4 A4 B4 Bell"]
+}
+
+// A circuit has its wire's number in it, so that one which lands on another wire is seen.
+table Circuit | before: Str | after: Str {
+  plain       | "Lamp "     | ""
+  inches      | "Lens "     | "\""
+  opens       | "\"Lamp "   | ""
+  quoted      | "\"Lamp "   | "\""
+  ditto       | "\""        | ""
+}
+
+fn Circuit.typed(self, number: Int) -> Text {
+  if self == :ditto { @before } else { "{@before}{number}{@after}" }
+}
+
+data Pasting { circuits: [Circuit; 4], is_whole_rows: Bool, has_returns: Bool }
+type Pastings = List<Pasting> where 4 <= it.size <= 8
+
+fn unquoted(lines: [Text]) -> List<Text> {
+  lines.map(line => Text(line.replace("\"", "").replace("\t", " ").trim()))
+}
+
+test "whatever quotes it has, each pasted line reaches its own wire, or the paste is refused" (
+  pastings: Pastings,
+) {
+  set_time_limit(120s)
+  tab = open_grid(4)
+  for Pasting { circuits, is_whole_rows, has_returns } in pastings {
+    before = wires(tab)
+    typed = List.filled_by(4, wire => circuits[wire].typed(wire + 1))
+    whole = List.filled_by(4, wire => "{wire + 1}\tA{wire + 1}\tB{wire + 1}\t{typed[wire]}")
+    (column, lines) = if is_whole_rows { (Column.label, whole) } else { (Column.circuit, typed) }
+    paste(tab, column, lines.join(if has_returns { "\r\n" } else { "\n" }))
+    if tab.is_visible(joined_lines) {
+      expect wires(tab) == before
+      expect circuits[..3].any(circuit => circuit is :opens | :ditto)
+    } else {
+      expect unquoted(wires(tab)) == unquoted(whole)
+    }
+
+    // The reason goes away.
+    wait(1m)
+  }
 }

@@ -1,7 +1,9 @@
 // The wiring schedule, which is edited like a spreadsheet until the first result is recorded.
+import browser
 import fields
 import icons { Icon }
 import extra/data_table
+import extra/data_table/clipboard_text
 import extra/data_table/grid
 import widgets/toasts
 import ../rules/cable { Cable }
@@ -27,6 +29,12 @@ fn edited(wire: Wire, row: Row) -> Wire {
   near = terminal.parse(row.near, wire.near.row) else panic("the row's type checks its terminals")
   far = terminal.parse(row.far, wire.far.row) else panic("the row's type checks its terminals")
   Wire { label: row.label.trim(), circuit: row.circuit.trim(), near, far }
+}
+
+// The grid reads two ditto marks as the quotes round one cell, which swallows the rows between
+// them.
+fn joins_lines(pasted: Str) -> Bool {
+  clipboard_text.read(pasted).any(cells => cells.any(cell => cell.has('\n')))
 }
 
 pub view ScheduleEditor(id: Text, it: Cable, on.done) {
@@ -61,6 +69,19 @@ pub view ScheduleEditor(id: Text, it: Cable, on.done) {
     }
 
     save(@plan.with_wires(wires))
+  }
+
+  // This has to hear a paste before the grid does. One into a cell's own field is just typing.
+  fn check_paste(paste: ClipboardEvent) {
+    if not @is_open or paste.target?.as<Element>()?.id == @cursor.editor_id { return }
+    if not joins_lines(paste.clipboard_data?.get_data("text/plain") else return) { return }
+    paste.prevent_default()
+    paste.stop_propagation()
+    toasts.show(
+      "Nothing was pasted, since quotes would join two of its lines. Write out any ditto marks, and keep each cell to one line.",
+      kind: :error,
+      duration: 10s,
+    )
   }
 
   fn remove_selected() {
@@ -103,6 +124,7 @@ pub view ScheduleEditor(id: Text, it: Cable, on.done) {
       label="Wiring schedule"
       empty="No wires yet. Add a run of them above."
       style.max-height="65vh"
+      on.mount={element.on_paste(paste => check_paste(paste), capture: true)}
     />
     <small class="muted">
       if @is_open {

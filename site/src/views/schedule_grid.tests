@@ -1,5 +1,5 @@
 // Pasting into the schedule's grid.
-import test_tabs { BrowserTab, css, wait }
+import test_tabs { BrowserTab, css }
 import ../rules/helpers as rule_helpers { cable_to }
 import ./helpers { open_saved, rows }
 
@@ -34,6 +34,8 @@ fn paste(tab: BrowserTab, column: Column, text: Str) {
   tab.click(cell(1, column))
   tab.paste(css("[role=grid]"), text)
 }
+
+const editor = css("tbody td input:not([type=checkbox])")
 
 const joined_lines = "Nothing was pasted, since quotes would join two of its lines. Write out any ditto marks, and keep each cell to one line."
 
@@ -73,32 +75,39 @@ fn Circuit.typed(self, number: Int) -> Text {
   if self == :ditto { @before } else { "{@before}{number}{@after}" }
 }
 
-data Pasting { circuits: [Circuit; 4], is_whole_rows: Bool, has_returns: Bool }
-type Pastings = List<Pasting> where 4 <= it.size <= 8
-
 fn unquoted(lines: [Text]) -> List<Text> {
   lines.map(line => Text(line.replace("\"", "").replace("\t", " ").trim()))
 }
 
-test "whatever quotes it has, each pasted line reaches its own wire, or the paste is refused" (
-  pastings: Pastings,
-) {
-  set_time_limit(120s)
-  tab = open_grid(4)
-  for Pasting { circuits, is_whole_rows, has_returns } in pastings {
-    before = wires(tab)
-    typed = List.filled_by(4, wire => circuits[wire].typed(wire + 1))
-    whole = List.filled_by(4, wire => "{wire + 1}\tA{wire + 1}\tB{wire + 1}\t{typed[wire]}")
-    (column, lines) = if is_whole_rows { (Column.label, whole) } else { (Column.circuit, typed) }
-    paste(tab, column, lines.join(if has_returns { "\r\n" } else { "\n" }))
-    if tab.is_visible(joined_lines) {
-      expect wires(tab) == before
-      expect circuits[..3].any(circuit => circuit is :opens | :ditto)
-    } else {
-      expect unquoted(wires(tab)) == unquoted(whole)
-    }
-
-    // The reason goes away.
-    wait(1m)
+fn try_pasting(tab: BrowserTab, circuits: [Circuit], column: Column, line_end: Str) {
+  before = wires(tab)
+  typed = List.filled_by(3, wire => circuits[wire].typed(wire + 1))
+  whole = List.filled_by(3, wire => "{wire + 1}\tA{wire + 1}\tB{wire + 1}\t{typed[wire]}")
+  paste(tab, column, (if column == :label { whole } else { typed }).join(line_end))
+  if tab.is_visible(joined_lines) {
+    expect wires(tab) == before
+    expect circuits[..2].any(circuit => circuit is :opens | :ditto)
+    tab.click("Dismiss")
+  } else {
+    expect unquoted(wires(tab)) == unquoted(whole)
   }
+}
+
+test "whatever quotes it has, each pasted line reaches its own wire, or the paste is refused" {
+  set_time_limit(240s)
+  (column, line_end) = each((Column.label, "\r\n"), (Column.circuit, "\n"))
+  first = each(Circuit.all)
+  tab = open_grid(3)
+  for second in Circuit.all {
+    for third in Circuit.all { try_pasting(tab, [first, second, third], column, line_end) }
+  }
+}
+
+test "a paste into a cell that's being edited is only typing" {
+  set_time_limit(120s)
+  tab = open_grid(3)
+  tab.double_click(cell(1, :circuit))
+  tab.paste(editor, "\"Red\nlamp\"")
+  tab.press("enter")
+  expect wires(tab) == ["1 A1 B1 \"Red lamp\"", "2 A2 B2", "3 A3 B3"]
 }

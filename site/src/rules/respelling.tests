@@ -156,3 +156,71 @@ test "a file is turned away if its corrections show a repair that its repairer v
   expect json.try_decode<Cable>(saved) == it
   expect json.try_decode<Cable>(saved.replace("Ana Ruiz", each("Ben Okafor", "Ben Okafro"))) is none
 }
+
+// The first wire has been tested under one spelling, which is linked to another by a correction.
+fn linked_by(wrong: Str, right: Str) -> Cable {
+  var it = cable_to("B1")
+  it.record_test(0, found_at("B1"), by(wrong))
+  respell(edit it, wrong, right)
+  it
+}
+
+fn mend(edit it: Cable, name: Str) {
+  it.record_repair([0], by(name), "Spliced")
+  retest(edit it, 0, found_at("B1"), "Di Wu")
+}
+
+test "a repair under one linked spelling bars the others, however loosely each is typed" {
+  var it = linked_by("Ben Okafro", "Ben Okafor")
+  (right, wrong) = (each("Ben Okafor", "Benjamin Okafor"), each("Ben Okafro", "okafro, b."))
+  (repairer, checker) = each((right, wrong), (wrong, right))
+  mend(edit it, repairer)
+  check = each(Check.all)
+  expect make(edit it, check, checker) fails Refusal.own_repair | Refusal.own_limits
+  make(edit it, check, "Ana Okafor")
+}
+
+test "two spellings are linked through a third, even if its capitals differ" {
+  var it = linked_by("Ben Okafro", "Ben Okafor")
+  it.record_test(0, found_at("B1"), by("Ben Okefor"))
+  respell(edit it, "Ben Okefor", each("Ben Okafor", "ben okafor"))
+  mend(edit it, "Ben Okefor")
+  expect make(edit it, each(Check.all), "Ben Okafro") fails Refusal.own_repair | Refusal.own_limits
+}
+
+test "filling out a short name doesn't make one person of the others who share it" {
+  var it = linked_by("Ben", "Ben Okafor")
+  mend(edit it, "Ben Smith")
+  expect make(edit it, each(Check.all), "Ben Jones") succeeds
+}
+
+test "a correction is refused if it links a repair to a check, though it's of neither's name" {
+  var it = linked_by("Ben Okafro", "Ben Okafor")
+  mend(edit it, "Ben Okefor")
+  make(edit it, each(Check.all), "Ben Okafro")
+  retest(edit it, 0, found_at("B1"), "Di Wu")
+  before = copy it
+  expect respell(edit it, "Ben Okafor", "Ben Okefor") fails Refusal.own_check
+  expect it == before
+}
+
+test "nor may a link make a match that an older record has any closer" {
+  var it = linked_by("Bne Okafor", "Ed Ng")
+  mend(edit it, "Benjamin Okafor")
+  it = json.decode<Cable>(json.encode(it).replace("Di Wu", "Ben Okafor"))
+  respell(edit it, "Ed Ng", "Benjamin Okafor")
+  it.record_repair([0], by("Bne Okafor"), "Tightened")
+  expect respell(edit it, "Bne Okafor", "Ben Okafor") fails Refusal.own_check
+}
+
+// The last release that didn't link spellings wrote this. "Ben Okafro" was corrected to "Ben
+// Okafor", and then retested Ben Okafor's repair and signed.
+const linked_spellings: [u8] = embed "golden/linked_spellings.cable.json"
+
+test "an older record's check under a linked spelling stands, but can't be made again" {
+  var it = json.decode<Cable>(linked_spellings)
+  expect it.survey().is_complete() and it.signer() == by("Ben Okafro")
+  respell(edit it, "Ana Ruiz", "Anna Ruiz")
+  expect sign_as(edit it, "Ben Okafro") fails Refusal.own_repair
+  sign_as(edit it, "Anna Ruiz")
+}

@@ -249,3 +249,16 @@ test "a corrected name goes to another browser, and reaches the name in its test
   phone.click("Your cables")
   expect rows(phone, "Your cables") == ["SC-1 3 of 3 passed"]
 }
+
+// The last release that didn't link spellings wrote this. Its repairer retested and signed under
+// one.
+const linked_spellings: [u8] = embed "../rules/golden/linked_spellings.cable.json"
+
+test "a cable from before spellings were linked still opens as certified" {
+  set_time_limit(120s)
+  tab = open_tab("/")
+  open_file(tab, linked_spellings.utf8_lossy())
+  tab.click("Certificate")
+  expect tally(tab) == "3 passed" and tab.texts(css(".seal")) == ["Certified"]
+  expect download(tab).bytes == linked_spellings
+}

@@ -1,8 +1,8 @@
 import test_tabs { BrowserTab, css, open_tab, wait }
 import ./helpers {
-  alerts, correct_name, not_a_repairer, open_practice, open_three_wires, record_broken,
-  record_continuity, record_good, record_insulation, repair_wires, repairers, rows, sign, story,
-  tally, verdicts,
+  alerts, correct_name, not_a_repairer, open_practice, open_three_wires, pick, record_broken,
+  record_continuity, record_good, record_insulation, repair_wires, repairers, rows, sign,
+  start_correction, story, tally, verdicts,
 }
 
 with test_tabs
@@ -231,4 +231,79 @@ test "no name is picked in advance when there are several" {
   tab.click("Correct a name")
   tab.click("Record correction")
   expect refusals(tab) == ["Choose the name to correct."]
+}
+
+const own_repair = "Whoever made a repair can't verify it. Hand over to someone else."
+
+fn confirm_as(tab: BrowserTab, name: Str) {
+  tab.click("Test")
+  pick(tab, 2)
+  tab.type("Tested by", name)
+  tab.click(not_a_repairer)
+}
+
+test "a repair under one of two linked spellings bars the other, before or after the correction" {
+  set_time_limit(240s)
+  (repairer, other) = each(("Ben Okafor", "Ben Okafro"), ("Ben Okafro", "Ben Okafor"))
+  is_repaired_first = each(false, true)
+  tab = open_tested_by("Ben Okafro", wires: [1])
+  tab.type("Tested by", "Ana Ruiz")
+  record_broken(tab, 2)
+  record_good(tab, 3)
+  if is_repaired_first { repair_wires(tab, [2], repairer) }
+  correct_name(tab, "Ben Okafro", "Ben Okafor")
+  tab.click("Test")
+  if not is_repaired_first { repair_wires(tab, [2], repairer) }
+
+  confirm_as(tab, other)
+  record_good(tab, 2)
+  expect refusals(tab) == [own_repair] and verdicts(tab) == ["Pass", "Retest", "Pass"]
+  expect alerts(tab)[0].contains("repaired this wire, so someone else has to test it.")
+  record_good(tab, 3)
+  expect refusals(tab).is_empty()
+  start_correction(tab, "Length", "510", by: other)
+  tab.click(not_a_repairer)
+  tab.click("Save")
+  expect refusals(tab)
+    == ["Whoever made a repair can't correct the limits. Hand over to someone else."]
+  tab.click("Cancel")
+
+  confirm_as(tab, "Ana Ruiz")
+  record_good(tab, 2)
+  expect testers(tab) == ["Ben Okafor", "Ben Okafor", "Ana Ruiz", "Ana Ruiz", other, other]
+  sign(tab, other, confirms: true)
+  expect refusals(tab) == [own_repair] and tab.texts(css(".seal")) == ["Unsigned"]
+  sign(tab, "Ana Ruiz", confirms: true)
+  expect tab.texts(css(".seal")) == ["Certified"]
+}
+
+// "Ben Okafro" has been corrected to "Ben Okafor", and "Ben Okefor" has repaired wire 2.
+fn open_with_three_spellings() -> BrowserTab {
+  tab = open_tested_by("Ben Okafro", wires: [1])
+  correct_name(tab, "Ben Okafro", "Ben Okafor")
+  tab.click("Test")
+  repair_wires(tab, [2], "Ben Okefor")
+  tab
+}
+
+test "a correction is refused if it would link a repair to its retest through a third spelling" {
+  set_time_limit(120s)
+  tab = open_with_three_spellings()
+  confirm_as(tab, "Ben Okafro")
+  record_good(tab, 2)
+  expect verdicts(tab) == ["Pass", "Pass", "Not tested"]
+  correct_name(tab, "Ben Okefor", "Ben Okafor")
+  expect refusals(tab).size == 1 and refusals(tab)[0].starts_with("That would show a repairer")
+  tab.click("Cancel")
+  expect authors(tab, "History") == ["Ben Okafor", "Cy Tran", "Ben Okefor", "Ben Okafro"]
+}
+
+test "if that correction comes first, it's the retest that's refused" {
+  set_time_limit(120s)
+  tab = open_with_three_spellings()
+  correct_name(tab, "Ben Okefor", "Ben Okafor")
+  expect authors(tab, "History") == ["Ben Okafor", "Cy Tran", "Ben Okafor", "Cy Tran"]
+  confirm_as(tab, "Ben Okafro")
+  record_good(tab, 2)
+  expect refusals(tab) == [own_repair] and verdicts(tab) == ["Pass", "Retest", "Not tested"]
 }

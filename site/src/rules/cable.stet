@@ -427,7 +427,8 @@ pub fn Cable.correct_name(edit self, fix: Respelling, stamp: Stamp, reason: Str)
     == (is_shown
       and fix.right != fix.wrong
       and not reason.is_blank()
-      and not terms.has_new_own_check(old @entries, old @entries + [entry]))
+      and not terms.has_new_own_check(old @entries, old @entries + [entry])
+      and not terms.has_newly_linked_check(old @entries, old @entries + [entry]))
   claim if succeeds { has_logged(self, old self, entry) } else { identical(self, old self) }
 
   // Each earlier entry under just that spelling shows the right one, and the rest are as they were.
@@ -441,6 +442,17 @@ pub fn Cable.correct_name(edit self, fix: Respelling, stamp: Stamp, reason: Str)
   // No reading, limit or verdict changes, and a signature comes off.
   claim @survey() == old @survey()
   claim if succeeds { @signer() is none }
+
+  // It links no check to its repair, unless the log already showed them to be one person's.
+  claim every later in 0..old @entries.size {
+    every earlier in 0..later {
+      (repairer, checker) = (old @entries[earlier].stamp.by, old @entries[later].stamp.by)
+      if terms.is_check_on(old @entries[later], old @entries[earlier])
+          and terms.are_linked(@entries, repairer, checker) {
+        terms.are_one(old @entries, repairer, checker)
+      }
+    }
+  }
 
   // Nobody is freed to check their own repair.
   claim every who: Person {

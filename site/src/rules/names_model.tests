@@ -28,15 +28,28 @@ type Deed =
 
 type Steps = List<(Deed, Name)> where it.size <= 20
 
-// `people` has everyone whose name the entry has shown.
-data Made { deed: Deed, shown: Name, people: List<Int> }
+data Made { deed: Deed, typed: Name, shown: Name }
 
-fn has_own_check(made: [Made]) -> Bool {
-  for at, first in made {
+// Spellings are linked just when they have the same number in `circles`.
+data Model { made: List<Made> = [], circles: List<Int> = Name.all.map(name => Int(name)) }
+
+fn Model.are_linked(self, a: Name, b: Name) -> Bool { @circles[Int(a)] == @circles[Int(b)] }
+
+fn Model.are_one_person(self, x: Name, y: Name) -> Bool {
+  any a in Name.all {
+    any b in Name.all {
+      (@are_linked(x, a) and a.person == b.person and @are_linked(b, y))
+        or (x.person == a.person and @are_linked(a, b) and b.person == y.person)
+    }
+  }
+}
+
+fn Model.has_own_check(self) -> Bool {
+  for at, first in @made {
     :repair(wire) = first.deed else continue
-    for later in made[at + 1..] {
+    for later in @made[at + 1..] {
       is_check = later.deed == :test(wire) or later.deed is :sign | :set_limits
-      if is_check and later.people.any(person => first.people.has(person)) { return true }
+      if is_check and @are_one_person(first.typed, later.typed) { return true }
     }
   }
 
@@ -44,20 +57,22 @@ fn has_own_check(made: [Made]) -> Bool {
 }
 
 // Returns none if the deed is refused.
-fn after(made: [Made], deed: Deed, name: Name, can_sign: Bool) -> List<Made>? {
-  var next: List<Made> = made
+fn Model.after(self, deed: Deed, name: Name, can_sign: Bool) -> Model? {
+  var next = self
   if deed is :sign and not can_sign { return none }
   if deed is :correct(wrong, right) {
-    if wrong == right or not made.any(entry => entry.shown == wrong) { return none }
-    for edit entry in next {
-      if entry.shown != wrong { continue }
-      entry.shown = right
-      entry.people.push(right.person)
+    if wrong == right or not @made.any(entry => entry.shown == wrong) { return none }
+    for edit entry in next.made {
+      if entry.shown == wrong { entry.shown = right }
+    }
+
+    for other in Name.all {
+      if @are_linked(other, wrong) { next.circles[Int(other)] = @circles[Int(right)] }
     }
   }
 
-  next.push(Made { deed, shown: name, people: [name.person] })
-  if has_own_check(next) { none } else { next }
+  next.made.push(Made { deed, typed: name, shown: name })
+  if next.has_own_check() { none } else { next }
 }
 
 fn carry_out(edit it: Cable, deed: Deed, name: Str) {
@@ -75,17 +90,17 @@ fn carry_out(edit it: Cable, deed: Deed, name: Str) {
 
 test "the names shown and offered, and what's refused, agree with the model" (steps: Steps) {
   set_time_limit(120s)
-  var it = cable_to("B1 B2"), made = List<Made>()
+  var it = cable_to("B1 B2"), model = Model {}
   for (deed, name) in steps {
     can_sign = it.survey().is_complete() and it.signer() is none
-    if after(made, deed, name, can_sign) is some(next) {
+    if model.after(deed, name, can_sign) is some(next) {
       carry_out(edit it, deed, name.typed)
-      made = next
+      model = next
     } else {
       expect carry_out(edit it, deed, name.typed) fails _
     }
 
-    shown = made.map(entry => Text(entry.shown.typed))
+    shown = model.made.map(entry => Text(entry.shown.typed))
     expect history.lines(it).map(line => line.stamp.by.name) == shown
     expect log.names(it.entries).map(who => who.name).sorted()
       == Name.all.map(known => Text(known.typed)).filter(typed => shown.has(typed)).sorted()

@@ -3,6 +3,7 @@
 import ./cable { Cable }
 import ./limits { Limits }
 import ./log
+import ./person { Person }
 import ./reading { ContinuityPart, InsulationPart, Part, Reading }
 import ./repair_lemmas
 import ./schedule { Post, Schedule }
@@ -202,6 +203,57 @@ pub proof fn no_repair_is_shown_as_verified_by_its_repairer(it: Cable, repair: S
   require it.entries[check].event is :test(_) | :sign_off
   claim not terms.share_a_name(it.entries, repair, check)
   claim not terms.name_shown(it.entries, repair).is_same(terms.name_shown(it.entries, check))
+}
+
+// A correction links its two spellings for good.
+pub proof fn a_correction_links_its_spellings(entries: [log.Entry], at: Size, fix: log.Respelling) {
+  require at < entries.size and entries[at].event == :respelling(fix)
+  claim terms.are_linked(entries, fix.wrong, fix.right)
+
+  if at + 1 < entries.size {
+    a_correction_links_its_spellings(entries[..entries.size - 1], at, fix)
+  }
+}
+
+// Links go both ways, and on through other spellings.
+pub proof fn links_lead_on(entries: [log.Entry]) {
+  claim every a: Person {
+    every b: Person {
+      terms.are_linked(entries, a, b) == terms.are_linked(entries, b, a)
+    }
+  }
+
+  claim every a: Person {
+    every b: Person {
+      every c: Person {
+        if terms.are_linked(entries, a, b) and terms.are_linked(entries, b, c) {
+          terms.are_linked(entries, a, c)
+        }
+      }
+    }
+  }
+
+  if entries.size > 0 { links_lead_on(entries[..entries.size - 1]) }
+}
+
+// A spelling that no correction names is linked to no other.
+pub proof fn only_corrections_link(entries: [log.Entry], name: Person) {
+  require every entry in entries {
+    if entry.event is :respelling(fix) { fix.wrong != name and fix.right != name }
+  }
+
+  claim every other: Person { terms.are_linked(entries, other, name) == (other == name) }
+
+  if entries.size > 0 { only_corrections_link(entries[..entries.size - 1], name) }
+}
+
+// Cable refuses a test, a signature or new limits from whoever is barred in these ways.
+pub proof fn a_repair_bars_every_linked_spelling(entries: [log.Entry], at: Size, who: Person) {
+  require at < entries.size and terms.are_linked(entries, entries[at].stamp.by, who)
+  claim if entries[at].event is :repair(repair) {
+    terms.may_be_a_repairer(entries, who)
+      and every wire in repair.reopened { terms.is_barred(entries, who, wire) }
+  }
 }
 
 // An entry shows the name that was typed until that very spelling is corrected after it.

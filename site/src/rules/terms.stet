@@ -153,6 +153,7 @@ pub spec fn is_held(now: Survey, wire: Size) -> Bool {
 pub spec fn spellings(entries: [Entry], at: Size) -> [Person] {
   require at < entries.size
   claim result.size > 0 and result[0] == entries[at].stamp.by
+  claim every name in result { are_linked(entries, entries[at].stamp.by, name) }
 
   last = entries.size - 1
   if at == last { return [entries[at].stamp.by] }
@@ -169,9 +170,42 @@ pub spec fn name_shown(entries: [Entry], at: Size) -> Person {
   known[known.size - 1]
 }
 
-// Entry `at` has shown a name that may be this person's, whatever it shows now.
+// These are the same spelling, or corrections have linked them, directly or through others.
+pub spec fn are_linked(entries: [Entry], a: Person, b: Person) -> Bool {
+  claim if a == b { result }
+
+  if entries.is_empty() { return a == b }
+  before = entries[..entries.size - 1]
+  are_linked(before, a, b)
+    or (entries[entries.size - 1].event is :respelling(fix)
+      and (are_linked(before, a, fix.wrong) or are_linked(before, a, fix.right))
+      and (are_linked(before, fix.wrong, b) or are_linked(before, fix.right, b)))
+}
+
+// Two names may be one person's if they match under any spellings that are linked to them, or if
+// they match two spellings that are linked and wouldn't otherwise match.
+pub spec fn may_be_one(entries: [Entry], x: Person, y: Person) -> Bool {
+  opaque
+  any a: Person {
+    any b: Person {
+      (are_linked(entries, x, a) and are_linked(entries, y, b) and a.may_be(b))
+        or (are_linked(entries, a, b) and not a.may_be(b) and a.may_be(x) and b.may_be(y))
+    }
+  }
+}
+
+// They match by the narrower rule, under some spellings that are linked to them.
+pub spec fn are_one(entries: [Entry], x: Person, y: Person) -> Bool {
+  opaque
+  any a: Person {
+    any b: Person {
+      are_linked(entries, x, a) and are_linked(entries, y, b) and a.is_same(b)
+    }
+  }
+}
+
 pub spec fn may_have_made(entries: [Entry], who: Person, at: Size) -> Bool {
-  any name in spellings(entries, at) { name.may_be(who) }
+  may_be_one(entries, entries[at].stamp.by, who)
 }
 
 // Two entries have shown names that match, by the wider rule or by the narrower one.
@@ -216,6 +250,18 @@ pub spec fn has_new_own_check(before: [Entry], after: [Entry]) -> Bool {
         and ((may_share_a_name(after, earlier, later)
             and not may_share_a_name(before, earlier, later))
           or (share_a_name(after, earlier, later) and not share_a_name(before, earlier, later)))
+    }
+  }
+}
+
+// The same, but it's the links in `after` that bring the two names closer, whatever they show.
+pub spec fn has_newly_linked_check(before: [Entry], after: [Entry]) -> Bool {
+  any later in 0..before.size {
+    any earlier in 0..later {
+      (repairer, checker) = (before[earlier].stamp.by, before[later].stamp.by)
+      is_check_on(before[later], before[earlier])
+        and ((may_be_one(after, repairer, checker) and not may_be_one(before, repairer, checker))
+          or (are_one(after, repairer, checker) and not are_one(before, repairer, checker)))
     }
   }
 }

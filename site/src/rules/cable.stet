@@ -470,7 +470,10 @@ pub fn Cable.correct_name(edit self, fix: Respelling, stamp: Stamp, reason: Str)
   if reason.is_blank() { fail Refusal.why_respelled }
   correction = Entry { stamp, event: :respelling(fix), note: reason }
   if log.would_show_own_check(@entries, correction) { fail Refusal.own_check }
+  if log.would_link_own_check(@entries, correction) { fail Refusal.own_check }
+  spec earlier = @entries
   @entries.push(correction)
+  proof repair_lemmas.links_only_add(earlier, @entries, entry)
 }
 
 // A signature vouches for every repair, so it can't come from anyone who made one.

@@ -2,6 +2,7 @@
 // entries, and never by their times, since a device's clock can be wrong.
 import json { Json }
 import ./limits { Limits }
+import ./links { Links }
 import ./person { Person }
 import ./reading { Part, Reading }
 import ./terminal { Terminal }
@@ -136,8 +137,7 @@ pub fn author(entries: [Entry], at: Size) -> Person {
 }
 
 // Returns who made the first repair that bars this person from a wire, or if none is given, from
-// the whole cable. Every spelling that a repair has had counts, or a repairer could correct their
-// way out.
+// the whole cable. Linked spellings count, so a repairer can't correct their way out.
 pub fn close_repairer(entries: [Entry], who: Person, wire: Size? = none) -> Person? {
   claim (result is not none)
     == if wire is some(one) {
@@ -146,6 +146,7 @@ pub fn close_repairer(entries: [Entry], who: Person, wire: Size? = none) -> Pers
       terms.may_be_a_repairer(entries, who)
     }
 
+  links = Links(entries)
   for at, entry in entries {
     invariant every seen in 0..at {
       if entries[seen].event is :repair(repair)
@@ -155,9 +156,7 @@ pub fn close_repairer(entries: [Entry], who: Person, wire: Size? = none) -> Pers
     }
 
     is_relevant = if wire is some(one) { entry.reopens(one) } else { entry.event is :repair(_) }
-    if is_relevant and spellings(entries, at).any(name => name.may_be(who)) {
-      return author(entries, at)
-    }
+    if is_relevant and links.may_be_one(entry.stamp.by, who) { return author(entries, at) }
   }
 
   none
@@ -262,6 +261,21 @@ pub fn would_show_own_check(entries: [Entry], correction: Entry) -> Bool {
       entries[later].checks(entries[earlier])
         and ((any_alike(now[earlier], now[later]) and not any_alike(was[earlier], was[later]))
           or (any_same(now[earlier], now[later]) and not any_same(was[earlier], was[later])))
+    }
+  }
+}
+
+// Whether it would bring their names closer by what it links, even if neither entry shows it.
+pub fn would_link_own_check(entries: [Entry], correction: Entry) -> Bool {
+  claim result == terms.has_newly_linked_check(entries, entries + [correction])
+
+  (was, now) = (Links(entries), Links(entries + [correction]))
+  any later in 0..entries.size {
+    any earlier in 0..later {
+      (repairer, checker) = (entries[earlier].stamp.by, entries[later].stamp.by)
+      entries[later].checks(entries[earlier])
+        and ((now.may_be_one(repairer, checker) and not was.may_be_one(repairer, checker))
+          or (now.are_one(repairer, checker) and not was.are_one(repairer, checker)))
     }
   }
 }

@@ -220,6 +220,7 @@ const linked_spellings: [u8] = embed "golden/linked_spellings.cable.json"
 test "an older record's check under a linked spelling stands, but can't be made again" {
   var it = json.decode<Cable>(linked_spellings)
   expect it.survey().is_complete() and it.signer() == by("Ben Okafro")
+  expect respell(edit it, "Ben Okafro", "Ben Okafor") fails Refusal.own_check
   respell(edit it, "Ana Ruiz", "Anna Ruiz")
   expect sign_as(edit it, "Ben Okafro") fails Refusal.own_repair
   sign_as(edit it, "Anna Ruiz")

@@ -19,7 +19,7 @@ pub view CloseName(it: Cable, wire: Size? = none, subject: Str, job: Str, name: 
       "Two people with such close names are only told apart if each has something of their own, "
       "such as a badge number, so the repair has to have been recorded with one too."
     } else {
-      "That goes for the name that the repair had before it was corrected, too."
+      "That goes for any spelling that a correction has linked to theirs, too."
     }
   </p>
 }

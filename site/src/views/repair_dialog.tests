@@ -1,7 +1,10 @@
+import json
 import test_tabs { css, open_tab, role }
+import ../rules/helpers as rule_helpers { cable_to }
+import ../rules/schedule { Schedule }
 import ./helpers {
-  alerts, diagnoses, fill, not_a_repairer, open_new_cable, open_practice, pick, record, repair,
-  selected, tally,
+  alerts, diagnoses, fill, not_a_repairer, open_new_cable, open_practice, open_saved, pick, record,
+  repair, selected, tally,
 }
 
 with test_tabs
@@ -134,4 +137,17 @@ test "whichever label is typed, and however the field is left, no other repair i
       expect tab.texts(css(".what b")).last() == "Repaired wire {label.lower_ascii()}"
     }
   }
+}
+
+test "a chosen wire stays chosen, or goes, if another tab removes a wire before testing begins" {
+  set_time_limit(120s)
+  (removed, reopens) = each(("1", "This reopens wire 2, for someone else to test."), ("2", ""))
+  var it = cable_to("B1 B2 B3")
+  tab = open_saved(it)
+  tab.click("Other repair")
+  tab.type("Wires worked on", "2")
+  tab.press("enter")
+  it.set_schedule(Schedule { wires: it.schedule.wires.filter(wire => wire.label != removed) })
+  tab.store_file("cables/saved", json.encode(it).bytes)
+  expect tab.texts(css(".reopens")).join("") == reopens
 }

@@ -1,5 +1,5 @@
-// Pasting into the schedule's grid.
-import test_tabs { BrowserTab, css }
+// Pastes, ticks and unfinished edits in the schedule's grid.
+import test_tabs { BrowserTab, css, open_tab }
 import ../rules/helpers as rule_helpers { cable_to }
 import ./helpers { open_saved, rows }
 
@@ -110,4 +110,50 @@ test "a paste into a cell that's being edited is only typing" {
   tab.paste(editor, "\"Red\nlamp\"")
   tab.press("enter")
   expect wires(tab) == ["1 A1 B1 \"Red lamp\"", "2 A2 B2", "3 A3 B3"]
+}
+
+fn tick(tab: BrowserTab, line: Int) {
+  tab.click(css("tbody tr[aria-rowindex='{line + 1}'] input[type=checkbox]"))
+}
+
+fn ticked(tab: BrowserTab) -> List<Text> {
+  tab.texts(css("tbody tr:has(input:checked) td:nth-child({Column.label.place})"))
+}
+
+fn start_editing(tab: BrowserTab, line: Int, text: Str) {
+  tab.double_click(cell(line, :far))
+  tab.type(editor, text)
+}
+
+test "removing a wire drops an unfinished edit, whether it's that wire's or another's" {
+  set_time_limit(120s)
+  removed = each(2, 1)
+  tab = open_grid(4)
+  tick(tab, removed)
+  start_editing(tab, 2, "C")
+  tab.click("Remove 1 wire")
+  expect tab.count(editor) == 0 and ticked(tab).is_empty()
+  expect wires(tab) == as_first_set_up(4).filter(wire => not wire.starts_with("{removed}"))
+}
+
+test "a tick is dropped when another tab removes a wire" {
+  set_time_limit(120s)
+  tab = open_grid(4)
+  other = open_tab(tab.address())
+  tick(tab, 3)
+  expect ticked(tab) == ["3"]
+  tick(other, 1)
+  other.click("Remove 1 wire")
+  expect wires(tab) == as_first_set_up(4)[1..]
+  expect ticked(tab).is_empty() and not tab.is_visible("Remove 1 wire")
+}
+
+test "a tick outlasts an edit of its wire, and wires that are added" {
+  set_time_limit(120s)
+  tab = open_grid(3)
+  tick(tab, 2)
+  tab.click("Add wires")
+  start_editing(tab, 2, "C9")
+  tab.click("Remove 1 wire")
+  expect wires(tab) == ["1 A1 B1", "3 A3 B3", "4 A4 B4"]
 }

@@ -1,6 +1,8 @@
 // Pastes, ticks and unfinished edits in the schedule's grid.
+import json
 import test_tabs { BrowserTab, css, open_tab }
 import ../rules/helpers as rule_helpers { cable_to }
+import ../rules/schedule { Schedule }
 import ./helpers { open_saved, rows }
 
 with test_tabs
@@ -156,4 +158,34 @@ test "a tick outlasts an edit of its wire, and wires that are added" {
   start_editing(tab, 2, "C9")
   tab.click("Remove 1 wire")
   expect wires(tab) == ["1 A1 B1", "3 A3 B3", "4 A4 B4"]
+}
+
+// Another tab leaves the schedule with these of five wires, in this order.
+fn leave_only(tab: BrowserTab, numbers: [Int]) {
+  var it = cable_to("B1 B2 B3 B4 B5")
+  it.set_schedule(Schedule { wires: numbers.map(number => it.schedule.wires[number - 1]) })
+  tab.store_file("cables/saved", json.encode(it).bytes)
+}
+
+// The page may keep an edit or a tick, or drop it, so this finishes whichever are left.
+test "however the wires change meanwhile, an edit or a tick reaches no wire but its own" {
+  set_time_limit(120s)
+  (edited, removed, text) = each((1, 2, "C"), (3, 2, "C9"), (2, 2, "C"), (4, 4, "C9"))
+  left: List<Int> = each([1, 2, 3, 4], [2, 3, 4], [1, 3, 4], [1, 2, 3], [2, 3, 4, 5], [2, 1, 4, 3])
+  tab = open_grid(4)
+  tick(tab, removed)
+  start_editing(tab, edited, text)
+  leave_only(tab, left)
+  if tab.is_visible("Remove 1 wire") { tab.click("Remove 1 wire") }
+  if tab.count(editor) > 0 {
+    tab.type(editor, "C9")
+    tab.press("enter")
+  }
+
+  as_set_up = as_first_set_up(5)
+  shown = wires(tab)
+    .map(wire => if wire == "{edited} A{edited} C9" { as_set_up[edited - 1] } else { wire })
+  expect [left, left.filter(number => number != removed)].any(
+    numbers => shown == numbers.map(number => as_set_up[number - 1])
+  )
 }

@@ -22,14 +22,17 @@ pub view RepairDialog(
   on.record: List<Size>,
   on.close,
 ) {
-  var worked_on = proposal.wires
+  // These are labels and not positions, since another tab can remove a wire until testing begins.
+  var chosen: List<Text> = proposal.wires.map(wire => now.schedule.wires[wire].label)
   var search = ""
   var work = proposal.work
 
   // This starts blank, since the tester is often not the one who made the repair.
   var repairer = ""
   var problem: Text? = none
-  live reopened = now.disturbed_by(@worked_on.filter(wire => wire < now.evidence.size))
+  live worked_on: List<Size> =
+    @chosen.filter_map(label => now.schedule.wires.find_where(wire => wire.label == label))
+  live reopened = now.disturbed_by(@worked_on)
 
   fn record() {
     stamp = store.stamp(@repairer) else {
@@ -62,7 +65,12 @@ pub view RepairDialog(
       name={@repairer}
       on.input={@repairer = value}
     />
-    <WirePicker plan={now.schedule} wires={edit @worked_on} search={edit @search}/>
+    <WirePicker
+      plan={now.schedule}
+      wires={@worked_on}
+      search={edit @search}
+      on.change={@chosen = value}
+    />
     <label>"What was done" <textarea value={edit @work}></textarea></label>
     if not @reopened.is_empty() {
       <p class="alert warning reopens">
@@ -74,9 +82,10 @@ pub view RepairDialog(
   </FormDialog>
 }
 
-view WirePicker(plan: Schedule, edit wires: List<Size>, edit search: Text) {
-  live options = plan.positions()
-    .map(wire => Option { value: "{wire}", label: wording.wire_title(plan.wires[wire]) })
+// `on.change` gets the chosen wires' labels.
+view WirePicker(plan: Schedule, wires: [Size], edit search: Text, on.change: List<Text>) {
+  live options =
+    plan.wires.map(wire => Option { value: wire.label, label: wording.wire_title(wire) })
 
   // Enter picks the first, so the wire that has just this label comes before those that mention it.
   live offered = plan.positions()
@@ -87,10 +96,12 @@ view WirePicker(plan: Schedule, edit wires: List<Size>, edit search: Text) {
     <label for="worked-on">"Wires worked on"</label>
     <MultiSelect
       id="worked-on"
-      chosen={@wires.filter_map(wire => @options.get(wire))}
+      chosen={wires.filter_map(wire => @options.get(wire))}
       options={@offered.map(wire => @options[wire])}
       on.search={@search = value}
-      on.change={@wires = plan.positions().filter(wire => value.has(@options[wire]))}
+      on.change={on.change(
+        @options.filter(option => value.has(option)).map(option => option.value)
+      )}
     />
   </div>
 }

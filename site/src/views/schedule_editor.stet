@@ -56,6 +56,21 @@ pub view ScheduleEditor(id: Text, it: Cable, on.done) {
   )
   live cursor = grid.cursor(@table, can_edit: (_, _) => @is_open, on.edit: apply(value))
 
+  // The wires that any ticks and any unfinished edit were made on.
+  var known_wires = it.schedule.wires
+
+  // Those only know a wire by its position, so they go if it could now be another wire's.
+  task drop_ticks_and_edit {
+    restart on @plan.wires
+
+    if @plan.wires.size < @known_wires.size or @plan.wires[..@known_wires.size] != @known_wires {
+      @table.clear_selection()
+      if @cursor.editing is not none { @cursor.cancel() }
+    }
+
+    @known_wires = @plan.wires
+  }
+
   fn save(next: Schedule) {
     if store.change(id, saved => saved.set_schedule(next)) is some(refusal) {
       toasts.show(refusal, kind: :error)
@@ -68,6 +83,8 @@ pub view ScheduleEditor(id: Text, it: Cable, on.done) {
       if edit wires.get(change.after.position) is some(wire) { wire = edited(wire, change.after) }
     }
 
+    // An edit leaves each wire where it was.
+    @known_wires = wires
     save(@plan.with_wires(wires))
   }
 
@@ -87,7 +104,6 @@ pub view ScheduleEditor(id: Text, it: Cable, on.done) {
   fn remove_selected() {
     ticked = @table.selected_rows().map(row => row.position)
     kept = @plan.positions().filter(position => not ticked.has(position))
-    @table.clear_selection()
     save(@plan.with_wires(kept.map(position => @plan.wires[position])))
   }
 

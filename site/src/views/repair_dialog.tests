@@ -1,10 +1,10 @@
 import json
-import test_tabs { css, open_tab, role }
-import ../rules/helpers as rule_helpers { cable_to }
+import test_tabs { BrowserTab, css, open_tab, role }
+import ../rules/helpers as rule_helpers { by, cable_to, found_at }
 import ../rules/schedule { Schedule }
 import ./helpers {
   alerts, diagnoses, fill, not_a_repairer, open_new_cable, open_practice, open_saved, pick, record,
-  repair, selected, tally,
+  repair, selected, tally, verdicts,
 }
 
 with test_tabs
@@ -150,4 +150,29 @@ test "a chosen wire stays chosen, or goes, if another tab removes a wire before 
   it.set_schedule(Schedule { wires: it.schedule.wires.filter(wire => wire.label != removed) })
   tab.store_file("cables/saved", json.encode(it).bytes)
   expect tab.texts(css(".reopens")).join("") == reopens
+}
+
+fn enter_wire(tab: BrowserTab, typed: Str) {
+  tab.type("Wires worked on", typed)
+  tab.press("enter")
+}
+
+test "typing a wire that's already in the repair changes nothing, and clears the text" {
+  set_time_limit(120s)
+  (typed, repaired, tenth) = each(("1", "wire 1", "Pass"), ("10", "wires 1 and 10", "Retest"))
+  var it = cable_to(List.filled_by(12, wire => "B{wire + 1}").join(" "))
+  for wire in 0..12 {
+    it.record_test(wire, found_at(if wire == 0 { "" } else { "B{wire + 1}" }), by("Ana Ruiz"))
+  }
+
+  tab = open_saved(it)
+  tab.click("Repair: Wire 1 is broken")
+  tab.type("Repaired by", "Ben Okafor")
+  enter_wire(tab, typed)
+  expect tab.value("Wires worked on") == "" and tab.is_focused("Wires worked on")
+  expect alerts(tab) == ["This reopens {repaired}, for someone else to test."]
+  tab.click("Record repair")
+  expect verdicts(tab)[9] == tenth
+  tab.click("History")
+  expect tab.texts(css(".what b"))[12..] == ["Repaired {repaired}"]
 }

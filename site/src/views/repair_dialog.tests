@@ -1,7 +1,8 @@
 import json
 import test_tabs { BrowserTab, css, open_tab, role }
 import ../rules/helpers as rule_helpers { by, cable_to, found_at }
-import ../rules/schedule { Schedule }
+import ../rules/schedule { Schedule, Wire }
+import ../rules/wording
 import ./helpers {
   alerts, diagnoses, fill, not_a_repairer, open_new_cable, open_practice, open_saved, pick, record,
   repair, selected, tally, verdicts,
@@ -175,4 +176,39 @@ test "typing a wire that's already in the repair changes nothing, and clears the
   expect verdicts(tab)[9] == tenth
   tab.click("History")
   expect tab.texts(css(".what b"))[12..] == ["Repaired {repaired}"]
+}
+
+// Each wire's label is also part of another's label or circuit.
+const look_alikes = [
+  ("12", "Lamp 1"), ("1", ""), ("2", "Relay"), ("r", "Wire 2"), ("1A", ""), ("-", "1-2"),
+]
+
+test "however often wires are named, and in whatever order, just those are chosen" {
+  set_time_limit(240s)
+  var it = cable_to("B1 B2 B3 B4 B5 B6")
+  wires = List.filled_by(look_alikes.size, at => {
+    Wire { ..it.schedule.wires[at], label: look_alikes[at].0, circuit: look_alikes[at].1 }
+  })
+
+  it.set_schedule(Schedule { wires })
+  names = each(
+    wires.map(wire => Text(wire.label)),
+    wires.map(wire => " {wire.label.upper_ascii()} "),
+    wires.map(wire => "wire {wire.label}"),
+    wires.map(wire => wording.wire_title(wire)),
+  )
+  first = each(0..wires.size)
+  tab = open_saved(it)
+  tab.click("Other repair")
+  var named = Set<Int>()
+  for step in 0..wires.size {
+    next = (first + step) % wires.size
+    _ = named.add(next)
+    listed = wording.wires_named(it.schedule, it.schedule.positions().filter(at => named.has(at)))
+    for wire in [next, next, first] {
+      enter_wire(tab, names[wire])
+      expect alerts(tab) == ["This reopens {listed}, for someone else to test."]
+      expect tab.value("Wires worked on") == ""
+    }
+  }
 }

@@ -1,4 +1,5 @@
 // Writes wires, terminals and readings as a tester would.
+import unicode
 import ./limits { Hundredths, Limits }
 import ./reading { ContinuityPart, Fault, Insulation, InsulationPart }
 import ./schedule { Post, Schedule, Wire }
@@ -44,6 +45,15 @@ pub fn wires_named(plan: Schedule, wires: [Size]) -> Text {
 
 pub fn wire_title(wire: Wire) -> Text {
   if wire.circuit.is_blank() { "Wire {wire.label}" } else { "Wire {wire.label} · {wire.circuit}" }
+}
+
+// Returns the wire that has just this label, or else that the page calls this.
+pub fn wire_called(plan: Schedule, typed: Str) -> Size? {
+  key = unicode.name_key(typed)
+  plan.wires.find_where(wire => unicode.name_key(wire.label) == key)
+    else plan.wires.find_where(wire => {
+      unicode.name_key("Wire {wire.label}") == key or unicode.name_key(wire_title(wire)) == key
+    })
 }
 
 pub fn capitalized(text: Str) -> Text {

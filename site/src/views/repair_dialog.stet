@@ -1,6 +1,5 @@
 // Records a repair, having first shown which tests it will reopen.
 import text_search
-import unicode
 import widgets/combobox { MultiSelect, Option }
 import ../rules/cable { Cable }
 import ../rules/schedule { Schedule }
@@ -87,21 +86,35 @@ view WirePicker(plan: Schedule, wires: [Size], edit search: Text, on.change: Lis
   live options =
     plan.wires.map(wire => Option { value: wire.label, label: wording.wire_title(wire) })
 
-  // Enter picks the first, so the wire that has just this label comes before those that mention it.
-  live offered = plan.positions()
-    .filter(wire => text_search.contains(@options[wire].label, @search))
-    .sorted_by(wire => unicode.name_key(plan.wires[wire].label) != unicode.name_key(@search))
+  // Enter picks the first, so the wire that's named comes before those that mention it.
+  live offered: List<Option> = {
+    named = wording.wire_called(plan, @search)
+    others = plan.positions()
+      .filter(wire => wire != named and text_search.contains(@options[wire].label, @search))
+      .map(wire => @options[wire])
+    match named {
+      some(wire) if wires.has(wire) => [already_chosen(@options[wire])] + others
+      some(wire) => [@options[wire]] + others
+      none => others
+    }
+  }
 
   <div class="field">
     <label for="worked-on">"Wires worked on"</label>
     <MultiSelect
       id="worked-on"
       chosen={wires.filter_map(wire => @options.get(wire))}
-      options={@offered.map(wire => @options[wire])}
+      options={@offered}
       on.search={@search = value}
       on.change={on.change(
         @options.filter(option => value.has(option)).map(option => option.value)
       )}
     />
   </div>
+}
+
+// The list leaves out a chosen wire, so this takes its place. It's no wire's option, so picking it
+// only clears the text.
+fn already_chosen(wire: Option) -> Option {
+  Option { value: "", label: "{wire.label} (already chosen)" }
 }

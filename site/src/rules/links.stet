@@ -56,8 +56,9 @@ fn Links.linked_to(self, name: Person) -> List<Person> {
   if found.is_empty() { [name] } else { found }
 }
 
-// Decides who may verify a repair from now on. Names that are only like two linked spellings count,
-// unless those are alike themselves, or filling out "Ben" would make one person of every Ben.
+// Decides who may verify a repair from now on. The second way takes "B. Okafro" for Benjamin Okafor
+// once "Ben Okafro" is linked to "Ben Okafor". It skips spellings that are alike anyway, or else
+// correcting "Ben" to "Ben Okafor" would make one person of Ben Smith and Ben Jones.
 pub fn Links.may_be_one(self, x: Person, y: Person) -> Bool {
   claim result == any a: Person {
     any b: Person {

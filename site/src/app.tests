@@ -1,6 +1,6 @@
 import json
 import test_tabs { css, open_tab }
-import ./rules/helpers { by, cable_to, found_at, retest }
+import ./rules/helpers { by, cable_of, found_at, retest }
 import ./views/helpers as page_helpers {
   add_run, diagnoses, open_new_cable, open_practice, record, rows, sign, tally,
 }
@@ -70,7 +70,7 @@ test "nothing that's pressed or typed at random breaks the page" {
 // Every wire of a 100-pair cable is one terminal out, and is then repaired and tested again.
 test "a large cable's certificate leaves nothing out" {
   set_time_limit(240s)
-  var it = cable_to(List.filled_by(200, wire => "B{wire + 1}").join(" "))
+  var it = cable_of(200)
   for wire in 0..200 { it.record_test(wire, found_at("B{wire + 2}"), by("Ana")) }
   tab = open_tab("/")
   tab.store_file("cables/large", json.encode(it).bytes)

@@ -4,7 +4,7 @@ import ./certificate
 import ./diagnosis
 import ./explain
 import ./helpers {
-  by, cable_to, continuity_at, found_at, insulated, respell, retest, sign_as, usual_limits, word_of,
+  by, cable_to, continuity_at, found_at, insulated, respell, retest, set_length, set_volts, sign_as,
 }
 import ./history
 import ./log { WhyHigher }
@@ -46,20 +46,9 @@ fn take_step(edit it: Cable, step: Step) {
       retest(edit it, wire, measured, name.name, note: "Probed")
     }
     :repair((a, b), name) => it.record_repair([a, b], by(name.name), "Remade")
-    :correct(is_longer, name) => {
-      limits = Limits { ..it.limits(), length: if is_longer { 900 } else { 500 } }
-      it.correct_limits(limits, by(name.name), "Measured", confirmed: word_of(name.name, it))
-    }
-    :set_volts(is_higher, why, name) => {
-      limits = Limits { ..it.limits(), test_volts: if is_higher { 1000 } else { 500 } }
-      it.correct_limits(
-        limits,
-        by(name.name),
-        "Asked",
-        confirmed: word_of(name.name, it),
-        why_higher: why,
-      )
-    }
+    :correct(is_longer, name) => set_length(edit it, if is_longer { 900 } else { 500 }, name.name)
+    :set_volts(is_higher, why, name) =>
+      set_volts(edit it, if is_higher { 1000 } else { 500 }, why, name: name.name)
     :sign(name) => sign_as(edit it, name.name)
     :correct_name(wrong, right, name) => respell(edit it, wrong.name, right.name, name: name.name)
   }
@@ -91,14 +80,7 @@ test "a changed requirement reopens each wire that has insulation and hasn't fai
   }
 
   before = it.survey()
-  higher = Limits { ..it.limits(), test_volts: 2500 }
-  it.correct_limits(
-    higher,
-    by("Di"),
-    "Asked",
-    confirmed: word_of("Di", it),
-    why_higher: :requirement_changed,
-  )
+  set_volts(edit it, 2500, :requirement_changed, name: "Di")
   expect it.survey().standings() == [0, 1, 2].map(wire => {
     was = before.standing(wire)
     if was != :failed and before.insulation(wire) is not none { :reopened } else { was }

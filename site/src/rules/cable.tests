@@ -1,10 +1,9 @@
 import ./diagnosis
 import ./explain
 import ./helpers {
-  by, cable_to, continuity_at, found_at, insulated, named, retest, schedule_to, sign_as,
-  usual_limits, word_of,
+  by, cable_to, continuity_at, found_at, insulated, named, retest, schedule_to, set_length,
+  set_volts, sign_as, usual_limits, word_of,
 }
-import ./limits { Volts }
 import ./survey { Standing }
 
 // Ana has found wires 1 and 2 swapped, and Ben has put them right.
@@ -155,15 +154,9 @@ test "testing waits for a sound schedule, and then locks it" {
 
 test "limits only change with a reason once testing has begun" {
   var it = signed_cable()
-  longer = Limits { ..usual_limits, length: 900 }
-  expect it.set_first_limits(longer) fails Refusal.needs_reason
-  expect it.correct_limits(
-    longer,
-    by("Ana"),
-    "",
-    confirmed: word_of("Ana", it),
-  ) fails Refusal.needs_reason
-  it.correct_limits(longer, by("Ana"), "Read the drum again", confirmed: word_of("Ana", it))
+  expect it.set_first_limits(Limits { ..usual_limits, length: 900 }) fails Refusal.needs_reason
+  expect set_length(edit it, 900, "Ana", note: "") fails Refusal.needs_reason
+  set_length(edit it, 900, "Ana")
   expect it.survey().standings() == [:failed, :failed, :failed] and it.signer() is none
   expect it.survey_after(it.entries.size - 1).is_complete()
 }
@@ -172,16 +165,6 @@ test "a repairer can't correct the limits, even once the repair has been verifie
   var it = each(repaired_swap(), signed_cable())
   longer = Limits { ..usual_limits, length: 510 }
   expect it.correct_limits(longer, by(each("Ben", "Benjamin")), "Measured") fails Refusal.own_limits
-}
-
-fn set_volts(edit it: Cable, test_volts: Volts, why: WhyHigher?) {
-  it.correct_limits(
-    Limits { ..usual_limits, test_volts },
-    by("Cy"),
-    "Asked",
-    confirmed: word_of("Cy", it),
-    why_higher: why,
-  )
 }
 
 test "a higher voltage needs no choice until there's an insulation result" {
@@ -248,7 +231,7 @@ test "a saved repair can't misstate what it reopened, or leave out what was done
 
 test "a saved signature has to have been earned, even if it has since been taken off" {
   var it = signed_cable()
-  it.correct_limits(usual_limits, by("Ana"), "Checked the drum", confirmed: word_of("Ana", it))
+  set_length(edit it, 500, "Ana", note: "Checked the drum")
   saved = json.encode(it)
   expect json.try_decode<Cable>(saved) == it
   edited = each(
@@ -298,12 +281,7 @@ test "each entry is logged with the name and the note that were given" {
   var it = cable_to("B1")
   it.record_test(0, found_at(""), by("Ana"), note: "No tone")
   it.record_repair([0], by("Ben"), "Spliced")
-  it.correct_limits(
-    Limits { ..usual_limits, length: 510 },
-    by("Di"),
-    "The splice added some",
-    confirmed: word_of("Di", it),
-  )
+  set_length(edit it, 510, "Di", note: "The splice added some")
   retest(edit it, 0, found_at("B1"), "Ed")
   sign_as(edit it, "Cy")
   expect it.entries.map(entry => "{entry.stamp.by.name}: {entry.note}")

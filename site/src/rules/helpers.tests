@@ -1,8 +1,8 @@
 import time
 import ./cable { Cable, Details }
 import ./confirmation { Confirmation }
-import ./limits { Limits, Megohms, Ohms }
-import ./log { Respelling, Stamp }
+import ./limits { Limits, Megohms, Meters, Ohms, Volts }
+import ./log { Respelling, Stamp, WhyHigher }
 import ./person { Person }
 import ./reading { ContinuityPart, Insulation, InsulationPart, Reading }
 import ./schedule { Schedule, Wire }
@@ -102,6 +102,11 @@ pub fn cable_to(far_names: Str) -> Cable {
   Cable(Details { name: "SC-1" }, usual_limits, plan: schedule_to(far_names))
 }
 
+// Wire N goes from AN to BN.
+pub fn cable_of(count: Size) -> Cable {
+  cable_to(List.filled_by(count, wire => "B{wire + 1}").join(" "))
+}
+
 // This person's word that they're none of the cable's repairers.
 pub fn word_of(name: Str, it: Cable) -> Confirmation {
   Confirmation { by: named(name), repairers: log.repairers(it.entries) }
@@ -114,6 +119,30 @@ pub fn retest(edit it: Cable, wire: Size, measured: Reading, name: Str, note: St
 
 pub fn sign_as(edit it: Cable, name: Str) { it.sign(by(name), confirmed: word_of(name, it)) }
 
+fn set_limits(edit it: Cable, limits: Limits, name: Str, note: Str, why_higher: WhyHigher?) {
+  it.correct_limits(limits, by(name), note, confirmed: word_of(name, it), why_higher: why_higher)
+}
+
+pub fn set_length(edit it: Cable, length: Meters, name: Str, note: Str = "Remeasured") {
+  set_limits(edit it, Limits { ..it.limits(), length }, name, note, none)
+}
+
+pub fn set_volts(edit it: Cable, test_volts: Volts, why: WhyHigher?, name: Str = "Cy") {
+  set_limits(edit it, Limits { ..it.limits(), test_volts }, name, "Asked", why)
+}
+
 pub fn respell(edit it: Cable, wrong: Str, right: Str, name: Str = "Cy Tran", why: Str = "Typo") {
   it.correct_name(Respelling { wrong: named(wrong), right: named(right) }, by(name), why)
+}
+
+// Each of these people repairs the first wire, and Di Wu then passes it.
+pub fn mend(edit it: Cable, names: [Text]) {
+  for name in names { it.record_repair([0], by(name), "Spliced") }
+  retest(edit it, 0, found_at("B1"), "Di Wu")
+}
+
+pub fn mended_by(names: [Text]) -> Cable {
+  var it = cable_of(1)
+  mend(edit it, names)
+  it
 }

@@ -1,5 +1,5 @@
 import json
-import ./helpers { by, cable_to, continuity_at, found_at, insulated, retest, usual_limits }
+import ./helpers { by, cable_to, continuity_at, found_at, insulated, retest, set_length }
 
 fn told_in(it: Cable) -> List<Text> { lines(it).map(said => "{said.title} | {said.detail}") }
 
@@ -32,7 +32,7 @@ test "a short range that an earlier release recorded still fails, but isn't told
 test "a fault is still a fault after the limits have been eased" {
   var it = cable_to("B1")
   it.record_test(0, found_at("B1", ohms: 12), by("Ana"))
-  it.correct_limits(Limits { ..usual_limits, length: 600 }, by("Ana"), "Remeasured")
+  set_length(edit it, 600, "Ana")
   it.sign(by("Ana"))
   expect lines(it).map(said => said.kind) == [:fault, :correction, :signature]
   expect lines(it)[1].detail

@@ -2,8 +2,7 @@
 // as it goes, and never looks at a log.
 import ./cable { Cable, Refusal }
 import ./certificate
-import ./helpers { by, cable_to, continuity_at, insulated, retest, word_of }
-import ./limits { Limits }
+import ./helpers { at, by, cable_to, continuity_at, insulated, retest, set_volts }
 import ./reading { Reading }
 import ./survey { Standing }
 
@@ -152,14 +151,7 @@ test "verdicts, due parts, notes and the certificate's story agree with the mode
         model.repair(wire)
       }
       :raise_requirement => {
-        higher = Limits { ..it.limits(), test_volts: it.limits().test_volts + 100 }
-        it.correct_limits(
-          higher,
-          by("Cy"),
-          "Asked",
-          confirmed: word_of("Cy", it),
-          why_higher: :requirement_changed,
-        )
+        set_volts(edit it, it.limits().test_volts + 100, :requirement_changed)
         model.raise_requirement()
       }
     }

@@ -2,9 +2,8 @@
 // as it goes, where the program works their names out from the log.
 import json
 import ./cable { Cable }
-import ./helpers { by, cable_to, found_at, respell, retest, sign_as, word_of }
+import ./helpers { by, cable_to, found_at, respell, retest, set_length, sign_as }
 import ./history
-import ./limits { Limits }
 import ./log
 
 // Spellings match just when they have the same `person`.
@@ -80,10 +79,7 @@ fn carry_out(edit it: Cable, deed: Deed, name: Str) {
     :test(wire) => retest(edit it, wire, found_at("B{wire + 1}"), name)
     :repair(wire) => it.record_repair([wire], by(name), "Remade")
     :sign => sign_as(edit it, name)
-    :set_limits => {
-      limits = Limits { ..it.limits(), length: 510 }
-      it.correct_limits(limits, by(name), "Measured", confirmed: word_of(name, it))
-    }
+    :set_limits => set_length(edit it, 510, name)
     :correct(wrong, right) => respell(edit it, wrong.typed, right.typed, name: name)
   }
 }

@@ -2,9 +2,10 @@
 import json
 import ./cable { Cable, Refusal }
 import ./certificate
-import ./helpers { by, cable_to, found_at, named, respell, retest, sign_as, usual_limits, word_of }
+import ./helpers {
+  by, cable_to, found_at, mend, mended_by, named, respell, retest, set_length, sign_as,
+}
 import ./history
-import ./limits { Limits }
 import ./log
 
 fn shown(it: Cable) -> List<Text> { history.lines(it).map(line => line.stamp.by.name) }
@@ -14,7 +15,7 @@ fn offered(it: Cable) -> List<Text> { log.names(it.entries).map(who => who.name)
 test "a correction reaches each kind of earlier entry, under just that spelling" {
   var it = cable_to("B1 B2")
   it.record_test(0, found_at("B1"), by("Ana Riuz"), note: "Ana Riuz held the lead")
-  it.correct_limits(Limits { ..usual_limits, length: 510 }, by("Ana Riuz"), "Remeasured")
+  set_length(edit it, 510, "Ana Riuz")
   it.record_test(1, found_at("B2"), by("ana riuz"))
   it.sign(by("Ana Riuz"))
   respell(edit it, "ana riuz", "Di Wu", name: "Ana Riuz")
@@ -70,22 +71,12 @@ fn make(edit it: Cable, check: Check, name: Str) {
   match check {
     :retest => retest(edit it, 0, found_at("B1"), name)
     :signature => sign_as(edit it, name)
-    :limits => {
-      longer = Limits { ..usual_limits, length: 510 }
-      it.correct_limits(longer, by(name), "Remeasured", confirmed: word_of(name, it))
-    }
+    :limits => set_length(edit it, 510, name)
   }
 }
 
-fn mended_by(name: Str) -> Cable {
-  var it = cable_to("B1")
-  it.record_repair([0], by(name), "Spliced")
-  retest(edit it, 0, found_at("B1"), "Di Wu")
-  it
-}
-
 test "a repairer is barred under every spelling that the repair has had" {
-  var it = mended_by("Ben Okafro")
+  var it = mended_by(["Ben Okafro"])
   respell(edit it, "Ben Okafro", "Ben Okafor", name: "Ben Okafor")
   respell(edit it, "Ben Okafor", "Ed Ng", name: "Ben Okafor")
   expect log.repairers(it.entries) == [named("Ed Ng")]
@@ -98,7 +89,7 @@ test "a repairer is barred under every spelling that the repair has had" {
 }
 
 test "no correction shows a repairer checking their own work, whichever of the names it's of" {
-  var it = mended_by("Ben Okafro")
+  var it = mended_by(["Ben Okafro"])
   make(edit it, each(Check.all), "Ben Okafor")
 
   // It makes no difference that someone else has tested the wire since.
@@ -117,7 +108,7 @@ test "no correction shows a repairer checking their own work, whichever of the n
 }
 
 test "nor can two corrections, with one of the names moved out of the way first" {
-  var it = mended_by("Ben Okafro")
+  var it = mended_by(["Ben Okafro"])
   make(edit it, each(Check.all), "Ben Okafor")
   (first, second) = each(("Ben Okafro", "Ben Okafor"), ("Ben Okafor", "Ben Okafro"))
   respell(edit it, first, "Ed Ng")
@@ -140,13 +131,13 @@ test "what a repairer did before the repair, or to another wire, can be put unde
 
 test "a match that an older record already has stops no correction, unless that makes it closer" {
   var it =
-    json.decode<Cable>(json.encode(mended_by("Benjamin Okafor")).replace("Di Wu", "Ben Okafor"))
+    json.decode<Cable>(json.encode(mended_by(["Benjamin Okafor"])).replace("Di Wu", "Ben Okafor"))
   respell(edit it, "Ben Okafor", "ben okafor")
   expect respell(edit it, "ben okafor", "Benjamin Okafor") fails Refusal.own_check
 }
 
 test "a file is turned away if its corrections show a repair that its repairer verified" {
-  var it = mended_by("Ben Okafro")
+  var it = mended_by(["Ben Okafro"])
   check = each(Check.retest, Check.signature)
   is_checked_first = each(true, false)
   if is_checked_first { make(edit it, check, "Ana Ruiz") }
@@ -165,16 +156,11 @@ fn linked_by(wrong: Str, right: Str) -> Cable {
   it
 }
 
-fn mend(edit it: Cable, name: Str) {
-  it.record_repair([0], by(name), "Spliced")
-  retest(edit it, 0, found_at("B1"), "Di Wu")
-}
-
 test "a repair under one linked spelling bars the others, however loosely each is typed" {
   var it = linked_by("Ben Okafro", "Ben Okafor")
   (right, wrong) = (each("Ben Okafor", "Benjamin Okafor"), each("Ben Okafro", "okafro, b."))
   (repairer, checker) = each((right, wrong), (wrong, right))
-  mend(edit it, repairer)
+  mend(edit it, [repairer])
   check = each(Check.all)
   expect make(edit it, check, checker) fails Refusal.own_repair | Refusal.own_limits
   make(edit it, check, "Ana Okafor")
@@ -184,19 +170,19 @@ test "two spellings are linked through a third, even if its capitals differ" {
   var it = linked_by("Ben Okafro", "Ben Okafor")
   it.record_test(0, found_at("B1"), by("Ben Okefor"))
   respell(edit it, "Ben Okefor", each("Ben Okafor", "ben okafor"))
-  mend(edit it, "Ben Okefor")
+  mend(edit it, ["Ben Okefor"])
   expect make(edit it, each(Check.all), "Ben Okafro") fails Refusal.own_repair | Refusal.own_limits
 }
 
 test "filling out a short name doesn't make one person of the others who share it" {
   var it = linked_by("Ben", "Ben Okafor")
-  mend(edit it, "Ben Smith")
+  mend(edit it, ["Ben Smith"])
   expect make(edit it, each(Check.all), "Ben Jones") succeeds
 }
 
 test "a correction is refused if it links a repair to a check, though it's of neither's name" {
   var it = linked_by("Ben Okafro", "Ben Okafor")
-  mend(edit it, "Ben Okefor")
+  mend(edit it, ["Ben Okefor"])
   make(edit it, each(Check.all), "Ben Okafro")
   retest(edit it, 0, found_at("B1"), "Di Wu")
   before = copy it
@@ -206,7 +192,7 @@ test "a correction is refused if it links a repair to a check, though it's of ne
 
 test "nor may a link make a match that an older record has any closer" {
   var it = linked_by("Bne Okafor", "Ed Ng")
-  mend(edit it, "Benjamin Okafor")
+  mend(edit it, ["Benjamin Okafor"])
   it = json.decode<Cable>(json.encode(it).replace("Di Wu", "Ben Okafor"))
   respell(edit it, "Ed Ng", "Benjamin Okafor")
   it.record_repair([0], by("Bne Okafor"), "Tightened")

@@ -1,6 +1,6 @@
 import json
 import test_tabs { BrowserTab, css, open_tab, role }
-import ../rules/helpers as rule_helpers { by, cable_to, found_at }
+import ../rules/helpers as rule_helpers { by, cable_of, cable_to, found_at }
 import ../rules/schedule { Schedule, Wire }
 import ../rules/wording
 import ./helpers {
@@ -161,7 +161,7 @@ fn enter_wire(tab: BrowserTab, typed: Str) {
 test "typing a wire that's already in the repair changes nothing, and clears the text" {
   set_time_limit(120s)
   (typed, repaired, tenth) = each(("1", "wire 1", "Pass"), ("10", "wires 1 and 10", "Retest"))
-  var it = cable_to(List.filled_by(12, wire => "B{wire + 1}").join(" "))
+  var it = cable_of(12)
   for wire in 0..12 {
     it.record_test(wire, found_at(if wire == 0 { "" } else { "B{wire + 1}" }), by("Ana Ruiz"))
   }

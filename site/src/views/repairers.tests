@@ -1,10 +1,9 @@
 import json
 import test_tabs { BrowserTab, css }
-import ../rules/cable { Cable }
-import ../rules/helpers as rule_helpers { by, cable_to, found_at, retest }
+import ../rules/helpers as rule_helpers { mended_by }
 import ./helpers {
-  alerts, not_a_repairer, measure, open_practice, open_saved, repair, open_three_wires,
-  start_correction, pick, record_broken, record_good, repair_wires, repairers, sign, tally,
+  alerts, measure, not_a_repairer, open_practice, open_saved, open_three_wires, pick, record_broken,
+  record_good, repair, repair_wires, repairers, sign, start_correction, tally,
 }
 
 with test_tabs
@@ -66,14 +65,6 @@ table Form   | name_field: Str | button: Str {
   result     | "Tested by"     | "Record result"
   signature  | "Signed by"     | "Sign certificate"
   correction | "Corrected by"  | "Save"
-}
-
-// Each of these has repaired the one wire, and it has then passed.
-fn mended_by(names: [Text]) -> Cable {
-  var it = cable_to("B1")
-  for name in names { it.record_repair([0], by(name), "Spliced") }
-  retest(edit it, 0, found_at("B1"), "Ana Ruiz")
-  it
 }
 
 fn fill_in(tab: BrowserTab, form: Form, name: Str) {

@@ -1,7 +1,7 @@
 // Pastes, ticks and unfinished edits in the schedule's grid.
 import json
 import test_tabs { BrowserTab, css, open_tab }
-import ../rules/helpers as rule_helpers { cable_to }
+import ../rules/helpers as rule_helpers { cable_of, cable_to }
 import ../rules/schedule { Schedule }
 import ./helpers { open_saved, rows }
 
@@ -9,7 +9,7 @@ with test_tabs
 
 // Wire N goes from AN to BN.
 fn open_grid(count: Size) -> BrowserTab {
-  tab = open_saved(cable_to(List.filled_by(count, wire => "B{wire + 1}").join(" ")))
+  tab = open_saved(cable_of(count))
   tab.click("Setup")
   tab
 }

@@ -17,10 +17,10 @@ test "a cable goes from its schedule to a certificate that has each tester, note
   add_run(tab, 2, "A1", "B1")
   tab.click("Start testing")
   tab.type("Tested by", "Ana Ruiz")
-  record(tab, "1", ohms: "7.2")
+  record(tab, found: "1", ohms: "7.2", to_wires: "850")
   tab.type("Tested by", "Cy Tran")
   tab.type("Note", "The label is faded")
-  record(tab, "2", ohms: "7.3")
+  record(tab, found: "2", ohms: "7.3", to_wires: "850")
   expect tally(tab) == "2 failed"
 
   tab.click("Setup")

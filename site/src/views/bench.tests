@@ -30,7 +30,7 @@ test "wires that all disagree with the length lead back to the limits" {
   add_run(tab, 3, "A1", "B1")
   tab.click("Start testing")
   tab.type("Tested by", "Ana Ruiz")
-  for far in ["1", "2", "3"] { record(tab, far, ohms: "12.1") }
+  for far in ["1", "2", "3"] { record(tab, found: far, ohms: "12.1") }
   expect diagnoses(tab) == ["The cable reads like 1,000 m"]
   tab.click("Check")
   expect tab.is_visible("Edit limits")

@@ -1,7 +1,7 @@
 import test_tabs { BrowserTab, css }
 import ./helpers {
-  alerts, diagnoses, record_continuity, record_insulation, story, verdicts, measure, pick, selected,
-  open_three_wires, record_good, sign, start_correction, tally,
+  alerts, diagnoses, fill, open_three_wires, pick, record, record_continuity, record_insulation,
+  selected, sign, start_correction, story, tally, verdicts,
 }
 
 with test_tabs
@@ -25,8 +25,8 @@ fn correct(tab: BrowserTab, limit: Str, value: Str) {
 test "once the requirement has changed to a higher voltage, no earlier insulation passes" {
   set_time_limit(240s)
   tab = open_three_wires()
-  record_good(tab, 1)
-  record_good(tab, 2, ohms: "14")
+  record(tab, wire: 1)
+  record(tab, wire: 2, ohms: "14")
   start_correction(tab, "Test voltage", "1000")
   tab.click("Save")
   expect tab.texts(css(".limits dd"))[4] == "100 MΩ or more at 500 V"
@@ -51,7 +51,7 @@ test "once the requirement has changed to a higher voltage, no earlier insulatio
 
   tab.click("Test")
   tab.type("Tested by", "Cy Tran")
-  for wire in 1..=3 { record_good(tab, wire) }
+  for wire in 1..=3 { record(tab, wire: wire) }
   tab.click("Certificate")
   sign(tab, "Ana Ruiz")
   expect tab.texts(css(".seal")) == ["Certified"]
@@ -66,7 +66,7 @@ test "once the requirement has changed to a higher voltage, no earlier insulatio
 test "if the readings were taken at the higher voltage, they stand, and the certificate says who said so" {
   set_time_limit(120s)
   tab = open_three_wires()
-  for wire in 1..=3 { record_good(tab, wire) }
+  for wire in 1..=3 { record(tab, wire: wire) }
   start_correction(tab, "Test voltage", "1000")
   expect not tab.is_checked(setup_was_wrong) and not tab.is_checked(requirement_changed)
   tab.click(setup_was_wrong)
@@ -86,14 +86,14 @@ test "if the readings were taken at the higher voltage, they stand, and the cert
 test "the form offers each outdated wire afresh, without readings that were typed at the old voltage" {
   set_time_limit(120s)
   tab = open_three_wires()
-  record_good(tab, 1)
-  measure(tab, 2)
+  record(tab, wire: 1)
+  fill(tab, wire: 2)
   start_correction(tab, "Test voltage", each("1000", "1,000"))
   tab.click(requirement_changed)
   tab.click("Save")
   tab.click("Test")
   expect selected(tab) == "Wire 1: Retest"
-  measure(tab, 1)
+  fill(tab, wire: 1)
   expect tab.texts(css(".verdict")) == ["These readings pass."]
   pick(tab, 2)
   expect tab.value("To ground") == ""
@@ -102,7 +102,7 @@ test "the form offers each outdated wire afresh, without readings that were type
 test "a changed requirement outdates insulation, and leaves continuity standing" {
   set_time_limit(120s)
   tab = open_three_wires()
-  record_good(tab, 1)
+  record(tab, wire: 1)
   record_continuity(tab, 2, "B2")
   record_insulation(tab, 3)
   start_correction(tab, "Test voltage", "1000")

@@ -3,8 +3,8 @@ import test_tabs { BrowserTab, css, open_tab }
 import ../rules/cable { Cable, Details }
 import ../rules/helpers as rule_helpers { by, cable_to, found_at }
 import ./helpers {
-  alerts, correct_name, open_mended_practice, open_practice, pick, record, record_insulation,
-  repair, rows, sign, tally, verdicts,
+  alerts, correct_name, open_mended_practice, open_practice, record, record_insulation, repair,
+  rows, sign, tally, verdicts,
 }
 
 with test_tabs
@@ -64,8 +64,7 @@ test "a signed cable says so when another copy has since found a fault" {
   signed = tab.address()
   expect not alerts(tab).has(out_of_date)
   phone.type("Tested by", "Cy Tran")
-  pick(phone, 2)
-  record(phone, "B2", ohms: "40")
+  record(phone, wire: 2, found: "B2", ohms: "40")
 
   open_file(tab, download(phone))
   tab.visit(signed)

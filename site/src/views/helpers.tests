@@ -17,15 +17,59 @@ pub fn selected(tab: BrowserTab) -> Text { tab.name_of(css(".lane[aria-pressed=t
 
 pub fn pick(tab: BrowserTab, wire: Int) { tab.click(css(".lane[aria-label^='Wire {wire}:']")) }
 
-pub fn fill(tab: BrowserTab, found: Str, ohms: Str = "7.5") {
-  tab.type("Comes out at", found)
+// Types readings into the test form, for this wire or else for the one that the form is on. Unless
+// they're given, they're a good result for a wire that goes from AN to BN and should read 10 Ω.
+pub fn fill(
+  tab: BrowserTab,
+  wire: Int? = none,
+  found: Str? = none,
+  ohms: Str = "10",
+  to_ground: Str = ">999",
+  to_wires: Str = ">999",
+) {
+  if wire is some(number) { pick(tab, number) }
+  tab.type("Comes out at", found else "B{wire else panic("give a wire, or where it's found")}")
   tab.type("Resistance", ohms)
-  tab.type("To ground", ">999")
-  tab.type("To other wires", "850")
+  tab.type("To ground", to_ground)
+  tab.type("To other wires", to_wires)
 }
 
-pub fn record(tab: BrowserTab, found: Str, ohms: Str = "7.5") {
-  fill(tab, found, ohms: ohms)
+pub fn record(
+  tab: BrowserTab,
+  wire: Int? = none,
+  found: Str? = none,
+  ohms: Str = "10",
+  to_ground: Str = ">999",
+  to_wires: Str = ">999",
+) {
+  fill(tab, wire: wire, found: found, ohms: ohms, to_ground: to_ground, to_wires: to_wires)
+  tab.click("Record result")
+}
+
+pub fn record_broken(tab: BrowserTab, wire: Int) {
+  fill(tab, wire: wire)
+  tab.click("Nowhere")
+  tab.click("Record result")
+}
+
+pub fn record_continuity(tab: BrowserTab, wire: Int, found: Str) {
+  tab.click("Continuity")
+  pick(tab, wire)
+  tab.type("Comes out at", found)
+  tab.type("Resistance", "10")
+  tab.click("Record result")
+}
+
+pub fn record_insulation(
+  tab: BrowserTab,
+  wire: Int,
+  to_ground: Str = ">999",
+  to_wires: Str = ">999",
+) {
+  tab.click("Insulation")
+  pick(tab, wire)
+  tab.type("To ground", to_ground)
+  tab.type("To other wires", to_wires)
   tab.click("Record result")
 }
 
@@ -86,31 +130,6 @@ pub fn open_saved(it: Cable) -> BrowserTab {
 // Its wires pass from 8.80 Ω to 11.20 Ω, with 100 MΩ at 500 V.
 pub fn open_three_wires() -> BrowserTab { open_saved(cable_to("B1 B2 B3")) }
 
-pub fn measure(
-  tab: BrowserTab,
-  wire: Int,
-  ohms: Str = "10",
-  to_ground: Str = ">999",
-  to_wires: Str = ">999",
-) {
-  pick(tab, wire)
-  tab.type("Comes out at", "B{wire}")
-  tab.type("Resistance", ohms)
-  tab.type("To ground", to_ground)
-  tab.type("To other wires", to_wires)
-}
-
-pub fn record_good(tab: BrowserTab, wire: Int, ohms: Str = "10") {
-  measure(tab, wire, ohms: ohms)
-  tab.click("Record result")
-}
-
-pub fn record_broken(tab: BrowserTab, wire: Int) {
-  measure(tab, wire)
-  tab.click("Nowhere")
-  tab.click("Record result")
-}
-
 // Fills in a correction of one of the limits, and leaves it to be saved.
 pub fn start_correction(tab: BrowserTab, limit: Str, value: Str, by: Str = "Cy Tran") {
   tab.click("Setup")
@@ -142,27 +161,6 @@ pub fn verdicts(tab: BrowserTab) -> List<Text> {
     name = tab.name_of(css(".lane[aria-label^='Wire {wire + 1}:']"))
     Text(name.cut_text(": ").1 else panic("a lane names its verdict"))
   })
-}
-
-pub fn record_continuity(tab: BrowserTab, wire: Int, found: Str) {
-  tab.click("Continuity")
-  pick(tab, wire)
-  tab.type("Comes out at", found)
-  tab.type("Resistance", "10")
-  tab.click("Record result")
-}
-
-pub fn record_insulation(
-  tab: BrowserTab,
-  wire: Int,
-  to_ground: Str = ">999",
-  to_wires: Str = ">999",
-) {
-  tab.click("Insulation")
-  pick(tab, wire)
-  tab.type("To ground", to_ground)
-  tab.type("To other wires", to_wires)
-  tab.click("Record result")
 }
 
 // Returns the certificate's summary, and the title of each entry that it tells.

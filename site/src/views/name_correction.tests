@@ -1,7 +1,7 @@
 import test_tabs { BrowserTab, css, open_tab, wait }
 import ./helpers {
-  alerts, correct_name, not_a_repairer, open_practice, open_three_wires, pick, record_broken,
-  record_continuity, record_good, record_insulation, repair_wires, repairers, rows, sign,
+  alerts, correct_name, not_a_repairer, open_practice, open_three_wires, pick, record,
+  record_broken, record_continuity, record_insulation, repair_wires, repairers, rows, sign,
   start_correction, story, tally, verdicts,
 }
 
@@ -13,7 +13,7 @@ const all_pass: List<Text> = ["Pass", "Pass", "Pass"]
 fn open_tested_by(name: Str, wires: [Int] = [1, 2, 3]) -> BrowserTab {
   tab = open_three_wires()
   tab.type("Tested by", name)
-  for wire in wires { record_good(tab, wire) }
+  for wire in wires { record(tab, wire: wire) }
   tab
 }
 
@@ -95,7 +95,7 @@ test "a repair shows its corrected name, and keeps its note" {
   tab.type("What was done", "Ben Okafro remade the joint")
   tab.click("Record repair")
   tab.click(not_a_repairer)
-  record_good(tab, 2)
+  record(tab, wire: 2)
   correct_name(tab, "Ben Okafro", "Ben Okafor")
   repair = "Repaired wire 2 Wire 2 is broken. Reopened wire 2. Ben Okafro remade the joint Ben Okafor {nine}"
   expect rows(tab, "History")[3] == repair and verdicts(tab) == all_pass
@@ -126,7 +126,7 @@ test "a correction needs a name in the log, a new spelling, who is making it and
   tab.click("History")
   expect tab.is_disabled("Correct a name") and tab.is_visible("There’s no name to correct yet.")
   tab.click("Test")
-  record_good(tab, 1)
+  record(tab, wire: 1)
   no_spelling = "Type the right spelling, with a letter or a digit in it."
   for (right, by, why, refusal) in [
     (" ", "Cy Tran", "Typo", no_spelling),
@@ -152,7 +152,7 @@ test "a correction can be corrected, and neither reaches a later entry" {
   correct_name(tab, "Ana Ruis", "Ana Ruiz")
   tab.click("Test")
   tab.type("Tested by", "Ana Riuz")
-  record_good(tab, 2)
+  record(tab, wire: 2)
   expect testers(tab) == ["Ana Ruiz", "Ana Ruiz", "Ana Riuz", "Ana Riuz"]
   expect listed(tab) == [
     "Name corrected From “Ana Riuz” to “Ana Ruis”. Typo Cy Tran {nine}",
@@ -175,7 +175,7 @@ test "the page says why a repair can't be put under the name of whoever retested
   tab = open_tested_by("Ben Okafor", wires: [])
   repair_wires(tab, [1], "Ben Okafro")
   tab.click(not_a_repairer)
-  record_good(tab, 1)
+  record(tab, wire: 1)
   correct_name(tab, "Ben Okafor", "Ben Okafro")
   expect refusals(tab) == [
     "That would show a repairer testing their own repair, or signing or correcting the limits after it. Nobody may do that, so this name can't be corrected to that one.",
@@ -200,7 +200,7 @@ test "once a repair's name is corrected, testers confirm again, and both spellin
   ] {
     tab.type("Tested by", name)
     tab.click(not_a_repairer)
-    record_good(tab, 1)
+    record(tab, wire: 1)
     expect alerts(tab)[0]
       .starts_with("Ben Okafor repaired this wire, so someone else has to test it. {why}")
     expect tally(tab) == "1 to retest, 2 not tested"
@@ -226,7 +226,7 @@ test "no name is picked in advance when there are several" {
   set_time_limit(120s)
   tab = open_tested_by("Ana Riuz", wires: [1])
   tab.type("Tested by", "Cy Tran")
-  record_good(tab, 2)
+  record(tab, wire: 2)
   tab.click("History")
   tab.click("Correct a name")
   tab.click("Record correction")
@@ -249,17 +249,17 @@ test "a repair under one of two linked spellings bars the other, before or after
   tab = open_tested_by("Ben Okafro", wires: [1])
   tab.type("Tested by", "Ana Ruiz")
   record_broken(tab, 2)
-  record_good(tab, 3)
+  record(tab, wire: 3)
   if is_repaired_first { repair_wires(tab, [2], repairer) }
   correct_name(tab, "Ben Okafro", "Ben Okafor")
   tab.click("Test")
   if not is_repaired_first { repair_wires(tab, [2], repairer) }
 
   confirm_as(tab, other)
-  record_good(tab, 2)
+  record(tab, wire: 2)
   expect refusals(tab) == [own_repair] and verdicts(tab) == ["Pass", "Retest", "Pass"]
   expect alerts(tab)[0].contains("repaired this wire, so someone else has to test it.")
-  record_good(tab, 3)
+  record(tab, wire: 3)
   expect refusals(tab).is_empty()
   start_correction(tab, "Length", "510", by: other)
   tab.click(not_a_repairer)
@@ -269,7 +269,7 @@ test "a repair under one of two linked spellings bars the other, before or after
   tab.click("Cancel")
 
   confirm_as(tab, "Ana Ruiz")
-  record_good(tab, 2)
+  record(tab, wire: 2)
   expect testers(tab) == ["Ben Okafor", "Ben Okafor", "Ana Ruiz", "Ana Ruiz", other, other]
   sign(tab, other, confirms: true)
   expect refusals(tab) == [own_repair] and tab.texts(css(".seal")) == ["Unsigned"]
@@ -290,7 +290,7 @@ test "a correction is refused if it would link a repair to its retest through a 
   set_time_limit(120s)
   tab = open_with_three_spellings()
   confirm_as(tab, "Ben Okafro")
-  record_good(tab, 2)
+  record(tab, wire: 2)
   expect verdicts(tab) == ["Pass", "Pass", "Not tested"]
   correct_name(tab, "Ben Okefor", "Ben Okafor")
   expect refusals(tab).size == 1 and refusals(tab)[0].starts_with("That would show a repairer")
@@ -304,6 +304,6 @@ test "if that correction comes first, it's the retest that's refused" {
   correct_name(tab, "Ben Okefor", "Ben Okafor")
   expect authors(tab, "History") == ["Ben Okafor", "Cy Tran", "Ben Okafor", "Cy Tran"]
   confirm_as(tab, "Ben Okafro")
-  record_good(tab, 2)
+  record(tab, wire: 2)
   expect refusals(tab) == [own_repair] and verdicts(tab) == ["Pass", "Retest", "Not tested"]
 }

@@ -1,8 +1,8 @@
 // Continuity and insulation, tested in separate passes.
 import test_tabs { BrowserTab, css, open_tab, wait }
 import ./helpers {
-  alerts, diagnoses, measure, not_a_repairer, open_practice, open_three_wires, pick,
-  record_continuity, record_good, record_insulation, repair, repair_wires, rows, selected, sign,
+  alerts, diagnoses, fill, not_a_repairer, open_practice, open_three_wires, pick, record,
+  record_continuity, record_insulation, repair, repair_wires, rows, selected, sign,
   start_correction, story, tally, verdicts,
 }
 import ../rules/cable
@@ -107,7 +107,7 @@ test "continuity alone finds a swap, whose repair reopens both parts" {
 test "insulation doesn't end a hold" {
   set_time_limit(120s)
   tab = open_three_wires()
-  record_good(tab, 1)
+  record(tab, wire: 1)
   record_continuity(tab, 2, "B1")
   expect verdicts(tab) == ["On hold", "Fail", "Not tested"]
   record_insulation(tab, 2)
@@ -159,12 +159,12 @@ test "a repair reopens a held wire that has only its continuity" {
 test "readings that were typed for the other part are neither judged nor recorded" {
   set_time_limit(120s)
   tab = open_three_wires()
-  for wire in 1..=3 { record_good(tab, wire) }
+  for wire in 1..=3 { record(tab, wire: wire) }
   tab.click("Certificate")
   sign(tab, "Ana Ruiz")
   tab.click("Test")
   tab.type("Tested by", "Cy Tran")
-  measure(tab, 1, ohms: "11.21", to_ground: "20")
+  fill(tab, wire: 1, ohms: "11.21", to_ground: "20")
   expect tab.texts(css(".verdict")) == ["These readings fail: resistance high, leaks to ground."]
   tab.click("Continuity")
   expect tab.texts(css(".verdict")) == ["These readings fail: resistance high."]
@@ -196,7 +196,7 @@ test "the form moves on past wires that aren't due a chosen part" {
   tab.reload()
   expect selected(tab) == "Wire 3: Not tested"
   tab.click("Both")
-  record_good(tab, 3)
+  record(tab, wire: 3)
   expect selected(tab) == "Wire 1: Part tested" and tab.is_focused("Comes out at")
 
   tab.click("Continuity")
@@ -246,7 +246,7 @@ test "two tabs that are open on one wire can each record a part of it" {
   set_time_limit(120s)
   tab = open_three_wires()
   other = open_tab(tab.address())
-  measure(other, 1)
+  fill(other, wire: 1)
   record_continuity(tab, 1, "B1")
   record_insulation(other, 1)
   expect tally(tab) == "1 passed, 2 not tested" and tally(other) == tally(tab)

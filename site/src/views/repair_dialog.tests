@@ -18,7 +18,7 @@ test "a repair reopens its wires, and only someone else can retest them" {
   [warning] = alerts(tab) else panic("there's one warning")
   expect warning.starts_with("ruiz, ana repaired this wire, so someone else has to test it.")
 
-  record(tab, "B7")
+  record(tab, found: "B7", ohms: "7.5")
   expect alerts(tab).has("Whoever made a repair can't verify it. Hand over to someone else.")
   tab.click("Test the rest for me")
   expect tally(tab) == "2 passed, 8 failed, 1 to retest, 3 not tested"
@@ -59,8 +59,7 @@ test "a repair needs a name, and one that's canceled changes nothing" {
 
 test "readings that were typed before a repair aren't offered after it" {
   tab = open_practice()
-  pick(tab, 7)
-  fill(tab, "B7")
+  fill(tab, wire: 7, found: "B7", ohms: "7.5")
   repair(tab, "Wire 7 is broken")
   expect selected(tab) == "Wire 7: Retest" and tab.value("Resistance") == ""
 }
@@ -71,9 +70,8 @@ test "two tabs work on the same cable, and each is bound by the other's repairs"
   other = open_tab(tab.address())
   pick(other, 7)
   repair(tab, "Wire 7 is broken", by: "Ana Ruiz")
-  record(other, "B7")
-  pick(other, 13)
-  record(other, "D1")
+  record(other, found: "B7", ohms: "7.5")
+  record(other, wire: 13, found: "D1", ohms: "7.5")
   expect tally(tab) == "3 passed, 8 failed, 1 to retest, 2 not tested"
   expect tally(other) == tally(tab)
 }

@@ -2,8 +2,8 @@ import json
 import test_tabs { BrowserTab, css }
 import ../rules/helpers as rule_helpers { mended_by }
 import ./helpers {
-  alerts, measure, not_a_repairer, open_practice, open_saved, open_three_wires, pick, record_broken,
-  record_good, repair, repair_wires, repairers, sign, start_correction, tally,
+  alerts, fill, not_a_repairer, open_practice, open_saved, open_three_wires, pick, record,
+  record_broken, repair, repair_wires, repairers, sign, start_correction, tally,
 }
 
 with test_tabs
@@ -18,19 +18,19 @@ test "a repair is only verified or signed for by someone who has confirmed not m
   tab.type("Tested by", "Ben Okafor")
   pick(tab, 3)
   expect repairers(tab).is_empty() and not tab.is_visible(not_a_repairer)
-  record_good(tab, 3)
-  record_good(tab, 1)
+  record(tab, wire: 3)
+  record(tab, wire: 1)
   expect tally(tab) == "1 passed, 2 to retest"
   expect repairers(tab) == ["Ben and Cy"] and alerts(tab) == [unconfirmed]
   expect tab.value("Comes out at") == "B1" and tab.value("Resistance") == "10"
 
   tab.type("Tested by", "Ana Ruiz")
   tab.click(not_a_repairer)
-  for wire in [1, 2] { record_good(tab, wire) }
+  for wire in [1, 2] { record(tab, wire: wire) }
   expect tally(tab) == "3 passed"
 
   repair_wires(tab, [2], "Robert Hale")
-  record_good(tab, 2)
+  record(tab, wire: 2)
   expect repairers(tab) == ["Ben and Cy", "Robert Hale"] and alerts(tab) == [unconfirmed]
   tab.click(not_a_repairer)
   tab.click("Record result")
@@ -54,7 +54,7 @@ test "someone whose name is too like the repairer's is refused, and isn't called
     "Dan Smith repaired this wire, so someone else has to test it. Two people with such close names are only told apart if each has something of their own, such as a badge number, so the repair has to have been recorded with one too.",
   ]
 
-  record_good(tab, 1)
+  record(tab, wire: 1)
   tab.click(not_a_repairer)
   tab.click("Record result")
   expect alerts(tab).has("Whoever made a repair can't verify it. Hand over to someone else.")
@@ -69,7 +69,7 @@ table Form   | name_field: Str | button: Str {
 
 fn fill_in(tab: BrowserTab, form: Form, name: Str) {
   match form {
-    :result => measure(tab, 1)
+    :result => fill(tab, wire: 1)
     :signature => tab.click("Certificate")
     :correction => start_correction(tab, "Length", "510")
   }
@@ -101,7 +101,7 @@ test "each form waits for a confirmation that's under the name in it, and covers
       // This comes from another tab.
       names.push("Dee Wu")
       tab.store_file("cables/saved", json.encode(mended_by(names)).bytes)
-      if form == :result { measure(tab, 1) }
+      if form == :result { fill(tab, wire: 1) }
     }
   }
 

@@ -50,7 +50,7 @@ test "two wires on a terminal stop the testing until the schedule says it's shar
   tab.click("Share far terminal B1")
   tab.click("Start testing")
   tab.type("Tested by", "Ana Ruiz")
-  for far in ["1", "2", "1"] { record(tab, far, ohms: "6") }
+  for far in ["1", "2", "1"] { record(tab, found: far, ohms: "6") }
   expect tally(tab) == "3 passed"
 
   tab.click("Setup")
@@ -105,7 +105,7 @@ test "each quoted row stays until it's dismissed or there's a result, even over 
 
   tab.click("Start testing")
   tab.type("Tested by", "Ana Ruiz")
-  record(tab, "1", ohms: "6")
+  record(tab, found: "1", ohms: "6")
   tab.click("Setup")
   expect left_out(tab).is_empty()
 }

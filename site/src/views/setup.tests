@@ -1,7 +1,7 @@
 import test_tabs { css, open_tab }
 import ./helpers {
-  alerts, not_a_repairer, repairers, open_new_cable, open_practice, open_three_wires, record_broken,
-  record_good, repair, start_correction, tally,
+  alerts, not_a_repairer, open_new_cable, open_practice, open_three_wires, record, record_broken,
+  repair, repairers, start_correction, tally,
 }
 
 with test_tabs
@@ -50,7 +50,7 @@ test "a repairer can't pass her failed retest by widening the tolerance, but som
   record_broken(tab, 1)
   repair(tab, "Wire 1 is broken", by: "Dee Wu")
   tab.click(not_a_repairer)
-  record_good(tab, 1, ohms: "14")
+  record(tab, wire: 1, ohms: "14")
   logged = tab.stored_file("cables/saved")
 
   start_correction(tab, "Resistance tolerance", "50", by: "D. Wu")

@@ -1,7 +1,7 @@
 import test_tabs { css }
 import ./helpers {
-  alerts, open_mended_practice, open_practice, pick, record, record_continuity, record_insulation,
-  repair, rows, sign,
+  alerts, open_mended_practice, open_practice, record, record_continuity, record_insulation, repair,
+  rows, sign,
 }
 
 with test_tabs
@@ -45,8 +45,7 @@ test "the signed certificate keeps the faults and the retests, and a later resul
     == ["Wire 7 failed: no continuity", "Repaired wire 7", "Wire 7 passed a retest"]
 
   tab.click("Test")
-  pick(tab, 2)
-  record(tab, "B2")
+  record(tab, wire: 2, found: "B2", ohms: "7.5")
   tab.click("Certificate")
   expect tab.texts(css(".seal")) == ["Unsigned"] and tab.count(css(".signature")) == 0
   expect tab.is_visible("Signed, and later reopened")

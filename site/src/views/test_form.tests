@@ -1,7 +1,7 @@
 import test_tabs { css }
 import ./helpers {
-  alerts, diagnoses, fill, measure, open_practice, open_three_wires, pick, record, record_good,
-  selected, start_correction, tally,
+  alerts, diagnoses, fill, open_practice, open_three_wires, pick, record, selected,
+  start_correction, tally,
 }
 
 with test_tabs
@@ -24,8 +24,7 @@ test "testing the other wire turns a misplaced one into a swap, and moves on to 
 test "the verdict follows the band for the cable's length" {
   tab = open_practice()
   expect tab.texts(css(".gauge")) == ["6.56 to 8.45 Ω"]
-  pick(tab, 13)
-  fill(tab, "1", ohms: "8.45")
+  fill(tab, wire: 13, found: "1", ohms: "8.45")
   expect tab.texts(css(".verdict")) == ["These readings pass."]
   expect (tab.attribute(css(".needle"), "style") else "").contains("75%")
   tab.type("Resistance", "8.46")
@@ -35,7 +34,7 @@ test "the verdict follows the band for the cable's length" {
 
 test "a good wire is put on hold while another is on its terminal" {
   tab = open_practice()
-  fill(tab, "B3")
+  fill(tab, found: "B3", ohms: "7.5")
   expect tab.is_visible("These readings pass, but another wire is on this terminal too.")
   tab.click("Record result")
   expect tally(tab) == "2 passed, 1 on hold, 9 failed, 2 not tested"
@@ -44,7 +43,7 @@ test "a good wire is put on hold while another is on its terminal" {
 
 test "a broken wire needs no resistance" {
   tab = open_practice()
-  fill(tab, "3", ohms: "oops")
+  fill(tab, found: "3", ohms: "oops")
   tab.click("Nowhere")
   expect tab.is_disabled("Resistance")
   tab.click("Record result")
@@ -58,7 +57,7 @@ test "a form that's half filled records nothing, and goes to what's missing" {
   tab.click("Record result")
   expect alerts(tab) == [sheet.Field.to_ground.hint] and tab.is_focused("To ground")
 
-  fill(tab, "B3")
+  fill(tab, found: "B3", ohms: "7.5")
   tab.type("Tested by", " ")
   tab.click("Record result")
   expect alerts(tab) == ["Say who is testing."]
@@ -67,7 +66,7 @@ test "a form that's half filled records nothing, and goes to what's missing" {
 
 test "each wire keeps its own unrecorded readings" {
   tab = open_practice()
-  fill(tab, "B3")
+  fill(tab, found: "B3", ohms: "7.5")
   pick(tab, 13)
   expect tab.value("Resistance") == ""
   tab.type("Wire", "Wire 3 · Signal 4 green")
@@ -76,16 +75,14 @@ test "each wire keeps its own unrecorded readings" {
 
 test "a double click records one result, and not the same for the next wire" {
   tab = open_practice()
-  pick(tab, 13)
-  fill(tab, "D1")
+  fill(tab, wire: 13, found: "D1", ohms: "7.5")
   tab.double_click("Record result")
   expect tally(tab) == "3 passed, 9 failed, 2 not tested"
 }
 
 test "a failed wire only passes without a repair if a note says why" {
   tab = open_practice()
-  pick(tab, 8)
-  record(tab, "B8")
+  record(tab, wire: 8, found: "B8", ohms: "7.5")
   expect alerts(tab) == ["Add a note that says why."]
   tab.type("Note", "The clip was loose")
   tab.press("enter")
@@ -94,10 +91,9 @@ test "a failed wire only passes without a repair if a note says why" {
 
 test "the form goes on down the cable before it returns to a wire that was skipped" {
   tab = open_practice()
-  pick(tab, 13)
-  record(tab, "D1")
+  record(tab, wire: 13, found: "D1", ohms: "7.5")
   expect selected(tab) == "Wire 14: Not tested"
-  record(tab, "D1")
+  record(tab, found: "D1", ohms: "7.5")
   expect selected(tab) == "Wire 3: Not tested"
 }
 
@@ -108,17 +104,15 @@ test "a meter's short range is refused, or explained as that, and only a real le
   set_time_limit(120s)
   tab = open_three_wires()
   for (to_ground, to_wires) in [(">20", ">999"), (">999", ">99.99")] {
-    measure(tab, 1, to_ground: to_ground, to_wires: to_wires)
+    fill(tab, wire: 1, to_ground: to_ground, to_wires: to_wires)
     expect tab.texts(css(".verdict")) == [needs_higher_range]
     tab.click("Record result")
     expect tally(tab) == "3 not tested" and alerts(tab) == [needs_higher_range]
   }
 
-  measure(tab, 1, to_ground: ">100", to_wires: ">100")
-  tab.click("Record result")
-  measure(tab, 2, to_ground: "20")
-  tab.click("Record result")
-  record_good(tab, 3)
+  record(tab, wire: 1, to_ground: ">100", to_wires: ">100")
+  record(tab, wire: 2, to_ground: "20")
+  record(tab, wire: 3)
   expect tally(tab) == "2 passed, 1 failed" and diagnoses(tab) == ["Wire 2 leaks to ground"]
 
   start_correction(tab, "Least insulation", "2000")

@@ -2,8 +2,9 @@ import json
 import test_tabs { css, open_tab }
 import ./rules/helpers { by, cable_of, found_at, retest }
 import ./views/helpers as page_helpers {
-  add_run, diagnoses, open_new_cable, open_practice, record, rows, sign, tally,
+  diagnoses, open_new_cable, open_practice, record, rows, sign, tally,
 }
+import ./views/schedule_helpers { add_run }
 
 with test_tabs
 

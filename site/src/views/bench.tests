@@ -1,5 +1,6 @@
 import test_tabs { css }
-import ./helpers { add_run, diagnoses, open_new_cable, open_practice, record, tally }
+import ./helpers { diagnoses, open_new_cable, open_practice, record, tally }
+import ./schedule_helpers { add_run }
 
 with test_tabs
 

@@ -1,5 +1,6 @@
 import test_tabs { BrowserTab, css, open_tab }
-import ./helpers { add_run, open_new_cable }
+import ./helpers { open_new_cable }
+import ./schedule_helpers { add_run }
 
 with test_tabs
 

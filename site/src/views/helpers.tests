@@ -95,13 +95,6 @@ pub fn rows(tab: BrowserTab, table: Str) -> List<Text> {
   tab.texts(css("[aria-label='{table}'] tbody tr:has(td + td)"))
 }
 
-pub fn add_run(tab: BrowserTab, count: Int, near: Str, far: Str) {
-  tab.type("How many", "{count}")
-  tab.type("First near", near)
-  tab.type("First far", far)
-  tab.click("Add wires")
-}
-
 // Takes the practice cable through its repairs, up to where it can be signed.
 pub fn open_mended_practice() -> BrowserTab {
   tab = open_practice()

@@ -7,6 +7,7 @@ import ./helpers {
   alerts, diagnoses, fill, not_a_repairer, open_new_cable, open_practice, open_saved, pick, record,
   repair, selected, tally, verdicts,
 }
+import ./schedule_helpers { paste_in_dialog }
 
 with test_tabs
 
@@ -117,9 +118,7 @@ test "whichever label is typed, and however the field is left, no other repair i
   set_time_limit(240s)
   key = each("enter", "tab")
   tab = open_new_cable()
-  tab.click("Paste from a spreadsheet")
-  tab.type("Rows", "12,A1,B1,Track 3\n2,A2,B2,Lamp 1\n3,A3,B3\n1,A4,B4\nr,A5,B5")
-  tab.click("Add these wires")
+  paste_in_dialog(tab, "12,A1,B1,Track 3\n2,A2,B2,Lamp 1\n3,A3,B3\n1,A4,B4\nr,A5,B5")
   for label in ["2", "3", "1", "R"] {
     tab.click("Test")
     tab.click("Other repair")

@@ -1,17 +1,8 @@
 import test_tabs { BrowserTab, css, wait }
-import ./helpers { add_run, alerts, open_new_cable, record, tally }
+import ./helpers { alerts, open_new_cable, record, tally }
+import ./schedule_helpers { add_run, paste_in_dialog, tick, type_in_cell, wires }
 
 with test_tabs
-
-fn cells(tab: BrowserTab) -> Text {
-  tab.texts(css("tbody td")).filter(text => not text.is_empty()).join(" ")
-}
-
-fn retype(tab: BrowserTab, cell: Str, text: Str) {
-  tab.double_click(css("tbody td", text: cell))
-  tab.type(css("tbody td input:not([type=checkbox])"), text)
-  tab.press("enter")
-}
 
 test "runs of wires are added, edited and removed" {
   set_time_limit(120s)
@@ -19,14 +10,16 @@ test "runs of wires are added, edited and removed" {
   expect tab.is_disabled("Start testing")
   add_run(tab, 2, "a1", "tb2/7")
   tab.click("Add wires")
-  expect cells(tab) == "1 A1 TB2-7 2 A2 TB2-8 3 A3 TB2-9"
+  expect wires(tab) == ["1 A1 TB2-7", "2 A2 TB2-8", "3 A3 TB2-9"]
 
-  retype(tab, "TB2-9", "12")
-  retype(tab, "A3", "nonsense")
+  type_in_cell(tab, 3, :far, "12")
+  tab.press("enter")
+  type_in_cell(tab, 3, :near, "nonsense")
+  tab.press("enter")
   tab.press("escape")
-  tab.click(css("tbody tr[aria-rowindex='3'] input[type=checkbox]"))
+  tick(tab, 2)
   tab.click("Remove 1 wire")
-  expect cells(tab) == "1 A1 TB2-7 3 A3 TB2-12"
+  expect wires(tab) == ["1 A1 TB2-7", "3 A3 TB2-12"]
 }
 
 test "a run that makes no sense is refused" {
@@ -61,21 +54,13 @@ test "two wires on a terminal stop the testing until the schedule says it's shar
 test "a pasted schedule is added whole, or not at all" {
   set_time_limit(120s)
   tab = open_new_cable()
-  tab.click("Paste from a spreadsheet")
-  tab.type("Rows", "1a,A1,B1,Red\n1a,A2,oops")
-  tab.click("Add these wires")
+  paste_in_dialog(tab, "1a,A1,B1,Red\n1a,A2,oops")
   expect alerts(tab) == ["Line 2 needs a wire, a near terminal and a far terminal."]
 
   tab.type("Rows", "1a,A1,B1,Red\n1a,A2,B2")
   tab.click("Add these wires")
-  expect cells(tab) == "1a A1 B1 Red 1a A2 B2"
+  expect wires(tab) == ["1a A1 B1 Red", "1a A2 B2"]
   expect alerts(tab) == ["More than one wire is called 1a."] and tab.is_disabled("Start testing")
-}
-
-fn paste(tab: BrowserTab, rows: Str) {
-  tab.click("Paste from a spreadsheet")
-  tab.type("Rows", rows)
-  tab.click("Add these wires")
 }
 
 fn left_out(tab: BrowserTab) -> List<Text> { tab.texts(css(".left-out q")) }
@@ -84,16 +69,16 @@ test "a row that's left out as a heading is quoted, and still is a minute later"
   set_time_limit(120s)
   (first, quoted) = each(("Earth, E, E\n", "Earth, E, E"), ("", ""))
   tab = open_new_cable()
-  paste(tab, "{first}1, A1, B1\n2, A2, B2")
+  paste_in_dialog(tab, "{first}1, A1, B1\n2, A2, B2")
   wait(1m)
-  expect cells(tab) == "1 A1 B1 2 A2 B2" and left_out(tab).join("\n") == quoted
+  expect wires(tab) == ["1 A1 B1", "2 A2 B2"] and left_out(tab).join("\n") == quoted
 }
 
 test "each quoted row stays until it's dismissed or there's a result, even over a reload" {
   set_time_limit(120s)
   tab = open_new_cable()
   for rows in ["Earth, E, E\n1, A1, B1", "Screen\tS\tS\n2\tA2\tB2", "3, A3, B3"] {
-    paste(tab, rows)
+    paste_in_dialog(tab, rows)
   }
 
   tab.click("History")
@@ -112,6 +97,6 @@ test "each quoted row stays until it's dismissed or there's a result, even over 
 
 test "a paste that's only a heading is refused, and quoted" {
   tab = open_new_cable()
-  paste(tab, "Earth, E, E")
+  paste_in_dialog(tab, "Earth, E, E")
   expect alerts(tab) == ["There are no wires in that. “Earth, E, E” was taken for a heading."]
 }

@@ -3,7 +3,8 @@ import json
 import test_tabs { BrowserTab, css, open_tab }
 import ../rules/helpers as rule_helpers { cable_of, cable_to }
 import ../rules/schedule { Schedule }
-import ./helpers { open_saved, rows }
+import ./helpers { open_saved }
+import ./schedule_helpers { Column, cell, editor, paste_in_grid, tick, ticked, type_in_cell, wires }
 
 with test_tabs
 
@@ -14,30 +15,9 @@ fn open_grid(count: Size) -> BrowserTab {
   tab
 }
 
-fn wires(tab: BrowserTab) -> List<Text> { rows(tab, "Wiring schedule") }
-
 fn as_first_set_up(count: Size) -> List<Text> {
   List.filled_by(count, wire => "{wire + 1} A{wire + 1} B{wire + 1}")
 }
-
-table Column | place: Int {
-  label      | 2
-  near       | 3
-  far        | 4
-  circuit    | 5
-}
-
-// Lines count from 1.
-fn cell(line: Int, column: Column) -> Text {
-  css("tbody tr[aria-rowindex='{line + 1}'] td:nth-child({column.place})")
-}
-
-fn paste(tab: BrowserTab, column: Column, text: Str) {
-  tab.click(cell(1, column))
-  tab.paste(css("[role=grid]"), text)
-}
-
-const editor = css("tbody td input:not([type=checkbox])")
 
 const joined_lines = "Nothing was pasted, since quotes would join two of its lines. Write out any ditto marks, and keep each cell to one line."
 
@@ -45,22 +25,22 @@ test "rows with ditto marks are refused, whether or not they'd fit" {
   set_time_limit(120s)
   lines = ["1\tA1\tC1\tLamp", "2\tA2\tC2\t\"", "3\tA3\tC3\t\"", "4\tA4\tC4\tBell"]
   tab = open_grid(3)
-  paste(tab, :label, lines[..each(4, 3)].join("\n"))
+  paste_in_grid(tab, :label, lines[..each(4, 3)].join("\n"))
   expect wires(tab) == as_first_set_up(3)
   expect tab.is_visible(joined_lines)
 
-  paste(tab, :label, lines[..3].join("\n").replace("\"", "Lamp"))
+  paste_in_grid(tab, :label, lines[..3].join("\n").replace("\"", "Lamp"))
   expect wires(tab) == ["1 A1 C1 Lamp", "2 A2 C2 Lamp", "3 A3 C3 Lamp"]
 }
 
 test "circuits with ditto marks or a cell of two lines are refused, and inch marks are kept" {
   set_time_limit(120s)
   tab = open_grid(4)
-  paste(tab, :circuit, each("Lamp\n\"\n\"\nBell", "Lamp\r\n\"Red\nlamp\"\r\nBell\r\n"))
+  paste_in_grid(tab, :circuit, each("Lamp\n\"\n\"\nBell", "Lamp\r\n\"Red\nlamp\"\r\nBell\r\n"))
   expect wires(tab) == as_first_set_up(4)
   expect tab.is_visible(joined_lines)
 
-  paste(tab, :circuit, "Lamp\n8\" lens\n12\" lens\nBell")
+  paste_in_grid(tab, :circuit, "Lamp\n8\" lens\n12\" lens\nBell")
   expect wires(tab) == ["1 A1 B1 Lamp", "2 A2 B2 8\" lens", "3 A3 B3 12\" lens", "4 A4 B4 Bell"]
 }
 
@@ -85,7 +65,7 @@ fn try_pasting(tab: BrowserTab, circuits: [Circuit], column: Column, line_end: S
   before = wires(tab)
   typed = List.filled_by(3, wire => circuits[wire].typed(wire + 1))
   whole = List.filled_by(3, wire => "{wire + 1}\tA{wire + 1}\tB{wire + 1}\t{typed[wire]}")
-  paste(tab, column, (if column == :label { whole } else { typed }).join(line_end))
+  paste_in_grid(tab, column, (if column == :label { whole } else { typed }).join(line_end))
   if tab.is_visible(joined_lines) {
     expect wires(tab) == before
     expect circuits[..2].any(circuit => circuit is :opens | :ditto)
@@ -114,25 +94,12 @@ test "a paste into a cell that's being edited is only typing" {
   expect wires(tab) == ["1 A1 B1 \"Red lamp\"", "2 A2 B2", "3 A3 B3"]
 }
 
-fn tick(tab: BrowserTab, line: Int) {
-  tab.click(css("tbody tr[aria-rowindex='{line + 1}'] input[type=checkbox]"))
-}
-
-fn ticked(tab: BrowserTab) -> List<Text> {
-  tab.texts(css("tbody tr:has(input:checked) td:nth-child({Column.label.place})"))
-}
-
-fn start_editing(tab: BrowserTab, line: Int, text: Str) {
-  tab.double_click(cell(line, :far))
-  tab.type(editor, text)
-}
-
 test "removing a wire drops an unfinished edit, whether it's that wire's or another's" {
   set_time_limit(120s)
   removed = each(2, 1)
   tab = open_grid(4)
   tick(tab, removed)
-  start_editing(tab, 2, "C")
+  type_in_cell(tab, 2, :far, "C")
   tab.click("Remove 1 wire")
   expect tab.count(editor) == 0 and ticked(tab).is_empty()
   expect wires(tab) == as_first_set_up(4).filter(wire => not wire.starts_with("{removed}"))
@@ -155,7 +122,7 @@ test "a tick outlasts an edit of its wire, and wires that are added" {
   tab = open_grid(3)
   tick(tab, 2)
   tab.click("Add wires")
-  start_editing(tab, 2, "C9")
+  type_in_cell(tab, 2, :far, "C9")
   tab.click("Remove 1 wire")
   expect wires(tab) == ["1 A1 B1", "3 A3 B3", "4 A4 B4"]
 }
@@ -174,7 +141,7 @@ test "however the wires change meanwhile, an edit or a tick reaches no wire but 
   left: List<Int> = each([1, 2, 3, 4], [2, 3, 4], [1, 3, 4], [1, 2, 3], [2, 3, 4, 5], [2, 1, 4, 3])
   tab = open_grid(4)
   tick(tab, removed)
-  start_editing(tab, edited, text)
+  type_in_cell(tab, edited, :far, text)
   leave_only(tab, left)
   if tab.is_visible("Remove 1 wire") { tab.click("Remove 1 wire") }
   if tab.count(editor) > 0 {

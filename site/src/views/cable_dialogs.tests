@@ -1,7 +1,7 @@
 import test_tabs { BrowserTab, css }
 import ./helpers {
   alerts, diagnoses, fill, open_three_wires, pick, record, record_continuity, record_insulation,
-  selected, sign, start_correction, story, tally, verdicts,
+  selected, sign, start_correcting_limit, story, tally, verdicts,
 }
 
 with test_tabs
@@ -17,7 +17,7 @@ fn results(tab: BrowserTab) -> List<Text> {
 }
 
 fn correct(tab: BrowserTab, limit: Str, value: Str) {
-  start_correction(tab, limit, value)
+  start_correcting_limit(tab, limit, value)
   expect not tab.is_visible(requirement_changed)
   tab.click("Save")
 }
@@ -27,7 +27,7 @@ test "once the requirement has changed to a higher voltage, no earlier insulatio
   tab = open_three_wires()
   record(tab, wire: 1)
   record(tab, wire: 2, ohms: "14")
-  start_correction(tab, "Test voltage", "1000")
+  start_correcting_limit(tab, "Test voltage", "1000")
   tab.click("Save")
   expect tab.texts(css(".limits dd"))[4] == "100 MΩ or more at 500 V"
   expect alerts(tab).has("Choose why the test voltage is going up.")
@@ -67,7 +67,7 @@ test "if the readings were taken at the higher voltage, they stand, and the cert
   set_time_limit(120s)
   tab = open_three_wires()
   for wire in 1..=3 { record(tab, wire: wire) }
-  start_correction(tab, "Test voltage", "1000")
+  start_correcting_limit(tab, "Test voltage", "1000")
   expect not tab.is_checked(setup_was_wrong) and not tab.is_checked(requirement_changed)
   tab.click(setup_was_wrong)
   tab.click("Save")
@@ -88,7 +88,7 @@ test "the form offers each outdated wire afresh, without readings that were type
   tab = open_three_wires()
   record(tab, wire: 1)
   fill(tab, wire: 2)
-  start_correction(tab, "Test voltage", each("1000", "1,000"))
+  start_correcting_limit(tab, "Test voltage", each("1000", "1,000"))
   tab.click(requirement_changed)
   tab.click("Save")
   tab.click("Test")
@@ -105,7 +105,7 @@ test "a changed requirement outdates insulation, and leaves continuity standing"
   record(tab, wire: 1)
   record_continuity(tab, 2, "B2")
   record_insulation(tab, 3)
-  start_correction(tab, "Test voltage", "1000")
+  start_correcting_limit(tab, "Test voltage", "1000")
   tab.click(requirement_changed)
   tab.click("Save")
   tab.click("Test")

@@ -75,6 +75,12 @@ pub fn record_insulation(
 
 pub fn alerts(tab: BrowserTab) -> List<Text> { tab.texts(css("p.alert")) }
 
+pub fn refusals(tab: BrowserTab) -> List<Text> { tab.texts(css("p.alert.danger")) }
+
+pub const own_repair = "Whoever made a repair can't verify it. Hand over to someone else."
+pub const own_limits = "Whoever made a repair can't correct the limits. Hand over to someone else."
+pub const needs_note = "Add a note that says why."
+
 pub fn repair(tab: BrowserTab, title: Str, by: Str = "Ben Okafor") {
   tab.click("Repair: {title}")
   tab.type("Repaired by", by)
@@ -124,7 +130,7 @@ pub fn open_saved(it: Cable) -> BrowserTab {
 pub fn open_three_wires() -> BrowserTab { open_saved(cable_to("B1 B2 B3")) }
 
 // Fills in a correction of one of the limits, and leaves it to be saved.
-pub fn start_correction(tab: BrowserTab, limit: Str, value: Str, by: Str = "Cy Tran") {
+pub fn start_correcting_limit(tab: BrowserTab, limit: Str, value: Str, by: Str = "Cy Tran") {
   tab.click("Setup")
   tab.click("Edit limits")
   tab.type(limit, value)
@@ -136,14 +142,15 @@ pub const not_a_repairer = "I’m not anyone named here"
 
 pub fn repairers(tab: BrowserTab) -> List<Text> { tab.texts(css(".repairers q")) }
 
+pub fn enter_wire(tab: BrowserTab, typed: Str) {
+  tab.type("Wires worked on", typed)
+  tab.press("enter")
+}
+
 pub fn repair_wires(tab: BrowserTab, wires: [Int], by: Str) {
   tab.click("Other repair")
   tab.type("Repaired by", by)
-  for wire in wires {
-    tab.type("Wires worked on", "{wire}")
-    tab.press("enter")
-  }
-
+  for wire in wires { enter_wire(tab, "{wire}") }
   tab.type("What was done", "Remade the joint")
   tab.click("Record repair")
 }

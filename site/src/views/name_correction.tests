@@ -1,8 +1,8 @@
 import test_tabs { BrowserTab, css, open_tab, wait }
 import ./helpers {
-  alerts, correct_name, not_a_repairer, open_practice, open_three_wires, pick, record,
-  record_broken, record_continuity, record_insulation, repair_wires, repairers, rows, sign,
-  start_correction, story, tally, verdicts,
+  alerts, correct_name, not_a_repairer, open_practice, open_three_wires, own_limits, own_repair,
+  pick, record, record_broken, record_continuity, record_insulation, refusals, repair_wires,
+  repairers, rows, sign, start_correcting_limit, story, tally, verdicts,
 }
 
 with test_tabs
@@ -41,8 +41,6 @@ fn listed(tab: BrowserTab) -> List<Text> {
   tab.click("Certificate")
   rows(tab, "Faults, repairs and retests")
 }
-
-fn refusals(tab: BrowserTab) -> List<Text> { tab.texts(css("p.alert.danger")) }
 
 test "one correction puts a tester's name right on every result, and is all that's listed" {
   set_time_limit(120s)
@@ -233,8 +231,6 @@ test "no name is picked in advance when there are several" {
   expect refusals(tab) == ["Choose the name to correct."]
 }
 
-const own_repair = "Whoever made a repair can't verify it. Hand over to someone else."
-
 fn confirm_as(tab: BrowserTab, name: Str) {
   tab.click("Test")
   pick(tab, 2)
@@ -261,11 +257,10 @@ test "a repair under one of two linked spellings bars the other, before or after
   expect alerts(tab)[0].contains("repaired this wire, so someone else has to test it.")
   record(tab, wire: 3)
   expect refusals(tab).is_empty()
-  start_correction(tab, "Length", "510", by: other)
+  start_correcting_limit(tab, "Length", "510", by: other)
   tab.click(not_a_repairer)
   tab.click("Save")
-  expect refusals(tab)
-    == ["Whoever made a repair can't correct the limits. Hand over to someone else."]
+  expect refusals(tab) == [own_limits]
   tab.click("Cancel")
 
   confirm_as(tab, "Ana Ruiz")

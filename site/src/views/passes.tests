@@ -1,9 +1,9 @@
 // Continuity and insulation, tested in separate passes.
 import test_tabs { BrowserTab, css, open_tab, wait }
 import ./helpers {
-  alerts, diagnoses, fill, not_a_repairer, open_practice, open_three_wires, pick, record,
-  record_continuity, record_insulation, repair, repair_wires, rows, selected, sign,
-  start_correction, story, tally, verdicts,
+  alerts, diagnoses, fill, needs_note, not_a_repairer, open_practice, open_three_wires, own_repair,
+  pick, record, record_continuity, record_insulation, repair, repair_wires, rows, selected, sign,
+  start_correcting_limit, story, tally, verdicts,
 }
 import ../rules/cable
 import ../rules/sheet
@@ -12,7 +12,6 @@ with test_tabs
 
 const ana = "Ana Ruiz, Mar 1, 2027, 9:00 AM"
 const off_scale = ">999 MΩ to ground, >999 MΩ to other wires"
-const needs_note = "Add a note that says why."
 
 fn chosen(tab: BrowserTab) -> List<Text> { tab.texts(css(".segmented [aria-pressed=true]")) }
 
@@ -77,7 +76,6 @@ test "continuity alone finds a swap, whose repair reopens both parts" {
   repair(tab, "Wires 1 and 2 are swapped")
   expect verdicts(tab) == ["Retest", "Retest", "Part tested"]
 
-  own_repair = "Whoever made a repair can't verify it. Hand over to someone else."
   tab.type("Tested by", "Ben Okafor")
   tab.click(not_a_repairer)
   record_continuity(tab, 1, "B1")
@@ -182,7 +180,7 @@ test "readings that were typed for the other part are neither judged nor recorde
   expect rows(tab, "Results")[0]
     == "1 A1 → B1 at B1, 11.21 Ω Cy Tran, Mar 1, 2027, 9:00 AM {off_scale} {ana} Fail"
 
-  start_correction(tab, "Resistance tolerance", "11")
+  start_correcting_limit(tab, "Resistance tolerance", "11")
   tab.click("Save")
   expect tab.texts(css(".limits dd"))[3] == "8.70 to 11.30 Ω" and tally(tab) == "3 passed"
 }

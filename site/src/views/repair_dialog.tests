@@ -4,8 +4,8 @@ import ../rules/helpers as rule_helpers { by, cable_of, cable_to, found_at }
 import ../rules/schedule { Schedule, Wire }
 import ../rules/wording
 import ./helpers {
-  alerts, diagnoses, fill, not_a_repairer, open_new_cable, open_practice, open_saved, pick, record,
-  repair, selected, tally, verdicts,
+  alerts, diagnoses, enter_wire, fill, not_a_repairer, open_new_cable, open_practice, open_saved,
+  own_repair, pick, record, repair, selected, tally, verdicts,
 }
 import ./schedule_helpers { paste_in_dialog }
 
@@ -20,7 +20,7 @@ test "a repair reopens its wires, and only someone else can retest them" {
   expect warning.starts_with("ruiz, ana repaired this wire, so someone else has to test it.")
 
   record(tab, found: "B7", ohms: "7.5")
-  expect alerts(tab).has("Whoever made a repair can't verify it. Hand over to someone else.")
+  expect alerts(tab).has(own_repair)
   tab.click("Test the rest for me")
   expect tally(tab) == "2 passed, 8 failed, 1 to retest, 3 not tested"
 
@@ -82,8 +82,7 @@ test "Enter picks the wire that's been typed, and doesn't record the repair with
   tab = open_practice()
   tab.click("Repair: Wire 7 is broken")
   tab.type("Repaired by", "Ben Okafor")
-  tab.type("Wires worked on", "heater")
-  tab.press("enter")
+  enter_wire(tab, "heater")
   expect tab.has_text(css(".reopens"), "This reopens wires 7 and 8,")
 }
 
@@ -108,8 +107,7 @@ test "a wire's number picks that wire, and not one that has it in its circuit" {
   set_time_limit(120s)
   tab = open_practice()
   tab.click("Other repair")
-  tab.type("Wires worked on", "4")
-  tab.press("enter")
+  enter_wire(tab, "4")
   expect tab.texts(css(".reopens")) == ["This reopens wire 4, for someone else to test."]
 }
 
@@ -143,16 +141,10 @@ test "a chosen wire stays chosen, or goes, if another tab removes a wire before 
   var it = cable_to("B1 B2 B3")
   tab = open_saved(it)
   tab.click("Other repair")
-  tab.type("Wires worked on", "2")
-  tab.press("enter")
+  enter_wire(tab, "2")
   it.set_schedule(Schedule { wires: it.schedule.wires.filter(wire => wire.label != removed) })
   tab.store_file("cables/saved", json.encode(it).bytes)
   expect tab.texts(css(".reopens")).join("") == reopens
-}
-
-fn enter_wire(tab: BrowserTab, typed: Str) {
-  tab.type("Wires worked on", typed)
-  tab.press("enter")
 }
 
 test "typing a wire that's already in the repair changes nothing, and clears the text" {

@@ -2,8 +2,8 @@ import json
 import test_tabs { BrowserTab, css }
 import ../rules/helpers as rule_helpers { mended_by }
 import ./helpers {
-  alerts, fill, not_a_repairer, open_practice, open_saved, open_three_wires, pick, record,
-  record_broken, repair, repair_wires, repairers, sign, start_correction, tally,
+  alerts, fill, not_a_repairer, open_practice, open_saved, open_three_wires, own_repair, pick,
+  record, record_broken, repair, repair_wires, repairers, sign, start_correcting_limit, tally,
 }
 
 with test_tabs
@@ -57,7 +57,7 @@ test "someone whose name is too like the repairer's is refused, and isn't called
   record(tab, wire: 1)
   tab.click(not_a_repairer)
   tab.click("Record result")
-  expect alerts(tab).has("Whoever made a repair can't verify it. Hand over to someone else.")
+  expect alerts(tab).has(own_repair)
   expect tally(tab) == "1 to retest, 2 not tested"
 }
 
@@ -71,7 +71,7 @@ fn fill_in(tab: BrowserTab, form: Form, name: Str) {
   match form {
     :result => fill(tab, wire: 1)
     :signature => tab.click("Certificate")
-    :correction => start_correction(tab, "Length", "510")
+    :correction => start_correcting_limit(tab, "Length", "510")
   }
 
   tab.type(form.name_field, name)

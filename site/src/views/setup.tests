@@ -1,7 +1,7 @@
 import test_tabs { css, open_tab }
 import ./helpers {
-  alerts, not_a_repairer, open_new_cable, open_practice, open_three_wires, record, record_broken,
-  repair, repairers, start_correction, tally,
+  alerts, needs_note, not_a_repairer, open_new_cable, open_practice, open_three_wires, own_limits,
+  record, record_broken, repair, repairers, start_correcting_limit, tally,
 }
 
 with test_tabs
@@ -38,7 +38,7 @@ test "once testing has begun, new limits need a reason, and the results are judg
   tab.click("Edit limits")
   tab.type("Length", "980")
   tab.click("Save")
-  expect alerts(tab).has("Add a note that says why.")
+  expect alerts(tab).has(needs_note)
   tab.type("Note", "Read the drum again")
   tab.click("Save")
   expect tally(tab) == "1 passed, 10 failed, 3 not tested"
@@ -53,12 +53,11 @@ test "a repairer can't pass her failed retest by widening the tolerance, but som
   record(tab, wire: 1, ohms: "14")
   logged = tab.stored_file("cables/saved")
 
-  start_correction(tab, "Resistance tolerance", "50", by: "D. Wu")
+  start_correcting_limit(tab, "Resistance tolerance", "50", by: "D. Wu")
   tab.click("Save")
   expect tally(tab) == "1 failed, 2 not tested"
   expect logged is not none and tab.stored_file("cables/saved") == logged
-  expect alerts(tab)
-    .has("Whoever made a repair can't correct the limits. Hand over to someone else.")
+  expect alerts(tab).has(own_limits)
 
   tab.type("Corrected by", "Cy Tran")
   tab.click("Save")

@@ -1,7 +1,7 @@
 import test_tabs { css }
 import ./helpers {
-  alerts, open_mended_practice, open_practice, record, record_continuity, record_insulation, repair,
-  rows, sign,
+  alerts, open_mended_practice, open_practice, own_repair, record, record_continuity,
+  record_insulation, repair, rows, sign,
 }
 
 with test_tabs
@@ -34,7 +34,7 @@ test "the signed certificate keeps the faults and the retests, and a later resul
   tab.click("Go to the certificate")
   expect tab.texts(css(".seal")) == ["Unsigned"]
   sign(tab, "ben okafor", confirms: true)
-  expect alerts(tab).has("Whoever made a repair can't verify it. Hand over to someone else.")
+  expect alerts(tab).has(own_repair)
   sign(tab, "Cy Tran", confirms: true)
   tab.reload()
   expect tab.texts(css(".seal")) == ["Certified"] and tab.texts(css(".signature b")) == ["Cy Tran"]

@@ -1,7 +1,7 @@
 import test_tabs { css }
 import ./helpers {
-  alerts, diagnoses, fill, open_practice, open_three_wires, pick, record, selected,
-  start_correction, tally,
+  alerts, diagnoses, fill, needs_note, open_practice, open_three_wires, pick, record, selected,
+  start_correcting_limit, tally,
 }
 
 with test_tabs
@@ -83,7 +83,7 @@ test "a double click records one result, and not the same for the next wire" {
 test "a failed wire only passes without a repair if a note says why" {
   tab = open_practice()
   record(tab, wire: 8, found: "B8", ohms: "7.5")
-  expect alerts(tab) == ["Add a note that says why."]
+  expect alerts(tab) == [needs_note]
   tab.type("Note", "The clip was loose")
   tab.press("enter")
   expect tally(tab) == "3 passed, 8 failed, 3 not tested"
@@ -115,7 +115,7 @@ test "a meter's short range is refused, or explained as that, and only a real le
   record(tab, wire: 3)
   expect tally(tab) == "2 passed, 1 failed" and diagnoses(tab) == ["Wire 2 leaks to ground"]
 
-  start_correction(tab, "Least insulation", "2000")
+  start_correcting_limit(tab, "Least insulation", "2000")
   tab.click("Save")
   tab.click("Test")
   expect tally(tab) == "3 failed"

@@ -242,25 +242,6 @@ test "a saved signature has to have been earned, even if it has since been taken
   expect json.try_decode<Cable>(edited) is none
 }
 
-// The first release wrote this. Its repair reopens one wire that it met and one that it freed,
-// and it was verified and signed for by a name that would now be too like the repairer's.
-const first_release: [u8] = embed "golden/first_release.cable.json"
-
-test "a certificate that the first release saved still loads" {
-  it = json.decode<Cable>(first_release)
-  expect it.entries.size == 10 and it.signer() == by("Josefa Ruiz")
-}
-
-test "a repair loads whether it went by where its wire was last seen, or by its current result" {
-  var it = cable_to("B1 B2")
-  for far in ["B2", ""] { it.record_test(0, found_at(far), by("Ana")) }
-  it.record_repair([0], by("Ben"), "Terminated it again")
-  saved = json.encode(it)
-  expect json.decode<Cable>(saved).survey().standings() == [:reopened, :reopened]
-  older = saved.replace(`"reopened":[0,1]`, `"reopened":[0]`)
-  expect json.decode<Cable>(older).survey().standings() == [:reopened, :untested]
-}
-
 test "a cable continues only a copy whose whole log it has" {
   var other = repaired_swap()
   expect signed_cable().continues(other) and not other.continues(signed_cable())

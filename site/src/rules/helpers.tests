@@ -146,3 +146,11 @@ pub fn mended_by(names: [Text]) -> Cable {
   mend(edit it, names)
   it
 }
+
+// The first wire has been tested under one spelling, which is linked to another by a correction.
+pub fn linked_by(wrong: Str, right: Str) -> Cable {
+  var it = cable_to("B1")
+  it.record_test(0, found_at("B1"), by(wrong))
+  respell(edit it, wrong, right)
+  it
+}

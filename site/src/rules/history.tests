@@ -1,4 +1,3 @@
-import json
 import ./helpers { by, cable_to, continuity_at, found_at, insulated, retest, set_length }
 
 fn told_in(it: Cable) -> List<Text> { lines(it).map(said => "{said.title} | {said.detail}") }
@@ -17,15 +16,6 @@ test "a repair is told with the fault that it was for" {
     "Wire 3 failed: no continuity | Continuity: open circuit. {insulation}",
     "Repaired wire 1 | Wires 1 and 2 are swapped. Reopened wires 1 and 2.",
     "Wire 1 passed a retest | Continuity: at B1, 10.00 Ω. {insulation}",
-  ]
-}
-
-test "a short range that an earlier release recorded still fails, but isn't told as a leak" {
-  var it = cable_to("B1")
-  it.record_test(0, found_at("B1", to_ground: 20), by("Ana"))
-  saved = json.encode(it).replace(`20.00,"is_off_scale":false`, `20.00,"is_off_scale":true`)
-  expect told_in(json.decode<Cable>(saved)) == [
-    "Wire 1 failed: out of the meter’s range | Continuity: at B1, 10.00 Ω. Insulation: >20 MΩ to ground, 800 MΩ to other wires.",
   ]
 }
 

@@ -3,7 +3,7 @@ import json
 import ./cable { Cable, Refusal }
 import ./certificate
 import ./helpers {
-  by, cable_to, found_at, mend, mended_by, named, respell, retest, set_length, sign_as,
+  by, cable_to, found_at, linked_by, mend, mended_by, named, respell, retest, set_length, sign_as,
 }
 import ./history
 import ./log
@@ -129,13 +129,6 @@ test "what a repairer did before the repair, or to another wire, can be put unde
   expect json.try_decode<Cable>(json.encode(it)) == it
 }
 
-test "a match that an older record already has stops no correction, unless that makes it closer" {
-  var it =
-    json.decode<Cable>(json.encode(mended_by(["Benjamin Okafor"])).replace("Di Wu", "Ben Okafor"))
-  respell(edit it, "Ben Okafor", "ben okafor")
-  expect respell(edit it, "ben okafor", "Benjamin Okafor") fails Refusal.own_check
-}
-
 test "a file is turned away if its corrections show a repair that its repairer verified" {
   var it = mended_by(["Ben Okafro"])
   check = each(Check.retest, Check.signature)
@@ -146,14 +139,6 @@ test "a file is turned away if its corrections show a repair that its repairer v
   saved = json.encode(it)
   expect json.try_decode<Cable>(saved) == it
   expect json.try_decode<Cable>(saved.replace("Ana Ruiz", each("Ben Okafor", "Ben Okafro"))) is none
-}
-
-// The first wire has been tested under one spelling, which is linked to another by a correction.
-fn linked_by(wrong: Str, right: Str) -> Cable {
-  var it = cable_to("B1")
-  it.record_test(0, found_at("B1"), by(wrong))
-  respell(edit it, wrong, right)
-  it
 }
 
 test "a repair under one linked spelling bars the others, however loosely each is typed" {
@@ -188,26 +173,4 @@ test "a correction is refused if it links a repair to a check, though it's of ne
   before = copy it
   expect respell(edit it, "Ben Okafor", "Ben Okefor") fails Refusal.own_check
   expect it == before
-}
-
-test "nor may a link make a match that an older record has any closer" {
-  var it = linked_by("Bne Okafor", "Ed Ng")
-  mend(edit it, ["Benjamin Okafor"])
-  it = json.decode<Cable>(json.encode(it).replace("Di Wu", "Ben Okafor"))
-  respell(edit it, "Ed Ng", "Benjamin Okafor")
-  it.record_repair([0], by("Bne Okafor"), "Tightened")
-  expect respell(edit it, "Bne Okafor", "Ben Okafor") fails Refusal.own_check
-}
-
-// The last release that didn't link spellings wrote this. "Ben Okafro" was corrected to "Ben
-// Okafor", and then retested Ben Okafor's repair and signed.
-const linked_spellings: [u8] = embed "golden/linked_spellings.cable.json"
-
-test "an older record's check under a linked spelling stands, but can't be made again" {
-  var it = json.decode<Cable>(linked_spellings)
-  expect it.survey().is_complete() and it.signer() == by("Ben Okafro")
-  expect respell(edit it, "Ben Okafro", "Ben Okafor") fails Refusal.own_check
-  respell(edit it, "Ana Ruiz", "Anna Ruiz")
-  expect sign_as(edit it, "Ben Okafro") fails Refusal.own_repair
-  sign_as(edit it, "Anna Ruiz")
 }

@@ -185,3 +185,15 @@ pub fn correct_name(
   tab.type("Reason", why)
   tab.click("Record correction")
 }
+
+pub fn download_file(tab: BrowserTab) -> Text {
+  tab.click("More")
+  tab.click("Download the record")
+  (tab.downloads().last() else panic("nothing was downloaded")).text()
+}
+
+pub fn open_file(tab: BrowserTab, text: Str) {
+  tab.visit("/")
+  tab.add_file("record.json", "application/json", text.bytes)
+  tab.drop_files(css("h1"), ["record.json"])
+}

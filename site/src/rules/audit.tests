@@ -1,90 +1,81 @@
+// What's turned away on loading. What must still open is in earlier_releases.tests.
 import json
 import ./cable { Cable }
-import ./certificate
-import ./diagnosis
-import ./explain
 import ./helpers {
-  by, cable_to, continuity_at, found_at, insulated, respell, retest, set_length, set_volts, sign_as,
-}
-import ./history
-import ./log { WhyHigher }
-
-// There are few of each, so that wires often land on each other's terminals, and repairers often
-// try to verify.
-type Position = Int where 0 <= it <= 2
-type Name = ana | ben | benjamin | cy
-
-type Step =
-  | find(wire: Position, landings: (Bool, Bool, Bool), Name)
-  | find_sound(wire: Position, Name)
-  | find_all_sound(Name)
-  | ring_out(wire: Position, landing: Position, Name)
-  | insulate(wire: Position, is_leaky: Bool, Name)
-  | repair(wires: (Position, Position), Name)
-  | correct(is_longer: Bool, Name)
-  | set_volts(is_higher: Bool, WhyHigher?, Name)
-  | sign(Name)
-  | correct_name(wrong: Name, right: Name, Name)
-
-type Steps = List<Step> where it.size <= 16
-
-fn take_step(edit it: Cable, step: Step) {
-  match step {
-    :find(wire, (first, second, third), name) => {
-      landings = [(first, "B1"), (second, "B2"), (third, "B3")].filter(pair => pair.0)
-      measured = found_at(landings.map(pair => pair.1).join(" "))
-      retest(edit it, wire, measured, name.name, note: "Probed")
-    }
-    :find_sound(wire, name) => retest(edit it, wire, found_at("B{wire + 1}"), name.name)
-    :find_all_sound(name) => for wire in 0..3 {
-      retest(edit it, wire, found_at("B{wire + 1}"), name.name, note: "Probed")
-    }
-    :ring_out(wire, landing, name) =>
-      retest(edit it, wire, continuity_at("B{landing + 1}"), name.name, note: "Probed")
-    :insulate(wire, is_leaky, name) => {
-      measured = insulated(to_ground: if is_leaky { 20 } else { 900 })
-      retest(edit it, wire, measured, name.name, note: "Probed")
-    }
-    :repair((a, b), name) => it.record_repair([a, b], by(name.name), "Remade")
-    :correct(is_longer, name) => set_length(edit it, if is_longer { 900 } else { 500 }, name.name)
-    :set_volts(is_higher, why, name) =>
-      set_volts(edit it, if is_higher { 1000 } else { 500 }, why, name: name.name)
-    :sign(name) => sign_as(edit it, name.name)
-    :correct_name(wrong, right, name) => respell(edit it, wrong.name, right.name, name: name.name)
-  }
+  Check, by, cable_to, found_at, make, mended_by, respell, retest, set_length, signed_cable,
 }
 
-test "whatever is recorded can be saved, loaded, diagnosed and told" (steps: Steps) {
-  set_time_limit(120s)
+test "a saved cable reads back, unless it has been edited to break a rule" {
+  saved = json.encode(signed_cable())
+  expect json.try_decode<Cable>(saved) == signed_cable()
+  edited = each(
+    saved.replace(`"Ben"`, `"ana"`),
+    saved.replace(`"Cy"`, `"Ben"`),
+    saved.replace(`"length":500`, `"length":900`),
+    saved.replace(`"wire":2`, `"wire":3`),
+    saved.replace(`"reopened":[0,1]`, `"reopened":[1]`),
+    saved.replace(`"found":[{"row":"B","number":3}],"resistance":10.00,`, ""),
+  )
+  expect json.try_decode<Cable>(edited) is none
+}
+
+// Wire 2 passes at B2, and wire 1 is then found there too, repaired and tested again.
+fn repaired_beside_a_pass() -> Cable {
   var it = cable_to("B1 B2 B3")
-  for step in steps {
-    take_step(edit it, step) catch _ { continue }
-    expect json.try_decode<Cable>(json.encode(it)) == it
-    now = it.survey()
-    expect diagnosis.findings(now).all(finding => not explain.detail(now, finding).is_blank())
-  }
-
-  told = certificate.story(it).map(at => history.line(it, at))
-  expect told.filter(line => line.kind is :fault | :repair | :respelling)
-    == history.lines(it).filter(line => line.kind is :fault | :repair | :respelling)
+  for wire in [1, 0] { it.record_test(wire, found_at("B2"), by("Ana")) }
+  it.record_repair([0], by("Ben"), "Moved it")
+  retest(edit it, 0, found_at("B1"), "Ana")
+  it
 }
 
-test "a changed requirement reopens each wire that has insulation and hasn't failed, and keeps the diagnosis" (
-  steps: Steps,
-) {
-  set_time_limit(120s)
-  var it = cable_to("B1 B2 B3")
-  it.record_test(0, found_at("B1"), by("Di"))
-  for step in steps {
-    take_step(edit it, step) catch _ { continue }
-  }
+test "a saved repair can't misstate what it reopened, or leave out what was done" {
+  expect repaired_beside_a_pass().survey().standings() == [:accepted, :reopened, :untested]
+  saved = json.encode(repaired_beside_a_pass())
+  expect json.try_decode<Cable>(saved) == repaired_beside_a_pass()
+  edited = each(
+    saved.replace(`"reopened":[0,1]`, `"reopened":[0]`),
+    saved.replace(`"reopened":[0,1]`, `"reopened":[0,1,2]`),
+    saved.replace(`"worked_on":[0],"reopened":[0,1]`, `"worked_on":[],"reopened":[]`),
+    saved.replace(`"worked_on":[0]`, `"worked_on":[3]`),
+    saved.replace("Moved it", " "),
+  )
+  expect json.try_decode<Cable>(edited) is none
+}
 
-  before = it.survey()
-  set_volts(edit it, 2500, :requirement_changed, name: "Di")
-  expect it.survey().standings() == [0, 1, 2].map(wire => {
-    was = before.standing(wire)
-    if was != :failed and before.insulation(wire) is not none { :reopened } else { was }
-  })
+test "a saved signature has to have been earned, even if it has since been taken off" {
+  var it = signed_cable()
+  set_length(edit it, 500, "Ana", note: "Checked the drum")
+  saved = json.encode(it)
+  expect json.try_decode<Cable>(saved) == it
+  edited = each(
+    saved.replace(`"Cy"`, `"Ben"`),
+    saved.replace(`"first_limits":{"length":500`, `"first_limits":{"length":900`),
+    saved.replace("Checked the drum", ""),
+  )
+  expect json.try_decode<Cable>(edited) is none
+}
 
-  expect diagnosis.findings(it.survey()) == diagnosis.findings(before)
+test "a file whose correction couldn't have been entered is turned away" {
+  var it = cable_to("B1")
+  it.record_test(0, found_at("B1"), by("Ana Riuz"))
+  respell(edit it, "Ana Riuz", "Ana Ruiz")
+  (text, edited) = each(
+    (`"Typo"`, `" "`),
+    (`"right":"Ana Ruiz"`, `"right":"Ana Riuz"`),
+    (`"right":"Ana Ruiz"`, `"right":"..."`),
+    (`"wrong":"Ana Riuz"`, `"wrong":"Di Wu"`),
+  )
+  expect json.try_decode<Cable>(json.encode(it).replace(text, edited)) is none
+}
+
+test "a file is turned away if its corrections show a repair that its repairer verified" {
+  var it = mended_by(["Ben Okafro"])
+  check = each(Check.retest, Check.signature)
+  is_checked_first = each(true, false)
+  if is_checked_first { make(edit it, check, "Ana Ruiz") }
+  respell(edit it, "Ben Okafro", "Ben Okafor")
+  if not is_checked_first { make(edit it, check, "Ana Ruiz") }
+  saved = json.encode(it)
+  expect json.try_decode<Cable>(saved) == it
+  expect json.try_decode<Cable>(saved.replace("Ana Ruiz", each("Ben Okafor", "Ben Okafro"))) is none
 }

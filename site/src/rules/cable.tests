@@ -1,25 +1,10 @@
 import ./diagnosis
 import ./explain
 import ./helpers {
-  by, cable_to, continuity_at, found_at, insulated, named, retest, schedule_to, set_length,
-  set_volts, sign_as, usual_limits, word_of,
+  by, cable_to, continuity_at, found_at, insulated, named, repaired_swap, retest, schedule_to,
+  set_length, set_volts, sign_as, signed_cable, usual_limits, word_of,
 }
 import ./survey { Standing }
-
-// Ana has found wires 1 and 2 swapped, and Ben has put them right.
-fn repaired_swap() -> Cable {
-  var it = cable_to("B1 B2 B3")
-  for wire, far in ["B2", "B1", "B3"] { it.record_test(wire, found_at(far), by("Ana")) }
-  it.record_repair([0], by("Ben"), "Swapped back")
-  it
-}
-
-fn signed_cable() -> Cable {
-  var it = repaired_swap()
-  for wire, far in ["B1", "B2"] { retest(edit it, wire, found_at(far), "Ana") }
-  sign_as(edit it, "Cy")
-  it
-}
 
 test "a repair reopens the wires that it touched" {
   expect repaired_swap().survey().standings() == [:reopened, :reopened, :accepted]
@@ -190,56 +175,6 @@ test "an outdated stray still holds a wire, and a later word on the setup brings
     == "It's meant for wire 1, which can't pass until wire 2 can be cleared from it."
   it.record_test(0, found_at("B1"), by("Ana"))
   expect it.survey().standings() == [:on_hold, :failed, :reopened]
-}
-
-test "a saved cable reads back, unless it has been edited to break a rule" {
-  saved = json.encode(signed_cable())
-  expect json.try_decode<Cable>(saved) == signed_cable()
-  edited = each(
-    saved.replace(`"Ben"`, `"ana"`),
-    saved.replace(`"Cy"`, `"Ben"`),
-    saved.replace(`"length":500`, `"length":900`),
-    saved.replace(`"wire":2`, `"wire":3`),
-    saved.replace(`"reopened":[0,1]`, `"reopened":[1]`),
-    saved.replace(`"found":[{"row":"B","number":3}],"resistance":10.00,`, ""),
-  )
-  expect json.try_decode<Cable>(edited) is none
-}
-
-// Wire 2 passes at B2, and wire 1 is then found there too, repaired and tested again.
-fn repaired_beside_a_pass() -> Cable {
-  var it = cable_to("B1 B2 B3")
-  for wire in [1, 0] { it.record_test(wire, found_at("B2"), by("Ana")) }
-  it.record_repair([0], by("Ben"), "Moved it")
-  retest(edit it, 0, found_at("B1"), "Ana")
-  it
-}
-
-test "a saved repair can't misstate what it reopened, or leave out what was done" {
-  expect repaired_beside_a_pass().survey().standings() == [:accepted, :reopened, :untested]
-  saved = json.encode(repaired_beside_a_pass())
-  expect json.try_decode<Cable>(saved) == repaired_beside_a_pass()
-  edited = each(
-    saved.replace(`"reopened":[0,1]`, `"reopened":[0]`),
-    saved.replace(`"reopened":[0,1]`, `"reopened":[0,1,2]`),
-    saved.replace(`"worked_on":[0],"reopened":[0,1]`, `"worked_on":[],"reopened":[]`),
-    saved.replace(`"worked_on":[0]`, `"worked_on":[3]`),
-    saved.replace("Moved it", " "),
-  )
-  expect json.try_decode<Cable>(edited) is none
-}
-
-test "a saved signature has to have been earned, even if it has since been taken off" {
-  var it = signed_cable()
-  set_length(edit it, 500, "Ana", note: "Checked the drum")
-  saved = json.encode(it)
-  expect json.try_decode<Cable>(saved) == it
-  edited = each(
-    saved.replace(`"Cy"`, `"Ben"`),
-    saved.replace(`"first_limits":{"length":500`, `"first_limits":{"length":900`),
-    saved.replace("Checked the drum", ""),
-  )
-  expect json.try_decode<Cable>(edited) is none
 }
 
 test "a cable continues only a copy whose whole log it has" {

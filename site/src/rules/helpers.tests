@@ -154,3 +154,29 @@ pub fn linked_by(wrong: Str, right: Str) -> Cable {
   respell(edit it, wrong, right)
   it
 }
+
+// Ana has found wires 1 and 2 swapped, and Ben has put them right.
+pub fn repaired_swap() -> Cable {
+  var it = cable_to("B1 B2 B3")
+  for wire, far in ["B2", "B1", "B3"] { it.record_test(wire, found_at(far), by("Ana")) }
+  it.record_repair([0], by("Ben"), "Swapped back")
+  it
+}
+
+pub fn signed_cable() -> Cable {
+  var it = repaired_swap()
+  for wire, far in ["B1", "B2"] { retest(edit it, wire, found_at(far), "Ana") }
+  sign_as(edit it, "Cy")
+  it
+}
+
+// These are the things that a repairer of the first wire is barred from.
+pub type Check = retest | signature | limits
+
+pub fn make(edit it: Cable, check: Check, name: Str) {
+  match check {
+    :retest => retest(edit it, 0, found_at("B1"), name)
+    :signature => sign_as(edit it, name)
+    :limits => set_length(edit it, 510, name)
+  }
+}

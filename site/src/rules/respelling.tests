@@ -3,7 +3,8 @@ import json
 import ./cable { Cable, Refusal }
 import ./certificate
 import ./helpers {
-  by, cable_to, found_at, linked_by, mend, mended_by, named, respell, retest, set_length, sign_as,
+  Check, by, cable_to, found_at, linked_by, make, mend, mended_by, named, respell, retest,
+  set_length,
 }
 import ./history
 import ./log
@@ -49,30 +50,6 @@ test "a correction needs a spelling that the log still shows, a different one, a
   respell(edit it, "Ana Riuz", "Ana Ruiz")
   expect respell(edit it, "Ana Riuz", "Ana Ruis") fails Refusal.no_such_name
   expect it.entries.size == 2
-}
-
-test "a file whose correction couldn't have been entered is turned away" {
-  var it = cable_to("B1")
-  it.record_test(0, found_at("B1"), by("Ana Riuz"))
-  respell(edit it, "Ana Riuz", "Ana Ruiz")
-  (text, edited) = each(
-    (`"Typo"`, `" "`),
-    (`"right":"Ana Ruiz"`, `"right":"Ana Riuz"`),
-    (`"right":"Ana Ruiz"`, `"right":"..."`),
-    (`"wrong":"Ana Riuz"`, `"wrong":"Di Wu"`),
-  )
-  expect json.try_decode<Cable>(json.encode(it).replace(text, edited)) is none
-}
-
-// These are the things that a repairer of the first wire is barred from.
-type Check = retest | signature | limits
-
-fn make(edit it: Cable, check: Check, name: Str) {
-  match check {
-    :retest => retest(edit it, 0, found_at("B1"), name)
-    :signature => sign_as(edit it, name)
-    :limits => set_length(edit it, 510, name)
-  }
 }
 
 test "a repairer is barred under every spelling that the repair has had" {
@@ -127,18 +104,6 @@ test "what a repairer did before the repair, or to another wire, can be put unde
   respell(edit it, "Ben Okafro", "Ben Okafor")
   expect offered(it) == ["Ben Okafor", "Cy Tran"]
   expect json.try_decode<Cable>(json.encode(it)) == it
-}
-
-test "a file is turned away if its corrections show a repair that its repairer verified" {
-  var it = mended_by(["Ben Okafro"])
-  check = each(Check.retest, Check.signature)
-  is_checked_first = each(true, false)
-  if is_checked_first { make(edit it, check, "Ana Ruiz") }
-  respell(edit it, "Ben Okafro", "Ben Okafor")
-  if not is_checked_first { make(edit it, check, "Ana Ruiz") }
-  saved = json.encode(it)
-  expect json.try_decode<Cable>(saved) == it
-  expect json.try_decode<Cable>(saved.replace("Ana Ruiz", each("Ben Okafor", "Ben Okafro"))) is none
 }
 
 test "a repair under one linked spelling bars the others, however loosely each is typed" {

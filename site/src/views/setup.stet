@@ -1,7 +1,8 @@
 // What's settled before testing: the details, the limits and the wiring schedule.
 import ../rules/cable { Cable }
-import ./cable_dialogs { DetailsDialog, LimitsDialog }
+import ./details_dialog { DetailsDialog }
 import ./facts { DetailsList, LimitsList }
+import ./limits_dialog { LimitsDialog }
 import ./schedule_editor { ScheduleEditor }
 
 type Editing = nothing | details | limits

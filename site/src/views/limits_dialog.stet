@@ -1,33 +1,13 @@
-// The dialogs that change a cable's details and its limits.
-import ../rules/cable { Cable, Details }
+// Changes a cable's length and limits.
+import ../rules/cable { Cable }
 import ../rules/confirmation { Confirmation }
 import ../rules/limits { Limits }
 import ../rules/log { WhyHigher }
 import ../store
-import ./cable_fields { DetailsFields, LimitsFields }
+import ./cable_fields { LimitsFields }
 import ./form_dialog { FormDialog }
 import ./name_field { NameField }
 import ./repairers { CloseName, Repairers, focus_if_needed }
-
-pub view DetailsDialog(id: Text, it: Cable, on.close) {
-  var problem: Text? = none
-
-  fn save(details: Details) {
-    @problem = store.change(id, saved => saved.set_details(details))
-    if @problem is none { on.close() }
-  }
-
-  // allow(unchecked-edit): A field that isn't typed in follows another tab's change.
-  <FormDialog
-    title="Cable details"
-    accept="Save"
-    problem={@problem}
-    on.submit={save(form)}
-    on.close={on.close()}
-  >
-    <DetailsFields details={it.details}/>
-  </FormDialog>
-}
 
 pub view LimitsDialog(id: Text, it: Cable, on.close) {
   var name = store.tester(id)

@@ -1,7 +1,8 @@
 import test_tabs { BrowserTab, css }
 import ./helpers {
-  alerts, diagnoses, fill, open_three_wires, pick, record, record_continuity, record_insulation,
-  selected, sign, start_correcting_limit, story, tally, verdicts,
+  alerts, diagnoses, fill, needs_note, not_a_repairer, open_new_cable, open_practice,
+  open_three_wires, own_limits, pick, record, record_broken, record_continuity, record_insulation,
+  repair, repairers, selected, sign, start_correcting_limit, story, tally, verdicts,
 }
 
 with test_tabs
@@ -20,6 +21,68 @@ fn correct(tab: BrowserTab, limit: Str, value: Str) {
   start_correcting_limit(tab, limit, value)
   expect not tab.is_visible(requirement_changed)
   tab.click("Save")
+}
+
+test "the limits show the band that the length gives, and change freely before testing" {
+  tab = open_new_cable()
+  expect tab.texts(css(".limits dd")) == [
+    "500 m",
+    "12.1 Ω/km",
+    "6.05 Ω ± (10% + 0.20 Ω)",
+    "5.25 to 6.85 Ω",
+    "100 MΩ or more at 500 V",
+  ]
+  tab.click("Edit limits")
+  tab.type("Length", "1000")
+  tab.type("Conductor", "7.41")
+  tab.type("Resistance tolerance", "5")
+  tab.type("Allowance for leads", "0.1")
+  tab.type("Least insulation", "20")
+  tab.type("Test voltage", "250")
+  tab.click("Save")
+  expect tab.texts(css(".limits dd")) == [
+    "1,000 m",
+    "7.41 Ω/km",
+    "7.41 Ω ± (5% + 0.10 Ω)",
+    "6.94 to 7.88 Ω",
+    "20 MΩ or more at 250 V",
+  ]
+}
+
+test "once testing has begun, new limits need a reason, and the results are judged again" {
+  tab = open_practice()
+  tab.click("Setup")
+  tab.click("Edit limits")
+  tab.type("Length", "980")
+  tab.click("Save")
+  expect alerts(tab).has(needs_note)
+  tab.type("Note", "Read the drum again")
+  tab.click("Save")
+  expect tally(tab) == "1 passed, 10 failed, 3 not tested"
+}
+
+test "a repairer can't pass her failed retest by widening the tolerance, but someone else can" {
+  set_time_limit(120s)
+  tab = open_three_wires()
+  record_broken(tab, 1)
+  repair(tab, "Wire 1 is broken", by: "Dee Wu")
+  tab.click(not_a_repairer)
+  record(tab, wire: 1, ohms: "14")
+  logged = tab.stored_file("cables/saved")
+
+  start_correcting_limit(tab, "Resistance tolerance", "50", by: "D. Wu")
+  tab.click("Save")
+  expect tally(tab) == "1 failed, 2 not tested"
+  expect logged is not none and tab.stored_file("cables/saved") == logged
+  expect alerts(tab).has(own_limits)
+
+  tab.type("Corrected by", "Cy Tran")
+  tab.click("Save")
+  expect repairers(tab) == ["Dee Wu"] and tab.stored_file("cables/saved") == logged
+  tab.click(not_a_repairer)
+  tab.click("Save")
+  expect tab.texts(css(".limits dd"))[3] == "4.80 to 15.20 Ω"
+  expect tally(tab) == "1 passed, 2 not tested"
 }
 
 test "once the requirement has changed to a higher voltage, no earlier insulation passes" {

@@ -4,8 +4,8 @@ import test_tabs { BrowserTab, css, open_tab }
 import ./rules/cable { Cable, Details }
 import ./rules/helpers as rule_helpers { by, cable_to, found_at }
 import ./views/helpers {
-  alerts, download_file, open_file, open_mended_practice, open_practice, record, repair, sign,
-  tally,
+  alerts, download_file, open_file, open_mended_practice, open_practice, open_signed, record,
+  repair, rows, sign, tally,
 }
 
 with test_tabs
@@ -136,4 +136,13 @@ test "a file that isn't a record is turned away" {
   tab = open_tab("/")
   open_file(tab, "Wire,From,To")
   expect tab.is_visible("That isn’t a cable record, or it breaks the rules.")
+}
+
+test "a signed cable's own file adds nothing to the browser that it came from" {
+  set_time_limit(120s)
+  tab = open_signed()
+  open_file(tab, download_file(tab))
+  expect tab.is_visible("This browser already has everything in that file.")
+  tab.click("Your cables")
+  expect rows(tab, "Your cables") == ["SC-1 Signed"]
 }

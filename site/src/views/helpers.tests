@@ -129,6 +129,21 @@ pub fn open_saved(it: Cable) -> BrowserTab {
 // Its wires pass from 8.80 Ω to 11.20 Ω, with 100 MΩ at 500 V.
 pub fn open_three_wires() -> BrowserTab { open_saved(cable_to("B1 B2 B3")) }
 
+// Opens that cable, with a good result for each of these wires.
+pub fn open_tested_by(name: Str, wires: [Int] = [1, 2, 3]) -> BrowserTab {
+  tab = open_three_wires()
+  tab.type("Tested by", name)
+  for wire in wires { record(tab, wire: wire) }
+  tab
+}
+
+pub fn open_signed() -> BrowserTab {
+  tab = open_tested_by("Ana Ruiz")
+  tab.click("Certificate")
+  sign(tab, "Ana Ruiz")
+  tab
+}
+
 // Fills in a correction of one of the limits, and leaves it to be saved.
 pub fn start_correcting_limit(tab: BrowserTab, limit: Str, value: Str, by: Str = "Cy Tran") {
   tab.click("Setup")
@@ -147,11 +162,16 @@ pub fn enter_wire(tab: BrowserTab, typed: Str) {
   tab.press("enter")
 }
 
-pub fn repair_wires(tab: BrowserTab, wires: [Int], by: Str) {
+// Fills in a repair, and leaves it to be recorded.
+pub fn start_repair(tab: BrowserTab, wires: [Int], by: Str) {
   tab.click("Other repair")
   tab.type("Repaired by", by)
   for wire in wires { enter_wire(tab, "{wire}") }
   tab.type("What was done", "Remade the joint")
+}
+
+pub fn repair_wires(tab: BrowserTab, wires: [Int], by: Str) {
+  start_repair(tab, wires, by)
   tab.click("Record repair")
 }
 

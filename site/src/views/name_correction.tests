@@ -1,21 +1,14 @@
 import test_tabs { BrowserTab, css, open_tab, wait }
 import ./helpers {
-  alerts, correct_name, not_a_repairer, open_practice, open_three_wires, own_limits, own_repair,
-  pick, record, record_broken, record_continuity, record_insulation, refusals, repair_wires,
-  repairers, rows, sign, start_correcting_limit, story, tally, verdicts,
+  alerts, correct_name, not_a_repairer, open_practice, open_tested_by, open_three_wires, own_limits,
+  own_repair, pick, record, record_broken, record_continuity, record_insulation, refusals,
+  repair_wires, repairers, rows, sign, start_correcting_limit, story, tally, verdicts,
 }
 
 with test_tabs
 
 const nine = "Mar 1, 2027, 9:00 AM"
 const all_pass: List<Text> = ["Pass", "Pass", "Pass"]
-
-fn open_tested_by(name: Str, wires: [Int] = [1, 2, 3]) -> BrowserTab {
-  tab = open_three_wires()
-  tab.type("Tested by", name)
-  for wire in wires { record(tab, wire: wire) }
-  tab
-}
 
 fn offered(tab: BrowserTab) -> List<Text> {
   tab.click("History")
@@ -301,4 +294,22 @@ test "if that correction comes first, it's the retest that's refused" {
   confirm_as(tab, "Ben Okafro")
   record(tab, wire: 2)
   expect refusals(tab) == [own_repair] and verdicts(tab) == ["Pass", "Retest", "Not tested"]
+}
+
+test "a short spelling stays with its person, and doesn't bar others who share it" {
+  set_time_limit(120s)
+  tab = open_tested_by("Ben", wires: [1])
+  correct_name(tab, "Ben", "Ben Okafor")
+  tab.click("Test")
+  repair_wires(tab, [2], "Ben Smith")
+  confirm_as(tab, "Ben Okafor")
+  record(tab, wire: 2)
+  expect alerts(tab) == [
+    "Ben Smith repaired this wire, so someone else has to test it. That goes for any spelling that a correction has linked to theirs, too.",
+    own_repair,
+  ]
+  expect verdicts(tab) == ["Pass", "Retest", "Not tested"]
+  confirm_as(tab, "Ben Jones")
+  record(tab, wire: 2)
+  expect verdicts(tab) == ["Pass", "Pass", "Not tested"]
 }

@@ -5,7 +5,7 @@ import ../rules/schedule { Schedule, Wire }
 import ../rules/wording
 import ./helpers {
   alerts, diagnoses, enter_wire, fill, not_a_repairer, open_new_cable, open_practice, open_saved,
-  own_repair, pick, record, repair, selected, tally, verdicts,
+  open_three_wires, own_repair, pick, record, record_broken, repair, selected, tally, verdicts,
 }
 import ./schedule_helpers { paste_in_dialog }
 
@@ -200,4 +200,16 @@ test "however often wires are named, and in whatever order, just those are chose
       expect tab.value("Wires worked on") == ""
     }
   }
+}
+
+test "a wire that's already chosen is offered as that, and a click on it only clears the text" {
+  set_time_limit(120s)
+  tab = open_three_wires()
+  record_broken(tab, 1)
+  tab.click("Repair: Wire 1 is broken")
+  tab.type("Wires worked on", "1")
+  expect tab.texts(css("[role=option]")) == ["Wire 1 (already chosen)"]
+  tab.click(role(:option, "Wire 1 (already chosen)"))
+  expect tab.value("Wires worked on") == ""
+  expect alerts(tab) == ["This reopens wire 1, for someone else to test."]
 }

@@ -2,8 +2,9 @@ import json
 import test_tabs { BrowserTab, css }
 import ../rules/helpers as rule_helpers { mended_by }
 import ./helpers {
-  alerts, fill, not_a_repairer, open_practice, open_saved, open_three_wires, own_repair, pick,
-  record, record_broken, repair, repair_wires, repairers, sign, start_correcting_limit, tally,
+  alerts, fill, not_a_repairer, open_practice, open_saved, open_tested_by, open_three_wires,
+  own_repair, pick, record, record_broken, refusals, repair, repair_wires, repairers, rows, sign,
+  start_correcting_limit, tally,
 }
 
 with test_tabs
@@ -135,4 +136,41 @@ test "the practice cable's shortcut asks too, and its answer serves the form" {
   tab.click("Test the rest for me")
   tab.click("I’m none of them")
   expect tally(tab) == "6 passed, 8 failed" and tab.is_checked(not_a_repairer)
+}
+
+test "signing and correcting the limits each need a name" {
+  set_time_limit(120s)
+  tab = open_tested_by("Ana Ruiz")
+  tab.click("Certificate")
+  sign(tab, "...")
+  expect refusals(tab) == ["Say who is signing."] and tab.texts(css(".seal")) == ["Unsigned"]
+  start_correcting_limit(tab, "Length", "510", by: "")
+  tab.click("Save")
+  expect refusals(tab) == ["Say who is correcting the limits."]
+  tab.click("Cancel")
+  expect tab.texts(css(".limits dd"))[0] == "500 m"
+  tab.click("History")
+  expect rows(tab, "History").size == 3
+}
+
+test "a tester's confirmation serves only the test form, and lasts there until a reload" {
+  set_time_limit(120s)
+  tab = open_tested_by("Ana Ruiz")
+  repair_wires(tab, [2], "Ben Okafor")
+  tab.click(not_a_repairer)
+  record(tab, wire: 2)
+  tab.click("Certificate")
+  tab.type("Signed by", "Ana Ruiz")
+  expect not tab.is_checked(not_a_repairer)
+  tab.click("Setup")
+  tab.click("Edit limits")
+  expect tab.value("Corrected by") == "Ana Ruiz" and not tab.is_checked(not_a_repairer)
+  tab.click("Cancel")
+
+  tab.click("Test")
+  pick(tab, 2)
+  expect tab.is_checked(not_a_repairer)
+  tab.reload()
+  pick(tab, 2)
+  expect tab.value("Tested by") == "Ana Ruiz" and not tab.is_checked(not_a_repairer)
 }

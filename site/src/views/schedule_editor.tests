@@ -1,5 +1,5 @@
 import test_tabs { BrowserTab, css, wait }
-import ./helpers { alerts, open_new_cable, record, tally }
+import ./helpers { alerts, open_new_cable, record, start_repair, tally, verdicts }
 import ./schedule_helpers { add_run, paste_in_dialog, tick, type_in_cell, wires }
 
 with test_tabs
@@ -99,4 +99,30 @@ test "a paste that's only a heading is refused, and quoted" {
   tab = open_new_cable()
   paste_in_dialog(tab, "Earth, E, E")
   expect alerts(tab) == ["There are no wires in that. “Earth, E, E” was taken for a heading."]
+}
+
+test "sharing a near terminal can be undone, and a repair reopens both of its wires" {
+  set_time_limit(120s)
+  tab = open_new_cable()
+  tab.click("Edit limits")
+  tab.type("Conductor", "20")
+  tab.click("Save")
+  paste_in_dialog(tab, "1, A1, B1\n2, A1, B2\n3, A3, B3")
+  tab.click("Share near terminal A1")
+  expect tab.is_enabled("Start testing")
+  tab.click("Stop sharing near terminal A1")
+  expect tab.is_visible("Wires 1 and 2 are on near terminal A1. Is that intended?")
+  expect tab.is_disabled("Start testing")
+
+  tab.click("Share near terminal A1")
+  tab.click("Start testing")
+  tab.type("Tested by", "Ana Ruiz")
+  for wire in 1..=3 { record(tab, wire: wire) }
+  expect tally(tab) == "3 passed"
+  start_repair(tab, [1], "Ben Okafor")
+  expect alerts(tab) == [
+    "This reopens wires 1 and 2, for someone else to test. That includes the others on the same terminals.",
+  ]
+  tab.click("Record repair")
+  expect verdicts(tab) == ["Retest", "Retest", "Pass"]
 }

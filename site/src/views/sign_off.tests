@@ -1,7 +1,7 @@
 import test_tabs { css }
 import ./helpers {
-  alerts, open_mended_practice, open_practice, own_repair, record, record_continuity,
-  record_insulation, repair, rows, sign,
+  alerts, enter_wire, open_mended_practice, open_practice, open_signed, own_repair, record,
+  record_continuity, record_insulation, repair, rows, sign,
 }
 
 with test_tabs
@@ -80,4 +80,29 @@ test "no verdict is cut off on a screen, and each part has room on a phone" {
   }
 
   expect tab.bounding_boxes(css("div.part")).all(box => box.width > 200.0)
+}
+
+test "each form says that it would take the signature off, and one that records nothing leaves it" {
+  set_time_limit(120s)
+  tab = open_signed()
+  tab.click("Test")
+  expect alerts(tab) == ["A new result takes the signature off the certificate."]
+  tab.click("Other repair")
+  enter_wire(tab, "1")
+  expect tab.texts(css(".reopens")) == [
+    "This reopens wire 1, for someone else to test. It also takes the signature off the certificate.",
+  ]
+  tab.click("Cancel")
+
+  tab.click("Setup")
+  tab.click("Edit limits")
+  expect alerts(tab) == [
+    "Every result will be judged again, and the certificate will show this change. It will have to be signed again.",
+  ]
+  tab.click("Save")
+  expect not tab.is_visible("Save")
+  tab.click("Certificate")
+  expect tab.texts(css(".seal")) == ["Certified"]
+  tab.click("History")
+  expect rows(tab, "History").size == 4
 }

@@ -1,7 +1,7 @@
 import test_tabs { css }
 import ./helpers {
-  alerts, diagnoses, fill, needs_note, open_practice, open_three_wires, pick, record, selected,
-  start_correcting_limit, tally,
+  alerts, correct_name, diagnoses, fill, needs_note, not_a_repairer, open_practice,
+  open_three_wires, pick, record, repair_wires, selected, start_correcting_limit, tally, verdicts,
 }
 
 with test_tabs
@@ -125,4 +125,25 @@ test "a meter's short range is refused, or explained as that, and only a real le
   // A wire that has two marks shows only their icons.
   expect tab.texts(css(".mark")) == ["range", "", "", "range"]
   expect tab.count(css(".finding button")) == 1
+}
+
+test "typed readings outlast work on another wire, and corrections of a name and the length" {
+  set_time_limit(120s)
+  tab = open_three_wires()
+  fill(tab, wire: 3, ohms: "10.5")
+  record(tab, wire: 1)
+  repair_wires(tab, [1], "Ben Okafor")
+  correct_name(tab, "Ana Ruiz", "Anna Ruiz")
+  start_correcting_limit(tab, "Length", "510")
+  tab.click(not_a_repairer)
+  tab.click("Save")
+
+  tab.click("Test")
+  pick(tab, 3)
+  expect ["Comes out at", "Resistance", "To ground", "To other wires"].map(
+    field => tab.value(field)
+  ) == ["B3", "10.5", ">999", ">999"]
+  expect tab.texts(css(".gauge")) == ["8.98 to 11.42 Ω"]
+  tab.click("Record result")
+  expect verdicts(tab) == ["Retest", "Not tested", "Pass"]
 }

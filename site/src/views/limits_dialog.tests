@@ -1,8 +1,11 @@
+import json
 import test_tabs { BrowserTab, css }
+import ../rules/helpers as rule_helpers { by, cable_of, found_at }
 import ./helpers {
-  alerts, diagnoses, fill, needs_note, not_a_repairer, open_new_cable, open_practice,
-  open_three_wires, own_limits, pick, record, record_broken, record_continuity, record_insulation,
-  repair, repairers, selected, sign, start_correcting_limit, story, tally, verdicts,
+  alerts, diagnoses, fill, needs_note, not_a_repairer, open_new_cable, open_practice, open_saved,
+  open_tested_by, open_three_wires, own_limits, pick, record, record_broken, record_continuity,
+  record_insulation, refusals, repair, repairers, selected, sign, start_correcting_limit, story,
+  tally, verdicts,
 }
 
 with test_tabs
@@ -187,4 +190,32 @@ test "a changed requirement outdates insulation, and leaves continuity standing"
     "Wire 1 passed a retest of insulation",
     "Wire 3 passed a retest of insulation",
   ]
+}
+
+test "a higher voltage in other digits is asked about once it's been sent, and can then be saved" {
+  set_time_limit(120s)
+  tab = open_tested_by("Ana Ruiz", wires: [1])
+  start_correcting_limit(tab, "Test voltage", "１０００")
+  tab.click("Save")
+  expect refusals(tab) == ["Choose why the test voltage is going up."]
+  tab.click(requirement_changed)
+  tab.click("Save")
+  expect tab.texts(css(".limits dd"))[4] == "100 MΩ or more at 1000 V"
+}
+
+test "if another tab begins the testing, what's been typed stays, and becomes a correction" {
+  set_time_limit(120s)
+  var it = cable_of(3)
+  tab = open_saved(it)
+  tab.click("Setup")
+  tab.click("Edit limits")
+  tab.type("Test voltage", "1000")
+  expect not tab.is_visible("Corrected by") and not tab.is_visible(setup_was_wrong)
+  it.record_test(0, found_at("B1"), by("Di Wu"))
+  tab.store_file("cables/saved", json.encode(it).bytes)
+  expect tab.value("Test voltage") == "1000" and tab.value("Corrected by") == "Ana Ruiz"
+  tab.click(setup_was_wrong)
+  tab.type("Note", "Misread")
+  tab.click("Save")
+  expect story(tab)[1..] == ["Limits corrected"]
 }

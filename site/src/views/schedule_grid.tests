@@ -127,6 +127,21 @@ test "a tick outlasts an edit of its wire, and wires that are added" {
   expect wires(tab) == ["1 A1 B1", "3 A3 B3", "4 A4 B4"]
 }
 
+test "a tick is dropped when another tab changes a wire, even back to this tab's own edit" {
+  set_time_limit(120s)
+  tab = open_grid(3)
+  other = open_tab(tab.address())
+  type_in_cell(tab, 1, :far, "C8")
+  tab.press("enter")
+  for far in ["C9", "C8"] {
+    tick(tab, 2)
+    expect ticked(tab) == ["2"]
+    type_in_cell(other, 1, :far, far)
+    other.press("enter")
+    expect wires(tab)[0] == "1 A1 {far}" and ticked(tab).is_empty()
+  }
+}
+
 // Another tab leaves the schedule with these of five wires, in this order.
 fn leave_only(tab: BrowserTab, numbers: [Int]) {
   var it = cable_to("B1 B2 B3 B4 B5")

@@ -1,5 +1,6 @@
 // Checks each entry of a log against what was known when it was made, so that a cable which is
 // loaded isn't taken at its word about what a repair reopened.
+import ./authors
 import ./limits { Limits }
 import ./log { Entry, Repair }
 import ./schedule { Schedule }
@@ -19,8 +20,9 @@ pub fn may_follow(plan: Schedule, first_limits: Limits, earlier: [Entry], entry:
     :new_limits(_) | :higher_voltage(_, _) => not entry.note.is_blank()
     :sign_off => Survey(plan, first_limits, earlier).is_complete()
       and not log.has_repaired_any(earlier, entry.stamp.by)
-    :respelling(fix) =>
-      not entry.note.is_blank() and fix.right != fix.wrong and log.names(earlier).has(fix.wrong)
+    :respelling(fix) => not entry.note.is_blank()
+      and fix.right != fix.wrong
+      and authors.all_shown(earlier).has(fix.wrong)
   }
 }
 

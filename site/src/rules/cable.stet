@@ -2,6 +2,7 @@
 // checked against the same claims as it's read.
 import json { Json }
 import ./audit
+import ./authors
 import ./confirmation { Confirmation }
 import ./limits { Limits }
 import ./log { Entry, Event, Repair, Respelling, Stamp, Test, WhyHigher }
@@ -267,7 +268,7 @@ pub fn Cable.correct_limits(
 
   if not @schedule.is_ready() { fail Refusal.schedule_unready }
   if log.may_have_repaired_any(@entries, stamp.by) { fail Refusal.own_limits }
-  if not confirmed.covers(stamp.by, log.repairers(@entries)) { fail Refusal.unconfirmed }
+  if not confirmed.covers(stamp.by, authors.repairers(@entries)) { fail Refusal.unconfirmed }
   if reason.is_blank() { fail Refusal.needs_reason }
   event: Event = if @needs_choice(limits.test_volts) {
     :higher_voltage(limits, why_higher else fail Refusal.needs_choice)
@@ -338,7 +339,10 @@ pub fn Cable.record_test(
   if not @schedule.is_ready() { fail Refusal.schedule_unready }
   if wire >= @schedule.wires.size { fail Refusal.no_such_wire }
   if log.may_have_repaired(@entries, stamp.by, wire) { fail Refusal.own_repair }
-  if not confirmed.covers(stamp.by, log.repairers_of(@entries, [wire])) { fail Refusal.unconfirmed }
+  if not confirmed.covers(stamp.by, authors.repairers_of(@entries, [wire])) {
+    fail Refusal.unconfirmed
+  }
+
   if measured.has_short_range(@limits()) { fail Refusal.short_range }
   if note.is_blank() and @needs_reason(wire, measured) { fail Refusal.needs_reason }
   spec earlier = @entries
@@ -465,7 +469,7 @@ pub fn Cable.correct_name(edit self, fix: Respelling, stamp: Stamp, reason: Str)
     }
   }
 
-  if not log.names(@entries).has(fix.wrong) { fail Refusal.no_such_name }
+  if not authors.all_shown(@entries).has(fix.wrong) { fail Refusal.no_such_name }
   if fix.right == fix.wrong { fail Refusal.same_spelling }
   if reason.is_blank() { fail Refusal.why_respelled }
   correction = Entry { stamp, event: :respelling(fix), note: reason }
@@ -490,7 +494,7 @@ pub fn Cable.sign(edit self, stamp: Stamp, confirmed: Confirmation = Confirmatio
   if @signer() is not none { fail Refusal.signed }
   if not @survey().is_complete() { fail Refusal.incomplete }
   if log.may_have_repaired_any(@entries, stamp.by) { fail Refusal.own_repair }
-  if not confirmed.covers(stamp.by, log.repairers(@entries)) { fail Refusal.unconfirmed }
+  if not confirmed.covers(stamp.by, authors.repairers(@entries)) { fail Refusal.unconfirmed }
   spec earlier = @entries
   prove not log.has_repaired_any(earlier, stamp.by)
   @entries.push(Entry { stamp, event: :sign_off })

@@ -1,4 +1,5 @@
 import time
+import ./authors
 import ./cable { Cable, Details }
 import ./confirmation { Confirmation }
 import ./limits { Limits, Megohms, Meters, Ohms, Volts }
@@ -109,7 +110,7 @@ pub fn cable_of(count: Size) -> Cable {
 
 // This person's word that they're none of the cable's repairers.
 pub fn word_of(name: Str, it: Cable) -> Confirmation {
-  Confirmation { by: named(name), repairers: log.repairers(it.entries) }
+  Confirmation { by: named(name), repairers: authors.repairers(it.entries) }
 }
 
 // Records a result, once the tester has confirmed being none of the repairers.

@@ -1,5 +1,6 @@
 // The log in words. Each test is told as it was judged at the time, so that changing the limits
 // later doesn't hide a fault.
+import ./authors
 import ./cable { Cable }
 import ./diagnosis
 import ./explain
@@ -45,7 +46,7 @@ pub fn line(it: Cable, at: Size) -> Line {
       (:respelling, "Name corrected", "From “{fix.wrong.name}” to “{fix.right.name}”.")
   }
 
-  stamp = Stamp { ..entry.stamp, by: log.author(it.entries, at) }
+  stamp = Stamp { ..entry.stamp, by: authors.shown(it.entries, at) }
   Line { number: at + 1, stamp, kind, title, detail, note: entry.note }
 }
 

@@ -1,6 +1,7 @@
 // The log of all that has been done to a cable. What came after what is settled by the order of its
 // entries, and never by their times, since a device's clock can be wrong.
 import json { Json }
+import ./authors
 import ./limits { Limits }
 import ./links { Links }
 import ./person { Person }
@@ -30,7 +31,7 @@ pub type Event =
   | sign_off
   | respelling(Respelling)
 
-// Who is making an entry, as they typed it, and when. `author` gives the name to show.
+// Who is making an entry, as they typed it, and when. `authors.shown` gives the name to show.
 pub data Stamp { by: Person, at: Moment }
 
 pub data Entry { stamp: Stamp, event: Event, note: Text = "" }
@@ -112,30 +113,6 @@ fn Entry.finds(self, wire: Size) -> Bool {
     and not measured.found.is_empty()
 }
 
-// Returns each name that entry `at` has shown, from the one that was typed to the one it shows now.
-pub fn spellings(entries: [Entry], at: Size) -> List<Person> {
-  require at < entries.size
-  claim result == terms.spellings(entries, at)
-
-  var known: List<Person> = [entries[at].stamp.by]
-  for later in at + 1..entries.size {
-    if entries[later].event is :respelling(fix) and known.last() == fix.wrong {
-      known.push(fix.right)
-    }
-  }
-
-  known
-}
-
-// Returns who made entry `at`, as that's spelled now.
-pub fn author(entries: [Entry], at: Size) -> Person {
-  require at < entries.size
-  claim result == terms.name_shown(entries, at)
-
-  known = spellings(entries, at)
-  known[known.size - 1]
-}
-
 // Returns who made the first repair that bars this person from a wire, or if none is given, from
 // the whole cable. Linked spellings count, so a repairer can't correct their way out.
 pub fn close_repairer(entries: [Entry], who: Person, wire: Size? = none) -> Person? {
@@ -156,7 +133,7 @@ pub fn close_repairer(entries: [Entry], who: Person, wire: Size? = none) -> Pers
     }
 
     is_relevant = if wire is some(one) { entry.reopens(one) } else { entry.event is :repair(_) }
-    if is_relevant and links.may_be_one(entry.stamp.by, who) { return author(entries, at) }
+    if is_relevant and links.may_be_one(entry.stamp.by, who) { return authors.shown(entries, at) }
   }
 
   none
@@ -172,47 +149,6 @@ pub fn may_have_repaired_any(entries: [Entry], who: Person) -> Bool {
 
 pub fn has_repaired_any(entries: [Entry], who: Person) -> Bool {
   entries.any(entry => entry.event is :repair(_) and entry.stamp.by.is_same(who))
-}
-
-// Returns each name that a repair shows, once.
-pub fn repairers(entries: [Entry]) -> List<Person> {
-  claim every who: Person {
-    result.has(who) == any at in 0..entries.size {
-      entries[at].event is :repair(_) and terms.name_shown(entries, at) == who
-    }
-  }
-
-  authors(entries, entry => entry.event is :repair(_))
-}
-
-// Returns the same for just the repairs that touched one of these wires.
-pub fn repairers_of(entries: [Entry], wires: [Size]) -> List<Person> {
-  claim every who: Person {
-    result.has(who) == any at in 0..entries.size {
-      entries[at].event is :repair(repair)
-        and terms.name_shown(entries, at) == who
-        and any wire in wires { repair.reopened.has(wire) }
-    }
-  }
-
-  authors(entries, entry => wires.any(wire => entry.reopens(wire)))
-}
-
-fn authors(entries: [Entry], is_wanted: pure fn(Entry) -> Bool) -> List<Person> {
-  var found = List<Person>()
-  for done, entry in entries {
-    invariant every who: Person {
-      found.has(who) == any at in 0..done {
-        is_wanted(entries[at]) and terms.name_shown(entries, at) == who
-      }
-    }
-
-    if not is_wanted(entry) { continue }
-    name = author(entries, done)
-    if not found.has(name) { found.push(name) }
-  }
-
-  found
 }
 
 pub fn limits_after(entries: [Entry], first_limits: Limits) -> Limits {
@@ -241,7 +177,7 @@ pub fn requirement_start(entries: [Entry]) -> Size {
 pub fn is_independent(entries: [Entry]) -> Bool {
   claim result == terms.is_independent(entries)
 
-  known = spellings_of_each(entries)
+  known = authors.spellings_of_each(entries)
   every later in 0..entries.size {
     every earlier in 0..later {
       not (entries[later].verifies(entries[earlier]) and any_same(known[earlier], known[later]))
@@ -255,7 +191,8 @@ pub fn is_independent(entries: [Entry]) -> Bool {
 pub fn would_show_own_check(entries: [Entry], correction: Entry) -> Bool {
   claim result == terms.has_new_own_check(entries, entries + [correction])
 
-  (was, now) = (spellings_of_each(entries), spellings_of_each(entries + [correction]))
+  (was, now) =
+    (authors.spellings_of_each(entries), authors.spellings_of_each(entries + [correction]))
   any later in 0..entries.size {
     any earlier in 0..later {
       entries[later].checks(entries[earlier])
@@ -278,13 +215,6 @@ pub fn would_link_own_check(entries: [Entry], correction: Entry) -> Bool {
           or (now.are_one(repairer, checker) and not was.are_one(repairer, checker)))
     }
   }
-}
-
-fn spellings_of_each(entries: [Entry]) -> List<List<Person>> {
-  claim result.size == entries.size
-    and every at in 0..entries.size { result[at] == terms.spellings(entries, at) }
-
-  List.filled_by(entries.size, at => spellings(entries, at))
 }
 
 // Whether `earlier` is a repair that this entry is a retest of, or signs for.
@@ -310,26 +240,4 @@ fn any_alike(ours: [Person], theirs: [Person]) -> Bool {
 pub fn signer(entries: [Entry]) -> Stamp? {
   last = try entries.last()
   if last.event is :sign_off { last.stamp } else { none }
-}
-
-// Returns each name that the log shows, once, after those that come `first`. Those are corrected
-// too.
-pub fn names(entries: [Entry], first: [Person] = []) -> List<Person> {
-  claim if first.is_empty() {
-    every who: Person {
-      result.has(who) == any at in 0..entries.size { terms.name_shown(entries, at) == who }
-    }
-  }
-
-  var known: List<Person> = first
-  for entry in entries {
-    if entry.event is :respelling(fix) and known.has(fix.wrong) {
-      known.retain(name => name != fix.wrong)
-      if not known.has(fix.right) { known.push(fix.right) }
-    }
-
-    if not known.has(entry.stamp.by) { known.push(entry.stamp.by) }
-  }
-
-  known
 }

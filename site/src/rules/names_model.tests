@@ -1,10 +1,10 @@
 // A plain model of correcting names, written from the rules in README.md. It rewrites its entries
 // as it goes, where the program works their names out from the log.
 import json
+import ./authors
 import ./cable { Cable }
 import ./helpers { by, cable_to, found_at, respell, retest, set_length, sign_as }
 import ./history
-import ./log
 
 // Spellings match just when they have the same `person`.
 table Name  | typed: Str        | person: Int {
@@ -98,7 +98,7 @@ test "the names shown and offered, and what's refused, agree with the model" (st
 
     shown = model.made.map(entry => Text(entry.shown.typed))
     expect history.lines(it).map(line => line.stamp.by.name) == shown
-    expect log.names(it.entries).map(who => who.name).sorted()
+    expect authors.all_shown(it.entries).map(who => who.name).sorted()
       == Name.all.map(known => Text(known.typed)).filter(typed => shown.has(typed)).sorted()
   }
 

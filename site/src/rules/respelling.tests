@@ -1,5 +1,6 @@
 // Correcting a misspelled name.
 import json
+import ./authors
 import ./cable { Cable, Refusal }
 import ./certificate
 import ./helpers {
@@ -7,11 +8,10 @@ import ./helpers {
   set_length,
 }
 import ./history
-import ./log
 
 fn shown(it: Cable) -> List<Text> { history.lines(it).map(line => line.stamp.by.name) }
 
-fn offered(it: Cable) -> List<Text> { log.names(it.entries).map(who => who.name) }
+fn offered(it: Cable) -> List<Text> { authors.all_shown(it.entries).map(who => who.name) }
 
 test "a correction reaches each kind of earlier entry, under just that spelling" {
   var it = cable_to("B1 B2")
@@ -56,7 +56,7 @@ test "a repairer is barred under every spelling that the repair has had" {
   var it = mended_by(["Ben Okafro"])
   respell(edit it, "Ben Okafro", "Ben Okafor", name: "Ben Okafor")
   respell(edit it, "Ben Okafor", "Ed Ng", name: "Ben Okafor")
-  expect log.repairers(it.entries) == [named("Ed Ng")]
+  expect authors.repairers(it.entries) == [named("Ed Ng")]
   check = each(Check.all)
   for name in ["Ben Okafro", "Benjamin Okafor", "Ed Ng"] {
     expect make(edit it, check, name) fails Refusal.own_repair | Refusal.own_limits

@@ -1,4 +1,5 @@
 // Changes a cable's length and limits.
+import ../rules/authors
 import ../rules/cable { Cable }
 import ../rules/confirmation { Confirmation }
 import ../rules/limits { Limits }
@@ -17,7 +18,7 @@ pub view LimitsDialog(id: Text, it: Cable, on.close) {
   // This is none until a test voltage has been typed.
   var volts: Int? = none
   var problem: Text? = none
-  live repaired_by = log.repairers(it.entries)
+  live repaired_by = authors.repairers(it.entries)
 
   fn save(limits: Limits, why_higher: WhyHigher?) {
     // The form reads more spellings of a number than `to_int` does.

@@ -1,5 +1,6 @@
 // Corrects a misspelled name on every entry that shows it.
 import icons { Icon }
+import ../rules/authors
 import ../rules/cable { Cable }
 import ../rules/log { Respelling }
 import ../rules/person { Person }
@@ -24,7 +25,7 @@ pub view NameCorrection(id: Text, it: Cable) {
 }
 
 view NameDialog(id: Text, it: Cable, on.close) {
-  live offered = log.names(it.entries)
+  live offered = authors.all_shown(it.entries)
 
   // None is picked in advance out of several, since two names that are merged can't be parted
   // again.

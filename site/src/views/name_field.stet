@@ -1,14 +1,14 @@
 // A person's name, with suggestions from those who have already worked on the cable.
 import text_search
 import widgets/combobox
+import ../rules/authors
 import ../rules/cable { Cable }
-import ../rules/log
 import ../rules/person { Person }
 import ../rules/practice
 
 pub view NameField(label: Str, id: HtmlName, it: Cable, name: Str, on.input: Text) {
   live made_up = if it.is_practice { practice.crew.filter_map(Person.named) } else { [] }
-  live crew = log.names(it.entries, first: @made_up).map(who => who.name)
+  live crew = authors.all_shown(it.entries, first: @made_up).map(who => who.name)
   live offered =
     @crew.filter(known => known != name and (@crew.has(name) or text_search.contains(known, name)))
 

@@ -1,6 +1,7 @@
 // Says how to use the practice cable, and can do its routine tests.
 import widgets/dialog
 import widgets/toasts
+import ../rules/authors
 import ../rules/cable { Cable }
 import ../rules/log
 import ../rules/practice
@@ -14,7 +15,7 @@ pub view PracticeBar(id: Text, it: Cable, now: Survey) {
 
     stamp =
       store.stamp(store.tester(id)) else return toasts.show("Say who is testing.", kind: :warning)
-    repairers = log.repairers_of(it.entries, now.open_wires())
+    repairers = authors.repairers_of(it.entries, now.open_wires())
     is_barred = now.open_wires().any(wire => log.may_have_repaired(it.entries, stamp.by, wire))
     if not is_barred and not store.confirmation(id).covers(stamp.by, repairers) {
       names = wording.listed(repairers.map(repairer => "“{repairer.name}”"))

@@ -2,6 +2,7 @@
 import fields
 import locale
 import extra/data_table
+import ../rules/authors
 import ../rules/cable { Cable }
 import ../rules/log { Stamp }
 import ../rules/reading { Part }
@@ -71,7 +72,7 @@ pub view ResultsTable(it: Cable, now: Survey) {
 fn stamp_of(it: Cable, wire: Size, part: Part) -> Stamp? {
   at = try log.latest(it.entries, wire, part)
   if it.entries[at].event is not :test(_) { return none }
-  Stamp { ..it.entries[at].stamp, by: log.author(it.entries, at) }
+  Stamp { ..it.entries[at].stamp, by: authors.shown(it.entries, at) }
 }
 
 view PartCell(readings: [Text], stamp: Stamp?, is_outdated: Bool = false) {

@@ -1,8 +1,8 @@
 // The certificate, under the form that signs it.
 import icons { Icon }
+import ../rules/authors
 import ../rules/cable { Cable }
 import ../rules/confirmation { Confirmation }
-import ../rules/log
 import ../rules/survey { Survey }
 import ../rules/wording
 import ../store
@@ -34,7 +34,7 @@ view SignForm(id: Text, it: Cable) {
   var name = ""
   var confirmed = Confirmation {}
   var problem: Text? = none
-  live repaired_by = log.repairers(it.entries)
+  live repaired_by = authors.repairers(it.entries)
 
   fn sign() {
     stamp = store.stamp(@name) else {

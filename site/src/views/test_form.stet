@@ -1,8 +1,8 @@
 // The form for one wire's readings. It gives its verdict before anything is recorded.
 import icons { Icon }
 import ../drafts
+import ../rules/authors
 import ../rules/cable { Cable, Refusal }
-import ../rules/log
 import ../rules/practice
 import ../rules/reading { Part, Reading }
 import ../rules/sheet { Choice, Field, Sheet }
@@ -19,7 +19,7 @@ pub view TestForm(id: Text, it: Cable, now: Survey, wire: Size, draft: Text, on.
   live intended = now.intended(wire)
   live choice = store.choice(id)
   live measured = @typed.reading(now.schedule, wire, choice: @choice)
-  live repaired_by = log.repairers_of(it.entries, [wire])
+  live repaired_by = authors.repairers_of(it.entries, [wire])
   live needs_reason = @measured is some(ready) and it.needs_reason(wire, ready)
 
   fn enter(edited: Sheet) {

@@ -28,6 +28,15 @@ pub fn spellings_of_each(entries: [Entry]) -> List<List<Person>> {
   List.filled_by(entries.size, at => spellings(entries, at))
 }
 
+// These two compare the spellings of one entry with those of another.
+pub fn have_narrow_match(ours: [Person], theirs: [Person]) -> Bool {
+  ours.any(name => theirs.any(other => name.is_same(other)))
+}
+
+pub fn have_wide_match(ours: [Person], theirs: [Person]) -> Bool {
+  ours.any(name => theirs.any(other => name.may_be(other)))
+}
+
 // Returns who made entry `at`, as that's spelled now.
 pub fn shown(entries: [Entry], at: Size) -> Person {
   require at < entries.size

@@ -3,6 +3,7 @@
 import json { Json }
 import ./audit
 import ./authors
+import ./barring
 import ./confirmation { Confirmation }
 import ./limits { Limits }
 import ./log { Entry, Event, Repair, Respelling, Stamp, Test, WhyHigher }
@@ -30,11 +31,11 @@ pub type Cable {
 }
   claim @entries.is_empty() or @schedule.is_ready()
   claim every entry in @entries { entry.names_only_wires_below(@schedule.wires.size) }
-  claim log.is_independent(@entries)
+  claim audit.is_independent(@entries)
   claim audit.is_sound(@schedule, @first_limits, @entries)
   claim if log.signer(@entries) is some(stamp) {
     Survey(@schedule, @first_limits, @entries).is_complete()
-      and not log.has_repaired_any(@entries, stamp.by)
+      and not audit.is_typed_on_a_repair(@entries, stamp.by)
   }
   // Nothing is ever taken out of the log, and the schedule that it refers to never changes.
   claim every method { keeps_record(self, old self) }
@@ -267,7 +268,7 @@ pub fn Cable.correct_limits(
   }
 
   if not @schedule.is_ready() { fail Refusal.schedule_unready }
-  if log.may_have_repaired_any(@entries, stamp.by) { fail Refusal.own_limits }
+  if barring.is_barred_from_cable(@entries, stamp.by) { fail Refusal.own_limits }
   if not confirmed.covers(stamp.by, authors.repairers(@entries)) { fail Refusal.unconfirmed }
   if reason.is_blank() { fail Refusal.needs_reason }
   event: Event = if @needs_choice(limits.test_volts) {
@@ -338,7 +339,7 @@ pub fn Cable.record_test(
 
   if not @schedule.is_ready() { fail Refusal.schedule_unready }
   if wire >= @schedule.wires.size { fail Refusal.no_such_wire }
-  if log.may_have_repaired(@entries, stamp.by, wire) { fail Refusal.own_repair }
+  if barring.is_barred_from_wire(@entries, stamp.by, wire) { fail Refusal.own_repair }
   if not confirmed.covers(stamp.by, authors.repairers_of(@entries, [wire])) {
     fail Refusal.unconfirmed
   }
@@ -431,8 +432,7 @@ pub fn Cable.correct_name(edit self, fix: Respelling, stamp: Stamp, reason: Str)
     == (is_shown
       and fix.right != fix.wrong
       and not reason.is_blank()
-      and not terms.has_new_own_check(old @entries, old @entries + [entry])
-      and not terms.has_newly_linked_check(old @entries, old @entries + [entry]))
+      and not terms.has_new_own_check(old @entries, old @entries + [entry]))
   claim if succeeds { has_logged(self, old self, entry) } else { identical(self, old self) }
 
   // Each earlier entry under just that spelling shows the right one, and the rest are as they were.
@@ -473,8 +473,7 @@ pub fn Cable.correct_name(edit self, fix: Respelling, stamp: Stamp, reason: Str)
   if fix.right == fix.wrong { fail Refusal.same_spelling }
   if reason.is_blank() { fail Refusal.why_respelled }
   correction = Entry { stamp, event: :respelling(fix), note: reason }
-  if log.would_show_own_check(@entries, correction) { fail Refusal.own_check }
-  if log.would_link_own_check(@entries, correction) { fail Refusal.own_check }
+  if barring.would_show_own_check(@entries, correction) { fail Refusal.own_check }
   spec earlier = @entries
   @entries.push(correction)
   proof repair_lemmas.links_only_add(earlier, @entries, entry)
@@ -493,10 +492,10 @@ pub fn Cable.sign(edit self, stamp: Stamp, confirmed: Confirmation = Confirmatio
 
   if @signer() is not none { fail Refusal.signed }
   if not @survey().is_complete() { fail Refusal.incomplete }
-  if log.may_have_repaired_any(@entries, stamp.by) { fail Refusal.own_repair }
+  if barring.is_barred_from_cable(@entries, stamp.by) { fail Refusal.own_repair }
   if not confirmed.covers(stamp.by, authors.repairers(@entries)) { fail Refusal.unconfirmed }
   spec earlier = @entries
-  prove not log.has_repaired_any(earlier, stamp.by)
+  prove not audit.is_typed_on_a_repair(earlier, stamp.by)
   @entries.push(Entry { stamp, event: :sign_off })
   proof repair_lemmas.stays_independent(earlier, @entries, entry)
   proof repair_lemmas.signing_changes_nothing(@schedule, @first_limits, earlier, @entries)

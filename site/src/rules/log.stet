@@ -1,9 +1,7 @@
 // The log of all that has been done to a cable. What came after what is settled by the order of its
 // entries, and never by their times, since a device's clock can be wrong.
 import json { Json }
-import ./authors
 import ./limits { Limits }
-import ./links { Links }
 import ./person { Person }
 import ./reading { Part, Reading }
 import ./terminal { Terminal }
@@ -113,44 +111,6 @@ fn Entry.finds(self, wire: Size) -> Bool {
     and not measured.found.is_empty()
 }
 
-// Returns who made the first repair that bars this person from a wire, or if none is given, from
-// the whole cable. Linked spellings count, so a repairer can't correct their way out.
-pub fn close_repairer(entries: [Entry], who: Person, wire: Size? = none) -> Person? {
-  claim (result is not none)
-    == if wire is some(one) {
-      terms.is_barred(entries, who, one)
-    } else {
-      terms.may_be_a_repairer(entries, who)
-    }
-
-  links = Links(entries)
-  for at, entry in entries {
-    invariant every seen in 0..at {
-      if entries[seen].event is :repair(repair)
-          and (if wire is some(one) { repair.reopened.has(one) }) {
-        not terms.may_have_made(entries, who, seen)
-      }
-    }
-
-    is_relevant = if wire is some(one) { entry.reopens(one) } else { entry.event is :repair(_) }
-    if is_relevant and links.may_be_one(entry.stamp.by, who) { return authors.shown(entries, at) }
-  }
-
-  none
-}
-
-pub fn may_have_repaired(entries: [Entry], who: Person, wire: Size) -> Bool {
-  close_repairer(entries, who, wire: wire) is not none
-}
-
-pub fn may_have_repaired_any(entries: [Entry], who: Person) -> Bool {
-  close_repairer(entries, who) is not none
-}
-
-pub fn has_repaired_any(entries: [Entry], who: Person) -> Bool {
-  entries.any(entry => entry.event is :repair(_) and entry.stamp.by.is_same(who))
-}
-
 pub fn limits_after(entries: [Entry], first_limits: Limits) -> Limits {
   position =
     entries.find_last_where(entry => entry.corrected_limits() is not none) else return first_limits
@@ -170,70 +130,6 @@ pub fn requirement_start(entries: [Entry]) -> Size {
   claim every at in 0..entries.size { (at < result) == terms.is_outdated(entries, at) }
 
   entries.find_last_where(entry => entry.event is :higher_voltage(_, :requirement_changed)) else 0
-}
-
-// Whether nobody has tested a wire after repairing it, or signed after any repair of theirs, by any
-// spelling that the two entries have had.
-pub fn is_independent(entries: [Entry]) -> Bool {
-  claim result == terms.is_independent(entries)
-
-  known = authors.spellings_of_each(entries)
-  every later in 0..entries.size {
-    every earlier in 0..later {
-      not (entries[later].verifies(entries[earlier]) and any_same(known[earlier], known[later]))
-    }
-  }
-}
-
-// Whether this correction would give a repair the name on an entry that its repairer was barred
-// from, or the other way round. Older records have some such matches, which only count if they get
-// closer.
-pub fn would_show_own_check(entries: [Entry], correction: Entry) -> Bool {
-  claim result == terms.has_new_own_check(entries, entries + [correction])
-
-  (was, now) =
-    (authors.spellings_of_each(entries), authors.spellings_of_each(entries + [correction]))
-  any later in 0..entries.size {
-    any earlier in 0..later {
-      entries[later].checks(entries[earlier])
-        and ((any_alike(now[earlier], now[later]) and not any_alike(was[earlier], was[later]))
-          or (any_same(now[earlier], now[later]) and not any_same(was[earlier], was[later])))
-    }
-  }
-}
-
-// Whether it would bring their names closer by what it links, even if neither entry shows it.
-pub fn would_link_own_check(entries: [Entry], correction: Entry) -> Bool {
-  claim result == terms.has_newly_linked_check(entries, entries + [correction])
-
-  (was, now) = (Links(entries), Links(entries + [correction]))
-  any later in 0..entries.size {
-    any earlier in 0..later {
-      (repairer, checker) = (entries[earlier].stamp.by, entries[later].stamp.by)
-      entries[later].checks(entries[earlier])
-        and ((now.may_be_one(repairer, checker) and not was.may_be_one(repairer, checker))
-          or (now.are_one(repairer, checker) and not was.are_one(repairer, checker)))
-    }
-  }
-}
-
-// Whether `earlier` is a repair that this entry is a retest of, or signs for.
-fn Entry.verifies(self, earlier: Entry) -> Bool {
-  (@event is :test(done) and earlier.reopens(done.wire))
-    or (@event is :sign_off and earlier.event is :repair(_))
-}
-
-// Whether `earlier` is a repair whose repairer is barred from making this entry.
-fn Entry.checks(self, earlier: Entry) -> Bool {
-  @verifies(earlier) or (@corrected_limits() is not none and earlier.event is :repair(_))
-}
-
-fn any_same(ours: [Person], theirs: [Person]) -> Bool {
-  ours.any(name => theirs.any(other => name.is_same(other)))
-}
-
-fn any_alike(ours: [Person], theirs: [Person]) -> Bool {
-  ours.any(name => theirs.any(other => name.may_be(other)))
 }
 
 // A signature only stands until something else is recorded.

@@ -247,23 +247,22 @@ pub spec fn has_new_own_check(before: [Entry], after: [Entry]) -> Bool {
   any later in 0..before.size {
     any earlier in 0..later {
       is_check_on(before[later], before[earlier])
-        and ((may_share_a_name(after, earlier, later)
-            and not may_share_a_name(before, earlier, later))
-          or (share_a_name(after, earlier, later) and not share_a_name(before, earlier, later)))
+        and (are_shown_closer(before, after, earlier, later)
+          or are_linked_closer(before, after, before[earlier].stamp.by, before[later].stamp.by))
     }
   }
 }
 
-// The same, but it's the links in `after` that bring the two names closer, whatever they show.
-pub spec fn has_newly_linked_check(before: [Entry], after: [Entry]) -> Bool {
-  any later in 0..before.size {
-    any earlier in 0..later {
-      (repairer, checker) = (before[earlier].stamp.by, before[later].stamp.by)
-      is_check_on(before[later], before[earlier])
-        and ((may_be_one(after, repairer, checker) and not may_be_one(before, repairer, checker))
-          or (are_one(after, repairer, checker) and not are_one(before, repairer, checker)))
-    }
-  }
+pub spec fn are_shown_closer(before: [Entry], after: [Entry], a: Size, b: Size) -> Bool {
+  opaque
+  (may_share_a_name(after, a, b) and not may_share_a_name(before, a, b))
+    or (share_a_name(after, a, b) and not share_a_name(before, a, b))
+}
+
+pub spec fn are_linked_closer(before: [Entry], after: [Entry], x: Person, y: Person) -> Bool {
+  opaque
+  (may_be_one(after, x, y) and not may_be_one(before, x, y))
+    or (are_one(after, x, y) and not are_one(before, x, y))
 }
 
 // Someone who may be this person made a repair that reopened the wire.

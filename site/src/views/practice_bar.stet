@@ -2,8 +2,8 @@
 import widgets/dialog
 import widgets/toasts
 import ../rules/authors
+import ../rules/barring
 import ../rules/cable { Cable }
-import ../rules/log
 import ../rules/practice
 import ../rules/survey { Survey }
 import ../rules/wording
@@ -16,7 +16,8 @@ pub view PracticeBar(id: Text, it: Cable, now: Survey) {
     stamp =
       store.stamp(store.tester(id)) else return toasts.show("Say who is testing.", kind: :warning)
     repairers = authors.repairers_of(it.entries, now.open_wires())
-    is_barred = now.open_wires().any(wire => log.may_have_repaired(it.entries, stamp.by, wire))
+    is_barred =
+      now.open_wires().any(wire => barring.is_barred_from_wire(it.entries, stamp.by, wire))
     if not is_barred and not store.confirmation(id).covers(stamp.by, repairers) {
       names = wording.listed(repairers.map(repairer => "“{repairer.name}”"))
       if not await dialog.confirm(

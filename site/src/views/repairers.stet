@@ -1,7 +1,7 @@
 // Tells the person whose name is in a form who made the repairs. `subject` is what was repaired.
+import ../rules/barring
 import ../rules/cable { Cable }
 import ../rules/confirmation { Confirmation }
-import ../rules/log
 import ../rules/person { Person }
 import ../rules/wording
 
@@ -11,7 +11,7 @@ const box_id: HtmlName = "not-a-repairer"
 // cable.
 pub view CloseName(it: Cable, wire: Size? = none, subject: Str, job: Str, name: Str) {
   who = Person.named(name) else return
-  repairer = log.close_repairer(it.entries, who, wire: wire) else return
+  repairer = barring.barred_by(it.entries, who, wire: wire) else return
 
   <p class="alert warning too-close">
     "{repairer.name} repaired {subject}, so someone else has to {job}. "

@@ -31,21 +31,6 @@ test "a wire that has lost continuity is where it was last found, until it's fou
   expect it.survey().standings() == [:reopened, neighbor]
 }
 
-test "a repairer can test other wires, but not the repaired ones" {
-  var it = repaired_swap()
-  expect it.record_test(each(0, 1), found_at("B1"), by(" BEN ")) fails Refusal.own_repair
-  it.record_test(2, found_at("B3"), by("Ben"))
-}
-
-test "a repairer can't verify or sign under a shorter or a longer name" {
-  (repairer, alias) = each(("Benjamin Okafor", "Ben Okafor"), ("Ben Okafor", "Benjamin Okafor"))
-  var it = cable_to("B1")
-  it.record_repair([0], by(repairer), "Spliced")
-  expect retest(edit it, 0, found_at("B1"), alias) fails Refusal.own_repair
-  retest(edit it, 0, found_at("B1"), "Ana Okafor")
-  expect sign_as(edit it, alias) fails Refusal.own_repair
-}
-
 test "a confirmation is one person's, and has to cover each repairer of the wire" {
   var it = repaired_swap()
   earlier = word_of("Ana", it)
@@ -54,19 +39,6 @@ test "a confirmation is one person's, and has to cover each repairer of the wire
   expect it.record_test(1, found_at("B2"), by("Ana"), confirmed: earlier) fails Refusal.unconfirmed
   later = earlier.answered(named("Ana"), [named("Cy")], true)
   it.record_test(1, found_at("B2"), by("Ana"), confirmed: later)
-}
-
-test "people with close names are told apart once each has a badge number" {
-  var it = cable_to("B1")
-  it.record_repair([0], by("Dan Smith 12"), "Spliced")
-  expect retest(edit it, 0, found_at("B1"), "Daniela Smith") fails Refusal.own_repair
-  retest(edit it, 0, found_at("B1"), "Daniela Smith 34")
-}
-
-test "a second repair doesn't let the first repairer verify the wire" {
-  var it = repaired_swap()
-  it.record_repair([0], by("Cy"), "Tightened")
-  expect it.record_test(0, found_at("B1"), by(each("Ben", "Cy"))) fails Refusal.own_repair
 }
 
 test "a pass that follows a fail with no repair needs a reason" {
@@ -144,12 +116,6 @@ test "limits only change with a reason once testing has begun" {
   set_length(edit it, 900, "Ana")
   expect it.survey().standings() == [:failed, :failed, :failed] and it.signer() is none
   expect it.survey_after(it.entries.size - 1).is_complete()
-}
-
-test "a repairer can't correct the limits, even once the repair has been verified" {
-  var it = each(repaired_swap(), signed_cable())
-  longer = Limits { ..usual_limits, length: 510 }
-  expect it.correct_limits(longer, by(each("Ben", "Benjamin")), "Measured") fails Refusal.own_limits
 }
 
 test "a higher voltage needs no choice until there's an insulation result" {

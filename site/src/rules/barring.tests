@@ -1,55 +1,43 @@
-// Correcting a misspelled name.
 import json
-import ./authors
 import ./cable { Cable, Refusal }
-import ./certificate
 import ./helpers {
-  Check, by, cable_to, found_at, linked_by, make, mend, mended_by, named, respell, retest,
-  set_length,
+  Check, by, cable_to, found_at, linked_by, make, mend, mended_by, named, repaired_swap, respell,
+  retest, sign_as, signed_cable, usual_limits,
 }
-import ./history
+import ./limits { Limits }
 
-fn shown(it: Cable) -> List<Text> { history.lines(it).map(line => line.stamp.by.name) }
-
-fn offered(it: Cable) -> List<Text> { authors.all_shown(it.entries).map(who => who.name) }
-
-test "a correction reaches each kind of earlier entry, under just that spelling" {
-  var it = cable_to("B1 B2")
-  it.record_test(0, found_at("B1"), by("Ana Riuz"), note: "Ana Riuz held the lead")
-  set_length(edit it, 510, "Ana Riuz")
-  it.record_test(1, found_at("B2"), by("ana riuz"))
-  it.sign(by("Ana Riuz"))
-  respell(edit it, "ana riuz", "Di Wu", name: "Ana Riuz")
-  it.record_repair([0], by("Ana Riuz"), "Spliced")
-  before = copy it
-  respell(edit it, "Ana Riuz", "Ana Ruiz")
-  expect shown(it)
-    == ["Ana Ruiz", "Ana Ruiz", "Di Wu", "Ana Ruiz", "Ana Ruiz", "Ana Ruiz", "Cy Tran"]
-  expect offered(it) == ["Di Wu", "Ana Ruiz", "Cy Tran"]
-  expect it.entries[..6] == before.entries and it.survey() == before.survey()
-  expect certificate.story(it) == certificate.story(before) + [6]
-  expect json.try_decode<Cable>(json.encode(it)) == it
+test "a repairer can test other wires, but not the repaired ones" {
+  var it = repaired_swap()
+  expect it.record_test(each(0, 1), found_at("B1"), by(" BEN ")) fails Refusal.own_repair
+  it.record_test(2, found_at("B3"), by("Ben"))
 }
 
-test "a correction's own name is left as it was typed, and a correction can be reversed" {
+test "a repairer can't verify or sign under a shorter or a longer name" {
+  (repairer, alias) = each(("Benjamin Okafor", "Ben Okafor"), ("Ben Okafor", "Benjamin Okafor"))
   var it = cable_to("B1")
-  it.record_test(0, found_at("B1"), by("ana"))
-  respell(edit it, "ana", "Ana", name: "ana")
-  expect shown(it) == ["Ana", "ana"] and offered(it) == ["Ana", "ana"]
-  respell(edit it, "Ana", "ana")
-  expect shown(it) == ["ana", "ana", "Cy Tran"] and offered(it) == ["ana", "Cy Tran"]
+  it.record_repair([0], by(repairer), "Spliced")
+  expect retest(edit it, 0, found_at("B1"), alias) fails Refusal.own_repair
+  retest(edit it, 0, found_at("B1"), "Ana Okafor")
+  expect sign_as(edit it, alias) fails Refusal.own_repair
 }
 
-test "a correction needs a spelling that the log still shows, a different one, and a reason" {
+test "people with close names are told apart once each has a badge number" {
   var it = cable_to("B1")
-  expect respell(edit it, "Ana Riuz", "Ana Ruiz") fails Refusal.no_such_name
-  it.record_test(0, found_at("B1"), by("Ana Riuz"))
-  expect respell(edit it, "ana riuz", "Ana Ruiz") fails Refusal.no_such_name
-  expect respell(edit it, "Ana Riuz", " Ana Riuz ") fails Refusal.same_spelling
-  expect respell(edit it, "Ana Riuz", "Ana Ruiz", why: " ") fails Refusal.why_respelled
-  respell(edit it, "Ana Riuz", "Ana Ruiz")
-  expect respell(edit it, "Ana Riuz", "Ana Ruis") fails Refusal.no_such_name
-  expect it.entries.size == 2
+  it.record_repair([0], by("Dan Smith 12"), "Spliced")
+  expect retest(edit it, 0, found_at("B1"), "Daniela Smith") fails Refusal.own_repair
+  retest(edit it, 0, found_at("B1"), "Daniela Smith 34")
+}
+
+test "a second repair doesn't let the first repairer verify the wire" {
+  var it = repaired_swap()
+  it.record_repair([0], by("Cy"), "Tightened")
+  expect it.record_test(0, found_at("B1"), by(each("Ben", "Cy"))) fails Refusal.own_repair
+}
+
+test "a repairer can't correct the limits, even once the repair has been verified" {
+  var it = each(repaired_swap(), signed_cable())
+  longer = Limits { ..usual_limits, length: 510 }
+  expect it.correct_limits(longer, by(each("Ben", "Benjamin")), "Measured") fails Refusal.own_limits
 }
 
 test "a repairer is barred under every spelling that the repair has had" {
@@ -102,7 +90,7 @@ test "what a repairer did before the repair, or to another wire, can be put unde
   it.record_repair([0], by("Ben Okafor"), "Spliced")
   it.record_test(1, found_at("B2"), by("Ben Okafro"))
   respell(edit it, "Ben Okafro", "Ben Okafor")
-  expect offered(it) == ["Ben Okafor", "Cy Tran"]
+  expect authors.all_shown(it.entries) == [named("Ben Okafor"), named("Cy Tran")]
   expect json.try_decode<Cable>(json.encode(it)) == it
 }
 

@@ -33,10 +33,6 @@ pub type Cable {
   claim every entry in @entries { entry.names_only_wires_below(@schedule.wires.size) }
   claim audit.is_independent(@entries)
   claim audit.is_sound(@schedule, @first_limits, @entries)
-  claim if log.signer(@entries) is some(stamp) {
-    Survey(@schedule, @first_limits, @entries).is_complete()
-      and not audit.is_typed_on_a_repair(@entries, stamp.by)
-  }
   // Nothing is ever taken out of the log, and the schedule that it refers to never changes.
   claim every method { keeps_record(self, old self) }
   // No new test or signature comes from a name that may be the repairer's.
@@ -498,5 +494,4 @@ pub fn Cable.sign(edit self, stamp: Stamp, confirmed: Confirmation = Confirmatio
   prove not audit.is_typed_on_a_repair(earlier, stamp.by)
   @entries.push(Entry { stamp, event: :sign_off })
   proof repair_lemmas.stays_independent(earlier, @entries, entry)
-  proof repair_lemmas.signing_changes_nothing(@schedule, @first_limits, earlier, @entries)
 }

@@ -185,6 +185,9 @@ pub proof fn a_signature_covers_every_wire(it: Cable) {
       not entry.stamp.by.is_same(stamp.by)
     }
   }
+
+  earlier = it.entries[..it.entries.size - 1]
+  repair_lemmas.signing_changes_nothing(it.schedule, it.first_limits, earlier, it.entries)
 }
 
 // That goes for a signature that has since been taken off, too.

@@ -7,6 +7,7 @@ import ./barring
 import ./confirmation { Confirmation }
 import ./limits { Limits }
 import ./log { Entry, Event, Repair, Respelling, Stamp, Test, WhyHigher }
+import ./name_lemmas
 import ./person { Person }
 import ./reading { Part, Reading }
 import ./repair_lemmas
@@ -283,7 +284,7 @@ pub fn Cable.needs_reason(self, wire: Size, measured: Reading) -> Bool {
   spec far = @schedule.wires[wire].far
   claim result == any part: Part {
     terms.has_failed(@survey(), wire, part)
-      and reading.has_good_part(measured, part, far, @limits())
+      and terms.has_passing_part(measured, part, far, @limits())
   }
 
   now = @survey()
@@ -344,7 +345,7 @@ pub fn Cable.record_test(
   if note.is_blank() and @needs_reason(wire, measured) { fail Refusal.needs_reason }
   spec earlier = @entries
   @entries.push(Entry { stamp, event: :test(Test { wire, reading: measured }), note })
-  proof repair_lemmas.stays_independent(earlier, @entries, entry)
+  proof name_lemmas.stays_independent(earlier, @entries, entry)
 }
 
 pub fn Cable.record_repair(edit self, worked_on: [Size], stamp: Stamp, work: Str) {
@@ -472,7 +473,7 @@ pub fn Cable.correct_name(edit self, fix: Respelling, stamp: Stamp, reason: Str)
   if barring.would_show_own_check(@entries, correction) { fail Refusal.own_check }
   spec earlier = @entries
   @entries.push(correction)
-  proof repair_lemmas.links_only_add(earlier, @entries, entry)
+  proof name_lemmas.links_only_add(earlier, @entries, entry)
 }
 
 // A signature vouches for every repair, so it can't come from anyone who made one.
@@ -493,5 +494,5 @@ pub fn Cable.sign(edit self, stamp: Stamp, confirmed: Confirmation = Confirmatio
   spec earlier = @entries
   prove not audit.is_typed_on_a_repair(earlier, stamp.by)
   @entries.push(Entry { stamp, event: :sign_off })
-  proof repair_lemmas.stays_independent(earlier, @entries, entry)
+  proof name_lemmas.stays_independent(earlier, @entries, entry)
 }

@@ -135,8 +135,8 @@ test "an outdated stray still holds a wire, and a later word on the setup brings
   set_volts(edit it, 2500, :setup_was_wrong)
   now = it.survey()
   expect now.standings() == [:reopened, :failed, :reopened]
-  expect now.open_wires(parts: [:insulation]) == [0, 1, 2]
-    and now.open_wires(parts: [:continuity]).is_empty()
+  expect now.due_wires(parts: [:insulation]) == [0, 1, 2]
+    and now.due_wires(parts: [:continuity]).is_empty()
   expect explain.detail(now, diagnosis.findings(now)[0])
     == "It's meant for wire 1, which can't pass until wire 2 can be cleared from it."
   it.record_test(0, found_at("B1"), by("Ana"))

@@ -13,7 +13,9 @@ pub fn story(it: Cable) -> List<Size> {
 
   // So is all insulation that a changed requirement has outdated.
   claim every at in 0..it.entries.size {
-    if it.entries[at].event is :test(done) and is_outdated(it, at, done) { result.has(at) }
+    if it.entries[at].event is :test(done) and has_outdated_insulation(it, at, done) {
+      result.has(at)
+    }
   }
 
   // So is every correction of a name.
@@ -25,7 +27,7 @@ pub fn story(it: Cable) -> List<Size> {
   claim every at in result {
     if it.entries[at].event is :test(done) {
       is_fault_repair_or_retest(it, at)
-        or is_outdated(it, at, done)
+        or has_outdated_insulation(it, at, done)
         or not is_all_current(it, at, done)
         or not it.entries[at].note.is_empty()
     }
@@ -76,13 +78,13 @@ spec fn is_all_current(it: Cable, at: Size, done: Test) -> Bool {
   }
 }
 
-spec fn is_outdated(it: Cable, at: Size, done: Test) -> Bool {
-  terms.has_part(done.reading, :insulation) and terms.is_outdated(it.entries, at)
+spec fn has_outdated_insulation(it: Cable, at: Size, done: Test) -> Bool {
+  terms.has_part(done.reading, :insulation) and terms.predates_requirement(it.entries, at)
 }
 
 spec fn is_fault_repair_or_retest(it: Cable, at: Size) -> Bool {
   match it.entries[at].event {
-    :test(done) => not reading.is_good(
+    :test(done) => not terms.is_passing_reading(
       done.reading,
       it.schedule.wires[done.wire].far,
       it.limits_before(at),

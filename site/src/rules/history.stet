@@ -10,7 +10,7 @@ import ./reading { Part, Reading }
 import ./terms
 import ./wording
 
-pub type Kind = pass | fault | repair | correction | signature | respelling
+pub type Kind = pass | fault | repair | limits_correction | signature | respelling
 
 // `number` counts the log's entries from 1, and `stamp` has the name as it's spelled now.
 pub data Line { number: Int, stamp: Stamp, kind: Kind, title: Text, detail: Text, note: Text }
@@ -24,7 +24,7 @@ pub fn line(it: Cable, at: Size) -> Line {
   claim match it.entries[at].event {
     :test(done) => result.kind == if is_pass(it, at, done) { :pass } else { :fault }
     :repair(_) => result.kind == :repair
-    :new_limits(_) | :higher_voltage(_, _) => result.kind == :correction
+    :new_limits(_) | :higher_voltage(_, _) => result.kind == :limits_correction
     :sign_off => result.kind == :signature
     :respelling(fix) => result.kind == :respelling
       and result.detail == "From “{fix.wrong.name}” to “{fix.right.name}”."
@@ -34,9 +34,9 @@ pub fn line(it: Cable, at: Size) -> Line {
   (kind, title, detail) = match entry.event {
     :test(done) => tell_test(it, at, done)
     :repair(repair) => tell_repair(it, at, repair)
-    :new_limits(limits) => (:correction, "Limits corrected", change(it, at, limits))
+    :new_limits(limits) => (:limits_correction, "Limits corrected", change(it, at, limits))
     :higher_voltage(limits, why) =>
-      (:correction, "Limits corrected", "{change(it, at, limits)} {statement(why, limits)}")
+      (:limits_correction, "Limits corrected", "{change(it, at, limits)} {statement(why, limits)}")
     :sign_off => (
       :signature,
       if at + 1 < it.entries.size { "Signed, and later reopened" } else { "Signed" },
@@ -51,7 +51,7 @@ pub fn line(it: Cable, at: Size) -> Line {
 }
 
 spec fn is_pass(it: Cable, at: Size, done: Test) -> Bool {
-  reading.is_good(done.reading, it.schedule.wires[done.wire].far, it.limits_before(at))
+  terms.is_passing_reading(done.reading, it.schedule.wires[done.wire].far, it.limits_before(at))
 }
 
 fn tell_test(it: Cable, at: Size, done: Test) -> (Kind, Text, Text) {

@@ -24,7 +24,7 @@ test "a fault is still a fault after the limits have been eased" {
   it.record_test(0, found_at("B1", ohms: 12), by("Ana"))
   set_length(edit it, 600, "Ana")
   it.sign(by("Ana"))
-  expect lines(it).map(said => said.kind) == [:fault, :correction, :signature]
+  expect lines(it).map(said => said.kind) == [:fault, :limits_correction, :signature]
   expect lines(it)[1].detail
     == "From 500 m at 20 Ω/km, 8.80 to 11.20 Ω, 100 MΩ or more at 500 V. To 600 m at 20 Ω/km, 10.60 to 13.40 Ω, 100 MΩ or more at 500 V."
 

@@ -127,7 +127,7 @@ fn Entry.corrected_limits(self) -> Limits? {
 // Returns where the requirement last changed to a higher voltage, or 0 if it never has. No
 // insulation from before there can pass.
 pub fn requirement_start(entries: [Entry]) -> Size {
-  claim every at in 0..entries.size { (at < result) == terms.is_outdated(entries, at) }
+  claim every at in 0..entries.size { (at < result) == terms.predates_requirement(entries, at) }
 
   entries.find_last_where(entry => entry.event is :higher_voltage(_, :requirement_changed)) else 0
 }

@@ -85,10 +85,10 @@ pub fn started(now: Moment) -> Cable {
 }
 
 // Tests every part that's due, or none of them if any is refused.
-pub fn test_open_wires(edit it: Cable, stamp: Stamp, confirmed: Confirmation) {
+pub fn test_due_wires(edit it: Cable, stamp: Stamp, confirmed: Confirmation) {
   var tested = it
   now = it.survey()
-  for wire in now.open_wires() {
+  for wire in now.due_wires() {
     tested.record_test(wire, meter(it, wire, parts: now.due(wire)), stamp, confirmed: confirmed)
   }
 

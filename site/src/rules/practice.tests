@@ -10,7 +10,7 @@ test "the diagnosis names each hidden defect, and following it leads to a comple
   var it = started(Clock.now())
   expect titles(it).has("Wire 1 is on the wrong terminal")
 
-  test_open_wires(edit it, by("Ana"), word_of("Ana", it))
+  test_due_wires(edit it, by("Ana"), word_of("Ana", it))
   expect titles(it) == [
     "Wires 1 and 3 are swapped",
     "Row C is shifted by one terminal",
@@ -23,6 +23,6 @@ test "the diagnosis names each hidden defect, and following it leads to a comple
     it.record_repair(finding.wires, by("Ben"), explain.remedy(finding.cause))
   }
 
-  test_open_wires(edit it, by("Ana"), word_of("Ana", it))
+  test_due_wires(edit it, by("Ana"), word_of("Ana", it))
   expect it.survey().is_complete()
 }

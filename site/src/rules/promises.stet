@@ -76,7 +76,8 @@ spec fn is_reopened(entries: [log.Entry], wire: Size, part: Part) -> Bool {
 pub proof fn outdated_results_come_from_the_log(it: Cable, count: Size, wire: Size, at: Size) {
   require count <= it.entries.size and wire < it.schedule.wires.size
   require is_current_test(it.entries[..count], at, wire, :insulation)
-  claim it.survey_after(count).is_outdated[wire] == terms.is_outdated(it.entries[..count], at)
+  claim it.survey_after(count).is_outdated[wire]
+    == terms.predates_requirement(it.entries[..count], at)
 }
 
 // Once the requirement has changed to a higher voltage, an accepted wire's insulation has passed
@@ -101,7 +102,7 @@ pub proof fn sightings_come_from_the_log(it: Cable, count: Size, wire: Size, far
 spec fn is_verified_by(it: Cable, wire: Size, part: Part, at: Size) -> Bool {
   it.entries[at].event is :test(done)
     and done.wire == wire
-    and reading.has_good_part(done.reading, part, it.schedule.wires[wire].far, it.limits())
+    and terms.has_passing_part(done.reading, part, it.schedule.wires[wire].far, it.limits())
     and every later in at + 1..it.entries.size { not terms.is_about(it.entries[later], wire, part) }
     and every other in 0..it.entries.size {
       if touched(it, other, wire) {

@@ -129,20 +129,20 @@ pub fn Reading.faults(self, intended: Terminal, limits: Limits) -> List<Fault> {
 }
 
 pub fn ContinuityPart.passes(self, intended: Terminal, limits: Limits) -> Bool {
-  claim result == is_good_continuity(self, intended, limits)
+  claim result == terms.is_passing_continuity(self, intended, limits)
 
   not Fault.all.any(fault => @has_fault(fault, intended, limits))
 }
 
 pub fn InsulationPart.passes(self, limits: Limits) -> Bool {
-  claim result == is_good_insulation(self, limits)
+  claim result == terms.is_passing_insulation(self, limits)
 
   not Fault.all.any(fault => @has_fault(fault, limits))
 }
 
 // Whether the reading has this part, and that part passes.
 pub fn Reading.passes_part(self, part: Part, intended: Terminal, limits: Limits) -> Bool {
-  claim result == has_good_part(self, part, intended, limits)
+  claim result == terms.has_passing_part(self, part, intended, limits)
 
   match part {
     :continuity => @continuity is some(measured) and measured.passes(intended, limits)
@@ -152,41 +152,7 @@ pub fn Reading.passes_part(self, part: Part, intended: Terminal, limits: Limits)
 
 // Whether each part that it has passes.
 pub fn Reading.passes(self, intended: Terminal, limits: Limits) -> Bool {
-  claim result == is_good(self, intended, limits)
+  claim result == terms.is_passing_reading(self, intended, limits)
 
   Part.all.all(part => not @has(part) or @passes_part(part, intended, limits))
-}
-
-// What a passing result is, said without the list of faults.
-pub spec fn is_good(reading: Reading, intended: Terminal, limits: Limits) -> Bool {
-  (reading.continuity is none or has_good_part(reading, :continuity, intended, limits))
-    and (reading.insulation is none or has_good_part(reading, :insulation, intended, limits))
-}
-
-pub spec fn has_good_part(
-  reading: Reading,
-  part: Part,
-  intended: Terminal,
-  limits: Limits,
-) -> Bool {
-  match part {
-    :continuity =>
-      reading.continuity is some(measured) and is_good_continuity(measured, intended, limits)
-    :insulation => reading.insulation is some(measured) and is_good_insulation(measured, limits)
-  }
-}
-
-pub spec fn is_good_continuity(
-  measured: ContinuityPart,
-  intended: Terminal,
-  limits: Limits,
-) -> Bool {
-  measured.found == [intended]
-    and measured.resistance is some(ohms)
-    and limits.band().low <= ohms <= limits.band().high
-}
-
-pub spec fn is_good_insulation(measured: InsulationPart, limits: Limits) -> Bool {
-  measured.to_ground.megohms >= limits.least_insulation
-    and measured.to_wires.megohms >= limits.least_insulation
 }

@@ -1,7 +1,6 @@
-// The lemmas behind the claims about repairs and signatures.
+// The lemmas on what a repair or a signature does to the survey.
 import ./limits { Limits }
 import ./log { Entry, Repair }
-import ./person { Person }
 import ./schedule { Schedule }
 import ./survey { Evidence, Standing, Survey }
 import ./terms
@@ -51,23 +50,6 @@ pub proof fn signing_changes_nothing(
   require later.size == earlier.size + 1 and later[..earlier.size] == earlier
   require later[earlier.size].event == :sign_off
   claim Survey(plan, limits, later) == Survey(plan, limits, earlier)
-}
-
-// An entry that corrects no name leaves the others' spellings alone, so only its own name matters.
-pub proof fn stays_independent(earlier: [Entry], later: [Entry], entry: Entry) {
-  require later == earlier + [entry] and entry.event is not :respelling(_)
-  require terms.is_independent(earlier) and terms.is_at_arms_length(earlier, entry)
-  claim terms.is_independent(later)
-}
-
-// Names that may be one person's stay so, whatever is added to the log.
-pub proof fn links_only_add(earlier: [Entry], later: [Entry], entry: Entry) {
-  require later == earlier + [entry]
-  claim every x: Person {
-    every y: Person {
-      if terms.may_be_one(earlier, x, y) { terms.may_be_one(later, x, y) }
-    }
-  }
 }
 
 // A wire that a repair doesn't touch has the same wires on its terminal, if that matters to it.

@@ -217,7 +217,7 @@ fn Survey.is_due(self, wire: Size, part: Part) -> Bool {
 pub fn Survey.due(self, wire: Size) -> List<Part> { Part.all.filter(part => @is_due(wire, part)) }
 
 // Returns the wires that are due any of these parts.
-pub fn Survey.open_wires(self, parts: [Part] = Part.all) -> List<Size> {
+pub fn Survey.due_wires(self, parts: [Part] = Part.all) -> List<Size> {
   claim result.all(wire => wire < @evidence.size)
   claim every wire in 0..@evidence.size {
     result.has(wire) == any part in parts { terms.is_due(self, wire, part) }
@@ -238,8 +238,8 @@ pub fn Survey.retests_for_voltage(self) -> List<Size> {
 
 // Returns the first wire from `start` on that's due one of these parts, going round if need be.
 pub fn Survey.next_to_test(self, start: Size, parts: [Part]) -> Size? {
-  open = @open_wires(parts: parts)
-  open.first_where(wire => wire >= start) else try open.first()
+  waiting = @due_wires(parts: parts)
+  waiting.first_where(wire => wire >= start) else try waiting.first()
 }
 
 pub fn Survey.is_complete(self) -> Bool {

@@ -11,24 +11,24 @@ import ./terminal { Terminal }
 
 // The limits in force are those of the last correction, or the first ones if there's been none.
 pub spec fn are_in_force(limits: Limits, first_limits: Limits, entries: [Entry]) -> Bool {
-  (limits == first_limits and not has_correction_from(entries, 0)) or any at in 0..entries.size {
-    corrects_to(entries[at], limits) and not has_correction_from(entries, at + 1)
+  (limits == first_limits and not has_new_limits_from(entries, 0)) or any at in 0..entries.size {
+    sets_limits_to(entries[at], limits) and not has_new_limits_from(entries, at + 1)
   }
 }
 
-spec fn has_correction_from(entries: [Entry], start: Int) -> Bool {
+spec fn has_new_limits_from(entries: [Entry], start: Int) -> Bool {
   any at in 0..entries.size {
     at >= start and entries[at].event is :new_limits(_) | :higher_voltage(_, _)
   }
 }
 
-pub spec fn corrects_to(entry: Entry, limits: Limits) -> Bool {
+pub spec fn sets_limits_to(entry: Entry, limits: Limits) -> Bool {
   entry.event == :new_limits(limits)
     or (entry.event is :higher_voltage(raised, _) and raised == limits)
 }
 
 // The requirement has changed to a higher voltage since entry `at`, whatever came after that.
-pub spec fn is_outdated(entries: [Entry], at: Size) -> Bool {
+pub spec fn predates_requirement(entries: [Entry], at: Size) -> Bool {
   any later in at + 1..entries.size {
     entries[later].event is :higher_voltage(_, :requirement_changed)
   }
@@ -43,6 +43,40 @@ pub spec fn has_insulation_result(entries: [Entry]) -> Bool {
 pub spec fn has_part(measured: Reading, part: Part) -> Bool {
   (part == :continuity and measured.continuity is not none)
     or (part == :insulation and measured.insulation is not none)
+}
+
+// A reading passes if each part that it has does. This is said without the list of faults.
+pub spec fn is_passing_reading(reading: Reading, intended: Terminal, limits: Limits) -> Bool {
+  (reading.continuity is none or has_passing_part(reading, :continuity, intended, limits))
+    and (reading.insulation is none or has_passing_part(reading, :insulation, intended, limits))
+}
+
+pub spec fn has_passing_part(
+  reading: Reading,
+  part: Part,
+  intended: Terminal,
+  limits: Limits,
+) -> Bool {
+  match part {
+    :continuity =>
+      reading.continuity is some(measured) and is_passing_continuity(measured, intended, limits)
+    :insulation => reading.insulation is some(measured) and is_passing_insulation(measured, limits)
+  }
+}
+
+pub spec fn is_passing_continuity(
+  measured: ContinuityPart,
+  intended: Terminal,
+  limits: Limits,
+) -> Bool {
+  measured.found == [intended]
+    and measured.resistance is some(ohms)
+    and limits.band().low <= ohms <= limits.band().high
+}
+
+pub spec fn is_passing_insulation(measured: InsulationPart, limits: Limits) -> Bool {
+  measured.to_ground.megohms >= limits.least_insulation
+    and measured.to_wires.megohms >= limits.least_insulation
 }
 
 // Entry `at` has this part of this wire, which no later test has replaced and no repair has
@@ -120,9 +154,9 @@ pub spec fn is_intruder(now: Survey, other: Size, wire: Size) -> Bool {
 pub spec fn has_passed(now: Survey, wire: Size, part: Part) -> Bool {
   match part {
     :continuity => now.evidence[wire].continuity is :measured(measured)
-      and reading.is_good_continuity(measured, now.schedule.wires[wire].far, now.limits)
+      and is_passing_continuity(measured, now.schedule.wires[wire].far, now.limits)
     :insulation => now.evidence[wire].insulation is :measured(measured)
-      and reading.is_good_insulation(measured, now.limits)
+      and is_passing_insulation(measured, now.limits)
   }
 }
 

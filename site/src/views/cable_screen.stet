@@ -84,7 +84,7 @@ view Unready(on.set_up) {
 
 view Progress(now: Survey) {
   live standings = now.standings()
-  live due = Part.all.map(part => "{now.open_wires(parts: [part]).size} due {part.name}")
+  live due = Part.all.map(part => "{now.due_wires(parts: [part]).size} due {part.name}")
 
   if @standings.is_empty() { return }
   <div class="progress">
@@ -100,6 +100,6 @@ view Progress(now: Survey) {
     <div class="lamps" aria-hidden="true">
       for wire, standing in @standings key wire { <span class="is-{standing.name}"></span> }
     </div>
-    if not now.open_wires().is_empty() { <p class="due">{@due.join(", ")}</p> }
+    if not now.due_wires().is_empty() { <p class="due">{@due.join(", ")}</p> }
   </div>
 }

@@ -140,7 +140,7 @@ test "if the readings were taken at the higher voltage, they stand, and the cert
   expect tally(tab) == "3 passed"
   for step in ["Certificate", "History"] {
     tab.click(step)
-    [line] = tab.texts(css("tr:has(.kind-correction)")) else panic("there's one correction")
+    [line] = tab.texts(css("tr:has(.kind-limits_correction)")) else panic("there's one correction")
     expect line.contains("The setup was wrong, and the insulation readings were taken at 1000 V.")
     expect line.contains("Cy Tran")
   }

@@ -65,7 +65,7 @@ view KindIcon(kind: Kind) {
     :pass => <Icon name={icons.check}/>
     :fault => <Icon name={icons.x}/>
     :repair => <Icon name={icons.wrench}/>
-    :correction => <Icon name={icons.ruler}/>
+    :limits_correction => <Icon name={icons.ruler}/>
     :signature => <Icon name={icons.signature}/>
     :respelling => <Icon name={icons.pencil}/>
   }

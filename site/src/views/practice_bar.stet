@@ -15,9 +15,8 @@ pub view PracticeBar(id: Text, it: Cable, now: Survey) {
 
     stamp =
       store.stamp(store.tester(id)) else return toasts.show("Say who is testing.", kind: :warning)
-    repairers = authors.repairers_of(it.entries, now.open_wires())
-    is_barred =
-      now.open_wires().any(wire => barring.is_barred_from_wire(it.entries, stamp.by, wire))
+    repairers = authors.repairers_of(it.entries, now.due_wires())
+    is_barred = now.due_wires().any(wire => barring.is_barred_from_wire(it.entries, stamp.by, wire))
     if not is_barred and not store.confirmation(id).covers(stamp.by, repairers) {
       names = wording.listed(repairers.map(repairer => "“{repairer.name}”"))
       if not await dialog.confirm(
@@ -31,7 +30,7 @@ pub view PracticeBar(id: Text, it: Cable, now: Survey) {
     }
 
     confirmed = store.confirmation(id)
-    refusal = store.change(id, saved => practice.test_open_wires(edit saved, stamp, confirmed))
+    refusal = store.change(id, saved => practice.test_due_wires(edit saved, stamp, confirmed))
     if refusal is some(message) { toasts.show(message, kind: :warning) }
   }
 
@@ -40,7 +39,7 @@ pub view PracticeBar(id: Text, it: Cable, now: Survey) {
       <b>"Practice. "</b>
       "Press Read meter to measure a wire. Record a repair for each fault, and the meter will show it mended."
     </span>
-    <button class="small" disabled={now.open_wires().is_empty()} on.click={test_the_rest()}>
+    <button class="small" disabled={now.due_wires().is_empty()} on.click={test_the_rest()}>
       "Test the rest for me"
     </button>
   </aside>

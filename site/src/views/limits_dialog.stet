@@ -1,24 +1,19 @@
 // Changes a cable's length and limits.
-import ../rules/authors
 import ../rules/cable { Cable }
-import ../rules/confirmation { Confirmation }
 import ../rules/limits { Limits }
 import ../rules/log { WhyHigher }
 import ../store
 import ./cable_fields { LimitsFields }
+import ./checker { BarWarning, CheckerName, RepairersBox, checker }
 import ./form_dialog { FormDialog }
-import ./name_field { NameField }
-import ./repairers { CloseName, Repairers, focus_if_needed }
 
 pub view LimitsDialog(id: Text, it: Cable, on.close) {
-  var name = store.tester(id)
-  var confirmed = Confirmation {}
   var reason = ""
 
   // This is none until a test voltage has been typed.
   var volts: Int? = none
   var problem: Text? = none
-  live repaired_by = authors.repairers(it.entries)
+  live corrector = checker(id, it, :setting_limits, first_name: store.tester(id))
 
   fn save(limits: Limits, why_higher: WhyHigher?) {
     // The form reads more spellings of a number than `to_int` does.
@@ -32,18 +27,16 @@ pub view LimitsDialog(id: Text, it: Cable, on.close) {
       return store.change(id, saved => saved.set_first_limits(limits))
     }
 
-    stamp = store.stamp(@name) else return "Say who is correcting the limits."
-    (why, said) = (copy @reason, copy @confirmed)
-    focus_if_needed(said, stamp.by, @repaired_by)
-    store.change(
-      id,
-      saved => saved.correct_limits(
+    stamp = @corrector.stamp() else return "Say who is correcting the limits."
+    why = copy @reason
+    @corrector.enter(
+      (saved, confirmed) => saved.correct_limits(
         limits,
         stamp,
         why.trim(),
-        confirmed: said,
+        confirmed: confirmed,
         why_higher: why_higher,
-      ),
+      )
     )
   }
 
@@ -64,22 +57,10 @@ pub view LimitsDialog(id: Text, it: Cable, on.close) {
         "Every result will be judged again, and the certificate will show this change."
         if it.signer() is not none { " It will have to be signed again." }
       </p>
-      <NameField
-        label="Corrected by"
-        id="corrector"
-        it={it}
-        name={@name}
-        on.input={(@name, @confirmed) = (value, Confirmation {})}
-      />
-      <CloseName it={it} subject="this cable" job="correct its limits" name={@name}/>
+      <CheckerName it={it} person={@corrector}/>
+      <BarWarning person={@corrector}/>
       <label>"Note" <input placeholder="Why they’re changing" value={edit @reason}/></label>
-      <Repairers
-        repairers={@repaired_by}
-        subject="this cable"
-        name={@name}
-        confirmed={@confirmed}
-        on.confirm={(@confirmed, @problem) = (value, none)}
-      />
+      <RepairersBox person={@corrector} on.change={@problem = none}/>
     }
   </FormDialog>
 }

@@ -1,14 +1,10 @@
 // The certificate, under the form that signs it.
 import icons { Icon }
-import ../rules/authors
 import ../rules/cable { Cable }
-import ../rules/confirmation { Confirmation }
 import ../rules/survey { Survey }
 import ../rules/wording
-import ../store
-import ./name_field { NameField }
+import ./checker { BarWarning, CheckerName, RepairersBox, checker }
 import ./paper { Paper }
-import ./repairers { CloseName, Repairers, focus_if_needed }
 
 pub view SignOff(id: Text, it: Cable, now: Survey) {
   live outstanding = now.schedule.positions().filter(wire => now.standing(wire) != :accepted)
@@ -31,39 +27,19 @@ pub view SignOff(id: Text, it: Cable, now: Survey) {
 }
 
 view SignForm(id: Text, it: Cable) {
-  var name = ""
-  var confirmed = Confirmation {}
   var problem: Text? = none
-  live repaired_by = authors.repairers(it.entries)
+  live signer = checker(id, it, :signing)
 
-  fn sign() {
-    stamp = store.stamp(@name) else {
-      @problem = "Say who is signing."
-      return
-    }
-
-    said = copy @confirmed
-    @problem = store.change(id, saved => saved.sign(stamp, confirmed: said))
-    focus_if_needed(said, stamp.by, @repaired_by)
+  fn sign() -> Text? {
+    stamp = @signer.stamp() else return "Say who is signing."
+    @signer.enter((saved, confirmed) => saved.sign(stamp, confirmed: confirmed))
   }
 
-  <form on.submit={sign()} on.input={@problem = none}>
-    <NameField
-      label="Signed by"
-      id="signer"
-      it={it}
-      name={@name}
-      on.input={(@name, @confirmed) = (value, Confirmation {})}
-    />
-    <Repairers
-      repairers={@repaired_by}
-      subject="this cable"
-      name={@name}
-      confirmed={@confirmed}
-      on.confirm={@confirmed = value}
-    />
+  <form on.submit={@problem = sign()} on.input={@problem = none}>
+    <CheckerName it={it} person={@signer}/>
+    <RepairersBox person={@signer}/>
     <button class="primary"><Icon name={icons.signature}/>"Sign certificate"</button>
-    <CloseName it={it} subject="this cable" job="sign" name={@name}/>
+    <BarWarning person={@signer}/>
     if @problem is some(message) { <p class="alert danger" role="alert">{message}</p> }
   </form>
 }

@@ -1,7 +1,6 @@
 // The form for one wire's readings. It gives its verdict before anything is recorded.
 import icons { Icon }
 import ../drafts
-import ../rules/authors
 import ../rules/cable { Cable, Refusal }
 import ../rules/practice
 import ../rules/reading { Part, Reading }
@@ -9,9 +8,8 @@ import ../rules/sheet { Choice, Field, Sheet }
 import ../rules/survey { Standing, Survey }
 import ../rules/wording
 import ../store
-import ./name_field { NameField }
+import ./checker { BarWarning, CheckerName, Job, RepairersBox, checker }
 import ./reading_fields { FoundField, InsulationFields, ResistanceField }
-import ./repairers { CloseName, Repairers, focus_if_needed }
 
 pub view TestForm(id: Text, it: Cable, now: Survey, wire: Size, draft: Text, on.record) {
   var problem: Text? = none
@@ -19,7 +17,7 @@ pub view TestForm(id: Text, it: Cable, now: Survey, wire: Size, draft: Text, on.
   live intended = now.intended(wire)
   live choice = store.choice(id)
   live measured = @typed.reading(now.schedule, wire, choice: @choice)
-  live repaired_by = authors.repairers_of(it.entries, [wire])
+  live tester = checker(id, it, :testing, wire: wire)
   live needs_reason = @measured is some(ready) and it.needs_reason(wire, ready)
 
   fn enter(edited: Sheet) {
@@ -37,17 +35,16 @@ pub view TestForm(id: Text, it: Cable, now: Survey, wire: Size, draft: Text, on.
   }
 
   fn record() {
-    stamp = store.stamp(store.tester(id)) else return refuse("Say who is testing.", "tester")
+    stamp = @tester.stamp() else return refuse("Say who is testing.", Job.testing.field_id)
     ready = @typed.read(now.schedule, wire, choice: @choice) catch field {
       return refuse(field.hint, field.name)
     }
 
-    (note, confirmed) = (@typed.note.trim(), store.confirmation(id))
-    @problem = store.change(
-      id,
-      saved => saved.record_test(wire, ready, stamp, note: note, confirmed: confirmed),
+    note = @typed.note.trim()
+    @problem = @tester.enter(
+      (saved, confirmed) => saved.record_test(wire, ready, stamp, note: note, confirmed: confirmed)
     )
-    if @problem is none { on.record() } else { focus_if_needed(confirmed, stamp.by, @repaired_by) }
+    if @problem is none { on.record() }
   }
 
   <form aria-label="Readings" on.submit={record()}>
@@ -65,17 +62,8 @@ pub view TestForm(id: Text, it: Cable, now: Survey, wire: Size, draft: Text, on.
         </button>
       }
     </div>
-    <NameField
-      label="Tested by"
-      id="tester"
-      it={it}
-      name={store.tester(id)}
-      on.input={
-        @problem = none
-        store.set_tester(id, value)
-      }
-    />
-    <CloseName it={it} wire={wire} subject="this wire" job="test it" name={store.tester(id)}/>
+    <CheckerName it={it} person={@tester} on.input={@problem = none}/>
+    <BarWarning person={@tester}/>
     if @choice.parts.has(:continuity) {
       <FoundField
         typed={@typed}
@@ -96,16 +84,7 @@ pub view TestForm(id: Text, it: Cable, now: Survey, wire: Size, draft: Text, on.
       value={@typed.note}
       on.input={enter(Sheet { ..@typed, note: value })}
     />
-    <Repairers
-      repairers={@repaired_by}
-      subject="this wire"
-      name={store.tester(id)}
-      confirmed={store.confirmation(id)}
-      on.confirm={
-        @problem = none
-        store.set_confirmation(id, value)
-      }
-    />
+    <RepairersBox person={@tester} on.change={@problem = none}/>
     if @problem is some(message) {
       <p class="alert danger" role="alert">{message}</p>
     } else {

@@ -26,8 +26,8 @@ pub view DetailsFields(details: Details?) {
 }
 
 // A new cable starts with common values, but nobody can guess its length. `on.volts` gets the
-// test voltage as it's typed.
-pub view LimitsFields(limits: Limits?, on.volts: Text) {
+// test voltage as it's typed, if that's in plain digits.
+pub view LimitsFields(limits: Limits?, on.volts: Int?) {
   <div class="fields">
     <Quantity
       label="Length"
@@ -67,7 +67,7 @@ pub view LimitsFields(limits: Limits?, on.volts: Text) {
       name="limits.test_volts"
       unit="V"
       first="{limits?.test_volts else 500}"
-      on.input={on.volts(value)}
+      on.input={on.volts(value.replace(",", "").trim().to_int())}
     />
   </div>
 }

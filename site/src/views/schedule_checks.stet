@@ -2,7 +2,7 @@
 import ../rules/schedule { Post, Schedule }
 import ../rules/wording
 
-pub view ScheduleChecks(plan: Schedule, is_open: Bool, on.change: Schedule) {
+pub view ScheduleChecks(plan: Schedule, can_edit: Bool, on.change: Schedule) {
   for label in plan.repeated_labels() {
     <p class="alert danger">"More than one wire is called {label}."</p>
   }
@@ -23,7 +23,7 @@ pub view ScheduleChecks(plan: Schedule, is_open: Bool, on.change: Schedule) {
       <span>
         "{on_post(plan, post)}, which is shared. Lift each one off it to test it by itself."
       </span>
-      if is_open {
+      if can_edit {
         <button
           class="small"
           aria-label="Stop sharing {wording.post_name(post)}"

@@ -2,7 +2,3 @@
 header { display: flex; flex-wrap: wrap; align-items: center; gap: 0.5rem }
 h2 { flex: 1 1 11rem; margin: 0; font-size: 1.05rem }
 h2 small { font-weight: 400 }
-
-.left-out { display: flex; align-items: center; justify-content: space-between; gap: 0.75rem; overflow-wrap: anywhere }
-.left-out q { font-weight: 650 }
-.left-out button { flex: none }

@@ -1,11 +1,11 @@
 // Who made each entry. An entry keeps the name that was typed, and shows it as since corrected.
-import ./log { Entry }
+import ./log { Entry, Respelling }
 import ./person { Person }
 import ./terms
 
-// Returns what this entry corrects the name to, if it does.
-fn corrected(name: Person, entry: Entry) -> Person? {
-  if entry.event is :respelling(fix) and fix.wrong == name { fix.right } else { none }
+// Returns what the name is corrected to, if it's the very spelling that was wrong.
+fn corrected(name: Person, fix: Respelling) -> Person? {
+  if name == fix.wrong { fix.right } else { none }
 }
 
 // Returns each name that entry `at` has shown, from the one that was typed to the one it shows now.
@@ -15,7 +15,10 @@ pub fn spellings(entries: [Entry], at: Size) -> List<Person> {
 
   var known: List<Person> = [entries[at].stamp.by]
   for later in at + 1..entries.size {
-    if corrected(known[known.size - 1], entries[later]) is some(right) { known.push(right) }
+    if entries[later].event is :respelling(fix)
+        and corrected(known[known.size - 1], fix) is some(right) {
+      known.push(right)
+    }
   }
 
   known
@@ -63,16 +66,16 @@ pub fn all_shown(entries: [Entry], first: [Person] = []) -> List<Person> {
       }
     }
 
-    if entry.event is :respelling(_) { correct_among(edit known, entry) }
+    if entry.event is :respelling(fix) { correct_among(edit known, fix) }
     add_once(edit known, entry.stamp.by)
   }
 
   known
 }
 
-fn correct_among(edit known: List<Person>, entry: Entry) {
-  right = known.filter_map(name => corrected(name, entry)).first() else return
-  known.retain(name => corrected(name, entry) is none)
+fn correct_among(edit known: List<Person>, fix: Respelling) {
+  right = known.filter_map(name => corrected(name, fix)).first() else return
+  known.retain(name => corrected(name, fix) is none)
   add_once(edit known, right)
 }
 

@@ -2,14 +2,45 @@ import json
 import test_tabs { css, open_tab }
 import ./rules/helpers { by, cable_of, found_at, retest }
 import ./views/helpers as page_helpers {
-  diagnoses, open_new_cable, open_practice, record, rows, sign, tally,
+  diagnoses, not_a_repairer, open_new_cable, open_practice, record, repair, rows, selected, sign,
+  tally,
 }
-import ./views/schedule_helpers { add_run }
+import ./views/schedule_helpers { add_run, wires }
 
 with test_tabs
 
 test "a cable that isn't saved here says so" {
   expect open_tab("/?cable=elsewhere").is_visible("That cable isn’t saved in this browser.")
+}
+
+test "the example in README.md runs just as it's shown" {
+  set_time_limit(240s)
+  tab = open_tab("/")
+  tab.click("New cable")
+  tab.type("Cable name", "SC-1")
+  tab.type("Length", "500")
+  tab.type("Conductor", "20")
+  tab.click("Create cable")
+  tab.type("How many", "3")
+  tab.click("Add wires")
+  expect wires(tab) == ["1 A1 B1", "2 A2 B2", "3 A3 B3"]
+  tab.click("Start testing")
+
+  tab.type("Tested by", "Ana Ruiz")
+  record(tab, found: "B1")
+  tab.type("Comes out at", "none")
+  for field in ["To ground", "To other wires"] { tab.type(field, ">999") }
+  tab.click("Record result")
+  record(tab, found: "B3")
+  repair(tab, "Wire 2 is broken", by: "Ben Okafor")
+  expect selected(tab) == "Wire 2: Retest"
+  tab.click(not_a_repairer)
+  record(tab, found: "B2")
+
+  tab.click("Go to the certificate")
+  sign(tab, "Ana Ruiz", confirms: true)
+  expect tab.texts(css(".seal")) == ["Certified"]
+  expect tab.is_visible("3 of 3 wires passed, with 1 failed test and 1 repair on record.")
 }
 
 test "a cable goes from its schedule to a certificate that has each tester, note and correction" {

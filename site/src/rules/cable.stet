@@ -345,6 +345,7 @@ pub fn Cable.record_test(
   if note.is_blank() and @needs_reason(wire, measured) { fail Refusal.needs_reason }
   spec earlier = @entries
   @entries.push(Entry { stamp, event: :test(Test { wire, reading: measured }), note })
+  prove log.requirement_start(@entries) == log.requirement_start(earlier)
   proof name_lemmas.stays_independent(earlier, @entries, entry)
 }
 
@@ -474,6 +475,13 @@ pub fn Cable.correct_name(edit self, fix: Respelling, stamp: Stamp, reason: Str)
   spec earlier = @entries
   @entries.push(correction)
   proof name_lemmas.links_only_add(earlier, @entries, entry)
+  prove every x: Person {
+    every y: Person {
+      if terms.are_linked(@entries, x, y) and not terms.are_one(earlier, x, y) {
+        terms.are_linked_closer(earlier, @entries, x, y)
+      }
+    }
+  }
 }
 
 // A signature vouches for every repair, so it can't come from anyone who made one.
